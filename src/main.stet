@@ -1,0 +1,30 @@
+// parts-counter --listen HOST:PORT --catalog FILE
+//
+// Answers batches of lookups from the terminals at an auto parts counter.
+
+import cli
+import net
+import settings
+import tasks
+import server/listener
+import ./catalog { Catalog }
+import ./talk
+
+data Options is cli.Cli {
+  listen: net.Address,  // where terminals connect
+  catalog: cli.File,    // the JSON file of vehicles, repairs, parts and stock
+}
+
+fn main() {
+  Options { listen: address, catalog: file } = cli.read<Options>("parts-counter")
+  loaded = settings.json_file<Catalog>(file.path())
+  has_listened = listener.serve(
+    address.host,
+    address.port,
+    talk.options,
+    port => Console.line("listening on {address.line_with_port(port)}"),
+    connection => talk.handle_connection(edit connection, loaded),
+    talk.send_goodbye,
+  )
+  if not has_listened { tasks.quit(1) }
+}

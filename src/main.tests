@@ -1,0 +1,102 @@
+// These tests run the real main on a simulated network, with the sample catalog.
+import json
+import server/scenarios { checkpoint, send_sigterm, write_bytes }
+import ./protocol
+
+const sample: [u8] = embed "../sample/catalog.json"
+const early_vin = "1RT0EARLY4K000001"
+
+fn with_server(scenario: fn()) {
+  scenarios.run(
+    main,
+    settings: ["--listen", "127.0.0.1:8090", "--catalog", "catalog.json"],
+    files: [("catalog.json", sample)],
+    scenario,
+  )
+}
+
+fn call(id: Str, method: Str, args: Str) -> Text {
+  json.object().text("id", id).text("method", method).raw("args", args).finish()
+}
+
+fn identify(id: Str, vin: Str) -> Text {
+  call(id, "identify_vehicle", json.object().text("vin", vin).finish())
+}
+
+fn batch_line(id: Str, calls: [Text]) -> Text {
+  json.object().text("batch", id).raw("calls", "[{calls.join(",")}]").finish() + "\n"
+}
+
+// Sends text on the named connection, and returns the lines that come back.
+fn send(connection: Str, text: Str) -> List<Text> {
+  write_bytes(connection, text, 1s).bytes().utf8_lossy().lines().map(line => copy line)
+}
+
+// Sends a batch, and returns "ID ok" or "ID CODE" for each reply, in the order of their ids.
+fn outcomes(calls: [Text]) -> List<Text> {
+  var lines = send("terminal", batch_line("b", calls))
+  expect lines.pop() == `{"batch":"b","done":true}`
+  lines
+    .map(line => {
+      reply = json.parse(line)
+      "{reply.at("id").text()} {reply.at("error").at("code").opt_text() else "ok"}"
+    })
+    .sorted()
+}
+
+test "a VIN identifies a vehicle's engine and build date" with scenarios {
+  with_server(() => {
+    expect send("a", batch_line("7", [identify("car", early_vin)])) == [
+      `{"batch":"7","id":"car","result":`
+        + `{"model":"2004 Ridgeway 1500","engine":"V6-3.8","built":"2004-02-16"}}`,
+      `{"batch":"7","done":true}`,
+    ]
+  })
+}
+
+test "a call that is wrong or unreadable fails alone" with scenarios {
+  with_server(() => {
+    expect outcomes([
+      identify("a", "no such VIN"),
+      call("b", "sell_part", `{}`),
+      call("c", "identify_vehicle", `{"vim":"1RT0EARLY4K000001"}`),
+      call("d", "identify_vehicle", `{"vin":"x","vin":"1RT0EARLY4K000001"}`),
+      `{"id":"e"}`,
+      identify("f", early_vin),
+    ])
+      == ["a unknown_vehicle", "b unknown_method", "c bad_call", "d bad_call", "e bad_call", "f ok"]
+    expect outcomes([]) == []
+  })
+}
+
+test "a line that isn't a batch closes the connection" with scenarios {
+  bad_line: Text = each(
+    "hello\n",
+    `{"calls":[]}` + "\n",
+    batch_line("b", [`{"method":"identify_vehicle"}`]),
+    batch_line("b", [identify("car", early_vin), identify("car", early_vin)]),
+    batch_line("b", List.filled_by(101, index => identify("{index}", early_vin))),
+  )
+  with_server(() => {
+    reply = write_bytes("a", bad_line + batch_line("next", []), 1s)
+    expect json.parse(reply.bytes()).at("error").at("code").text() == "bad_batch"
+    expect reply.is_closed()
+  })
+}
+
+test "a line over the limit is refused" with scenarios {
+  with_server(() => {
+    expect send("a", " ".repeat(protocol.max_line_size + 1) + "\n")
+      == [`{"error":{"code":"too_long","message":"the limit is 262144 bytes"}}`]
+  })
+}
+
+test "a shutdown doesn't wait for an idle terminal" with scenarios {
+  with_server(() => {
+    expect outcomes([identify("car", early_vin)]) == ["car ok"]
+    since = checkpoint()
+    send_sigterm()
+    expect since.exit_codes() == [0]
+    expect checkpoint().at - since.at < 1000
+  })
+}
