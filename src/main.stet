@@ -8,6 +8,7 @@ import settings
 import tasks
 import server/listener
 import ./catalog { Catalog }
+import ./listing { Listing }
 import ./talk
 
 data Options is cli.Cli {
@@ -17,7 +18,7 @@ data Options is cli.Cli {
 
 fn main() {
   Options { listen: address, catalog: file } = cli.read<Options>("parts-counter")
-  loaded = settings.json_file<Catalog>(file.path())
+  loaded = Catalog(settings.json_file<Listing>(file.path()))
   has_listened = listener.serve(
     address.host,
     address.port,

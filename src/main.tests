@@ -5,6 +5,7 @@ import ./protocol
 
 const sample: [u8] = embed "../sample/catalog.json"
 const early_vin = "1RT0EARLY4K000001"
+const small_car = `{"engine":"L4-2.2","built":"2005-03-10"}`
 
 fn with_server(scenario: fn()) {
   scenarios.run(
@@ -21,6 +22,10 @@ fn call(id: Str, method: Str, args: Str) -> Text {
 
 fn identify(id: Str, vin: Str) -> Text {
   call(id, "identify_vehicle", json.object().text("vin", vin).finish())
+}
+
+fn list_parts(id: Str, vehicle: Str, repair: Str) -> Text {
+  call(id, "list_parts", json.object().raw("vehicle", vehicle).text("repair", repair).finish())
 }
 
 fn batch_line(id: Str, calls: [Text]) -> Text {
@@ -51,6 +56,18 @@ test "a VIN identifies a vehicle's engine and build date" with scenarios {
         + `{"model":"2004 Ridgeway 1500","engine":"V6-3.8","built":"2004-02-16"}}`,
       `{"batch":"7","done":true}`,
     ]
+  })
+}
+
+test "a repair lists the parts of the version that fits the vehicle" with scenarios {
+  with_server(() => {
+    expect send("a", batch_line("7", [list_parts("job", small_car, "water pump")]))[0]
+      == `{"batch":"7","id":"job","result":{"WP-900":1,"BT-8":4}}`
+    expect outcomes([
+      list_parts("a", small_car, "thermostat"),
+      list_parts("b", small_car, "muffler"),
+      list_parts("c", `{"engine":"L4-2.2","built":"2005-02-30"}`, "water pump"),
+    ]) == ["a repair_does_not_apply", "b unknown_repair", "c bad_call"]
   })
 }
 

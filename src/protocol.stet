@@ -1,6 +1,7 @@
 // The lines of JSON that a terminal and the server exchange.
 import json { Json }
 import ./calls { Failure, Outcome, Request }
+import ./vehicle { Vehicle }
 
 pub const max_line_size = 256 << 10
 const max_calls = 100
@@ -10,6 +11,7 @@ pub data Batch { id: Text, calls: List<Call> }
 pub data Call { id: Text, request: Request }
 
 data IdentifyVehicleArgs is Json { vin: Text }
+data ListPartsArgs is Json { vehicle: Vehicle, repair: Text }
 
 // Fails only if the replies couldn't be addressed. Any other mistake in a call belongs to that call
 // alone, which is why a repeated name is let through here and refused in `read_request`.
@@ -45,6 +47,10 @@ fn read_method(call: json.Node) -> Request {
   method = call.at("method").text()
   match method {
     "identify_vehicle" => :identify_vehicle(args.decode_strict<IdentifyVehicleArgs>().vin)
+    "list_parts" => {
+      ListPartsArgs { vehicle, repair } = args.decode_strict<ListPartsArgs>()
+      :list_parts(vehicle, repair)
+    }
     else => fail Failure { code: :unknown_method, message: "there is no method {method}" }
   }
 }
@@ -53,6 +59,7 @@ pub fn Batch.reply_line(self, call: Size, outcome: Outcome) -> Text {
   head = json.object().put("batch", @id).put("id", @calls[call].id)
   line(match outcome {
     :answered(:vehicle(vehicle)) => head.put("result", vehicle)
+    :answered(:parts(parts)) => head.put("result", parts)
     :failed(failure) => head.object("error", error_object(failure.code.name, failure.message))
   })
 }
