@@ -86,6 +86,28 @@ test "a call that is wrong or unreadable fails alone" with scenarios {
   })
 }
 
+test "a call uses an earlier answer, and fails if that call did" with scenarios {
+  with_server(() => {
+    expect outcomes([
+      identify("a", "no such VIN"),
+      identify("b", early_vin),
+      list_parts("c", `"@a"`, "thermostat"),
+      list_parts("d", `"@b"`, "thermostat"),
+    ]) == ["a unknown_vehicle", "b ok", "c dependency_failed", "d ok"]
+  })
+}
+
+test "a reference has to name an earlier call with the right kind of answer" with scenarios {
+  reference = each(`"@a"`, `"@b"`, `"@c"`, `"@nobody"`)
+  with_server(() => {
+    expect outcomes([
+      list_parts("a", small_car, "water pump"),
+      list_parts("b", reference, "water pump"),
+      identify("c", early_vin),
+    ]) == ["a ok", "b bad_reference", "c ok"]
+  })
+}
+
 test "a line that isn't a batch closes the connection" with scenarios {
   bad_line: Text = each(
     "hello\n",

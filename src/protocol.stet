@@ -1,17 +1,12 @@
 // The lines of JSON that a terminal and the server exchange.
 import json { Json }
-import ./calls { Failure, Outcome, Request }
+import ./batch { Batch, Call }
+import ./calls { Failure, Input, Outcome, Request }
 import ./vehicle { Vehicle }
 
 pub const max_line_size = 256 << 10
 const max_calls = 100
 const max_id_size = 64
-
-pub data Batch { id: Text, calls: List<Call> }
-pub data Call { id: Text, request: Request }
-
-data IdentifyVehicleArgs is Json { vin: Text }
-data ListPartsArgs is Json { vehicle: Vehicle, repair: Text }
 
 // Fails only if the replies couldn't be addressed. Any other mistake in a call belongs to that call
 // alone, which is why a repeated name is let through here and refused in `read_request`.
@@ -20,43 +15,56 @@ pub fn read_batch(line: [u8]) -> Batch fails json.Error {
   document = json.parse_with(line, options)
   document.deny_unknown_names(["batch", "calls"])
 
-  var batch = Batch { id: document.at("batch").text(1, max_id_size), calls: [] }
+  batch_id = document.at("batch").text(1, max_id_size)
+  var earlier = List<Call>()
   for node in document.at("calls").items() {
-    if batch.calls.size == max_calls { fail node.error("is over the limit of {max_calls} calls") }
+    if earlier.size == max_calls { fail node.error("is over the limit of {max_calls} calls") }
     id = node.at("id").text(1, max_id_size)
-    if batch.calls.any(call => call.id == id) { fail node.at("id").error("is used twice") }
+    if earlier.any(call => call.id == id) { fail node.at("id").error("is used twice") }
 
-    request = read_request(node) catch failure { :malformed(failure) }
-    batch.calls.push(Call { id, request })
+    request = read_request(node, earlier) catch error {
+      match error {
+        Failure(failure) => :malformed(failure)
+        json.Error(wrong) =>
+          :malformed(Failure { code: :bad_call, message: wrong.public_message() })
+      }
+    }
+
+    earlier.push(Call { id, request })
   }
 
-  batch
+  Batch { id: batch_id, calls: earlier }
 }
 
-fn read_request(call: json.Node) -> Request fails Failure {
-  read_method(call) catch json.Error(error) {
-    fail Failure { code: :bad_call, message: error.public_message() }
-  }
-}
-
-fn read_method(call: json.Node) -> Request {
+fn read_request(call: json.Node, earlier: [Call]) -> Request {
   call.deny_unknown_names(["id", "method", "args"])
   if call.has_duplicate_names() { fail call.error("repeats a name in one object") }
 
   args = call.at("args")
   method = call.at("method").text()
   match method {
-    "identify_vehicle" => :identify_vehicle(args.decode_strict<IdentifyVehicleArgs>().vin)
+    "identify_vehicle" => {
+      args.deny_unknown_names(["vin"])
+      :identify_vehicle(args.at("vin").text())
+    }
     "list_parts" => {
-      ListPartsArgs { vehicle, repair } = args.decode_strict<ListPartsArgs>()
-      :list_parts(vehicle, repair)
+      args.deny_unknown_names(["vehicle", "repair"])
+      :list_parts(read_input<Vehicle>(args.at("vehicle"), earlier), args.at("repair").text())
     }
     else => fail Failure { code: :unknown_method, message: "there is no method {method}" }
   }
 }
 
-pub fn Batch.reply_line(self, call: Size, outcome: Outcome) -> Text {
-  head = json.object().put("batch", @id).put("id", @calls[call].id)
+// Reads a T, or a reference such as "@car", which stands for the answer of the call "car".
+fn read_input<T: Json + Owned>(node: json.Node, earlier: [Call]) -> Input<T> {
+  id = node.as_text()?.strip_prefix("@") else return :given(node.decode_strict<T>())
+  position = earlier.find_where(call => call.id == id)
+    else fail Failure { code: :bad_reference, message: "no earlier call has the id {id}" }
+  :answer_of(position)
+}
+
+pub fn reply_line(batch: Batch, call: Size, outcome: Outcome) -> Text {
+  head = json.object().put("batch", batch.id).put("id", batch.calls[call].id)
   line(match outcome {
     :answered(:vehicle(vehicle)) => head.put("result", vehicle)
     :answered(:parts(parts)) => head.put("result", parts)
@@ -64,7 +72,9 @@ pub fn Batch.reply_line(self, call: Size, outcome: Outcome) -> Text {
   })
 }
 
-pub fn Batch.done_line(self) -> Text { line(json.object().put("batch", @id).put("done", true)) }
+pub fn done_line(batch: Batch) -> Text {
+  line(json.object().put("batch", batch.id).put("done", true))
+}
 
 // The last line on a connection that the server is about to close.
 pub fn closing_line(code: Str, message: Str) -> Text {

@@ -2,9 +2,10 @@
 import net
 import tasks
 import server/listener
-import ./calls { Outcome }
+import ./batch { Batch }
+import ./calls
 import ./catalog { Catalog }
-import ./protocol { Batch }
+import ./protocol
 
 pub const options: listener.Options = listener.Options {
   idle_timeout: 1h,  // A terminal stays connected between customers.
@@ -31,15 +32,16 @@ pub fn handle_connection(edit connection: listener.Connection, catalog: Catalog)
 }
 
 fn answer_batch(edit connection: listener.Connection, catalog: Catalog, batch: Batch) {
-  for index, call in batch.calls {
-    outcome = Outcome.answered(calls.answer(catalog, call.request)) catch failure {
-      :failed(failure)
-    }
+  batch.run(
+    (request, answers) => calls.answer(catalog, request, answers),
+    (call, outcome) => {
+      connection.send(protocol.reply_line(batch, call, outcome))
+      connection.flush()  // Or it could be held back until the slowest call has finished.
+    },
+  )
 
-    connection.send(batch.reply_line(index, outcome))
-  }
-
-  connection.send(batch.done_line())
+  connection.send(protocol.done_line(batch))
+  connection.flush()
 }
 
 pub fn send_goodbye(socket: net.Conn, reason: listener.EndReason) {

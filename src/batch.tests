@@ -1,0 +1,77 @@
+import sim
+import ./calls { Input }
+import ./listing { PartList }
+
+type Behavior = quick | slow | failing | slowly_failing | panicking
+
+// The repair's name says how the call behaves.
+fn call_that(behavior: Behavior, uses_call: Size?) -> Call {
+  request: Request = match uses_call {
+    some(call) => :list_parts(:answer_of(call), behavior.name)
+    none => :identify_vehicle(behavior.name)
+  }
+
+  Call { id: behavior.name, request }
+}
+
+fn behave(request: Request, answers: Answers) -> Answer fails Failure {
+  expect answers.keys() == request.references()
+  (:identify_vehicle(name) | :list_parts(_, name)) = request else panic("not from call_that")
+  if name.starts_with("slow") { _ = tasks.sleep(1s) }
+  if name == "panicking" { panic("a bug in one call") }
+  if name.ends_with("failing") { fail Failure { code: :unknown_vehicle, message: "" } }
+  :parts(PartList())
+}
+
+// Returns each reply's call and code, in the order that they were sent.
+fn replies(take calls: List<Call>) -> List<(Int, Text)> {
+  var sent = List<(Int, Text)>()
+  Batch { id: "b", calls }.run(behave, (call, outcome) => {
+    sent.push((call, if outcome is :failed(failure) { failure.code.name } else { "ok" }))
+  })
+
+  sent
+}
+
+test "a slow call holds up only the calls that need it" {
+  sent = replies([
+    call_that(:slow, none),
+    call_that(:quick, 0),
+    call_that(:quick, none),
+    call_that(:quick, 2),
+  ])
+  expect sent == [(2, "ok"), (3, "ok"), (0, "ok"), (1, "ok")]
+}
+
+test "a panic in a call fails only the calls that need it" {
+  sim.allow_panics(1)
+  sent = replies([call_that(:panicking, none), call_that(:quick, 0), call_that(:slow, none)])
+  expect sent == [(0, "stopped"), (1, "dependency_failed"), (2, "ok")]
+}
+
+data Planned { is_slow: Bool, is_failing: Bool, uses_call: u8? }
+type Plans = List<Planned> where it.size <= 8
+
+test "in any order, each call gets the one reply that running them in turn would give" (
+  plans: Plans,
+) {
+  var calls = List<Call>(), expected = List<(Int, Text)>()
+  for index, plan in plans {
+    uses_call: Size? = if index > 0 { plan.uses_call.map(call => Int(call) % index) } else { none }
+    behavior: Behavior = match (plan.is_slow, plan.is_failing) {
+      (false, false) => :quick
+      (true, false) => :slow
+      (false, true) => :failing
+      (true, true) => :slowly_failing
+    }
+
+    calls.push(call_that(behavior, uses_call))
+    if uses_call is some(call) and expected[call].1 != "ok" {
+      expected.push((index, "dependency_failed"))
+    } else {
+      expected.push((index, if plan.is_failing { "unknown_vehicle" } else { "ok" }))
+    }
+  }
+
+  expect simulate(only: [], () => replies(calls)).sorted() == expected
+}
