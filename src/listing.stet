@@ -1,14 +1,18 @@
 // The catalog file, as the shop writes it.
 import json { Json }
-import ./vehicle { Fitment, Vehicle }
+import ./vehicle { Fitment, Vehicle, is_listed_for }
 
 pub type PartNumber = Text where 1 <= it.size <= 64
 pub type Quantity = Int where 1 <= it <= 9999
 pub type PartList = Map<PartNumber, Quantity>
+pub type Money = Decimal(2)
+pub type Price = Money where 0 <= it <= 1_000_000
+pub type OnHand = Int where 0 <= it <= 1_000_000
 
 pub data Listing {
   vehicles: Map<Text, Vehicle> = Map(),             // by VIN
   repairs: Map<Text, List<RepairVersion>> = Map(),  // by name
+  parts: Map<PartNumber, Part> = Map(),
 }
 
 pub Listing is Json
@@ -16,3 +20,53 @@ pub Listing is Json
 // What a repair takes on the vehicles that this version of it fits.
 pub data RepairVersion { fits: List<Fitment>, parts: PartList }
   where not parts.is_empty(), "needs at least one part"
+
+pub data Part {
+  name: Text,
+  fits: List<Fitment> = [],
+  stock: Stock? = none,
+  contains: PartList = Map(),  // A part that contains others is a kit.
+  replaced_by: List<PartList> = [],  // Any one of these lists will do, in this direction only.
+  interchanges_with: List<PartNumber> = [],  // These go both ways, whichever part lists them.
+}
+
+pub data Stock { on_hand: OnHand, price: Price }
+
+pub type Reason = replaced | interchange | kit_contents
+
+// One of `part` isn't needed if all of `by` is there instead.
+pub data Substitution { part: PartNumber, reason: Reason, by: PartList }
+
+pub fn Part.is_kit(self) -> Bool { not @contains.is_empty() }
+
+pub spec fn Listing.allows(self, substitution: Substitution) -> Bool {
+  Substitution { part: number, reason, by } = substitution
+  match reason {
+    :replaced => @parts.get(number) is some(part) and part.replaced_by.has(by)
+    :kit_contents => @parts.get(number) is some(part) and by.size > 0 and by == part.contains
+    :interchange => by.size == 1 and every other, quantity in by {
+      quantity == 1 and (@lists_interchange(number, other) or @lists_interchange(other, number))
+    }
+  }
+}
+
+pub spec fn Listing.lists_interchange(self, number: PartNumber, other: PartNumber) -> Bool {
+  @parts.get(number) is some(part) and part.interchanges_with.has(other)
+}
+
+pub spec fn Listing.is_made_for(self, number: PartNumber, vehicle: Vehicle) -> Bool {
+  @parts.get(number) is some(part)
+    and is_listed_for(part.fits, vehicle)
+    and every inner, _ in part.contains {
+      @parts.get(inner) is some(content) and is_listed_for(content.fits, vehicle)
+    }
+}
+
+// A kit fits only if everything in it does too.
+pub fn Listing.fits(self, number: PartNumber, vehicle: Vehicle) -> Bool {
+  claim result == @is_made_for(number, vehicle)
+
+  part = @parts[number]
+  vehicle.matches(part.fits)
+    and part.contains.all((inner, _) => vehicle.matches(@parts[inner].fits))
+}
