@@ -1,0 +1,33 @@
+fn column(cost: Int, limit: Size, amounts: [(Size, Int)]) -> Column {
+  Column { cost, limit, amounts: Map.of_pairs(amounts) }
+}
+
+// Returns the cost, and then each column's use, in hundredths.
+fn solve(take needs: List<Int>, take columns: List<Column>, steps: Int = 1000) -> List<Int>? {
+  var effort = Effort { steps_left: steps }
+  relaxation = try relax(Problem { needs, columns }, edit effort)
+  ([relaxation.cost] + relaxation.uses).map(value => Int(100 * value.numerator / value.denominator))
+}
+
+test "it takes a fraction of the pack that's cheapest for each piece" {
+  expect solve([6], [column(3, 9, [(0, 1)]), column(10, 9, [(0, 4)])]) == [1500, 0, 150]
+}
+
+test "it goes on to a dearer column when the cheap one reaches its limit" {
+  expect solve([6], [column(3, 9, [(0, 1)]), column(10, 1, [(0, 4)])]) == [1600, 200, 100]
+}
+
+test "a column can meet one row by taking from another" {
+  expect solve([2, 0], [column(0, 9, [(0, 1), (1, -3)]), column(5, 9, [(1, 1)])])
+    == [3000, 200, 600]
+}
+
+test "three kits that overlap in pairs are each used half" {
+  kits = [(0, 1), (1, 2), (0, 2)].map(((a, b)) => column(1, 1, [(a, 1), (b, 1)]))
+  expect solve([1, 1, 1], kits) == [150, 50, 50, 50]
+}
+
+expect solve([], []) == [0]
+expect solve([1], []) is none
+expect solve([5], [column(1, 4, [(0, 1)])]) is none
+expect solve([1], [column(1, 4, [(0, 1)])], steps: 3) fails TooComplex {}
