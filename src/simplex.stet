@@ -10,6 +10,10 @@ pub data Problem { needs: List<Int>, columns: List<Column> }
 // Each use gives `amounts` to some rows, and takes from those whose amounts are negative.
 pub data Column { cost: i128, limit: Size, amounts: Map<Size, Int> } where cost >= 0
 
+pub fn Problem.size(self) -> Int {
+  @needs.size + @columns.sum(column => 1 + column.amounts.size)
+}
+
 pub data Fraction { numerator: i128, denominator: i128 } where denominator > 0
 pub data Relaxation { cost: Fraction, uses: List<Fraction> }
 
@@ -45,7 +49,7 @@ type Tableau {
 // Returns none if even fractions can't meet the needs.
 pub fn relax(problem: Problem, edit effort: Effort) -> Relaxation? fails TooComplex {
   var tableau = Tableau(problem)
-  effort.spend(problem.needs.size + problem.columns.sum(column => 1 + column.amounts.size))
+  effort.spend(problem.size())
   while tableau.first_out_of_range() is some(row) {
     if tableau.equations[row].constant > 0 { tableau.flip(row) }
     tableau.pivot(row, try tableau.cheapest_to_raise(row), edit effort)

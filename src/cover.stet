@@ -1,0 +1,134 @@
+// Finds the cheapest whole-number solution of a covering problem, by branch and bound.
+//
+// Most lines of a parts list have nothing to do with each other once the kits are chosen. So the
+// search settles the widest kits first, and then solves each independent group by itself, which
+// adds their times where a plain search would multiply them.
+import graph
+import ./simplex { Column, Effort, Problem, Relaxation, TooComplex }
+
+pub data Cover { cost: i128, uses: List<Size> }
+
+// Rows that share no column with any others. `columns` has their columns' positions in the whole.
+data Group { problem: Problem, columns: List<Size> }
+data RelaxedGroup { group: Group, relaxation: Relaxation }
+
+pub fn cheapest(problem: Problem, edit effort: Effort) -> Cover? fails TooComplex {
+  cost_of_everything = problem.columns.sum(column => column.cost * column.limit)
+  cover_groups(try relax_groups(problem, edit effort), cost_of_everything + 1, edit effort)
+}
+
+fn relax_groups(problem: Problem, edit effort: Effort) -> List<RelaxedGroup>? {
+  effort.spend(problem.size())
+  var relaxed = List<RelaxedGroup>()
+  for group in split(problem) {
+    relaxed.push(RelaxedGroup { relaxation: try simplex.relax(group.problem, edit effort), group })
+  }
+
+  relaxed
+}
+
+// Returns the cheapest cover, if it costs less than `budget`.
+fn cover_groups(groups: [RelaxedGroup], budget: i128, edit effort: Effort) -> Cover? {
+  // Until a group is solved, the total counts the least that it could cost.
+  var cost = groups.sum(relaxed => relaxed.relaxation.cost.ceiling())
+  if cost >= budget { return none }
+
+  var uses = List<Size>.filled(groups.sum(relaxed => relaxed.group.columns.size), 0)
+  for RelaxedGroup { group, relaxation } in groups {
+    cost -= relaxation.cost.ceiling()
+    found = try cover_group(group.problem, relaxation, budget - cost, edit effort)
+    cost += found.cost
+    for index, column in group.columns { uses[column] = found.uses[index] }
+  }
+
+  Cover { cost, uses }
+}
+
+fn cover_group(
+  problem: Problem,
+  relaxation: Relaxation,
+  budget: i128,
+  edit effort: Effort,
+) -> Cover? {
+  if relaxation.uses.all(used => used.is_whole()) {
+    return Cover {
+      cost: relaxation.cost.floor(),
+      uses: relaxation.uses.map(used => Size(used.floor())),
+    }
+  }
+
+  chosen = column_to_settle(problem, relaxation)
+  column = problem.columns[chosen]
+  rounded_down = Int(relaxation.uses[chosen].floor())
+
+  // The relaxed cost never falls as the count moves away from the relaxation's. So once it's too
+  // high, or there's no solution, nothing further in that direction is worth trying.
+  var best: Cover? = none
+  for (start, direction) in [(rounded_down, -1), (rounded_down + 1, 1)] {
+    var count = start
+    while 0 <= count <= column.limit {
+      groups = relax_groups(settle(problem, chosen, count), edit effort) else break
+      budget_left = (best?.cost else budget) - column.cost * count
+      if groups.sum(relaxed => relaxed.relaxation.cost.floor()) >= budget_left { break }
+
+      if cover_groups(groups, budget_left, edit effort) is some(rest) {
+        uses = rest.uses[..chosen] + [count] + rest.uses[chosen..]
+        best = Cover { cost: rest.cost + column.cost * count, uses }
+      }
+
+      count += direction
+    }
+  }
+
+  best
+}
+
+fn column_to_settle(problem: Problem, relaxation: Relaxation) -> Size {
+  priorities = List.filled_by(problem.columns.size, index => {
+    column = problem.columns[index]
+    (is_bundle(column), column.amounts.size, not relaxation.uses[index].is_whole())
+  })
+
+  priorities.find_max_by(priority => priority) else panic("some column has a fraction")
+}
+
+// Only bundles cause fractions. The other columns move single pieces, as in a network flow.
+fn is_bundle(column: Column) -> Bool {
+  amounts = column.amounts.values()
+  amounts.sum(amount => max(amount, 0)) > 1 or amounts.sum(amount => min(amount, 0)) < -1
+}
+
+// The problem that's left when one column is used exactly `count` times.
+fn settle(take problem: Problem, column: Size, count: Int) -> Problem {
+  for row, amount in problem.columns.remove(column).amounts { problem.needs[row] -= amount * count }
+  problem
+}
+
+fn split(problem: Problem) -> List<Group> {
+  // The graph's nodes are the rows, followed by the columns.
+  row_count = problem.needs.size
+  links = graph.Graph.filled_by(row_count + problem.columns.size, (edges, node) => {
+    if node >= row_count {
+      edges.add_all(problem.columns[node - row_count].amounts.keys())
+    }
+  })
+
+  components = links.connected_components()
+
+  empty = Group { problem: Problem { needs: [], columns: [] }, columns: [] }
+  var groups = List.filled(components.count, empty), new_rows = List<Size>()
+  for row, need in problem.needs {
+    edit needs = groups[components.labels[row]].problem.needs
+    new_rows.push(needs.size)
+    needs.push(need)
+  }
+
+  for index, column in problem.columns {
+    amounts = Map.of_pairs(column.amounts.map((row, amount) => (new_rows[row], amount)))
+    edit group = groups[components.labels[row_count + index]]
+    group.problem.columns.push(Column { ..column, amounts })
+    group.columns.push(index)
+  }
+
+  groups
+}
