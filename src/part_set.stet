@@ -1,0 +1,115 @@
+// A set of parts from the shelf, and what it takes for one to cover a list of needs.
+import ./listing { Listing, Money, PartList, PartNumber, Price, Substitution }
+
+pub data PartSet { picks: List<Pick>, swaps: List<Swap> }
+
+// An opened kit counts as its contents, and not as itself.
+pub data Item { part: PartNumber, price: Price, is_opened: Bool }
+pub data Pick { item: Item, quantity: Size }
+pub data Swap { substitution: Substitution, times: Size }
+
+pub fn PartSet.total(self) -> Money { @picks.sum(pick => pick.item.price * pick.quantity) }
+
+// How many of `number` the customer walks out with.
+pub spec fn PartSet.in_hand(self, listing: Listing, number: PartNumber) -> Int {
+  @picks.sum(pick => pick.quantity * count_in_item(listing, pick.item, number))
+}
+
+// Each swap does without some of one number, and calls for the parts that take their place.
+pub spec fn PartSet.covers(self, listing: Listing, needs: PartList) -> Bool {
+  every number: PartNumber {
+    @in_hand(listing, number)
+      >= count_in(needs, number) + @swaps.sum(swap => added_need(swap, number))
+  }
+}
+
+pub spec fn added_need(swap: Swap, number: PartNumber) -> Int {
+  swap.times * count_in(swap.substitution.by, number)
+    - if swap.substitution.part == number { swap.times } else { 0 }
+}
+
+spec fn count_in(list: PartList, number: PartNumber) -> Int { list.get(number) else 0 }
+
+spec fn count_in_item(listing: Listing, item: Item, number: PartNumber) -> Int {
+  if not item.is_opened {
+    return if item.part == number { 1 } else { 0 }
+  }
+
+  if listing.parts.get(item.part) is some(kit) { count_in(kit.contains, number) } else { 0 }
+}
+
+pub spec fn PartSet.is_on_shelf(self, listing: Listing) -> Bool {
+  every at, pick in @picks {
+    listing.parts.get(pick.item.part)?.stock is some(stock)
+      and pick.quantity <= stock.on_hand
+      and every earlier in 0..at { @picks[earlier].item.part != pick.item.part }
+  }
+}
+
+pub fn Item.pieces(self, listing: Listing) -> PartList {
+  claim every number: PartNumber {
+    count_in(result, number) == count_in_item(listing, self, number)
+  }
+
+  if @is_opened { listing.parts[@part].contains } else { Map.of_pairs([(@part, 1)]) }
+}
+
+pub fn PartSet.is_complete(self, listing: Listing, needs: PartList) -> Bool {
+  claim if result { @covers(listing, needs) }
+
+  var missing = Tally {}
+  missing.add_list(needs, 1)
+  for at, swap in @swaps {
+    invariant every number: PartNumber {
+      missing.count(number)
+        == count_in(needs, number) + @swaps[..at].sum(done => added_need(done, number))
+    }
+
+    missing.add(swap.substitution.part, -swap.times)
+    missing.add_list(swap.substitution.by, swap.times)
+  }
+
+  var held = Tally {}
+  for at, pick in @picks {
+    invariant every number: PartNumber {
+      held.count(number)
+        == @picks[..at].sum(done => done.quantity * count_in_item(listing, done.item, number))
+    }
+
+    held.add_list(pick.item.pieces(listing), pick.quantity)
+  }
+
+  missing.counts.all((number, count) => held.count(number) >= count)
+}
+
+pub fn PartSet.is_in_stock(self, listing: Listing) -> Bool {
+  claim if result { @is_on_shelf(listing) }
+
+  var seen = Set<PartNumber>()
+  for at, pick in @picks {
+    invariant every done in 0..at { seen.has(@picks[done].item.part) }
+    invariant every done in 0..at {
+      every earlier in 0..done { @picks[earlier].item.part != @picks[done].item.part }
+    }
+
+    if not seen.add(pick.item.part) { return false }
+  }
+
+  @picks.all(
+    pick => listing.parts[pick.item.part].stock is some(stock) and pick.quantity <= stock.on_hand
+  )
+}
+
+type Tally { counts: Map<PartNumber, Int> = Map() }
+
+fn Tally.count(self, number: PartNumber) -> Int { @counts.get(number) else 0 }
+
+fn Tally.add(edit self, added: PartNumber, amount: Int) { @counts[added] = @count(added) + amount }
+
+fn Tally.add_list(edit self, list: PartList, times: Size) {
+  claim every number: PartNumber {
+    @count(number) == (old self).count(number) + times * count_in(list, number)
+  }
+
+  for number, quantity in list { @add(number, times * quantity) }
+}

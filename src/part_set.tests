@@ -1,0 +1,47 @@
+import json
+
+fn shop() -> Listing {
+  json.decode_strict<Listing>(
+    `{"parts":{`
+      + `"OLD":{"name":"old pump","replaced_by":[{"NEW":1,"BOLT":2}]},`
+      + `"NEW":{"name":"pump","stock":{"on_hand":2,"price":50.00}},`
+      + `"BOLT":{"name":"bolt","stock":{"on_hand":9,"price":1.00}},`
+      + `"KIT":{"name":"kit","contains":{"NEW":1,"BOLT":2}}}}`
+  )
+}
+
+fn list(text: Str) -> PartList { json.decode<PartList>(text) }
+
+fn pick(part: PartNumber, quantity: Size, is_opened: Bool = false) -> Pick {
+  Pick { item: Item { part, price: 1.25, is_opened }, quantity }
+}
+
+fn set_of(picks: [Pick], replaced_pumps: Size = 0) -> PartSet {
+  substitution = Substitution { part: "OLD", reason: :replaced, by: list(`{"NEW":1,"BOLT":2}`) }
+  PartSet { picks, swaps: [Swap { substitution, times: replaced_pumps }] }
+}
+
+test "a replacement's parts come on top of those that were needed anyway" {
+  needs = list(`{"OLD":2,"BOLT":1}`)
+  expect set_of([pick("NEW", 2), pick("BOLT", 5)], 2).is_complete(shop(), needs)
+  expect not set_of([pick("NEW", 2), pick("BOLT", 4)], 2).is_complete(shop(), needs)
+  expect not set_of([pick("NEW", 2), pick("BOLT", 5)], 1).is_complete(shop(), needs)
+  expect not set_of([]).is_complete(shop(), needs)
+}
+
+test "a kit counts as itself or as its contents, but not both" {
+  opened = set_of([pick("KIT", 1, is_opened: true)])
+  whole = set_of([pick("KIT", 1)])
+  expect opened.is_complete(shop(), list(`{"NEW":1,"BOLT":2}`))
+  expect whole.is_complete(shop(), list(`{"KIT":1}`))
+  expect not each(opened, whole).is_complete(shop(), list(`{"KIT":1,"BOLT":1}`))
+}
+
+test "a set can't take more than the shelf has, even in two picks" {
+  expect set_of([pick("NEW", 2)]).is_in_stock(shop())
+  expect not set_of([pick("NEW", 3)]).is_in_stock(shop())
+  expect not set_of([pick("NEW", 2), pick("NEW", 1)]).is_in_stock(shop())
+  expect not set_of([pick("OLD", 1)]).is_in_stock(shop())
+}
+
+expect set_of([pick("NEW", 2), pick("BOLT", 5)]).total() == 8.75
