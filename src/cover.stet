@@ -67,7 +67,7 @@ fn cover_group(
   for (start, direction) in [(rounded_down, -1), (rounded_down + 1, 1)] {
     var count = start
     while 0 <= count <= column.limit {
-      groups = relax_groups(settle(problem, chosen, count), edit effort) else break
+      groups = relax_groups(settle(copy problem, chosen, count), edit effort) else break
       budget_left = (best?.cost else budget) - column.cost * count
       if groups.sum(relaxed => relaxed.relaxation.cost.floor()) >= budget_left { break }
 

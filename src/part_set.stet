@@ -38,6 +38,27 @@ spec fn count_in_item(listing: Listing, item: Item, number: PartNumber) -> Int {
   if listing.parts.get(item.part) is some(kit) { count_in(kit.contains, number) } else { 0 }
 }
 
+// Someone who needs a number that nothing may stand in for gets that very number, in full, however
+// many of the parts that it replaced are in the set.
+pub proof fn newest_number_is_supplied(
+  listing: Listing,
+  set: PartSet,
+  needs: PartList,
+  number: PartNumber,
+) {
+  require set.covers(listing, needs), every swap in set.swaps { listing.allows(swap.substitution) }
+  require listing.parts.get(number) is some(part)
+    and part.replaced_by.is_empty()
+    and not part.is_kit()
+  require every other: PartNumber {
+    not listing.lists_interchange(number, other) and not listing.lists_interchange(other, number)
+  }
+
+  claim set.in_hand(listing, number) >= count_in(needs, number)
+
+  prove every swap in set.swaps { added_need(swap, number) >= 0 }
+}
+
 pub spec fn PartSet.is_on_shelf(self, listing: Listing) -> Bool {
   every at, pick in @picks {
     listing.parts.get(pick.item.part)?.stock is some(stock)

@@ -1,0 +1,91 @@
+import ./listing { Part }
+import ./shop { for_another_engine, for_later_builds, list, look_up, replaced, stocked }
+
+// Returns the picks in the form that `list` reads, in order of their numbers.
+fn picks(needs: Str, parts: [(Str, Part)]) -> Text? {
+  var listing = Listing {}
+  for (number, part) in parts { listing.parts[number] = part }
+  set = try look_up(listing, list(needs))
+  set.picks.map(pick => "{pick.item.part}*{pick.quantity}").sorted().join(" ")
+}
+
+fn gone() -> Part { Part { name: "no longer made" } }
+
+test "a number is followed through three replacements, to a pump and an adapter" {
+  expect picks("A*2", [
+    ("A", replaced(gone(), "B")),
+    ("B", replaced(gone(), "C")),
+    ("C", replaced(gone(), "PUMP ADAPTER")),
+    ("PUMP", stocked(5, 6400)),
+    ("ADAPTER", stocked(5, 1100)),
+  ]) == "ADAPTER*2 PUMP*2"
+}
+
+test "a pump isn't offered without its adapter" {
+  adapter = each(stocked(0, 1), for_another_engine(stocked(1, 1)), for_later_builds(stocked(1, 1)))
+  old_pump = replaced(gone(), "PUMP ADAPTER")
+  expect picks("OLD", [("OLD", old_pump), ("PUMP", stocked(1, 1)), ("ADAPTER", adapter)]) is none
+}
+
+test "an old part is sold for its own number, and never for the new one" {
+  parts = [("OLD", replaced(stocked(5, 100), "NEW")), ("NEW", stocked(2, 900))]
+  expect picks("OLD*6", parts) == "NEW*1 OLD*5"
+  expect picks("OLD NEW", parts) == "NEW*1 OLD*1"
+  expect picks("NEW*3", parts) is none
+}
+
+test "a scarce part goes to the need that has no other choice" {
+  expect picks("A B", [
+    ("A", replaced(stocked(1, 900), "SHARED")),
+    ("B", replaced(gone(), "SHARED")),
+    ("SHARED", stocked(1, 100)),
+  ]) == "A*1 SHARED*1"
+}
+
+test "a kit is used just when it costs less, whether or not it was asked for" {
+  (cents, expected) = each((299, "KIT*1"), (300, "A*1 B*1"), (301, "A*1 B*1"))
+  parts = [("A", stocked(1, 100)), ("B", stocked(1, 200)), ("KIT", stocked(1, cents, "A B"))]
+  expect picks(each("A B", "KIT"), parts) == expected
+}
+
+test "packs and single parts are mixed, and a cheaper pack may leave some over" {
+  parts = [("PLUG", stocked(9, 300)), ("PACK", stocked(9, 800, "PLUG*4"))]
+  expect picks("PLUG*6", parts) == "PACK*1 PLUG*2"
+  expect picks("PLUG*7", parts) == "PACK*2"
+}
+
+test "a kit isn't offered if anything in it doesn't fit" {
+  extra = for_later_builds(gone())
+  expect picks("A", [("A", stocked(1, 900)), ("B", extra), ("KIT", stocked(1, 1, "A B"))]) == "A*1"
+}
+
+test "an old kit isn't opened to make up the kit that replaced it" {
+  parts = [
+    ("A", stocked(0, 0)),
+    ("OLD", replaced(stocked(5, 100, "A*2"), "NEW")),
+    ("NEW", stocked(5, 900, "A*2")),
+  ]
+  expect picks("NEW", parts) == "NEW*1"
+  expect picks("OLD NEW", parts) == "NEW*1 OLD*1"
+  expect picks("A*2", parts) == "OLD*1"
+}
+
+test "a free part isn't added without a need" {
+  parts = [
+    ("A", replaced(stocked(9, 0), "B*2")),
+    ("B", stocked(9, 0)),
+    ("KIT", stocked(9, 0, "A B")),
+  ]
+  expect picks("A*3", parts) == "A*3"
+}
+
+test "quantities that multiply along a chain don't overflow" {
+  var listing = Listing {}
+  for link in 0..10 {
+    listing.parts["{link}"] = replaced(gone(), "{link + 1}*9999")
+  }
+
+  listing.parts["10"] = stocked(1_000_000, 100_000_000)
+  expect look_up(listing, list("0*9999")) is none
+  expect look_up(listing, list("9*100"))?.total() == 999_900_000_000
+}
