@@ -1,7 +1,13 @@
 // The calls that a terminal can make, and what each one answers.
+import cores
 import ./catalog { Catalog }
-import ./listing { PartList }
+import ./listing { PartList, PartNumber, Quantity }
+import ./part_set { PartSet }
+import ./simplex { Effort, TooComplex }
+import ./sourcing
 import ./vehicle { Vehicle }
+
+const max_search_steps = 20_000_000
 
 // An argument is written out, or is the answer of the call at an earlier position in the batch.
 pub type Input<T> = given(T) | answer_of(Size)
@@ -9,9 +15,10 @@ pub type Input<T> = given(T) | answer_of(Size)
 pub type Request =
   | identify_vehicle(vin: Text)
   | list_parts(vehicle: Input<Vehicle>, repair: Text)
+  | find_set(vehicle: Input<Vehicle>, lists: List<Input<PartList>>)
   | malformed(Failure)  // A call that couldn't be read. It fails in its turn, like any other.
 
-pub type Answer = vehicle(Vehicle) | parts(PartList)
+pub type Answer = vehicle(Vehicle) | parts(PartList) | set(PartSet)
 pub type Answers = Map<Size, Answer>
 
 pub type Code =
@@ -23,8 +30,12 @@ pub type Code =
   | unknown_vehicle
   | unknown_repair
   | repair_does_not_apply
+  | unknown_part
+  | no_complete_set
+  | too_complex
 
-pub data Failure { code: Code, message: Text }
+// `parts` has the numbers that are to blame, if any are.
+pub data Failure { code: Code, message: Text, parts: List<PartNumber> = [] }
 
 pub type Outcome = answered(Answer) | failed(Failure)
 
@@ -32,6 +43,7 @@ pub fn Request.references(self) -> List<Size> {
   match self {
     :identify_vehicle(_) | :malformed(_) => []
     :list_parts(vehicle, _) => vehicle.references()
+    :find_set(vehicle, lists) => vehicle.references() + lists.flat_map(list => list.references())
   }
 }
 
@@ -48,6 +60,13 @@ pub fn answer(catalog: Catalog, request: Request, answers: Answers) -> Answer fa
     :identify_vehicle(vin) => :vehicle(identify_vehicle(catalog, vin))
     :list_parts(vehicle, repair) =>
       :parts(list_parts(catalog, vehicle_from(vehicle, answers), repair))
+    :find_set(input, lists) => {
+      vehicle = vehicle_from(input, answers)
+      needs = add_up(lists.map(list => parts_from(list, answers)))
+      set = cores.compute(() => find_set(catalog, vehicle, needs))
+        else fail Failure { code: :stopped, message: "the search was canceled" }
+      :set(set)
+    }
     :malformed(failure) => fail failure
   }
 }
@@ -63,6 +82,52 @@ fn vehicle_from(input: Input<Vehicle>, answers: Answers) -> Vehicle {
   }
 }
 
+fn parts_from(input: Input<PartList>, answers: Answers) -> PartList {
+  match input {
+    :given(parts) => parts
+    :answer_of(call) => {
+      :parts(parts) = answers[call]
+        else fail Failure { code: :bad_reference, message: "that answer isn't a list of parts" }
+      parts
+    }
+  }
+}
+
+fn add_up(lists: [PartList]) -> PartList {
+  claim if succeeds {
+    every number: PartNumber {
+      (result.get(number) else 0) == lists.sum(list => list.get(number) else 0)
+    }
+  }
+
+  var total = PartList()
+  for at, list in lists {
+    invariant every number: PartNumber {
+      (total.get(number) else 0) == lists[..at].sum(done => done.get(number) else 0)
+    }
+
+    add_to(edit total, list)
+  }
+
+  total
+}
+
+fn add_to(edit total: PartList, list: PartList) {
+  claim if succeeds {
+    every number: PartNumber {
+      (total.get(number) else 0) == ((old total).get(number) else 0) + (list.get(number) else 0)
+    }
+  }
+
+  for number, quantity in list {
+    total[number] = Quantity.of(quantity + (total.get(number) else 0)) else fail Failure {
+      code: :bad_call,
+      message: "the lists add up to too many",
+      parts: [number],
+    }
+  }
+}
+
 fn identify_vehicle(catalog: Catalog, vin: Str) -> Vehicle {
   catalog.listing.vehicles.get(vin)
     else fail Failure { code: :unknown_vehicle, message: "no vehicle has the VIN {vin}" }
@@ -74,4 +139,47 @@ fn list_parts(catalog: Catalog, vehicle: Vehicle, repair: Str) -> PartList {
   version = versions.first_where(version => vehicle.matches(version.fits))
     else fail Failure { code: :repair_does_not_apply, message: "{repair} isn't for this vehicle" }
   version.parts
+}
+
+fn find_set(
+  catalog: Catalog,
+  vehicle: Vehicle,
+  needs: PartList,
+  max_steps: Int = max_search_steps,
+) -> PartSet {
+  unknown = needs.keys().filter(number => not catalog.listing.parts.has(number))
+  if not unknown.is_empty() {
+    fail Failure { code: :unknown_part, message: "these aren't in the catalog", parts: unknown }
+  }
+
+  var effort = Effort { steps_left: max_steps }
+  found = sourcing.cheapest_set(catalog, vehicle, needs, edit effort) catch TooComplex(_) {
+    fail Failure {
+      code: :too_complex,
+      message: "there are too many choices, so ask for fewer parts",
+    }
+  }
+
+  found else fail shortage(catalog, vehicle, needs, edit effort)
+}
+
+// Says which needs the shelf couldn't meet even one at a time.
+fn shortage(catalog: Catalog, vehicle: Vehicle, needs: PartList, edit effort: Effort) -> Failure {
+  var parts = List<PartNumber>()
+  for number, quantity in needs {
+    alone = Map.of_pairs([(number, quantity)])
+    found = sourcing.cheapest_set(catalog, vehicle, alone, edit effort) catch TooComplex(_) {
+      return Failure { code: :no_complete_set, message: "other parts may be short as well", parts }
+    }
+
+    if found is none { parts.push(number) }
+  }
+
+  message = if parts.is_empty() {
+    "each part can be had, but they draw on the same stock and it runs out"
+  } else {
+    "the shelf has too little that fits for these"
+  }
+
+  Failure { code: :no_complete_set, message, parts }
 }

@@ -5,6 +5,7 @@ import ./protocol
 
 const sample: [u8] = embed "../sample/catalog.json"
 const early_vin = "1RT0EARLY4K000001"
+const later_vin = "1RT0LATER5K000002"
 const small_car = `{"engine":"L4-2.2","built":"2005-03-10"}`
 
 fn with_server(scenario: fn()) {
@@ -28,6 +29,10 @@ fn list_parts(id: Str, vehicle: Str, repair: Str) -> Text {
   call(id, "list_parts", json.object().raw("vehicle", vehicle).text("repair", repair).finish())
 }
 
+fn find_set(id: Str, vehicle: Str, lists: Str) -> Text {
+  call(id, "find_set", json.object().raw("vehicle", vehicle).raw("parts", lists).finish())
+}
+
 fn batch_line(id: Str, calls: [Text]) -> Text {
   json.object().text("batch", id).raw("calls", "[{calls.join(",")}]").finish() + "\n"
 }
@@ -49,6 +54,20 @@ fn outcomes(calls: [Text]) -> List<Text> {
     .sorted()
 }
 
+// Identifies the vehicle, lists both repairs, and returns the result or the error of a search.
+fn set_for(vin: Str, lists: Str, connection: Str = "terminal") -> Text {
+  lines = send(connection, batch_line("b", [
+    identify("car", vin),
+    list_parts("pump", `"@car"`, "water pump"),
+    list_parts("thermostat", `"@car"`, "thermostat"),
+    find_set("set", `"@car"`, lists),
+  ]))
+  reply = json.parse(lines.first_where(line => line.contains(`"id":"set"`)) else panic("no reply"))
+  (reply.root().get("result") else reply.at("error")).json()
+}
+
+fn total_of(set: Str) -> Text { json.parse(set).at("total").json() }
+
 test "a VIN identifies a vehicle's engine and build date" with scenarios {
   with_server(() => {
     expect send("a", batch_line("7", [identify("car", early_vin)])) == [
@@ -68,6 +87,54 @@ test "a repair lists the parts of the version that fits the vehicle" with scenar
       list_parts("b", small_car, "muffler"),
       list_parts("c", `{"engine":"L4-2.2","built":"2005-02-30"}`, "water pump"),
     ]) == ["a repair_does_not_apply", "b unknown_repair", "c bad_call"]
+  })
+}
+
+test "an old pump's number leads to a kit with the new pump and its adapter" with scenarios {
+  with_server(() => {
+    expect set_for(early_vin, `["@pump"]`)
+      == `{"total":78.80,"parts":[`
+        + `{"part":"BT-8","name":"Bolt, M8 x 30","quantity":6,"price":0.80},`
+        + `{"part":"KT-1","name":"Water pump kit","quantity":1,"price":74.00,`
+        + `"contains":{"WP-400":1,"AD-40":1,"GK-10":1}}],"substitutions":[`
+        + `{"part":"WP-100","quantity":1,"reason":"replaced","by":{"WP-200":1}},`
+        + `{"part":"WP-200","quantity":1,"reason":"replaced","by":{"WP-300":1}},`
+        + `{"part":"WP-300","quantity":1,"reason":"replaced","by":{"WP-400":1,"AD-40":1}}]}`
+  })
+}
+
+test "several lists are added up and covered together" with scenarios {
+  with_server(() => {
+    expect total_of(set_for(early_vin, `["@pump","@thermostat"]`)) == "89.00"
+    expect total_of(set_for(early_vin, `["@pump","@thermostat",{"BT-8":1}]`)) == "89.80"
+    expect total_of(set_for(early_vin, `["@pump","@pump"]`)) == "157.60"
+    expect set_for(early_vin, `[]`) == `{"total":0.00,"parts":[],"substitutions":[]}`
+  })
+}
+
+test "a search that fails names the parts that are to blame" with scenarios {
+  (lists, code, parts) = each(
+    (`[{"BT-8":1,"XX-1":1}]`, "unknown_part", `["XX-1"]`),
+    (`[{"BT-8":1,"TH-20":6,"WP-900":1}]`, "no_complete_set", `["TH-20","WP-900"]`),
+    (`[{"WP-100":4,"WP-400":4}]`, "no_complete_set", ""),
+    (`[{"BT-8":9999},{"BT-8":1}]`, "bad_call", `["BT-8"]`),
+    (`[{"BT-8":0}]`, "bad_call", ""),
+    (`["@car"]`, "bad_reference", ""),
+  )
+  with_server(() => {
+    error = json.parse(set_for(early_vin, lists))
+    expect error.at("code").text() == code
+    expect (error.root().get("parts")?.json() else "") == parts
+  })
+}
+
+test "terminals that use the same ids at once each get their own vehicle's set" with scenarios {
+  with_server(() => {
+    totals = simulate(only: [], () => tasks.map([early_vin, later_vin], vin => {
+      total_of(set_for(vin, `["@pump"]`, connection: vin))
+    }))
+
+    expect totals == ["78.80", "67.05"]
   })
 }
 

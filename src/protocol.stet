@@ -2,11 +2,17 @@
 import json { Json }
 import ./batch { Batch, Call }
 import ./calls { Failure, Input, Outcome, Request }
+import ./listing { Listing, Money, PartList, PartNumber, Reason, Substitution }
+import ./part_set { PartSet }
 import ./vehicle { Vehicle }
 
 pub const max_line_size = 256 << 10
 const max_calls = 100
 const max_id_size = 64
+
+data SetReply is Json { total: Money, parts: List<PickReply>, substitutions: List<SwapReply> }
+data PickReply { part: PartNumber, name: Text, quantity: Int, price: Money, contains: PartList? }
+data SwapReply { part: PartNumber, quantity: Int, reason: Reason, by: PartList }
 
 // Fails only if the replies couldn't be addressed. Any other mistake in a call belongs to that call
 // alone, which is why a repeated name is let through here and refused in `read_request`.
@@ -51,6 +57,13 @@ fn read_request(call: json.Node, earlier: [Call]) -> Request {
       args.deny_unknown_names(["vehicle", "repair"])
       :list_parts(read_input<Vehicle>(args.at("vehicle"), earlier), args.at("repair").text())
     }
+    "find_set" => {
+      args.deny_unknown_names(["vehicle", "parts"])
+      vehicle = read_input<Vehicle>(args.at("vehicle"), earlier)
+      var lists = List<Input<PartList>>()
+      for list in args.at("parts").items() { lists.push(read_input<PartList>(list, earlier)) }
+      :find_set(vehicle, lists)
+    }
     else => fail Failure { code: :unknown_method, message: "there is no method {method}" }
   }
 }
@@ -63,13 +76,37 @@ fn read_input<T: Json + Owned>(node: json.Node, earlier: [Call]) -> Input<T> {
   :answer_of(position)
 }
 
-pub fn reply_line(batch: Batch, call: Size, outcome: Outcome) -> Text {
+pub fn reply_line(listing: Listing, batch: Batch, call: Size, outcome: Outcome) -> Text {
   head = json.object().put("batch", batch.id).put("id", batch.calls[call].id)
   line(match outcome {
     :answered(:vehicle(vehicle)) => head.put("result", vehicle)
     :answered(:parts(parts)) => head.put("result", parts)
-    :failed(failure) => head.object("error", error_object(failure.code.name, failure.message))
+    :answered(:set(set)) => head.put("result", set_reply(listing, set))
+    :failed(Failure { code, message, parts }) => {
+      error = error_object(code.name, message)
+      head.object("error", if parts.is_empty() { error } else { error.put("parts", parts) })
+    }
   })
+}
+
+fn set_reply(listing: Listing, set: PartSet) -> SetReply {
+  parts = set.picks.map(pick => {
+    part = listing.parts[pick.item.part]
+    PickReply {
+      part: pick.item.part,
+      name: part.name,
+      quantity: pick.quantity,
+      price: pick.item.price,
+      contains: if part.is_kit() { part.contains } else { none },
+    }
+  })
+
+  substitutions = set.swaps.map(swap => {
+    Substitution { part, reason, by } = swap.substitution
+    SwapReply { part, quantity: swap.times, reason, by }
+  })
+
+  SetReply { total: set.total(), parts, substitutions }
 }
 
 pub fn done_line(batch: Batch) -> Text {

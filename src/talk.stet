@@ -35,7 +35,7 @@ fn answer_batch(edit connection: listener.Connection, catalog: Catalog, batch: B
   batch.run(
     (request, answers) => calls.answer(catalog, request, answers),
     (call, outcome) => {
-      connection.send(protocol.reply_line(batch, call, outcome))
+      connection.send(protocol.reply_line(catalog.listing, batch, call, outcome))
       connection.flush()  // Or it could be held back until the slowest call has finished.
     },
   )
