@@ -7,7 +7,7 @@ import ./simplex { Effort, TooComplex }
 import ./sourcing
 import ./vehicle { Vehicle }
 
-const max_search_steps = 20_000_000
+const max_search_steps = 100_000_000  // one or two seconds
 
 // An argument is written out, or is the answer of the call at an earlier position in the batch.
 pub type Input<T> = given(T) | answer_of(Size)
@@ -18,7 +18,7 @@ pub type Request =
   | find_set(vehicle: Input<Vehicle>, lists: List<Input<PartList>>)
   | malformed(Failure)  // A call that couldn't be read. It fails in its turn, like any other.
 
-pub type Answer = vehicle(Vehicle) | parts(PartList) | set(PartSet)
+pub type Answer = vehicle(Vehicle) | parts(PartList) | set(PartSet, is_cheapest: Bool)
 pub type Answers = Map<Size, Answer>
 
 pub type Code =
@@ -63,9 +63,8 @@ pub fn answer(catalog: Catalog, request: Request, answers: Answers) -> Answer fa
     :find_set(input, lists) => {
       vehicle = vehicle_from(input, answers)
       needs = add_up(lists.map(list => parts_from(list, answers)))
-      set = cores.compute(() => find_set(catalog, vehicle, needs))
+      cores.compute(() => find_set(catalog, vehicle, needs))
         else fail Failure { code: :stopped, message: "the search was canceled" }
-      :set(set)
     }
     :malformed(failure) => fail failure
   }
@@ -146,13 +145,13 @@ fn find_set(
   vehicle: Vehicle,
   needs: PartList,
   max_steps: Int = max_search_steps,
-) -> PartSet {
+) -> Answer {
   unknown = needs.keys().filter(number => not catalog.listing.parts.has(number))
   if not unknown.is_empty() {
     fail Failure { code: :unknown_part, message: "these aren't in the catalog", parts: unknown }
   }
 
-  var effort = Effort { steps_left: max_steps }
+  var effort = Effort { steps_left: max_steps, reserve: max_steps / 2 }
   found = sourcing.cheapest_set(catalog, vehicle, needs, edit effort) catch TooComplex(_) {
     fail Failure {
       code: :too_complex,
@@ -160,7 +159,8 @@ fn find_set(
     }
   }
 
-  found else fail shortage(catalog, vehicle, needs, edit effort)
+  set = found else fail shortage(catalog, vehicle, needs, edit effort)
+  :set(set, is_cheapest: not effort.was_cut_short)
 }
 
 // Says which needs the shelf couldn't meet even one at a time.

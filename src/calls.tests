@@ -2,13 +2,24 @@ import time { Date }
 import ./listing { Listing }
 import ./shop { list, stocked }
 
-test "a search that runs out of steps doesn't say that the shelf is short" {
+test "with fewer steps a search settles for a dearer set and says so, and then gives up" {
   var listing = Listing {}
-  listing.parts["A"] = stocked(1, 100)
+  listing.parts["PLUG"] = stocked(9, 300)
+  listing.parts["PACK"] = stocked(9, 800, "PLUG*4")
+  plugs = Catalog(listing)
   vehicle = Vehicle { engine: "V6", built: Date { year: 2004, month: 2, day: 16 } }
-  expect find_set(Catalog(listing), vehicle, list("A"), max_steps: 100).total() == 1
-  expect find_set(Catalog(listing), vehicle, list("A"), max_steps: 2) fails Failure {
-    code: :too_complex,
-    ..,
+
+  var outcomes = List<Text>()
+  for max_steps in reverse 0..200 {
+    found = find_set(plugs, vehicle, list("PLUG*7"), max_steps) catch failure {
+      outcomes.push(failure.code.name)
+      continue
+    }
+
+    :set(set, is_cheapest) = found else panic("not a set")
+    outcomes.push("{set.total()} {is_cheapest}")
   }
+
+  outcomes.dedup()
+  expect outcomes == ["16.00 true", "17.00 false", "too_complex"]
 }

@@ -1,7 +1,7 @@
 // Finds the cheapest whole-number solution of a covering problem, by branch and bound.
 //
 // Most lines of a parts list have nothing to do with each other once the kits are chosen. So the
-// search settles the widest kits first, and then solves each independent group by itself, which
+// search settles the kits first, and then solves each independent group by itself, which
 // adds their times where a plain search would multiply them.
 import graph
 import ./simplex { Column, Effort, Problem, Relaxation, TooComplex }
@@ -12,9 +12,9 @@ pub data Cover { cost: i128, uses: List<Size> }
 data Group { problem: Problem, columns: List<Size> }
 data RelaxedGroup { group: Group, relaxation: Relaxation }
 
+// If `effort` runs low, this returns the best cover so far, and sets `effort.was_cut_short`.
 pub fn cheapest(problem: Problem, edit effort: Effort) -> Cover? fails TooComplex {
-  cost_of_everything = problem.columns.sum(column => column.cost * column.limit)
-  cover_groups(try relax_groups(problem, edit effort), cost_of_everything + 1, edit effort)
+  cover_groups(try relax_groups(problem, edit effort), none, edit effort)
 }
 
 fn relax_groups(problem: Problem, edit effort: Effort) -> List<RelaxedGroup>? {
@@ -27,16 +27,17 @@ fn relax_groups(problem: Problem, edit effort: Effort) -> List<RelaxedGroup>? {
   relaxed
 }
 
-// Returns the cheapest cover, if it costs less than `budget`.
-fn cover_groups(groups: [RelaxedGroup], budget: i128, edit effort: Effort) -> Cover? {
+// Returns the cheapest cover, if it costs less than `budget`. There's no budget until some other
+// cover has been found.
+fn cover_groups(groups: [RelaxedGroup], budget: i128?, edit effort: Effort) -> Cover? {
   // Until a group is solved, the total counts the least that it could cost.
   var cost = groups.sum(relaxed => relaxed.relaxation.cost.ceiling())
-  if cost >= budget { return none }
+  if not is_under(budget, cost) { return none }
 
   var uses = List<Size>.filled(groups.sum(relaxed => relaxed.group.columns.size), 0)
   for RelaxedGroup { group, relaxation } in groups {
     cost -= relaxation.cost.ceiling()
-    found = try cover_group(group.problem, relaxation, budget - cost, edit effort)
+    found = try cover_group(group.problem, relaxation, budget.map(all => all - cost), edit effort)
     cost += found.cost
     for index, column in group.columns { uses[column] = found.uses[index] }
   }
@@ -47,7 +48,7 @@ fn cover_groups(groups: [RelaxedGroup], budget: i128, edit effort: Effort) -> Co
 fn cover_group(
   problem: Problem,
   relaxation: Relaxation,
-  budget: i128,
+  budget: i128?,
   edit effort: Effort,
 ) -> Cover? {
   if relaxation.uses.all(used => used.is_whole()) {
@@ -67,9 +68,14 @@ fn cover_group(
   for (start, direction) in [(rounded_down, -1), (rounded_down + 1, 1)] {
     var count = start
     while 0 <= count <= column.limit {
+      budget_left = (best?.cost else budget).map(all => all - column.cost * count)
+      if budget_left is not none and effort.is_low() {
+        effort.was_cut_short = true
+        return best
+      }
+
       groups = relax_groups(settle(copy problem, chosen, count), edit effort) else break
-      budget_left = (best?.cost else budget) - column.cost * count
-      if groups.sum(relaxed => relaxed.relaxation.cost.floor()) >= budget_left { break }
+      if not is_under(budget_left, groups.sum(relaxed => relaxed.relaxation.cost.floor())) { break }
 
       if cover_groups(groups, budget_left, edit effort) is some(rest) {
         uses = rest.uses[..chosen] + [count] + rest.uses[chosen..]
@@ -83,10 +89,14 @@ fn cover_group(
   best
 }
 
+fn is_under(budget: i128?, cost: i128) -> Bool { cost < (budget else return true) }
+
+// Kits that tie several rows together come first, and the dearest of those decides the most.
 fn column_to_settle(problem: Problem, relaxation: Relaxation) -> Size {
   priorities = List.filled_by(problem.columns.size, index => {
     column = problem.columns[index]
-    (is_bundle(column), column.amounts.size, not relaxation.uses[index].is_whole())
+    joins_rows = column.amounts.count((_, amount) => amount > 0) > 1
+    (is_bundle(column), joins_rows, column.cost, not relaxation.uses[index].is_whole())
   })
 
   priorities.find_max_by(priority => priority) else panic("some column has a fraction")

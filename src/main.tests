@@ -93,7 +93,7 @@ test "a repair lists the parts of the version that fits the vehicle" with scenar
 test "an old pump's number leads to a kit with the new pump and its adapter" with scenarios {
   with_server(() => {
     expect set_for(early_vin, `["@pump"]`)
-      == `{"total":78.80,"parts":[`
+      == `{"total":78.80,"is_cheapest":true,"parts":[`
         + `{"part":"BT-8","name":"Bolt, M8 x 30","quantity":6,"price":0.80},`
         + `{"part":"KT-1","name":"Water pump kit","quantity":1,"price":74.00,`
         + `"contains":{"WP-400":1,"AD-40":1,"GK-10":1}}],"substitutions":[`
@@ -108,7 +108,8 @@ test "several lists are added up and covered together" with scenarios {
     expect total_of(set_for(early_vin, `["@pump","@thermostat"]`)) == "89.00"
     expect total_of(set_for(early_vin, `["@pump","@thermostat",{"BT-8":1}]`)) == "89.80"
     expect total_of(set_for(early_vin, `["@pump","@pump"]`)) == "157.60"
-    expect set_for(early_vin, `[]`) == `{"total":0.00,"parts":[],"substitutions":[]}`
+    expect set_for(early_vin, `[]`)
+      == `{"total":0.00,"is_cheapest":true,"parts":[],"substitutions":[]}`
   })
 }
 

@@ -10,7 +10,13 @@ pub const max_line_size = 256 << 10
 const max_calls = 100
 const max_id_size = 64
 
-data SetReply is Json { total: Money, parts: List<PickReply>, substitutions: List<SwapReply> }
+data SetReply is Json {
+  total: Money,
+  is_cheapest: Bool,
+  parts: List<PickReply>,
+  substitutions: List<SwapReply>,
+}
+
 data PickReply { part: PartNumber, name: Text, quantity: Int, price: Money, contains: PartList? }
 data SwapReply { part: PartNumber, quantity: Int, reason: Reason, by: PartList }
 
@@ -81,7 +87,7 @@ pub fn reply_line(listing: Listing, batch: Batch, call: Size, outcome: Outcome) 
   line(match outcome {
     :answered(:vehicle(vehicle)) => head.put("result", vehicle)
     :answered(:parts(parts)) => head.put("result", parts)
-    :answered(:set(set)) => head.put("result", set_reply(listing, set))
+    :answered(:set(set, is_cheapest)) => head.put("result", set_reply(listing, set, is_cheapest))
     :failed(Failure { code, message, parts }) => {
       error = error_object(code.name, message)
       head.object("error", if parts.is_empty() { error } else { error.put("parts", parts) })
@@ -89,7 +95,7 @@ pub fn reply_line(listing: Listing, batch: Batch, call: Size, outcome: Outcome) 
   })
 }
 
-fn set_reply(listing: Listing, set: PartSet) -> SetReply {
+fn set_reply(listing: Listing, set: PartSet, is_cheapest: Bool) -> SetReply {
   parts = set.picks.map(pick => {
     part = listing.parts[pick.item.part]
     PickReply {
@@ -106,7 +112,7 @@ fn set_reply(listing: Listing, set: PartSet) -> SetReply {
     SwapReply { part, quantity: swap.times, reason, by }
   })
 
-  SetReply { total: set.total(), parts, substitutions }
+  SetReply { total: set.total(), is_cheapest, parts, substitutions }
 }
 
 pub fn done_line(batch: Batch) -> Text {
