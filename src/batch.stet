@@ -1,9 +1,13 @@
-// Runs the calls of a batch side by side, each as soon as it has the answers that it needs.
+// Runs the calls of a batch side by side, each once it has the answers that it needs.
 import queue
 import tasks
 import server/listener
 import ./calls { Answer, Answers, Failure, Outcome, Request }
 import ./schedule { Schedule }
+
+// With only a few calls running for each batch, a large batch can't crowd other terminals out.
+const max_running_calls = 4
+const call_limits = tasks.Limits { memory: 256 << 20 }
 
 pub data Batch { id: Text, calls: List<Call> }
 pub data Call { id: Text, request: Request }
@@ -26,6 +30,7 @@ pub fn Batch.run(
   room = @calls.size + 1  // Neither queue ever fills, so the workers and this task can't deadlock.
   with FinishedCalls = queue.Queue<Finished>.new(room) {
     queue.Queue<Job>.new(room).feed_workers(
+      max_tasks: max_running_calls,
       start => @direct(job => start(job), () => queue.pop(finished), reply),
       job => {
         outcome = outcome_of(() => answer(@calls[job.call].request, job.answers))
@@ -69,7 +74,7 @@ fn Batch.direct(
 
 // Even a panic or an exceeded limit fails only this call.
 fn outcome_of(answer: concurrent fn() -> Answer fails Failure) -> Outcome {
-  Outcome.answered(tasks.isolated(answer)) catch error {
+  Outcome.answered(tasks.isolated(limits: call_limits, answer)) catch error {
     match error {
       Failure(failure) => :failed(failure)
       tasks.StopReport(report) => {

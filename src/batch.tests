@@ -43,6 +43,12 @@ test "a slow call holds up only the calls that need it" {
   expect sent == [(2, "ok"), (3, "ok"), (0, "ok"), (1, "ok")]
 }
 
+test "a batch runs four calls at a time" {
+  start = Clock.monotonic()
+  expect replies(List.filled(9, call_that(:slow, none))).size == 9
+  expect (Clock.monotonic() - start).seconds() == 3
+}
+
 test "a panic in a call fails only the calls that need it" {
   sim.allow_panics(1)
   sent = replies([call_that(:panicking, none), call_that(:quick, 0), call_that(:slow, none)])

@@ -1,5 +1,6 @@
 // The calls that a terminal can make, and what each one answers.
 import cores
+import tasks
 import ./catalog { Catalog }
 import ./listing { PartList, PartNumber, Quantity }
 import ./part_set { PartSet }
@@ -8,6 +9,7 @@ import ./sourcing
 import ./vehicle { Vehicle }
 
 const max_search_steps = 100_000_000  // one or two seconds
+const search_timeout = 8s             // This includes the wait for a free core.
 
 // An argument is written out, or is the answer of the call at an earlier position in the batch.
 pub type Input<T> = given(T) | answer_of(Size)
@@ -33,6 +35,7 @@ pub type Code =
   | unknown_part
   | no_complete_set
   | too_complex
+  | busy
 
 // `parts` has the numbers that are to blame, if any are.
 pub data Failure { code: Code, message: Text, parts: List<PartNumber> = [] }
@@ -63,8 +66,10 @@ pub fn answer(catalog: Catalog, request: Request, answers: Answers) -> Answer fa
     :find_set(input, lists) => {
       vehicle = vehicle_from(input, answers)
       needs = add_up(lists.map(list => parts_from(list, answers)))
-      cores.compute(() => find_set(catalog, vehicle, needs))
-        else fail Failure { code: :stopped, message: "the search was canceled" }
+      tasks.limit_waits(
+        search_timeout,
+        () => cores.compute(() => find_set(catalog, vehicle, needs)),
+      ) else fail Failure { code: :busy, message: "too many searches are waiting, so try again" }
     }
     :malformed(failure) => fail failure
   }

@@ -14,7 +14,6 @@ pub const options: listener.Options = listener.Options {
   evict_when_full: :any_idle,
   files_per_connection: 0,
   memory_per_connection: 1 << 20,
-  limits: tasks.Limits { cpu: :per_slice(10s), memory: 64 << 20 },
 }
 
 pub fn handle_connection(edit connection: listener.Connection, catalog: Catalog) {
