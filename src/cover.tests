@@ -68,3 +68,15 @@ test "forty awkward pack sizes under one kit don't multiply the work" {
 
   expect solve(Problem { needs: List.filled(40, 6), columns })?.cost == 40 * 16
 }
+
+test "in a hurry it still finds a cover if there is one, and says if it may not be the cheapest" {
+  var rng = random.new(2)
+  for _ in 0..1000 {
+    problem = random_problem(edit rng)
+    var effort = Effort { steps_left: 100_000, reserve: 100_000 - rng.below(200) }
+    found = cheapest(problem, edit effort)
+    least = least_cost(problem.needs, problem.columns)
+    expect (found is none) == (least is none)
+    expect effort.was_cut_short or found?.cost == least
+  }
+}
