@@ -53,9 +53,12 @@ type Tableau {
 pub fn relax(problem: Problem, edit effort: Effort) -> Relaxation? fails TooComplex {
   var tableau = Tableau(problem)
   effort.spend(problem.size())
-  while tableau.first_out_of_range() is some(row) {
+  var is_stalled = false
+  while tableau.row_to_mend(is_stalled) is some(row) {
     if tableau.equations[row].constant > 0 { tableau.flip(row) }
-    tableau.pivot(row, try tableau.cheapest_to_raise(row), edit effort)
+    variable = try tableau.cheapest_to_raise(row)
+    is_stalled = (tableau.cost.terms.get(variable) else 0) == 0
+    tableau.pivot(row, variable, edit effort)
   }
 
   tableau.relaxation()
@@ -77,15 +80,20 @@ fn Tableau.new(problem: Problem) -> Tableau {
   Tableau { equations, cost, limits, is_flipped: List.filled(columns.size, false) }
 }
 
-// Both this and `cheapest_to_raise` prefer the lowest variable. That's Bland's rule, without which
-// the method can go around in circles.
-fn Tableau.first_out_of_range(self) -> Size? {
-  var found: Size? = none
+// Finds an equation whose variable is out of range. Taking the shortest keeps the others short. But
+// while the cost isn't rising, the method could go around in circles. Bland's rule prevents that,
+// by taking the lowest variable, both here and for a tie in `cheapest_to_raise`.
+fn Tableau.row_to_mend(self, is_stalled: Bool) -> Size? {
+  var found: Size? = none, best_order = (0, 0)
   for row, equation in @equations {
-    if found is some(best) and @equations[best].variable < equation.variable { continue }
+    order: (Int, Int) = (if is_stalled { 0 } else { equation.terms.size }, equation.variable)
+    if found is not none and best_order < order { continue }
     is_over = @limits.get(equation.variable) is some(limit)
       and equation.constant > times(limit, equation.divisor)
-    if is_over or equation.constant < 0 { found = row }
+    if is_over or equation.constant < 0 {
+      found = row
+      best_order = order
+    }
   }
 
   found
