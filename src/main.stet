@@ -4,11 +4,9 @@
 
 import cli
 import net
-import settings
 import tasks
 import server/listener
-import ./catalog { Catalog }
-import ./listing { Listing }
+import ./live_catalog { LiveCatalog }
 import ./talk
 
 data Options is cli.Cli {
@@ -18,14 +16,16 @@ data Options is cli.Cli {
 
 fn main() {
   Options { listen: address, catalog: file } = cli.read<Options>("parts-counter")
-  loaded = Catalog(settings.json_file<Listing>(file.path()))
-  has_listened = listener.serve(
-    address.host,
-    address.port,
-    talk.options,
-    port => Console.line("listening on {address.line_with_port(port)}"),
-    connection => talk.handle_connection(edit connection, loaded),
-    talk.send_goodbye,
-  )
-  if not has_listened { tasks.quit(1) }
+  with LiveCatalog = live_catalog.open(file.path()) {
+    has_listened = listener.serve(
+      address.host,
+      address.port,
+      talk.options,
+      port => Console.line("listening on {address.line_with_port(port)}"),
+      connection => talk.handle_connection(edit connection),
+      talk.send_goodbye,
+      background: () => live_catalog.follow(file.path()),
+    )
+    if not has_listened { tasks.quit(1) }
+  }
 }

@@ -1,6 +1,6 @@
 // These tests run the real main on a simulated network, with the sample catalog.
 import json
-import server/scenarios { checkpoint, send_sigterm, write_bytes }
+import server/scenarios { checkpoint, reload_config, send_sigterm, wait, write_bytes, write_file }
 import ./protocol
 
 const sample: [u8] = embed "../sample/catalog.json"
@@ -195,6 +195,24 @@ test "a line over the limit is refused" with scenarios {
   with_server(() => {
     expect send("a", " ".repeat(protocol.max_line_size + 1) + "\n")
       == [`{"error":{"code":"too_long","message":"the limit is 262144 bytes"}}`]
+  })
+}
+
+test "the shelf follows the catalog file, but a wrong file changes nothing" with scenarios {
+  with_server(() => {
+    text = sample.utf8_lossy()
+    write_file(
+      "catalog.json",
+      text.replace(`"on_hand": 2, "price": 74`, `"on_hand": 0, "price": 74`),
+    )
+    wait(5s)
+    expect total_of(set_for(early_vin, `["@pump"]`)) == "84.55"
+
+    since = checkpoint()
+    reload_config([("catalog.json", text.replace(`{"WP-300": 1}`, `{"WP-100": 1}`))])
+    wait(1s)
+    expect since.was_logged("of WP-100 lead back to it")
+    expect total_of(set_for(early_vin, `["@pump"]`)) == "84.55"
   })
 }
 

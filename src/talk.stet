@@ -5,6 +5,7 @@ import server/listener
 import ./batch { Batch }
 import ./calls
 import ./catalog { Catalog }
+import ./live_catalog { LiveCatalog }
 import ./protocol
 
 pub const options: listener.Options = listener.Options {
@@ -16,7 +17,7 @@ pub const options: listener.Options = listener.Options {
   memory_per_connection: 1 << 20,
 }
 
-pub fn handle_connection(edit connection: listener.Connection, catalog: Catalog) {
+pub fn handle_connection(edit connection: listener.Connection) {
   loop {
     connection.mark_idle()
     line = connection.read_line(protocol.max_line_size)
@@ -26,7 +27,8 @@ pub fn handle_connection(edit connection: listener.Connection, catalog: Catalog)
       return connection.send(protocol.closing_line("bad_batch", error.public_message()))
     }
 
-    answer_batch(edit connection, catalog, batch)
+    // All of a batch's calls see the same catalog, even if it's reloaded meanwhile.
+    answer_batch(edit connection, LiveCatalog.get().value, batch)
   }
 }
 
