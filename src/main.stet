@@ -15,8 +15,10 @@ data Options is cli.Cli {
 }
 
 fn main() {
-  Options { listen: address, catalog: file } = cli.read<Options>("parts-counter")
-  with LiveCatalog = live_catalog.open(file.path()) {
+  options = cli.read<Options>("parts-counter")
+  address = options.listen
+  file = options.catalog.path()
+  with LiveCatalog = live_catalog.open(file) {
     has_listened = listener.serve(
       address.host,
       address.port,
@@ -24,7 +26,7 @@ fn main() {
       port => Console.line("listening on {address.line_with_port(port)}"),
       connection => talk.handle_connection(edit connection),
       talk.send_goodbye,
-      background: () => live_catalog.follow(file.path()),
+      background: () => live_catalog.follow(file),
     )
     if not has_listened { tasks.quit(1) }
   }
