@@ -46,7 +46,9 @@ pub fn Request.references(self) -> List<Size> {
   match self {
     :identify_vehicle(_) | :malformed(_) => []
     :list_parts(vehicle, _) => vehicle.references()
-    :find_set(vehicle, lists) => vehicle.references() + lists.flat_map(list => list.references())
+    :find_set(vehicle, lists) => {
+      Set.of(vehicle.references() + lists.flat_map(list => list.references())).keys()
+    }
   }
 }
 
@@ -63,13 +65,13 @@ pub fn answer(catalog: Catalog, request: Request, answers: Answers) -> Answer fa
     :identify_vehicle(vin) => :vehicle(identify_vehicle(catalog, vin))
     :list_parts(vehicle, repair) =>
       :parts(list_parts(catalog, vehicle_from(vehicle, answers), repair))
-    :find_set(input, lists) => {
-      vehicle = vehicle_from(input, answers)
-      needs = add_up(lists.map(list => parts_from(list, answers)))
-      tasks.limit_waits(
-        search_timeout,
-        () => cores.compute(() => find_set(catalog, vehicle, needs)),
-      ) else fail Failure { code: :busy, message: "too many searches are waiting, so try again" }
+    :find_set(vehicle, lists) => {
+      found = tasks.limit_waits(search_timeout, () => cores.compute(() => {
+        find_set(catalog, vehicle_from(vehicle, answers), add_up(lists, answers))
+      }))
+
+      found
+        else fail Failure { code: :busy, message: "too many searches are waiting, so try again" }
     }
     :malformed(failure) => fail failure
   }
@@ -97,22 +99,9 @@ fn parts_from(input: Input<PartList>, answers: Answers) -> PartList {
   }
 }
 
-fn add_up(lists: [PartList]) -> PartList {
-  claim if succeeds {
-    every number: PartNumber {
-      (result.get(number) else 0) == lists.sum(list => list.get(number) else 0)
-    }
-  }
-
+fn add_up(lists: [Input<PartList>], answers: Answers) -> PartList {
   var total = PartList()
-  for at, list in lists {
-    invariant every number: PartNumber {
-      (total.get(number) else 0) == lists[..at].sum(done => done.get(number) else 0)
-    }
-
-    add_to(edit total, list)
-  }
-
+  for list in lists { add_to(edit total, parts_from(list, answers)) }
   total
 }
 

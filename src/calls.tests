@@ -23,3 +23,8 @@ test "with fewer steps a search settles for a dearer set and says so, and then g
   outcomes.dedup()
   expect outcomes == ["16.00 true", "17.00 false", "too_complex"]
 }
+
+test "a call needs each answer once, however often it refers to it" {
+  lists = List<Input<PartList>>.filled(50_000, :answer_of(1))
+  expect Request.find_set(:answer_of(0), lists).references() == [0, 1]
+}
