@@ -180,6 +180,7 @@ test "a line that isn't a batch closes the connection" with scenarios {
   bad_line: Text = each(
     "hello\n",
     `{"calls":[]}` + "\n",
+    `{"batch":"b","calls":[{"id":"lost"}],"calls":[]}` + "\n",
     batch_line("b", [`{"method":"identify_vehicle"}`]),
     batch_line("b", [identify("car", early_vin), identify("car", early_vin)]),
     batch_line("b", List.filled_by(101, index => identify("{index}", early_vin))),

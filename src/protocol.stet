@@ -26,6 +26,7 @@ pub fn read_batch(line: [u8]) -> Batch fails json.Error {
   options = json.Options { allow_duplicates: true, keep_deeper_raw: true }
   document = json.parse_with(line, options)
   document.deny_unknown_names(["batch", "calls"])
+  if document.root().entries().count() > 2 { fail document.root().error("repeats a name") }
 
   batch_id = document.at("batch").text(1, max_id_size)
   var earlier = List<Call>()
