@@ -1,6 +1,9 @@
 // The catalog that's in use, which follows its file as the stock changes.
+import cores
+import io
+import json
 import settings
-import ./catalog { Catalog }
+import ./catalog { Catalog, CatalogError }
 import ./listing { Listing }
 
 const check_interval = 2s
@@ -20,7 +23,18 @@ pub fn follow(file: Path) {
   settings.on_reload([file], check_interval, _ => load(file), newer => LiveCatalog.set(newer))
 }
 
-fn load(file: Path) -> Frozen<Catalog> fails settings.Invalid {
-  entries = settings.json_file<Listing>(file)
-  Frozen.of(Catalog(entries) catch error { fail settings.invalid("--catalog", "{error}") })
+// A large catalog takes half a second to parse, so another core does that while lookups go on.
+fn load(file: Path) -> Frozen<Catalog> {
+  contents = io.read(file)
+  cores.compute(() => parse(contents))
+    else fail settings.invalid("--catalog", "its load was canceled")
+}
+
+fn parse(contents: [u8]) -> Frozen<Catalog> fails settings.Invalid {
+  Frozen.of(Catalog(json.decode_strict<Listing>(contents))) catch error {
+    match error {
+      json.Error(wrong) => fail settings.invalid("--catalog", "at {wrong.path}: {wrong.reason}")
+      CatalogError(wrong) => fail settings.invalid("--catalog", "{wrong}")
+    }
+  }
 }
