@@ -99,9 +99,31 @@ fn parts_from(input: Input<PartList>, answers: Answers) -> PartList {
   }
 }
 
+spec fn asked_for(list: Input<PartList>, answers: Answers, number: PartNumber) -> Int {
+  match list {
+    :given(parts) => parts.get(number) else 0
+    :answer_of(call) => {
+      if answers.get(call) is some(:parts(parts)) { parts.get(number) else 0 } else { 0 }
+    }
+  }
+}
+
 fn add_up(lists: [Input<PartList>], answers: Answers) -> PartList {
+  claim if succeeds {
+    every number: PartNumber {
+      (result.get(number) else 0) == lists.sum(list => asked_for(list, answers, number))
+    }
+  }
+
   var total = PartList()
-  for list in lists { add_to(edit total, parts_from(list, answers)) }
+  for at, list in lists {
+    invariant every number: PartNumber {
+      (total.get(number) else 0) == lists[..at].sum(done => asked_for(done, answers, number))
+    }
+
+    add_to(edit total, parts_from(list, answers))
+  }
+
   total
 }
 
