@@ -33,6 +33,7 @@ fn load(file: Path) -> Frozen<Catalog> {
 fn parse(contents: [u8]) -> Frozen<Catalog> fails settings.Invalid {
   Frozen.of(Catalog(json.decode_strict<Listing>(contents))) catch error {
     match error {
+      json.Error(wrong) if wrong.path.is_empty() => fail settings.invalid("--catalog", wrong.reason)
       json.Error(wrong) => fail settings.invalid("--catalog", "at {wrong.path}: {wrong.reason}")
       CatalogError(wrong) => fail settings.invalid("--catalog", "{wrong}")
     }
