@@ -11,6 +11,21 @@
 2. A one-way replacement is never followed backward: if I need the new number, I'm not handed the old one for it.
 3. A set covers every quantity that I need. I never get half a set.
 4. Everything in a set is on the shelf.
-5. I don't pay more than I have to, and I get a kit where it costs less.
+5. I don't pay more than I have to, and I get a kit where it costs less. If the search had to stop early, the reply says so.
 6. When a call fails, only the calls that needed its answer fail with it.
 7. Every call gets exactly one reply, whatever order the calls finish in.
+
+## Other rules
+- VINs, part numbers, engines and repair names match exactly, including case and hyphens.
+- An old number that's still in stock is sold for itself. The number that's asked for, and those on the way, needn't fit or be stocked.
+- A part with no `fits` fits nothing, and so neither does a kit that contains it.
+- One quantity may be met by a mix of old, new and interchangeable parts.
+- A kit that's asked for may be made up from loose parts or other kits, and a cheaper kit may leave parts over.
+- A kit that has been replaced one way by any number that the lookup leads to is only sold whole, for its own number or an older one. Rule 2 comes before rule 5 here.
+- Among sets of one price, the one with the fewest kits wins, and then the one with the fewest items and substitutions.
+- A catalog is refused if it mentions an unknown part, has an empty replacement or repair, has a kit inside a kit, or has two versions of a repair for one vehicle.
+- It's also refused if replacements or contents lead back to where they began. So don't list a part as replaced by a kit that contains it, since that kit is found anyway.
+- A search has a fixed number of steps, worth a second or two. After half of them it takes the best set that it has, and it's `too_complex` if it ends with none. It's `busy` if other searches keep it from finishing in 8 seconds.
+- A batch runs four calls at a time, and all of its calls see one version of the catalog. A connection's batches are answered in turn.
+- A batch with a missing or repeated call id is refused whole, since its replies couldn't be told apart.
+- A silent terminal is disconnected after an hour, or sooner if the server is full.
