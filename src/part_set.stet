@@ -55,8 +55,6 @@ pub proof fn newest_number_is_supplied(
   }
 
   claim set.in_hand(listing, number) >= count_in(needs, number)
-
-  prove every swap in set.swaps { added_need(swap, number) >= 0 }
 }
 
 pub spec fn PartSet.is_on_shelf(self, listing: Listing) -> Bool {
