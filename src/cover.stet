@@ -37,6 +37,8 @@ fn cover_groups(groups: [RelaxedGroup], budget: i128?, edit effort: Effort) -> C
   var uses = List<Size>.filled(groups.sum(relaxed => relaxed.group.columns.size), 0)
   for RelaxedGroup { group, relaxation } in groups {
     cost -= relaxation.cost.ceiling()
+
+    // allow(may-not-terminate): each level removes a column, and spends effort on all that remain.
     found = try cover_group(group.problem, relaxation, budget.map(all => all - cost), edit effort)
     cost += found.cost
     for index, column in group.columns { uses[column] = found.uses[index] }
