@@ -3,16 +3,18 @@ import ./listing { Listing, Money, PartList, PartNumber, Price, Substitution }
 
 pub data PartSet { picks: List<Pick>, swaps: List<Swap> }
 
-// An opened kit counts as its contents, and not as itself.
-pub data Item { part: PartNumber, price: Price, is_opened: Bool }
-pub data Pick { item: Item, quantity: Size }
+pub data Item { part: PartNumber, price: Price }
+
+// `opened` of these are kits that count as their contents, and not as themselves.
+pub data Pick { item: Item, quantity: Size, opened: Size } where opened <= quantity
+
 pub data Swap { substitution: Substitution, times: Size }
 
 pub fn PartSet.total(self) -> Money { @picks.sum(pick => pick.item.price * pick.quantity) }
 
 // How many of `number` the customer walks out with.
 pub spec fn PartSet.in_hand(self, listing: Listing, number: PartNumber) -> Int {
-  @picks.sum(pick => pick.quantity * count_in_item(listing, pick.item, number))
+  @picks.sum(pick => count_in_pick(listing, pick, number))
 }
 
 // Each swap does without some of one number, and calls for the parts that take their place.
@@ -30,12 +32,10 @@ pub spec fn added_need(swap: Swap, number: PartNumber) -> Int {
 
 spec fn count_in(list: PartList, number: PartNumber) -> Int { list.get(number) else 0 }
 
-spec fn count_in_item(listing: Listing, item: Item, number: PartNumber) -> Int {
-  if not item.is_opened {
-    return if item.part == number { 1 } else { 0 }
-  }
-
-  if listing.parts.get(item.part) is some(kit) { count_in(kit.contains, number) } else { 0 }
+spec fn count_in_pick(listing: Listing, pick: Pick, number: PartNumber) -> Int {
+  part = listing.parts.get(pick.item.part) else return 0
+  whole = if pick.item.part == number { pick.quantity - pick.opened } else { 0 }
+  whole + pick.opened * count_in(part.contains, number)
 }
 
 // Someone who needs a number that nothing may stand in for gets that very number, in full, however
@@ -65,14 +65,6 @@ pub spec fn PartSet.is_on_shelf(self, listing: Listing) -> Bool {
   }
 }
 
-pub fn Item.pieces(self, listing: Listing) -> PartList {
-  claim every number: PartNumber {
-    count_in(result, number) == count_in_item(listing, self, number)
-  }
-
-  if @is_opened { listing.parts[@part].contains } else { Map.of_pairs([(@part, 1)]) }
-}
-
 pub fn PartSet.is_complete(self, listing: Listing, needs: PartList) -> Bool {
   claim if result { @covers(listing, needs) }
 
@@ -91,11 +83,11 @@ pub fn PartSet.is_complete(self, listing: Listing, needs: PartList) -> Bool {
   var held = Tally {}
   for at, pick in @picks {
     invariant every number: PartNumber {
-      held.count(number)
-        == @picks[..at].sum(done => done.quantity * count_in_item(listing, done.item, number))
+      held.count(number) == @picks[..at].sum(done => count_in_pick(listing, done, number))
     }
 
-    held.add_list(pick.item.pieces(listing), pick.quantity)
+    held.add(pick.item.part, pick.quantity - pick.opened)
+    held.add_list(listing.parts[pick.item.part].contains, pick.opened)
   }
 
   missing.counts.all((number, count) => held.count(number) >= count)

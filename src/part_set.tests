@@ -12,8 +12,8 @@ fn shop() -> Listing {
 
 fn list(text: Str) -> PartList { json.decode<PartList>(text) }
 
-fn pick(part: PartNumber, quantity: Size, is_opened: Bool = false) -> Pick {
-  Pick { item: Item { part, price: 1.25, is_opened }, quantity }
+fn pick(part: PartNumber, quantity: Size, opened: Size = 0) -> Pick {
+  Pick { item: Item { part, price: 1.25 }, quantity, opened }
 }
 
 fn set_of(picks: [Pick], replaced_pumps: Size = 0) -> PartSet {
@@ -30,11 +30,12 @@ test "a replacement's parts come on top of those that were needed anyway" {
 }
 
 test "a kit counts as itself or as its contents, but not both" {
-  opened = set_of([pick("KIT", 1, is_opened: true)])
+  opened = set_of([pick("KIT", 1, opened: 1)])
   whole = set_of([pick("KIT", 1)])
   expect opened.is_complete(shop(), list(`{"NEW":1,"BOLT":2}`))
   expect whole.is_complete(shop(), list(`{"KIT":1}`))
   expect not each(opened, whole).is_complete(shop(), list(`{"KIT":1,"BOLT":1}`))
+  expect set_of([pick("KIT", 2, opened: 1)]).is_complete(shop(), list(`{"KIT":1,"BOLT":1}`))
 }
 
 test "a set can't take more than the shelf has, even in two picks" {

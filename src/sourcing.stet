@@ -10,7 +10,8 @@ import ./part_set { Item, PartSet, Pick, Swap }
 import ./simplex { Column, Effort, Problem, TooComplex }
 import ./vehicle { Vehicle }
 
-data Offer { item: Item, on_hand: Size, pieces: PartList }
+// `pieces` has the contents of a kit that may be opened, and otherwise the item itself.
+data Offer { item: Item, on_hand: Size, may_open: Bool, pieces: PartList }
 
 // Returns none if the shelf can't cover the needs.
 pub fn cheapest_set(
@@ -64,9 +65,13 @@ fn find_offers(catalog: Catalog, vehicle: Vehicle, wanted: Set<PartNumber>) -> L
     stock = part.stock else continue
     if stock.on_hand == 0 or not catalog.listing.fits(number, vehicle) { continue }
 
-    is_opened = part.is_kit() and not is_replaced_by_any(catalog, number, wanted)
-    item = Item { part: number, price: stock.price, is_opened }
-    offers.push(Offer { item, on_hand: stock.on_hand, pieces: item.pieces(catalog.listing) })
+    may_open = part.is_kit() and not is_replaced_by_any(catalog, number, wanted)
+    offers.push(Offer {
+      item: Item { part: number, price: stock.price },
+      on_hand: stock.on_hand,
+      may_open,
+      pieces: if may_open { part.contains } else { Map.of_pairs([(number, 1)]) },
+    })
   }
 
   offers
@@ -131,7 +136,9 @@ fn pose(
   }
 
   break_ties(edit columns, offers.map(offer => catalog.listing.parts[offer.item.part].is_kit()))
-  Problem { needs: wanted.map(number => needs.get(number) else 0), columns }
+  var problem = Problem { needs: wanted.map(number => needs.get(number) else 0), columns }
+  favor_whole_kits(edit problem, offers, substitutions)
+  problem
 }
 
 // For each rank, a bound on how many of its parts a set could have any use for.
@@ -173,6 +180,30 @@ fn break_ties(edit columns: [Column], is_kit: [Bool]) {
   }
 }
 
+// A kit that may be opened meets a need for its own number through the substitution of its
+// contents. But it's then sold whole, so that mustn't count against it in a tie. This moves the
+// substitution's cost to a new column, which is used only for the kits that are made up instead.
+fn favor_whole_kits(edit problem: Problem, offers: [Offer], substitutions: [Substitution]) {
+  var kit_columns = Map<PartNumber, Size>()
+  for index, offer in offers {
+    if offer.may_open { kit_columns[offer.item.part] = index }
+  }
+
+  for index, substitution in substitutions {
+    if substitution.reason is not :kit_contents { continue }
+    kit_column = kit_columns.get(substitution.part) else continue
+
+    row = problem.needs.size
+    problem.needs.push(0)
+    problem.columns[kit_column].amounts[row] = 1
+    edit contents = problem.columns[offers.size + index]
+    made_up = Column { ..contents, amounts: Map.of_pairs([(row, 1)]) }
+    contents.amounts[row] = -1
+    contents.cost = 0
+    problem.columns.push(made_up)
+  }
+}
+
 fn set_from(uses: [Size], offers: [Offer], substitutions: [Substitution]) -> PartSet {
   claim every pick in result.picks {
     any offer in offers { pick.item == offer.item }
@@ -182,15 +213,27 @@ fn set_from(uses: [Size], offers: [Offer], substitutions: [Substitution]) -> Par
     any substitution in substitutions { identical(swap.substitution, substitution) }
   }
 
-  var picks = List<Pick>(), swaps = List<Swap>()
+  var picks = Map<PartNumber, Pick>(), swaps = List<Swap>()
   for index, offer in offers {
-    if uses[index] > 0 { picks.push(Pick { item: offer.item, quantity: uses[index] }) }
+    quantity = uses[index]
+    opened = if offer.may_open { quantity } else { 0 }
+    if quantity > 0 {
+      picks[offer.item.part] = Pick { item: offer.item, quantity, opened }
+    }
   }
 
   for index, substitution in substitutions {
-    times = uses[offers.size + index]
+    var times = uses[offers.size + index]
+
+    // A kit that would be opened just to make itself up stays whole.
+    if substitution.reason is :kit_contents and edit picks.get(substitution.part) is some(pick) {
+      whole = min(times, pick.opened)
+      pick.opened -= whole
+      times -= whole
+    }
+
     if times > 0 { swaps.push(Swap { substitution, times }) }
   }
 
-  PartSet { picks, swaps }
+  PartSet { picks: picks.values(), swaps }
 }

@@ -48,6 +48,24 @@ test "a kit is used just when it costs less, whether or not it was asked for" {
   expect picks(each("A B", "KIT"), parts) == expected
 }
 
+test "a kit that's asked for isn't swapped for another of the same price" {
+  expect picks("ASKED B", [
+    ("A", stocked(0, 0)),
+    ("B", stocked(0, 0)),
+    ("C", stocked(3, 0)),
+    ("OTHER", stocked(2, 1, "A C B")),
+    ("ASKED", stocked(2, 1, "C*2 A*2")),
+  ]) == "ASKED*1 OTHER*1"
+}
+
+test "only the kits that are made up from other parts count as substitutions" {
+  var listing = Listing {}
+  listing.parts["A"] = stocked(9, 100)
+  listing.parts["KIT"] = stocked(2, 150, "A*2")
+  (needs, made_up) = each(("KIT*2", 0), ("KIT A*2", 0), ("KIT*3", 1))
+  expect look_up(listing, list(needs))?.swaps.sum(swap => swap.times) == made_up
+}
+
 test "packs and single parts are mixed, and a cheaper pack may leave some over" {
   parts = [("PLUG", stocked(9, 300)), ("PACK", stocked(9, 800, "PLUG*4"))]
   expect picks("PLUG*6", parts) == "PACK*1 PLUG*2"
