@@ -1,17 +1,15 @@
-import time { Date }
 import ./listing { Listing }
-import ./shop { list, stocked }
+import ./shop { car, list, stocked }
 
 test "with fewer steps a search settles for a dearer set and says so, and then gives up" {
   var listing = Listing {}
   listing.parts["PLUG"] = stocked(9, 300)
   listing.parts["PACK"] = stocked(9, 800, "PLUG*4")
   plugs = Catalog(listing)
-  vehicle = Vehicle { engine: "V6", built: Date { year: 2004, month: 2, day: 16 } }
 
   var outcomes = List<Text>()
   for max_steps in reverse 0..200 {
-    found = find_set(plugs, vehicle, list("PLUG*7"), max_steps) catch failure {
+    found = find_set(plugs, car, list("PLUG*7"), max_steps) catch failure {
       outcomes.push(failure.code.name)
       continue
     }
@@ -22,6 +20,28 @@ test "with fewer steps a search settles for a dearer set and says so, and then g
 
   outcomes.dedup()
   expect outcomes == ["16.00 true", "17.00 false", "too_complex"]
+}
+
+test "a search that has no steps left to find every shortage says that there may be others" {
+  var listing = Listing {}
+  for number in ["A", "B", "C"] { listing.parts[number] = stocked(1, 100) }
+  catalog = Catalog(listing)
+
+  var outcomes = List<Text>()
+  for max_steps in reverse 0..100 {
+    _ = find_set(catalog, car, list("A*2 B C*2"), max_steps) catch failure {
+      outcomes.push("{failure.code.name} [{failure.parts.join(" ")}] {failure.message}")
+    }
+  }
+
+  expect outcomes.size == 100
+  outcomes.dedup()
+  expect outcomes == [
+    "no_complete_set [A C] the shelf has too little that fits for these",
+    "no_complete_set [A] other parts may be short as well",
+    "no_complete_set [] other parts may be short as well",
+    "too_complex [] there are too many choices, so ask for fewer parts",
+  ]
 }
 
 test "a call needs each answer once, however often it refers to it" {

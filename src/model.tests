@@ -1,13 +1,18 @@
 // Compares the search with a clerk who tries every way of finding each piece, one at a time.
 import random
-import ./catalog { CatalogError }
+import ./calls { Answers }
+import ./catalog { Catalog }
 import ./listing { Listing, Part, PartList, PartNumber }
-import ./shop { for_another_engine, for_later_builds, look_up, stocked }
+import ./part_set { PartSet }
+import ./shop { for_another_engine, for_later_builds, stocked }
 
 // `tried` has the numbers that this piece has already been, so that interchanges don't loop.
 data Piece { number: PartNumber, tried: List<PartNumber> = [] }
-data Counter { sold: List<PartNumber> = [], spare: List<PartNumber> = [], cents: Int = 0 }
-type Clerk { listing: Listing, misfits: Set<PartNumber>, needs: PartList, best_cents: Int? = none }
+data Counter { sold: List<PartNumber> = [], spare: List<PartNumber> = [], score: Score = Score {} }
+type Clerk { listing: Listing, misfits: Set<PartNumber>, best: Score? = none }
+
+// The lowest score wins, and its fields count in this order.
+data Score is Ordered { cents: Int = 0, kits: Int = 0, items_and_swaps: Int = 0 }
 
 fn one_by_one(list: PartList) -> List<PartNumber> {
   list.entry_list().flat_map(entry => List.filled(entry.value, entry.key))
@@ -36,8 +41,8 @@ fn Clerk.reached(self, take numbers: List<PartNumber>, with_contents: Bool) -> L
   numbers
 }
 
-fn Clerk.kits_to_open(self) -> List<PartNumber> {
-  wanted = @reached(@needs.keys(), true)
+fn Clerk.kits_to_open(self, needs: PartList) -> List<PartNumber> {
+  wanted = @reached(needs.keys(), true)
   @listing.parts.keys().filter(kit => {
     @reached([kit], false).all(next => not wanted.has(next) or @reached([next], false).has(kit))
   })
@@ -50,20 +55,24 @@ fn Clerk.sell(self, take counter: Counter, number: PartNumber) -> Counter? {
   if counter.sold.count(sold => sold == number) == stock.on_hand { return none }
 
   counter.sold.push(number)
-  counter.cents += stock.price.units
+  counter.score.cents += stock.price.units
+  if part.contains.size > 0 { counter.score.kits += 1 }
+  counter.score.items_and_swaps += 1
   counter
 }
 
 fn Clerk.find(edit self, pieces: [Piece], counter: Counter, kits: [PartNumber]) {
-  if @best_cents is some(best) and counter.cents >= best { return }
+  if @best is some(best) and counter.score >= best { return }
   Piece { number, tried } = pieces.first() else {
-    @best_cents = counter.cents
+    @best = counter.score
     return
   }
 
+  // A spare piece is free, and saving it for a later piece of the same number would gain nothing.
   rest = pieces[1..]
   if counter.spare.find(number) is some(at) {
-    @find(rest, Counter { ..counter, spare: counter.spare[..at] + counter.spare[at + 1..] }, kits)
+    spare = counter.spare[..at] + counter.spare[at + 1..]
+    return @find(rest, Counter { ..counter, spare }, kits)
   }
 
   if @sell(counter, number) is some(after) { @find(rest, after, kits) }
@@ -75,14 +84,31 @@ fn Clerk.find(edit self, pieces: [Piece], counter: Counter, kits: [PartNumber]) 
     }
   }
 
+  var swapped = copy counter
+  swapped.score.items_and_swaps += 1
   for list in @stand_ins(number, true) {
     if list.any(next => tried.has(next)) { continue }
-    @find(list.map(next => Piece { number: next, tried: tried + [number] }) + rest, counter, kits)
+    @find(list.map(next => Piece { number: next, tried: tried + [number] }) + rest, swapped, kits)
   }
 }
 
-const loose_count = 5
-const part_count = 8  // The numbers from `loose_count` on are kits.
+fn Clerk.best_score(edit self, needs: PartList) -> Score? {
+  @best = none
+  @find(one_by_one(needs).map(number => Piece { number }), Counter {}, @kits_to_open(needs))
+  @best
+}
+
+fn score_of(listing: Listing, set: PartSet) -> Score {
+  kits = set.picks.filter(pick => listing.parts[pick.item.part].contains.size > 0)
+  Score {
+    cents: set.total().units,
+    kits: kits.sum(pick => pick.quantity),
+    items_and_swaps: set.picks.sum(pick => pick.quantity) + set.swaps.sum(swap => swap.times),
+  }
+}
+
+// The numbers from `loose_count` on are kits. Prices are in cents, and below these limits.
+data ShopKind { loose_count: Int, part_count: Int, loose_price: Int, kit_price: Int }
 
 fn random_list(edit rng: random.Rng, numbers: Int, max_size: Int) -> PartList {
   var list = PartList()
@@ -90,18 +116,22 @@ fn random_list(edit rng: random.Rng, numbers: Int, max_size: Int) -> PartList {
   list
 }
 
-fn random_part(edit rng: random.Rng, is_kit: Bool) -> Part {
-  var part = stocked(rng.below(4), rng.below(if is_kit { 25 } else { 12 }))
-  if is_kit { part.contains = random_list(edit rng, loose_count, 3) }
-  while rng.below(4) == 0 { part.replaced_by.push(random_list(edit rng, part_count, 2)) }
-  if rng.below(8) == 0 { part.interchanges_with.push("{rng.below(part_count)}") }
+fn random_part(edit rng: random.Rng, kind: ShopKind, is_kit: Bool) -> Part {
+  var part =
+    stocked(rng.below(4), rng.below(if is_kit { kind.kit_price } else { kind.loose_price }))
+  if is_kit { part.contains = random_list(edit rng, kind.loose_count, 3) }
+  while rng.below(4) == 0 {
+    part.replaced_by.push(random_list(edit rng, kind.part_count, 2))
+  }
+
+  if rng.below(8) == 0 { part.interchanges_with.push("{rng.below(kind.part_count)}") }
   part
 }
 
-fn random_clerk(edit rng: random.Rng) -> Clerk {
+fn random_clerk(edit rng: random.Rng, kind: ShopKind) -> Clerk {
   var listing = Listing {}, misfits = Set<PartNumber>()
-  for index in 0..part_count {
-    var part = random_part(edit rng, is_kit: index >= loose_count)
+  for index in 0..kind.part_count {
+    var part = random_part(edit rng, kind, is_kit: index >= kind.loose_count)
     if rng.below(8) == 0 {
       part = if rng.below(2) == 0 { for_another_engine(part) } else { for_later_builds(part) }
       misfits.add("{index}")
@@ -110,24 +140,41 @@ fn random_clerk(edit rng: random.Rng) -> Clerk {
     listing.parts["{index}"] = part
   }
 
-  Clerk { listing, misfits, needs: random_list(edit rng, part_count, 3) }
+  Clerk { listing, misfits }
 }
 
-test "the search finds a set whenever the clerk does, and at the clerk's best price" {
-  set_time_limit(300s)
+// Makes one lookup in each shop, and returns how many found a set.
+fn compare_in_shops(count: Int, kind: ShopKind) -> Int {
   var rng = random.new(1), sets_found = 0
-  for _ in 0..5000 {
-    var clerk = random_clerk(edit rng)
-    set = look_up(clerk.listing, clerk.needs) catch CatalogError(error) {
-      expect error is :circular(_)
+  for _ in 0..count {
+    var clerk = random_clerk(edit rng, kind)
+    needs = random_list(edit rng, kind.part_count, 3)
+    catalog = Catalog(clerk.listing) catch :circular(_) { continue }
+
+    request = calls.Request.find_set(:given(shop.car), [:given(needs)])
+    answer = calls.answer(catalog, request, Answers()) catch failure {
+      expect failure.code == :no_complete_set and clerk.best_score(needs) is none
+      expect failure.parts == needs.keys().filter(number => {
+        clerk.best_score(Map.of_pairs([(number, needs[number])])) is none
+      })
+
       continue
     }
 
-    pieces = one_by_one(clerk.needs).map(number => Piece { number })
-    clerk.find(pieces, Counter {}, clerk.kits_to_open())
-    expect set?.total().units == clerk.best_cents
-    if set is not none { sets_found += 1 }
+    :set(set, is_cheapest) = answer else panic("not a set")
+    expect is_cheapest and clerk.best_score(needs) == score_of(catalog.listing, set)
+    sets_found += 1
   }
 
-  expect sets_found > 1000
+  sets_found
+}
+
+test "a search finds a set as good as the clerk's best, or blames the numbers that the clerk does" {
+  kind = ShopKind { loose_count: 5, part_count: 8, loose_price: 12, kit_price: 25 }
+  expect compare_in_shops(20_000, kind) > 4000
+}
+
+test "where many sets have one price, a search breaks the tie as the clerk does" {
+  kind = ShopKind { loose_count: 3, part_count: 6, loose_price: 2, kit_price: 2 }
+  expect compare_in_shops(20_000, kind) > 3000
 }

@@ -7,6 +7,8 @@ import ./simplex { Effort }
 import ./sourcing
 import ./vehicle { Fitment, Vehicle }
 
+pub const car = Vehicle { engine: "V6", built: Date { year: 2004, month: 2, day: 16 } }
+
 // Reads a list such as "PUMP BOLT*4".
 pub fn list(text: Str) -> PartList {
   var parts = PartList()
@@ -18,7 +20,7 @@ pub fn list(text: Str) -> PartList {
   parts
 }
 
-// A part that fits the vehicle that `look_up` asks about.
+// A part that fits `car`.
 pub fn stocked(on_hand: Int, cents: Int, contains: Str = "") -> Part {
   stock = Stock { on_hand, price: Money.units(cents) }
   Part { name: "part", fits: [Fitment { engine: "V6" }], stock, contains: list(contains) }
@@ -36,7 +38,6 @@ pub fn for_later_builds(part: Part) -> Part {
 }
 
 pub fn look_up(listing: Listing, needs: PartList) -> PartSet? {
-  vehicle = Vehicle { engine: "V6", built: Date { year: 2004, month: 2, day: 16 } }
   var effort = Effort { steps_left: 1_000_000 }
-  sourcing.cheapest_set(Catalog(listing), vehicle, needs, edit effort)
+  sourcing.cheapest_set(Catalog(listing), car, needs, edit effort)
 }
