@@ -1,22 +1,21 @@
 import sim
 import ./calls { Input }
 import ./listing { PartList }
+import ./shop { car }
+import ./vehicle { Vehicle }
 
 type Behavior = quick | slow | failing | slowly_failing | panicking
 
-// The repair's name says how the call behaves.
-fn call_that(behavior: Behavior, uses_call: Size?) -> Call {
-  request: Request = match uses_call {
-    some(call) => :list_parts(:answer_of(call), behavior.name)
-    none => :identify_vehicle(behavior.name)
-  }
-
-  Call { id: behavior.name, request }
+// The name of the vehicle's engine says how the call behaves.
+fn call_that(behavior: Behavior, used_calls: [Size]) -> Call {
+  vehicle = Vehicle { ..car, engine: behavior.name }
+  lists = used_calls.map(call => Input<PartList>.answer_of(call))
+  Call { id: behavior.name, request: :find_set(:given(vehicle), lists) }
 }
 
 fn behave(request: Request, answers: Answers) -> Answer fails Failure {
   expect answers.keys() == request.references()
-  (:identify_vehicle(name) | :list_parts(_, name)) = request else panic("not from call_that")
+  :find_set(:given(Vehicle { engine: name, .. }), _) = request else panic("not from call_that")
   if name.starts_with("slow") { _ = tasks.sleep(1s) }
   if name == "panicking" { panic("a bug in one call") }
   if name.ends_with("failing") { fail Failure { code: :unknown_vehicle, message: "" } }
@@ -35,27 +34,27 @@ fn replies(take calls: List<Call>) -> List<(Int, Text)> {
 
 test "a slow call holds up only the calls that need it" {
   sent = replies([
-    call_that(:slow, none),
-    call_that(:quick, 0),
-    call_that(:quick, none),
-    call_that(:quick, 2),
+    call_that(:slow, []),
+    call_that(:quick, [0]),
+    call_that(:quick, []),
+    call_that(:quick, [2]),
   ])
   expect sent == [(2, "ok"), (3, "ok"), (0, "ok"), (1, "ok")]
 }
 
 test "a batch runs four calls at a time" {
   start = Clock.monotonic()
-  expect replies(List.filled(9, call_that(:slow, none))).size == 9
+  expect replies(List.filled(9, call_that(:slow, []))).size == 9
   expect (Clock.monotonic() - start).seconds() == 3
 }
 
 test "a panic in a call fails only the calls that need it" {
   sim.allow_panics(1)
-  sent = replies([call_that(:panicking, none), call_that(:quick, 0), call_that(:slow, none)])
+  sent = replies([call_that(:panicking, []), call_that(:quick, [0]), call_that(:slow, [])])
   expect sent == [(0, "stopped"), (1, "dependency_failed"), (2, "ok")]
 }
 
-data Planned { is_slow: Bool, is_failing: Bool, uses_call: u8? }
+data Planned { is_slow: Bool, is_failing: Bool, used_calls: List<u8> } where used_calls.size <= 3
 type Plans = List<Planned> where it.size <= 8
 
 test "in any order, each call gets the one reply that running them in turn would give" (
@@ -63,7 +62,7 @@ test "in any order, each call gets the one reply that running them in turn would
 ) {
   var calls = List<Call>(), expected = List<(Int, Text)>()
   for index, plan in plans {
-    uses_call: Size? = if index > 0 { plan.uses_call.map(call => Int(call) % index) } else { none }
+    used_calls = if index > 0 { plan.used_calls.map(call => Size(Int(call) % index)) } else { [] }
     behavior: Behavior = match (plan.is_slow, plan.is_failing) {
       (false, false) => :quick
       (true, false) => :slow
@@ -71,8 +70,8 @@ test "in any order, each call gets the one reply that running them in turn would
       (true, true) => :slowly_failing
     }
 
-    calls.push(call_that(behavior, uses_call))
-    if uses_call is some(call) and expected[call].1 != "ok" {
+    calls.push(call_that(behavior, used_calls))
+    if used_calls.any(call => expected[call].1 != "ok") {
       expected.push((index, "dependency_failed"))
     } else {
       expected.push((index, if plan.is_failing { "unknown_vehicle" } else { "ok" }))

@@ -42,7 +42,20 @@ pub data Failure { code: Code, message: Text, parts: List<PartNumber> = [] }
 
 pub type Outcome = answered(Answer) | failed(Failure)
 
+pub spec fn Request.refers_to(self, call: Int) -> Bool {
+  match self {
+    :identify_vehicle(_) | :malformed(_) => false
+    :list_parts(vehicle, _) => vehicle is :answer_of(used) and used == call
+    :find_set(vehicle, lists) => {
+      (vehicle is :answer_of(used) and used == call)
+        or any list in lists { list is :answer_of(listed) and listed == call }
+    }
+  }
+}
+
 pub fn Request.references(self) -> List<Size> {
+  claim every call: Size { result.has(call) == @refers_to(call) }
+
   match self {
     :identify_vehicle(_) | :malformed(_) => []
     :list_parts(vehicle, _) => vehicle.references()

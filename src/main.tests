@@ -6,6 +6,7 @@ import ./protocol
 const sample: [u8] = embed "../sample/catalog.json"
 const early_vin = "1RT0EARLY4K000001"
 const later_vin = "1RT0LATER5K000002"
+const early_car = `{"engine":"V6-3.8","built":"2004-02-16"}`
 const small_car = `{"engine":"L4-2.2","built":"2005-03-10"}`
 
 fn with_server(scenario: fn()) {
@@ -54,6 +55,13 @@ fn outcomes(calls: [Text]) -> List<Text> {
     .sorted()
 }
 
+// Returns the result or the error of the call with this id.
+fn reply_to(lines: [Text], id: Str) -> Text {
+  line = lines.first_where(line => json.parse(line).at("id").as_text() == id) else panic("no reply")
+  reply = json.parse(line)
+  (reply.root().get("result") else reply.at("error")).json()
+}
+
 // Identifies the vehicle, lists both repairs, and returns the result or the error of a search.
 fn set_for(vin: Str, lists: Str, connection: Str = "terminal") -> Text {
   lines = send(connection, batch_line("b", [
@@ -62,8 +70,7 @@ fn set_for(vin: Str, lists: Str, connection: Str = "terminal") -> Text {
     list_parts("thermostat", `"@car"`, "thermostat"),
     find_set("set", `"@car"`, lists),
   ]))
-  reply = json.parse(lines.first_where(line => line.contains(`"id":"set"`)) else panic("no reply"))
-  (reply.root().get("result") else reply.at("error")).json()
+  reply_to(lines, "set")
 }
 
 fn total_of(set: Str) -> Text { json.parse(set).at("total").json() }
@@ -162,6 +169,48 @@ test "a call uses an earlier answer, and fails if that call did" with scenarios 
       list_parts("c", `"@a"`, "thermostat"),
       list_parts("d", `"@b"`, "thermostat"),
     ]) == ["a unknown_vehicle", "b ok", "c dependency_failed", "d ok"]
+  })
+}
+
+test "a call with several references fails if any one of them does, and the others don't"
+    with scenarios {
+  failing = each("nothing", "car", "first", "second")
+  with_server(() => {
+    lines = send("a", batch_line("b", [
+      identify("car", if failing == "car" { "typo" } else { early_vin }),
+      list_parts("first", early_car, if failing == "first" { "typo" } else { "water pump" }),
+      list_parts("second", early_car, if failing == "second" { "typo" } else { "thermostat" }),
+      find_set("both", `"@car"`, `["@first","@second"]`),
+      find_set("pump", early_car, `["@first"]`),
+    ]))
+
+    expect lines.size == 6
+    for id in ["car", "first", "second"] {
+      expect reply_to(lines, id).contains(`"code"`) == (id == failing)
+    }
+
+    lost = json.object()
+      .text("code", "dependency_failed")
+      .text("message", "it needs the answer of {failing}, which failed")
+      .finish()
+    (both, pump) = (reply_to(lines, "both"), reply_to(lines, "pump"))
+    expect if failing == "nothing" { total_of(both) == "89.00" } else { both == lost }
+    expect if failing == "first" { pump == lost } else { total_of(pump) == "78.80" }
+  })
+}
+
+test "each search in a batch is for the vehicle and the lists that it names" with scenarios {
+  with_server(() => {
+    lines = send("a", batch_line("b", [
+      identify("car 2", later_vin),
+      identify("car", early_vin),
+      list_parts("JOB", `"@car"`, "thermostat"),
+      list_parts("job", `"@car"`, "water pump"),
+      find_set("a", `"@car"`, `["@job"]`),
+      find_set("b", `"@car 2"`, `["@job"]`),
+      find_set("c", `"@car 2"`, `["@JOB"]`),
+    ]))
+    expect ["a", "b", "c"].map(id => total_of(reply_to(lines, id))) == ["78.80", "67.05", "18.60"]
   })
 }
 
