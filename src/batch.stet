@@ -50,26 +50,87 @@ fn Batch.direct(
   next_finished: fn() -> tasks.Next<Finished>,
   reply: fn(Size, Outcome) fails listener.EndReason,
 ) {
-  var plan = Schedule(@calls.map(call => call.request.references())), answers = Answers()
-  loop {
-    match plan.next() {
-      some(:run(call)) => {
-        needed = Map.of(plan.needs[call], need => (need, answers[need]))
-        if not start(Job { call, answers: needed }) { fail listener.EndReason.aborted }
-      }
-      some(:skip(call, failed_call)) => {
-        message = "it needs the answer of {@calls[failed_call].id}, which failed"
-        reply(call, :failed(Failure { code: :dependency_failed, message }))
-      }
-      none => {
-        if not plan.has_running_calls() { return }
-        :ok(Finished { call, outcome }) = next_finished() else fail listener.EndReason.aborted
-        plan.finish(call, is_answered: outcome is :answered(_))
-        if outcome is :answered(answer) { answers[call] = answer }
-        reply(call, outcome)
+  // Every call gets exactly one reply.
+  claim before send_reply(call, _, _) { send_reply(call) never called }
+  claim if succeeds {
+    every call in 0..@calls.size { send_reply(call) called }
+  }
+
+  // A call starts with the very answers that were sent for the calls that it refers to.
+  claim before start_job(job, _) {
+    every need: Size {
+      if @calls[job.call].request.refers_to(need) {
+        job.answers.get(need) is some(answer) and was_answered(need, answer)
       }
     }
   }
+
+  // A call's reply is its own outcome, unless a call that it refers to has failed.
+  claim before send_reply(call, outcome, _) {
+    (last wait_for_call returned done and done.call == call and identical(done.outcome, outcome))
+      or (outcome is :failed(Failure { code: :dependency_failed, .. })
+        and any need: Size { @calls[call].request.refers_to(need) and was_failed(need) })
+  }
+
+  var plan = Schedule(@calls.map(call => call.request.references())), answers = Answers()
+  loop {
+    invariant plan.needs.size == @calls.size
+    invariant every call, needs in plan.needs {
+      every need: Size { needs.has(need) == @calls[call].request.refers_to(need) }
+    }
+
+    invariant every call, status in plan.statuses {
+      (send_reply(call) called) == (status is :answered | :failed | :skipped)
+    }
+
+    invariant every call, status in plan.statuses {
+      if status is :failed | :skipped { was_failed(call) }
+    }
+
+    invariant every call, answer in answers { was_answered(call, answer) }
+
+    match plan.next() {
+      some(:run(call)) => {
+        needed = Map.of(plan.needs[call], need => (need, answers[need]))
+        start_job(Job { call, answers: needed }, start)
+      }
+      some(:skip(call, failed_call)) => {
+        message = "it needs the answer of {@calls[failed_call].id}, which failed"
+        send_reply(call, :failed(Failure { code: :dependency_failed, message }), reply)
+      }
+      none => {
+        if not plan.has_running_calls() { return }
+        Finished { call, outcome } = wait_for_call(next_finished)
+        plan.finish(call, is_answered: outcome is :answered(_))
+        if outcome is :answered(answer) { answers[call] = answer }
+        send_reply(call, outcome, reply)
+      }
+    }
+  }
+}
+
+// `direct` uses its callbacks only through these three, so that its claims can name their calls.
+fn start_job(take job: Job, start: fn(take Job) -> Bool) {
+  if not start(job) { fail listener.EndReason.aborted }
+}
+
+fn wait_for_call(next_finished: fn() -> tasks.Next<Finished>) -> Finished {
+  :ok(done) = next_finished() else fail listener.EndReason.aborted
+  done
+}
+
+fn send_reply(call: Size, outcome: Outcome, reply: fn(Size, Outcome) fails listener.EndReason) {
+  reply(call, outcome)
+}
+
+spec fn was_answered(call: Int, answer: Answer) -> Bool {
+  any send_reply(replied, outcome, _) returned _ {
+    replied == call and outcome is :answered(sent) and identical(sent, answer)
+  }
+}
+
+spec fn was_failed(call: Int) -> Bool {
+  any send_reply(replied, outcome, _) returned _ { replied == call and outcome is :failed(_) }
 }
 
 // Even a panic or an exceeded limit fails only this call.

@@ -54,6 +54,10 @@ pub fn Schedule.next(edit self) -> Step? {
     none => @statuses == old @statuses
   }
 
+  claim if result is some(:skip(call, failed_call)) {
+    @needs[call].has(failed_call) and @statuses[failed_call] is :failed | :skipped
+  }
+
   // A call waits only for calls that it needs, and never forever.
   claim if result is none {
     every call, needs in @needs {
