@@ -74,6 +74,43 @@ fn Input.references(self) -> List<Size> {
 
 // `answers` has to hold the answer of each call in `request.references()`.
 pub fn answer(catalog: Catalog, request: Request, answers: Answers) -> Answer fails Failure {
+  // A VIN is answered just when it's listed, and with its own vehicle.
+  claim if request is :identify_vehicle(vin) {
+    match catalog.listing.vehicles.get(vin) {
+      some(vehicle) => succeeds and result == :vehicle(vehicle)
+      none => fails
+    }
+  }
+
+  // A repair is answered just when a version of it fits the vehicle, and with that version's parts.
+  claim if request is :list_parts(input, repair) {
+    match vehicle_named(input, answers) {
+      some(vehicle) if catalog.listing.has_repair(repair, vehicle) => {
+        succeeds and result is :parts(parts) and catalog.listing.calls_for(repair, vehicle, parts)
+      }
+      else => fails
+    }
+  }
+
+  // A set is for the vehicle that the call names, and covers all of the lists that it names.
+  claim if succeeds and request is :find_set(input, lists) {
+    result is :set(set, _)
+      and vehicle_named(input, answers) is some(vehicle)
+      and set.is_for_sale(catalog.listing, vehicle)
+      and every swap in set.swaps { catalog.listing.allows(swap.substitution) }
+      and every list in lists { list_named(list, answers) is not none }
+      and every number: PartNumber {
+        set.supplied(catalog.listing, number) >= lists.sum(list => asked_for(list, answers, number))
+      }
+  }
+
+  // The search is for those quantities and no more.
+  claim before find_set(_, _, needs, _) {
+    request is :find_set(_, lists) and every number: PartNumber {
+      (needs.get(number) else 0) == lists.sum(list => asked_for(list, answers, number))
+    }
+  }
+
   match request {
     :identify_vehicle(vin) => :vehicle(identify_vehicle(catalog, vin))
     :list_parts(vehicle, repair) =>
@@ -90,6 +127,13 @@ pub fn answer(catalog: Catalog, request: Request, answers: Answers) -> Answer fa
   }
 }
 
+spec fn vehicle_named(input: Input<Vehicle>, answers: Answers) -> Vehicle? {
+  match input {
+    :given(vehicle) => vehicle
+    :answer_of(call) => if answers.get(call) is some(:vehicle(vehicle)) { vehicle } else { none }
+  }
+}
+
 fn vehicle_from(input: Input<Vehicle>, answers: Answers) -> Vehicle {
   match input {
     :given(vehicle) => vehicle
@@ -98,6 +142,13 @@ fn vehicle_from(input: Input<Vehicle>, answers: Answers) -> Vehicle {
         else fail Failure { code: :bad_reference, message: "that answer isn't a vehicle" }
       vehicle
     }
+  }
+}
+
+spec fn list_named(input: Input<PartList>, answers: Answers) -> PartList? {
+  match input {
+    :given(parts) => parts
+    :answer_of(call) => if answers.get(call) is some(:parts(parts)) { parts } else { none }
   }
 }
 
@@ -113,12 +164,7 @@ fn parts_from(input: Input<PartList>, answers: Answers) -> PartList {
 }
 
 spec fn asked_for(list: Input<PartList>, answers: Answers, number: PartNumber) -> Int {
-  match list {
-    :given(parts) => parts.get(number) else 0
-    :answer_of(call) => {
-      if answers.get(call) is some(:parts(parts)) { parts.get(number) else 0 } else { 0 }
-    }
-  }
+  list_named(list, answers)?.get(number) else 0
 }
 
 fn add_up(lists: [Input<PartList>], answers: Answers) -> PartList {
@@ -126,6 +172,10 @@ fn add_up(lists: [Input<PartList>], answers: Answers) -> PartList {
     every number: PartNumber {
       (result.get(number) else 0) == lists.sum(list => asked_for(list, answers, number))
     }
+  }
+
+  claim if succeeds {
+    every list in lists { list_named(list, answers) is not none }
   }
 
   var total = PartList()

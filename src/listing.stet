@@ -39,6 +39,17 @@ pub data Substitution { part: PartNumber, reason: Reason, by: PartList }
 
 pub fn Part.is_kit(self) -> Bool { not @contains.is_empty() }
 
+pub spec fn Listing.has_repair(self, repair: Str, vehicle: Vehicle) -> Bool {
+  @repairs.get(repair) is some(versions)
+    and any version in versions { is_listed_for(version.fits, vehicle) }
+}
+
+pub spec fn Listing.calls_for(self, repair: Str, vehicle: Vehicle, parts: PartList) -> Bool {
+  @repairs.get(repair) is some(versions) and any version in versions {
+    is_listed_for(version.fits, vehicle) and version.parts == parts
+  }
+}
+
 pub spec fn Listing.allows(self, substitution: Substitution) -> Bool {
   Substitution { part: number, reason, by } = substitution
   match reason {

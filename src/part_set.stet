@@ -1,5 +1,6 @@
 // A set of parts from the shelf, and what it takes for one to cover a list of needs.
 import ./listing { Listing, Money, PartList, PartNumber, Price, Substitution }
+import ./vehicle { Vehicle }
 
 pub data PartSet { picks: List<Pick>, swaps: List<Swap> }
 
@@ -17,12 +18,14 @@ pub spec fn PartSet.in_hand(self, listing: Listing, number: PartNumber) -> Int {
   @picks.sum(pick => count_in_pick(listing, pick, number))
 }
 
-// Each swap does without some of one number, and calls for the parts that take their place.
+// How many of `number` the set is good for. Each swap does without some of one number, and calls
+// for the parts that take their place.
+pub spec fn PartSet.supplied(self, listing: Listing, number: PartNumber) -> Int {
+  @in_hand(listing, number) - @swaps.sum(swap => added_need(swap, number))
+}
+
 pub spec fn PartSet.covers(self, listing: Listing, needs: PartList) -> Bool {
-  every number: PartNumber {
-    @in_hand(listing, number)
-      >= count_in(needs, number) + @swaps.sum(swap => added_need(swap, number))
-  }
+  every number: PartNumber { @supplied(listing, number) >= count_in(needs, number) }
 }
 
 pub spec fn added_need(swap: Swap, number: PartNumber) -> Int {
@@ -55,6 +58,17 @@ pub proof fn newest_number_is_supplied(
   }
 
   claim set.in_hand(listing, number) >= count_in(needs, number)
+}
+
+// Every part fits, and is on the shelf at that price.
+pub spec fn PartSet.is_for_sale(self, listing: Listing, vehicle: Vehicle) -> Bool {
+  @is_on_shelf(listing) and every pick in @picks { pick.item.is_for_sale(listing, vehicle) }
+}
+
+pub spec fn Item.is_for_sale(self, listing: Listing, vehicle: Vehicle) -> Bool {
+  listing.is_made_for(@part, vehicle)
+    and listing.parts.get(@part)?.stock is some(stock)
+    and @price == stock.price
 }
 
 pub spec fn PartSet.is_on_shelf(self, listing: Listing) -> Bool {

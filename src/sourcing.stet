@@ -20,18 +20,13 @@ pub fn cheapest_set(
   needs: PartList,
   edit effort: Effort,
 ) -> PartSet? fails TooComplex {
-  // Every part fits, and is at the shelf's price.
   claim if succeeds and result is some(set) {
-    every pick in set.picks { is_for_sale(catalog.listing, pick.item, vehicle) }
+    set.is_for_sale(catalog.listing, vehicle) and set.covers(catalog.listing, needs)
   }
 
   // Every substitution is the catalog's, in the catalog's direction.
   claim if succeeds and result is some(set) {
     every swap in set.swaps { catalog.listing.allows(swap.substitution) }
-  }
-
-  claim if succeeds and result is some(set) {
-    set.covers(catalog.listing, needs) and set.is_on_shelf(catalog.listing)
   }
 
   wanted = graph.reachable(needs.keys(), number => {
@@ -49,14 +44,8 @@ pub fn cheapest_set(
   set
 }
 
-spec fn is_for_sale(listing: Listing, item: Item, vehicle: Vehicle) -> Bool {
-  listing.is_made_for(item.part, vehicle)
-    and listing.parts.get(item.part)?.stock is some(stock)
-    and item.price == stock.price
-}
-
 fn find_offers(catalog: Catalog, vehicle: Vehicle, wanted: Set<PartNumber>) -> List<Offer> {
-  claim every offer in result { is_for_sale(catalog.listing, offer.item, vehicle) }
+  claim every offer in result { offer.item.is_for_sale(catalog.listing, vehicle) }
 
   var candidates = copy wanted, offers = List<Offer>()
   for number in wanted { candidates.extend(catalog.kits_with(number)) }
