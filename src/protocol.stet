@@ -1,14 +1,20 @@
 // The lines of JSON that a terminal and the server exchange.
 import json { Json }
 import ./batch { Batch, Call }
-import ./calls { Failure, Input, Outcome, Request }
+import ./calls { Code, Failure, Input, Outcome, Request }
 import ./listing { Listing, Money, PartList, PartNumber, Reason, Substitution }
-import ./part_set { PartSet }
+import ./part_set { PartSet, Pick, Swap }
 import ./vehicle { Vehicle }
 
 pub const max_line_size = 256 << 10
 const max_calls = 100
 const max_id_size = 64
+
+data Reply<T> { batch: Text, id: Text, result: T }
+Reply<T: Json + Owned> is Json
+
+data ErrorReply is Json { batch: Text, id: Text, error: Refusal }
+data Refusal { code: Code, message: Text, parts: List<PartNumber>? }
 
 data SetReply is Json {
   total: Money,
@@ -84,19 +90,77 @@ fn read_input<T: Json + Owned>(node: json.Node, earlier: [Call]) -> Input<T> {
 }
 
 pub fn reply_line(listing: Listing, batch: Batch, call: Size, outcome: Outcome) -> Text {
-  head = json.object().put("batch", batch.id).put("id", batch.calls[call].id)
-  line(match outcome {
-    :answered(:vehicle(vehicle)) => head.put("result", vehicle)
-    :answered(:parts(parts)) => head.put("result", parts)
-    :answered(:set(set, is_cheapest)) => head.put("result", set_reply(listing, set, is_cheapest))
-    :failed(Failure { code, message, parts }) => {
-      error = error_object(code.name, message)
-      head.object("error", if parts.is_empty() { error } else { error.put("parts", parts) })
+  // A terminal that reads the line gets the batch's id, the call's id and the call's outcome.
+  claim match outcome {
+    :answered(:vehicle(vehicle)) => {
+      json.try_decode<Reply<Vehicle>>(result)
+        == Reply { batch: batch.id, id: batch.calls[call].id, result: vehicle }
     }
-  })
+    :answered(:parts(parts)) => {
+      json.try_decode<Reply<PartList>>(result)
+        == Reply { batch: batch.id, id: batch.calls[call].id, result: parts }
+    }
+    :answered(:set(set, is_cheapest)) => {
+      json.try_decode<Reply<SetReply>>(result) is some(reply)
+        and reply.batch == batch.id
+        and reply.id == batch.calls[call].id
+        and reply.result.is_cheapest == is_cheapest
+        and reply.result.describes(listing, set)
+    }
+    :failed(failure) => {
+      json.try_decode<ErrorReply>(result) is some(reply)
+        and reply.batch == batch.id
+        and reply.id == batch.calls[call].id
+        and reply.error.code == failure.code
+        and (reply.error.parts else []) == failure.parts
+    }
+  }
+
+  id = batch.calls[call].id
+  text = match outcome {
+    :answered(:vehicle(vehicle)) => json.encode(Reply { batch: batch.id, id, result: vehicle })
+    :answered(:parts(parts)) => json.encode(Reply { batch: batch.id, id, result: parts })
+    :answered(:set(set, is_cheapest)) => {
+      json.encode(Reply { batch: batch.id, id, result: set_reply(listing, set, is_cheapest) })
+    }
+    :failed(Failure { code, message, parts }) => {
+      error = Refusal { code, message, parts: if parts.is_empty() { none } else { parts } }
+      json.encode(ErrorReply { batch: batch.id, id, error })
+    }
+  }
+
+  text + "\n"
+}
+
+spec fn SetReply.describes(self, listing: Listing, set: PartSet) -> Bool {
+  @parts.size == set.picks.size
+    and every at, pick in set.picks { @parts[at].describes(listing, pick) }
+    and @substitutions.size == set.swaps.size
+    and every at, swap in set.swaps { @substitutions[at].describes(swap) }
+    and @total.units == set.picks.sum(pick => pick.item.price.units * pick.quantity)
+}
+
+spec fn PickReply.describes(self, listing: Listing, pick: Pick) -> Bool {
+  @part == pick.item.part
+    and @quantity == pick.quantity
+    and @price == pick.item.price
+    and listing.parts.get(@part) is some(listed)
+    and @name == listed.name
+    and if @contains is some(contents) {
+      contents == listed.contains
+    } else {
+      listed.contains.size == 0
+    }
+}
+
+spec fn SwapReply.describes(self, swap: Swap) -> Bool {
+  Substitution { part, reason, by } = swap.substitution
+  @part == part and @quantity == swap.times and @reason == reason and @by == by
 }
 
 fn set_reply(listing: Listing, set: PartSet, is_cheapest: Bool) -> SetReply {
+  claim result.describes(listing, set) and result.is_cheapest == is_cheapest
+
   parts = set.picks.map(pick => {
     part = listing.parts[pick.item.part]
     PickReply {
