@@ -45,12 +45,15 @@ pub type Outcome = answered(Answer) | failed(Failure)
 pub spec fn Request.refers_to(self, call: Int) -> Bool {
   match self {
     :identify_vehicle(_) | :malformed(_) => false
-    :list_parts(vehicle, _) => vehicle is :answer_of(used) and used == call
+    :list_parts(vehicle, _) => vehicle.used_call() == call
     :find_set(vehicle, lists) => {
-      (vehicle is :answer_of(used) and used == call)
-        or any list in lists { list is :answer_of(listed) and listed == call }
+      vehicle.used_call() == call or any list in lists { list.used_call() == call }
     }
   }
+}
+
+pub spec fn Input.used_call(self) -> Size? {
+  if self is :answer_of(call) { call } else { none }
 }
 
 pub fn Request.references(self) -> List<Size> {

@@ -29,6 +29,14 @@ data SwapReply { part: PartNumber, quantity: Int, reason: Reason, by: PartList }
 // Fails only if the replies couldn't be addressed. Any other mistake in a call belongs to that call
 // alone, which is why a repeated name is let through here and refused in `read_request`.
 pub fn read_batch(line: [u8]) -> Batch fails json.Error {
+  // Each call has an id of its own, and refers only to earlier calls.
+  claim if succeeds {
+    every at, call in result.calls {
+      every other in 0..at { result.calls[other].id != call.id }
+        and every used: Size { used < at or not call.request.refers_to(used) }
+    }
+  }
+
   options = json.Options { allow_duplicates: true, keep_deeper_raw: true }
   document = json.parse_with(line, options)
   document.deny_unknown_names(["batch", "calls"])
@@ -56,6 +64,21 @@ pub fn read_batch(line: [u8]) -> Batch fails json.Error {
 }
 
 fn read_request(call: json.Node, earlier: [Call]) -> Request {
+  claim if succeeds {
+    every used: Size { used < earlier.size or not result.refers_to(used) }
+  }
+
+  // Each "@id" stands for the call that has that id, and no list is left out.
+  claim if succeeds and result is :list_parts(vehicle, _) | :find_set(vehicle, _) {
+    is_named_by(vehicle.used_call(), call.at("args").at("vehicle"), earlier)
+  }
+
+  claim if succeeds and result is :find_set(_, lists) {
+    nodes = call.at("args").at("parts").items().list()
+    lists.size == nodes.size
+      and every at, list in lists { is_named_by(list.used_call(), nodes[at], earlier) }
+  }
+
   call.deny_unknown_names(["id", "method", "args"])
   if call.has_duplicate_names() { fail call.error("repeats a name in one object") }
 
@@ -73,12 +96,17 @@ fn read_request(call: json.Node, earlier: [Call]) -> Request {
     "find_set" => {
       args.deny_unknown_names(["vehicle", "parts"])
       vehicle = read_input<Vehicle>(args.at("vehicle"), earlier)
-      var lists = List<Input<PartList>>()
-      for list in args.at("parts").items() { lists.push(read_input<PartList>(list, earlier)) }
+      lists = args.at("parts").items().list().map(list => read_input<PartList>(list, earlier))
       :find_set(vehicle, lists)
     }
     else => fail Failure { code: :unknown_method, message: "there is no method {method}" }
   }
+}
+
+spec fn is_named_by(used_call: Size?, node: json.Node, earlier: [Call]) -> Bool {
+  text = node.as_text() else return used_call is none
+  if not text.starts_with("@") { return used_call is none }
+  used_call is some(at) and earlier.get(at) is some(call) and call.id == text[1..]
 }
 
 // Reads a T, or a reference such as "@car", which stands for the answer of the call "car".
