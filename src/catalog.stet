@@ -1,6 +1,8 @@
 // A listing whose entries are known to agree with each other, with indexes for following them.
 import graph
-import ./listing { Listing, Part, PartNumber, RepairVersion, Substitution }
+import ./listing { Listing, Part, PartNumber, RepairVersion, Substitution, is_one_way }
+
+part proofs/catalog
 
 // For each number, the parts whose entries mention it.
 type Index = Map<PartNumber, List<PartNumber>>
@@ -15,6 +17,13 @@ pub type Catalog {
   claim every number, others in @interchanges {
     every other in others { @listing.lists_interchange(other, number) }
   }
+  claim every number, part in @listing.parts {
+    is_indexed(@interchanges, number, part.interchanges_with)
+  }
+
+spec fn is_indexed(index: Index, number: PartNumber, mentioned: [PartNumber]) -> Bool {
+  every other in mentioned { index.get(other) is some(numbers) and numbers.has(number) }
+}
 
 // A part ranks above its replacements and its contents, so neither can lead back to it.
 spec fn is_ranked(ranks: Map<PartNumber, Int>, number: PartNumber, part: Part) -> Bool {
@@ -69,7 +78,9 @@ pub fn Catalog.new(take listing: Listing) -> Catalog fails CatalogError {
 
 // Everything that can directly take the place of one `number`.
 pub fn Catalog.substitutions(self, number: PartNumber) -> List<Substitution> {
-  claim every substitution in result { @listing.allows(substitution) }
+  claim every substitution in result {
+    substitution.part == number and @listing.allows(substitution)
+  }
 
   part = @listing.parts[number]
   var found = part.replaced_by.map(by => Substitution { part: number, reason: :replaced, by })
@@ -84,38 +95,78 @@ pub fn Catalog.substitutions(self, number: PartNumber) -> List<Substitution> {
   found
 }
 
+// Returns `starts` and every number that they lead to, nearest first. `graph.reachable` does the
+// same, but its claims can't be used of a step that may panic.
+pub fn Catalog.reachable(self, starts: [PartNumber], into_kits: Bool) -> Set<PartNumber> {
+  claim every start in starts { result.has(start) }
+  claim @listing.is_closed(result, into_kits)
+
+  var found = Set.of(starts), newest = found.keys()
+  while not newest.is_empty() {
+    invariant every start in starts { found.has(start) }
+    invariant every number in found {
+      newest.has(number) or every next: PartNumber {
+        if @listing.leads_to(number, next, into_kits) { found.has(next) }
+      }
+    }
+
+    further = newest.flat_map(number => @next_numbers(number, into_kits))
+    prove every number in newest {
+      every next: PartNumber {
+        if @listing.leads_to(number, next, into_kits) { further.has(next) }
+      }
+    }
+
+    newest = add_new(edit found, further)
+  }
+
+  found
+}
+
+// Returns the numbers that weren't there yet.
+fn add_new(edit found: Set<PartNumber>, numbers: [PartNumber]) -> List<PartNumber> {
+  claim every number: PartNumber {
+    found.has(number) == ((old found).has(number) or numbers.has(number))
+      and result.has(number) == (found.has(number) and not (old found).has(number))
+  }
+
+  var added = List<PartNumber>()
+  for number in numbers {
+    if found.add(number) { added.push(number) }
+  }
+
+  added
+}
+
+fn Catalog.next_numbers(self, number: PartNumber, into_kits: Bool) -> List<PartNumber> {
+  claim every next: PartNumber {
+    result.has(next) == @listing.leads_to(number, next, into_kits)
+  }
+
+  part = @listing.parts[number]
+  var numbers = part.replaced_by.flat_map(list => list.keys())
+  if into_kits { numbers.append(part.contains.keys()) }
+  numbers + part.interchanges_with + mentions(@interchanges, number)
+}
+
+pub fn Catalog.is_superseded_by_any(self, number: PartNumber, others: Set<PartNumber>) -> Bool {
+  claim result or every other in others { not @listing.supersedes(other, number) }
+
+  successors = @reachable([number], into_kits: false)
+  proof successors_are_reached(self, number, successors)
+  successors.any(next => others.has(next) and @ranks[next] < @ranks[number])
+}
+
 pub fn Catalog.kits_with(self, number: PartNumber) -> List<PartNumber> { mentions(@kits, number) }
 
 fn mentions(index: Index, number: PartNumber) -> List<PartNumber> { index.get(number) else [] }
 
 // Once a one-way replacement has been followed, no further steps arrive back at the old number.
 pub proof fn no_way_back(catalog: Catalog, steps: [Substitution]) {
-  require is_chain(catalog.listing, steps), steps[0].reason is :replaced
+  require catalog.listing.is_chain(steps), is_one_way(steps)
   claim not steps[steps.size - 1].by.has(steps[0].part)
 
   chain_descends(catalog, steps)
-}
-
-spec fn is_chain(listing: Listing, steps: [Substitution]) -> Bool {
-  steps.size > 0
-    and every step in steps { listing.allows(step) }
-    and every at in 1..steps.size { steps[at - 1].by.has(steps[at].part) }
-}
-
-proof fn chain_descends(catalog: Catalog, steps: [Substitution]) {
-  require is_chain(catalog.listing, steps), steps[0].reason is :replaced
-  claim catalog.ranks.get(steps[0].part) is some(rank)
-    and every next, _ in steps[steps.size - 1].by { is_below(catalog.ranks, next, rank) }
-
-  if steps.size > 1 { chain_descends(catalog, steps[..steps.size - 1]) }
-  step_descends(catalog, steps[steps.size - 1])
-}
-
-proof fn step_descends(catalog: Catalog, step: Substitution) {
-  require catalog.listing.allows(step)
-  claim catalog.ranks.get(step.part) is some(rank) and every next, _ in step.by {
-    is_below(catalog.ranks, next, if step.reason is :interchange { rank + 1 } else { rank })
-  }
 }
 
 fn check_known(listing: Listing, entry: Str, numbers: [PartNumber]) {
@@ -172,9 +223,25 @@ fn index_interchanges(listing: Listing) -> Index {
     every other in others { listing.lists_interchange(other, number) }
   }
 
+  claim every number, part in listing.parts { is_indexed(result, number, part.interchanges_with) }
+
   var index = Index()
   for number, part in listing.parts {
-    for other in part.interchanges_with { index.get_or_insert(other, []).push(number) }
+    invariant every done, entry in listing.parts {
+      _rest.has(done) or is_indexed(index, done, entry.interchanges_with)
+    }
+
+    spec before = index
+    for at, other in part.interchanges_with {
+      invariant is_indexed(index, number, part.interchanges_with[..at])
+      invariant every done, entry in listing.parts {
+        if is_indexed(before, done, entry.interchanges_with) {
+          is_indexed(index, done, entry.interchanges_with)
+        }
+      }
+
+      index.get_or_insert(other, []).push(number)
+    }
   }
 
   index

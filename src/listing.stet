@@ -61,6 +61,45 @@ pub spec fn Listing.allows(self, substitution: Substitution) -> Bool {
   }
 }
 
+// Whether `next` is among the parts that can directly take the place of `number`.
+pub spec fn Listing.leads_to(self, number: PartNumber, next: PartNumber, into_kits: Bool) -> Bool {
+  if @lists_interchange(number, next) or @lists_interchange(next, number) { return true }
+  part = @parts.get(number) else return false
+  (into_kits and part.contains.has(next)) or any list in part.replaced_by { list.has(next) }
+}
+
+pub spec fn Listing.is_closed(self, numbers: Set<PartNumber>, into_kits: Bool) -> Bool {
+  every number in numbers {
+    every next: PartNumber {
+      if @leads_to(number, next, into_kits) { numbers.has(next) }
+    }
+  }
+}
+
+// Each step is one that's listed, for a number that the step before it led to.
+pub spec fn Listing.is_chain(self, steps: [Substitution]) -> Bool {
+  steps.size > 0
+    and every step in steps { @allows(step) }
+    and every at in 1..steps.size { steps[at - 1].by.has(steps[at].part) }
+}
+
+pub spec fn is_one_way(steps: [Substitution]) -> Bool {
+  any step in steps { step.reason is :replaced }
+}
+
+// A chain of replacements and interchanges, of which at least one goes only one way.
+pub spec fn Listing.is_succession(self, steps: [Substitution]) -> Bool {
+  @is_chain(steps)
+    and is_one_way(steps)
+    and every step in steps { step.reason is not :kit_contents }
+}
+
+pub spec fn Listing.supersedes(self, newer: PartNumber, older: PartNumber) -> Bool {
+  any steps: List<Substitution> {
+    @is_succession(steps) and steps[0].part == older and steps[steps.size - 1].by.has(newer)
+  }
+}
+
 pub spec fn Listing.lists_interchange(self, number: PartNumber, other: PartNumber) -> Bool {
   @parts.get(number) is some(part) and part.interchanges_with.has(other)
 }

@@ -41,6 +41,17 @@ spec fn count_in_pick(listing: Listing, pick: Pick, number: PartNumber) -> Int {
   whole + pick.opened * count_in(part.contains, number)
 }
 
+// Whether the set opens a kit that `number` has replaced, directly or through others.
+pub spec fn PartSet.opens_kit_older_than(self, listing: Listing, number: PartNumber) -> Bool {
+  any pick in @picks {
+    pick.opened > 0 and listing.supersedes(number, pick.item.part)
+  }
+}
+
+pub spec fn PartSet.swaps_in(self, number: PartNumber) -> Bool {
+  any swap in @swaps { swap.substitution.by.has(number) }
+}
+
 // Someone who needs a number that nothing may stand in for gets that very number, in full, however
 // many of the parts that it replaced are in the set.
 pub proof fn newest_number_is_supplied(

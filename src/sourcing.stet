@@ -2,7 +2,6 @@
 //
 // That's posed as a covering problem, with a row for each number that the needs lead to. There's a
 // column for each item that could be sold, followed by one for each substitution.
-import graph
 import ./catalog { Catalog }
 import ./cover
 import ./listing { Listing, PartList, PartNumber, Substitution }
@@ -29,10 +28,16 @@ pub fn cheapest_set(
     every swap in set.swaps { catalog.listing.allows(swap.substitution) }
   }
 
-  wanted = graph.reachable(needs.keys(), number => {
-    catalog.substitutions(number).flat_map(substitution => substitution.by.keys())
-  })
+  // An old kit is never opened to make up a number that replaced it.
+  claim if succeeds and result is some(set) {
+    every number: PartNumber {
+      if needs.has(number) or set.swaps_in(number) {
+        not set.opens_kit_older_than(catalog.listing, number)
+      }
+    }
+  }
 
+  wanted = catalog.reachable(needs.keys(), into_kits: true)
   offers = find_offers(catalog, vehicle, wanted)
   substitutions = find_substitutions(catalog, wanted)
   problem = pose(catalog, needs, wanted.keys(), offers, substitutions)
@@ -46,6 +51,11 @@ pub fn cheapest_set(
 
 fn find_offers(catalog: Catalog, vehicle: Vehicle, wanted: Set<PartNumber>) -> List<Offer> {
   claim every offer in result { offer.item.is_for_sale(catalog.listing, vehicle) }
+  claim every offer in result {
+    every number in wanted {
+      not (offer.may_open and catalog.listing.supersedes(number, offer.item.part))
+    }
+  }
 
   var candidates = copy wanted, offers = List<Offer>()
   for number in wanted { candidates.extend(catalog.kits_with(number)) }
@@ -54,7 +64,9 @@ fn find_offers(catalog: Catalog, vehicle: Vehicle, wanted: Set<PartNumber>) -> L
     stock = part.stock else continue
     if stock.on_hand == 0 or not catalog.listing.fits(number, vehicle) { continue }
 
-    may_open = part.is_kit() and not is_replaced_by_any(catalog, number, wanted)
+    // An old kit may list the same contents as the one that replaced it. Opening it to make up the
+    // new one would follow that replacement backward.
+    may_open = part.is_kit() and not catalog.is_superseded_by_any(number, wanted)
     offers.push(Offer {
       item: Item { part: number, price: stock.price },
       on_hand: stock.on_hand,
@@ -66,21 +78,11 @@ fn find_offers(catalog: Catalog, vehicle: Vehicle, wanted: Set<PartNumber>) -> L
   offers
 }
 
-// An old kit may list the same contents as the one that replaced it. Opening it to make up the new
-// one would follow that replacement backward.
-fn is_replaced_by_any(catalog: Catalog, kit: PartNumber, wanted: Set<PartNumber>) -> Bool {
-  successors = graph.reachable([kit], number => {
-    catalog.substitutions(number)
-      .filter(substitution => substitution.reason is not :kit_contents)
-      .flat_map(substitution => substitution.by.keys())
-  })
-
-  successors.any(number => wanted.has(number) and catalog.ranks[number] < catalog.ranks[kit])
-}
-
 // Each substitution comes before those for the parts that it leads to, apart from interchanges.
 fn find_substitutions(catalog: Catalog, wanted: Set<PartNumber>) -> List<Substitution> {
-  claim every substitution in result { catalog.listing.allows(substitution) }
+  claim every substitution in result {
+    wanted.has(substitution.part) and catalog.listing.allows(substitution)
+  }
 
   var found = List<Substitution>()
   for number in wanted.keys().sorted_by(number => -catalog.ranks[number]) {
@@ -195,7 +197,9 @@ fn favor_whole_kits(edit problem: Problem, offers: [Offer], substitutions: [Subs
 
 fn set_from(uses: [Size], offers: [Offer], substitutions: [Substitution]) -> PartSet {
   claim every pick in result.picks {
-    any offer in offers { pick.item == offer.item }
+    any offer in offers {
+      pick.item == offer.item and (offer.may_open or pick.opened == 0)
+    }
   }
 
   claim every swap in result.swaps {

@@ -88,6 +88,19 @@ test "an old kit isn't opened to make up the kit that replaced it" {
   expect picks("A*2", parts) == "OLD*1"
 }
 
+test "nor is one opened if interchanges and several replacements lie between them" {
+  twin = Part { ..stocked(5, 100, "A*2"), interchanges_with: ["OLD"] }
+  expect picks(each("NEW", "OTHER"), [
+    ("A", stocked(0, 0)),
+    ("TWIN", twin),
+    ("OLD", replaced(gone(), "MIDDLE")),
+    ("MIDDLE", gone()),
+    ("ALIAS", replaced(Part { ..gone(), interchanges_with: ["MIDDLE"] }, "NEW")),
+    ("OTHER", replaced(gone(), "NEW")),
+    ("NEW", stocked(5, 900, "A*2")),
+  ]) == "NEW*1"
+}
+
 test "a free part isn't added without a need" {
   parts = [
     ("A", replaced(stocked(9, 0), "B*2")),
