@@ -39,6 +39,10 @@ spec fn is_below(ranks: Map<PartNumber, Int>, number: PartNumber, limit: Int) ->
   ranks.get(number) is some(rank) and rank < limit
 }
 
+pub spec fn Catalog.ranks_no_higher(self, number: PartNumber, other: PartNumber) -> Bool {
+  (@ranks.get(number) else 0) <= (@ranks.get(other) else 0)
+}
+
 pub type CatalogError =
   | ambiguous_repair(Text)
   | unknown_part(entry: Text, number: PartNumber)
@@ -100,10 +104,18 @@ pub fn Catalog.substitutions(self, number: PartNumber) -> List<Substitution> {
 pub fn Catalog.reachable(self, starts: [PartNumber], into_kits: Bool) -> Set<PartNumber> {
   claim every start in starts { result.has(start) }
   claim @listing.is_closed(result, into_kits)
+  claim every number in result {
+    any start in starts { @ranks_no_higher(number, start) }
+  }
 
   var found = Set.of(starts), newest = found.keys()
   while not newest.is_empty() {
     invariant every start in starts { found.has(start) }
+    invariant every number in newest { found.has(number) }
+    invariant every number in found {
+      any start in starts { @ranks_no_higher(number, start) }
+    }
+
     invariant every number in found {
       newest.has(number) or every next: PartNumber {
         if @listing.leads_to(number, next, into_kits) { found.has(next) }
@@ -115,6 +127,10 @@ pub fn Catalog.reachable(self, starts: [PartNumber], into_kits: Bool) -> Set<Par
       every next: PartNumber {
         if @listing.leads_to(number, next, into_kits) { further.has(next) }
       }
+    }
+
+    prove every next in further {
+      any number in newest { @ranks_no_higher(next, number) }
     }
 
     newest = add_new(edit found, further)
@@ -143,6 +159,8 @@ fn Catalog.next_numbers(self, number: PartNumber, into_kits: Bool) -> List<PartN
     result.has(next) == @listing.leads_to(number, next, into_kits)
   }
 
+  claim every next in result { @ranks_no_higher(next, number) }
+
   part = @listing.parts[number]
   var numbers = part.replaced_by.flat_map(list => list.keys())
   if into_kits { numbers.append(part.contains.keys()) }
@@ -153,7 +171,8 @@ pub fn Catalog.is_superseded_by_any(self, number: PartNumber, others: Set<PartNu
   claim result or every other in others { not @listing.supersedes(other, number) }
 
   successors = @reachable([number], into_kits: false)
-  proof successors_are_reached(self, number, successors)
+  proof successors_are_reached(@listing, number, successors)
+  proof newer_ranks_lower(self)
   successors.any(next => others.has(next) and @ranks[next] < @ranks[number])
 }
 

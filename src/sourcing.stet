@@ -2,7 +2,7 @@
 //
 // That's posed as a covering problem, with a row for each number that the needs lead to. There's a
 // column for each item that could be sold, followed by one for each substitution.
-import ./catalog { Catalog }
+import ./catalog { Catalog, newer_ranks_lower }
 import ./cover
 import ./listing { Listing, PartList, PartNumber, Substitution }
 import ./part_set { Item, PartSet, Pick, Swap }
@@ -37,7 +37,15 @@ pub fn cheapest_set(
     }
   }
 
+  // Someone who needs only newer numbers never gets the old one, whole or opened.
+  claim if succeeds and result is some(set) {
+    every pick in set.picks {
+      any number, _ in needs { not catalog.listing.supersedes(number, pick.item.part) }
+    }
+  }
+
   wanted = catalog.reachable(needs.keys(), into_kits: true)
+  proof newer_ranks_lower(catalog)
   offers = find_offers(catalog, vehicle, wanted)
   substitutions = find_substitutions(catalog, wanted)
   problem = pose(catalog, needs, wanted.keys(), offers, substitutions)
@@ -57,6 +65,10 @@ fn find_offers(catalog: Catalog, vehicle: Vehicle, wanted: Set<PartNumber>) -> L
     }
   }
 
+  claim every offer in result {
+    wanted.has(offer.item.part) or (offer.may_open and wanted.size > 0)
+  }
+
   var candidates = copy wanted, offers = List<Offer>()
   for number in wanted { candidates.extend(catalog.kits_with(number)) }
   for number in candidates {
@@ -67,6 +79,8 @@ fn find_offers(catalog: Catalog, vehicle: Vehicle, wanted: Set<PartNumber>) -> L
     // An old kit may list the same contents as the one that replaced it. Opening it to make up the
     // new one would follow that replacement backward.
     may_open = part.is_kit() and not catalog.is_superseded_by_any(number, wanted)
+    if not may_open and not wanted.has(number) { continue }
+
     offers.push(Offer {
       item: Item { part: number, price: stock.price },
       on_hand: stock.on_hand,

@@ -29,24 +29,33 @@ proof fn step_descends(catalog: Catalog, step: Substitution) {
   }
 }
 
-proof fn successors_are_reached(catalog: Catalog, older: PartNumber, reached: Set<PartNumber>) {
-  require reached.has(older), catalog.listing.is_closed(reached, false)
+proof fn successors_are_reached(listing: Listing, older: PartNumber, reached: Set<PartNumber>) {
+  require reached.has(older), listing.is_closed(reached, false)
   claim every newer: PartNumber {
-    if catalog.listing.supersedes(newer, older) {
-      reached.has(newer)
-        and catalog.ranks.get(older) is some(rank)
-        and is_below(catalog.ranks, newer, rank)
+    if listing.supersedes(newer, older) { reached.has(newer) }
+  }
+
+  prove every steps: List<Substitution> {
+    if listing.is_succession(steps) and steps[0].part == older {
+      every next, _ in steps[steps.size - 1].by { reached.has(next) }
+    }
+  } by {
+    chain_stays_in(listing, steps, reached)
+  }
+}
+
+pub proof fn newer_ranks_lower(catalog: Catalog) {
+  claim every newer: PartNumber {
+    every older: PartNumber {
+      if catalog.listing.supersedes(newer, older) { not catalog.ranks_no_higher(older, newer) }
     }
   }
 
   prove every steps: List<Substitution> {
-    if catalog.listing.is_succession(steps) and steps[0].part == older {
-      catalog.ranks.get(older) is some(rank) and every next, _ in steps[steps.size - 1].by {
-        reached.has(next) and is_below(catalog.ranks, next, rank)
-      }
+    if catalog.listing.is_succession(steps) {
+      every next, _ in steps[steps.size - 1].by { not catalog.ranks_no_higher(steps[0].part, next) }
     }
   } by {
     chain_descends(catalog, steps)
-    chain_stays_in(catalog.listing, steps, reached)
   }
 }
