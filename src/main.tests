@@ -40,8 +40,10 @@ fn batch_line(id: Str, calls: [Text]) -> Text {
 
 // Sends text on the named connection, and returns the lines that come back.
 fn send(connection: Str, text: Str) -> List<Text> {
-  write_bytes(connection, text, 1s).bytes().utf8_lossy().lines().map(line => copy line)
+  lines_in(write_bytes(connection, text, 1s).bytes())
 }
+
+fn lines_in(bytes: [u8]) -> List<Text> { bytes.utf8_lossy().lines().map(line => copy line) }
 
 // Sends a batch, and returns "ID ok" or "ID CODE" for each reply, in the order of their ids.
 fn outcomes(calls: [Text]) -> List<Text> {
@@ -263,6 +265,32 @@ test "the shelf follows the catalog file, but a wrong file changes nothing" with
     wait(1s)
     expect since.was_logged("of WP-100 lead back to it")
     expect total_of(set_for(early_vin, `["@pump"]`)) == "84.55"
+  })
+}
+
+test "a batch keeps its catalog through a reload, and the next batch gets the new one"
+    with scenarios {
+  // The long replies fill the connection, so the batch stalls until the terminal reads them.
+  typos = List.filled_by(8, index => identify("typo {index}", "x".repeat(30_000)))
+  lookup = [
+    identify("car", early_vin),
+    list_parts("job", `"@car"`, "water pump"),
+    find_set("set", `"@car"`, `["@job"]`),
+  ]
+
+  with_server(() => {
+    old_set = set_for(early_vin, `["@pump"]`)
+    early = write_bytes("slow", batch_line("b", typos + lookup), 0s).bytes()
+    expect not early.contains(`"job"`)
+
+    changed = sample.utf8_lossy().replace("Water pump kit", "Pump kit").replace("74.00", "70.00")
+    reload_config([("catalog.json", changed)])
+    wait(1s)
+    expect total_of(set_for(early_vin, `["@pump"]`)) == "74.80"
+
+    lines = lines_in(early + write_bytes("slow", "", 1s).bytes())
+    expect reply_to(lines, "set") == old_set
+    expect total_of(set_for(early_vin, `["@pump"]`, connection: "slow")) == "74.80"
   })
 }
 

@@ -33,6 +33,8 @@ pub fn handle_connection(edit connection: listener.Connection) {
 }
 
 fn answer_batch(edit connection: listener.Connection, catalog: Catalog, batch: Batch) {
+  claim never uses LiveCatalog
+
   batch.run(
     (request, answers) => calls.answer(catalog, request, answers),
     (call, outcome) => {
