@@ -14,7 +14,9 @@ data Options is cli.Cli {
   catalog: cli.File,    // the JSON file of vehicles, repairs, parts and stock
 }
 
-fn main() {
+fn main() { serve(talk.options) }
+
+fn serve(listener_options: listener.Options) {
   options = cli.read<Options>("parts-counter")
   address = options.listen
   file = options.catalog.path()
@@ -22,7 +24,7 @@ fn main() {
     has_listened = listener.serve(
       address.host,
       address.port,
-      talk.options,
+      listener_options,
       port => Console.line("listening on {address.line_with_port(port)}"),
       connection => talk.handle_connection(edit connection),
       talk.send_goodbye,

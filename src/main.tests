@@ -9,9 +9,18 @@ const later_vin = "1RT0LATER5K000002"
 const early_car = `{"engine":"V6-3.8","built":"2004-02-16"}`
 const small_car = `{"engine":"L4-2.2","built":"2005-03-10"}`
 
-fn with_server(scenario: fn()) {
+fn with_server(scenario: fn()) { with_program(main, scenario) }
+
+fn with_room_for_two(scenario: fn()) {
+  with_program(() => {
+    serve(listener.Options { ..talk.options, max_connections: 2 })
+    0
+  }, scenario)
+}
+
+fn with_program(program: concurrent fn() -> u8, scenario: fn()) {
   scenarios.run(
-    main,
+    program,
     settings: ["--listen", "127.0.0.1:8090", "--catalog", "catalog.json"],
     files: [("catalog.json", sample)],
     scenario,
@@ -291,6 +300,36 @@ test "a batch keeps its catalog through a reload, and the next batch gets the ne
     lines = lines_in(early + write_bytes("slow", "", 1s).bytes())
     expect reply_to(lines, "set") == old_set
     expect total_of(set_for(early_vin, `["@pump"]`, connection: "slow")) == "74.80"
+  })
+}
+
+test "a full server turns a terminal away, unless another has been silent for a while"
+    with scenarios {
+  ping = batch_line("b", [])
+  pong: List<Text> = [`{"batch":"b","done":true}`]
+  with_room_for_two(() => {
+    expect send("a", ping) == pong and send("b", ping) == pong
+
+    refusal = write_bytes("c", ping, 1s)
+    expect lines_in(refusal.bytes())
+      == [`{"error":{"code":"full","message":"the server has no room for this connection"}}`]
+    expect refusal.is_closed()
+    expect send("a", ping) == pong and send("b", ping) == pong
+
+    wait(10s)
+    expect send("b", ping) == pong and send("d", ping) == pong
+    expect write_bytes("a", "", 1s).is_closed()
+    expect send("b", ping) == pong
+  })
+}
+
+test "a silent terminal is disconnected after an hour" with scenarios {
+  with_server(() => {
+    expect outcomes([]) == []
+    wait(59m)
+    expect not write_bytes("terminal", "", 1s).is_closed()
+    wait(2m)
+    expect write_bytes("terminal", "", 1s).is_closed()
   })
 }
 
