@@ -44,6 +44,17 @@ test "a search that has no steps left to find every shortage says that there may
   ]
 }
 
+test "a search whose time is up is busy, and doesn't pass for a shortage" {
+  catalog = Catalog(Listing { parts: Map.of_pairs([("PLUG", stocked(9, 300))]) })
+  request = Request.find_set(:given(car), [:given(list("PLUG"))])
+  expect tasks.limit_waits(0s, () => answer(catalog, request, Answers())) fails Failure {
+    code: :busy,
+    ..,
+  }
+
+  expect answer(catalog, request, Answers()) is :set(_, true)
+}
+
 test "a call needs each answer once, however often it refers to it" {
   lists = List<Input<PartList>>.filled(50_000, :answer_of(1))
   expect Request.find_set(:answer_of(0), lists).references() == [0, 1]

@@ -1,11 +1,13 @@
-// Tries the built server on real sockets, with a large catalog and the largest requests. It runs in
-// an empty folder, with the server's path in PROGRAM and a free port in PORT.
+// Tries the built server on real sockets, with a large catalog, the largest requests and too many
+// searches. It runs in an empty folder, with the server's path in PROGRAM and a free port in PORT.
 import exec
 import io
 import json
 import net
+import random
 import settings
 import tasks
+import unix { Process }
 import server/listener
 
 const families = 20_000
@@ -19,19 +21,45 @@ const family = `"O#":{"name":"old pump","replaced_by":[{"P#":1,"A#":1}]},`
 
 const identify = `{"id":"car","method":"identify_vehicle","args":{"vin":"V"}}`
 
+const tangled_count = 200
+
+fn stocked(number: Str, price: Int, contains: Map<Text, Int> = Map()) -> Text {
+  entry = json.object()
+    .text("name", "tangled")
+    .raw("fits", `[{"engine":"E"}]`)
+    .object("stock", json.object().put("on_hand", 9).put("price", price))
+    .put("contains", contains)
+  "{json.quote(number)}:{entry.finish()}"
+}
+
+// Loose parts under so many overlapping kits that a search for all of them runs out of steps.
+fn tangle() -> List<Text> {
+  var rng = random.new(1), entries = List.filled_by(tangled_count, index => stocked("T{index}", 10))
+  for kit in 0..tangled_count {
+    var contains = Map<Text, Int>()
+    for _ in 0..6 { contains.increment("T{rng.below(tangled_count)}") }
+    entries.push(stocked("TK{kit}", 40 + rng.below(15), contains))
+  }
+
+  entries
+}
+
 fn catalog() -> Text {
-  parts = List.filled_by(families, index => family.replace("#", "{index}")).join(",")
+  parts = (List.filled_by(families, index => family.replace("#", "{index}")) + tangle()).join(",")
   `{"vehicles":{"V":{"engine":"E","built":"2004-02-16"}},"parts":{` + parts + "}}"
 }
 
 // Asks for `quantity` old pumps from each of the first `count` families.
 fn find_set(id: Int, count: Size, quantity: Int) -> Text {
-  parts = json.encode([Map.of_pairs(List.filled_by(count, index => ("O{index}", quantity)))])
-  args = json.object().text("vehicle", "@car").raw("parts", parts)
+  search_for(id, Map.of_pairs(List.filled_by(count, index => ("O{index}", quantity))))
+}
+
+fn search_for(id: Int, parts: Map<Text, Int>) -> Text {
+  args = json.object().text("vehicle", "@car").raw("parts", json.encode([parts]))
   json.object().text("id", "{id}").text("method", "find_set").object("args", args).finish()
 }
 
-// Sends a batch that identifies the vehicle first. Returns each search's total or error, by its id.
+// Sends a batch that identifies the vehicle first. Returns each engine, total or error, by its id.
 fn ask(port: net.Port, searches: [Text]) -> Map<Text, Text> {
   socket = net.connect("127.0.0.1", port)
   var terminal = listener.wrap_outgoing(socket.id(), 60s), outcomes = Map<Text, Text>()
@@ -39,8 +67,11 @@ fn ask(port: net.Port, searches: [Text]) -> Map<Text, Text> {
   loop {
     reply = json.parse(terminal.read_line(16 << 20))
     id = reply.at("id").opt_text() else return outcomes
-    outcomes[id] =
-      reply.at("error").at("code").opt_text() else reply.at("result").at("total").json()
+    if outcomes.has(id) { panic("{id} got two replies") }
+    answer = reply.at("result")
+    outcomes[id] = reply.at("error").at("code").opt_text()
+      else answer.at("engine").opt_text()
+      else answer.at("total").json()
   }
 }
 
@@ -53,15 +84,26 @@ fn price_of(quantity: Int) -> Text {
   if quantity > 6 { "no_complete_set" } else { "{65 + 70 * (quantity - 1)}.00" }
 }
 
-fn main() {
-  program = Env.get("PROGRAM") else panic("PROGRAM isn't set")
-  port = settings.port("PORT") else panic("PORT isn't set")
-  io.save("catalog.json", catalog())
-  command = exec.any_program(program, ["--listen", "127.0.0.1:{port}", "--catalog", "catalog.json"])
-  :started(server) = exec.start(command, exec.Start { output: :pipe, error: :inherit })
-    else panic("the server didn't start")
-  if Exec.stream(server, :output)?.next() is none { panic("the server didn't start") }
+// Sends far more searches than the server has time for. Each call still has to get its reply.
+fn check_overload(port: net.Port) {
+  parts = Map.of_pairs(List.filled_by(tangled_count, index => ("T{index}", 1)))
+  searches = List.filled_by(4, id => search_for(id, parts))
+  var busy_count = 0
+  for outcomes in tasks.map_index(8, _ => ask(port, searches)) {
+    check_outcome(outcomes["car"], "E")
+    for id in 0..searches.size {
+      outcome = outcomes["{id}"]
+      if outcome == "busy" { busy_count += 1 } else { check_outcome(outcome, "too_complex") }
+    }
+  }
 
+  if busy_count == 0 { panic("no search was busy") }
+
+  // The searches that were given up don't go on using the cores.
+  check_outcome(ask(port, [find_set(0, 1, 1)])["0"], price_of(1))
+}
+
+fn check_sizes(port: net.Port) {
   // Many terminals at once.
   tasks.each_index(100, index => {
     check_outcome(ask(port, [find_set(0, 1, 1 + index % 7)])["0"], price_of(1 + index % 7))
@@ -74,6 +116,24 @@ fn main() {
   // Nearly as many parts as fit on a line.
   check_outcome(ask(port, [find_set(0, families, 2)])["0"], "{135 * families}.00")
   check_outcome(ask(port, [find_set(0, families, 7)])["0"], "no_complete_set")
+}
 
+fn with_server<E>(take cpus: List<Int>?, checks: fn(net.Port) fails E) {
+  program = Env.get("PROGRAM") else panic("PROGRAM isn't set")
+  port = settings.port("PORT") else panic("PORT isn't set")
+  command = exec.any_program(program, ["--listen", "127.0.0.1:{port}", "--catalog", "catalog.json"])
+  :started(server) = exec.start(command, exec.Start { output: :pipe, error: :inherit, cpus })
+    else panic("the server didn't start")
+  if Exec.stream(server, :output)?.next() is none { panic("the server didn't start") }
+
+  checks(port)
   if exec.stop(server, :term, 10s) is not :exited(0) { panic("the server didn't stop cleanly") }
+}
+
+fn main() {
+  io.save("catalog.json", catalog())
+  with_server(none, check_sizes)
+
+  // With only one CPU, the server can be overloaded on any machine.
+  with_server([Process.cpus()[0]], check_overload)
 }
