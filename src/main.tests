@@ -43,6 +43,11 @@ fn find_set(id: Str, vehicle: Str, lists: Str) -> Text {
   call(id, "find_set", json.object().raw("vehicle", vehicle).raw("parts", lists).finish())
 }
 
+// Their replies fill the connection, so a batch stalls until the terminal reads them.
+fn calls_with_long_replies() -> List<Text> {
+  List.filled_by(8, index => identify("typo {index}", "x".repeat(30_000)))
+}
+
 fn batch_line(id: Str, calls: [Text]) -> Text {
   json.object().text("batch", id).raw("calls", "[{calls.join(",")}]").finish() + "\n"
 }
@@ -236,6 +241,30 @@ test "a reference has to name an earlier call with the right kind of answer" wit
   })
 }
 
+test "batches that arrive together are answered in turn, and don't share their answers"
+    with scenarios {
+  with_server(() => {
+    first = batch_line("1", [identify("car", early_vin), list_parts("job", `"@car"`, "thermostat")])
+    lines = send("a", first + batch_line("2", [list_parts("job", `"@car"`, "thermostat")]))
+    expect lines.map(line => json.parse(line).at("batch").text()) == ["1", "1", "1", "2", "2"]
+    expect reply_to(lines[..3], "job") == `{"TH-20":1,"BT-8":2}`
+    expect reply_to(lines[3..], "job").contains("bad_reference")
+  })
+}
+
+test "a terminal that hangs up partway through a batch gives up its place" with scenarios {
+  with_room_for_two(() => {
+    for terminal in ["a", "b"] {
+      _ = write_bytes(terminal, batch_line("b", calls_with_long_replies()), 0s)
+      wait(1s)
+      scenarios.close(terminal)
+    }
+
+    wait(1s)
+    expect total_of(set_for(early_vin, `["@pump"]`)) == "78.80"
+  })
+}
+
 test "a line that isn't a batch closes the connection" with scenarios {
   bad_line: Text = each(
     "hello\n",
@@ -274,13 +303,19 @@ test "the shelf follows the catalog file, but a wrong file changes nothing" with
     wait(1s)
     expect since.was_logged("of WP-100 lead back to it")
     expect total_of(set_for(early_vin, `["@pump"]`)) == "84.55"
+
+    for wrong in [copy text[..text.size / 2], text.replace("74.00", "-74.00")] {
+      reload_config([("catalog.json", wrong)])
+      wait(1s)
+      expect total_of(set_for(early_vin, `["@pump"]`)) == "84.55"
+    }
+
+    expect since.was_logged("KT-1.stock.price")
   })
 }
 
 test "a batch keeps its catalog through a reload, and the next batch gets the new one"
     with scenarios {
-  // The long replies fill the connection, so the batch stalls until the terminal reads them.
-  typos = List.filled_by(8, index => identify("typo {index}", "x".repeat(30_000)))
   lookup = [
     identify("car", early_vin),
     list_parts("job", `"@car"`, "water pump"),
@@ -289,7 +324,7 @@ test "a batch keeps its catalog through a reload, and the next batch gets the ne
 
   with_server(() => {
     old_set = set_for(early_vin, `["@pump"]`)
-    early = write_bytes("slow", batch_line("b", typos + lookup), 0s).bytes()
+    early = write_bytes("slow", batch_line("b", calls_with_long_replies() + lookup), 0s).bytes()
     expect not early.contains(`"job"`)
 
     changed = sample.utf8_lossy().replace("Water pump kit", "Pump kit").replace("74.00", "70.00")
