@@ -103,14 +103,33 @@ pub fn answer(catalog: Catalog, request: Request, answers: Answers) -> Answer fa
       and every swap in set.swaps { catalog.listing.allows(swap.substitution) }
       and every list in lists { list_named(list, answers) is not none }
       and every number: PartNumber {
-        set.supplied(catalog.listing, number) >= lists.sum(list => asked_for(list, answers, number))
+        set.supplied(catalog.listing, number) >= asked_for(lists, answers, number)
       }
+  }
+
+  // An old kit is never opened to make up a number that replaced it.
+  claim if succeeds and request is :find_set(_, lists) and result is :set(set, _) {
+    every number: PartNumber {
+      if asked_for(lists, answers, number) > 0 or set.swaps_in(number) {
+        not set.opens_kit_older_than(catalog.listing, number)
+      }
+    }
+  }
+
+  // A call that asks only for newer numbers never gets the old one, whole or opened.
+  claim if succeeds and request is :find_set(_, lists) and result is :set(set, _) {
+    every pick in set.picks {
+      any number: PartNumber {
+        asked_for(lists, answers, number) > 0
+          and not catalog.listing.supersedes(number, pick.item.part)
+      }
+    }
   }
 
   // The search is for those quantities and no more.
   claim before find_set(_, _, needs, _) {
     request is :find_set(_, lists) and every number: PartNumber {
-      (needs.get(number) else 0) == lists.sum(list => asked_for(list, answers, number))
+      (needs.get(number) else 0) == asked_for(lists, answers, number)
     }
   }
 
@@ -166,14 +185,14 @@ fn parts_from(input: Input<PartList>, answers: Answers) -> PartList {
   }
 }
 
-spec fn asked_for(list: Input<PartList>, answers: Answers, number: PartNumber) -> Int {
-  list_named(list, answers)?.get(number) else 0
+spec fn asked_for(lists: [Input<PartList>], answers: Answers, number: PartNumber) -> Int {
+  lists.sum(list => list_named(list, answers)?.get(number) else 0)
 }
 
 fn add_up(lists: [Input<PartList>], answers: Answers) -> PartList {
   claim if succeeds {
     every number: PartNumber {
-      (result.get(number) else 0) == lists.sum(list => asked_for(list, answers, number))
+      (result.get(number) else 0) == asked_for(lists, answers, number)
     }
   }
 
@@ -184,7 +203,7 @@ fn add_up(lists: [Input<PartList>], answers: Answers) -> PartList {
   var total = PartList()
   for at, list in lists {
     invariant every number: PartNumber {
-      (total.get(number) else 0) == lists[..at].sum(done => asked_for(done, answers, number))
+      (total.get(number) else 0) == asked_for(lists[..at], answers, number)
     }
 
     add_to(edit total, parts_from(list, answers))
