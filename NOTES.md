@@ -4,6 +4,7 @@
 - **Should one lookup return several sets?** SPEC.md says "complete sets". Each lookup returns one, the cheapest, and a batch can hold many lookups.
 - **May a call refer to a later one?** SPEC.md says both "later calls use earlier answers" and "referring to each other's results". A call can refer only to calls listed before it, so they can never wait in a circle.
 - **Where do the parts and the stock come from?** SPEC.md doesn't say. They come from one file that the shop keeps. A lookup reserves and sells nothing, so two terminals can both be offered the last pump.
+- **How long should a shutdown wait?** SPEC.md doesn't say. Running batches get 2 seconds and are then cut off, with no `done` line. So a slow search gets no reply then, despite rule 7, and the terminal has to ask again.
 - **Who may ask?** SPEC.md names no accounts, so anyone who can reach the port may.
 
 ## Rules that always hold
@@ -22,7 +23,8 @@
 - One quantity may be met by a mix of old, new and interchangeable parts.
 - A kit that's asked for may be made up from loose parts or other kits, and a cheaper kit may leave parts over.
 - A kit that has been replaced one way by any number that the lookup leads to is only sold whole, for its own number or an older one. Rule 2 comes before rule 5 here.
-- Among sets of one price, the one with the fewest kits wins, and then the one with the fewest items and substitutions.
+- Among sets of one price, the one with the fewest kits wins, and then the one with the fewest items and substitutions. A kit that's sold for its own number isn't a substitution.
+- `no_complete_set` blames the numbers that couldn't be had even if each were asked for alone, so it may blame none. If the search runs out of steps while it finds those, its message says that there may be more.
 - A catalog is refused if it mentions an unknown part, has an empty replacement or repair, has a kit inside a kit, or has two versions of a repair for one vehicle.
 - It's also refused if replacements or contents lead back to where they began. So don't list a part as replaced by a kit that contains it, since that kit is found anyway.
 - A search has a fixed number of steps, worth a second or two. After half of them it takes the best set that it has, and it's `too_complex` if it ends with none. It's `busy` if other searches keep it from finishing in 8 seconds.

@@ -44,16 +44,28 @@ It's one JSON file of `vehicles`, `repairs` and `parts`, as in [sample/catalog.j
 | `contains` | A list of loose parts, which makes it a kit |
 
 ## How sure it is
-**Proved** of the set that a search returns:
-- Every part, and everything in each kit, fits the engine and build date, and each part has the shelf's price.
+**Proved** of any set that `find_set` returns:
+- Every part, and everything in each kit, fits the engine and build date of the vehicle that the call names, and each part has the shelf's price.
+- It was searched for with exactly the quantities that the call's lists add up to.
 - Every substitution is one that the catalog lists, in the direction that it allows.
+- An old kit is never opened to make up a number that replaced it, however many replacements and interchanges lie between them. A call that asks only for newer numbers never gets the old one as one of its `parts`.
 
-**Proved** of the rest:
-- A search's lists add up to exactly the quantities that it looks for.
-- A batch's schedule starts a call at most once, and only when the calls that it needs have answered. It gives a call up only if one of those failed, and never leaves one waiting while none is running.
+**Proved** of the other steps of a batch:
+- Reading: a `"@id"` that's accepted stands for the one earlier call with that id, and a search gets as many lists as were sent.
+- Scheduling: no call gets two replies, and each gets one unless the batch is cut off. A call starts with the very answers that were sent for the calls that it refers to. It's given up only if one of those failed, and is never left waiting while none is running.
+- Answering: a VIN gets its own vehicle, and a repair the parts of a version that fits the vehicle, just when the catalog has one.
+- Writing: a reply reads back as its call's id and result, or its error's code and blamed numbers. A set's reply has just that set's parts, quantities, prices and substitutions, and its total is their exact sum.
+
+Each of these proofs stops at its own step, and doesn't rule out a panic or running out of memory. The code that joins the steps (`Batch.run` and src/talk.stet) is only tested.
+
+**Checked by the compiler:** once a batch has begun, nothing in it can fetch a newer catalog.
 
 **Checked at run time,** by checks that are proved to let nothing wrong through:
-- On every search, that the set covers every quantity and takes no more than is on the shelf.
+- On every search, that the set covers every quantity in the call's lists and takes no more than is on the shelf. If it doesn't, the call fails as `stopped`.
 - On every load, that no chain of substitutions leads from a one-way replacement back to the old number.
 
-**Only tested:** that a set is found whenever there is one, and is the cheapest (against a model that tries everything); that an old kit isn't opened for the kit that replaced it; finding a vehicle and a repair; reading batches, carrying out the schedule and writing replies; and reloading. `busy` was only tried by hand, and `full` is untested.
+**Only tested:**
+- Against a clerk who tries everything, in small random shops: that a set is found whenever there is one, that it's the cheapest, how ties are broken, and which numbers `no_complete_set` blames.
+- On random batches, in varied orders: that calls with several references fail together just as they should.
+- By examples: what a search says when it runs short of steps; reading a VIN, a repair's name, or a vehicle or list that's written out; the other reasons to refuse a catalog; reloading, also in mid-batch; hang-ups; and `full`.
+- On the built server: the largest requests, and `busy` under overload.
