@@ -101,6 +101,23 @@ test "nor is one opened if interchanges and several replacements lie between the
   ]) == "NEW*1"
 }
 
+test "an old kit is opened for an old part, though that part also leads to the new kit" {
+  (needs, expected) = each(
+    ("PUMP", "OLD*1"),
+    ("PUMP GASKET", "OLD*1"),
+    ("PUMP*3", "NEW*1 OLD*2"),
+    ("OLD GASKET", "OLD*2"),
+    ("NEW GASKET", "NEW*1 OLD*1"),
+  )
+  expect picks(needs, [
+    ("PUMP", replaced(stocked(0, 0), "NEW")),
+    ("NEW-PUMP", stocked(0, 0)),
+    ("GASKET", stocked(0, 0)),
+    ("OLD", replaced(stocked(2, 4000, "PUMP GASKET"), "NEW")),
+    ("NEW", stocked(1, 9000, "NEW-PUMP GASKET")),
+  ]) == expected
+}
+
 test "a free part isn't added without a need" {
   parts = [
     ("A", replaced(stocked(9, 0), "B*2")),
