@@ -7,8 +7,18 @@ import ./part_set { PartSet }
 import ./shop { for_another_engine, for_later_builds, stocked }
 
 // `tried` has the numbers that this piece has already been, so that interchanges don't loop.
-data Piece { number: PartNumber, tried: List<PartNumber> = [] }
-data Counter { sold: List<PartNumber> = [], spare: List<PartNumber> = [], score: Score = Score {} }
+data Piece { number: PartNumber, tried: List<PartNumber> }
+data Spare { number: PartNumber, kit: PartNumber }
+
+data Counter {
+  sold: List<PartNumber> = [],
+  opened: List<PartNumber> = [],
+  made_up: List<PartNumber> = [],
+  looked_for: List<PartNumber> = [],
+  spare: List<Spare> = [],
+  score: Score = Score {},
+}
+
 type Clerk { listing: Listing, misfits: Set<PartNumber>, best: Score? = none }
 
 // The lowest score wins, and its fields count in this order.
@@ -18,10 +28,9 @@ fn one_by_one(list: PartList) -> List<PartNumber> {
   list.entry_list().flat_map(entry => List.filled(entry.value, entry.key))
 }
 
-fn Clerk.stand_ins(self, number: PartNumber, with_contents: Bool) -> List<List<PartNumber>> {
+fn Clerk.stand_ins(self, number: PartNumber) -> List<List<PartNumber>> {
   part = @listing.parts[number]
   var lists = part.replaced_by.map(list => one_by_one(list))
-  if with_contents and part.contains.size > 0 { lists.push(one_by_one(part.contains)) }
   for other, other_part in @listing.parts {
     if part.interchanges_with.has(other) or other_part.interchanges_with.has(number) {
       lists.push([other])
@@ -31,20 +40,25 @@ fn Clerk.stand_ins(self, number: PartNumber, with_contents: Bool) -> List<List<P
   lists
 }
 
-fn Clerk.reached(self, take numbers: List<PartNumber>, with_contents: Bool) -> List<PartNumber> {
-  var at = 0
+fn Clerk.reached(self, start: PartNumber) -> List<PartNumber> {
+  var numbers: List<PartNumber> = [start], at = 0
   while at < numbers.size {
-    for next in @stand_ins(numbers[at], with_contents).flatten() { numbers.push_unique(next) }
+    for next in @stand_ins(numbers[at]).flatten() { numbers.push_unique(next) }
     at += 1
   }
 
   numbers
 }
 
-fn Clerk.kits_to_open(self, needs: PartList) -> List<PartNumber> {
-  wanted = @reached(needs.keys(), true)
-  @listing.parts.keys().filter(kit => {
-    @reached([kit], false).all(next => not wanted.has(next) or @reached([next], false).has(kit))
+fn Clerk.is_newer(self, number: PartNumber, kit: PartNumber) -> Bool {
+  @reached(kit).has(number) and not @reached(number).has(kit)
+}
+
+// A reply doesn't say where each piece goes, so it mustn't leave room to use one backward.
+fn Clerk.could_be_misread(self, counter: Counter) -> Bool {
+  counter.opened.any(kit => {
+    inside = counter.looked_for.filter(number => @listing.parts[kit].contains.has(number))
+    (inside + counter.made_up).any(number => @is_newer(number, kit))
   })
 }
 
@@ -61,40 +75,58 @@ fn Clerk.sell(self, take counter: Counter, number: PartNumber) -> Counter? {
   counter
 }
 
-fn Clerk.find(edit self, pieces: [Piece], counter: Counter, kits: [PartNumber]) {
+fn Clerk.find(edit self, pieces: [Piece], take counter: Counter) {
   if @best is some(best) and counter.score >= best { return }
+  if @could_be_misread(counter) { return }
   Piece { number, tried } = pieces.first() else {
     @best = counter.score
     return
   }
 
-  // A spare piece is free, and saving it for a later piece of the same number would gain nothing.
+  counter.looked_for.push_unique(number)
   rest = pieces[1..]
-  if counter.spare.find(number) is some(at) {
-    spare = counter.spare[..at] + counter.spare[at + 1..]
-    return @find(rest, Counter { ..counter, spare }, kits)
+  path = tried + [number]
+
+  // A spare piece is free, and saving it for a later piece of the same number would gain nothing.
+  // But one from an old kit never stands for a number that replaced that kit.
+  usable = counter.spare.find_where(spare => {
+    spare.number == number and not path.any(step => @is_newer(step, spare.kit))
+  })
+
+  if usable is some(at) {
+    _ = counter.spare.remove(at)
+    return @find(rest, counter)
   }
 
-  if @sell(counter, number) is some(after) { @find(rest, after, kits) }
+  if @sell(counter, number) is some(after) { @find(rest, after) }
 
-  for kit in kits {
+  for kit in @listing.parts.keys() {
     contents = one_by_one(@listing.parts[kit].contains)
     if contents.has(number) and @sell(copy counter, kit) is some(after) {
-      @find(pieces, Counter { ..after, spare: after.spare + contents }, kits)
+      spare = after.spare + contents.map(inner => Spare { number: inner, kit })
+      @find(pieces, Counter { ..after, spare, opened: after.opened + [kit] })
     }
   }
 
-  var swapped = copy counter
-  swapped.score.items_and_swaps += 1
-  for list in @stand_ins(number, true) {
-    if list.any(next => tried.has(next)) { continue }
-    @find(list.map(next => Piece { number: next, tried: tried + [number] }) + rest, swapped, kits)
+  counter.score.items_and_swaps += 1
+  for list in @stand_ins(number) {
+    if not list.any(next => tried.has(next)) { @find(pieces_for(list, path) + rest, copy counter) }
   }
+
+  contents = one_by_one(@listing.parts[number].contains)
+  if contents.size > 0 {
+    counter.made_up.push(number)
+    @find(pieces_for(contents, path) + rest, counter)
+  }
+}
+
+fn pieces_for(numbers: [PartNumber], tried: [PartNumber]) -> List<Piece> {
+  numbers.map(number => Piece { number, tried })
 }
 
 fn Clerk.best_score(edit self, needs: PartList) -> Score? {
   @best = none
-  @find(one_by_one(needs).map(number => Piece { number }), Counter {}, @kits_to_open(needs))
+  @find(pieces_for(one_by_one(needs), []), Counter {})
   @best
 }
 
@@ -108,7 +140,13 @@ fn score_of(listing: Listing, set: PartSet) -> Score {
 }
 
 // The numbers from `loose_count` on are kits. Prices are in cents, and below these limits.
-data ShopKind { loose_count: Int, part_count: Int, loose_price: Int, kit_price: Int }
+data ShopKind {
+  loose_count: Int,
+  part_count: Int,
+  loose_price: Int,
+  kit_price: Int,
+  has_old_kits: Bool = false,  // Each kit is also replaced by a lower number.
+}
 
 fn random_list(edit rng: random.Rng, numbers: Int, max_size: Int) -> PartList {
   var list = PartList()
@@ -132,6 +170,7 @@ fn random_clerk(edit rng: random.Rng, kind: ShopKind) -> Clerk {
   var listing = Listing {}, misfits = Set<PartNumber>()
   for index in 0..kind.part_count {
     var part = random_part(edit rng, kind, is_kit: index >= kind.loose_count)
+    if kind.has_old_kits and part.is_kit() { part = shop.replaced(part, "{rng.below(index)}") }
     if rng.below(8) == 0 {
       part = if rng.below(2) == 0 { for_another_engine(part) } else { for_later_builds(part) }
       misfits.add("{index}")
@@ -177,4 +216,16 @@ test "a search finds a set as good as the clerk's best, or blames the numbers th
 test "where many sets have one price, a search breaks the tie as the clerk does" {
   kind = ShopKind { loose_count: 3, part_count: 6, loose_price: 2, kit_price: 2 }
   expect compare_in_shops(20_000, kind) > 3000
+}
+
+test "where kits have been replaced, a search opens just those that the clerk may" {
+  kind = ShopKind {
+    loose_count: 3,
+    part_count: 7,
+    loose_price: 12,
+    kit_price: 12,
+    has_old_kits: true,
+  }
+
+  expect compare_in_shops(20_000, kind) > 1500
 }
