@@ -22,7 +22,7 @@
 - A part with no `fits` fits nothing, and so neither does a kit that contains it.
 - One quantity may be met by a mix of old, new and interchangeable parts.
 - A kit that's asked for may be made up from loose parts or other kits, and a cheaper kit may leave parts over.
-- A kit that has been replaced one way by any number that the lookup leads to is only sold whole, for its own number or an older one. Rule 2 comes before rule 5 here.
+- A kit that has been replaced may still be opened for its parts. But not in a set that makes up a kit that replaced it, or that calls for a part of its own that replaced it, or for a call that asks only for numbers that replaced it. Rule 2 comes before rule 5 here.
 - Among sets of one price, the one with the fewest kits wins, and then the one with the fewest items and substitutions. A kit that's sold for its own number isn't a substitution.
 - `no_complete_set` blames the numbers that couldn't be had even if each were asked for alone, so it may blame none. If the search runs out of steps while it finds those, its message says that there may be more.
 - A catalog is refused if it mentions an unknown part, has an empty replacement or repair, has a kit inside a kit, or has two versions of a repair for one vehicle.

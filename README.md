@@ -48,7 +48,7 @@ It's one JSON file of `vehicles`, `repairs` and `parts`, as in [sample/catalog.j
 - Every part, and everything in each kit, fits the engine and build date of the vehicle that the call names, and each part has the shelf's price.
 - It was searched for with exactly the quantities that the call's lists add up to.
 - Every substitution is one that the catalog lists, in the direction that it allows.
-- An old kit is never opened to make up a number that replaced it, however many replacements and interchanges lie between them. A call that asks only for newer numbers never gets the old one as one of its `parts`.
+- A call that asks only for newer numbers never gets the old one as one of its `parts`, however many replacements and interchanges lie between them.
 
 **Proved** of the other steps of a batch:
 - Reading: a `"@id"` that's accepted stands for the one earlier call with that id, and a search gets as many lists as were sent.
@@ -61,7 +61,7 @@ Each of these proofs stops at its own step, and doesn't rule out a panic or runn
 **Checked by the compiler:** once a batch has begun, nothing in it can fetch a newer catalog.
 
 **Checked at run time,** by checks that are proved to let nothing wrong through:
-- On every search, that the set covers every quantity in the call's lists and takes no more than is on the shelf. If it doesn't, the call fails as `stopped`.
+- On every search, that the set covers every quantity in the call's lists, takes no more than is on the shelf, and opens no old kit whose pieces could stand for a number that replaced it. If it doesn't, the call fails as `stopped`.
 - On every load, that no chain of substitutions leads from a one-way replacement back to the old number.
 
 **Only tested:**

@@ -110,9 +110,7 @@ pub fn answer(catalog: Catalog, request: Request, answers: Answers) -> Answer fa
   // An old kit is never opened to make up a number that replaced it.
   claim if succeeds and request is :find_set(_, lists) and result is :set(set, _) {
     every number: PartNumber {
-      if asked_for(lists, answers, number) > 0 or set.swaps_in(number) {
-        not set.opens_kit_older_than(catalog.listing, number)
-      }
+      not set.may_go_backward(catalog.listing, number, asked_for(lists, answers, number) > 0)
     }
   }
 
@@ -277,7 +275,7 @@ fn shortage(catalog: Catalog, vehicle: Vehicle, needs: PartList, edit effort: Ef
   }
 
   message = if parts.is_empty() {
-    "each part can be had, but they draw on the same stock and it runs out"
+    "each part can be had alone, but not all of them together"
   } else {
     "the shelf has too little that fits for these"
   }

@@ -167,13 +167,16 @@ fn Catalog.next_numbers(self, number: PartNumber, into_kits: Bool) -> List<PartN
   numbers + part.interchanges_with + mentions(@interchanges, number)
 }
 
-pub fn Catalog.is_superseded_by_any(self, number: PartNumber, others: Set<PartNumber>) -> Bool {
-  claim result or every other in others { not @listing.supersedes(other, number) }
+// The numbers that have replaced `number` one way, directly or through others.
+pub fn Catalog.newer_than(self, number: PartNumber) -> Set<PartNumber> {
+  claim every newer: PartNumber {
+    if @listing.supersedes(newer, number) { result.has(newer) }
+  }
 
   successors = @reachable([number], into_kits: false)
   proof successors_are_reached(@listing, number, successors)
   proof newer_ranks_lower(self)
-  successors.any(next => others.has(next) and @ranks[next] < @ranks[number])
+  Set.of(successors.keys().filter(next => @ranks[next] < @ranks[number]))
 }
 
 pub fn Catalog.kits_with(self, number: PartNumber) -> List<PartNumber> { mentions(@kits, number) }

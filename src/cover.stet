@@ -93,14 +93,21 @@ fn cover_group(
 
 fn is_under(budget: i128?, cost: i128) -> Bool { cost < (budget else return true) }
 
-// Kits that tie several rows together come first, and the dearest of those decides the most. In a
-// hurry, it's quicker to reach some cover by settling only the fractions.
+// A choice that's half made comes first. Kits that tie several rows together are next, and the
+// dearest of those decides the most. In a hurry, it's quicker to reach some cover by settling only
+// the fractions.
 fn column_to_settle(problem: Problem, relaxation: Relaxation, is_hurried: Bool) -> Size {
   priorities = List.filled_by(problem.columns.size, index => {
     column = problem.columns[index]
     joins_rows = column.amounts.count((_, amount) => amount > 0) > 1
     is_fraction = not relaxation.uses[index].is_whole()
-    (is_bundle(column), is_hurried and is_fraction, joins_rows, column.cost)
+    (
+      column.is_choice and is_fraction,
+      is_bundle(column),
+      is_hurried and is_fraction,
+      joins_rows,
+      column.cost,
+    )
   })
 
   priorities.find_max_by(priority => priority) else panic("some column has a fraction")

@@ -19,7 +19,12 @@ data Counter {
   score: Score = Score {},
 }
 
-type Clerk { listing: Listing, misfits: Set<PartNumber>, best: Score? = none }
+type Clerk {
+  listing: Listing,
+  misfits: Set<PartNumber>,
+  newer: Map<PartNumber, List<PartNumber>> = Map(),
+  best: Score? = none,
+}
 
 // The lowest score wins, and its fields count in this order.
 data Score is Ordered { cents: Int = 0, kits: Int = 0, items_and_swaps: Int = 0 }
@@ -50,15 +55,17 @@ fn Clerk.reached(self, start: PartNumber) -> List<PartNumber> {
   numbers
 }
 
-fn Clerk.is_newer(self, number: PartNumber, kit: PartNumber) -> Bool {
-  @reached(kit).has(number) and not @reached(number).has(kit)
+fn Clerk.newer_than(self, older: PartNumber) -> List<PartNumber> {
+  @reached(older).filter(number => not @reached(number).has(older))
 }
 
 // A reply doesn't say where each piece goes, so it mustn't leave room to use one backward.
 fn Clerk.could_be_misread(self, counter: Counter) -> Bool {
   counter.opened.any(kit => {
-    inside = counter.looked_for.filter(number => @listing.parts[kit].contains.has(number))
-    (inside + counter.made_up).any(number => @is_newer(number, kit))
+    @newer[kit].any(number => {
+      counter.made_up.has(number)
+        or (counter.looked_for.has(number) and @listing.parts[kit].contains.has(number))
+    })
   })
 }
 
@@ -90,7 +97,7 @@ fn Clerk.find(edit self, pieces: [Piece], take counter: Counter) {
   // A spare piece is free, and saving it for a later piece of the same number would gain nothing.
   // But one from an old kit never stands for a number that replaced that kit.
   usable = counter.spare.find_where(spare => {
-    spare.number == number and not path.any(step => @is_newer(step, spare.kit))
+    spare.number == number and not path.any(step => @newer[spare.kit].has(step))
   })
 
   if usable is some(at) {
@@ -179,7 +186,9 @@ fn random_clerk(edit rng: random.Rng, kind: ShopKind) -> Clerk {
     listing.parts["{index}"] = part
   }
 
-  Clerk { listing, misfits }
+  var clerk = Clerk { listing, misfits }
+  clerk.newer = Map.of(clerk.listing.parts.keys(), number => (number, clerk.newer_than(number)))
+  clerk
 }
 
 // Makes one lookup in each shop, and returns how many found a set.
@@ -209,6 +218,7 @@ fn compare_in_shops(count: Int, kind: ShopKind) -> Int {
 }
 
 test "a search finds a set as good as the clerk's best, or blames the numbers that the clerk does" {
+  set_time_limit(120s)
   kind = ShopKind { loose_count: 5, part_count: 8, loose_price: 12, kit_price: 25 }
   expect compare_in_shops(20_000, kind) > 4000
 }

@@ -1,4 +1,5 @@
 // A set of parts from the shelf, and what it takes for one to cover a list of needs.
+import ./catalog { Catalog }
 import ./listing { Listing, Money, PartList, PartNumber, Price, Substitution }
 import ./vehicle { Vehicle }
 
@@ -41,10 +42,28 @@ spec fn count_in_pick(listing: Listing, pick: Pick, number: PartNumber) -> Int {
   whole + pick.opened * count_in(part.contains, number)
 }
 
-// Whether the set opens a kit that `number` has replaced, directly or through others.
-pub spec fn PartSet.opens_kit_older_than(self, listing: Listing, number: PartNumber) -> Bool {
+// Whether pieces of a kit that `number` has replaced could end up standing for `number`. A set
+// doesn't say where each piece goes, so they could if it's made up at all, or is called for and is
+// in that kit.
+pub spec fn PartSet.may_go_backward(
+  self,
+  listing: Listing,
+  number: PartNumber,
+  is_asked_for: Bool,
+) -> Bool {
   any pick in @picks {
-    pick.opened > 0 and listing.supersedes(number, pick.item.part)
+    pick.opened > 0
+      and listing.supersedes(number, pick.item.part)
+      and (@makes_up(number)
+        or ((is_asked_for or @swaps_in(number))
+          and listing.parts.get(pick.item.part) is some(kit)
+          and kit.contains.has(number)))
+  }
+}
+
+pub spec fn PartSet.makes_up(self, number: PartNumber) -> Bool {
+  any swap in @swaps {
+    swap.substitution.reason is :kit_contents and swap.substitution.part == number
   }
 }
 
@@ -134,6 +153,25 @@ pub fn PartSet.is_in_stock(self, listing: Listing) -> Bool {
   @picks.all(
     pick => listing.parts[pick.item.part].stock is some(stock) and pick.quantity <= stock.on_hand
   )
+}
+
+pub fn PartSet.is_one_way(self, catalog: Catalog, needs: PartList) -> Bool {
+  claim if result {
+    every number: PartNumber {
+      not @may_go_backward(catalog.listing, number, needs.has(number))
+    }
+  }
+
+  kit_swaps = @swaps.filter(swap => swap.substitution.reason is :kit_contents)
+  made_up = Set.of(kit_swaps.map(swap => swap.substitution.part))
+  swapped_in = Set.of(@swaps.flat_map(swap => swap.substitution.by.keys()))
+  @picks.all(pick => {
+    contents = catalog.listing.parts[pick.item.part].contains
+    pick.opened == 0 or catalog.newer_than(pick.item.part).all(number => {
+      is_called_for = needs.has(number) or swapped_in.has(number)
+      not made_up.has(number) and not (is_called_for and contents.has(number))
+    })
+  })
 }
 
 type Tally { counts: Map<PartNumber, Int> = Map() }

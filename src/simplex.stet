@@ -8,7 +8,9 @@
 pub data Problem { needs: List<Int>, columns: List<Column> }
 
 // Each use gives `amounts` to some rows, and takes from those whose amounts are negative.
-pub data Column { cost: i128, limit: Size, amounts: Map<Size, Int> } where cost >= 0
+// A choice stands for no part, but decides which other columns may be used.
+pub data Column { cost: i128, limit: Size, amounts: Map<Size, Int>, is_choice: Bool = false }
+  where cost >= 0
 
 pub fn Problem.size(self) -> Int {
   @needs.size + @columns.sum(column => 1 + column.amounts.size)

@@ -9,8 +9,13 @@ import ./part_set { Item, PartSet, Pick, Swap }
 import ./simplex { Column, Effort, Problem, TooComplex }
 import ./vehicle { Vehicle }
 
-// `pieces` has the contents of a kit that may be opened, and otherwise the item itself.
-data Offer { item: Item, on_hand: Size, may_open: Bool, pieces: PartList }
+data Offer {
+  item: Item,
+  on_hand: Size,
+  may_open: Bool,
+  pieces: PartList,  // the contents of a kit that may be opened, and otherwise the item itself
+  newer: Set<PartNumber>,  // for a kit, the numbers that have replaced it
+}
 
 // Returns none if the shelf can't cover the needs.
 pub fn cheapest_set(
@@ -31,9 +36,7 @@ pub fn cheapest_set(
   // An old kit is never opened to make up a number that replaced it.
   claim if succeeds and result is some(set) {
     every number: PartNumber {
-      if needs.has(number) or set.swaps_in(number) {
-        not set.opens_kit_older_than(catalog.listing, number)
-      }
+      not set.may_go_backward(catalog.listing, number, needs.has(number))
     }
   }
 
@@ -46,27 +49,28 @@ pub fn cheapest_set(
 
   wanted = catalog.reachable(needs.keys(), into_kits: true)
   proof newer_ranks_lower(catalog)
-  offers = find_offers(catalog, vehicle, wanted)
+  offers = find_offers(catalog, vehicle, needs, wanted)
   substitutions = find_substitutions(catalog, wanted)
   problem = pose(catalog, needs, wanted.keys(), offers, substitutions)
   set = set_from((try cover.cheapest(problem, edit effort)).uses, offers, substitutions)
 
-  // The search isn't proved, so its arithmetic is checked.
+  // The search isn't proved, so its answer is checked.
   if not set.is_complete(catalog.listing, needs) { panic("the search left a need uncovered") }
   if not set.is_in_stock(catalog.listing) { panic("the search took more than the shelf has") }
+  if not set.is_one_way(catalog, needs) { panic("the search opened an old kit for a newer number") }
   set
 }
 
-fn find_offers(catalog: Catalog, vehicle: Vehicle, wanted: Set<PartNumber>) -> List<Offer> {
+fn find_offers(
+  catalog: Catalog,
+  vehicle: Vehicle,
+  needs: PartList,
+  wanted: Set<PartNumber>,
+) -> List<Offer> {
   claim every offer in result { offer.item.is_for_sale(catalog.listing, vehicle) }
   claim every offer in result {
-    every number in wanted {
-      not (offer.may_open and catalog.listing.supersedes(number, offer.item.part))
-    }
-  }
-
-  claim every offer in result {
-    wanted.has(offer.item.part) or (offer.may_open and wanted.size > 0)
+    wanted.has(offer.item.part)
+      or any number, _ in needs { not catalog.listing.supersedes(number, offer.item.part) }
   }
 
   var candidates = copy wanted, offers = List<Offer>()
@@ -76,9 +80,11 @@ fn find_offers(catalog: Catalog, vehicle: Vehicle, wanted: Set<PartNumber>) -> L
     stock = part.stock else continue
     if stock.on_hand == 0 or not catalog.listing.fits(number, vehicle) { continue }
 
-    // An old kit may list the same contents as the one that replaced it. Opening it to make up the
-    // new one would follow that replacement backward.
-    may_open = part.is_kit() and not catalog.is_superseded_by_any(number, wanted)
+    // The needs alone may keep an old kit shut. Otherwise that depends on the rest of the set.
+    newer = if part.is_kit() { catalog.newer_than(number) } else { Set<PartNumber>() }
+    may_open = part.is_kit()
+      and needs.any((need, _) => not newer.has(need))
+      and not part.contains.any((inner, _) => newer.has(inner) and needs.has(inner))
     if not may_open and not wanted.has(number) { continue }
 
     offers.push(Offer {
@@ -86,6 +92,7 @@ fn find_offers(catalog: Catalog, vehicle: Vehicle, wanted: Set<PartNumber>) -> L
       on_hand: stock.on_hand,
       may_open,
       pieces: if may_open { part.contains } else { Map.of_pairs([(number, 1)]) },
+      newer,
     })
   }
 
@@ -143,6 +150,7 @@ fn pose(
   break_ties(edit columns, offers.map(offer => catalog.listing.parts[offer.item.part].is_kit()))
   var problem = Problem { needs: wanted.map(number => needs.get(number) else 0), columns }
   favor_whole_kits(edit problem, offers, substitutions)
+  keep_one_way(edit problem, offers, substitutions)
   problem
 }
 
@@ -189,24 +197,73 @@ fn break_ties(edit columns: [Column], is_kit: [Bool]) {
 // contents. But it's then sold whole, so that mustn't count against it in a tie. This moves the
 // substitution's cost to a new column, which is used only for the kits that are made up instead.
 fn favor_whole_kits(edit problem: Problem, offers: [Offer], substitutions: [Substitution]) {
-  var kit_columns = Map<PartNumber, Size>()
-  for index, offer in offers {
-    if offer.may_open { kit_columns[offer.item.part] = index }
-  }
-
+  kit_columns = columns_of_kits(offers)
   for index, substitution in substitutions {
     if substitution.reason is not :kit_contents { continue }
     kit_column = kit_columns.get(substitution.part) else continue
 
-    row = problem.needs.size
-    problem.needs.push(0)
-    problem.columns[kit_column].amounts[row] = 1
+    row = add_row(edit problem, 0, [(kit_column, 1)])
     edit contents = problem.columns[offers.size + index]
     made_up = Column { ..contents, amounts: Map.of_pairs([(row, 1)]) }
     contents.amounts[row] = -1
     contents.cost = 0
     problem.columns.push(made_up)
   }
+}
+
+// Gives each old kit a choice: either it's opened, or the substitutions are used that could pass
+// its pieces off as a number that replaced it. A kit that only makes itself up counts as neither.
+fn keep_one_way(edit problem: Problem, offers: [Offer], substitutions: [Substitution]) {
+  kit_columns = columns_of_kits(offers)
+  var making_up = Map<PartNumber, Size>(), swapping_in = Map<PartNumber, List<Size>>()
+  for index, Substitution { part, reason, by } in substitutions {
+    if reason is :kit_contents { making_up[part] = index }
+    for number, _ in by { swapping_in.get_or_insert(number, []).push(index) }
+  }
+
+  for kit, kit_column in kit_columns {
+    Offer { pieces, newer, .. } = offers[kit_column]
+    var rivals = Set.of(newer.filter_map(number => making_up.get(number)))
+    for number, _ in pieces {
+      if newer.has(number) and swapping_in.get(number) is some(found) { rivals.extend(found) }
+    }
+
+    if rivals.is_empty() { continue }
+
+    is_opened = problem.columns.size
+    problem.columns.push(Column { cost: 0, limit: 1, amounts: Map(), is_choice: true })
+    row = add_row(edit problem, 0, [
+      (is_opened, problem.columns[kit_column].limit),
+      (kit_column, -1),
+    ])
+    if making_up.get(kit) is some(own) { problem.columns[offers.size + own].amounts[row] = 1 }
+
+    for rival in rivals {
+      limit = problem.columns[offers.size + rival].limit
+      rival_row = add_row(edit problem, -limit, [(is_opened, -limit), (offers.size + rival, -1)])
+      Substitution { part, reason, .. } = substitutions[rival]
+      if reason is :kit_contents and kit_columns.get(part) is some(whole) {
+        problem.columns[whole].amounts[rival_row] = 1
+      }
+    }
+  }
+}
+
+// The column of each kit that may be opened.
+fn columns_of_kits(offers: [Offer]) -> Map<PartNumber, Size> {
+  var columns = Map<PartNumber, Size>()
+  for index, offer in offers {
+    if offer.may_open { columns[offer.item.part] = index }
+  }
+
+  columns
+}
+
+fn add_row(edit problem: Problem, need: Int, amounts: [(Size, Int)]) -> Size {
+  row = problem.needs.size
+  problem.needs.push(need)
+  for (column, amount) in amounts { problem.columns[column].amounts[row] = amount }
+  row
 }
 
 fn set_from(uses: [Size], offers: [Offer], substitutions: [Substitution]) -> PartSet {

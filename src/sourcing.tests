@@ -118,6 +118,27 @@ test "an old kit is opened for an old part, though that part also leads to the n
   ]) == expected
 }
 
+test "a set either opens the old kit or makes up the new one, whichever costs less" {
+  (cents, expected) = each((100, "NEW*1 OLD*1"), (101, "A*2 B*1"))
+  expect picks("NEW B", [
+    ("A", stocked(2, 10)),
+    ("B", stocked(1, 181)),
+    ("OLD", replaced(stocked(1, 100, "A*2 B"), "NEW")),
+    ("NEW", stocked(1, cents, "A*2")),
+  ]) == expected
+}
+
+test "a kit that was replaced by its own contents is sold whole, but isn't opened for them" {
+  parts = [
+    ("A", stocked(1, 900)),
+    ("B", stocked(1, 900)),
+    ("OLDER", replaced(gone(), "A")),
+    ("KIT", replaced(stocked(5, 100, "A B"), "A B")),
+  ]
+  expect picks(each("A", "OLDER"), parts) == "A*1"
+  expect picks(each("KIT A", "KIT OLDER"), parts) == "A*1 KIT*1"
+}
+
 test "a free part isn't added without a need" {
   parts = [
     ("A", replaced(stocked(9, 0), "B*2")),
