@@ -1,3 +1,4 @@
+import random
 import ./listing { Listing }
 import ./shop { car, list, stocked }
 
@@ -58,4 +59,27 @@ test "a search whose time is up is busy, and doesn't pass for a shortage" {
 test "a call needs each answer once, however often it refers to it" {
   lists = List<Input<PartList>>.filled(50_000, :answer_of(1))
   expect Request.find_set(:answer_of(0), lists).references() == [0, 1]
+}
+
+// Thirty loose parts, all in stock, under thirty large kits that each cost a little less.
+fn rebuild_shop(edit rng: random.Rng) -> Catalog {
+  var listing = Listing {}
+  prices = List.filled_by(30, _ => 50 + rng.below(20_000))
+  for index, cents in prices { listing.parts["{index}"] = stocked(99, cents) }
+  for kit in 0..30 {
+    contents =
+      Map.of_pairs(List.filled_by(20, _ => (rng.below(30), 1 + rng.below(16))))
+    worth = contents.map((index, quantity) => prices[index] * quantity).sum()
+    words = contents.map((index, quantity) => "{index}*{quantity}").join(" ")
+    listing.parts["KIT{kit}"] = stocked(9, worth * (85 + rng.below(15)) / 100, words)
+  }
+
+  Catalog(listing)
+}
+
+test "a long list under many large kits gets its cheapest set" {
+  var rng = random.new(1)
+  catalog = rebuild_shop(edit rng)
+  needs = list(List.filled_by(30, index => "{index}*{1 + rng.below(99)}").join(" "))
+  expect find_set(catalog, car, needs) is :set(_, true)
 }
