@@ -53,6 +53,24 @@ test "it finds what trying everything finds" {
   expect solved > 1000
 }
 
+test "counting each row and the cost in far smaller units changes nothing but the cost's units" {
+  var rng = random.new(3)
+  for _ in 0..3000 {
+    var problem = random_problem(edit rng)
+    least = least_cost(problem.needs, problem.columns)
+
+    scales = problem.needs.map(_ => 1 + rng.below(1 << rng.below(50)))
+    cost_scale = i128(1 + rng.below(1 << 50)) << rng.below(50)
+    for row, edit need in problem.needs { need *= scales[row] }
+    for edit column in problem.columns {
+      column.cost *= cost_scale
+      for row, edit amount in column.amounts { amount *= scales[row] }
+    }
+
+    expect solve(problem)?.cost == least.map(cost => cost * cost_scale)
+  }
+}
+
 test "forty awkward pack sizes under one kit don't multiply the work" {
   var columns: List<Column> = [
     Column {
