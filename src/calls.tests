@@ -67,8 +67,7 @@ fn rebuild_shop(edit rng: random.Rng) -> Catalog {
   prices = List.filled_by(30, _ => 50 + rng.below(20_000))
   for index, cents in prices { listing.parts["{index}"] = stocked(99, cents) }
   for kit in 0..30 {
-    contents =
-      Map.of_pairs(List.filled_by(20, _ => (rng.below(30), 1 + rng.below(16))))
+    contents = Map.of_pairs(List.filled_by(20, _ => (rng.below(30), 1 + rng.below(16))))
     worth = contents.map((index, quantity) => prices[index] * quantity).sum()
     words = contents.map((index, quantity) => "{index}*{quantity}").join(" ")
     listing.parts["KIT{kit}"] = stocked(9, worth * (85 + rng.below(15)) / 100, words)

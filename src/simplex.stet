@@ -3,6 +3,9 @@
 //
 // This is the dual simplex method. It works in exact fractions, so a cent is never lost to
 // rounding.
+import ./whole { Whole, gcd, one, zero }
+
+const steps_per_large_word = 40  // Numbers beyond an i128 take about this much longer.
 
 // Choose how often to use each column, so that every row gets what it needs at the least cost.
 pub data Problem { needs: List<Int>, columns: List<Column> }
@@ -16,7 +19,7 @@ pub fn Problem.size(self) -> Int {
   @needs.size + @columns.sum(column => 1 + column.amounts.size)
 }
 
-pub data Fraction { numerator: i128, denominator: i128 } where denominator > 0
+pub data Fraction { numerator: Whole, denominator: Whole } where denominator.sign() > 0
 pub data Relaxation { cost: Fraction, uses: List<Fraction> }
 
 pub data TooComplex {}
@@ -32,17 +35,27 @@ pub fn Effort.spend(edit self, steps: Int) fails TooComplex {
   @steps_left -= steps
 }
 
-pub fn Fraction.floor(self) -> i128 { @numerator.floor_div(@denominator) }
+pub fn Fraction.floor(self) -> i128 {
+  :small(floor) = @numerator.floor_div(@denominator) else panic("no cost or count is that large")
+  floor
+}
 
 pub fn Fraction.ceiling(self) -> i128 {
   if @is_whole() { @floor() } else { @floor() + 1 }
 }
 
-pub fn Fraction.is_whole(self) -> Bool { @numerator % @denominator == 0 }
+pub fn Fraction.is_whole(self) -> Bool {
+  @numerator.floor_div(@denominator).times(@denominator) == @numerator
+}
 
 // Says that divisor * variable = constant + the sum of the terms, each a factor times a variable.
 // The variables are the columns' uses, followed by the rows' surpluses. Those in terms are now 0.
-data Equation { variable: Size, divisor: i128 = 1, constant: i128, terms: Map<Size, i128> = Map() }
+data Equation {
+  variable: Size,
+  divisor: Whole = one,
+  constant: Whole,
+  terms: Map<Size, Whole> = Map(),
+}
 
 type Tableau {
   equations: List<Equation>,
@@ -57,9 +70,9 @@ pub fn relax(problem: Problem, edit effort: Effort) -> Relaxation? fails TooComp
   effort.spend(problem.size())
   var is_stalled = false
   while tableau.row_to_mend(is_stalled) is some(row) {
-    if tableau.equations[row].constant > 0 { tableau.flip(row) }
+    if tableau.equations[row].constant.sign() > 0 { tableau.flip(row) }
     variable = try tableau.cheapest_to_raise(row)
-    is_stalled = (tableau.cost.terms.get(variable) else 0) == 0
+    is_stalled = (tableau.cost.terms.get(variable) else zero) == zero
     tableau.pivot(row, variable, edit effort)
   }
 
@@ -69,13 +82,13 @@ pub fn relax(problem: Problem, edit effort: Effort) -> Relaxation? fails TooComp
 fn Tableau.new(problem: Problem) -> Tableau {
   Problem { needs, columns } = problem
   var equations = List.filled_by(needs.size, row => {
-    Equation { variable: columns.size + row, constant: -i128(needs[row]) }
+    Equation { variable: columns.size + row, constant: :small(-i128(needs[row])) }
   })
 
-  var cost = Equation { variable: columns.size + needs.size, constant: 0 }
+  var cost = Equation { variable: columns.size + needs.size, constant: zero }
   for variable, column in columns {
-    cost.terms[variable] = column.cost
-    for row, amount in column.amounts { equations[row].terms[variable] = amount }
+    cost.terms[variable] = :small(column.cost)
+    for row, amount in column.amounts { equations[row].terms[variable] = :small(amount) }
   }
 
   limits = columns.map(column => column.limit)
@@ -91,8 +104,8 @@ fn Tableau.row_to_mend(self, is_stalled: Bool) -> Size? {
     order: (Int, Int) = (if is_stalled { 0 } else { equation.terms.size }, equation.variable)
     if found is not none and best_order < order { continue }
     is_over = @limits.get(equation.variable) is some(limit)
-      and equation.constant > times(limit, equation.divisor)
-    if is_over or equation.constant < 0 {
+      and equation.constant.compare(equation.divisor.times(:small(limit))) > 0
+    if is_over or equation.constant.sign() < 0 {
       found = row
       best_order = order
     }
@@ -104,20 +117,21 @@ fn Tableau.row_to_mend(self, is_stalled: Bool) -> Size? {
 // Turns a variable that's over its limit into one that's below zero.
 fn Tableau.flip(edit self, row: Size) {
   edit equation = @equations[row]
-  equation.constant = times(@limits[equation.variable], equation.divisor) - equation.constant
-  for _, edit factor in equation.terms { factor = times(factor, -1) }
+  equation.constant =
+    equation.divisor.times(:small(@limits[equation.variable])).minus(equation.constant)
+  for _, edit factor in equation.terms { factor = factor.negated() }
   @is_flipped[equation.variable] = not @is_flipped[equation.variable]
 }
 
 // Finds the variable that raises this row at the least cost for each unit.
 fn Tableau.cheapest_to_raise(self, row: Size) -> Size? {
-  var found: Size? = none, best_cost: i128 = 0, best_factor: i128 = 1
+  var found: Size? = none, best_cost = zero, best_factor = one
   for variable, factor in @equations[row].terms {
-    if factor <= 0 { continue }
-    cost = @cost.terms.get(variable) else 0
-    if found is some(best)
-        and (times(best_cost, factor), best) < (times(cost, best_factor), variable) {
-      continue
+    if factor.sign() <= 0 { continue }
+    cost = @cost.terms.get(variable) else zero
+    if found is some(best) {
+      order = best_cost.times(factor).compare(cost.times(best_factor))
+      if order < 0 or (order == 0 and best < variable) { continue }
     }
 
     found = variable
@@ -138,9 +152,9 @@ fn Tableau.pivot(edit self, row: Size, variable: Size, edit effort: Effort) {
 }
 
 fn Equation.solved_for(self, variable: Size) -> Equation {
-  var solved = Equation { variable, divisor: @terms[variable], constant: times(@constant, -1) }
+  var solved = Equation { variable, divisor: @terms[variable], constant: @constant.negated() }
   for other, factor in @terms {
-    if other != variable { solved.terms[other] = times(factor, -1) }
+    if other != variable { solved.terms[other] = factor.negated() }
   }
 
   solved.terms[@variable] = @divisor
@@ -151,56 +165,46 @@ fn Equation.substitute(edit self, solved: Equation, edit effort: Effort) {
   weight = @terms.swap_remove(solved.variable) else return
   effort.spend(@terms.size + solved.terms.size)
 
-  @divisor = times(@divisor, solved.divisor)
-  @constant = plus(times(@constant, solved.divisor), times(weight, solved.constant))
-  for _, edit factor in @terms { factor = times(factor, solved.divisor) }
+  @divisor = @divisor.times(solved.divisor)
+  @constant = @constant.times(solved.divisor).plus(weight.times(solved.constant))
+  for _, edit factor in @terms { factor = factor.times(solved.divisor) }
   for variable, added in solved.terms {
-    edit factor = @terms.get_or_insert(variable, 0)
-    factor = plus(factor, times(weight, added))
-    if factor == 0 { @terms.swap_remove(variable) }
+    edit factor = @terms.get_or_insert(variable, zero)
+    factor = factor.plus(weight.times(added))
+    if factor == zero { @terms.swap_remove(variable) }
   }
 
+  var large_words = 0
+  for _, factor in @terms { large_words += factor.large_size() }
+  effort.spend(large_words * steps_per_large_word)
   @reduce()
 }
 
 fn Equation.reduce(edit self) {
   var common = gcd(@divisor, @constant)
   for _, factor in @terms {
-    if common == 1 { return }
+    if common == one { return }
     common = gcd(common, factor)
   }
 
-  @divisor /= common
-  @constant /= common
-  for _, edit factor in @terms { factor /= common }
+  @divisor = @divisor.floor_div(common)
+  @constant = @constant.floor_div(common)
+  for _, edit factor in @terms { factor = factor.floor_div(common) }
 }
 
 fn Equation.value(self) -> Fraction { Fraction { numerator: @constant, denominator: @divisor } }
 
 fn Tableau.relaxation(self) -> Relaxation {
-  var uses = List.filled(@limits.size, Fraction { numerator: 0, denominator: 1 })
+  var uses = List.filled(@limits.size, Fraction { numerator: zero, denominator: one })
   for equation in @equations {
     if equation.variable < uses.size { uses[equation.variable] = equation.value() }
   }
 
   for variable, edit used in uses {
     if @is_flipped[variable] {
-      used.numerator = times(@limits[variable], used.denominator) - used.numerator
+      used.numerator = used.denominator.times(:small(@limits[variable])).minus(used.numerator)
     }
   }
 
   Relaxation { cost: @cost.value(), uses }
-}
-
-fn times(a: i128, b: i128) -> i128 { a.checked_mul(b) else fail TooComplex {} }
-fn plus(a: i128, b: i128) -> i128 { a.checked_add(b) else fail TooComplex {} }
-
-fn gcd(positive: i128, other: i128) -> i128 {
-  var a = positive, b = other.floor_mod(positive)
-  while b != 0 {
-    a %= b
-    swap(edit a, edit b)
-  }
-
-  a
 }

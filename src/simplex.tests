@@ -6,7 +6,9 @@ fn column(cost: Int, limit: Size, amounts: [(Size, Int)]) -> Column {
 fn solve(take needs: List<Int>, take columns: List<Column>, steps: Int = 1000) -> List<Int>? {
   var effort = Effort { steps_left: steps }
   relaxation = try relax(Problem { needs, columns }, edit effort)
-  ([relaxation.cost] + relaxation.uses).map(value => Int(100 * value.numerator / value.denominator))
+  ([relaxation.cost] + relaxation.uses).map(value => {
+    Int(Fraction { ..value, numerator: value.numerator.times(:small(100)) }.floor())
+  })
 }
 
 test "it takes a fraction of the pack that's cheapest for each piece" {
