@@ -82,3 +82,21 @@ test "a long list under many large kits gets its cheapest set" {
   needs = list(List.filled_by(30, index => "{index}*{1 + rng.below(99)}").join(" "))
   expect find_set(catalog, car, needs) is :set(_, true)
 }
+
+test "looking through kits that don't fit uses up steps too" {
+  var listing = Listing {}, needs = list("MISSING")
+  listing.parts["MISSING"] = stocked(0, 1)
+  listing.parts["BOLT"] = stocked(999, 1)
+  for index in 0..500 {
+    listing.parts["OLD{index}"] = shop.replaced(stocked(0, 1), "BOLT")
+    listing.parts["KIT{index}"] = shop.for_another_engine(stocked(1, 1, "BOLT"))
+    needs["OLD{index}"] = 1
+  }
+
+  // To try each number alone takes 250,000 looks at a kit.
+  expect find_set(Catalog(listing), car, needs, max_steps: 200_000) fails Failure {
+    code: :no_complete_set,
+    message: "other parts may be short as well",
+    parts: ["MISSING"],
+  }
+}
