@@ -100,3 +100,34 @@ test "looking through kits that don't fit uses up steps too" {
     parts: ["MISSING"],
   }
 }
+
+type Link = replacement | interchange
+
+// However 10,000 numbers are tied together, a million steps are worth far less than the limit here.
+test "a search's steps limit its time" {
+  (link, is_chain) = (each(Link.all), each(true, false))
+  (on_hand, contents) = (each(0, 1), each("", "BOLT"))
+
+  var listing = Listing {}, needs = list("MISSING")
+  listing.parts["MISSING"] = stocked(0, 1)
+  listing.parts["BOLT"] = stocked(1, 1)
+  listing.parts["0"] = stocked(1, 1, contents)
+  for index in 1..10_000 {
+    var part = stocked(on_hand, 1, contents)
+    next = "{if is_chain { index - 1 } else { 0 }}"
+    match link {
+      :replacement => part.replaced_by.push(list(next))
+      :interchange => part.interchanges_with.push(next)
+    }
+
+    listing.parts["{index}"] = part
+    needs["{index}"] = 1
+  }
+
+  catalog = Catalog(listing)
+  limits = tasks.Limits { cpu: :total(2s) }
+  expect tasks.isolated(
+    limits: limits,
+    () => find_set(catalog, car, needs, 1_000_000),
+  ) fails Failure { code: :no_complete_set | :too_complex, .. }
+}
