@@ -2,9 +2,9 @@
 import cores
 import tasks
 import ./catalog { Catalog }
+import ./effort { Effort, TooComplex }
 import ./listing { PartList, PartNumber, Quantity }
 import ./part_set { PartSet }
-import ./simplex { Effort, TooComplex }
 import ./sourcing
 import ./vehicle { Vehicle }
 

@@ -9,7 +9,7 @@ test "with fewer steps a search settles for a dearer set and says so, and then g
   plugs = Catalog(listing)
 
   var outcomes = List<Text>()
-  for max_steps in reverse 0..200 {
+  for max_steps in reverse 0..400 {
     found = find_set(plugs, car, list("PLUG*7"), max_steps) catch failure {
       outcomes.push(failure.code.name)
       continue
@@ -29,13 +29,13 @@ test "a search that has no steps left to find every shortage says that there may
   catalog = Catalog(listing)
 
   var outcomes = List<Text>()
-  for max_steps in reverse 0..100 {
+  for max_steps in reverse 0..400 {
     _ = find_set(catalog, car, list("A*2 B C*2"), max_steps) catch failure {
       outcomes.push("{failure.code.name} [{failure.parts.join(" ")}] {failure.message}")
     }
   }
 
-  expect outcomes.size == 100
+  expect outcomes.size == 400
   outcomes.dedup()
   expect outcomes == [
     "no_complete_set [A C] the shelf has too little that fits for these",

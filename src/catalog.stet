@@ -1,5 +1,6 @@
 // A listing whose entries are known to agree with each other, with indexes for following them.
 import graph
+import ./effort { Effort, TooComplex }
 import ./listing { Listing, Part, PartNumber, RepairVersion, Substitution, is_one_way }
 
 part proofs/catalog
@@ -101,11 +102,21 @@ pub fn Catalog.substitutions(self, number: PartNumber) -> List<Substitution> {
 
 // Returns `starts` and every number that they lead to, nearest first. `graph.reachable` does the
 // same, but its claims can't be used of a step that may panic.
-pub fn Catalog.reachable(self, starts: [PartNumber], into_kits: Bool) -> Set<PartNumber> {
-  claim every start in starts { result.has(start) }
-  claim @listing.is_closed(result, into_kits)
-  claim every number in result {
-    any start in starts { @ranks_no_higher(number, start) }
+pub fn Catalog.reachable(
+  self,
+  starts: [PartNumber],
+  into_kits: Bool,
+  edit effort: Effort,
+) -> Set<PartNumber> fails TooComplex {
+  claim if succeeds {
+    every start in starts { result.has(start) }
+  }
+
+  claim if succeeds { @listing.is_closed(result, into_kits) }
+  claim if succeeds {
+    every number in result {
+      any start in starts { @ranks_no_higher(number, start) }
+    }
   }
 
   var found = Set.of(starts), newest = found.keys()
@@ -133,6 +144,7 @@ pub fn Catalog.reachable(self, starts: [PartNumber], into_kits: Bool) -> Set<Par
       any number in newest { @ranks_no_higher(next, number) }
     }
 
+    effort.look_up(newest.size + further.size)
     newest = add_new(edit found, further)
   }
 
@@ -168,12 +180,15 @@ fn Catalog.next_numbers(self, number: PartNumber, into_kits: Bool) -> List<PartN
 }
 
 // The numbers that have replaced `number` one way, directly or through others.
-pub fn Catalog.newer_than(self, number: PartNumber) -> Set<PartNumber> {
-  claim every newer: PartNumber {
-    if @listing.supersedes(newer, number) { result.has(newer) }
+pub fn Catalog.newer_than(self, number: PartNumber, edit effort: Effort) -> Set<PartNumber>
+    fails TooComplex {
+  claim if succeeds {
+    every newer: PartNumber {
+      if @listing.supersedes(newer, number) { result.has(newer) }
+    }
   }
 
-  successors = @reachable([number], into_kits: false)
+  successors = @reachable([number], into_kits: false, edit effort)
   proof successors_are_reached(@listing, number, successors)
   proof newer_ranks_lower(self)
   Set.of(successors.keys().filter(next => @ranks[next] < @ranks[number]))

@@ -4,7 +4,8 @@
 // search settles the kits first, and then solves each independent group by itself, which
 // adds their times where a plain search would multiply them.
 import graph
-import ./simplex { Column, Effort, Problem, Relaxation, TooComplex }
+import ./effort { Effort, TooComplex }
+import ./simplex { Column, Problem, Relaxation }
 
 pub data Cover { cost: i128, uses: List<Size> }
 

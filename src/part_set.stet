@@ -1,5 +1,6 @@
 // A set of parts from the shelf, and what it takes for one to cover a list of needs.
 import ./catalog { Catalog }
+import ./effort { Effort }
 import ./listing { Listing, Money, PartList, PartNumber, Price, Substitution }
 import ./vehicle { Vehicle }
 
@@ -51,14 +52,20 @@ pub spec fn PartSet.may_go_backward(
   number: PartNumber,
   is_asked_for: Bool,
 ) -> Bool {
-  any pick in @picks {
-    pick.opened > 0
-      and listing.supersedes(number, pick.item.part)
-      and (@makes_up(number)
-        or ((is_asked_for or @swaps_in(number))
-          and listing.parts.get(pick.item.part) is some(kit)
-          and kit.contains.has(number)))
-  }
+  any pick in @picks { @may_pass_off(listing, pick, number, is_asked_for) }
+}
+
+spec fn PartSet.may_pass_off(
+  self,
+  listing: Listing,
+  pick: Pick,
+  number: PartNumber,
+  is_asked_for: Bool,
+) -> Bool {
+  is_inside = listing.parts.get(pick.item.part) is some(kit) and kit.contains.has(number)
+  pick.opened > 0
+    and listing.supersedes(number, pick.item.part)
+    and (@makes_up(number) or (is_inside and (is_asked_for or @swaps_in(number))))
 }
 
 pub spec fn PartSet.makes_up(self, number: PartNumber) -> Bool {
@@ -156,7 +163,7 @@ pub fn PartSet.is_in_stock(self, listing: Listing) -> Bool {
 }
 
 pub fn PartSet.is_one_way(self, catalog: Catalog, needs: PartList) -> Bool {
-  claim if result {
+  claim if succeeds and result {
     every number: PartNumber {
       not @may_go_backward(catalog.listing, number, needs.has(number))
     }
@@ -165,13 +172,25 @@ pub fn PartSet.is_one_way(self, catalog: Catalog, needs: PartList) -> Bool {
   kit_swaps = @swaps.filter(swap => swap.substitution.reason is :kit_contents)
   made_up = Set.of(kit_swaps.map(swap => swap.substitution.part))
   swapped_in = Set.of(@swaps.flat_map(swap => swap.substitution.by.keys()))
-  @picks.all(pick => {
+  var effort = Effort { steps_left: Int.max_value() }  // The search has counted these same walks.
+  for at, pick in @picks {
+    invariant every done in @picks[..at] {
+      every number: PartNumber {
+        not @may_pass_off(catalog.listing, done, number, needs.has(number))
+      }
+    }
+
+    if pick.opened == 0 { continue }
     contents = catalog.listing.parts[pick.item.part].contains
-    pick.opened == 0 or catalog.newer_than(pick.item.part).all(number => {
-      is_called_for = needs.has(number) or swapped_in.has(number)
-      not made_up.has(number) and not (is_called_for and contents.has(number))
+    is_backward = catalog.newer_than(pick.item.part, edit effort).any(number => {
+      made_up.has(number)
+        or (contents.has(number) and (needs.has(number) or swapped_in.has(number)))
     })
-  })
+
+    if is_backward { return false }
+  }
+
+  true
 }
 
 type Tally { counts: Map<PartNumber, Int> = Map() }

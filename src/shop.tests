@@ -1,9 +1,9 @@
 // Helpers for tests that build a small shop and look a set up in it.
 import time { Date }
 import ./catalog { Catalog }
+import ./effort { Effort }
 import ./listing { Listing, Money, Part, PartList, Stock }
 import ./part_set { PartSet }
-import ./simplex { Effort }
 import ./sourcing
 import ./vehicle { Fitment, Vehicle }
 

@@ -3,6 +3,7 @@
 //
 // This is the dual simplex method. It works in exact fractions, so a cent is never lost to
 // rounding.
+import ./effort { Effort, TooComplex }
 import ./whole { Whole, gcd, one, zero }
 
 const steps_per_large_word = 40  // Numbers beyond an i128 take about this much longer.
@@ -21,19 +22,6 @@ pub fn Problem.size(self) -> Int {
 
 pub data Fraction { numerator: Whole, denominator: Whole } where denominator.sign() > 0
 pub data Relaxation { cost: Fraction, uses: List<Fraction> }
-
-pub data TooComplex {}
-
-// Work is limited by counting steps and not by the clock, so a lookup always has the same outcome.
-// The last `reserve` steps are kept for finding some solution, and aren't spent on a better one.
-pub data Effort { steps_left: Int, reserve: Int = 0, was_cut_short: Bool = false }
-
-pub fn Effort.is_low(self) -> Bool { @steps_left < @reserve }
-
-pub fn Effort.spend(edit self, steps: Int) fails TooComplex {
-  if steps > @steps_left { fail TooComplex {} }
-  @steps_left -= steps
-}
 
 pub fn Fraction.floor(self) -> i128 {
   :small(floor) = @numerator.floor_div(@denominator) else panic("no cost or count is that large")

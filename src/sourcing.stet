@@ -4,9 +4,10 @@
 // column for each item that could be sold, followed by one for each substitution.
 import ./catalog { Catalog, newer_ranks_lower }
 import ./cover
+import ./effort { Effort, TooComplex }
 import ./listing { Listing, PartList, PartNumber, Substitution }
 import ./part_set { Item, PartSet, Pick, Swap }
-import ./simplex { Column, Effort, Problem, TooComplex }
+import ./simplex { Column, Problem }
 import ./vehicle { Vehicle }
 
 data Offer {
@@ -47,9 +48,9 @@ pub fn cheapest_set(
     }
   }
 
-  wanted = catalog.reachable(needs.keys(), into_kits: true)
+  wanted = catalog.reachable(needs.keys(), into_kits: true, edit effort)
   proof newer_ranks_lower(catalog)
-  offers = find_offers(catalog, vehicle, needs, wanted)
+  offers = find_offers(catalog, vehicle, needs, wanted, edit effort)
   substitutions = find_substitutions(catalog, wanted)
   problem = pose(catalog, needs, wanted.keys(), offers, substitutions)
   set = set_from((try cover.cheapest(problem, edit effort)).uses, offers, substitutions)
@@ -66,22 +67,34 @@ fn find_offers(
   vehicle: Vehicle,
   needs: PartList,
   wanted: Set<PartNumber>,
+  edit effort: Effort,
 ) -> List<Offer> {
-  claim every offer in result { offer.item.is_for_sale(catalog.listing, vehicle) }
-  claim every offer in result {
-    wanted.has(offer.item.part)
-      or any number, _ in needs { not catalog.listing.supersedes(number, offer.item.part) }
+  claim if succeeds {
+    every offer in result { offer.item.is_for_sale(catalog.listing, vehicle) }
+  }
+
+  claim if succeeds {
+    every offer in result {
+      wanted.has(offer.item.part)
+        or any number, _ in needs { not catalog.listing.supersedes(number, offer.item.part) }
+    }
   }
 
   var candidates = copy wanted, offers = List<Offer>()
-  for number in wanted { candidates.extend(catalog.kits_with(number)) }
+  for number in wanted {
+    kits = catalog.kits_with(number)
+    effort.look_up(kits.size)
+    candidates.extend(kits)
+  }
+
   for number in candidates {
     part = catalog.listing.parts[number]
+    effort.look_up(part.contains.size)
     stock = part.stock else continue
     if stock.on_hand == 0 or not catalog.listing.fits(number, vehicle) { continue }
 
     // The needs alone may keep an old kit shut. Otherwise that depends on the rest of the set.
-    newer = if part.is_kit() { catalog.newer_than(number) } else { Set<PartNumber>() }
+    newer = if part.is_kit() { catalog.newer_than(number, edit effort) } else { Set<PartNumber>() }
     may_open = part.is_kit()
       and needs.any((need, _) => not newer.has(need))
       and not part.contains.any((inner, _) => newer.has(inner) and needs.has(inner))
