@@ -4,8 +4,12 @@
 - **Should one lookup return several sets?** SPEC.md says "complete sets". Each lookup returns one, the cheapest, and a batch can hold many lookups.
 - **May a call refer to a later one?** SPEC.md says both "later calls use earlier answers" and "referring to each other's results". A call can refer only to calls listed before it, so they can never wait in a circle.
 - **Where do the parts and the stock come from?** SPEC.md doesn't say. They come from one file that the shop keeps. A lookup reserves and sells nothing, so two terminals can both be offered the last pump.
-- **How long should a shutdown wait?** SPEC.md doesn't say. Running batches get 2 seconds and are then cut off, with no `done` line. So a slow search gets no reply then, despite rule 7, and the terminal has to ask again.
-- **Who may ask?** SPEC.md names no accounts, so anyone who can reach the port may.
+- **How long should a shutdown wait?** SPEC.md doesn't say. Running batches get 2 seconds and are then cut off, with no `done` line. So a slow search and the calls behind it get no reply then, despite rule 7, and the terminal has to ask again. The alternative is to wait some 10 seconds, and answer `busy` to searches that haven't begun.
+- **Who may ask?** SPEC.md names no accounts, so anyone who can reach the port may. Nor is there a quota, so a few connections with hard searches can make everyone else wait for seconds.
+- **May an old kit be opened for a part that's also in its replacement?** If a kit of pump and gasket is replaced by a new pump and that same gasket, it's kept shut in any set that calls for the gasket. It's also kept shut while a kit that replaced it is made up from pieces. Allowing those would sometimes save money, but a reply would have to say where each piece goes.
+- **May a part be replaced by a kit that contains it, or by itself plus an adapter?** Such a catalog is refused as circular. The alternative is to read it as "no longer sold alone".
+- **Is a dear set better than none?** A list of 100 parts under 100 overlapping kits can be `too_complex`, though every part is on the shelf loose. The alternative is to fall back on a set without kits, with `is_cheapest` false.
+- **How long can a repair's list be?** There's no limit, and a batch holds all of its sets until it ends. So 98 searches take 100 MB for a repair of 1,000 parts, and nearly 2 GB for one of 20,000.
 
 ## Rules that always hold
 1. I'm never offered a part that doesn't fit my engine and build date, not even inside a kit.
@@ -17,7 +21,7 @@
 7. Every call gets exactly one reply, whatever order the calls finish in.
 
 ## Other rules
-- VINs, part numbers, engines and repair names match exactly, including case and hyphens.
+- VINs, part numbers, engines and repair names match exactly, including case and hyphens. A part number has 1 to 64 bytes.
 - An old number that's still in stock is sold for itself. The number that's asked for, and those on the way, needn't fit or be stocked.
 - A part with no `fits` fits nothing, and so neither does a kit that contains it.
 - One quantity may be met by a mix of old, new and interchangeable parts.
@@ -27,7 +31,7 @@
 - `no_complete_set` blames the numbers that couldn't be had even if each were asked for alone, so it may blame none. If the search runs out of steps while it finds those, its message says that there may be more.
 - A catalog is refused if it mentions an unknown part, has an empty replacement or repair, has a kit inside a kit, or has two versions of a repair for one vehicle.
 - It's also refused if replacements or contents lead back to where they began. So don't list a part as replaced by a kit that contains it, since that kit is found anyway.
-- A search has a fixed number of steps, worth a second or two. After half of them it takes the best set that it has, and it's `too_complex` if it ends with none. It's `busy` if other searches keep it from finishing in 8 seconds.
+- A search has a fixed number of steps, worth a few seconds. After half of them it takes the best set that it has, and it's `too_complex` if it ends with none. It's `busy` if it hasn't finished in 8 seconds, as when other searches hold it up.
 - A batch runs four calls at a time, and all of its calls see one version of the catalog. A connection's batches are answered in turn.
 - A batch with a missing or repeated call id is refused whole, since its replies couldn't be told apart.
 - A silent terminal is disconnected after an hour, or sooner if the server is full.

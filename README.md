@@ -65,7 +65,8 @@ Each of these proofs stops at its own step, and doesn't rule out a panic or runn
 - On every load, that no chain of substitutions leads from a one-way replacement back to the old number.
 
 **Only tested:**
-- Against a clerk who tries everything, in small random shops: that a set is found whenever there is one, that it's the cheapest, how ties are broken, and which numbers `no_complete_set` blames.
+- Against a clerk who tries everything, in small random shops: that a set is found whenever there is one, that it's the cheapest, how ties are broken, that an old kit is opened wherever it may be, and which numbers `no_complete_set` blames.
+- That the size of the numbers doesn't change the solver's answer, on random problems, and that a search's steps limit its time, on large catalogs of 16 shapes.
 - On random batches, in varied orders: that calls with several references fail together just as they should.
 - By examples: what a search says when it runs short of steps; reading a VIN, a repair's name, or a vehicle or list that's written out; the other reasons to refuse a catalog; reloading, also in mid-batch; hang-ups; and `full`.
 - On the built server: the largest requests, and `busy` under overload.

@@ -8,7 +8,7 @@ import ./part_set { PartSet }
 import ./sourcing
 import ./vehicle { Vehicle }
 
-const max_search_steps = 100_000_000  // one or two seconds
+const max_search_steps = 100_000_000  // a few seconds
 const search_timeout = 8s             // This includes the wait for a free core.
 
 // An argument is written out, or is the answer of the call at an earlier position in the batch.
