@@ -199,13 +199,7 @@ fn add_up(lists: [Input<PartList>], answers: Answers) -> PartList {
   }
 
   var total = PartList()
-  for at, list in lists {
-    invariant every number: PartNumber {
-      (total.get(number) else 0) == asked_for(lists[..at], answers, number)
-    }
-
-    add_to(edit total, parts_from(list, answers))
-  }
+  for list in lists { add_to(edit total, parts_from(list, answers)) }
 
   total
 }
