@@ -1,6 +1,6 @@
 import random
 import ./listing { Listing }
-import ./shop { car, list, stocked }
+import ./shop { car, list, replaced, stocked }
 
 test "with fewer steps a search settles for a dearer set and says so, and then gives up" {
   var listing = Listing {}
@@ -88,7 +88,7 @@ test "looking through kits that don't fit uses up steps too" {
   listing.parts["MISSING"] = stocked(0, 1)
   listing.parts["BOLT"] = stocked(999, 1)
   for index in 0..500 {
-    listing.parts["OLD{index}"] = shop.replaced(stocked(0, 1), "BOLT")
+    listing.parts["OLD{index}"] = replaced(stocked(0, 1), "BOLT")
     listing.parts["KIT{index}"] = shop.for_another_engine(stocked(1, 1, "BOLT"))
     needs["OLD{index}"] = 1
   }
@@ -130,4 +130,46 @@ test "a search's steps limit its time" {
     limits: limits,
     () => find_set(catalog, car, needs, 1_000_000),
   ) fails Failure { code: :no_complete_set | :too_complex, .. }
+}
+
+// Returns a set's total and whether it's the cheapest, or a failure's code and whom it blames.
+fn summary(search: fn() -> Answer fails Failure) -> Text {
+  found = search() catch failure { return "{failure.code.name} [{failure.parts.join(" ")}]" }
+  :set(set, is_cheapest) = found else panic("not a set")
+  "{set.total()} {is_cheapest}"
+}
+
+const prompt_steps = max_search_steps / 10
+
+// Half of each of OLD's replacements is on the shelf, and eight kits hold the same bolt as they do.
+fn shop_with_half_replacements() -> Listing {
+  var listing = Listing {}
+  listing.parts["OLD"] = replaced(replaced(stocked(0, 0), "A*2 BOLT"), "C*2 BOLT")
+  for number in ["A", "C"] { listing.parts[number] = stocked(1, 500) }
+  listing.parts["BOLT"] = stocked(99, 100)
+  for index in 0..8 {
+    listing.parts["P{index}"] = stocked(9, 1000)
+    listing.parts["K{index}"] = stocked(9, 1100, "P{index} BOLT*2")
+  }
+
+  listing
+}
+
+fn ten_lines(bolts: Int) -> PartList {
+  list("OLD BOLT*{bolts} P0*4 P1*4 P2*4 P3*4 P4*4 P5*4 P6*4 P7*4")
+}
+
+test "a ten-line list with one line that can't be had promptly blames that line" {
+  catalog = Catalog(shop_with_half_replacements())
+  expect summary(() => find_set(catalog, car, ten_lines(30), prompt_steps))
+    == "no_complete_set [OLD]"
+}
+
+test "with a dearer replacement in stock, that list promptly gets its cheapest set" {
+  var listing = shop_with_half_replacements()
+  listing.parts["OLD"].replaced_by.push(list("D"))
+  listing.parts["D"] = stocked(1, 4000)
+  catalog = Catalog(listing)
+  (bolts, expected) = each((30, "375.00 true"), (31, "376.00 true"))
+  expect summary(() => find_set(catalog, car, ten_lines(bolts), prompt_steps)) == expected
 }
