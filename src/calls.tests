@@ -173,3 +173,62 @@ test "with a dearer replacement in stock, that list promptly gets its cheapest s
   (bolts, expected) = each((30, "375.00 true"), (31, "376.00 true"))
   expect summary(() => find_set(catalog, car, ten_lines(bolts), prompt_steps)) == expected
 }
+
+// Eight to twelve kits hold the same hardware. The old numbers need some too, and compete for a few
+// scarce parts that they use in twos and threes.
+fn random_short_list(edit rng: random.Rng) -> (Catalog, PartList) {
+  var listing = Listing {}, needs = PartList()
+  hardware = List.filled_by(1 + rng.below(2), index => "BOLT{index}")
+  for number in hardware {
+    listing.parts[number] = stocked(99, 100)
+    needs[number] = 10 + rng.below(40)
+  }
+
+  for index in 0..3 {
+    listing.parts["SCARCE{index}"] = stocked(1 + rng.below(4), 500)
+  }
+
+  listing.parts["DEAR"] = stocked(rng.below(4), 4000)
+  for index in 0..=rng.below(3) {
+    var part = replaced(stocked(0, 0), "DEAR")
+    for _ in 0..2 {
+      part = replaced(part, "SCARCE{rng.below(3)}*{2 + rng.below(2)} BOLT0")
+    }
+
+    listing.parts["OLD{index}"] = part
+    needs["OLD{index}"] = 1 + rng.below(2)
+  }
+
+  loose_count = 10 - needs.size
+  for index in 0..loose_count {
+    listing.parts["P{index}"] = stocked(9, 1000)
+    needs["P{index}"] = 1 + rng.below(6)
+  }
+
+  // Kits that are all alike give the most ties.
+  variety = 1 + 2 * rng.below(2)
+  for index in 0..8 + rng.below(5) {
+    var kit = stocked(9, 1100 + 30 * rng.below(variety), "P{index % loose_count}")
+    for number in hardware { kit.contains[number] = 2 + rng.below(variety) }
+    listing.parts["K{index}"] = kit
+  }
+
+  (Catalog(listing), needs)
+}
+
+test "any ten-line list promptly gets its cheapest set, or hears that there's none" {
+  var rng = random.new(1), sets_found = 0
+  for _ in 0..300 {
+    (catalog, needs) = random_short_list(edit rng)
+    found = find_set(catalog, car, needs, prompt_steps) catch failure {
+      expect failure.code == :no_complete_set
+      expect failure.message != "other parts may be short as well"
+      continue
+    }
+
+    expect found is :set(_, true)
+    sets_found += 1
+  }
+
+  expect 100 < sets_found < 270
+}
