@@ -2,7 +2,8 @@
 //
 // Most lines of a parts list have nothing to do with each other once the kits are chosen. So the
 // search settles the kits first, and then solves each independent group by itself, which
-// adds their times where a plain search would multiply them.
+// adds their times where a plain search would multiply them. Kits that share a bolt aren't
+// independent, but many choices of them leave the same group, so each group's outcome is kept.
 import graph
 import ./effort { Effort, TooComplex }
 import ./simplex { Column, Problem, Relaxation }
@@ -13,9 +14,15 @@ pub data Cover { cost: i128, uses: List<Size> }
 data Group { problem: Problem, columns: List<Size> }
 data RelaxedGroup { group: Group, relaxation: Relaxation }
 
+// What has been found out about groups, by their columns' ids and their rows' needs.
+type Findings = Map<(List<Size>, List<Int>), Finding>
+type Finding = cheapest(Cover) | nothing_under(budget: i128?)
+
 // If `effort` runs low, this returns the best cover so far, and sets `effort.was_cut_short`.
-pub fn cheapest(problem: Problem, edit effort: Effort) -> Cover? fails TooComplex {
-  cover_groups(try relax_groups(problem, edit effort), none, edit effort)
+pub fn cheapest(take problem: Problem, edit effort: Effort) -> Cover? fails TooComplex {
+  for index, edit column in problem.columns { column.id = index }
+  var findings = Findings()
+  cover_groups(try relax_groups(problem, edit effort), none, edit findings, edit effort)
 }
 
 fn relax_groups(problem: Problem, edit effort: Effort) -> List<RelaxedGroup>? {
@@ -30,7 +37,12 @@ fn relax_groups(problem: Problem, edit effort: Effort) -> List<RelaxedGroup>? {
 
 // Returns the cheapest cover, if it costs less than `budget`. There's no budget until some other
 // cover has been found.
-fn cover_groups(groups: [RelaxedGroup], budget: i128?, edit effort: Effort) -> Cover? {
+fn cover_groups(
+  groups: [RelaxedGroup],
+  budget: i128?,
+  edit findings: Findings,
+  edit effort: Effort,
+) -> Cover? {
   // Until a group is solved, the total counts the least that it could cost.
   var cost = groups.sum(relaxed => relaxed.relaxation.cost.ceiling())
   if not is_under(budget, cost) { return none }
@@ -38,9 +50,10 @@ fn cover_groups(groups: [RelaxedGroup], budget: i128?, edit effort: Effort) -> C
   var uses = List<Size>.filled(groups.sum(relaxed => relaxed.group.columns.size), 0)
   for RelaxedGroup { group, relaxation } in groups {
     cost -= relaxation.cost.ceiling()
+    share = budget.map(all => all - cost)
 
     // allow(may-not-terminate): each level removes a column, and spends effort on all that remain.
-    found = try cover_group(group.problem, relaxation, budget.map(all => all - cost), edit effort)
+    found = try cover_group(group.problem, relaxation, share, edit findings, edit effort)
     cost += found.cost
     for index, column in group.columns { uses[column] = found.uses[index] }
   }
@@ -52,6 +65,7 @@ fn cover_group(
   problem: Problem,
   relaxation: Relaxation,
   budget: i128?,
+  edit findings: Findings,
   edit effort: Effort,
 ) -> Cover? {
   if relaxation.uses.all(used => used.is_whole()) {
@@ -61,6 +75,27 @@ fn cover_group(
     }
   }
 
+  key = (problem.columns.map(column => column.id), copy problem.needs)
+  match findings.get(key) {
+    some(:cheapest(cover)) => return if is_under(budget, cover.cost) { cover } else { none }
+    some(:nothing_under(none)) => return none
+    some(:nothing_under(some(tried))) if not is_under(budget, tried) => return none
+    else => {}
+  }
+
+  found = branch(problem, relaxation, budget, edit findings, edit effort)
+  findings[key] = if found is some(cover) { :cheapest(cover) } else { :nothing_under(budget) }
+  found
+}
+
+// Tries each count of one column that could lead to the cheapest cover.
+fn branch(
+  problem: Problem,
+  relaxation: Relaxation,
+  budget: i128?,
+  edit findings: Findings,
+  edit effort: Effort,
+) -> Cover? {
   chosen = column_to_settle(problem, relaxation, is_hurried: effort.is_low())
   column = problem.columns[chosen]
   rounded_down = Int(relaxation.uses[chosen].floor())
@@ -80,7 +115,7 @@ fn cover_group(
       groups = relax_groups(settle(copy problem, chosen, count), edit effort) else break
       if not is_under(budget_left, groups.sum(relaxed => relaxed.relaxation.cost.floor())) { break }
 
-      if cover_groups(groups, budget_left, edit effort) is some(rest) {
+      if cover_groups(groups, budget_left, edit findings, edit effort) is some(rest) {
         uses = rest.uses[..chosen] + [count] + rest.uses[chosen..]
         best = Cover { cost: rest.cost + column.cost * count, uses }
       }
@@ -94,19 +129,25 @@ fn cover_group(
 
 fn is_under(budget: i128?, cost: i128) -> Bool { cost < (budget else return true) }
 
-// A choice that's half made comes first. Kits that tie several rows together are next, and the
-// dearest of those decides the most. In a hurry, it's quicker to reach some cover by settling only
-// the fractions.
+// A choice that's half made comes first. So does half a substitution, since no choice of kits can
+// mend it, unless there are fewer kits to settle. Kits that tie several rows together are next, and
+// the dearest of those decides the most. In a hurry, it's quicker to reach some cover by settling
+// only the fractions.
 fn column_to_settle(problem: Problem, relaxation: Relaxation, is_hurried: Bool) -> Size {
+  is_fraction = relaxation.uses.map(used => not used.is_whole())
+  is_half_swap = List.filled_by(problem.columns.size, index => {
+    is_fraction[index] and takes_several(problem.columns[index])
+  })
+
+  are_swaps_first = is_half_swap.count(is_half => is_half) <= problem.columns.count(joins_rows)
   priorities = List.filled_by(problem.columns.size, index => {
     column = problem.columns[index]
-    joins_rows = column.amounts.count((_, amount) => amount > 0) > 1
-    is_fraction = not relaxation.uses[index].is_whole()
     (
-      column.is_choice and is_fraction,
+      column.is_choice and is_fraction[index],
+      are_swaps_first and is_half_swap[index],
       is_bundle(column),
-      is_hurried and is_fraction,
-      joins_rows,
+      is_hurried and is_fraction[index],
+      joins_rows(column),
       column.cost,
     )
   })
@@ -114,10 +155,15 @@ fn column_to_settle(problem: Problem, relaxation: Relaxation, is_hurried: Bool) 
   priorities.find_max_by(priority => priority) else panic("some column has a fraction")
 }
 
+fn joins_rows(column: Column) -> Bool { column.amounts.count((_, amount) => amount > 0) > 1 }
+
 // Only bundles cause fractions. The other columns move single pieces, as in a network flow.
 fn is_bundle(column: Column) -> Bool {
-  amounts = column.amounts.values()
-  amounts.sum(amount => max(amount, 0)) > 1 or amounts.sum(amount => min(amount, 0)) < -1
+  column.amounts.values().sum(amount => max(amount, 0)) > 1 or takes_several(column)
+}
+
+fn takes_several(column: Column) -> Bool {
+  column.amounts.values().sum(amount => min(amount, 0)) < -1
 }
 
 // The problem that's left when one column is used exactly `count` times.

@@ -31,10 +31,10 @@ fn random_problem(edit rng: random.Rng) -> Problem {
   Problem { needs, columns }
 }
 
-test "it finds what trying everything finds" {
-  var rng = random.new(1), solved = 0
-  for _ in 0..3000 {
-    problem = random_problem(edit rng)
+// Returns how many of the problems had a cover.
+fn compare_with_trying_everything(problems: [Problem]) -> Int {
+  var solved = 0
+  for problem in problems {
     found = solve(problem)
     expect found?.cost == least_cost(problem.needs, problem.columns)
 
@@ -50,7 +50,29 @@ test "it finds what trying everything finds" {
     solved += 1
   }
 
-  expect solved > 1000
+  solved
+}
+
+test "it finds what trying everything finds" {
+  var rng = random.new(1)
+  expect compare_with_trying_everything(List.filled_by(3000, _ => random_problem(edit rng))) > 1000
+}
+
+// Every column gives to the same rows, so many choices leave the same group, under other budgets.
+fn problem_with_shared_rows(edit rng: random.Rng) -> Problem {
+  needs = List.filled_by(1 + rng.below(2), _ => rng.below(20))
+  columns = List.filled_by(6, _ => {
+    amounts = Map.of_pairs(List.filled_by(needs.size, row => (Size(row), rng.below(7) - 2)))
+    Column { cost: 2 + rng.below(6), limit: 1 + rng.below(3), amounts }
+  })
+
+  Problem { needs, columns }
+}
+
+test "it finds that too where it meets the same group again" {
+  var rng = random.new(4)
+  problems = List.filled_by(5000, _ => problem_with_shared_rows(edit rng))
+  expect compare_with_trying_everything(problems) > 1000
 }
 
 test "counting each row and the cost in far smaller units changes nothing but the cost's units" {
@@ -85,6 +107,24 @@ test "forty awkward pack sizes under one kit don't multiply the work" {
   }
 
   expect solve(Problem { needs: List.filled(40, 6), columns })?.cost == 40 * 16
+}
+
+test "nor do forty awkward replacements under one kit" {
+  // Each old number takes two of either new one, and there are three of each on the shelf.
+  var needs = List<Int>(), columns = List<Column>(), in_kit = Map<Size, Int>()
+  for _ in 0..40 {
+    old_row = needs.size
+    needs.extend([3, 0, 0])
+    columns.push(Column { cost: 20, limit: 3, amounts: Map.of_pairs([(old_row, 1)]) })
+    for row in old_row + 1..needs.size {
+      columns.push(Column { cost: 3, limit: 3, amounts: Map.of_pairs([(row, 1)]) })
+      columns.push(Column { cost: 0, limit: 3, amounts: Map.of_pairs([(old_row, 1), (row, -2)]) })
+      in_kit[row] = 2
+    }
+  }
+
+  columns.push(Column { cost: 1000, limit: 1, amounts: in_kit })
+  expect solve(Problem { needs, columns })?.cost == 1000 + 40 * 6
 }
 
 test "in a hurry it still finds a cover if there is one, and says if it may not be the cheapest" {

@@ -13,8 +13,13 @@ pub data Problem { needs: List<Int>, columns: List<Column> }
 
 // Each use gives `amounts` to some rows, and takes from those whose amounts are negative.
 // A choice stands for no part, but decides which other columns may be used.
-pub data Column { cost: i128, limit: Size, amounts: Map<Size, Int>, is_choice: Bool = false }
-  where cost >= 0
+pub data Column {
+  cost: i128,
+  limit: Size,
+  amounts: Map<Size, Int>,
+  is_choice: Bool = false,
+  id: Size = 0,  // A search sets this, to know the column again in smaller problems.
+} where cost >= 0
 
 pub fn Problem.size(self) -> Int {
   @needs.size + @columns.sum(column => 1 + column.amounts.size)
