@@ -44,12 +44,12 @@ fn cover_groups(
   edit effort: Effort,
 ) -> Cover? {
   // Until a group is solved, the total counts the least that it could cost.
-  var cost = groups.sum(relaxed => relaxed.relaxation.cost.ceiling())
+  var cost = groups.sum(relaxed => relaxed.relaxation.bound)
   if not is_under(budget, cost) { return none }
 
   var uses = List<Size>.filled(groups.sum(relaxed => relaxed.group.columns.size), 0)
   for RelaxedGroup { group, relaxation } in groups {
-    cost -= relaxation.cost.ceiling()
+    cost -= relaxation.bound
     share = budget.map(all => all - cost)
 
     // allow(may-not-terminate): each level removes a column, and spends effort on all that remain.

@@ -26,7 +26,9 @@ pub fn Problem.size(self) -> Int {
 }
 
 pub data Fraction { numerator: Whole, denominator: Whole } where denominator.sign() > 0
-pub data Relaxation { cost: Fraction, uses: List<Fraction> }
+
+// No solution in whole numbers costs less than `bound`, which is at least `cost`.
+pub data Relaxation { cost: Fraction, bound: i128, uses: List<Fraction> }
 
 pub fn Fraction.floor(self) -> i128 {
   :small(floor) = @numerator.floor_div(@denominator) else panic("no cost or count is that large")
@@ -69,7 +71,7 @@ pub fn relax(problem: Problem, edit effort: Effort) -> Relaxation? fails TooComp
     tableau.pivot(row, variable, edit effort)
   }
 
-  tableau.relaxation()
+  tableau.relaxation(edit effort)
 }
 
 fn Tableau.new(problem: Problem) -> Tableau {
@@ -187,7 +189,7 @@ fn Equation.reduce(edit self) {
 
 fn Equation.value(self) -> Fraction { Fraction { numerator: @constant, denominator: @divisor } }
 
-fn Tableau.relaxation(self) -> Relaxation {
+fn Tableau.relaxation(self, edit effort: Effort) -> Relaxation {
   var uses = List.filled(@limits.size, Fraction { numerator: zero, denominator: one })
   for equation in @equations {
     if equation.variable < uses.size { uses[equation.variable] = equation.value() }
@@ -199,5 +201,38 @@ fn Tableau.relaxation(self) -> Relaxation {
     }
   }
 
-  Relaxation { cost: @cost.value(), uses }
+  Relaxation { cost: @cost.value(), bound: @bound(edit effort), uses }
+}
+
+fn Tableau.bound(self, edit effort: Effort) -> i128 {
+  var added = zero
+  for equation in @equations {
+    if equation.variable >= @limits.size or equation.value().is_whole() { continue }
+    effort.spend(equation.terms.size)
+    added = added.max(@cost_of_rounding(equation))
+  }
+
+  // A lower bound may always be lowered, and this keeps it about as large as a real cost.
+  numerator = @cost.constant.plus(added.min(@cost.constant))
+  Fraction { numerator, denominator: @cost.divisor }.ceiling()
+}
+
+// The least that's added to the cost's numerator by making this equation's variable whole. Its
+// terms have to bring the constant up or down to a multiple of the divisor, and those that are
+// multiples themselves don't help. This is Gomory's mixed-integer cut.
+fn Tableau.cost_of_rounding(self, equation: Equation) -> Whole {
+  Equation { divisor, constant, terms, .. } = equation
+  excess = constant.floor_mod(divisor)
+  var least: Whole? = none
+  for variable, factor in terms {
+    rise = factor.floor_mod(divisor)
+    if rise == zero { continue }
+    cost = @cost.terms.get(variable) else return zero
+    up = cost.times(divisor.minus(excess)).floor_div(rise)
+    down = cost.times(excess).floor_div(divisor.minus(rise))
+    needed = up.max(down)
+    least = needed.min(least else needed)
+  }
+
+  least else panic("a fraction comes from some term")
 }

@@ -29,6 +29,13 @@ test "three kits that overlap in pairs are each used half" {
   expect solve([1, 1, 1], kits) == [150, 50, 50, 50]
 }
 
+test "the bound counts the odd piece, however many packs could take turns at being split" {
+  var effort = Effort { steps_left: 1000 }
+  columns = List.filled(5, column(10, 2, [(0, 2)])) + [column(7, 9, [(0, 1)])]
+  relaxation = relax(Problem { needs: [7], columns }, edit effort) else panic("no relaxation")
+  expect relaxation.cost.floor() == 35 and relaxation.bound == 37
+}
+
 expect solve([], []) == [0]
 expect solve([1], []) is none
 expect solve([5], [column(1, 4, [(0, 1)])]) is none

@@ -23,6 +23,14 @@ pub fn Whole.compare(self, other: Whole) -> Int {
   @to_big().compare(other.to_big())
 }
 
+pub fn Whole.min(self, other: Whole) -> Whole {
+  if @compare(other) < 0 { self } else { other }
+}
+
+pub fn Whole.max(self, other: Whole) -> Whole {
+  if @compare(other) > 0 { self } else { other }
+}
+
 pub fn Whole.negated(self) -> Whole { zero.minus(self) }
 
 pub inline fn Whole.plus(self, other: Whole) -> Whole {
@@ -49,6 +57,10 @@ pub inline fn Whole.floor_div(self, positive: Whole) -> Whole {
 
   division = @to_big().div_rem_floor(positive.to_big()) else panic("a division by zero")
   from_big(division.quotient)
+}
+
+pub fn Whole.floor_mod(self, positive: Whole) -> Whole {
+  @minus(@floor_div(positive).times(positive))
 }
 
 pub inline fn gcd(positive: Whole, other: Whole) -> Whole {

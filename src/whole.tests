@@ -16,6 +16,7 @@ test "small and large numbers give the answers that big does" {
       expect x.times(y) == from_big(a.mul(b))
       if b.sign() > 0 {
         expect a.div_rem_floor(b)?.quotient == x.floor_div(y).to_big()
+        expect a.div_rem_floor(b)?.remainder == x.floor_mod(y).to_big()
         expect gcd(y, x).to_big() == a.magnitude.gcd(b.magnitude).to_integer()
       }
     }
