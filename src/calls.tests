@@ -232,3 +232,12 @@ test "any ten-line list promptly gets its cheapest set, or hears that there's no
 
   expect 100 < sets_found < 270
 }
+
+test "a long list that runs out of steps still names a number that's short by itself" {
+  var (listing, needs) = shop.tangled_shop()
+  listing.parts["OLD"] = replaced(replaced(stocked(0, 0), "A*2 P0"), "C*2 P0")
+  for number in ["A", "C"] { listing.parts[number] = stocked(1, 500) }
+  needs["OLD"] = 1
+  catalog = Catalog(listing)
+  expect summary(() => find_set(catalog, car, needs, 1_000_000)) == "no_complete_set [OLD]"
+}

@@ -41,3 +41,26 @@ pub fn look_up(listing: Listing, needs: PartList) -> PartSet? {
   var effort = Effort { steps_left: 1_000_000 }
   sourcing.cheapest_set(Catalog(listing), car, needs, edit effort)
 }
+
+// Every part is on the shelf loose, under so many overlapping kits that a search runs out of steps.
+pub fn tangled_shop() -> (Listing, PartList) {
+  var listing = Listing {}, needs = PartList()
+  prices = List.filled_by(150, index => 1 + 37 * index % 199)
+  for index, dollars in prices {
+    listing.parts["P{index}"] = stocked(99, dollars * 100)
+    needs["P{index}"] = 1 + 53 * index % 99
+  }
+
+  for kit in 0..150 {
+    contents = List.filled_by(20, j => ((kit + j * j) % 150, 1 + (kit + 3 * j) % 16))
+    worth = contents.sum(((index, quantity)) => prices[index] * quantity)
+    var part = stocked(9, worth * (85 + kit % 15) / 100 * 100)
+    for (index, quantity) in contents {
+      part.contains["P{index}"] = quantity + (part.contains.get("P{index}") else 0)
+    }
+
+    listing.parts["K{kit}"] = part
+  }
+
+  (listing, needs)
+}
