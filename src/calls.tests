@@ -104,12 +104,13 @@ test "looking through kits that don't fit uses up steps too" {
 type Link = replacement | interchange
 
 // However 10,000 numbers are tied together, a million steps are worth far less than the limit here.
-test "a search's steps limit its time" {
+test "a search's steps limit its time, and an unstocked number is named wherever it's listed" {
   (link, is_chain) = (each(Link.all), each(true, false))
   (on_hand, contents) = (each(0, 1), each("", "BOLT"))
+  missing = ["FIRST", "MIDDLE", "LAST"]
 
-  var listing = Listing {}, needs = list("MISSING")
-  listing.parts["MISSING"] = stocked(0, 1)
+  var listing = Listing {}, needs = list("FIRST")
+  for number in missing { listing.parts[number] = stocked(0, 1) }
   listing.parts["BOLT"] = stocked(1, 1)
   listing.parts["0"] = stocked(1, 1, contents)
   for index in 1..10_000 {
@@ -122,14 +123,16 @@ test "a search's steps limit its time" {
 
     listing.parts["{index}"] = part
     needs["{index}"] = 1
+    if index == 5000 { needs["MIDDLE"] = 1 }
   }
 
+  needs["LAST"] = 1
   catalog = Catalog(listing)
   limits = tasks.Limits { cpu: :total(2s) }
   expect tasks.isolated(
     limits: limits,
-    () => find_set(catalog, car, needs, 1_000_000),
-  ) fails Failure { code: :no_complete_set | :too_complex, .. }
+    () => summary(() => find_set(catalog, car, needs, 1_000_000)),
+  ) == "no_complete_set [FIRST MIDDLE LAST]"
 }
 
 // Returns a set's total and whether it's the cheapest, or a failure's code and whom it blames.
