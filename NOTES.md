@@ -28,10 +28,10 @@
 - A kit that's asked for may be made up from loose parts or other kits, and a cheaper kit may leave parts over.
 - A kit that has been replaced may still be opened for its parts. But not in a set that makes up a kit that replaced it, or that calls for a part of its own that replaced it, or for a call that asks only for numbers that replaced it. Rule 2 comes before rule 5 here.
 - Among sets of one price, the one with the fewest kits wins, and then the one with the fewest items and substitutions. A kit that's sold for its own number isn't a substitution.
-- `no_complete_set` blames the numbers that couldn't be had even if each were asked for alone, so it may blame none. If the search runs out of steps while it finds those, its message says that there may be more.
+- `no_complete_set` blames the numbers that couldn't be had even if each were asked for alone, so it may blame none. If the search runs out of steps while it finds those, its message says that there may be more. Each number gets a quick look, wherever it's listed.
 - A catalog is refused if it mentions an unknown part, has an empty replacement or repair, has a kit inside a kit, or has two versions of a repair for one vehicle.
 - It's also refused if replacements or contents lead back to where they began. So don't list a part as replaced by a kit that contains it, since that kit is found anyway.
-- A search has a fixed number of steps, worth a few seconds. After half of them it takes the best set that it has, and it's `too_complex` if it ends with none. It's `busy` if it hasn't finished in 8 seconds, as when other searches hold it up.
+- A search has a fixed number of steps, worth a few seconds. After half of them it takes the best set that it has, and if it ends with none, it's `no_complete_set` if a number is quickly seen to be short by itself, and otherwise `too_complex`. It's `busy` if it hasn't finished in 8 seconds, as when other searches hold it up.
 - A batch runs four calls at a time, and all of its calls see one version of the catalog. A connection's batches are answered in turn.
 - A batch with a missing or repeated call id is refused whole, since its replies couldn't be told apart.
 - A silent terminal is disconnected after an hour, or sooner if the server is full.

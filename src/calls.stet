@@ -9,6 +9,7 @@ import ./sourcing
 import ./vehicle { Vehicle }
 
 const max_search_steps = 100_000_000  // a few seconds
+const max_spare_steps = 20_000_000    // for each thing that's tried when a search has no set
 const search_timeout = 8s             // This includes the wait for a free core.
 
 // An argument is written out, or is the answer of the call at an earlier position in the batch.
@@ -238,6 +239,7 @@ fn find_set(
   vehicle: Vehicle,
   needs: PartList,
   max_steps: Int = max_search_steps,
+  spare_steps: Int = max_spare_steps,
 ) -> Answer {
   unknown = needs.keys().filter(number => not catalog.listing.parts.has(number))
   if not unknown.is_empty() {
@@ -246,29 +248,46 @@ fn find_set(
 
   var effort = Effort { steps_left: max_steps, reserve: max_steps / 2 }
   found = sourcing.cheapest_set(catalog, vehicle, needs, edit effort) catch TooComplex(_) {
+    failure = shortage(catalog, vehicle, needs, unused_steps: 0, spare_steps)
+    if not failure.parts.is_empty() { fail failure }
     fail Failure {
       code: :too_complex,
       message: "there are too many choices, so ask for fewer parts",
     }
   }
 
-  set = found else fail shortage(catalog, vehicle, needs, edit effort)
+  set = found else fail shortage(catalog, vehicle, needs, effort.steps_left, spare_steps)
   :set(set, is_cheapest: not effort.was_cut_short)
 }
 
-// Says which needs the shelf couldn't meet even one at a time.
-fn shortage(catalog: Catalog, vehicle: Vehicle, needs: PartList, edit effort: Effort) -> Failure {
-  var parts = List<PartNumber>()
-  for number, quantity in needs {
-    alone = Map.of_pairs([(number, quantity)])
-    found = sourcing.cheapest_set(catalog, vehicle, alone, edit effort) catch TooComplex(_) {
-      return Failure { code: :no_complete_set, message: "other parts may be short as well", parts }
-    }
+// Says which needs the shelf couldn't meet even one at a time. Each first gets an equal share of
+// the spare steps, so that a slow one can't hide the rest. Then those take turns with what's left.
+fn shortage(
+  catalog: Catalog,
+  vehicle: Vehicle,
+  needs: PartList,
+  unused_steps: Int,
+  spare_steps: Int,
+) -> Failure {
+  var is_short = Map<PartNumber, Bool>(), steps_left = unused_steps + spare_steps
+  for most_steps in [spare_steps / needs.size, steps_left] {
+    for number, quantity in needs {
+      if is_short.has(number) { continue }
+      steps = min(most_steps, steps_left)
+      alone = Map.of_pairs([(number, quantity)])
+      var effort = Effort { steps_left: steps, reserve: steps }  // Any set will do.
+      {
+        is_short[number] = sourcing.cheapest_set(catalog, vehicle, alone, edit effort) is none
+      } catch TooComplex(_) {}
 
-    if found is none { parts.push(number) }
+      steps_left -= steps - effort.steps_left
+    }
   }
 
-  message = if parts.is_empty() {
+  parts = needs.keys().filter(number => is_short.get(number) == true)
+  message = if is_short.size < needs.size {
+    "other parts may be short as well"
+  } else if parts.is_empty() {
     "each part can be had alone, but not all of them together"
   } else {
     "the shelf has too little that fits for these"

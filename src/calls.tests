@@ -10,7 +10,7 @@ test "with fewer steps a search settles for a dearer set and says so, and then g
 
   var outcomes = List<Text>()
   for max_steps in reverse 0..400 {
-    found = find_set(plugs, car, list("PLUG*7"), max_steps) catch failure {
+    found = find_set(plugs, car, list("PLUG*7"), max_steps, spare_steps: 0) catch failure {
       outcomes.push(failure.code.name)
       continue
     }
@@ -30,7 +30,7 @@ test "a search that has no steps left to find every shortage says that there may
 
   var outcomes = List<Text>()
   for max_steps in reverse 0..400 {
-    _ = find_set(catalog, car, list("A*2 B C*2"), max_steps) catch failure {
+    _ = find_set(catalog, car, list("A*2 B C*2"), max_steps, spare_steps: 0) catch failure {
       outcomes.push("{failure.code.name} [{failure.parts.join(" ")}] {failure.message}")
     }
   }
@@ -94,7 +94,13 @@ test "looking through kits that don't fit uses up steps too" {
   }
 
   // To try each number alone takes 250,000 looks at a kit.
-  expect find_set(Catalog(listing), car, needs, max_steps: 200_000) fails Failure {
+  expect find_set(
+    Catalog(listing),
+    car,
+    needs,
+    max_steps: 200_000,
+    spare_steps: 40_000,
+  ) fails Failure {
     code: :no_complete_set,
     message: "other parts may be short as well",
     parts: ["MISSING"],
@@ -103,7 +109,8 @@ test "looking through kits that don't fit uses up steps too" {
 
 type Link = replacement | interchange
 
-// However 10,000 numbers are tied together, a million steps are worth far less than the limit here.
+// However 10,000 numbers are tied together, two million steps are worth far less than the limit
+// here.
 test "a search's steps limit its time, and an unstocked number is named wherever it's listed" {
   (link, is_chain) = (each(Link.all), each(true, false))
   (on_hand, contents) = (each(0, 1), each("", "BOLT"))
@@ -131,7 +138,7 @@ test "a search's steps limit its time, and an unstocked number is named wherever
   limits = tasks.Limits { cpu: :total(2s) }
   expect tasks.isolated(
     limits: limits,
-    () => summary(() => find_set(catalog, car, needs, 1_000_000)),
+    () => summary(() => find_set(catalog, car, needs, 1_000_000, spare_steps: 1_000_000)),
   ) == "no_complete_set [FIRST MIDDLE LAST]"
 }
 

@@ -133,6 +133,7 @@ pub fn Catalog.reachable(
       }
     }
 
+    effort.look_up(newest.sum(number => 1 + @count_next(number, into_kits)))
     further = newest.flat_map(number => @next_numbers(number, into_kits))
     prove every number in newest {
       every next: PartNumber {
@@ -144,7 +145,6 @@ pub fn Catalog.reachable(
       any number in newest { @ranks_no_higher(next, number) }
     }
 
-    effort.look_up(newest.size + further.size)
     newest = add_new(edit found, further)
   }
 
@@ -179,6 +179,15 @@ fn Catalog.next_numbers(self, number: PartNumber, into_kits: Bool) -> List<PartN
   numbers + part.interchanges_with + mentions(@interchanges, number)
 }
 
+// The size of `next_numbers`, so that a search that can't afford them doesn't collect them.
+fn Catalog.count_next(self, number: PartNumber, into_kits: Bool) -> Int {
+  part = @listing.parts[number]
+  part.replaced_by.sum(list => list.size)
+    + (if into_kits { part.contains.size } else { 0 })
+    + part.interchanges_with.size
+    + mentions(@interchanges, number).size
+}
+
 // The numbers that have replaced `number` one way, directly or through others.
 pub fn Catalog.newer_than(self, number: PartNumber, edit effort: Effort) -> Set<PartNumber>
     fails TooComplex {
@@ -194,9 +203,9 @@ pub fn Catalog.newer_than(self, number: PartNumber, edit effort: Effort) -> Set<
   Set.of(successors.keys().filter(next => @ranks[next] < @ranks[number]))
 }
 
-pub fn Catalog.kits_with(self, number: PartNumber) -> List<PartNumber> { mentions(@kits, number) }
+pub fn Catalog.kits_with(self, number: PartNumber) -> [PartNumber] { mentions(@kits, number) }
 
-fn mentions(index: Index, number: PartNumber) -> List<PartNumber> { index.get(number) else [] }
+fn mentions(index: Index, number: PartNumber) -> [PartNumber] { index.get(number) else [] }
 
 // Once a one-way replacement has been followed, no further steps arrive back at the old number.
 pub proof fn no_way_back(catalog: Catalog, steps: [Substitution]) {
