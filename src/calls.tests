@@ -251,3 +251,12 @@ test "a long list that runs out of steps still names a number that's short by it
   catalog = Catalog(listing)
   expect summary(() => find_set(catalog, car, needs, 1_000_000)) == "no_complete_set [OLD]"
 }
+
+test "a long list that runs out of steps gets its parts loose, through a replacement too" {
+  var (listing, needs) = shop.tangled_shop()
+  listing.parts["WAS"] = replaced(stocked(0, 0), "P0")
+  _ = needs.swap_remove("P0")
+  needs[each("P0", "WAS")] = 1
+  catalog = Catalog(listing)
+  expect summary(() => find_set(catalog, car, needs, 1_000_000)) == "731720.00 false"
+}
