@@ -1,5 +1,6 @@
 import random
 import ./listing { Listing }
+import ./model
 import ./shop { car, list, replaced, stocked }
 
 test "with fewer steps a search settles for a dearer set and says so, and then gives up" {
@@ -259,4 +260,51 @@ test "a long list that runs out of steps gets its parts loose, through a replace
   needs[each("P0", "WAS")] = 1
   catalog = Catalog(listing)
   expect summary(() => find_set(catalog, car, needs, 1_000_000)) == "731720.00 false"
+}
+
+test "a list whose own numbers are all on the shelf gets a set, however they're tied together" {
+  (has_kits, replacement) = (each(true, false), each("", "NEW#", "NEW# BOLT", "NEW#*2 BOLT*3"))
+  var rng = random.new(1), listing = Listing {}, needs = PartList()
+  listing.parts["BOLT"] = stocked(5000, 1)
+  for index in 0..2000 {
+    var part = stocked(9, 1000)
+    if not replacement.is_empty() { part = replaced(part, replacement.replace("#", "{index}")) }
+    listing.parts["{index}"] = part
+    listing.parts["NEW{index}"] = stocked(rng.below(9), 300)
+    needs["{index}"] = 1 + rng.below(9)
+    if has_kits {
+      contents = List.filled_by(6, _ => "{rng.below(2000)}").join(" ")
+      listing.parts["KIT{index}"] = stocked(9, 4000 + rng.below(1500), contents)
+    }
+  }
+
+  expect find_set(Catalog(listing), car, needs, 1_000_000, spare_steps: 500_000) is :set(_, _)
+}
+
+test "with too few steps, a search does as well as a clerk who opens no kit, and tells no lies" {
+  var rng = random.new(5), fallbacks = 0
+  for _ in 0..5000 {
+    var (clerk, needs) = model.random_lookup(edit rng)
+    catalog = Catalog(clerk.listing) catch :circular(_) { continue }
+    max_steps = rng.below(2) * rng.below(1000)
+    best = clerk.best_score(needs)
+    best_unopened = clerk.best_score(needs, opens_kits: false)
+
+    found = find_set(catalog, car, needs, max_steps) catch failure {
+      expect best_unopened is none
+      expect failure.parts == clerk.short_numbers(needs)
+      expect if failure.code == :too_complex { failure.parts.is_empty() } else { best is none }
+      continue
+    }
+
+    :set(set, is_cheapest) = found else panic("not a set")
+    score = model.score_of(catalog.listing, set)
+    expect not is_cheapest or best == score
+    if max_steps == 0 {
+      expect not is_cheapest and set.picks.all(pick => pick.opened == 0) and best_unopened == score
+      fallbacks += 1
+    }
+  }
+
+  expect fallbacks > 200
 }

@@ -19,15 +19,16 @@ data Counter {
   score: Score = Score {},
 }
 
-type Clerk {
-  listing: Listing,
+pub type Clerk {
+  pub listing: Listing,
   misfits: Set<PartNumber>,
   newer: Map<PartNumber, List<PartNumber>> = Map(),
+  opens_kits: Bool = true,
   best: Score? = none,
 }
 
 // The lowest score wins, and its fields count in this order.
-data Score is Ordered { cents: Int = 0, kits: Int = 0, items_and_swaps: Int = 0 }
+pub data Score is Ordered { cents: Int = 0, kits: Int = 0, items_and_swaps: Int = 0 }
 
 fn one_by_one(list: PartList) -> List<PartNumber> {
   list.entry_list().flat_map(entry => List.filled(entry.value, entry.key))
@@ -109,7 +110,7 @@ fn Clerk.find(edit self, pieces: [Piece], take counter: Counter) {
 
   for kit in @listing.parts.keys() {
     contents = one_by_one(@listing.parts[kit].contains)
-    if contents.has(number) and @sell(copy counter, kit) is some(after) {
+    if @opens_kits and contents.has(number) and @sell(copy counter, kit) is some(after) {
       spare = after.spare + contents.map(inner => Spare { number: inner, kit })
       @find(pieces, Counter { ..after, spare, opened: after.opened + [kit] })
     }
@@ -131,13 +132,18 @@ fn pieces_for(numbers: [PartNumber], tried: [PartNumber]) -> List<Piece> {
   numbers.map(number => Piece { number, tried })
 }
 
-fn Clerk.best_score(edit self, needs: PartList) -> Score? {
+pub fn Clerk.best_score(edit self, needs: PartList, opens_kits: Bool = true) -> Score? {
+  @opens_kits = opens_kits
   @best = none
   @find(pieces_for(one_by_one(needs), []), Counter {})
   @best
 }
 
-fn score_of(listing: Listing, set: PartSet) -> Score {
+pub fn Clerk.short_numbers(edit self, needs: PartList) -> List<PartNumber> {
+  needs.keys().filter(number => @best_score(Map.of_pairs([(number, needs[number])])) is none)
+}
+
+pub fn score_of(listing: Listing, set: PartSet) -> Score {
   kits = set.picks.filter(pick => listing.parts[pick.item.part].contains.size > 0)
   Score {
     cents: set.total().units,
@@ -191,6 +197,12 @@ fn random_clerk(edit rng: random.Rng, kind: ShopKind) -> Clerk {
   clerk
 }
 
+pub fn random_lookup(edit rng: random.Rng) -> (Clerk, PartList) {
+  has_old_kits = rng.below(2) == 0
+  kind = ShopKind { loose_count: 4, part_count: 7, loose_price: 12, kit_price: 20, has_old_kits }
+  (random_clerk(edit rng, kind), random_list(edit rng, kind.part_count, 3))
+}
+
 // Makes one lookup in each shop, and returns how many found a set.
 fn compare_in_shops(count: Int, kind: ShopKind) -> Int {
   var rng = random.new(1), sets_found = 0
@@ -202,10 +214,7 @@ fn compare_in_shops(count: Int, kind: ShopKind) -> Int {
     request = calls.Request.find_set(:given(shop.car), [:given(needs)])
     answer = calls.answer(catalog, request, Answers()) catch failure {
       expect failure.code == :no_complete_set and clerk.best_score(needs) is none
-      expect failure.parts == needs.keys().filter(number => {
-        clerk.best_score(Map.of_pairs([(number, needs[number])])) is none
-      })
-
+      expect failure.parts == clerk.short_numbers(needs)
       continue
     }
 
