@@ -8,15 +8,16 @@
 - **Who may ask?** SPEC.md names no accounts, so anyone who can reach the port may. Nor is there a quota, so a few connections with hard searches can make everyone else wait for seconds.
 - **May an old kit be opened for a part that's also in its replacement?** If a kit of pump and gasket is replaced by a new pump and that same gasket, it's kept shut in any set that calls for the gasket. It's also kept shut while a kit that replaced it is made up from pieces. Allowing those would sometimes save money, but a reply would have to say where each piece goes.
 - **May a part be replaced by a kit that contains it, or by itself plus an adapter?** Such a catalog is refused as circular. The alternative is to read it as "no longer sold alone".
-- **Is a dear set better than none?** A list of 100 parts under 100 overlapping kits can be `too_complex`, though every part is on the shelf loose. The alternative is to fall back on a set without kits, with `is_cheapest` false.
 - **How long can a repair's list be?** There's no limit, and a batch holds all of its sets until it ends. So 98 searches take 100 MB for a repair of 1,000 parts, and nearly 2 GB for one of 20,000.
 
 ## Rules that always hold
+Rules 1 to 4 hold of a fallback as of any other set.
+
 1. I'm never offered a part that doesn't fit my engine and build date, not even inside a kit.
 2. A one-way replacement is never followed backward: if I need the new number, I'm not handed the old one for it.
 3. A set covers every quantity that I need. I never get half a set.
 4. Everything in a set is on the shelf.
-5. I don't pay more than I have to, and I get a kit where it costs less. If the search had to stop early, the reply says so.
+5. I don't pay more than I have to, and I get a kit where it costs less, unless the search had to stop early. I'm told that a set is the cheapest, or that there's none, only when that's so.
 6. When a call fails, only the calls that needed its answer fail with it.
 7. Every call gets exactly one reply, whatever order the calls finish in.
 
@@ -31,7 +32,9 @@
 - `no_complete_set` blames the numbers that couldn't be had even if each were asked for alone, so it may blame none. If the search runs out of steps while it finds those, its message says that there may be more. Each number gets a quick look, wherever it's listed.
 - A catalog is refused if it mentions an unknown part, has an empty replacement or repair, has a kit inside a kit, or has two versions of a repair for one vehicle.
 - It's also refused if replacements or contents lead back to where they began. So don't list a part as replaced by a kit that contains it, since that kit is found anyway.
-- A search has a fixed number of steps, worth a few seconds. After half of them it takes the best set that it has, and if it ends with none, it's `no_complete_set` if a number is quickly seen to be short by itself, and otherwise `too_complex`. It's `busy` if it hasn't finished in 8 seconds, as when other searches hold it up.
+- A search has a fixed number of steps, worth a few seconds. After half of them it takes the best set that it has. It's `busy` if it hasn't finished in 8 seconds, as when other searches hold it up.
+- A search that runs out of steps with no set falls back on one that opens no kit, with `is_cheapest` false. A kit may still be sold for its own number, or made up from loose parts. If that runs out of steps too, numbers that are on the shelf in full are taken as listed, and only the others are followed.
+- If the fallback finds nothing, the reply is `no_complete_set` if some number is quickly seen to be short by itself, and otherwise `too_complex`.
 - A batch runs four calls at a time, and all of its calls see one version of the catalog. A connection's batches are answered in turn.
 - A batch with a missing or repeated call id is refused whole, since its replies couldn't be told apart.
 - A silent terminal is disconnected after an hour, or sooner if the server is full.

@@ -5,7 +5,7 @@ import ./catalog { Catalog }
 import ./effort { Effort, TooComplex }
 import ./listing { PartList, PartNumber, Quantity }
 import ./part_set { PartSet }
-import ./sourcing
+import ./sourcing { Scope }
 import ./vehicle { Vehicle }
 
 const max_search_steps = 100_000_000  // a few seconds
@@ -248,16 +248,28 @@ fn find_set(
 
   var effort = Effort { steps_left: max_steps, reserve: max_steps / 2 }
   found = sourcing.cheapest_set(catalog, vehicle, needs, edit effort) catch TooComplex(_) {
-    failure = shortage(catalog, vehicle, needs, unused_steps: 0, spare_steps)
-    if not failure.parts.is_empty() { fail failure }
-    fail Failure {
-      code: :too_complex,
-      message: "there are too many choices, so ask for fewer parts",
-    }
+    return :set(fall_back(catalog, vehicle, needs, spare_steps), is_cheapest: false)
   }
 
   set = found else fail shortage(catalog, vehicle, needs, effort.steps_left, spare_steps)
   :set(set, is_cheapest: not effort.was_cut_short)
+}
+
+// For a search that ran out of steps. That no narrower search finds a set doesn't show that there's
+// none, but a number that's short by itself does.
+fn fall_back(catalog: Catalog, vehicle: Vehicle, needs: PartList, spare_steps: Int) -> PartSet {
+  for scope in [Scope.kits_shut, Scope.as_listed] {
+    var effort = Effort { steps_left: spare_steps, reserve: spare_steps / 2 }
+    found = sourcing.cheapest_set(catalog, vehicle, needs, edit effort, scope) catch TooComplex(_) {
+      continue
+    }
+
+    return found else break
+  }
+
+  failure = shortage(catalog, vehicle, needs, unused_steps: 0, spare_steps)
+  if not failure.parts.is_empty() { fail failure }
+  fail Failure { code: :too_complex, message: "there are too many choices, so ask for fewer parts" }
 }
 
 // Says which needs the shelf couldn't meet even one at a time. Each first gets an equal share of

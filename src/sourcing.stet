@@ -15,15 +15,22 @@ data Offer {
   on_hand: Size,
   may_open: Bool,
   pieces: PartList,  // the contents of a kit that may be opened, and otherwise the item itself
-  newer: Set<PartNumber>,  // for a kit, the numbers that have replaced it
+  newer: Set<PartNumber>,  // for a kit that may be opened, the numbers that have replaced it
 }
 
-// Returns none if the shelf can't cover the needs.
+// The sets that a search chooses among. Each scope is narrower and quicker than the one before it.
+pub type Scope =
+  | any_set
+  | kits_shut
+  | as_listed  // Kits stay shut, and a number that's on the shelf in full isn't followed further.
+
+// Returns none if no set in the scope covers the needs.
 pub fn cheapest_set(
   catalog: Catalog,
   vehicle: Vehicle,
   needs: PartList,
   edit effort: Effort,
+  scope: Scope = :any_set,
 ) -> PartSet? fails TooComplex {
   claim if succeeds and result is some(set) {
     set.is_for_sale(catalog.listing, vehicle) and set.covers(catalog.listing, needs)
@@ -48,10 +55,15 @@ pub fn cheapest_set(
     }
   }
 
-  wanted = catalog.reachable(needs.keys(), into_kits: true, edit effort)
+  starts = needs.keys().filter(number => {
+    scope is not :as_listed or on_hand(catalog.listing, vehicle, number) < needs[number]
+  })
+
+  followed = catalog.reachable(starts, into_kits: true, edit effort)
+  wanted = Set.of(needs.keys()).union(followed)
   proof newer_ranks_lower(catalog)
-  offers = find_offers(catalog, vehicle, needs, wanted, edit effort)
-  substitutions = find_substitutions(catalog, wanted)
+  offers = find_offers(catalog, vehicle, needs, wanted, opens_kits: scope is :any_set, edit effort)
+  substitutions = find_substitutions(catalog, followed)
   problem = pose(catalog, needs, wanted.keys(), offers, substitutions)
   set = set_from((try cover.cheapest(problem, edit effort)).uses, offers, substitutions)
 
@@ -62,11 +74,17 @@ pub fn cheapest_set(
   set
 }
 
+fn on_hand(listing: Listing, vehicle: Vehicle, number: PartNumber) -> Int {
+  stock = listing.parts[number].stock else return 0
+  if listing.fits(number, vehicle) { stock.on_hand } else { 0 }
+}
+
 fn find_offers(
   catalog: Catalog,
   vehicle: Vehicle,
   needs: PartList,
   wanted: Set<PartNumber>,
+  opens_kits: Bool,
   edit effort: Effort,
 ) -> List<Offer> {
   claim if succeeds {
@@ -81,10 +99,12 @@ fn find_offers(
   }
 
   var candidates = copy wanted, offers = List<Offer>()
-  for number in wanted {
-    kits = catalog.kits_with(number)
-    effort.look_up(kits.size)
-    candidates.extend(kits)
+  if opens_kits {
+    for number in wanted {
+      kits = catalog.kits_with(number)
+      effort.look_up(kits.size)
+      candidates.extend(kits)
+    }
   }
 
   for number in candidates {
@@ -94,8 +114,9 @@ fn find_offers(
     if stock.on_hand == 0 or not catalog.listing.fits(number, vehicle) { continue }
 
     // The needs alone may keep an old kit shut. Otherwise that depends on the rest of the set.
-    newer = if part.is_kit() { catalog.newer_than(number, edit effort) } else { Set<PartNumber>() }
-    may_open = part.is_kit()
+    is_openable = opens_kits and part.is_kit()
+    newer = if is_openable { catalog.newer_than(number, edit effort) } else { Set<PartNumber>() }
+    may_open = is_openable
       and needs.any((need, _) => not newer.has(need))
       and not part.contains.any((inner, _) => newer.has(inner) and needs.has(inner))
     if not may_open and not wanted.has(number) { continue }

@@ -32,7 +32,8 @@ fn stocked(number: Str, price: Int, contains: Map<Text, Int> = Map()) -> Text {
   "{json.quote(number)}:{entry.finish()}"
 }
 
-// Loose parts under so many overlapping kits that a search for all of them runs out of steps.
+// Loose parts under so many overlapping kits that a search for all of them runs out of steps,
+// and takes them loose.
 fn tangle() -> List<Text> {
   var rng = random.new(1), entries = List.filled_by(tangled_count, index => stocked("T{index}", 10))
   for kit in 0..tangled_count {
@@ -93,7 +94,11 @@ fn check_overload(port: net.Port) {
     check_outcome(outcomes["car"], "E")
     for id in 0..searches.size {
       outcome = outcomes["{id}"]
-      if outcome == "busy" { busy_count += 1 } else { check_outcome(outcome, "too_complex") }
+      if outcome == "busy" {
+        busy_count += 1
+      } else {
+        check_outcome(outcome, "{10 * tangled_count}.00")
+      }
     }
   }
 
