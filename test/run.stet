@@ -1,5 +1,6 @@
-// Tries the built server on real sockets, with a large catalog, the largest requests and too many
-// searches. It runs in an empty folder, with the server's path in PROGRAM and a free port in PORT.
+// Tries the built server on real sockets, with a large catalog, the largest requests, too many
+// searches and a shutdown. It runs in an empty folder, with the server's path in PROGRAM and a free
+// port in PORT.
 import exec
 import io
 import json
@@ -23,11 +24,11 @@ const identify = `{"id":"car","method":"identify_vehicle","args":{"vin":"V"}}`
 
 const tangled_count = 200
 
-fn stocked(number: Str, price: Int, contains: Map<Text, Int> = Map()) -> Text {
+fn stocked(number: Str, price: Int, contains: Map<Text, Int> = Map(), on_hand: Int = 9) -> Text {
   entry = json.object()
     .text("name", "tangled")
     .raw("fits", `[{"engine":"E"}]`)
-    .object("stock", json.object().put("on_hand", 9).put("price", price))
+    .object("stock", json.object().put("on_hand", on_hand).put("price", price))
     .put("contains", contains)
   "{json.quote(number)}:{entry.finish()}"
 }
@@ -45,9 +46,27 @@ fn tangle() -> List<Text> {
   entries
 }
 
+// Like the tangle, but with large kits and large quantities.
+fn rebuild() -> List<Text> {
+  prices = List.filled_by(150, index => 1 + 37 * index % 199)
+  var entries = List.filled_by(150, index => stocked("R{index}", prices[index], on_hand: 99))
+  for kit in 0..150 {
+    var contains = Map<Text, Int>(), worth = 0
+    for j in 0..20 {
+      (index, quantity) = ((kit + j * j) % 150, 1 + (kit + 3 * j) % 16)
+      contains.get_or_insert("R{index}", 0) += quantity
+      worth += prices[index] * quantity
+    }
+
+    entries.push(stocked("RK{kit}", worth * (85 + kit % 15) / 100, contains))
+  }
+
+  entries
+}
+
 fn catalog() -> Text {
-  parts = (List.filled_by(families, index => family.replace("#", "{index}")) + tangle()).join(",")
-  `{"vehicles":{"V":{"engine":"E","built":"2004-02-16"}},"parts":{` + parts + "}}"
+  parts = List.filled_by(families, index => family.replace("#", "{index}")) + tangle() + rebuild()
+  `{"vehicles":{"V":{"engine":"E","built":"2004-02-16"}},"parts":{` + parts.join(",") + "}}"
 }
 
 // Asks for `quantity` old pumps from each of the first `count` families.
@@ -61,13 +80,14 @@ fn search_for(id: Int, parts: Map<Text, Int>) -> Text {
 }
 
 // Sends a batch that identifies the vehicle first. Returns each engine, total or error, by its id.
-fn ask(port: net.Port, searches: [Text]) -> Map<Text, Text> {
+fn ask(port: net.Port, calls: [Text]) -> Map<Text, Text> {
   socket = net.connect("127.0.0.1", port)
   var terminal = listener.wrap_outgoing(socket.id(), 60s), outcomes = Map<Text, Text>()
-  terminal.send(`{"batch":"b","calls":[` + identify + "," + searches.join(",") + "]}\n")
+  terminal.send(`{"batch":"b","calls":[` + identify + "," + calls.join(",") + "]}\n")
   loop {
     reply = json.parse(terminal.read_line(16 << 20))
-    id = reply.at("id").opt_text() else return outcomes
+    if reply.at("done").opt_bool() == true { return outcomes }
+    id = reply.at("id").text()
     if outcomes.has(id) { panic("{id} got two replies") }
     answer = reply.at("result")
     outcomes[id] = reply.at("error").at("code").opt_text()
@@ -123,22 +143,49 @@ fn check_sizes(port: net.Port) {
   check_outcome(ask(port, [find_set(0, families, 7)])["0"], "no_complete_set")
 }
 
-fn with_server<E>(take cpus: List<Int>?, checks: fn(net.Port) fails E) {
+// Stops the server while a batch has far more searches left than a shutdown has time for.
+fn check_shutdown(server: exec.Child, port: net.Port) {
+  parts = Map.of_pairs(List.filled_by(150, index => ("R{index}", 1 + 53 * index % 99)))
+  calls = List.filled_by(40, id => search_for(id, parts))
+    + [identify.replace("car", "typo").replace(`"V"`, `"W"`)]
+  (outcomes, _) = tasks.all(
+    () => ask(port, calls),
+    () => {
+      _ = tasks.sleep(300ms)
+      stop(server)
+    },
+  )
+
+  check_outcome(outcomes["typo"], "unknown_vehicle")
+  check_outcome(outcomes["0"], "731720.00")
+  check_outcome(outcomes["39"], "busy")
+  for id in 0..40 {
+    if outcomes["{id}"] != "busy" { check_outcome(outcomes["{id}"], "731720.00") }
+  }
+}
+
+fn start(port: net.Port, take cpus: List<Int>? = none) -> exec.Child {
   program = Env.get("PROGRAM") else panic("PROGRAM isn't set")
-  port = settings.port("PORT") else panic("PORT isn't set")
   command = exec.any_program(program, ["--listen", "127.0.0.1:{port}", "--catalog", "catalog.json"])
   :started(server) = exec.start(command, exec.Start { output: :pipe, error: :inherit, cpus })
     else panic("the server didn't start")
   if Exec.stream(server, :output)?.next() is none { panic("the server didn't start") }
+  server
+}
 
-  checks(port)
-  if exec.stop(server, :term, 10s) is not :exited(0) { panic("the server didn't stop cleanly") }
+fn stop(server: exec.Child) {
+  if exec.stop(server, :term, 15s) is not :exited(0) { panic("the server didn't stop cleanly") }
 }
 
 fn main() {
+  port = settings.port("PORT") else panic("PORT isn't set")
   io.save("catalog.json", catalog())
-  with_server(none, check_sizes)
+  server = start(port)
+  check_sizes(port)
+  check_shutdown(server, port)
 
   // With only one CPU, the server can be overloaded on any machine.
-  with_server([Process.cpus()[0]], check_overload)
+  slow_server = start(port, [Process.cpus()[0]])
+  check_overload(port)
+  stop(slow_server)
 }
