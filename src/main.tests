@@ -60,8 +60,9 @@ fn send(connection: Str, text: Str) -> List<Text> {
 fn lines_in(bytes: [u8]) -> List<Text> { bytes.utf8_lossy().lines().map(line => copy line) }
 
 // Sends a batch, and returns "ID ok" or "ID CODE" for each reply, in the order of their ids.
-fn outcomes(calls: [Text]) -> List<Text> {
-  var lines = send("terminal", batch_line("b", calls))
+fn outcomes(calls: [Text]) -> List<Text> { outcomes_in(send("terminal", batch_line("b", calls))) }
+
+fn outcomes_in(take lines: List<Text>) -> List<Text> {
   expect lines.pop() == `{"batch":"b","done":true}`
   lines
     .map(line => {
@@ -371,9 +372,55 @@ test "a silent terminal is disconnected after an hour" with scenarios {
 test "a shutdown doesn't wait for an idle terminal" with scenarios {
   with_server(() => {
     expect outcomes([identify("car", early_vin)]) == ["car ok"]
+    expect send(each("terminal", "newcomer"), each("", `{"batch":`)) == []
     since = checkpoint()
     send_sigterm()
     expect since.exit_codes() == [0]
     expect checkpoint().at - since.at < 1000
+  })
+}
+
+test "through a shutdown, every batch that has begun gets each reply and its done line"
+    with scenarios {
+  // The long replies stall each batch, so its search hasn't begun when the signal comes.
+  calls = calls_with_long_replies() + [
+    identify("car", early_vin),
+    list_parts("job", `"@car"`, "water pump"),
+    find_set("set", `"@car"`, `["@job"]`),
+    identify("last", "no such VIN"),
+    list_parts("lost", `"@last"`, "water pump"),
+  ]
+  expected = ["car ok", "job ok", "last unknown_vehicle", "lost dependency_failed", "set busy"]
+    + List.filled_by(8, index => "typo {index} unknown_vehicle")
+  pauses = [0s, each(1s, 3s, 8s), 13s]
+  next_batch = each("", `{"batch":`, batch_line("next", calls_with_long_replies()[..1]))
+
+  with_server(() => {
+    early = List.filled_by(pauses.size, terminal => {
+      write_bytes("{terminal}", batch_line("b", calls) + next_batch, 0s).bytes()
+    })
+
+    wait(1s)
+    since = checkpoint()
+    (_, late) = tasks.all(send_sigterm, () => tasks.map_index(pauses.size, terminal => {
+      _ = tasks.sleep(pauses[terminal] + 10ms)
+      write_bytes("{terminal}", "", 1s).bytes()
+    }))
+
+    for terminal in 0..pauses.size {
+      expect outcomes_in(lines_in(early[terminal] + late[terminal])) == expected
+    }
+
+    expect since.exit_codes() == [0] and checkpoint().at - since.at < 15_000
+  })
+}
+
+test "a shutdown ends in time, even if a terminal never reads its replies" with scenarios {
+  with_server(() => {
+    _ = write_bytes("deaf", batch_line("b", calls_with_long_replies()), 0s)
+    wait(1s)
+    since = checkpoint()
+    send_sigterm()
+    expect since.exit_codes() == [0] and checkpoint().at - since.at < 15_000
   })
 }
