@@ -4,7 +4,6 @@
 - **Should one lookup return several sets?** SPEC.md says "complete sets". Each lookup returns one, the cheapest, and a batch can hold many lookups.
 - **May a call refer to a later one?** SPEC.md says both "later calls use earlier answers" and "referring to each other's results". A call can refer only to calls listed before it, so they can never wait in a circle.
 - **Where do the parts and the stock come from?** SPEC.md doesn't say. They come from one file that the shop keeps. A lookup reserves and sells nothing, so two terminals can both be offered the last pump.
-- **How long should a shutdown wait?** SPEC.md doesn't say. Running batches get 2 seconds and are then cut off, with no `done` line. So a slow search and the calls behind it get no reply then, despite rule 7, and the terminal has to ask again. The alternative is to wait some 10 seconds, and answer `busy` to searches that haven't begun.
 - **Who may ask?** SPEC.md names no accounts, so anyone who can reach the port may. Nor is there a quota, so a few connections with hard searches can make everyone else wait for seconds.
 - **May an old kit be opened for a part that's also in its replacement?** If a kit of pump and gasket is replaced by a new pump and that same gasket, it's kept shut in any set that calls for the gasket. It's also kept shut while a kit that replaced it is made up from pieces. Allowing those would sometimes save money, but a reply would have to say where each piece goes.
 - **May a part be replaced by a kit that contains it, or by itself plus an adapter?** Such a catalog is refused as circular. The alternative is to read it as "no longer sold alone".
@@ -19,7 +18,7 @@ Rules 1 to 4 hold of a fallback as of any other set.
 4. Everything in a set is on the shelf.
 5. I don't pay more than I have to, and I get a kit where it costs less, unless the search had to stop early. I'm told that a set is the cheapest, or that there's none, only when that's so.
 6. When a call fails, only the calls that needed its answer fail with it.
-7. Every call gets exactly one reply, whatever order the calls finish in.
+7. Once my batch has begun, each call gets exactly one reply, whatever order the calls finish in, and even through a shutdown.
 
 ## Other rules
 - VINs, part numbers, engines and repair names match exactly, including case and hyphens. A part number has 1 to 64 bytes.
@@ -38,3 +37,4 @@ Rules 1 to 4 hold of a fallback as of any other set.
 - A batch runs four calls at a time, and all of its calls see one version of the catalog. A connection's batches are answered in turn.
 - A batch with a missing or repeated call id is refused whole, since its replies couldn't be told apart.
 - A silent terminal is disconnected after an hour, or sooner if the server is full.
+- At a shutdown, a search that's already waiting for a core counts as begun, and has the rest of its 8 seconds. A terminal has 13 seconds to read its replies, and its connection is closed after the `done` line.

@@ -32,6 +32,8 @@ A *set* has the `parts` to pull with the price of each, their `total`, and the `
 
 An error's `parts` names the numbers to blame, if any are. Any call may also fail with `unknown_method`, `bad_call`, `bad_reference`, `dependency_failed`, or `stopped` (a bug, or out of memory). After `bad_batch`, `too_long` or `full`, which have no id, the connection is closed.
 
+After SIGTERM, each batch that has begun gets every reply and its `done` line, so long as its terminal reads them, but a search that hasn't begun is `busy`. A batch that hasn't begun may go unanswered, so send it again once the server is back. The server exits with 0 within 15 seconds, and doesn't wait for idle terminals.
+
 ## The catalog
 It's one JSON file of `vehicles`, `repairs` and `parts`, as in [sample/catalog.json](sample/catalog.json). To change the stock, rename a new file over it. The server takes it up within seconds, or logs what's wrong and keeps the old one. A part has a `name`, and any of these:
 

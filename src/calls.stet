@@ -1,6 +1,7 @@
 // The calls that a terminal can make, and what each one answers.
 import cores
 import tasks
+import server/listener
 import ./catalog { Catalog }
 import ./effort { Effort, TooComplex }
 import ./listing { PartList, PartNumber, Quantity }
@@ -137,6 +138,10 @@ pub fn answer(catalog: Catalog, request: Request, answers: Answers) -> Answer fa
     :list_parts(vehicle, repair) =>
       :parts(list_parts(catalog, vehicle_from(vehicle, answers), repair))
     :find_set(vehicle, lists) => {
+      if listener.is_stopping() {
+        fail Failure { code: :busy, message: "the server is shutting down, so try again" }
+      }
+
       found = tasks.limit_waits(search_timeout, () => cores.compute(() => {
         find_set(catalog, vehicle_from(vehicle, answers), add_up(lists, answers))
       }))

@@ -20,15 +20,18 @@ fn serve(listener_options: listener.Options) {
   options = cli.read<Options>("parts-counter")
   address = options.listen
   file = options.catalog.path()
+  shutdown = tasks.Notify.new()
   with LiveCatalog = live_catalog.open(file) {
     has_listened = listener.serve(
       address.host,
       address.port,
       listener_options,
       port => Console.line("listening on {address.line_with_port(port)}"),
-      connection => talk.handle_connection(edit connection),
+      connection => talk.handle_connection(edit connection, shutdown),
       talk.send_goodbye,
-      background: () => live_catalog.follow(file),
+      background: () => {
+        _ = tasks.all(() => live_catalog.follow(file), () => talk.announce_shutdown(shutdown))
+      },
     )
     if not has_listened { tasks.quit(1) }
   }
