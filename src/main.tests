@@ -315,6 +315,35 @@ test "the shelf follows the catalog file, but a wrong file changes nothing" with
   })
 }
 
+fn reload_with_pump_replaced_by(list: Str) {
+  name = `"name": "Water pump, short snout",`
+  text = sample.utf8_lossy().replace(name, name + `"replaced_by": [` + list + "],")
+  reload_config([("catalog.json", text.replace(`"price": 17.00`, `"price": 18.00`))])
+  wait(1s)
+}
+
+// That reload also changes the thermostat's price.
+fn was_reloaded() -> Bool { total_of(set_for(early_vin, `[{"TH-20":1}]`)) == "18.00" }
+
+test "a part that's now sold in a kit changes no answer" with scenarios {
+  lookups = [`["@pump"]`, `[{"WP-400":1}]`, `[{"WP-400":4}]`, `[{"KT-1":3}]`]
+  with_server(() => {
+    sets = lookups.map(lists => set_for(early_vin, lists))
+    expect sets.map(set => total_of(set)) == ["78.80", "64.00", "266.00", "227.75"]
+    reload_with_pump_replaced_by(`{"KT-1": 1}`)
+    expect was_reloaded() and lookups.map(lists => set_for(early_vin, lists)) == sets
+  })
+}
+
+test "any other list that leads back to its part is refused" with scenarios {
+  list = each(`{"WP-400": 1, "AD-40": 1}`, `{"KT-1": 1, "BT-8": 1}`, `{"KT-1": 2}`)
+  with_server(() => {
+    since = checkpoint()
+    reload_with_pump_replaced_by(list)
+    expect since.was_logged("of WP-400 lead back to it") and not was_reloaded()
+  })
+}
+
 test "a batch keeps its catalog through a reload, and the next batch gets the new one"
     with scenarios {
   lookup = [
