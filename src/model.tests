@@ -34,9 +34,15 @@ fn one_by_one(list: PartList) -> List<PartNumber> {
   list.entry_list().flat_map(entry => List.filled(entry.value, entry.key))
 }
 
+// "Now sold in the kit" tells the clerk nothing new.
+fn Clerk.replacements(self, number: PartNumber) -> List<List<PartNumber>> {
+  lists = @listing.parts[number].replaced_by.map(list => one_by_one(list))
+  lists.filter(list => not (list is [kit] and @listing.parts[kit].contains.has(number)))
+}
+
 fn Clerk.stand_ins(self, number: PartNumber) -> List<List<PartNumber>> {
   part = @listing.parts[number]
-  var lists = part.replaced_by.map(list => one_by_one(list))
+  var lists = @replacements(number)
   for other, other_part in @listing.parts {
     if part.interchanges_with.has(other) or other_part.interchanges_with.has(number) {
       lists.push([other])
@@ -46,14 +52,25 @@ fn Clerk.stand_ins(self, number: PartNumber) -> List<List<PartNumber>> {
   lists
 }
 
-fn Clerk.reached(self, start: PartNumber) -> List<PartNumber> {
+fn Clerk.reached(self, start: PartNumber, into_kits: Bool = false) -> List<PartNumber> {
   var numbers: List<PartNumber> = [start], at = 0
   while at < numbers.size {
     for next in @stand_ins(numbers[at]).flatten() { numbers.push_unique(next) }
+    if into_kits {
+      for inner, _ in @listing.parts[numbers[at]].contains { numbers.push_unique(inner) }
+    }
+
     at += 1
   }
 
   numbers
+}
+
+fn Clerk.sees_circle(self) -> Bool {
+  @listing.parts.any((number, part) => {
+    one_way = @replacements(number).flatten() + part.contains.keys()
+    one_way.any(next => @reached(next, into_kits: true).has(number))
+  })
 }
 
 fn Clerk.newer_than(self, older: PartNumber) -> List<PartNumber> {
@@ -247,4 +264,20 @@ test "where kits have been replaced, a search opens just those that the clerk ma
   }
 
   expect compare_in_shops(20_000, kind) > 1500
+}
+
+test "a catalog is refused just when the clerk sees a circle in it" {
+  var rng = random.new(6), refusals = 0
+  for _ in 0..5000 {
+    (clerk, _) = random_lookup(edit rng)
+    _ = Catalog(clerk.listing) catch :circular(_) {
+      expect clerk.sees_circle()
+      refusals += 1
+      continue
+    }
+
+    expect not clerk.sees_circle()
+  }
+
+  expect 1000 < refusals < 4500
 }
