@@ -6,7 +6,6 @@
 - **Where do the parts and the stock come from?** SPEC.md doesn't say. They come from one file that the shop keeps. A lookup reserves and sells nothing, so two terminals can both be offered the last pump.
 - **Who may ask?** SPEC.md names no accounts, so anyone who can reach the port may. Nor is there a quota, so a few connections with hard searches can make everyone else wait for seconds.
 - **May an old kit be opened for a part that's also in its replacement?** If a kit of pump and gasket is replaced by a new pump and that same gasket, it's kept shut in any set that calls for the gasket. It's also kept shut while a kit that replaced it is made up from pieces. Allowing those would sometimes save money, but a reply would have to say where each piece goes.
-- **May a part be replaced by a kit that contains it, or by itself plus an adapter?** Such a catalog is refused as circular. The alternative is to read it as "no longer sold alone".
 - **How long can a repair's list be?** There's no limit, and a batch holds all of its sets until it ends. So 98 searches take 100 MB for a repair of 1,000 parts, and nearly 2 GB for one of 20,000.
 
 ## Rules that always hold
@@ -30,7 +29,7 @@ Rules 1 to 4 hold of a fallback as of any other set.
 - Among sets of one price, the one with the fewest kits wins, and then the one with the fewest items and substitutions. A kit that's sold for its own number isn't a substitution.
 - `no_complete_set` blames the numbers that couldn't be had even if each were asked for alone, so it may blame none. If the search runs out of steps while it finds those, its message says that there may be more. Each number gets a quick look, wherever it's listed.
 - A catalog is refused if it mentions an unknown part, has an empty replacement or repair, has a kit inside a kit, or has two versions of a repair for one vehicle.
-- It's also refused if replacements or contents lead back to where they began. So don't list a part as replaced by a kit that contains it, since that kit is found anyway.
+- It's also refused if replacements or contents lead back to where they began. That includes a part replaced by itself plus an adapter, by two of its kit, or by its kit and anything else.
 - A search has a fixed number of steps, worth a few seconds. After half of them it takes the best set that it has. It's `busy` if it hasn't finished in 8 seconds, as when other searches hold it up.
 - A search that runs out of steps with no set falls back on one that opens no kit, with `is_cheapest` false. A kit may still be sold for its own number, or made up from loose parts. If that runs out of steps too, numbers that are on the shelf in full are taken as listed, and only the others are followed.
 - If the fallback finds nothing, the reply is `no_complete_set` if some number is quickly seen to be short by itself, and otherwise `too_complex`.

@@ -41,7 +41,7 @@ It's one JSON file of `vehicles`, `repairs` and `parts`, as in [sample/catalog.j
 |-|-|
 | `fits` | Engines, or `"*"` for all, each with an optional first (`from`) and last (`to`) build date |
 | `stock` | `on_hand` and `price`, each up to a million |
-| `replaced_by` | Lists, any one of which replaces this part, one way |
+| `replaced_by` | Lists, any one of which replaces this part, one way. One that's just one of a kit that contains this part is ignored, since that kit is found anyway |
 | `interchanges_with` | Numbers that replace it and that it replaces |
 | `contains` | A list of loose parts, which makes it a kit |
 

@@ -64,8 +64,9 @@ pub CatalogError is Shown {
 }
 
 pub fn Catalog.new(take listing: Listing) -> Catalog fails CatalogError {
-  claim if succeeds { identical(result.listing, listing) }
+  claim if succeeds { result.listing.is_read_from(old listing) }
 
+  listing.drop_own_kits()
   for name, versions in listing.repairs {
     if is_ambiguous(versions) { fail CatalogError.ambiguous_repair(name) }
     for version in versions { check_known(listing, name, version.parts.keys()) }

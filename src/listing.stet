@@ -39,6 +39,34 @@ pub data Substitution { part: PartNumber, reason: Reason, by: PartList }
 
 pub fn Part.is_kit(self) -> Bool { not @contains.is_empty() }
 
+// A replacement list that's just one of a kit that contains `number` is no replacement. It only
+// says that the kit supplies that part, as the kit's own entry does.
+fn Listing.names_own_kit(self, number: PartNumber, list: PartList) -> Bool {
+  list.size == 1 and list.all((kit, quantity) => {
+    quantity == 1 and @parts.get(kit) is some(part) and part.contains.has(number)
+  })
+}
+
+// Whether this differs from `written` just by leaving those lists out.
+pub spec fn Listing.is_read_from(self, written: Listing) -> Bool {
+  identical(self, Listing { ..written, parts: @parts })
+    and every number: PartNumber { @parts.has(number) == written.parts.has(number) }
+    and every number, part in written.parts {
+      identical(@parts[number], Part { ..part, replaced_by: written.replacements(number) })
+    }
+}
+
+fn Listing.replacements(self, number: PartNumber) -> List<PartList> {
+  @parts[number].replaced_by.filter(list => not @names_own_kit(number, list))
+}
+
+pub fn Listing.drop_own_kits(edit self) {
+  claim @is_read_from(old self)
+
+  kept = Map.of(@parts.keys(), number => (number, @replacements(number)))
+  for number, edit part in @parts { part.replaced_by = kept[number] }
+}
+
 pub spec fn Listing.has_repair(self, repair: Str, vehicle: Vehicle) -> Bool {
   @repairs.get(repair) is some(versions)
     and any version in versions { is_listed_for(version.fits, vehicle) }
