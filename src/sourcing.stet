@@ -61,6 +61,10 @@ pub fn cheapest_set(
 
   followed = catalog.reachable(starts, into_kits: true, edit effort)
   wanted = Set.of(needs.keys()).union(followed)
+  prove every number in wanted {
+    any need, _ in needs { catalog.ranks_no_higher(number, need) }
+  }
+
   proof newer_ranks_lower(catalog)
   offers = find_offers(catalog, vehicle, needs, wanted, opens_kits: scope is :any_set, edit effort)
   substitutions = find_substitutions(catalog, followed)
