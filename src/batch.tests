@@ -4,7 +4,7 @@ import ./listing { PartList }
 import ./shop { car }
 import ./vehicle { Vehicle }
 
-type Behavior = quick | slow | failing | slowly_failing | panicking
+type Behavior = quick | slow | failing | slowly_failing | panicking | greedy
 
 // The name of the vehicle's engine says how the call behaves.
 fn call_that(behavior: Behavior, used_calls: [Size]) -> Call {
@@ -13,11 +13,17 @@ fn call_that(behavior: Behavior, used_calls: [Size]) -> Call {
   Call { id: behavior.name, request: :find_set(:given(vehicle), lists) }
 }
 
+fn hold_memory(bytes: Size) {
+  blocks = List.filled_by(bytes >> 20, _ => List.filled(1 << 20, u8(1)))
+  expect blocks.sum(block => block.size) == bytes
+}
+
 fn behave(request: Request, answers: Answers) -> Answer fails Failure {
   expect answers.keys() == request.references()
   :find_set(:given(Vehicle { engine: name, .. }), _) = request else panic("not from call_that")
   if name.starts_with("slow") { _ = tasks.sleep(1s) }
   if name == "panicking" { panic("a bug in one call") }
+  if name == "greedy" { hold_memory(800 << 20) }
   if name.ends_with("failing") { fail Failure { code: :unknown_vehicle, message: "" } }
   :parts(PartList())
 }
@@ -51,6 +57,12 @@ test "a batch runs four calls at a time" {
 test "a panic in a call fails only the calls that need it" {
   sim.allow_panics(1)
   sent = replies([call_that(:panicking, []), call_that(:quick, [0]), call_that(:slow, [])])
+  expect sent == [(0, "stopped"), (1, "dependency_failed"), (2, "ok")]
+}
+
+test "a call that takes too much memory fails only the calls that need it" {
+  sim.allow_panics(1)
+  sent = replies([call_that(:greedy, []), call_that(:quick, [0]), call_that(:slow, [])])
   expect sent == [(0, "stopped"), (1, "dependency_failed"), (2, "ok")]
 }
 

@@ -64,8 +64,22 @@ fn rebuild() -> List<Text> {
   entries
 }
 
+// Each kit is replaced by the next, so a search for the first has millions of pairs to keep apart.
+fn chain_of_kits() -> List<Text> {
+  List.filled_by(3000, index => {
+    replaced_by = if index < 2999 { `[{"C` + "{index + 1}" + `":1}]` } else { "[]" }
+    entries = `"CP#":{"name":"part","fits":[{"engine":"E"}]},`
+      + `"C#":{"name":"kit","fits":[{"engine":"E"}],"stock":{"on_hand":1,"price":5},`
+      + `"contains":{"CP#":1},"replaced_by":`
+    entries.replace("#", "{index}") + replaced_by + "}"
+  })
+}
+
 fn catalog() -> Text {
-  parts = List.filled_by(families, index => family.replace("#", "{index}")) + tangle() + rebuild()
+  parts = List.filled_by(families, index => family.replace("#", "{index}"))
+    + tangle()
+    + rebuild()
+    + chain_of_kits()
   `{"vehicles":{"V":{"engine":"E","built":"2004-02-16"}},"parts":{` + parts.join(",") + "}}"
 }
 
@@ -143,6 +157,19 @@ fn check_sizes(port: net.Port) {
   check_outcome(ask(port, [find_set(0, families, 7)])["0"], "no_complete_set")
 }
 
+// A search that would take gigabytes mustn't put the whole server at risk.
+fn check_memory(server: exec.Child, port: net.Port) {
+  searches = [0, 2999].map(index => search_for(index, Map.of_pairs([("C{index}", 1)])))
+  outcomes = ask(port, searches)
+  check_outcome(outcomes["2999"], "5.00")
+  if outcomes["0"] != "stopped" { check_outcome(outcomes["0"], "5.00") }
+
+  _ = Exec.signal(server, :term, false)
+  _ = Exec.wait_without_reaping(server)
+  :ok(_, _, some(peak)) = Exec.resource_usage(server) else panic("its peak memory isn't known")
+  if peak >= 1_000_000_000 { panic("the server took {peak} bytes") }
+}
+
 // Stops the server while a batch has far more searches left than a shutdown has time for.
 fn check_shutdown(server: exec.Child, port: net.Port) {
   parts = Map.of_pairs(List.filled_by(150, index => ("R{index}", 1 + 53 * index % 99)))
@@ -183,6 +210,7 @@ fn main() {
   server = start(port)
   check_sizes(port)
   check_shutdown(server, port)
+  check_memory(start(port), port)
 
   // With only one CPU, the server can be overloaded on any machine.
   slow_server = start(port, [Process.cpus()[0]])
