@@ -178,6 +178,19 @@ test "a call that is wrong or unreadable fails alone" with scenarios {
   })
 }
 
+test "a vehicle with a field that the server doesn't know is refused, and not taken to fit"
+    with scenarios {
+  vehicle = early_car.replace("}", "," + each(`"trim":"4WD"`, `"Engine":"L4-2.2"`) + "}")
+  with_server(() => {
+    expect outcomes([
+      find_set("a", vehicle, `[{"BT-8":1}]`),
+      list_parts("b", vehicle, "thermostat"),
+      find_set("c", early_car, `[{"BT-8":1}]`),
+      identify("d", early_vin),
+    ]) == ["a bad_call", "b bad_call", "c ok", "d ok"]
+  })
+}
+
 test "a call uses an earlier answer, and fails if that call did" with scenarios {
   with_server(() => {
     expect outcomes([
