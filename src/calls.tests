@@ -1,5 +1,5 @@
 import random
-import ./listing { Listing }
+import ./listing { Listing, Part }
 import ./model
 import ./shop { car, list, replaced, stocked }
 
@@ -307,4 +307,24 @@ test "with too few steps, a search does as well as a clerk who opens no kit, and
   }
 
   expect fallbacks > 200
+}
+
+test "a number that's been seen to be short isn't lost to a long look at another" {
+  var listing = Listing {}, needs = PartList()
+  listing.parts["HUB"] = stocked(1, 1)
+  for index in 0..10_000 {
+    listing.parts["{index}"] = Part { ..stocked(1, 1), interchanges_with: ["HUB"] }
+    needs["{index}"] = 1
+  }
+
+  listing.parts["MISSING"] = stocked(0, 1)
+  needs["MISSING"] = 1
+  catalog = Catalog(listing)
+
+  // Any one of the others alone would take more memory than a call has.
+  limits = tasks.Limits { memory: 256 << 20 }
+  expect tasks.isolated(
+    limits: limits,
+    () => summary(() => find_set(catalog, car, needs, 1_000_000)),
+  ) == "no_complete_set [MISSING]"
 }
