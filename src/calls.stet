@@ -278,7 +278,8 @@ fn fall_back(catalog: Catalog, vehicle: Vehicle, needs: PartList, spare_steps: I
 }
 
 // Says which needs the shelf couldn't meet even one at a time. Each first gets an equal share of
-// the spare steps, so that a slow one can't hide the rest. Then those take turns with what's left.
+// the spare steps, so that a slow one can't hide the rest. The slow ones then take turns with any
+// steps that the search left unused.
 fn shortage(
   catalog: Catalog,
   vehicle: Vehicle,
@@ -286,11 +287,12 @@ fn shortage(
   unused_steps: Int,
   spare_steps: Int,
 ) -> Failure {
-  var is_short = Map<PartNumber, Bool>(), steps_left = unused_steps + spare_steps
-  for most_steps in [spare_steps / needs.size, steps_left] {
+  var is_short = Map<PartNumber, Bool>()
+  for (all_steps, shares) in [(spare_steps, needs.size), (unused_steps, 1)] {
+    var steps_left = all_steps
     for number, quantity in needs {
       if is_short.has(number) { continue }
-      steps = min(most_steps, steps_left)
+      steps = min(all_steps / shares, steps_left)
       alone = Map.of_pairs([(number, quantity)])
       var effort = Effort { steps_left: steps, reserve: steps }  // Any set will do.
       {
