@@ -1,12 +1,7 @@
 # Notes
 
 ## Open questions
-- **Should one lookup return several sets?** SPEC.md says "complete sets". Each lookup returns one, the cheapest, and a batch can hold many lookups.
-- **May a call refer to a later one?** SPEC.md says both "later calls use earlier answers" and "referring to each other's results". A call can refer only to calls listed before it, so they can never wait in a circle.
-- **Where do the parts and the stock come from?** SPEC.md doesn't say. They come from one file that the shop keeps. A lookup reserves and sells nothing, so two terminals can both be offered the last pump.
-- **Who may ask?** SPEC.md names no accounts, so anyone who can reach the port may. Nor is there a quota, so a few connections with hard searches can make everyone else wait for seconds.
-- **May an old kit be opened for a part that's also in its replacement?** If a kit of pump and gasket is replaced by a new pump and that same gasket, it's kept shut in any set that calls for the gasket. It's also kept shut while a kit that replaced it is made up from pieces. Allowing those would sometimes save money, but a reply would have to say where each piece goes.
-- **How long can a repair's list be?** There's no limit, and a batch holds all of its sets until it ends. So 98 searches take 100 MB for a repair of 1,000 parts, and nearly 2 GB for one of 20,000.
+None.
 
 ## Rules that always hold
 Rules 1 to 4 hold of a fallback as of any other set.
@@ -16,10 +11,13 @@ Rules 1 to 4 hold of a fallback as of any other set.
 3. A set covers every quantity that I need. I never get half a set.
 4. Everything in a set is on the shelf.
 5. I don't pay more than I have to, and I get a kit where it costs less, unless the search had to stop early. I'm told that a set is the cheapest, or that there's none, only when that's so.
-6. When a call fails, only the calls that needed its answer fail with it.
+6. When a call fails, only the calls that needed its answer fail with it, even if it ran out of memory.
 7. Once my batch has begun, each call gets exactly one reply, whatever order the calls finish in, and even through a shutdown.
 
 ## Other rules
+- A lookup returns one set. It reserves and sells nothing, so two terminals can both be offered the last pump.
+- A vehicle with a field that the server doesn't know is `bad_call`, so that nobody takes that field to have been checked for fit.
+- A repair's list has no limit, and a batch holds all of its sets until it ends. So 98 searches take 100 MB for a repair of 1,000 parts, and nearly 2 GB for one of 20,000.
 - VINs, part numbers, engines and repair names match exactly, including case and hyphens. A part number has 1 to 64 bytes.
 - An old number that's still in stock is sold for itself. The number that's asked for, and those on the way, needn't fit or be stocked.
 - A part with no `fits` fits nothing, and so neither does a kit that contains it.

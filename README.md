@@ -13,6 +13,8 @@ Then, in another bash, send [sample/batch.json](sample/batch.json) as one line:
 
 The repair calls for the pump WP-100, which has been replaced three times, lastly by a pump and an adapter. The set comes to 78.80: the kit KT-1, which has both of those and the gasket, and six bolts. The call `typo` fails alone.
 
+There's no sign-in or quota, so run it on the shop's own network.
+
 ## The protocol
 A batch is one line of JSON, `{"batch": ID, "calls": [{"id": ID, "method": …, "args": {…}}, …]}`, of at most 256 KiB and 100 calls. An id is a string of 1 to 64 characters. Each call gets a line when it finishes, in any order, and a last line ends the batch:
 
@@ -28,7 +30,7 @@ A *vehicle* is `{"engine": "V6-3.8", "built": "2004-02-16"}`. A *list* is `{"WP-
 | `list_parts` | `vehicle`, `repair` | a list | `unknown_repair`, `repair_does_not_apply` |
 | `find_set` | `vehicle`, and `parts`: an array of lists, which are added up | a set | `unknown_part`, `no_complete_set`, `too_complex`, `busy` |
 
-A *set* has the `parts` to pull with the price of each, their `total`, and the `substitutions` that lead to them, whose `by` is for one of the old part. Its `is_cheapest` is false if the search ran long and settled for the best set so far.
+A *set* has the `parts` to pull with the price of each, their `total`, and the `substitutions` that lead to them, whose `by` is for one of the old part. Its `is_cheapest` is false if the search ran long and settled for the best set so far. If it had none by then, it falls back on one that opens no kit. If that finds nothing either, the reply is `too_complex`, unless some number is quickly seen to be short by itself.
 
 An error's `parts` names the numbers to blame, if any are. Any call may also fail with `unknown_method`, `bad_call`, `bad_reference`, `dependency_failed`, or `stopped` (a bug, or out of memory). After `bad_batch`, `too_long` or `full`, which have no id, the connection is closed.
 
@@ -46,11 +48,13 @@ It's one JSON file of `vehicles`, `repairs` and `parts`, as in [sample/catalog.j
 | `contains` | A list of loose parts, which makes it a kit |
 
 ## How sure it is
-**Proved** of any set that `find_set` returns:
+**Proved** of any set that `find_set` returns, even a fallback:
 - Every part, and everything in each kit, fits the engine and build date of the vehicle that the call names, and each part has the shelf's price.
 - It was searched for with exactly the quantities that the call's lists add up to.
 - Every substitution is one that the catalog lists, in the direction that it allows.
 - A call that asks only for newer numbers never gets the old one as one of its `parts`, however many replacements and interchanges lie between them.
+
+**Proved** of a catalog that loads: it's the listing that was read, less just the replacement lists that the server takes to name a part's own kit. That it picks the right lists is only tested.
 
 **Proved** of the other steps of a batch:
 - Reading: a `"@id"` that's accepted stands for the one earlier call with that id, and a search gets as many lists as were sent.
@@ -67,8 +71,10 @@ Each of these proofs stops at its own step, and doesn't rule out a panic or runn
 - On every load, that no chain of substitutions leads from a one-way replacement back to the old number.
 
 **Only tested:**
-- Against a clerk who tries everything, in small random shops: that a set is found whenever there is one, that it's the cheapest, how ties are broken, that an old kit is opened wherever it may be, and which numbers `no_complete_set` blames.
-- That the size of the numbers doesn't change the solver's answer, on random problems, and that a search's steps limit its time, on large catalogs of 16 shapes.
+- Against a clerk who tries everything, in small random shops: that a set is found whenever there is one, that it's the cheapest, how ties are broken, that an old kit is opened wherever it may be, which numbers `no_complete_set` blames, and which catalogs are circular.
+- Against that clerk, with searches starved of steps: that the fallback opens no kit and finds a set whenever there's such a one, and that `is_cheapest` and `no_complete_set` are never wrong.
+- That random ten-line lists get a sure answer in a tenth of a search's steps, and that a long list whose own numbers are all stocked gets a set, in catalogs of 8 shapes.
+- That the size of the numbers doesn't change the solver's answer, on random problems, and that a search's steps limit its time and an unstocked number is still named, on large catalogs of 16 shapes.
 - On random batches, in varied orders: that calls with several references fail together just as they should.
-- By examples: what a search says when it runs short of steps; reading a VIN, a repair's name, or a vehicle or list that's written out; the other reasons to refuse a catalog; reloading, also in mid-batch; hang-ups; and `full`.
-- On the built server: the largest requests, and `busy` under overload.
+- By examples: what a search says when it runs short of steps; reading a VIN, a repair's name, or a vehicle or list that's written out; the other reasons to refuse a catalog; reloading, also in mid-batch; hang-ups; shutdowns; a call that takes too much memory; and `full`.
+- On the built server: the largest requests, `busy` under overload, a shutdown in mid-batch, and its peak memory under a runaway search.
