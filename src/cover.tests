@@ -69,9 +69,21 @@ fn problem_with_shared_rows(edit rng: random.Rng) -> Problem {
   Problem { needs, columns }
 }
 
+// Packs of nearly one price for each piece, so a group is often met again with more to spend.
+fn problem_with_close_prices(edit rng: random.Rng) -> Problem {
+  needs = List.filled_by(2, _ => rng.below(16))
+  columns = List.filled_by(9, _ => {
+    amounts = Map.of_pairs(List.filled_by(needs.size, row => (Size(row), 2 * rng.below(3))))
+    Column { cost: 10 * amounts.values().sum() + rng.below(8), limit: 1, amounts }
+  })
+
+  Problem { needs, columns }
+}
+
 test "it finds that too where it meets the same group again" {
   var rng = random.new(4)
   problems = List.filled_by(5000, _ => problem_with_shared_rows(edit rng))
+    + List.filled_by(5000, _ => problem_with_close_prices(edit rng))
   expect compare_with_trying_everything(problems) > 1000
 }
 
