@@ -4,15 +4,17 @@
 None.
 
 ## Rules that always hold
-Rules 1 to 4 hold of a fallback as of any other set.
+Rules 1 to 4 and 8 hold of a fallback as of any other answer. Rules 1 to 3 also hold of a plan, whose pulled and ordered parts make one set.
 
 1. I'm never offered a part that doesn't fit my engine and build date, not even inside a kit.
 2. A one-way replacement is never followed backward: if I need the new number, I'm not handed the old one for it.
 3. A set covers every quantity that I need. I never get half a set.
-4. Everything in a set is on the shelf.
+4. Everything in a set from `find_set` is on the shelf.
 5. I don't pay more than I have to, and I get a kit where it costs less, unless the search had to stop early. I'm told that a set is the cheapest, or that there's none, only when that's so.
 6. When a call fails, only the calls that needed its answer fail with it, even if it ran out of memory.
 7. Once my batch has begun, each call gets exactly one reply, whatever order the calls finish in, and even through a shutdown.
+8. I can keep a plan's promise: what it pulls is on the shelf, what it orders can be ordered in that quantity at that price, and it's all here by `ready_in_days`, which is never past my `within_days`.
+9. I'm told that a plan is the best, that there's none, or why, only when that's so.
 
 ## Other rules
 - A lookup returns one set. It reserves and sells nothing, so two terminals can both be offered the last pump.
@@ -31,6 +33,11 @@ Rules 1 to 4 hold of a fallback as of any other set.
 - A search has a fixed number of steps, worth a few seconds. After half of them it takes the best set that it has. It's `busy` if it hasn't finished in 8 seconds, as when other searches hold it up.
 - A search that runs out of steps with no set falls back on one that opens no kit, with `is_cheapest` false. A kit may still be sold for its own number, or made up from loose parts. If that runs out of steps too, numbers that are on the shelf in full are taken as listed, and only the others are followed.
 - If the fallback finds nothing, the reply is `no_complete_set` if some number is quickly seen to be short by itself, and otherwise `too_complex`.
+- A plan pays for a whole pack of kits, but those that it has no use for stay shut, so they don't count as opened old kits. In a tie, every item of a pack counts.
+- A plan has one search's steps, however many days it compares. Without `within_days`, it orders nothing whenever `find_set` would return a set, even a fallback.
+- A plan has one more fallback than a set: numbers that can be pulled or ordered in time are taken as listed, and only the others are followed.
+- `no_plan` blames a number only once its reason is known. If steps run out before that, the number is left out, and the message says that there may be more.
+- A `within_days` or an `order` of null counts as absent.
 - A batch runs four calls at a time, and all of its calls see one version of the catalog. A connection's batches are answered in turn.
 - A batch with a missing or repeated call id is refused whole, since its replies couldn't be told apart.
 - A silent terminal is disconnected after an hour, or sooner if the server is full.
