@@ -26,17 +26,20 @@
       "name": "Water pump, long snout",
       "fits": [{"engine": "V6-3.8", "from": "2005-09-01"}],
       "stock": {"on_hand": 1, "price": 58.00},
+      "order": {"price": 50.00, "days": 1},
       "replaced_by": [{"WP-400": 1, "AD-40": 1}]
     },
     "WP-400": {
       "name": "Water pump, short snout",
       "fits": [{"engine": "V6-3.8"}],
-      "stock": {"on_hand": 3, "price": 64.00}
+      "stock": {"on_hand": 3, "price": 64.00},
+      "order": {"price": 66.00, "days": 2}
     },
     "AD-40": {
       "name": "Pulley adapter",
       "fits": [{"engine": "V6-3.8"}],
-      "stock": {"on_hand": 3, "price": 11.50}
+      "stock": {"on_hand": 3, "price": 11.50},
+      "order": {"price": 11.50, "days": 1}
     },
     "GK-10": {
       "name": "Pump gasket",
@@ -51,7 +54,8 @@
     "BT-8": {
       "name": "Bolt, M8 x 30",
       "fits": [{"engine": "*"}],
-      "stock": {"on_hand": 200, "price": 0.80}
+      "stock": {"on_hand": 200, "price": 0.80},
+      "order": {"price": 0.50, "days": 3, "pack": 25}
     },
     "TH-20": {
       "name": "Thermostat",
@@ -62,6 +66,7 @@
       "name": "Water pump kit",
       "fits": [{"engine": "V6-3.8"}],
       "stock": {"on_hand": 2, "price": 74.00},
+      "order": {"price": 68.00, "days": 5},
       "contains": {"WP-400": 1, "AD-40": 1, "GK-10": 1}
     },
     "KT-2": {
@@ -73,7 +78,8 @@
     "WP-900": {
       "name": "Water pump",
       "fits": [{"engine": "L4-2.2"}],
-      "stock": {"on_hand": 0, "price": 41.00}
+      "stock": {"on_hand": 0, "price": 41.00},
+      "order": {"price": 43.00, "days": 3}
     }
   }
 }

@@ -56,3 +56,9 @@ expect parts(`"replaced_by":[{}]`) fails :empty_replacement("A")
 expect parts(`"contains":{"B":1}`, `"contains":{"C":1}`) fails :nested_kit("A")
 expect parts(`"stock":{"on_hand":-1,"price":1.00}`) fails json.Error { .. }
 expect parts(`"stock":{"on_hand":1,"price":-1.00}`) fails json.Error { .. }
+
+test "a part needn't be stocked to be ordered, and comes singly unless it has a pack" {
+  (terms, pack) =
+    each((`{"price":0,"days":1}`, 1), (`{"price":1000000,"days":365,"pack":9999}`, 9999))
+  expect parts(`"order":` + terms).listing.parts["A"].order?.pack == pack
+}

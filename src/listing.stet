@@ -2,12 +2,15 @@
 import json { Json }
 import ./vehicle { Fitment, Vehicle, is_listed_for }
 
+pub const max_days = 365
+
 pub type PartNumber = Text where 1 <= it.size <= 64
 pub type Quantity = Int where 1 <= it <= 9999
 pub type PartList = Map<PartNumber, Quantity>
 pub type Money = Decimal(2)
 pub type Price = Money where 0 <= it <= 1_000_000
 pub type OnHand = Int where 0 <= it <= 1_000_000
+pub type LeadTime = Int where 1 <= it <= max_days
 
 pub data Listing {
   vehicles: Map<Text, Vehicle> = Map(),             // by VIN
@@ -25,12 +28,16 @@ pub data Part {
   name: Text,
   fits: List<Fitment> = [],
   stock: Stock? = none,
+  order: OrderTerms? = none,
   contains: PartList = Map(),  // A part that contains others is a kit.
   replaced_by: List<PartList> = [],  // Any one of these lists will do, in this direction only.
   interchanges_with: List<PartNumber> = [],  // These go both ways, whichever part lists them.
 }
 
 pub data Stock { on_hand: OnHand, price: Price }
+
+// The price is for one item, but only whole packs can be ordered.
+pub data OrderTerms { price: Price, days: LeadTime, pack: Quantity = 1 }
 
 pub type Reason = replaced | interchange | kit_contents
 

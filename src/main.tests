@@ -357,6 +357,29 @@ test "any other list that leads back to its part is refused" with scenarios {
   })
 }
 
+test "a catalog with a wrong order is refused, and the old one is kept" with scenarios {
+  right = `{"price": 1.00, "days": 1}`
+  terms = each(
+    right,
+    `{"price": 1.00, "days": 0}`,
+    `{"price": 1.00, "days": 366}`,
+    `{"price": 1.00, "days": 1.5}`,
+    `{"price": 1.00, "days": 1, "pack": 0}`,
+    `{"price": 1.00, "days": 1, "pack": 10000}`,
+    `{"price": -0.01, "days": 1}`,
+    `{"price": 1000000.01, "days": 1}`,
+    `{"days": 1}`,
+    `{"price": 1.00}`,
+    `{"price": 1.00, "days": 1, "supplier": "Acme"}`,
+  )
+  with_server(() => {
+    text = sample.utf8_lossy().replace(`17.00}`, `18.00}, "order": ` + terms)
+    reload_config([("catalog.json", text)])
+    wait(1s)
+    expect was_reloaded() == (terms == right)
+  })
+}
+
 test "a batch keeps its catalog through a reload, and the next batch gets the new one"
     with scenarios {
   lookup = [
