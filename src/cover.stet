@@ -7,8 +7,9 @@
 import graph
 import ./effort { Effort, TooComplex }
 import ./simplex { Column, Problem, Relaxation }
+import ./whole { Whole }
 
-pub data Cover { cost: i128, uses: List<Size> }
+pub data Cover { cost: Whole, uses: List<Size> }
 
 // Rows that share no column with any others. `columns` has their columns' positions in the whole.
 data Group { problem: Problem, columns: List<Size> }
@@ -16,7 +17,7 @@ data RelaxedGroup { group: Group, relaxation: Relaxation }
 
 // What has been found out about groups, by their columns' ids and their rows' needs.
 type Findings = Map<(List<Size>, List<Int>), Finding>
-type Finding = cheapest(Cover) | nothing_under(budget: i128?)
+type Finding = cheapest(Cover) | nothing_under(budget: Whole?)
 
 // If `effort` runs low, this returns the best cover so far, and sets `effort.was_cut_short`.
 pub fn cheapest(take problem: Problem, edit effort: Effort) -> Cover? fails TooComplex {
@@ -39,22 +40,22 @@ fn relax_groups(problem: Problem, edit effort: Effort) -> List<RelaxedGroup>? {
 // cover has been found.
 fn cover_groups(
   groups: [RelaxedGroup],
-  budget: i128?,
+  budget: Whole?,
   edit findings: Findings,
   edit effort: Effort,
 ) -> Cover? {
   // Until a group is solved, the total counts the least that it could cost.
-  var cost = groups.sum(relaxed => relaxed.relaxation.bound)
+  var cost = whole.sum(groups, relaxed => relaxed.relaxation.bound)
   if not is_under(budget, cost) { return none }
 
   var uses = List<Size>.filled(groups.sum(relaxed => relaxed.group.columns.size), 0)
   for RelaxedGroup { group, relaxation } in groups {
-    cost -= relaxation.bound
-    share = budget.map(all => all - cost)
+    cost = cost.minus(relaxation.bound)
+    share = budget.map(all => all.minus(cost))
 
     // allow(may-not-terminate): each level removes a column, and spends effort on all that remain.
     found = try cover_group(group.problem, relaxation, share, edit findings, edit effort)
-    cost += found.cost
+    cost = cost.plus(found.cost)
     for index, column in group.columns { uses[column] = found.uses[index] }
   }
 
@@ -64,15 +65,12 @@ fn cover_groups(
 fn cover_group(
   problem: Problem,
   relaxation: Relaxation,
-  budget: i128?,
+  budget: Whole?,
   edit findings: Findings,
   edit effort: Effort,
 ) -> Cover? {
   if relaxation.uses.all(used => used.is_whole()) {
-    return Cover {
-      cost: relaxation.cost.floor(),
-      uses: relaxation.uses.map(used => Size(used.floor())),
-    }
+    return Cover { cost: relaxation.cost.floor(), uses: relaxation.uses.map(used => used.count()) }
   }
 
   key = (problem.columns.map(column => column.id), copy problem.needs)
@@ -92,13 +90,13 @@ fn cover_group(
 fn branch(
   problem: Problem,
   relaxation: Relaxation,
-  budget: i128?,
+  budget: Whole?,
   edit findings: Findings,
   edit effort: Effort,
 ) -> Cover? {
   chosen = column_to_settle(problem, relaxation, is_hurried: effort.is_low())
   column = problem.columns[chosen]
-  rounded_down = Int(relaxation.uses[chosen].floor())
+  rounded_down = Int(relaxation.uses[chosen].count())
 
   // The relaxed cost never falls as the count moves away from the relaxation's. So once it's too
   // high, or there's no solution, nothing further in that direction is worth trying.
@@ -106,18 +104,20 @@ fn branch(
   for (start, direction) in [(rounded_down, -1), (rounded_down + 1, 1)] {
     var count = start
     while 0 <= count <= column.limit {
-      budget_left = (best?.cost else budget).map(all => all - column.cost * count)
+      spent = column.cost.times(:small(count))
+      budget_left = (best?.cost else budget).map(all => all.minus(spent))
       if budget_left is not none and effort.is_low() {
         effort.was_cut_short = true
         return best
       }
 
       groups = relax_groups(settle(copy problem, chosen, count), edit effort) else break
-      if not is_under(budget_left, groups.sum(relaxed => relaxed.relaxation.cost.floor())) { break }
+      least = whole.sum(groups, relaxed => relaxed.relaxation.cost.floor())
+      if not is_under(budget_left, least) { break }
 
       if cover_groups(groups, budget_left, edit findings, edit effort) is some(rest) {
         uses = rest.uses[..chosen] + [count] + rest.uses[chosen..]
-        best = Cover { cost: rest.cost + column.cost * count, uses }
+        best = Cover { cost: rest.cost.plus(spent), uses }
       }
 
       count += direction
@@ -127,7 +127,7 @@ fn branch(
   best
 }
 
-fn is_under(budget: i128?, cost: i128) -> Bool { cost < (budget else return true) }
+fn is_under(budget: Whole?, cost: Whole) -> Bool { cost.compare(budget else return true) < 0 }
 
 // A choice that's half made comes first. So does half a substitution, since no choice of kits can
 // mend it, unless there are fewer kits to settle. Kits that tie several rows together are next, and
@@ -148,11 +148,18 @@ fn column_to_settle(problem: Problem, relaxation: Relaxation, is_hurried: Bool) 
       is_bundle(column),
       is_hurried and is_fraction[index],
       joins_rows(column),
-      column.cost,
     )
   })
 
-  priorities.find_max_by(priority => priority) else panic("some column has a fraction")
+  var chosen: Size = 0
+  for index, priority in priorities {
+    is_dearer = problem.columns[index].cost.compare(problem.columns[chosen].cost) > 0
+    if priority > priorities[chosen] or (priority == priorities[chosen] and is_dearer) {
+      chosen = index
+    }
+  }
+
+  chosen
 }
 
 fn joins_rows(column: Column) -> Bool { column.amounts.count((_, amount) => amount > 0) > 1 }

@@ -6,15 +6,17 @@ fn solve(problem: Problem) -> Cover? {
 }
 
 // Tries every count of every column.
-fn least_cost(needs: [Int], columns: [Column]) -> i128? {
-  column = columns.first() else return if needs.all(need => need <= 0) { 0 } else { none }
-  var costs = List<i128>()
+fn least_cost(needs: [Int], columns: [Column]) -> Whole? {
+  column = columns.first() else return if needs.all(need => need <= 0) { whole.zero } else { none }
+  var least: Whole? = none
   for count in 0..=column.limit {
     left = List.filled_by(needs.size, row => needs[row] - count * (column.amounts.get(row) else 0))
-    if least_cost(left, columns[1..]) is some(cost) { costs.push(cost + column.cost * count) }
+    rest = least_cost(left, columns[1..]) else continue
+    cost = rest.plus(column.cost.times(:small(count)))
+    least = cost.min(least else cost)
   }
 
-  costs.min()
+  least
 }
 
 fn random_problem(edit rng: random.Rng) -> Problem {
@@ -25,7 +27,7 @@ fn random_problem(edit rng: random.Rng) -> Problem {
       if rng.below(2) == 0 { amounts[row] = rng.below(7) - 2 }
     }
 
-    Column { cost: rng.below(12), limit: rng.below(4), amounts }
+    Column { cost: :small(rng.below(12)), limit: rng.below(4), amounts }
   })
 
   Problem { needs, columns }
@@ -39,10 +41,10 @@ fn compare_with_trying_everything(problems: [Problem]) -> Int {
     expect found?.cost == least_cost(problem.needs, problem.columns)
 
     Cover { cost, uses } = found else continue
-    var total: i128 = 0, left = copy problem.needs
+    var total = whole.zero, left = copy problem.needs
     for index, column in problem.columns {
       expect uses[index] <= column.limit
-      total += column.cost * uses[index]
+      total = total.plus(column.cost.times(:small(uses[index])))
       for row, amount in column.amounts { left[row] -= amount * uses[index] }
     }
 
@@ -63,7 +65,7 @@ fn problem_with_shared_rows(edit rng: random.Rng) -> Problem {
   needs = List.filled_by(1 + rng.below(2), _ => rng.below(20))
   columns = List.filled_by(6, _ => {
     amounts = Map.of_pairs(List.filled_by(needs.size, row => (Size(row), rng.below(7) - 2)))
-    Column { cost: 2 + rng.below(6), limit: 1 + rng.below(3), amounts }
+    Column { cost: :small(2 + rng.below(6)), limit: 1 + rng.below(3), amounts }
   })
 
   Problem { needs, columns }
@@ -74,7 +76,7 @@ fn problem_with_close_prices(edit rng: random.Rng) -> Problem {
   needs = List.filled_by(2, _ => rng.below(16))
   columns = List.filled_by(9, _ => {
     amounts = Map.of_pairs(List.filled_by(needs.size, row => (Size(row), 2 * rng.below(3))))
-    Column { cost: 10 * amounts.values().sum() + rng.below(8), limit: 1, amounts }
+    Column { cost: :small(10 * amounts.values().sum() + rng.below(8)), limit: 1, amounts }
   })
 
   Problem { needs, columns }
@@ -88,37 +90,39 @@ test "it finds that too where it meets the same group again" {
 }
 
 test "counting each row and the cost in far smaller units changes nothing but the cost's units" {
+  is_huge = each(false, true)
   var rng = random.new(3)
   for _ in 0..3000 {
     var problem = random_problem(edit rng)
     least = least_cost(problem.needs, problem.columns)
 
     scales = problem.needs.map(_ => 1 + rng.below(1 << rng.below(50)))
-    cost_scale = i128(1 + rng.below(1 << 50)) << rng.below(50)
+    var cost_scale = Whole.small(i128(1 + rng.below(1 << 50)) << rng.below(50))
+    if is_huge { cost_scale = cost_scale.times(:small(1 << 100)) }
     for row, edit need in problem.needs { need *= scales[row] }
     for edit column in problem.columns {
-      column.cost *= cost_scale
+      column.cost = column.cost.times(cost_scale)
       for row, edit amount in column.amounts { amount *= scales[row] }
     }
 
-    expect solve(problem)?.cost == least.map(cost => cost * cost_scale)
+    expect solve(problem)?.cost == least.map(cost => cost.times(cost_scale))
   }
 }
 
 test "forty awkward pack sizes under one kit don't multiply the work" {
   var columns: List<Column> = [
     Column {
-      cost: 1000,
+      cost: :small(1000),
       limit: 1,
       amounts: Map.of_pairs(List.filled_by(40, row => (Size(row), 6))),
     },
   ]
   for row in 0..40 {
-    columns.push(Column { cost: 3, limit: 9, amounts: Map.of_pairs([(row, 1)]) })
-    columns.push(Column { cost: 10, limit: 9, amounts: Map.of_pairs([(row, 4)]) })
+    columns.push(Column { cost: :small(3), limit: 9, amounts: Map.of_pairs([(row, 1)]) })
+    columns.push(Column { cost: :small(10), limit: 9, amounts: Map.of_pairs([(row, 4)]) })
   }
 
-  expect solve(Problem { needs: List.filled(40, 6), columns })?.cost == 40 * 16
+  expect solve(Problem { needs: List.filled(40, 6), columns })?.cost == :small(40 * 16)
 }
 
 test "nor do forty awkward replacements under one kit" {
@@ -127,16 +131,21 @@ test "nor do forty awkward replacements under one kit" {
   for _ in 0..40 {
     old_row = needs.size
     needs.extend([3, 0, 0])
-    columns.push(Column { cost: 20, limit: 3, amounts: Map.of_pairs([(old_row, 1)]) })
+    columns.push(Column { cost: :small(20), limit: 3, amounts: Map.of_pairs([(old_row, 1)]) })
     for row in old_row + 1..needs.size {
-      columns.push(Column { cost: 3, limit: 3, amounts: Map.of_pairs([(row, 1)]) })
-      columns.push(Column { cost: 0, limit: 3, amounts: Map.of_pairs([(old_row, 1), (row, -2)]) })
+      columns.push(Column { cost: :small(3), limit: 3, amounts: Map.of_pairs([(row, 1)]) })
+      columns.push(Column {
+        cost: :small(0),
+        limit: 3,
+        amounts: Map.of_pairs([(old_row, 1), (row, -2)]),
+      })
+
       in_kit[row] = 2
     }
   }
 
-  columns.push(Column { cost: 1000, limit: 1, amounts: in_kit })
-  expect solve(Problem { needs, columns })?.cost == 1000 + 40 * 6
+  columns.push(Column { cost: :small(1000), limit: 1, amounts: in_kit })
+  expect solve(Problem { needs, columns })?.cost == :small(1000 + 40 * 6)
 }
 
 test "in a hurry it still finds a cover if there is one, and says if it may not be the cheapest" {

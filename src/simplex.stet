@@ -14,12 +14,12 @@ pub data Problem { needs: List<Int>, columns: List<Column> }
 // Each use gives `amounts` to some rows, and takes from those whose amounts are negative.
 // A choice stands for no part, but decides which other columns may be used.
 pub data Column {
-  cost: i128,
+  cost: Whole,
   limit: Size,
   amounts: Map<Size, Int>,
   is_choice: Bool = false,
   id: Size = 0,  // A search sets this, to know the column again in smaller problems.
-} where cost >= 0
+} where cost.sign() >= 0
 
 pub fn Problem.size(self) -> Int {
   @needs.size + @columns.sum(column => 1 + column.amounts.size)
@@ -28,15 +28,18 @@ pub fn Problem.size(self) -> Int {
 pub data Fraction { numerator: Whole, denominator: Whole } where denominator.sign() > 0
 
 // No solution in whole numbers costs less than `bound`, which is at least `cost`.
-pub data Relaxation { cost: Fraction, bound: i128, uses: List<Fraction> }
+pub data Relaxation { cost: Fraction, bound: Whole, uses: List<Fraction> }
 
-pub fn Fraction.floor(self) -> i128 {
-  :small(floor) = @numerator.floor_div(@denominator) else panic("no cost or count is that large")
-  floor
+pub fn Fraction.floor(self) -> Whole { @numerator.floor_div(@denominator) }
+
+pub fn Fraction.ceiling(self) -> Whole {
+  if @is_whole() { @floor() } else { @floor().plus(one) }
 }
 
-pub fn Fraction.ceiling(self) -> i128 {
-  if @is_whole() { @floor() } else { @floor() + 1 }
+// The whole part of a column's use.
+pub fn Fraction.count(self) -> Size {
+  :small(count) = @floor() else panic("no count is that large")
+  Size(count)
 }
 
 pub fn Fraction.is_whole(self) -> Bool {
@@ -82,7 +85,7 @@ fn Tableau.new(problem: Problem) -> Tableau {
 
   var cost = Equation { variable: columns.size + needs.size, constant: zero }
   for variable, column in columns {
-    cost.terms[variable] = :small(column.cost)
+    cost.terms[variable] = column.cost
     for row, amount in column.amounts { equations[row].terms[variable] = :small(amount) }
   }
 
@@ -204,7 +207,7 @@ fn Tableau.relaxation(self, edit effort: Effort) -> Relaxation {
   Relaxation { cost: @cost.value(), bound: @bound(edit effort), uses }
 }
 
-fn Tableau.bound(self, edit effort: Effort) -> i128 {
+fn Tableau.bound(self, edit effort: Effort) -> Whole {
   var added = zero
   for equation in @equations {
     if equation.variable >= @limits.size or equation.value().is_whole() { continue }

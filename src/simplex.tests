@@ -1,5 +1,5 @@
 fn column(cost: Int, limit: Size, amounts: [(Size, Int)]) -> Column {
-  Column { cost, limit, amounts: Map.of_pairs(amounts) }
+  Column { cost: :small(cost), limit, amounts: Map.of_pairs(amounts) }
 }
 
 // Returns the cost, and then each column's use, in hundredths.
@@ -7,7 +7,7 @@ fn solve(take needs: List<Int>, take columns: List<Column>, steps: Int = 1000) -
   var effort = Effort { steps_left: steps }
   relaxation = try relax(Problem { needs, columns }, edit effort)
   ([relaxation.cost] + relaxation.uses).map(value => {
-    Int(Fraction { ..value, numerator: value.numerator.times(:small(100)) }.floor())
+    Int(Fraction { ..value, numerator: value.numerator.times(:small(100)) }.count())
   })
 }
 
@@ -33,7 +33,7 @@ test "the bound counts the odd piece, however many packs could take turns at bei
   var effort = Effort { steps_left: 1000 }
   columns = List.filled(5, column(10, 2, [(0, 2)])) + [column(7, 9, [(0, 1)])]
   relaxation = relax(Problem { needs: [7], columns }, edit effort) else panic("no relaxation")
-  expect relaxation.cost.floor() == 35 and relaxation.bound == 37
+  expect relaxation.cost.floor() == :small(35) and relaxation.bound == :small(37)
 }
 
 expect solve([], []) == [0]

@@ -9,6 +9,7 @@ import ./listing { Listing, PartList, PartNumber, Substitution }
 import ./part_set { Item, PartSet, Pick, Swap }
 import ./simplex { Column, Problem }
 import ./vehicle { Vehicle }
+import ./whole { Whole, one, zero }
 
 data Offer {
   item: Item,
@@ -173,7 +174,7 @@ fn pose(
     }
 
     columns.push(Column {
-      cost: offer.item.price.units,
+      cost: :small(offer.item.price.units),
       limit: min(offer.on_hand, useful),
       amounts,
     })
@@ -182,7 +183,7 @@ fn pose(
   for Substitution { part, by, .. } in substitutions {
     var amounts = Map.of_pairs(by.map((number, quantity) => (rows[number], -quantity)))
     amounts.increment(rows[part])
-    columns.push(Column { cost: 0, limit: most[catalog.ranks[part]], amounts })
+    columns.push(Column { cost: zero, limit: most[catalog.ranks[part]], amounts })
   }
 
   break_ties(edit columns, offers.map(offer => catalog.listing.parts[offer.item.part].is_kit()))
@@ -219,15 +220,17 @@ fn most_needed(
 // Among sets of one price, this favors the fewest kits, and then the fewest items and
 // substitutions. Each weight exceeds all that the lesser ones could add up to.
 fn break_ties(edit columns: [Column], is_kit: [Bool]) {
-  kit_weight = 1 + i128(columns.sum(column => column.limit))
+  kit_weight = Whole.small(1 + columns.sum(column => column.limit))
   var cent_weight = kit_weight
   for index in 0..is_kit.size {
-    if is_kit[index] { cent_weight += kit_weight * columns[index].limit }
+    if is_kit[index] {
+      cent_weight = cent_weight.plus(kit_weight.times(:small(columns[index].limit)))
+    }
   }
 
   for index, edit column in columns {
-    column.cost = column.cost * cent_weight + 1
-    if is_kit.get(index) == true { column.cost += kit_weight }
+    column.cost = column.cost.times(cent_weight).plus(one)
+    if is_kit.get(index) == true { column.cost = column.cost.plus(kit_weight) }
   }
 }
 
@@ -244,7 +247,7 @@ fn favor_whole_kits(edit problem: Problem, offers: [Offer], substitutions: [Subs
     edit contents = problem.columns[offers.size + index]
     made_up = Column { ..contents, amounts: Map.of_pairs([(row, 1)]) }
     contents.amounts[row] = -1
-    contents.cost = 0
+    contents.cost = zero
     problem.columns.push(made_up)
   }
 }
@@ -269,7 +272,7 @@ fn keep_one_way(edit problem: Problem, offers: [Offer], substitutions: [Substitu
     if rivals.is_empty() { continue }
 
     is_opened = problem.columns.size
-    problem.columns.push(Column { cost: 0, limit: 1, amounts: Map(), is_choice: true })
+    problem.columns.push(Column { cost: zero, limit: 1, amounts: Map(), is_choice: true })
     row = add_row(edit problem, 0, [
       (is_opened, problem.columns[kit_column].limit),
       (kit_column, -1),

@@ -31,6 +31,12 @@ pub fn Whole.max(self, other: Whole) -> Whole {
   if @compare(other) > 0 { self } else { other }
 }
 
+pub fn sum<T>(items: [T], value: fn(T) -> Whole) -> Whole {
+  var total = zero
+  for item in items { total = total.plus(value(item)) }
+  total
+}
+
 pub fn Whole.negated(self) -> Whole { zero.minus(self) }
 
 pub inline fn Whole.plus(self, other: Whole) -> Whole {
