@@ -101,7 +101,7 @@ pub fn answer(catalog: Catalog, request: Request, answers: Answers) -> Answer fa
   claim if succeeds and request is :find_set(input, lists) {
     result is :set(set, _)
       and vehicle_named(input, answers) is some(vehicle)
-      and set.is_for_sale(catalog.listing, vehicle)
+      and set.is_for_sale(catalog.listing, vehicle, within_days: 0)
       and every swap in set.swaps { catalog.listing.allows(swap.substitution) }
       and every list in lists { list_named(list, answers) is not none }
       and every number: PartNumber {

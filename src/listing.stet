@@ -3,6 +3,7 @@ import json { Json }
 import ./vehicle { Fitment, Vehicle, is_listed_for }
 
 pub const max_days = 365
+pub const max_ordered = 1_000_000  // items of one number
 
 pub type PartNumber = Text where 1 <= it.size <= 64
 pub type Quantity = Int where 1 <= it <= 9999
@@ -11,6 +12,7 @@ pub type Money = Decimal(2)
 pub type Price = Money where 0 <= it <= 1_000_000
 pub type OnHand = Int where 0 <= it <= 1_000_000
 pub type LeadTime = Int where 1 <= it <= max_days
+pub type Days = Int where 0 <= it <= max_days
 
 pub data Listing {
   vehicles: Map<Text, Vehicle> = Map(),             // by VIN
@@ -38,6 +40,8 @@ pub data Stock { on_hand: OnHand, price: Price }
 
 // The price is for one item, but only whole packs can be ordered.
 pub data OrderTerms { price: Price, days: LeadTime, pack: Quantity = 1 }
+
+pub fn OrderTerms.max_items(self) -> Size { max_ordered / @pack * @pack }
 
 pub type Reason = replaced | interchange | kit_contents
 

@@ -2,7 +2,7 @@
 import random
 import ./calls { Answers }
 import ./catalog { Catalog }
-import ./listing { Listing, Part, PartList, PartNumber }
+import ./listing { Days, Listing, Part, PartList, PartNumber }
 import ./part_set { PartSet }
 import ./shop { for_another_engine, for_later_builds, stocked }
 
@@ -11,7 +11,8 @@ data Piece { number: PartNumber, tried: List<PartNumber> }
 data Spare { number: PartNumber, kit: PartNumber }
 
 data Counter {
-  sold: List<PartNumber> = [],
+  pulled: List<PartNumber> = [],
+  unpacked: List<PartNumber> = [],  // the rest of the packs that have been ordered
   opened: List<PartNumber> = [],
   made_up: List<PartNumber> = [],
   looked_for: List<PartNumber> = [],
@@ -24,11 +25,17 @@ pub type Clerk {
   misfits: Set<PartNumber>,
   newer: Map<PartNumber, List<PartNumber>> = Map(),
   opens_kits: Bool = true,
+  within_days: Int = 0,
   best: Score? = none,
 }
 
 // The lowest score wins, and its fields count in this order.
-pub data Score is Ordered { cents: Int = 0, kits: Int = 0, items_and_swaps: Int = 0 }
+pub data Score is Ordered {
+  cents: Int = 0,
+  ordered: Int = 0,
+  kits: Int = 0,
+  items_and_swaps: Int = 0,
+}
 
 fn one_by_one(list: PartList) -> List<PartNumber> {
   list.entry_list().flat_map(entry => List.filled(entry.value, entry.key))
@@ -87,17 +94,38 @@ fn Clerk.could_be_misread(self, counter: Counter) -> Bool {
   })
 }
 
-fn Clerk.sell(self, take counter: Counter, number: PartNumber) -> Counter? {
+// Each way to get one `number`: from the shelf, from a pack that's been paid for, or in a new pack.
+fn Clerk.sell(self, counter: Counter, number: PartNumber) -> List<Counter> {
   part = @listing.parts[number]
-  stock = try part.stock
-  if @misfits.has(number) or part.contains.any((inner, _) => @misfits.has(inner)) { return none }
-  if counter.sold.count(sold => sold == number) == stock.on_hand { return none }
+  if @misfits.has(number) or part.contains.any((inner, _) => @misfits.has(inner)) { return [] }
 
-  counter.sold.push(number)
-  counter.score.cents += stock.price.units
-  if part.contains.size > 0 { counter.score.kits += 1 }
-  counter.score.items_and_swaps += 1
-  counter
+  var ways = List<Counter>()
+  if part.stock is some(stock) and counter.pulled.count(other => other == number) < stock.on_hand {
+    var after = copy counter
+    after.pulled.push(number)
+    after.score.pay(part, stock.price.units, 1)
+    ways.push(after)
+  }
+
+  if counter.unpacked.find(number) is some(at) {
+    var after = copy counter
+    _ = after.unpacked.remove(at)
+    ways.push(after)
+  } else if part.order is some(terms) and terms.days <= @within_days {
+    var after = copy counter
+    after.unpacked.grow_by(terms.pack - 1, number)
+    after.score.pay(part, terms.price.units, terms.pack)
+    after.score.ordered += terms.pack
+    ways.push(after)
+  }
+
+  ways
+}
+
+fn Score.pay(edit self, part: Part, cents: Int, items: Int) {
+  @cents += cents * items
+  if part.contains.size > 0 { @kits += items }
+  @items_and_swaps += items
 }
 
 fn Clerk.find(edit self, pieces: [Piece], take counter: Counter) {
@@ -123,11 +151,12 @@ fn Clerk.find(edit self, pieces: [Piece], take counter: Counter) {
     return @find(rest, counter)
   }
 
-  if @sell(counter, number) is some(after) { @find(rest, after) }
+  for after in @sell(counter, number) { @find(rest, after) }
 
   for kit in @listing.parts.keys() {
     contents = one_by_one(@listing.parts[kit].contains)
-    if @opens_kits and contents.has(number) and @sell(copy counter, kit) is some(after) {
+    if not @opens_kits or not contents.has(number) { continue }
+    for after in @sell(counter, kit) {
       spare = after.spare + contents.map(inner => Spare { number: inner, kit })
       @find(pieces, Counter { ..after, spare, opened: after.opened + [kit] })
     }
@@ -149,7 +178,13 @@ fn pieces_for(numbers: [PartNumber], tried: [PartNumber]) -> List<Piece> {
   numbers.map(number => Piece { number, tried })
 }
 
-pub fn Clerk.best_score(edit self, needs: PartList, opens_kits: Bool = true) -> Score? {
+pub fn Clerk.best_score(
+  edit self,
+  needs: PartList,
+  opens_kits: Bool = true,
+  within_days: Int = 0,
+) -> Score? {
+  @within_days = within_days
   @opens_kits = opens_kits
   @best = none
   @find(pieces_for(one_by_one(needs), []), Counter {})
@@ -164,10 +199,13 @@ pub fn score_of(listing: Listing, set: PartSet) -> Score {
   kits = set.picks.filter(pick => listing.parts[pick.item.part].contains.size > 0)
   Score {
     cents: set.total().units,
+    ordered: set.picks.filter(pick => pick.item.days > 0).sum(pick => pick.quantity),
     kits: kits.sum(pick => pick.quantity),
     items_and_swaps: set.picks.sum(pick => pick.quantity) + set.swaps.sum(swap => swap.times),
   }
 }
+
+const longest_wait = 5
 
 // The numbers from `loose_count` on are kits. Prices are in cents, and below these limits.
 data ShopKind {
@@ -176,6 +214,7 @@ data ShopKind {
   loose_price: Int,
   kit_price: Int,
   has_old_kits: Bool = false,  // Each kit is also replaced by a lower number.
+  has_orders: Bool = false,
 }
 
 fn random_list(edit rng: random.Rng, numbers: Int, max_size: Int) -> PartList {
@@ -185,8 +224,13 @@ fn random_list(edit rng: random.Rng, numbers: Int, max_size: Int) -> PartList {
 }
 
 fn random_part(edit rng: random.Rng, kind: ShopKind, is_kit: Bool) -> Part {
-  var part =
-    stocked(rng.below(4), rng.below(if is_kit { kind.kit_price } else { kind.loose_price }))
+  price_limit = if is_kit { kind.kit_price } else { kind.loose_price }
+  var part = stocked(rng.below(if kind.has_orders { 2 } else { 4 }), rng.below(price_limit))
+  if kind.has_orders and rng.below(3) > 0 {
+    part =
+      shop.orderable(part, rng.below(price_limit), 1 + rng.below(longest_wait), 1 + rng.below(3))
+  }
+
   if is_kit { part.contains = random_list(edit rng, kind.loose_count, 3) }
   while rng.below(4) == 0 {
     part.replaced_by.push(random_list(edit rng, kind.part_count, 2))
@@ -217,6 +261,22 @@ fn random_clerk(edit rng: random.Rng, kind: ShopKind) -> Clerk {
 pub fn random_lookup(edit rng: random.Rng) -> (Clerk, PartList) {
   has_old_kits = rng.below(2) == 0
   kind = ShopKind { loose_count: 4, part_count: 7, loose_price: 12, kit_price: 20, has_old_kits }
+  (random_clerk(edit rng, kind), random_list(edit rng, kind.part_count, 3))
+}
+
+// Little is on the shelf, and most parts can be ordered. Where prices are low, many plans tie.
+pub fn random_job(edit rng: random.Rng) -> (Clerk, PartList) {
+  (loose_price, kit_price) = if rng.below(2) == 0 { (2, 2) } else { (12, 16) }
+  has_old_kits = rng.below(2) == 0
+  kind = ShopKind {
+    loose_count: 3,
+    part_count: 6,
+    loose_price,
+    kit_price,
+    has_old_kits,
+    has_orders: true,
+  }
+
   (random_clerk(edit rng, kind), random_list(edit rng, kind.part_count, 3))
 }
 
@@ -280,4 +340,19 @@ test "a catalog is refused just when the clerk sees a circle in it" {
   }
 
   expect 1000 < refusals < 4500
+}
+
+test "where parts can be ordered, a search finds a set as good as the clerk's best by that day" {
+  set_time_limit(120s)
+  var rng = random.new(7), orders = 0
+  for _ in 0..5000 {
+    var (clerk, needs) = random_job(edit rng)
+    within_days: Days = rng.below(longest_wait + 1)
+    found = shop.look_up(clerk.listing, needs, within_days) catch :circular(_) { continue }
+    score = found.map(set => score_of(clerk.listing, set))
+    expect score == clerk.best_score(needs, within_days: within_days)
+    if score is some(best) and best.ordered > 0 { orders += 1 }
+  }
+
+  expect orders > 400
 }

@@ -1,12 +1,15 @@
-// A set of parts from the shelf, and what it takes for one to cover a list of needs.
+// A set of parts to pull or order, and what it takes for one to cover a list of needs.
 import ./catalog { Catalog }
 import ./effort { Effort }
-import ./listing { Listing, Money, PartList, PartNumber, Price, Substitution }
+import ./listing { Days, Listing, Money, PartList, PartNumber, Price, Substitution, max_ordered }
 import ./vehicle { Vehicle }
 
 pub data PartSet { picks: List<Pick>, swaps: List<Swap> }
 
-pub data Item { part: PartNumber, price: Price }
+// An item that takes no days is pulled from the shelf, and any other is ordered.
+pub data Item { part: PartNumber, price: Price, days: Days = 0 }
+
+pub fn Item.is_ordered(self) -> Bool { @days > 0 }
 
 // `opened` of these are kits that count as their contents, and not as themselves.
 pub data Pick { item: Item, quantity: Size, opened: Size } where opened <= quantity
@@ -97,22 +100,48 @@ pub proof fn newest_number_is_supplied(
   claim set.in_hand(listing, number) >= count_in(needs, number)
 }
 
-// Every part fits, and is on the shelf at that price.
-pub spec fn PartSet.is_for_sale(self, listing: Listing, vehicle: Vehicle) -> Bool {
-  @is_on_shelf(listing) and every pick in @picks { pick.item.is_for_sale(listing, vehicle) }
+// Every part fits, and can be had in time at that price. Within 0 days, that means on the shelf.
+pub spec fn PartSet.is_for_sale(
+  self,
+  listing: Listing,
+  vehicle: Vehicle,
+  within_days: Int,
+) -> Bool {
+  @is_within_supply(listing)
+    and every pick in @picks { pick.item.is_for_sale(listing, vehicle, within_days) }
 }
 
-pub spec fn Item.is_for_sale(self, listing: Listing, vehicle: Vehicle) -> Bool {
-  listing.is_made_for(@part, vehicle)
-    and listing.parts.get(@part)?.stock is some(stock)
-    and @price == stock.price
+pub spec fn Item.is_for_sale(self, listing: Listing, vehicle: Vehicle, within_days: Int) -> Bool {
+  listing.is_made_for(@part, vehicle) and @is_listed(listing) and @days <= within_days
 }
 
-pub spec fn PartSet.is_on_shelf(self, listing: Listing) -> Bool {
+pub spec fn Item.is_listed(self, listing: Listing) -> Bool {
+  part = listing.parts.get(@part) else return false
+  if @days == 0 {
+    part.stock is some(stock) and @price == stock.price
+  } else {
+    part.order is some(terms) and @price == terms.price and @days == terms.days
+  }
+}
+
+// A number is pulled at most once and ordered at most once, so each pick can be judged alone.
+pub spec fn PartSet.is_within_supply(self, listing: Listing) -> Bool {
   every at, pick in @picks {
-    listing.parts.get(pick.item.part)?.stock is some(stock)
-      and pick.quantity <= stock.on_hand
-      and every earlier in 0..at { @picks[earlier].item.part != pick.item.part }
+    pick.is_within_supply(listing)
+      and every earlier in 0..at { not @picks[earlier].item.shares_source(pick.item) }
+  }
+}
+
+spec fn Item.shares_source(self, other: Item) -> Bool {
+  @part == other.part and (@days == 0) == (other.days == 0)
+}
+
+spec fn Pick.is_within_supply(self, listing: Listing) -> Bool {
+  part = listing.parts.get(@item.part) else return false
+  if @item.days == 0 {
+    part.stock is some(stock) and @quantity <= stock.on_hand
+  } else {
+    part.order is some(terms) and @quantity % terms.pack == 0 and @quantity <= 1_000_000
   }
 }
 
@@ -144,22 +173,30 @@ pub fn PartSet.is_complete(self, listing: Listing, needs: PartList) -> Bool {
   missing.counts.all((number, count) => held.count(number) >= count)
 }
 
-pub fn PartSet.is_in_stock(self, listing: Listing) -> Bool {
-  claim if result { @is_on_shelf(listing) }
+pub fn PartSet.is_obtainable(self, listing: Listing) -> Bool {
+  claim if result { @is_within_supply(listing) }
 
-  var seen = Set<PartNumber>()
+  var seen = Set<(PartNumber, Bool)>()
   for at, pick in @picks {
-    invariant every done in 0..at { seen.has(@picks[done].item.part) }
     invariant every done in 0..at {
-      every earlier in 0..done { @picks[earlier].item.part != @picks[done].item.part }
+      seen.has((@picks[done].item.part, @picks[done].item.days > 0))
     }
 
-    if not seen.add(pick.item.part) { return false }
+    invariant every done in 0..at {
+      every earlier in 0..done { not @picks[earlier].item.shares_source(@picks[done].item) }
+    }
+
+    if not seen.add((pick.item.part, pick.item.is_ordered())) { return false }
   }
 
-  @picks.all(
-    pick => listing.parts[pick.item.part].stock is some(stock) and pick.quantity <= stock.on_hand
-  )
+  @picks.all(pick => {
+    part = listing.parts[pick.item.part]
+    if pick.item.is_ordered() {
+      part.order is some(terms) and pick.quantity % terms.pack == 0 and pick.quantity <= max_ordered
+    } else {
+      part.stock is some(stock) and pick.quantity <= stock.on_hand
+    }
+  })
 }
 
 pub fn PartSet.is_one_way(self, catalog: Catalog, needs: PartList) -> Bool {

@@ -5,7 +5,8 @@ fn shop() -> Listing {
     `{"parts":{`
       + `"OLD":{"name":"old pump","replaced_by":[{"NEW":1,"BOLT":2}]},`
       + `"NEW":{"name":"pump","stock":{"on_hand":2,"price":50.00}},`
-      + `"BOLT":{"name":"bolt","stock":{"on_hand":9,"price":1.00}},`
+      + `"BOLT":{"name":"bolt","stock":{"on_hand":9,"price":1.00},`
+      + `"order":{"price":0.50,"days":3,"pack":25}},`
       + `"KIT":{"name":"kit","contains":{"NEW":1,"BOLT":2}}}}`
   )
 }
@@ -39,10 +40,21 @@ test "a kit counts as itself or as its contents, but not both" {
 }
 
 test "a set can't take more than the shelf has, even in two picks" {
-  expect set_of([pick("NEW", 2)]).is_in_stock(shop())
-  expect not set_of([pick("NEW", 3)]).is_in_stock(shop())
-  expect not set_of([pick("NEW", 2), pick("NEW", 1)]).is_in_stock(shop())
-  expect not set_of([pick("OLD", 1)]).is_in_stock(shop())
+  expect set_of([pick("NEW", 2)]).is_obtainable(shop())
+  expect not set_of([pick("NEW", 3)]).is_obtainable(shop())
+  expect not set_of([pick("NEW", 2), pick("NEW", 1)]).is_obtainable(shop())
+  expect not set_of([pick("OLD", 1)]).is_obtainable(shop())
+}
+
+fn ordered(part: PartNumber, quantity: Size) -> Pick {
+  Pick { item: Item { part, price: 0.50, days: 3 }, quantity, opened: 0 }
+}
+
+test "a set orders only what can be ordered, in whole packs, up to a million items" {
+  expect set_of([pick("BOLT", 9), ordered("BOLT", each(25, 1_000_000))]).is_obtainable(shop())
+  expect not set_of([ordered("BOLT", each(9, 26, 1_000_025))]).is_obtainable(shop())
+  expect not set_of([ordered("BOLT", 1_000_000), ordered("BOLT", 25)]).is_obtainable(shop())
+  expect not set_of([ordered("NEW", 1)]).is_obtainable(shop())
 }
 
 expect set_of([pick("NEW", 2), pick("BOLT", 5)]).total() == 8.75

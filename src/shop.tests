@@ -2,7 +2,7 @@
 import time { Date }
 import ./catalog { Catalog }
 import ./effort { Effort }
-import ./listing { Listing, Money, Part, PartList, Stock }
+import ./listing { Days, Listing, Money, OrderTerms, Part, PartList, Stock }
 import ./part_set { PartSet }
 import ./sourcing
 import ./vehicle { Fitment, Vehicle }
@@ -26,6 +26,10 @@ pub fn stocked(on_hand: Int, cents: Int, contains: Str = "") -> Part {
   Part { name: "part", fits: [Fitment { engine: "V6" }], stock, contains: list(contains) }
 }
 
+pub fn orderable(part: Part, cents: Int, days: Int, pack: Int = 1) -> Part {
+  Part { ..part, order: OrderTerms { price: Money.units(cents), days, pack } }
+}
+
 pub fn replaced(take part: Part, by: Str) -> Part {
   part.replaced_by.push(list(by))
   part
@@ -37,9 +41,9 @@ pub fn for_later_builds(part: Part) -> Part {
   Part { ..part, fits: [Fitment { engine: "V6", from: Date.of(2004, 2, 17) }] }
 }
 
-pub fn look_up(listing: Listing, needs: PartList) -> PartSet? {
+pub fn look_up(listing: Listing, needs: PartList, within_days: Days = 0) -> PartSet? {
   var effort = Effort { steps_left: 1_000_000 }
-  sourcing.cheapest_set(Catalog(listing), car, needs, edit effort)
+  sourcing.cheapest_set(Catalog(listing), car, needs, edit effort, :any_set, within_days)
 }
 
 // Every part is on the shelf loose, under so many overlapping kits that a search runs out of steps.

@@ -1,23 +1,33 @@
-// Follows replaced numbers and kits to the cheapest complete set on the shelf.
+// Follows replaced numbers and kits to the cheapest complete set that can be had by some day.
 //
 // That's posed as a covering problem, with a row for each number that the needs lead to. There's a
-// column for each item that could be sold, followed by one for each substitution.
+// column for each item that could be pulled or ordered, followed by one for each substitution.
 import ./catalog { Catalog, newer_ranks_lower }
 import ./cover
 import ./effort { Effort, TooComplex }
-import ./listing { Listing, PartList, PartNumber, Substitution }
+import ./listing { Days, Listing, PartList, PartNumber, Quantity, Substitution }
 import ./part_set { Item, PartSet, Pick, Swap }
 import ./simplex { Column, Problem }
 import ./vehicle { Vehicle }
 import ./whole { Whole, one, zero }
 
+// One way to get a number. Its column counts packs, and on the shelf a pack is one item.
+data Supply { item: Item, max_items: Size, pack: Quantity = 1 }
+
 data Offer {
-  item: Item,
-  on_hand: Size,
+  supply: Supply,
   may_open: Bool,
   pieces: PartList,  // the contents of a kit that may be opened, and otherwise the item itself
   newer: Set<PartNumber>,  // for a kit that may be opened, the numbers that have replaced it
 }
+
+// A kit that may be both ordered and opened has a row of its own. Those that are pulled or ordered
+// go there, and the column `drawn` takes out those that are used, so the rest of a pack stays shut.
+data Pool { row: Size, drawn: Column }
+
+// For each kit that may be opened, one of its offers, and the column that counts how many are used.
+type KitColumns = Map<PartNumber, KitColumn>
+data KitColumn { offer: Size, column: Size }
 
 // The sets that a search chooses among. Each scope is narrower and quicker than the one before it.
 pub type Scope =
@@ -32,9 +42,10 @@ pub fn cheapest_set(
   needs: PartList,
   edit effort: Effort,
   scope: Scope = :any_set,
+  within_days: Days = 0,
 ) -> PartSet? fails TooComplex {
   claim if succeeds and result is some(set) {
-    set.is_for_sale(catalog.listing, vehicle) and set.covers(catalog.listing, needs)
+    set.is_for_sale(catalog.listing, vehicle, within_days) and set.covers(catalog.listing, needs)
   }
 
   // Every substitution is the catalog's, in the catalog's direction.
@@ -67,14 +78,27 @@ pub fn cheapest_set(
   }
 
   proof newer_ranks_lower(catalog)
-  offers = find_offers(catalog, vehicle, needs, wanted, opens_kits: scope is :any_set, edit effort)
+  offers = find_offers(
+    catalog,
+    vehicle,
+    needs,
+    wanted,
+    within_days,
+    opens_kits: scope is :any_set,
+    edit effort,
+  )
   substitutions = find_substitutions(catalog, followed)
-  problem = pose(catalog, needs, wanted.keys(), offers, substitutions)
-  set = set_from((try cover.cheapest(problem, edit effort)).uses, offers, substitutions)
+  (problem, kit_columns) = pose(catalog, needs, wanted.keys(), offers, substitutions)
+  set = set_from(
+    (try cover.cheapest(problem, edit effort)).uses,
+    offers,
+    substitutions,
+    kit_columns,
+  )
 
   // The search isn't proved, so its answer is checked.
   if not set.is_complete(catalog.listing, needs) { panic("the search left a need uncovered") }
-  if not set.is_in_stock(catalog.listing) { panic("the search took more than the shelf has") }
+  if not set.is_obtainable(catalog.listing) { panic("the search took what can't be had") }
   if not set.is_one_way(catalog, needs) { panic("the search opened an old kit for a newer number") }
   set
 }
@@ -84,22 +108,51 @@ fn on_hand(listing: Listing, vehicle: Vehicle, number: PartNumber) -> Int {
   if listing.fits(number, vehicle) { stock.on_hand } else { 0 }
 }
 
+// The ways to get `number` in time, if it fits.
+fn supplies(
+  listing: Listing,
+  vehicle: Vehicle,
+  number: PartNumber,
+  within_days: Days,
+) -> List<Supply> {
+  claim every supply in result {
+    supply.item.part == number and supply.item.is_for_sale(listing, vehicle, within_days)
+  }
+
+  part = listing.parts[number]
+  var found = List<Supply>()
+  if part.stock is some(stock) and stock.on_hand > 0 {
+    found.push(Supply { item: Item { part: number, price: stock.price }, max_items: stock.on_hand })
+  }
+
+  if part.order is some(terms) and terms.days <= within_days {
+    item = Item { part: number, price: terms.price, days: terms.days }
+    found.push(Supply { item, max_items: terms.max_items(), pack: terms.pack })
+  }
+
+  if found.is_empty() or listing.fits(number, vehicle) { found } else { [] }
+}
+
 fn find_offers(
   catalog: Catalog,
   vehicle: Vehicle,
   needs: PartList,
   wanted: Set<PartNumber>,
+  within_days: Days,
   opens_kits: Bool,
   edit effort: Effort,
 ) -> List<Offer> {
   claim if succeeds {
-    every offer in result { offer.item.is_for_sale(catalog.listing, vehicle) }
+    every offer in result {
+      offer.supply.item.is_for_sale(catalog.listing, vehicle, within_days)
+    }
   }
 
   claim if succeeds {
     every offer in result {
-      wanted.has(offer.item.part)
-        or any number, _ in needs { not catalog.listing.supersedes(number, offer.item.part) }
+      wanted.has(offer.supply.item.part) or any number, _ in needs {
+        not catalog.listing.supersedes(number, offer.supply.item.part)
+      }
     }
   }
 
@@ -115,8 +168,8 @@ fn find_offers(
   for number in candidates {
     part = catalog.listing.parts[number]
     effort.look_up(part.contains.size)
-    stock = part.stock else continue
-    if stock.on_hand == 0 or not catalog.listing.fits(number, vehicle) { continue }
+    found = supplies(catalog.listing, vehicle, number, within_days)
+    if found.is_empty() { continue }
 
     // The needs alone may keep an old kit shut. Otherwise that depends on the rest of the set.
     is_openable = opens_kits and part.is_kit()
@@ -126,13 +179,8 @@ fn find_offers(
       and not part.contains.any((inner, _) => newer.has(inner) and needs.has(inner))
     if not may_open and not wanted.has(number) { continue }
 
-    offers.push(Offer {
-      item: Item { part: number, price: stock.price },
-      on_hand: stock.on_hand,
-      may_open,
-      pieces: if may_open { part.contains } else { Map.of_pairs([(number, 1)]) },
-      newer,
-    })
+    pieces: PartList = if may_open { part.contains } else { Map.of_pairs([(number, 1)]) }
+    for supply in take found { offers.push(Offer { supply, may_open, pieces, newer }) }
   }
 
   offers
@@ -158,39 +206,85 @@ fn pose(
   wanted: [PartNumber],
   offers: [Offer],
   substitutions: [Substitution],
-) -> Problem {
-  var rows = Map<PartNumber, Size>(), columns = List<Column>()
+) -> (Problem, KitColumns) {
+  var rows = Map<PartNumber, Size>()
   for row, number in wanted { rows[number] = row }
   most = most_needed(catalog, needs, offers, substitutions)
 
-  // Leaving out what could never be used keeps the search's bounds tight.
+  var problem = Problem { needs: wanted.map(number => needs.get(number) else 0), columns: [] }
+  var pools = Map<PartNumber, Pool>()
   for offer in offers {
-    var amounts = Map<Size, Int>(), useful = 0
-    for number, quantity in offer.pieces {
-      row = rows.get(number) else continue
-      needed = most[catalog.ranks[number]]
-      amounts[row] = min(quantity, needed)
-      useful = max(useful, needed.ceil_div(quantity))
+    if not offer.may_open or not offer.supply.item.is_ordered() { continue }
+    var drawn = item_column(catalog, offer, rows, most)
+    row = add_row(edit problem, 0, [])
+    drawn.amounts[row] = -1
+    pools[offer.supply.item.part] = Pool { row, drawn }
+  }
+
+  for offer in offers {
+    items = if pools.get(offer.supply.item.part) is some(pool) {
+      Column { cost: zero, limit: pool.drawn.limit, amounts: Map.of_pairs([(pool.row, 1)]) }
+    } else {
+      item_column(catalog, offer, rows, most)
     }
 
-    columns.push(Column {
-      cost: :small(offer.item.price.units),
-      limit: min(offer.on_hand, useful),
-      amounts,
-    })
+    problem.columns.push(in_packs(items, offer.supply))
   }
 
   for Substitution { part, by, .. } in substitutions {
     var amounts = Map.of_pairs(by.map((number, quantity) => (rows[number], -quantity)))
     amounts.increment(rows[part])
-    columns.push(Column { cost: zero, limit: most[catalog.ranks[part]], amounts })
+    problem.columns.push(Column { cost: zero, limit: most[catalog.ranks[part]], amounts })
   }
 
-  break_ties(edit columns, offers.map(offer => catalog.listing.parts[offer.item.part].is_kit()))
-  var problem = Problem { needs: wanted.map(number => needs.get(number) else 0), columns }
-  favor_whole_kits(edit problem, offers, substitutions)
-  keep_one_way(edit problem, offers, substitutions)
-  problem
+  break_ties(edit problem.columns, catalog.listing, offers)
+
+  var kit_columns = KitColumns()
+  for index, offer in offers {
+    if offer.may_open {
+      kit_columns[offer.supply.item.part] = KitColumn { offer: index, column: index }
+    }
+  }
+
+  for kit, pool in pools {
+    kit_columns[kit].column = problem.columns.size
+    problem.columns.push(pool.drawn)
+  }
+
+  favor_whole_kits(edit problem, offers, substitutions, kit_columns)
+  keep_one_way(edit problem, offers, substitutions, kit_columns)
+  (problem, kit_columns)
+}
+
+// What one item gives. Leaving out what could never be used keeps the search's bounds tight.
+fn item_column(
+  catalog: Catalog,
+  offer: Offer,
+  rows: Map<PartNumber, Size>,
+  most: Map<Int, Int>,
+) -> Column {
+  var amounts = Map<Size, Int>(), useful = 0
+  for number, quantity in offer.pieces {
+    row = rows.get(number) else continue
+    needed = most[catalog.ranks[number]]
+    amounts[row] = min(quantity, needed)
+    useful = max(useful, needed.ceil_div(quantity))
+  }
+
+  Column { cost: zero, limit: useful, amounts }
+}
+
+// A whole pack is paid for, though there may be no use for all of it.
+fn in_packs(take items: Column, supply: Supply) -> Column {
+  Supply { item, max_items, pack } = supply
+  Column { limit: useful, amounts, .. } = take items
+  var scaled = amounts
+  for _, edit amount in scaled { amount *= min(pack, useful) }
+  Column {
+    cost: :small(item.price.units * pack),
+    limit: min(max_items, useful).ceil_div(pack),
+    amounts: scaled,
+  }
 }
 
 // For each rank, a bound on how many of its parts a set could have any use for.
@@ -204,44 +298,59 @@ fn most_needed(
   for number, quantity in needs { most.get_or_insert(catalog.ranks[number], 0) += quantity }
 
   // Quantities multiply along a chain, but each part that's needed takes at least one real piece.
-  pieces_on_shelf = offers.sum(offer => offer.on_hand * offer.pieces.values().sum())
+  all_pieces = offers.sum(offer => offer.supply.max_items * offer.pieces.values().sum())
   for Substitution { part, reason, by } in substitutions {
     if reason is :interchange { continue }
     times = most[catalog.ranks[part]]
     for number, quantity in by {
       edit needed = most.get_or_insert(catalog.ranks[number], 0)
-      needed = min(needed + times * quantity, pieces_on_shelf)
+      needed = Int(min(needed + i128(times) * quantity, all_pieces))
     }
   }
 
   most
 }
 
-// Among sets of one price, this favors the fewest kits, and then the fewest items and
-// substitutions. Each weight exceeds all that the lesser ones could add up to.
-fn break_ties(edit columns: [Column], is_kit: [Bool]) {
-  kit_weight = Whole.small(1 + columns.sum(column => column.limit))
-  var cent_weight = kit_weight
-  for index in 0..is_kit.size {
-    if is_kit[index] {
-      cent_weight = cent_weight.plus(kit_weight.times(:small(columns[index].limit)))
+// Among sets of one price, this favors the fewest items ordered, then the fewest kits, and then the
+// fewest items and substitutions. Each weight exceeds all that the lesser ones could add up to.
+fn break_ties(edit columns: [Column], listing: Listing, offers: [Offer]) {
+  items = offers.map(offer => Int(offer.supply.pack))
+  measures = [
+    items + List.filled(columns.size - offers.size, 1),
+    offers.map(offer => if listing.parts[offer.supply.item.part].is_kit() {
+      Int(offer.supply.pack)
+    } else {
+      0
+    }),
+    offers.map(offer => if offer.supply.item.is_ordered() { Int(offer.supply.pack) } else { 0 }),
+  ]
+
+  var weight = one, ties = List.filled(columns.size, zero)
+  for counts in measures {
+    var most = 0
+    for index, count in counts {
+      ties[index] = ties[index].plus(weight.times(:small(count)))
+      most += count * columns[index].limit
     }
+
+    weight = weight.times(:small(most + 1))
   }
 
-  for index, edit column in columns {
-    column.cost = column.cost.times(cent_weight).plus(one)
-    if is_kit.get(index) == true { column.cost = column.cost.plus(kit_weight) }
-  }
+  for index, edit column in columns { column.cost = column.cost.times(weight).plus(ties[index]) }
 }
 
 // A kit that may be opened meets a need for its own number through the substitution of its
 // contents. But it's then sold whole, so that mustn't count against it in a tie. This moves the
 // substitution's cost to a new column, which is used only for the kits that are made up instead.
-fn favor_whole_kits(edit problem: Problem, offers: [Offer], substitutions: [Substitution]) {
-  kit_columns = columns_of_kits(offers)
+fn favor_whole_kits(
+  edit problem: Problem,
+  offers: [Offer],
+  substitutions: [Substitution],
+  kit_columns: KitColumns,
+) {
   for index, substitution in substitutions {
     if substitution.reason is not :kit_contents { continue }
-    kit_column = kit_columns.get(substitution.part) else continue
+    kit_column = kit_columns.get(substitution.part)?.column else continue
 
     row = add_row(edit problem, 0, [(kit_column, 1)])
     edit contents = problem.columns[offers.size + index]
@@ -254,16 +363,20 @@ fn favor_whole_kits(edit problem: Problem, offers: [Offer], substitutions: [Subs
 
 // Gives each old kit a choice: either it's opened, or the substitutions are used that could pass
 // its pieces off as a number that replaced it. A kit that only makes itself up counts as neither.
-fn keep_one_way(edit problem: Problem, offers: [Offer], substitutions: [Substitution]) {
-  kit_columns = columns_of_kits(offers)
+fn keep_one_way(
+  edit problem: Problem,
+  offers: [Offer],
+  substitutions: [Substitution],
+  kit_columns: KitColumns,
+) {
   var making_up = Map<PartNumber, Size>(), swapping_in = Map<PartNumber, List<Size>>()
   for index, Substitution { part, reason, by } in substitutions {
     if reason is :kit_contents { making_up[part] = index }
     for number, _ in by { swapping_in.get_or_insert(number, []).push(index) }
   }
 
-  for kit, kit_column in kit_columns {
-    Offer { pieces, newer, .. } = offers[kit_column]
+  for kit, KitColumn { offer, column: kit_column } in kit_columns {
+    Offer { pieces, newer, .. } = offers[offer]
     var rivals = Set.of(newer.filter_map(number => making_up.get(number)))
     for number, _ in pieces {
       if newer.has(number) and swapping_in.get(number) is some(found) { rivals.extend(found) }
@@ -284,20 +397,10 @@ fn keep_one_way(edit problem: Problem, offers: [Offer], substitutions: [Substitu
       rival_row = add_row(edit problem, -limit, [(is_opened, -limit), (offers.size + rival, -1)])
       Substitution { part, reason, .. } = substitutions[rival]
       if reason is :kit_contents and kit_columns.get(part) is some(whole) {
-        problem.columns[whole].amounts[rival_row] = 1
+        problem.columns[whole.column].amounts[rival_row] = 1
       }
     }
   }
-}
-
-// The column of each kit that may be opened.
-fn columns_of_kits(offers: [Offer]) -> Map<PartNumber, Size> {
-  var columns = Map<PartNumber, Size>()
-  for index, offer in offers {
-    if offer.may_open { columns[offer.item.part] = index }
-  }
-
-  columns
 }
 
 fn add_row(edit problem: Problem, need: Int, amounts: [(Size, Int)]) -> Size {
@@ -307,10 +410,15 @@ fn add_row(edit problem: Problem, need: Int, amounts: [(Size, Int)]) -> Size {
   row
 }
 
-fn set_from(uses: [Size], offers: [Offer], substitutions: [Substitution]) -> PartSet {
+fn set_from(
+  uses: [Size],
+  offers: [Offer],
+  substitutions: [Substitution],
+  kit_columns: KitColumns,
+) -> PartSet {
   claim every pick in result.picks {
     any offer in offers {
-      pick.item == offer.item and (offer.may_open or pick.opened == 0)
+      pick.item == offer.supply.item and (offer.may_open or pick.opened == 0)
     }
   }
 
@@ -318,27 +426,29 @@ fn set_from(uses: [Size], offers: [Offer], substitutions: [Substitution]) -> Par
     any substitution in substitutions { identical(swap.substitution, substitution) }
   }
 
-  var picks = Map<PartNumber, Pick>(), swaps = List<Swap>()
-  for index, offer in offers {
-    quantity = uses[index]
-    opened = if offer.may_open { quantity } else { 0 }
-    if quantity > 0 {
-      picks[offer.item.part] = Pick { item: offer.item, quantity, opened }
-    }
-  }
-
+  var to_open = Map.of_pairs(kit_columns.map((kit, found) => (copy kit, uses[found.column])))
+  var swaps = List<Swap>()
   for index, substitution in substitutions {
     var times = uses[offers.size + index]
 
     // A kit that would be opened just to make itself up stays whole.
-    if substitution.reason is :kit_contents and edit picks.get(substitution.part) is some(pick) {
-      whole = min(times, pick.opened)
-      pick.opened -= whole
+    if substitution.reason is :kit_contents and edit to_open.get(substitution.part) is some(left) {
+      whole = min(times, left)
+      left -= whole
       times -= whole
     }
 
     if times > 0 { swaps.push(Swap { substitution, times }) }
   }
 
-  PartSet { picks: picks.values(), swaps }
+  var picks = List<Pick>()
+  for index, offer in offers {
+    quantity = uses[index] * offer.supply.pack
+    if quantity == 0 { continue }
+    opened = if offer.may_open { min(quantity, to_open[offer.supply.item.part]) } else { 0 }
+    if opened > 0 { to_open[offer.supply.item.part] -= opened }
+    picks.push(Pick { item: offer.supply.item, quantity, opened })
+  }
+
+  PartSet { picks, swaps }
 }

@@ -158,3 +158,33 @@ test "quantities that multiply along a chain don't overflow" {
   expect look_up(listing, list("0*9999")) is none
   expect look_up(listing, list("9*100"))?.total() == 999_900_000_000
 }
+
+test "the rest of a pack of old kits stays shut, so the new kit may still be made up" {
+  var listing = Listing {}
+  listing.parts["A"] = stocked(9, 1000)
+  listing.parts["OLD"] = shop.orderable(replaced(stocked(0, 0, "A"), "NEW"), 100, 1, pack: 3)
+  listing.parts["NEW"] = stocked(0, 0, "A")
+  expect look_up(listing, list("OLD NEW"), within_days: 1)?.total() == 13.00
+}
+
+test "at most a million of a number are ordered, in whole packs" {
+  (pack, on_hand, total) = each((1, 0, "10000.00"), (3, 0, "none"), (3, 1, "10000.00"))
+  var listing = Listing {}
+  listing.parts["OLD"] = replaced(gone(), "NEW*1000")
+  listing.parts["NEW"] = shop.orderable(stocked(on_hand, 1), 1, 1, pack)
+  found = look_up(listing, list("OLD*1000"), within_days: 1)
+  expect (found?.total().text() else "none") == total
+  expect look_up(listing, list("OLD*1000 NEW"), within_days: 1) is none
+}
+
+test "a million each of many dear kits don't overflow" {
+  var listing = Listing {}, needs = PartList()
+  for index in 0..100 {
+    listing.parts["A{index}"] = stocked(0, 0)
+    listing.parts["KIT{index}"] = shop.orderable(stocked(0, 0, "A{index}"), 100_000_000, 1)
+    listing.parts["OLD{index}"] = replaced(gone(), "KIT{index}*1000")
+    needs["OLD{index}"] = 1000
+  }
+
+  expect look_up(listing, needs, within_days: 1)?.total() == 100_000_000_000_000
+}
