@@ -195,6 +195,32 @@ pub fn Clerk.short_numbers(edit self, needs: PartList) -> List<PartNumber> {
   needs.keys().filter(number => @best_score(Map.of_pairs([(number, needs[number])])) is none)
 }
 
+// A plan's day and score.
+pub type Rating = (Int, Score)
+
+// The first day with a set is the day of the soonest plan, and the first day with the lowest price
+// is that of the cheapest.
+pub fn Clerk.best_rating(
+  edit self,
+  needs: PartList,
+  within_days: Days?,
+  opens_kits: Bool = true,
+) -> Rating? {
+  var best: Rating? = none
+  for day in 0..=(within_days else longest_wait) {
+    score = @best_score(needs, opens_kits, day) else continue
+    if within_days is none { return (day, score) }
+    if best is some((_, earlier)) and earlier.cents <= score.cents { continue }
+    best = (day, score)
+  }
+
+  best
+}
+
+pub fn rating_of(listing: Listing, plan: PartSet) -> Rating {
+  (plan.ready_in_days(), score_of(listing, plan))
+}
+
 pub fn score_of(listing: Listing, set: PartSet) -> Score {
   kits = set.picks.filter(pick => listing.parts[pick.item.part].contains.size > 0)
   Score {
@@ -278,6 +304,10 @@ pub fn random_job(edit rng: random.Rng) -> (Clerk, PartList) {
   }
 
   (random_clerk(edit rng, kind), random_list(edit rng, kind.part_count, 3))
+}
+
+pub fn random_wait(edit rng: random.Rng) -> Days? {
+  if rng.below(3) == 0 { none } else { rng.below(longest_wait + 1) }
 }
 
 // Makes one lookup in each shop, and returns how many found a set.

@@ -18,6 +18,13 @@ pub data Swap { substitution: Substitution, times: Size }
 
 pub fn PartSet.total(self) -> Money { @picks.sum(pick => pick.item.price * pick.quantity) }
 
+pub fn PartSet.ready_in_days(self) -> Days {
+  claim every pick in @picks { pick.item.days <= result }
+  claim result == 0 or any pick in @picks { pick.item.days == result }
+
+  @picks.map(pick => pick.item.days).max() else 0
+}
+
 // How many of `number` the customer walks out with.
 pub spec fn PartSet.in_hand(self, listing: Listing, number: PartNumber) -> Int {
   @picks.sum(pick => count_in_pick(listing, pick, number))

@@ -5,7 +5,7 @@
 import ./catalog { Catalog, newer_ranks_lower }
 import ./cover
 import ./effort { Effort, TooComplex }
-import ./listing { Days, Listing, PartList, PartNumber, Quantity, Substitution }
+import ./listing { Days, Listing, PartList, PartNumber, Quantity, Substitution, max_days }
 import ./part_set { Item, PartSet, Pick, Swap }
 import ./simplex { Column, Problem }
 import ./vehicle { Vehicle }
@@ -67,10 +67,7 @@ pub fn cheapest_set(
     }
   }
 
-  starts = needs.keys().filter(number => {
-    scope is not :as_listed or on_hand(catalog.listing, vehicle, number) < needs[number]
-  })
-
+  starts = needs_to_follow(catalog.listing, vehicle, needs, scope)
   followed = catalog.reachable(starts, into_kits: true, edit effort)
   wanted = Set.of(needs.keys()).union(followed)
   prove every number in wanted {
@@ -103,6 +100,37 @@ pub fn cheapest_set(
   set
 }
 
+// The days, in order, on which something could arrive that a set in the scope might use.
+pub fn lead_times(
+  catalog: Catalog,
+  vehicle: Vehicle,
+  needs: PartList,
+  edit effort: Effort,
+  scope: Scope,
+) -> List<Days> fails TooComplex {
+  starts = needs_to_follow(catalog.listing, vehicle, needs, scope)
+  wanted = Set.of(needs.keys()).union(catalog.reachable(starts, into_kits: true, edit effort))
+  var days = Set<Days>()
+  for number in find_candidates(catalog, wanted, opens_kits: scope is :any_set, edit effort) {
+    for supply in supplies(catalog.listing, vehicle, number, max_days) {
+      if supply.item.is_ordered() { days.add(supply.item.days) }
+    }
+  }
+
+  days.keys().sorted()
+}
+
+fn needs_to_follow(
+  listing: Listing,
+  vehicle: Vehicle,
+  needs: PartList,
+  scope: Scope,
+) -> List<PartNumber> {
+  needs.keys().filter(number => {
+    scope is not :as_listed or on_hand(listing, vehicle, number) < needs[number]
+  })
+}
+
 fn on_hand(listing: Listing, vehicle: Vehicle, number: PartNumber) -> Int {
   stock = listing.parts[number].stock else return 0
   if listing.fits(number, vehicle) { stock.on_hand } else { 0 }
@@ -133,6 +161,25 @@ fn supplies(
   if found.is_empty() or listing.fits(number, vehicle) { found } else { [] }
 }
 
+// The wanted numbers, and the kits that could be opened for them.
+fn find_candidates(
+  catalog: Catalog,
+  wanted: Set<PartNumber>,
+  opens_kits: Bool,
+  edit effort: Effort,
+) -> Set<PartNumber> {
+  var candidates = copy wanted
+  if opens_kits {
+    for number in wanted {
+      kits = catalog.kits_with(number)
+      effort.look_up(kits.size)
+      candidates.extend(kits)
+    }
+  }
+
+  candidates
+}
+
 fn find_offers(
   catalog: Catalog,
   vehicle: Vehicle,
@@ -156,16 +203,8 @@ fn find_offers(
     }
   }
 
-  var candidates = copy wanted, offers = List<Offer>()
-  if opens_kits {
-    for number in wanted {
-      kits = catalog.kits_with(number)
-      effort.look_up(kits.size)
-      candidates.extend(kits)
-    }
-  }
-
-  for number in candidates {
+  var offers = List<Offer>()
+  for number in find_candidates(catalog, wanted, opens_kits, edit effort) {
     part = catalog.listing.parts[number]
     effort.look_up(part.contains.size)
     found = supplies(catalog.listing, vehicle, number, within_days)

@@ -1,0 +1,60 @@
+import random
+import ./listing { Listing }
+import ./model
+import ./shop { car, list, orderable, replaced, stocked }
+
+// Returns a plan's total and day, which it has to be sure of within these steps.
+fn summary(listing: Listing, needs: PartList, within_days: Days?, steps: Int = 1_000_000) -> Text? {
+  var effort = Effort { steps_left: steps }
+  plan = try best_plan(Catalog(listing), car, needs, within_days, edit effort)
+  expect not effort.was_cut_short
+  "{plan.total()} in {plan.ready_in_days()}"
+}
+
+test "a new kit isn't made up from an old kit's part and an ordered one" {
+  var listing = Listing {}
+  for number in ["A", "G"] { listing.parts[number] = stocked(0, 0) }
+  listing.parts["B"] = orderable(stocked(0, 0), 200, days: 1)
+  listing.parts["OLD"] = replaced(stocked(1, 1000, "A G"), "NEW")
+  listing.parts["NEW"] = orderable(stocked(0, 0, "A B"), 5000, days: 4)
+  expect summary(listing, list("NEW G"), none) == "60.00 in 4"
+  expect summary(listing, list("NEW G"), 3) is none
+}
+
+test "a list with a different wait for each day of the year takes few steps" {
+  var listing = Listing {}, needs = PartList()
+  for days in 1..=365 {
+    listing.parts["W{days}"] = replaced(stocked(0, 0), "P{days}")
+    listing.parts["P{days}"] = orderable(stocked(0, 0), 1000, days)
+    needs["W{days}"] = 1
+  }
+
+  expect summary(listing, needs, none) == "3650.00 in 365"
+  expect summary(listing, needs, 365) == "3650.00 in 365"
+  expect summary(listing, needs, 364) is none
+}
+
+test "of two plans at one price, the sooner wins, though it orders more items" {
+  var listing = Listing {}
+  listing.parts["OLD"] = replaced(orderable(stocked(0, 0), 1000, days: 9), "NEW")
+  listing.parts["NEW"] = orderable(stocked(0, 0), 100, days: 2, pack: 10)
+  expect summary(listing, list("OLD"), 30) == "10.00 in 2"
+}
+
+test "a plan is as good as the best that the clerk finds by trying every day" {
+  set_time_limit(120s)
+  var rng = random.new(8), orders = 0
+  for _ in 0..8000 {
+    var (clerk, needs) = model.random_job(edit rng)
+    catalog = Catalog(clerk.listing) catch :circular(_) { continue }
+    within_days = model.random_wait(edit rng)
+    var effort = Effort { steps_left: 1_000_000 }
+    found = best_plan(catalog, car, needs, within_days, edit effort)
+    expect not effort.was_cut_short
+    expect found.map(plan => model.rating_of(catalog.listing, plan))
+      == clerk.best_rating(needs, within_days)
+    if found is some(plan) and plan.ready_in_days() > 0 { orders += 1 }
+  }
+
+  expect orders > 700
+}
