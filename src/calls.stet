@@ -4,8 +4,9 @@ import tasks
 import server/listener
 import ./catalog { Catalog }
 import ./effort { Effort, TooComplex }
-import ./listing { PartList, PartNumber, Quantity }
+import ./listing { Days, PartList, PartNumber, Quantity }
 import ./part_set { PartSet }
+import ./planning
 import ./sourcing { Scope }
 import ./vehicle { Vehicle }
 
@@ -20,9 +21,15 @@ pub type Request =
   | identify_vehicle(vin: Text)
   | list_parts(vehicle: Input<Vehicle>, repair: Text)
   | find_set(vehicle: Input<Vehicle>, lists: List<Input<PartList>>)
+  | plan_order(vehicle: Input<Vehicle>, lists: List<Input<PartList>>, within_days: Days?)
   | malformed(Failure)  // A call that couldn't be read. It fails in its turn, like any other.
 
-pub type Answer = vehicle(Vehicle) | parts(PartList) | set(PartSet, is_cheapest: Bool)
+pub type Answer =
+  | vehicle(Vehicle)
+  | parts(PartList)
+  | set(PartSet, is_cheapest: Bool)
+  | plan(PartSet, is_best: Bool)
+
 pub type Answers = Map<Size, Answer>
 
 pub type Code =
@@ -36,11 +43,17 @@ pub type Code =
   | repair_does_not_apply
   | unknown_part
   | no_complete_set
+  | no_plan
   | too_complex
   | busy
 
 // `parts` has the numbers that are to blame, if any are.
 pub data Failure { code: Code, message: Text, parts: List<PartNumber> = [] }
+
+const too_complex = Failure {
+  code: :too_complex,
+  message: "there are too many choices, so ask for fewer parts",
+}
 
 pub type Outcome = answered(Answer) | failed(Failure)
 
@@ -48,7 +61,7 @@ pub spec fn Request.refers_to(self, call: Int) -> Bool {
   match self {
     :identify_vehicle(_) | :malformed(_) => false
     :list_parts(vehicle, _) => vehicle.used_call() == call
-    :find_set(vehicle, lists) => {
+    :find_set(vehicle, lists) | :plan_order(vehicle, lists, _) => {
       vehicle.used_call() == call or any list in lists { list.used_call() == call }
     }
   }
@@ -64,7 +77,7 @@ pub fn Request.references(self) -> List<Size> {
   match self {
     :identify_vehicle(_) | :malformed(_) => []
     :list_parts(vehicle, _) => vehicle.references()
-    :find_set(vehicle, lists) => {
+    :find_set(vehicle, lists) | :plan_order(vehicle, lists, _) => {
       Set.of(vehicle.references() + lists.flat_map(list => list.references())).keys()
     }
   }
@@ -137,20 +150,23 @@ pub fn answer(catalog: Catalog, request: Request, answers: Answers) -> Answer fa
     :identify_vehicle(vin) => :vehicle(identify_vehicle(catalog, vin))
     :list_parts(vehicle, repair) =>
       :parts(list_parts(catalog, vehicle_from(vehicle, answers), repair))
-    :find_set(vehicle, lists) => {
-      if listener.is_stopping() {
-        fail Failure { code: :busy, message: "the server is shutting down, so try again" }
-      }
-
-      found = tasks.limit_waits(search_timeout, () => cores.compute(() => {
-        find_set(catalog, vehicle_from(vehicle, answers), add_up(lists, answers))
-      }))
-
-      found
-        else fail Failure { code: :busy, message: "too many searches are waiting, so try again" }
-    }
+    :find_set(vehicle, lists) => run_search(() => {
+      find_set(catalog, vehicle_from(vehicle, answers), add_up(lists, answers))
+    })
+    :plan_order(vehicle, lists, within_days) => run_search(() => {
+      plan_order(catalog, vehicle_from(vehicle, answers), add_up(lists, answers), within_days)
+    })
     :malformed(failure) => fail failure
   }
+}
+
+fn run_search(search: pure fn() -> Answer fails Failure) -> Answer {
+  if listener.is_stopping() {
+    fail Failure { code: :busy, message: "the server is shutting down, so try again" }
+  }
+
+  tasks.limit_waits(search_timeout, () => cores.compute(search))
+    else fail Failure { code: :busy, message: "too many searches are waiting, so try again" }
 }
 
 spec fn vehicle_named(input: Input<Vehicle>, answers: Answers) -> Vehicle? {
@@ -239,6 +255,13 @@ fn list_parts(catalog: Catalog, vehicle: Vehicle, repair: Str) -> PartList {
   version.parts
 }
 
+fn check_known(catalog: Catalog, needs: PartList) {
+  unknown = needs.keys().filter(number => not catalog.listing.parts.has(number))
+  if not unknown.is_empty() {
+    fail Failure { code: :unknown_part, message: "these aren't in the catalog", parts: unknown }
+  }
+}
+
 fn find_set(
   catalog: Catalog,
   vehicle: Vehicle,
@@ -246,11 +269,7 @@ fn find_set(
   max_steps: Int = max_search_steps,
   spare_steps: Int = max_spare_steps,
 ) -> Answer {
-  unknown = needs.keys().filter(number => not catalog.listing.parts.has(number))
-  if not unknown.is_empty() {
-    fail Failure { code: :unknown_part, message: "these aren't in the catalog", parts: unknown }
-  }
-
+  check_known(catalog, needs)
   var effort = Effort { steps_left: max_steps, reserve: max_steps / 2 }
   found = sourcing.cheapest_set(catalog, vehicle, needs, edit effort) catch TooComplex(_) {
     return :set(fall_back(catalog, vehicle, needs, spare_steps), is_cheapest: false)
@@ -274,7 +293,7 @@ fn fall_back(catalog: Catalog, vehicle: Vehicle, needs: PartList, spare_steps: I
 
   failure = shortage(catalog, vehicle, needs, unused_steps: 0, spare_steps)
   if not failure.parts.is_empty() { fail failure }
-  fail Failure { code: :too_complex, message: "there are too many choices, so ask for fewer parts" }
+  fail too_complex
 }
 
 // Says which needs the shelf couldn't meet even one at a time. Each first gets an equal share of
@@ -313,4 +332,27 @@ fn shortage(
   }
 
   Failure { code: :no_complete_set, message, parts }
+}
+
+fn plan_order(
+  catalog: Catalog,
+  vehicle: Vehicle,
+  needs: PartList,
+  within_days: Days?,
+  max_steps: Int = max_search_steps,
+) -> Answer {
+  check_known(catalog, needs)
+  var effort = Effort { steps_left: max_steps, reserve: max_steps / 2 }
+  found = planning.best_plan(
+    catalog,
+    vehicle,
+    needs,
+    within_days,
+    edit effort,
+  ) catch TooComplex(_) {
+    fail too_complex
+  }
+
+  plan = found else fail Failure { code: :no_plan, message: "too little can be pulled or ordered" }
+  :plan(plan, is_best: not effort.was_cut_short)
 }

@@ -489,3 +489,122 @@ test "a shutdown ends in time, even if a terminal never reads its replies" with 
     expect since.exit_codes() == [0] and checkpoint().at - since.at < 15_000
   })
 }
+
+const scout_vin = "1RT0SMALL5K000003"
+
+fn plan_order(id: Str, vehicle: Str, lists: Str, within_days: Str = "") -> Text {
+  var args = json.object().raw("vehicle", vehicle).raw("parts", lists)
+  if not within_days.is_empty() { args = args.raw("within_days", within_days) }
+  call(id, "plan_order", args.finish())
+}
+
+// Identifies the vehicle, lists its pump repair, and returns the result or the error of a plan.
+fn plan_for(vin: Str, list: Str, within_days: Str = "", connection: Str = "terminal") -> Text {
+  lines = send(connection, batch_line("b", [
+    identify("car", vin),
+    list_parts("pump", `"@car"`, "water pump"),
+    plan_order("plan", `"@car"`, "[{list}]", within_days),
+  ]))
+  reply_to(lines, "plan")
+}
+
+fn in_words(best_plan: Str) -> Text {
+  plan = json.parse(best_plan)
+  expect plan.at("is_best").bool()
+  lists = ["pull", "order"].map(name => {
+    lines = plan.at(name).items().list()
+    words = lines.map(line => "{line.at("part").text()}*{line.at("quantity").int()}")
+    "{name} [{words.sorted().join(" ")}]"
+  })
+
+  "{lists.join(" ")} {total_of(best_plan)} in {plan.at("ready_in_days").int()}"
+}
+
+test "a job that has no set gets a plan, and a wrong call for one fails alone" with scenarios {
+  with_server(() => {
+    lines = send("a", batch_line("b", [
+      identify("car", scout_vin),
+      list_parts("job", `"@car"`, "water pump"),
+      find_set("set", `"@car"`, `["@job"]`),
+      plan_order("plan", `"@car"`, `["@job"]`),
+      identify("typo", "no such VIN"),
+      plan_order("lost", `"@typo"`, `["@job"]`),
+      plan_order("1", `"@car"`, `["@job"]`, "-1"),
+      plan_order("2", `"@car"`, `["@job"]`, "366"),
+      plan_order("3", `"@car"`, `["@job"]`, "1.5"),
+      plan_order("4", `"@car"`, `["@job"]`, `"2"`),
+    ]))
+
+    expect outcomes_in(lines)
+      == List.filled_by(4, index => "{index + 1} bad_call") + [
+        "car ok",
+        "job ok",
+        "lost dependency_failed",
+        "plan ok",
+        "set no_complete_set",
+        "typo unknown_vehicle",
+      ]
+    expect reply_to(lines, "plan")
+      == `{"total":46.20,"ready_in_days":3,"is_best":true,`
+        + `"pull":[{"part":"BT-8","name":"Bolt, M8 x 30","quantity":4,"price":0.80}],`
+        + `"order":[{"part":"WP-900","name":"Water pump","quantity":1,"price":43.00,"days":3}],`
+        + `"substitutions":[]}`
+  })
+}
+
+test "a plan's lists are checked as a set's are, and it isn't a vehicle or a list" with scenarios {
+  with_server(() => {
+    expect outcomes([
+      plan_order("a", early_car, `[]`),
+      plan_order("b", `"@a"`, `[]`),
+      plan_order("c", early_car, `["@a"]`),
+      find_set("d", early_car, `["@a"]`),
+      plan_order("e", early_car, `[{"XX-1":1}]`),
+      plan_order("f", early_car, `["@e"]`),
+      plan_order("g", early_car, `[{"BT-8":9999},{"BT-8":1}]`),
+      plan_order("h", early_car, `[]`, "1").replace("plan_order", "find_set"),
+    ])
+      == [
+        "a ok",
+        "b bad_reference",
+        "c bad_reference",
+        "d bad_reference",
+        "e unknown_part",
+        "f dependency_failed",
+        "g bad_call",
+        "h bad_call",
+      ]
+  })
+}
+
+test "a car on the lift gets the soonest plan, and one that can wait the cheapest" with scenarios {
+  from_shelf = "pull [BT-8*6 KT-1*1] order [] 78.80 in 0"
+  with_server(() => {
+    for within_days in ["", "null", "0", "4"] {
+      expect in_words(plan_for(early_vin, `"@pump"`, within_days)) == from_shelf
+    }
+
+    for (list, within_days, expected) in [
+      (`"@pump"`, "5", "pull [BT-8*6] order [KT-1*1] 72.80 in 5"),
+      (`{"WP-100":7}`, "", "pull [AD-40*3 KT-1*2 WP-400*3] order [AD-40*2 WP-400*2] 529.50 in 2"),
+      (`{"WP-100":7}`, "30", "pull [] order [KT-1*7] 476.00 in 5"),
+      (`{"AD-40":2}`, "9", "pull [AD-40*2] order [] 23.00 in 0"),
+      (`{"BT-8":210}`, "", "pull [BT-8*10] order [BT-8*200] 108.00 in 3"),
+      (`{"BT-8":220}`, "", "pull [] order [BT-8*225] 112.50 in 3"),
+    ] {
+      expect in_words(plan_for(early_vin, list, within_days)) == expected
+    }
+  })
+}
+
+test "terminals that plan at once each get their own plan, and reserve nothing" with scenarios {
+  with_server(() => {
+    jobs = [(later_vin, "1"), (later_vin, "1"), (early_vin, "365")]
+    plans = simulate(only: [], () => tasks.map_index(jobs.size, index => {
+      in_words(plan_for(jobs[index].0, `"@pump"`, jobs[index].1, connection: "{index}"))
+    }))
+
+    later = "pull [BT-8*6 FP-3510*1] order [WP-300*1] 59.05 in 1"
+    expect plans == [later, later, "pull [BT-8*6] order [KT-1*1] 72.80 in 5"]
+  })
+}

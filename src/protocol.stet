@@ -2,7 +2,7 @@
 import json { Json }
 import ./batch { Batch, Call }
 import ./calls { Code, Failure, Input, Outcome, Request }
-import ./listing { Listing, Money, PartList, PartNumber, Reason, Substitution }
+import ./listing { Days, Listing, Money, PartList, PartNumber, Reason, Substitution, max_days }
 import ./part_set { PartSet, Pick, Swap }
 import ./vehicle { Vehicle }
 
@@ -23,7 +23,24 @@ data SetReply is Json {
   substitutions: List<SwapReply>,
 }
 
-data PickReply { part: PartNumber, name: Text, quantity: Int, price: Money, contains: PartList? }
+data PlanReply is Json {
+  total: Money,
+  ready_in_days: Int,
+  is_best: Bool,
+  pull: List<PickReply>,
+  order: List<PickReply>,
+  substitutions: List<SwapReply>,
+}
+
+data PickReply {
+  part: PartNumber,
+  name: Text,
+  quantity: Int,
+  price: Money,
+  days: Int?,  // only if it's ordered
+  contains: PartList?,
+}
+
 data SwapReply { part: PartNumber, quantity: Int, reason: Reason, by: PartList }
 
 // Fails only if the replies couldn't be addressed. Any other mistake in a call belongs to that call
@@ -69,11 +86,12 @@ fn read_request(call: json.Node, earlier: [Call]) -> Request {
   }
 
   // Each "@id" stands for the call that has that id, and no list is left out.
-  claim if succeeds and result is :list_parts(vehicle, _) | :find_set(vehicle, _) {
+  claim if succeeds
+      and result is :list_parts(vehicle, _) | :find_set(vehicle, _) | :plan_order(vehicle, _, _) {
     is_named_by(vehicle.used_call(), call.at("args").at("vehicle"), earlier)
   }
 
-  claim if succeeds and result is :find_set(_, lists) {
+  claim if succeeds and result is :find_set(_, lists) | :plan_order(_, lists, _) {
     nodes = call.at("args").at("parts").items().list()
     lists.size == nodes.size
       and every at, list in lists { is_named_by(list.used_call(), nodes[at], earlier) }
@@ -96,11 +114,20 @@ fn read_request(call: json.Node, earlier: [Call]) -> Request {
     "find_set" => {
       args.deny_unknown_names(["vehicle", "parts"])
       vehicle = read_input<Vehicle>(args.at("vehicle"), earlier)
-      lists = args.at("parts").items().list().map(list => read_input<PartList>(list, earlier))
-      :find_set(vehicle, lists)
+      :find_set(vehicle, read_lists(args.at("parts"), earlier))
+    }
+    "plan_order" => {
+      args.deny_unknown_names(["vehicle", "parts", "within_days"])
+      vehicle = read_input<Vehicle>(args.at("vehicle"), earlier)
+      within_days = args.at("within_days").opt_int(0, max_days).map(days => Days(days))
+      :plan_order(vehicle, read_lists(args.at("parts"), earlier), within_days)
     }
     else => fail Failure { code: :unknown_method, message: "there is no method {method}" }
   }
+}
+
+fn read_lists(node: json.Node, earlier: [Call]) -> List<Input<PartList>> {
+  node.items().list().map(list => read_input<PartList>(list, earlier))
 }
 
 spec fn is_named_by(used_call: Size?, node: json.Node, earlier: [Call]) -> Bool {
@@ -135,6 +162,13 @@ pub fn reply_line(listing: Listing, batch: Batch, call: Size, outcome: Outcome) 
         and reply.result.is_cheapest == is_cheapest
         and reply.result.describes(listing, set)
     }
+    :answered(:plan(plan, is_best)) => {
+      json.try_decode<Reply<PlanReply>>(result) is some(reply)
+        and reply.batch == batch.id
+        and reply.id == batch.calls[call].id
+        and reply.result.is_best == is_best
+        and reply.result.describes(listing, plan)
+    }
     :failed(failure) => {
       json.try_decode<ErrorReply>(result) is some(reply)
         and reply.batch == batch.id
@@ -150,6 +184,9 @@ pub fn reply_line(listing: Listing, batch: Batch, call: Size, outcome: Outcome) 
     :answered(:parts(parts)) => json.encode(Reply { batch: batch.id, id, result: parts })
     :answered(:set(set, is_cheapest)) => {
       json.encode(Reply { batch: batch.id, id, result: set_reply(listing, set, is_cheapest) })
+    }
+    :answered(:plan(plan, is_best)) => {
+      json.encode(Reply { batch: batch.id, id, result: plan_reply(listing, plan, is_best) })
     }
     :failed(Failure { code, message, parts }) => {
       error = Refusal { code, message, parts: if parts.is_empty() { none } else { parts } }
@@ -168,10 +205,26 @@ spec fn SetReply.describes(self, listing: Listing, set: PartSet) -> Bool {
     and @total.units == set.picks.sum(pick => pick.item.price.units * pick.quantity)
 }
 
+spec fn PlanReply.describes(self, listing: Listing, plan: PartSet) -> Bool {
+  pulled = plan.picks.filter(pick => not pick.item.is_ordered())
+  ordered = plan.picks.filter(pick => pick.item.is_ordered())
+  @pull.size == pulled.size
+    and every at, pick in pulled { @pull[at].describes(listing, pick) }
+    and @order.size == ordered.size
+    and every at, pick in ordered { @order[at].describes(listing, pick) }
+    and every line in @pull { line.days is none }
+    and every line in @order { line.days is some(days) and days <= @ready_in_days }
+    and (@ready_in_days == 0 or any pick in plan.picks { pick.item.days == @ready_in_days })
+    and @substitutions.size == plan.swaps.size
+    and every at, swap in plan.swaps { @substitutions[at].describes(swap) }
+    and @total.units == plan.picks.sum(pick => pick.item.price.units * pick.quantity)
+}
+
 spec fn PickReply.describes(self, listing: Listing, pick: Pick) -> Bool {
   @part == pick.item.part
     and @quantity == pick.quantity
     and @price == pick.item.price
+    and (@days else 0) == pick.item.days
     and listing.parts.get(@part) is some(listed)
     and @name == listed.name
     and if @contains is some(contents) {
@@ -189,23 +242,40 @@ spec fn SwapReply.describes(self, swap: Swap) -> Bool {
 fn set_reply(listing: Listing, set: PartSet, is_cheapest: Bool) -> SetReply {
   claim result.describes(listing, set) and result.is_cheapest == is_cheapest
 
-  parts = set.picks.map(pick => {
-    part = listing.parts[pick.item.part]
-    PickReply {
-      part: pick.item.part,
-      name: part.name,
-      quantity: pick.quantity,
-      price: pick.item.price,
-      contains: if part.is_kit() { part.contains } else { none },
-    }
-  })
+  parts = set.picks.map(pick => pick_reply(listing, pick))
+  SetReply { total: set.total(), is_cheapest, parts, substitutions: set.swaps.map(swap_reply) }
+}
 
-  substitutions = set.swaps.map(swap => {
-    Substitution { part, reason, by } = swap.substitution
-    SwapReply { part, quantity: swap.times, reason, by }
-  })
+fn plan_reply(listing: Listing, plan: PartSet, is_best: Bool) -> PlanReply {
+  claim result.describes(listing, plan) and result.is_best == is_best
 
-  SetReply { total: set.total(), is_cheapest, parts, substitutions }
+  pulled = plan.picks.filter(pick => not pick.item.is_ordered())
+  ordered = plan.picks.filter(pick => pick.item.is_ordered())
+  PlanReply {
+    total: plan.total(),
+    ready_in_days: plan.ready_in_days(),
+    is_best,
+    pull: pulled.map(pick => pick_reply(listing, pick)),
+    order: ordered.map(pick => pick_reply(listing, pick)),
+    substitutions: plan.swaps.map(swap_reply),
+  }
+}
+
+fn pick_reply(listing: Listing, pick: Pick) -> PickReply {
+  part = listing.parts[pick.item.part]
+  PickReply {
+    part: pick.item.part,
+    name: part.name,
+    quantity: pick.quantity,
+    price: pick.item.price,
+    days: if pick.item.is_ordered() { pick.item.days } else { none },
+    contains: if part.is_kit() { part.contains } else { none },
+  }
+}
+
+fn swap_reply(swap: Swap) -> SwapReply {
+  Substitution { part, reason, by } = swap.substitution
+  SwapReply { part, quantity: swap.times, reason, by }
 }
 
 pub fn done_line(batch: Batch) -> Text {
