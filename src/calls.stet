@@ -4,9 +4,9 @@ import tasks
 import server/listener
 import ./catalog { Catalog }
 import ./effort { Effort, TooComplex }
-import ./listing { Days, PartList, PartNumber, Quantity }
+import ./listing { Days, PartList, PartNumber, Quantity, max_days }
 import ./part_set { PartSet }
-import ./planning
+import ./planning { Obstacle }
 import ./sourcing { Scope }
 import ./vehicle { Vehicle }
 
@@ -47,8 +47,13 @@ pub type Code =
   | too_complex
   | busy
 
-// `parts` has the numbers that are to blame, if any are.
-pub data Failure { code: Code, message: Text, parts: List<PartNumber> = [] }
+// `parts` has the numbers that are to blame, if any are. Only `no_plan` gives `reasons` for them.
+pub data Failure {
+  code: Code,
+  message: Text,
+  parts: List<PartNumber> = [],
+  reasons: Map<PartNumber, Obstacle> = Map(),
+}
 
 const too_complex = Failure {
   code: :too_complex,
@@ -296,9 +301,7 @@ fn fall_back(catalog: Catalog, vehicle: Vehicle, needs: PartList, spare_steps: I
   fail too_complex
 }
 
-// Says which needs the shelf couldn't meet even one at a time. Each first gets an equal share of
-// the spare steps, so that a slow one can't hide the rest. The slow ones then take turns with any
-// steps that the search left unused.
+// Says which needs the shelf couldn't meet even one at a time.
 fn shortage(
   catalog: Catalog,
   vehicle: Vehicle,
@@ -306,32 +309,50 @@ fn shortage(
   unused_steps: Int,
   spare_steps: Int,
 ) -> Failure {
-  var is_short = Map<PartNumber, Bool>()
+  is_short = look_at_each(needs, unused_steps, spare_steps, (number, effort) => {
+    alone = Map.of_pairs([(number, needs[number])])
+    sourcing.cheapest_set(catalog, vehicle, alone, edit effort) is none
+  })
+
+  parts = needs.keys().filter(number => is_short.get(number) == true)
+  message = caveat(parts, is_whole: is_short.size == needs.size)
+    else "the shelf has too little that fits for these"
+  Failure { code: :no_complete_set, message, parts }
+}
+
+// What a failure has to say if the blamed numbers don't explain it.
+fn caveat(blamed: [PartNumber], is_whole: Bool) -> Text? {
+  if not is_whole { return "other parts may be short as well" }
+  if blamed.is_empty() {
+    return "each part can be had alone, but not all of them together"
+  }
+
+  none
+}
+
+// Returns what `look` finds for each number, unless it runs out of steps. Each first gets an equal
+// share of the spare steps, so that a slow one can't hide the rest. The slow ones then take turns
+// with any steps that the search left unused.
+fn look_at_each<T>(
+  needs: PartList,
+  unused_steps: Int,
+  spare_steps: Int,
+  look: fn(PartNumber, edit Effort) -> T fails TooComplex,
+) -> Map<PartNumber, T> {
+  var found = Map<PartNumber, T>()
   for (all_steps, shares) in [(spare_steps, needs.size), (unused_steps, 1)] {
     var steps_left = all_steps
-    for number, quantity in needs {
-      if is_short.has(number) { continue }
+    for number, _ in needs {
+      if found.has(number) { continue }
       steps = min(all_steps / shares, steps_left)
-      alone = Map.of_pairs([(number, quantity)])
       var effort = Effort { steps_left: steps, reserve: steps }  // Any set will do.
-      {
-        is_short[number] = sourcing.cheapest_set(catalog, vehicle, alone, edit effort) is none
-      } catch TooComplex(_) {}
+      { found[number] = look(number, edit effort) } catch TooComplex(_) {}
 
       steps_left -= steps - effort.steps_left
     }
   }
 
-  parts = needs.keys().filter(number => is_short.get(number) == true)
-  message = if is_short.size < needs.size {
-    "other parts may be short as well"
-  } else if parts.is_empty() {
-    "each part can be had alone, but not all of them together"
-  } else {
-    "the shelf has too little that fits for these"
-  }
-
-  Failure { code: :no_complete_set, message, parts }
+  found
 }
 
 fn plan_order(
@@ -340,6 +361,7 @@ fn plan_order(
   needs: PartList,
   within_days: Days?,
   max_steps: Int = max_search_steps,
+  spare_steps: Int = max_spare_steps,
 ) -> Answer {
   check_known(catalog, needs)
   var effort = Effort { steps_left: max_steps, reserve: max_steps / 2 }
@@ -353,6 +375,38 @@ fn plan_order(
     fail too_complex
   }
 
-  plan = found else fail Failure { code: :no_plan, message: "too little can be pulled or ordered" }
+  plan = found else fail no_plan(
+    catalog,
+    vehicle,
+    needs,
+    within_days else max_days,
+    effort.steps_left,
+    spare_steps,
+  )
   :plan(plan, is_best: not effort.was_cut_short)
+}
+
+// Says which needs have no plan even one at a time, and why.
+fn no_plan(
+  catalog: Catalog,
+  vehicle: Vehicle,
+  needs: PartList,
+  days: Days,
+  unused_steps: Int,
+  spare_steps: Int,
+) -> Failure {
+  obstacles = look_at_each<Obstacle?>(needs, unused_steps, spare_steps, (number, effort) => {
+    if planning.has_plan(catalog, vehicle, number, needs[number], days, edit effort) { return none }
+    planning.find_obstacle(catalog, vehicle, number, needs[number], days, edit effort)
+  })
+
+  var reasons = Map<PartNumber, Obstacle>()
+  for number, _ in needs {
+    if obstacles.get(number) is some(some(obstacle)) { reasons[number] = obstacle }
+  }
+
+  parts = reasons.keys()
+  message = caveat(parts, is_whole: obstacles.size == needs.size)
+    else "too little that fits can be pulled or ordered in time for these"
+  Failure { code: :no_plan, message, parts, reasons }
 }

@@ -105,6 +105,7 @@ test "looking through kits that don't fit uses up steps too" {
     code: :no_complete_set,
     message: "other parts may be short as well",
     parts: ["MISSING"],
+    reasons: _,
   }
 }
 
@@ -327,4 +328,38 @@ test "a number that's been seen to be short isn't lost to a long look at another
     limits: limits,
     () => summary(() => find_set(catalog, car, needs, 1_000_000)),
   ) == "no_complete_set [MISSING]"
+}
+
+test "when there's no plan, the numbers to blame and their reasons are the clerk's" {
+  set_time_limit(120s)
+  var rng = random.new(9), counts = Map<Obstacle, Int>()
+  for _ in 0..8000 {
+    var (clerk, needs) = model.random_job(edit rng)
+    catalog = Catalog(clerk.listing) catch :circular(_) { continue }
+    within_days = model.random_wait(edit rng)
+    _ = plan_order(catalog, car, needs, within_days) catch failure {
+      expected = clerk.obstacles(needs, within_days)
+      expect failure.code == :no_plan
+      expect failure.parts == expected.keys() and failure.reasons == expected
+      for _, obstacle in expected { counts.increment(obstacle) }
+    }
+  }
+
+  expect Obstacle.all.all(obstacle => counts[obstacle] > 100)
+}
+
+test "a part that fits is only unavailable, though it would take more than any shelf could hold" {
+  var listing = Listing {}
+  for link in 0..10 {
+    listing.parts["{link}"] = replaced(Part { name: "gone" }, "{link + 1}*9999")
+  }
+
+  listing.parts["10"] = shop.orderable(stocked(0, 0), 1, days: 1)
+  catalog = Catalog(listing)
+  _ = plan_order(catalog, car, list("0"), 0) catch failure {
+    expect failure.reasons.values() == [:unavailable]
+    return
+  }
+
+  panic("it had a plan")
 }

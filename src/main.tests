@@ -608,3 +608,24 @@ test "terminals that plan at once each get their own plan, and reserve nothing" 
     expect plans == [later, later, "pull [BT-8*6] order [KT-1*1] 72.80 in 5"]
   })
 }
+
+test "when there's no plan, each number that has none by itself is blamed, with its reason"
+    with scenarios {
+  (vin, list, within_days, parts, reasons) = each(
+    (
+      scout_vin,
+      `{"WP-100":1,"WP-900":1,"BT-8":4}`,
+      "2",
+      `["WP-100","WP-900"]`,
+      `{"WP-100":"nothing_fits","WP-900":"too_late"}`,
+    ),
+    (early_vin, `{"TH-20":6}`, "", `["TH-20"]`, `{"TH-20":"unavailable"}`),
+    (early_vin, `{"WP-100":4,"WP-400":3}`, "1", "", ""),
+  )
+  with_server(() => {
+    error = json.parse(plan_for(vin, list, within_days))
+    expect error.at("code").text() == "no_plan"
+    expect (error.root().get("parts")?.json() else "") == parts
+    expect (error.root().get("reasons")?.json() else "") == reasons
+  })
+}

@@ -4,6 +4,7 @@ import ./calls { Answers }
 import ./catalog { Catalog }
 import ./listing { Days, Listing, Part, PartList, PartNumber }
 import ./part_set { PartSet }
+import ./planning { Obstacle }
 import ./shop { for_another_engine, for_later_builds, stocked }
 
 // `tried` has the numbers that this piece has already been, so that interchanges don't loop.
@@ -215,6 +216,28 @@ pub fn Clerk.best_rating(
   }
 
   best
+}
+
+pub fn Clerk.obstacles(
+  edit self,
+  needs: PartList,
+  within_days: Days?,
+) -> Map<PartNumber, Obstacle> {
+  var endless = copy self, found = Map<PartNumber, Obstacle>()
+  for _, edit part in endless.listing.parts { part.stock = stocked(1_000_000, 1).stock }
+  for number, quantity in needs {
+    alone = Map.of_pairs([(number, quantity)])
+    if @best_score(alone, within_days: within_days else longest_wait) is not none { continue }
+    found[number] = if @best_score(alone, within_days: longest_wait) is not none {
+      :too_late
+    } else if endless.best_score(alone) is none {
+      :nothing_fits
+    } else {
+      :unavailable
+    }
+  }
+
+  found
 }
 
 pub fn rating_of(listing: Listing, plan: PartSet) -> Rating {

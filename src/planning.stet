@@ -4,10 +4,13 @@
 // by halving the list of days on which something could arrive.
 import ./catalog { Catalog }
 import ./effort { Effort, TooComplex }
-import ./listing { Days, PartList, max_days }
+import ./listing { Days, PartList, PartNumber, Quantity, max_days }
 import ./part_set { PartSet }
 import ./sourcing { Scope }
 import ./vehicle { Vehicle }
+
+// Why a number has no plan.
+pub type Obstacle = too_late | nothing_fits | unavailable
 
 // Returns none if no plan in the scope is ready in time. If it has to settle for a plan that may
 // not be the best, it sets `effort.was_cut_short`.
@@ -93,4 +96,52 @@ fn cheapest_plan(
   }
 
   best
+}
+
+// Whether there's a plan for this number alone.
+pub fn has_plan(
+  catalog: Catalog,
+  vehicle: Vehicle,
+  number: PartNumber,
+  quantity: Quantity,
+  within_days: Days,
+  edit effort: Effort,
+) -> Bool fails TooComplex {
+  alone = Map.of_pairs([(number, quantity)])
+  sourcing.count_available(catalog.listing, vehicle, number, within_days) >= quantity
+    or sourcing.cheapest_set(catalog, vehicle, alone, edit effort, :any_set, within_days)
+      is not none
+}
+
+// For a number that has no plan within these days.
+pub fn find_obstacle(
+  catalog: Catalog,
+  vehicle: Vehicle,
+  number: PartNumber,
+  quantity: Quantity,
+  within_days: Days,
+  edit effort: Effort,
+) -> Obstacle fails TooComplex {
+  if not could_fit(catalog, vehicle, number, edit effort) { return :nothing_fits }
+  is_late =
+    within_days < max_days and has_plan(catalog, vehicle, number, quantity, max_days, edit effort)
+  if is_late { :too_late } else { :unavailable }
+}
+
+// Whether `number` could be had from a shelf with no end of every part. No kit need be opened
+// there, since a kit fits only if its parts do. Numbers that interchange share a rank, and so an
+// answer.
+fn could_fit(catalog: Catalog, vehicle: Vehicle, number: PartNumber, edit effort: Effort) -> Bool {
+  reached = catalog.reachable([number], into_kits: true, edit effort)
+  var met_ranks = Set<Int>()
+  for next in reached.keys().sorted_by(next => catalog.ranks[next]) {
+    is_met = catalog.listing.fits(next, vehicle)
+      or catalog.substitutions(next).any(substitution => {
+        substitution.by.all((other, _) => met_ranks.has(catalog.ranks[other]))
+      })
+
+    if is_met { met_ranks.add(catalog.ranks[next]) }
+  }
+
+  met_ranks.has(catalog.ranks[number])
 }

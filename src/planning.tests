@@ -1,4 +1,5 @@
 import random
+import ./calls { Answers }
 import ./listing { Listing }
 import ./model
 import ./shop { car, list, orderable, replaced, stocked }
@@ -11,6 +12,16 @@ fn summary(listing: Listing, needs: PartList, within_days: Days?, steps: Int = 1
   "{plan.total()} in {plan.ready_in_days()}"
 }
 
+fn blamed(listing: Listing, needs: PartList, within_days: Days) -> List<Text> {
+  catalog = Catalog(listing)
+  request = calls.Request.plan_order(:given(car), [:given(needs)], within_days)
+  _ = calls.answer(catalog, request, Answers()) catch failure {
+    return failure.reasons.map((number, obstacle) => "{number} {obstacle.name}")
+  }
+
+  []
+}
+
 test "a new kit isn't made up from an old kit's part and an ordered one" {
   var listing = Listing {}
   for number in ["A", "G"] { listing.parts[number] = stocked(0, 0) }
@@ -19,6 +30,7 @@ test "a new kit isn't made up from an old kit's part and an ordered one" {
   listing.parts["NEW"] = orderable(stocked(0, 0, "A B"), 5000, days: 4)
   expect summary(listing, list("NEW G"), none) == "60.00 in 4"
   expect summary(listing, list("NEW G"), 3) is none
+  expect blamed(listing, list("NEW G"), 3) == ["NEW too_late"]
 }
 
 test "a list with a different wait for each day of the year takes few steps" {
@@ -32,6 +44,7 @@ test "a list with a different wait for each day of the year takes few steps" {
   expect summary(listing, needs, none) == "3650.00 in 365"
   expect summary(listing, needs, 365) == "3650.00 in 365"
   expect summary(listing, needs, 364) is none
+  expect blamed(listing, needs, 364) == ["W365 too_late"]
 }
 
 test "of two plans at one price, the sooner wins, though it orders more items" {

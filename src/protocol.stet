@@ -4,6 +4,7 @@ import ./batch { Batch, Call }
 import ./calls { Code, Failure, Input, Outcome, Request }
 import ./listing { Days, Listing, Money, PartList, PartNumber, Reason, Substitution, max_days }
 import ./part_set { PartSet, Pick, Swap }
+import ./planning { Obstacle }
 import ./vehicle { Vehicle }
 
 pub const max_line_size = 256 << 10
@@ -14,7 +15,13 @@ data Reply<T> { batch: Text, id: Text, result: T }
 Reply<T: Json + Owned> is Json
 
 data ErrorReply is Json { batch: Text, id: Text, error: Refusal }
-data Refusal { code: Code, message: Text, parts: List<PartNumber>? }
+
+data Refusal {
+  code: Code,
+  message: Text,
+  parts: List<PartNumber>?,
+  reasons: Map<PartNumber, Obstacle>?,
+}
 
 data SetReply is Json {
   total: Money,
@@ -175,6 +182,11 @@ pub fn reply_line(listing: Listing, batch: Batch, call: Size, outcome: Outcome) 
         and reply.id == batch.calls[call].id
         and reply.error.code == failure.code
         and (reply.error.parts else []) == failure.parts
+        and if reply.error.reasons is some(reasons) {
+          reasons == failure.reasons
+        } else {
+          failure.reasons.size == 0
+        }
     }
   }
 
@@ -188,8 +200,14 @@ pub fn reply_line(listing: Listing, batch: Batch, call: Size, outcome: Outcome) 
     :answered(:plan(plan, is_best)) => {
       json.encode(Reply { batch: batch.id, id, result: plan_reply(listing, plan, is_best) })
     }
-    :failed(Failure { code, message, parts }) => {
-      error = Refusal { code, message, parts: if parts.is_empty() { none } else { parts } }
+    :failed(Failure { code, message, parts, reasons }) => {
+      error = Refusal {
+        code,
+        message,
+        parts: if parts.is_empty() { none } else { parts },
+        reasons: if reasons.is_empty() { none } else { reasons },
+      }
+
       json.encode(ErrorReply { batch: batch.id, id, error })
     }
   }

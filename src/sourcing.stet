@@ -127,13 +127,18 @@ fn needs_to_follow(
   scope: Scope,
 ) -> List<PartNumber> {
   needs.keys().filter(number => {
-    scope is not :as_listed or on_hand(listing, vehicle, number) < needs[number]
+    scope is not :as_listed or count_available(listing, vehicle, number, 0) < needs[number]
   })
 }
 
-fn on_hand(listing: Listing, vehicle: Vehicle, number: PartNumber) -> Int {
-  stock = listing.parts[number].stock else return 0
-  if listing.fits(number, vehicle) { stock.on_hand } else { 0 }
+// How many of this very number can be pulled or ordered in time.
+pub fn count_available(
+  listing: Listing,
+  vehicle: Vehicle,
+  number: PartNumber,
+  within_days: Days,
+) -> Int {
+  supplies(listing, vehicle, number, within_days).sum(supply => supply.max_items)
 }
 
 // The ways to get `number` in time, if it fits.
