@@ -287,7 +287,7 @@ fn find_set(
 // For a search that ran out of steps. That no narrower search finds a set doesn't show that there's
 // none, but a number that's short by itself does.
 fn fall_back(catalog: Catalog, vehicle: Vehicle, needs: PartList, spare_steps: Int) -> PartSet {
-  for scope in [Scope.kits_shut, Scope.as_listed] {
+  for scope in [Scope.kits_shut, Scope.as_listed(0)] {
     var effort = Effort { steps_left: spare_steps, reserve: spare_steps / 2 }
     found = sourcing.cheapest_set(catalog, vehicle, needs, edit effort, scope) catch TooComplex(_) {
       continue
@@ -365,48 +365,77 @@ fn plan_order(
 ) -> Answer {
   check_known(catalog, needs)
   var effort = Effort { steps_left: max_steps, reserve: max_steps / 2 }
-  found = planning.best_plan(
-    catalog,
-    vehicle,
-    needs,
-    within_days,
-    edit effort,
-  ) catch TooComplex(_) {
-    fail too_complex
+  plan = planning.best_plan(catalog, vehicle, needs, within_days, edit effort) catch TooComplex(_) {
+    fallback = fall_back_on_plan(catalog, vehicle, needs, within_days, spare_steps)
+    return :plan(fallback, is_best: false)
   }
 
-  plan = found else fail no_plan(
-    catalog,
-    vehicle,
-    needs,
-    within_days else max_days,
-    effort.steps_left,
-    spare_steps,
-  )
-  :plan(plan, is_best: not effort.was_cut_short)
+  if plan is some(best) { return :plan(best, is_best: not effort.was_cut_short) }
+  days = within_days else max_days
+  fail no_plan(needs, find_verdicts(catalog, vehicle, needs, days, effort.steps_left, spare_steps))
 }
 
-// Says which needs have no plan even one at a time, and why.
-fn no_plan(
+// Like `fall_back`, but its last resort is to take the numbers that can be ordered as listed too.
+fn fall_back_on_plan(
+  catalog: Catalog,
+  vehicle: Vehicle,
+  needs: PartList,
+  within_days: Days?,
+  spare_steps: Int,
+) -> PartSet {
+  days = within_days else max_days
+  var scopes: List<Scope> = [:kits_shut, :as_listed(0)]
+  scopes.push_unique(:as_listed(days))
+  for scope in scopes {
+    // With nothing to follow, each line takes a few steps, and no list may be too long for that.
+    is_plain = sourcing.needs_to_follow(catalog.listing, vehicle, needs, scope).is_empty()
+    steps_left = if is_plain { Int.max_value() } else { spare_steps }
+    var effort = Effort { steps_left, reserve: spare_steps / 2 }
+    {
+      return planning.best_plan(catalog, vehicle, needs, within_days, edit effort, scope) else break
+    } catch TooComplex(_) {}
+  }
+
+  verdicts = find_verdicts(catalog, vehicle, needs, days, unused_steps: 0, spare_steps)
+  fail if verdicts.is_any_short { no_plan(needs, verdicts) } else { too_complex }
+}
+
+// What's known of a list's numbers, each taken alone.
+data Verdicts {
+  obstacles: Map<PartNumber, Obstacle?>,  // A number with a plan has none.
+  // This counts a number even if there were no steps left to find its obstacle.
+  is_any_short: Bool,
+}
+
+fn find_verdicts(
   catalog: Catalog,
   vehicle: Vehicle,
   needs: PartList,
   days: Days,
   unused_steps: Int,
   spare_steps: Int,
-) -> Failure {
+) -> Verdicts {
+  var short = Set<PartNumber>()
   obstacles = look_at_each<Obstacle?>(needs, unused_steps, spare_steps, (number, effort) => {
-    if planning.has_plan(catalog, vehicle, number, needs[number], days, edit effort) { return none }
-    planning.find_obstacle(catalog, vehicle, number, needs[number], days, edit effort)
+    quantity = needs[number]
+    has_plan = not short.has(number)
+      and planning.has_plan(catalog, vehicle, number, quantity, days, edit effort)
+    if has_plan { return none }
+    short.add(number)
+    planning.find_obstacle(catalog, vehicle, number, quantity, days, edit effort)
   })
 
+  Verdicts { obstacles, is_any_short: not short.is_empty() }
+}
+
+fn no_plan(needs: PartList, verdicts: Verdicts) -> Failure {
   var reasons = Map<PartNumber, Obstacle>()
   for number, _ in needs {
-    if obstacles.get(number) is some(some(obstacle)) { reasons[number] = obstacle }
+    if verdicts.obstacles.get(number) is some(some(obstacle)) { reasons[number] = obstacle }
   }
 
   parts = reasons.keys()
-  message = caveat(parts, is_whole: obstacles.size == needs.size)
+  message = caveat(parts, is_whole: verdicts.obstacles.size == needs.size)
     else "too little that fits can be pulled or ordered in time for these"
   Failure { code: :no_plan, message, parts, reasons }
 }

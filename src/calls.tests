@@ -356,10 +356,109 @@ test "a part that fits is only unavailable, though it would take more than any s
 
   listing.parts["10"] = shop.orderable(stocked(0, 0), 1, days: 1)
   catalog = Catalog(listing)
-  _ = plan_order(catalog, car, list("0"), 0) catch failure {
-    expect failure.reasons.values() == [:unavailable]
-    return
+  outcome = plan_summary(() => plan_order(catalog, car, list("0"), 0))
+  expect outcome.starts_with("no_plan [0 unavailable]")
+}
+
+// Returns a plan's total, its day and whether it's the best, or else all that a failure says.
+fn plan_summary(search: fn() -> Answer fails Failure) -> Text {
+  found = search() catch failure {
+    expect failure.parts == failure.reasons.keys()
+    reasons = failure.reasons.map((number, obstacle) => "{number} {obstacle.name}")
+    return "{failure.code.name} [{reasons.join(", ")}] {failure.message}"
   }
 
-  panic("it had a plan")
+  :plan(plan, is_best) = found else panic("not a plan")
+  "{plan.total()} in {plan.ready_in_days()} {is_best}"
+}
+
+test "with few steps, a number is blamed only once its reason is known" {
+  var listing = Listing {}
+  listing.parts["A"] = shop.orderable(stocked(0, 0), 100, days: 9)
+  listing.parts["B"] = replaced(stocked(0, 0), "A")
+  catalog = Catalog(listing)
+
+  var outcomes = List.filled_by(400, spare_steps => {
+    plan_summary(() => plan_order(catalog, car, list("A B"), 8, 0, spare_steps))
+  })
+
+  outcomes.dedup()
+  expect outcomes == [
+    "too_complex [] there are too many choices, so ask for fewer parts",
+    "no_plan [] other parts may be short as well",
+    "no_plan [A too_late] other parts may be short as well",
+    "no_plan [A too_late, B too_late] too little that fits can be pulled or ordered in time for these",
+  ]
+}
+
+test "a plan that runs out of steps takes its parts loose, and keeps to its days" {
+  var (listing, needs) = shop.tangled_shop()
+  listing.parts["P0"] = shop.orderable(stocked(0, 0), 300, days: 2)
+  listing.parts["P0"].replaced_by.push(list("SLOW"))
+  listing.parts["SLOW"] = shop.orderable(stocked(0, 0), 100, days: 9)
+  catalog = Catalog(listing)
+
+  within_days: Days? = each(none, 8, 9)
+  expect plan_summary(() => plan_order(catalog, car, needs, within_days, 1_000_000))
+    == if within_days == 9 { "731720.00 in 9 false" } else { "731722.00 in 2 false" }
+}
+
+fn can_be_had_as_listed(listing: Listing, needs: PartList, days: Int) -> Bool {
+  needs.all((number, quantity) => {
+    Part { stock, order, .. } = listing.parts[number]
+    listing.fits(number, car)
+      and ((stock?.on_hand else 0) >= quantity or (order is some(terms) and terms.days <= days))
+  })
+}
+
+test "with too few steps, a plan does as well as a clerk who opens no kit, and tells no lies" {
+  set_time_limit(120s)
+  var rng = random.new(10), fallbacks = 0
+  for _ in 0..10_000 {
+    var (clerk, needs) = model.random_job(edit rng)
+    catalog = Catalog(clerk.listing) catch :circular(_) { continue }
+    within_days = model.random_wait(edit rng)
+    max_steps = min(rng.below(4), 1) * rng.below(2000)
+    spare_steps = if rng.below(2) == 0 { max_spare_steps } else { rng.below(300) }
+    best = clerk.best_rating(needs, within_days)
+    best_unopened = clerk.best_rating(needs, within_days, opens_kits: false)
+
+    found = plan_order(catalog, car, needs, within_days, max_steps, spare_steps) catch failure {
+      expect not can_be_had_as_listed(clerk.listing, needs, within_days else 365)
+      expect spare_steps < max_spare_steps or best_unopened is none
+      if failure.code == :too_complex { continue }
+
+      obstacles = clerk.obstacles(needs, within_days)
+      expect best is none and failure.reasons.all((number, why) => obstacles.get(number) == why)
+      expect failure.reasons == obstacles or failure.message == "other parts may be short as well"
+      continue
+    }
+
+    :plan(plan, is_best) = found else panic("not a plan")
+    rating = model.rating_of(catalog.listing, plan)
+    expect plan.ready_in_days() <= (within_days else 365) and (not is_best or best == rating)
+    if max_steps == 0 and spare_steps == max_spare_steps {
+      expect not is_best and best_unopened == rating
+      fallbacks += 1
+    }
+  }
+
+  expect fallbacks > 100
+}
+
+test "however few the steps, a car on the lift gets the set that find_set would give" {
+  var rng = random.new(11), sets_found = 0
+  for _ in 0..10_000 {
+    (clerk, needs) = model.random_job(edit rng)
+    catalog = Catalog(clerk.listing) catch :circular(_) { continue }
+    (max_steps, spare_steps) = (rng.below(500), rng.below(200))
+    found = find_set(catalog, car, needs, max_steps, spare_steps) catch _ { continue }
+    :set(set, is_cheapest) = found else panic("not a set")
+    :plan(plan, is_best) =
+      plan_order(catalog, car, needs, none, max_steps, spare_steps) else panic("not a plan")
+    expect plan == set and is_best == is_cheapest
+    sets_found += 1
+  }
+
+  expect sets_found > 300
 }

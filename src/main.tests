@@ -447,15 +447,17 @@ test "a shutdown doesn't wait for an idle terminal" with scenarios {
 
 test "through a shutdown, every batch that has begun gets each reply and its done line"
     with scenarios {
-  // The long replies stall each batch, so its search hasn't begun when the signal comes.
+  // The long replies stall each batch, so its searches haven't begun when the signal comes.
   calls = calls_with_long_replies() + [
     identify("car", early_vin),
     list_parts("job", `"@car"`, "water pump"),
     find_set("set", `"@car"`, `["@job"]`),
+    plan_order("plan", `"@car"`, `["@job"]`),
     identify("last", "no such VIN"),
     list_parts("lost", `"@last"`, "water pump"),
   ]
-  expected = ["car ok", "job ok", "last unknown_vehicle", "lost dependency_failed", "set busy"]
+  expected: List<Text> = ["car ok", "job ok", "last unknown_vehicle", "lost dependency_failed"]
+    + ["plan busy", "set busy"]
     + List.filled_by(8, index => "typo {index} unknown_vehicle")
   pauses = [0s, each(1s, 3s, 8s), 13s]
   next_batch = each("", `{"batch":`, batch_line("next", calls_with_long_replies()[..1]))

@@ -33,7 +33,7 @@ data KitColumn { offer: Size, column: Size }
 pub type Scope =
   | any_set
   | kits_shut
-  | as_listed  // Kits stay shut, and a number that's on the shelf in full isn't followed further.
+  | as_listed(Days)  // Kits stay shut, and a number that can be had in full by then isn't followed.
 
 // Returns none if no set in the scope covers the needs.
 pub fn cheapest_set(
@@ -120,14 +120,15 @@ pub fn lead_times(
   days.keys().sorted()
 }
 
-fn needs_to_follow(
+pub fn needs_to_follow(
   listing: Listing,
   vehicle: Vehicle,
   needs: PartList,
   scope: Scope,
 ) -> List<PartNumber> {
   needs.keys().filter(number => {
-    scope is not :as_listed or count_available(listing, vehicle, number, 0) < needs[number]
+    :as_listed(days) = scope else return true
+    count_available(listing, vehicle, number, days) < needs[number]
   })
 }
 
