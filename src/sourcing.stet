@@ -21,14 +21,6 @@ data Offer {
   newer: Set<PartNumber>,  // for a kit that may be opened, the numbers that have replaced it
 }
 
-// A kit that may be both ordered and opened has a row of its own. Those that are pulled or ordered
-// go there, and the column `drawn` takes out those that are used, so the rest of a pack stays shut.
-data Pool { row: Size, drawn: Column }
-
-// For each kit that may be opened, one of its offers, and the column that counts how many are used.
-type KitColumns = Map<PartNumber, KitColumn>
-data KitColumn { offer: Size, column: Size }
-
 // The sets that a search chooses among. Each scope is narrower and quicker than the one before it.
 pub type Scope =
   | any_set
@@ -85,13 +77,8 @@ pub fn cheapest_set(
     edit effort,
   )
   substitutions = find_substitutions(catalog, followed)
-  (problem, kit_columns) = pose(catalog, needs, wanted.keys(), offers, substitutions)
-  set = set_from(
-    (try cover.cheapest(problem, edit effort)).uses,
-    offers,
-    substitutions,
-    kit_columns,
-  )
+  problem = pose(catalog, needs, wanted.keys(), offers, substitutions)
+  set = set_from((try cover.cheapest(problem, edit effort)).uses, offers, substitutions)
 
   // The search isn't proved, so its answer is checked.
   if not set.is_complete(catalog.listing, needs) { panic("the search left a need uncovered") }
@@ -251,85 +238,40 @@ fn pose(
   wanted: [PartNumber],
   offers: [Offer],
   substitutions: [Substitution],
-) -> (Problem, KitColumns) {
-  var rows = Map<PartNumber, Size>()
+) -> Problem {
+  var rows = Map<PartNumber, Size>(), columns = List<Column>()
   for row, number in wanted { rows[number] = row }
   most = most_needed(catalog, needs, offers, substitutions)
 
-  var problem = Problem { needs: wanted.map(number => needs.get(number) else 0), columns: [] }
-  var pools = Map<PartNumber, Pool>()
+  // Leaving out what could never be used keeps the search's bounds tight.
   for offer in offers {
-    if not offer.may_open or not offer.supply.item.is_ordered() { continue }
-    var drawn = item_column(catalog, offer, rows, most)
-    row = add_row(edit problem, 0, [])
-    drawn.amounts[row] = -1
-    pools[offer.supply.item.part] = Pool { row, drawn }
-  }
-
-  for offer in offers {
-    items = if pools.get(offer.supply.item.part) is some(pool) {
-      Column { cost: zero, limit: pool.drawn.limit, amounts: Map.of_pairs([(pool.row, 1)]) }
-    } else {
-      item_column(catalog, offer, rows, most)
+    Supply { item, max_items, pack } = offer.supply
+    var amounts = Map<Size, Int>(), useful = 0
+    for number, quantity in offer.pieces {
+      row = rows.get(number) else continue
+      needed = most[catalog.ranks[number]]
+      amounts[row] = min(quantity * pack, needed)
+      useful = max(useful, needed.ceil_div(quantity))
     }
 
-    problem.columns.push(in_packs(items, offer.supply))
+    columns.push(Column {
+      cost: :small(item.price.units * pack),
+      limit: min(max_items, useful).ceil_div(pack),
+      amounts,
+    })
   }
 
   for Substitution { part, by, .. } in substitutions {
     var amounts = Map.of_pairs(by.map((number, quantity) => (rows[number], -quantity)))
     amounts.increment(rows[part])
-    problem.columns.push(Column { cost: zero, limit: most[catalog.ranks[part]], amounts })
+    columns.push(Column { cost: zero, limit: most[catalog.ranks[part]], amounts })
   }
 
-  break_ties(edit problem.columns, catalog.listing, offers)
-
-  var kit_columns = KitColumns()
-  for index, offer in offers {
-    if offer.may_open {
-      kit_columns[offer.supply.item.part] = KitColumn { offer: index, column: index }
-    }
-  }
-
-  for kit, pool in pools {
-    kit_columns[kit].column = problem.columns.size
-    problem.columns.push(pool.drawn)
-  }
-
-  favor_whole_kits(edit problem, offers, substitutions, kit_columns)
-  keep_one_way(edit problem, offers, substitutions, kit_columns)
-  (problem, kit_columns)
-}
-
-// What one item gives. Leaving out what could never be used keeps the search's bounds tight.
-fn item_column(
-  catalog: Catalog,
-  offer: Offer,
-  rows: Map<PartNumber, Size>,
-  most: Map<Int, Int>,
-) -> Column {
-  var amounts = Map<Size, Int>(), useful = 0
-  for number, quantity in offer.pieces {
-    row = rows.get(number) else continue
-    needed = most[catalog.ranks[number]]
-    amounts[row] = min(quantity, needed)
-    useful = max(useful, needed.ceil_div(quantity))
-  }
-
-  Column { cost: zero, limit: useful, amounts }
-}
-
-// A whole pack is paid for, though there may be no use for all of it.
-fn in_packs(take items: Column, supply: Supply) -> Column {
-  Supply { item, max_items, pack } = supply
-  Column { limit: useful, amounts, .. } = take items
-  var scaled = amounts
-  for _, edit amount in scaled { amount *= min(pack, useful) }
-  Column {
-    cost: :small(item.price.units * pack),
-    limit: min(max_items, useful).ceil_div(pack),
-    amounts: scaled,
-  }
+  break_ties(edit columns, catalog.listing, offers)
+  var problem = Problem { needs: wanted.map(number => needs.get(number) else 0), columns }
+  favor_whole_kits(edit problem, offers, substitutions)
+  keep_one_way(edit problem, offers, substitutions)
+  problem
 }
 
 // For each rank, a bound on how many of its parts a set could have any use for.
@@ -341,6 +283,13 @@ fn most_needed(
 ) -> Map<Int, Int> {
   var most = Map<Int, Int>()
   for number, quantity in needs { most.get_or_insert(catalog.ranks[number], 0) += quantity }
+
+  // An old kit stays shut by making itself up, which the rest of its pack has to have room to do.
+  for Offer { supply, newer, .. } in offers {
+    if not newer.is_empty() {
+      most.get_or_insert(catalog.ranks[supply.item.part], 0) += supply.pack - 1
+    }
+  }
 
   // Quantities multiply along a chain, but each part that's needed takes at least one real piece.
   all_pieces = offers.sum(offer => offer.supply.max_items * offer.pieces.values().sum())
@@ -387,17 +336,13 @@ fn break_ties(edit columns: [Column], listing: Listing, offers: [Offer]) {
 // A kit that may be opened meets a need for its own number through the substitution of its
 // contents. But it's then sold whole, so that mustn't count against it in a tie. This moves the
 // substitution's cost to a new column, which is used only for the kits that are made up instead.
-fn favor_whole_kits(
-  edit problem: Problem,
-  offers: [Offer],
-  substitutions: [Substitution],
-  kit_columns: KitColumns,
-) {
+fn favor_whole_kits(edit problem: Problem, offers: [Offer], substitutions: [Substitution]) {
+  kit_columns = columns_of_kits(offers)
   for index, substitution in substitutions {
     if substitution.reason is not :kit_contents { continue }
-    kit_column = kit_columns.get(substitution.part)?.column else continue
+    packs = kit_columns.get(substitution.part) else continue
 
-    row = add_row(edit problem, 0, [(kit_column, 1)])
+    row = add_row(edit problem, 0, packs)
     edit contents = problem.columns[offers.size + index]
     made_up = Column { ..contents, amounts: Map.of_pairs([(row, 1)]) }
     contents.amounts[row] = -1
@@ -408,20 +353,16 @@ fn favor_whole_kits(
 
 // Gives each old kit a choice: either it's opened, or the substitutions are used that could pass
 // its pieces off as a number that replaced it. A kit that only makes itself up counts as neither.
-fn keep_one_way(
-  edit problem: Problem,
-  offers: [Offer],
-  substitutions: [Substitution],
-  kit_columns: KitColumns,
-) {
+fn keep_one_way(edit problem: Problem, offers: [Offer], substitutions: [Substitution]) {
+  kit_columns = columns_of_kits(offers)
   var making_up = Map<PartNumber, Size>(), swapping_in = Map<PartNumber, List<Size>>()
   for index, Substitution { part, reason, by } in substitutions {
     if reason is :kit_contents { making_up[part] = index }
     for number, _ in by { swapping_in.get_or_insert(number, []).push(index) }
   }
 
-  for kit, KitColumn { offer, column: kit_column } in kit_columns {
-    Offer { pieces, newer, .. } = offers[offer]
+  for kit, packs in kit_columns {
+    Offer { pieces, newer, .. } = offers[packs[0].0]
     var rivals = Set.of(newer.filter_map(number => making_up.get(number)))
     for number, _ in pieces {
       if newer.has(number) and swapping_in.get(number) is some(found) { rivals.extend(found) }
@@ -431,10 +372,9 @@ fn keep_one_way(
 
     is_opened = problem.columns.size
     problem.columns.push(Column { cost: zero, limit: 1, amounts: Map(), is_choice: true })
-    row = add_row(edit problem, 0, [
-      (is_opened, problem.columns[kit_column].limit),
-      (kit_column, -1),
-    ])
+    most_kits = packs.sum(((column, pack)) => problem.columns[column].limit * pack)
+    row = add_row(edit problem, 0, [(is_opened, most_kits)])
+    for (column, pack) in packs { problem.columns[column].amounts[row] = -pack }
     if making_up.get(kit) is some(own) { problem.columns[offers.size + own].amounts[row] = 1 }
 
     for rival in rivals {
@@ -442,10 +382,22 @@ fn keep_one_way(
       rival_row = add_row(edit problem, -limit, [(is_opened, -limit), (offers.size + rival, -1)])
       Substitution { part, reason, .. } = substitutions[rival]
       if reason is :kit_contents and kit_columns.get(part) is some(whole) {
-        problem.columns[whole.column].amounts[rival_row] = 1
+        for (column, pack) in whole { problem.columns[column].amounts[rival_row] = pack }
       }
     }
   }
+}
+
+// The columns of each kit that may be opened, each with the size of its pack.
+fn columns_of_kits(offers: [Offer]) -> Map<PartNumber, List<(Size, Int)>> {
+  var columns = Map<PartNumber, List<(Size, Int)>>()
+  for index, Offer { supply, may_open, .. } in offers {
+    if may_open {
+      columns.get_or_insert(supply.item.part, []).push((index, supply.pack))
+    }
+  }
+
+  columns
 }
 
 fn add_row(edit problem: Problem, need: Int, amounts: [(Size, Int)]) -> Size {
@@ -455,12 +407,7 @@ fn add_row(edit problem: Problem, need: Int, amounts: [(Size, Int)]) -> Size {
   row
 }
 
-fn set_from(
-  uses: [Size],
-  offers: [Offer],
-  substitutions: [Substitution],
-  kit_columns: KitColumns,
-) -> PartSet {
+fn set_from(uses: [Size], offers: [Offer], substitutions: [Substitution]) -> PartSet {
   claim every pick in result.picks {
     any offer in offers {
       pick.item == offer.supply.item and (offer.may_open or pick.opened == 0)
@@ -471,7 +418,11 @@ fn set_from(
     any substitution in substitutions { identical(swap.substitution, substitution) }
   }
 
-  var to_open = Map.of_pairs(kit_columns.map((kit, found) => (copy kit, uses[found.column])))
+  var to_open = Map<PartNumber, Int>()
+  for kit, packs in columns_of_kits(offers) {
+    to_open[kit] = packs.sum(((column, pack)) => uses[column] * pack)
+  }
+
   var swaps = List<Swap>()
   for index, substitution in substitutions {
     var times = uses[offers.size + index]
