@@ -462,3 +462,38 @@ test "however few the steps, a car on the lift gets the set that find_set would 
 
   expect sets_found > 300
 }
+
+test "any ten-line list promptly gets its best plan, whatever packs its parts come in" {
+  set_time_limit(120s)
+  var rng = random.new(2)
+  for _ in 0..150 {
+    (stocked_catalog, needs) = random_short_list(edit rng)
+    var listing = copy stocked_catalog.listing
+    for number, edit part in listing.parts {
+      if number.starts_with("OLD") { continue }
+      cents = (part.stock else panic("it's stocked")).price.units
+      pack = if number.starts_with("BOLT") { 10 + rng.below(40) } else { 1 + rng.below(3) }
+      part = shop.orderable(part, cents * (80 + rng.below(35)) / 100, 1 + rng.below(7), pack)
+      if rng.below(2) == 0 { part.stock = none }
+    }
+
+    catalog = Catalog(listing)
+    expect plan_order(catalog, car, needs, none, prompt_steps) is :plan(_, true)
+    expect plan_order(catalog, car, needs, 30, prompt_steps) is :plan(_, true)
+  }
+}
+
+test "a pack of bolts is promptly weighed against 3,000 kits that hold that bolt" {
+  var rng = random.new(3), listing = Listing {}
+  listing.parts["BOLT"] = shop.orderable(stocked(0, 0), 50, days: 3, pack: 25)
+  for index in 0..3000 {
+    listing.parts["P{index}"] = stocked(0, 0)
+    kit = stocked(0, 0, "P{index} BOLT*{1 + rng.below(8)}")
+    listing.parts["K{index}"] = shop.orderable(kit, 2400 + rng.below(9000), days: 3)
+  }
+
+  listing.parts["K0"] = shop.orderable(stocked(0, 0, "P0 BOLT*8"), 2400, days: 3)
+  catalog = Catalog(listing)
+  expect plan_summary(() => plan_order(catalog, car, list("P0 BOLT*36"), 30, prompt_steps))
+    == "49.00 in 3 true"
+}

@@ -81,9 +81,38 @@ fn cover_group(
     else => {}
   }
 
-  found = branch(problem, relaxation, budget, edit findings, edit effort)
+  too_dear = relaxation.cost_with.filter_map(((column, cost)) => {
+    if is_under(budget, cost) { none } else { column }
+  })
+
+  found = if too_dear.is_empty() {
+    branch(problem, relaxation, budget, edit findings, edit effort)
+  } else {
+    cover_without(problem, Set.of(too_dear), budget, edit findings, edit effort)
+  }
+
   findings[key] = if found is some(cover) { :cheapest(cover) } else { :nothing_under(budget) }
   found
+}
+
+// Drops many columns at once. A pack of bolts nearly always leaves a fraction, and it would be slow
+// to rule out each kit with that bolt in turn.
+fn cover_without(
+  problem: Problem,
+  dropped: Set<Size>,
+  budget: Whole?,
+  edit findings: Findings,
+  edit effort: Effort,
+) -> Cover? {
+  kept =
+    List.filled_by(problem.columns.size, index => index).filter(index => not dropped.has(index))
+  smaller = Problem { ..problem, columns: kept.map(index => problem.columns[index]) }
+  found =
+    try cover_groups(try relax_groups(smaller, edit effort), budget, edit findings, edit effort)
+
+  var uses = List<Size>.filled(problem.columns.size, 0)
+  for index, column in kept { uses[column] = found.uses[index] }
+  Cover { cost: found.cost, uses }
 }
 
 // Tries each count of one column that could lead to the cheapest cover.
@@ -98,10 +127,14 @@ fn branch(
   column = problem.columns[chosen]
   rounded_down = Int(relaxation.uses[chosen].count())
 
+  // One more pack is the quickest way to a cover, whose cost then rules out most others.
+  var sweeps = [(rounded_down, -1), (rounded_down + 1, 1)]
+  if column.is_pack { sweeps.reverse() }
+
   // The relaxed cost never falls as the count moves away from the relaxation's. So once it's too
   // high, or there's no solution, nothing further in that direction is worth trying.
   var best: Cover? = none
-  for (start, direction) in [(rounded_down, -1), (rounded_down + 1, 1)] {
+  for (start, direction) in sweeps {
     var count = start
     while 0 <= count <= column.limit {
       spent = column.cost.times(:small(count))
@@ -132,11 +165,13 @@ fn is_under(budget: Whole?, cost: Whole) -> Bool { cost.compare(budget else retu
 // A choice that's half made comes first. So does half a substitution, since no choice of kits can
 // mend it, unless there are fewer kits to settle. Kits that tie several rows together are next, and
 // the dearest of those decides the most. In a hurry, it's quicker to reach some cover by settling
-// only the fractions.
+// only the fractions. With orders that's always quicker, since most other kits are then dropped.
+// Part of a pack counts as half a substitution.
 fn column_to_settle(problem: Problem, relaxation: Relaxation, is_hurried: Bool) -> Size {
   is_fraction = relaxation.uses.map(used => not used.is_whole())
   is_half_swap = List.filled_by(problem.columns.size, index => {
-    is_fraction[index] and takes_several(problem.columns[index])
+    column = problem.columns[index]
+    is_fraction[index] and (column.is_pack or takes_several(column))
   })
 
   are_swaps_first = is_half_swap.count(is_half => is_half) <= problem.columns.count(joins_rows)
@@ -146,7 +181,7 @@ fn column_to_settle(problem: Problem, relaxation: Relaxation, is_hurried: Bool) 
       column.is_choice and is_fraction[index],
       are_swaps_first and is_half_swap[index],
       is_bundle(column),
-      is_hurried and is_fraction[index],
+      (is_hurried or problem.has_orders) and is_fraction[index],
       joins_rows(column),
     )
   })
@@ -190,7 +225,11 @@ fn split(problem: Problem) -> List<Group> {
 
   components = links.connected_components()
 
-  empty = Group { problem: Problem { needs: [], columns: [] }, columns: [] }
+  empty = Group {
+    problem: Problem { needs: [], columns: [], has_orders: problem.has_orders },
+    columns: [],
+  }
+
   var groups = List.filled(components.count, empty), new_rows = List<Size>()
   for row, need in problem.needs {
     edit needs = groups[components.labels[row]].problem.needs

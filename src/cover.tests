@@ -89,6 +89,19 @@ test "it finds that too where it meets the same group again" {
   expect compare_with_trying_everything(problems) > 1000
 }
 
+test "it finds that too in the ways that it searches orders" {
+  var rng = random.new(5)
+  var problems = List.filled_by(2000, _ => random_problem(edit rng))
+    + List.filled_by(2000, _ => problem_with_shared_rows(edit rng))
+    + List.filled_by(2000, _ => problem_with_close_prices(edit rng))
+  for edit problem in problems {
+    problem.has_orders = true
+    for edit column in problem.columns { column.is_pack = rng.below(3) == 0 }
+  }
+
+  expect compare_with_trying_everything(problems) > 1000
+}
+
 test "counting each row and the cost in far smaller units changes nothing but the cost's units" {
   is_huge = each(false, true)
   var rng = random.new(3)

@@ -9,7 +9,9 @@ import ./whole { Whole, gcd, one, zero }
 const steps_per_large_word = 40  // Numbers beyond an i128 take about this much longer.
 
 // Choose how often to use each column, so that every row gets what it needs at the least cost.
-pub data Problem { needs: List<Int>, columns: List<Column> }
+// Only a problem with orders is searched in the ways that suit packs, since they could change which
+// of two equal sets the shelf gives.
+pub data Problem { needs: List<Int>, columns: List<Column>, has_orders: Bool = false }
 
 // Each use gives `amounts` to some rows, and takes from those whose amounts are negative.
 // A choice stands for no part, but decides which other columns may be used.
@@ -18,7 +20,8 @@ pub data Column {
   limit: Size,
   amounts: Map<Size, Int>,
   is_choice: Bool = false,
-  id: Size = 0,  // A search sets this, to know the column again in smaller problems.
+  is_pack: Bool = false,  // It counts the packs of an order.
+  id: Size = 0,           // A search sets this, to know the column again in smaller problems.
 } where cost.sign() >= 0
 
 pub fn Problem.size(self) -> Int {
@@ -27,8 +30,15 @@ pub fn Problem.size(self) -> Int {
 
 pub data Fraction { numerator: Whole, denominator: Whole } where denominator.sign() > 0
 
-// No solution in whole numbers costs less than `bound`, which is at least `cost`.
-pub data Relaxation { cost: Fraction, bound: Whole, uses: List<Fraction> }
+// No solution in whole numbers costs less than `bound`, which is at least `cost`. If the problem
+// has orders, then for each column that's unused here, no solution uses it for less than
+// `cost_with`.
+pub data Relaxation {
+  cost: Fraction,
+  bound: Whole,
+  uses: List<Fraction>,
+  cost_with: List<(Size, Whole)> = [],
+}
 
 pub fn Fraction.floor(self) -> Whole { @numerator.floor_div(@denominator) }
 
@@ -74,11 +84,13 @@ pub fn relax(problem: Problem, edit effort: Effort) -> Relaxation? fails TooComp
     tableau.pivot(row, variable, edit effort)
   }
 
-  tableau.relaxation(edit effort)
+  var relaxation = tableau.relaxation(edit effort)
+  if problem.has_orders { relaxation.cost_with = tableau.cost_with_each_unused() }
+  relaxation
 }
 
 fn Tableau.new(problem: Problem) -> Tableau {
-  Problem { needs, columns } = problem
+  Problem { needs, columns, .. } = problem
   var equations = List.filled_by(needs.size, row => {
     Equation { variable: columns.size + row, constant: :small(-i128(needs[row])) }
   })
@@ -205,6 +217,13 @@ fn Tableau.relaxation(self, edit effort: Effort) -> Relaxation {
   }
 
   Relaxation { cost: @cost.value(), bound: @bound(edit effort), uses }
+}
+
+fn Tableau.cost_with_each_unused(self) -> List<(Size, Whole)> {
+  @cost.terms.filter_map((variable, factor) => {
+    if @is_flipped.get(variable) != false { return none }
+    (variable, @cost.constant.plus(factor).floor_div(@cost.divisor))
+  })
 }
 
 fn Tableau.bound(self, edit effort: Effort) -> Whole {

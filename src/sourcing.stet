@@ -258,6 +258,7 @@ fn pose(
       cost: :small(item.price.units * pack),
       limit: min(max_items, useful).ceil_div(pack),
       amounts,
+      is_pack: pack > 1,
     })
   }
 
@@ -268,7 +269,12 @@ fn pose(
   }
 
   break_ties(edit columns, catalog.listing, offers)
-  var problem = Problem { needs: wanted.map(number => needs.get(number) else 0), columns }
+  var problem = Problem {
+    needs: wanted.map(number => needs.get(number) else 0),
+    columns,
+    has_orders: offers.any(offer => offer.supply.item.is_ordered()),
+  }
+
   favor_whole_kits(edit problem, offers, substitutions)
   keep_one_way(edit problem, offers, substitutions)
   problem
