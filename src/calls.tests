@@ -484,15 +484,16 @@ test "any ten-line list promptly gets its best plan, whatever packs its parts co
 }
 
 test "a pack of bolts is promptly weighed against 3,000 kits that hold that bolt" {
+  kit_days = each(2, 3)
   var rng = random.new(3), listing = Listing {}
   listing.parts["BOLT"] = shop.orderable(stocked(0, 0), 50, days: 3, pack: 25)
   for index in 0..3000 {
     listing.parts["P{index}"] = stocked(0, 0)
     kit = stocked(0, 0, "P{index} BOLT*{1 + rng.below(8)}")
-    listing.parts["K{index}"] = shop.orderable(kit, 2400 + rng.below(9000), days: 3)
+    listing.parts["K{index}"] = shop.orderable(kit, 2400 + rng.below(9000), kit_days)
   }
 
-  listing.parts["K0"] = shop.orderable(stocked(0, 0, "P0 BOLT*8"), 2400, days: 3)
+  listing.parts["K0"] = shop.orderable(stocked(0, 0, "P0 BOLT*8"), 2400, kit_days)
   catalog = Catalog(listing)
   expect plan_summary(() => plan_order(catalog, car, list("P0 BOLT*36"), 30, prompt_steps))
     == "49.00 in 3 true"

@@ -19,11 +19,13 @@ data RelaxedGroup { group: Group, relaxation: Relaxation }
 type Findings = Map<(List<Size>, List<Int>), Finding>
 type Finding = cheapest(Cover) | nothing_under(budget: Whole?)
 
-// If `effort` runs low, this returns the best cover so far, and sets `effort.was_cut_short`.
-pub fn cheapest(take problem: Problem, edit effort: Effort) -> Cover? fails TooComplex {
+// Only a cover that costs less than `budget` counts. If `effort` runs low, this returns the best
+// one so far, and sets `effort.was_cut_short`.
+pub fn cheapest(take problem: Problem, edit effort: Effort, budget: Whole? = none) -> Cover?
+    fails TooComplex {
   for index, edit column in problem.columns { column.id = index }
   var findings = Findings()
-  cover_groups(try relax_groups(problem, edit effort), none, edit findings, edit effort)
+  cover_groups(try relax_groups(problem, edit effort), budget, edit findings, edit effort)
 }
 
 fn relax_groups(problem: Problem, edit effort: Effort) -> List<RelaxedGroup>? {

@@ -81,8 +81,8 @@ fn cheapest_plan(
     // Any sooner plan usually costs more, which the last of these days shows at once.
     var next = days.last()
     while not effort.was_cut_short and next is some(day) {
-      found = sourcing.cheapest_set(catalog, vehicle, needs, edit effort, scope, day)
-      if found is some(set) and set.total() <= best.total() {
+      found = sourcing.cheapest_set(catalog, vehicle, needs, edit effort, scope, day, best.total())
+      if found is some(set) {
         days.retain(other => other < set.ready_in_days())
         best = set
       } else {

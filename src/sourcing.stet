@@ -5,7 +5,7 @@
 import ./catalog { Catalog, newer_ranks_lower }
 import ./cover
 import ./effort { Effort, TooComplex }
-import ./listing { Days, Listing, PartList, PartNumber, Quantity, Substitution, max_days }
+import ./listing { Days, Listing, Money, PartList, PartNumber, Quantity, Substitution, max_days }
 import ./part_set { Item, PartSet, Pick, Swap }
 import ./simplex { Column, Problem }
 import ./vehicle { Vehicle }
@@ -27,7 +27,7 @@ pub type Scope =
   | kits_shut
   | as_listed(Days)  // Kits stay shut, and a number that can be had in full by then isn't followed.
 
-// Returns none if no set in the scope covers the needs.
+// Returns none if no set in the scope covers the needs, in time and for at most `max_total`.
 pub fn cheapest_set(
   catalog: Catalog,
   vehicle: Vehicle,
@@ -35,6 +35,7 @@ pub fn cheapest_set(
   edit effort: Effort,
   scope: Scope = :any_set,
   within_days: Days = 0,
+  max_total: Money? = none,
 ) -> PartSet? fails TooComplex {
   claim if succeeds and result is some(set) {
     set.is_for_sale(catalog.listing, vehicle, within_days) and set.covers(catalog.listing, needs)
@@ -77,8 +78,9 @@ pub fn cheapest_set(
     edit effort,
   )
   substitutions = find_substitutions(catalog, followed)
-  problem = pose(catalog, needs, wanted.keys(), offers, substitutions)
-  set = set_from((try cover.cheapest(problem, edit effort)).uses, offers, substitutions)
+  (problem, cent_weight) = pose(catalog, needs, wanted.keys(), offers, substitutions)
+  budget = max_total.map(total => cent_weight.times(:small(total.units + 1)))
+  set = set_from((try cover.cheapest(problem, edit effort, budget)).uses, offers, substitutions)
 
   // The search isn't proved, so its answer is checked.
   if not set.is_complete(catalog.listing, needs) { panic("the search left a need uncovered") }
@@ -232,13 +234,14 @@ fn find_substitutions(catalog: Catalog, wanted: Set<PartNumber>) -> List<Substit
   found
 }
 
+// Returns the problem, and what a cent counts for in its costs.
 fn pose(
   catalog: Catalog,
   needs: PartList,
   wanted: [PartNumber],
   offers: [Offer],
   substitutions: [Substitution],
-) -> Problem {
+) -> (Problem, Whole) {
   var rows = Map<PartNumber, Size>(), columns = List<Column>()
   for row, number in wanted { rows[number] = row }
   most = most_needed(catalog, needs, offers, substitutions)
@@ -268,7 +271,7 @@ fn pose(
     columns.push(Column { cost: zero, limit: most[catalog.ranks[part]], amounts })
   }
 
-  break_ties(edit columns, catalog.listing, offers)
+  cent_weight = break_ties(edit columns, catalog.listing, offers)
   var problem = Problem {
     needs: wanted.map(number => needs.get(number) else 0),
     columns,
@@ -277,7 +280,7 @@ fn pose(
 
   favor_whole_kits(edit problem, offers, substitutions)
   keep_one_way(edit problem, offers, substitutions)
-  problem
+  (problem, cent_weight)
 }
 
 // For each rank, a bound on how many of its parts a set could have any use for.
@@ -313,7 +316,8 @@ fn most_needed(
 
 // Among sets of one price, this favors the fewest items ordered, then the fewest kits, and then the
 // fewest items and substitutions. Each weight exceeds all that the lesser ones could add up to.
-fn break_ties(edit columns: [Column], listing: Listing, offers: [Offer]) {
+// Returns a cent's weight.
+fn break_ties(edit columns: [Column], listing: Listing, offers: [Offer]) -> Whole {
   items = offers.map(offer => Int(offer.supply.pack))
   measures = [
     items + List.filled(columns.size - offers.size, 1),
@@ -337,6 +341,7 @@ fn break_ties(edit columns: [Column], listing: Listing, offers: [Offer]) {
   }
 
   for index, edit column in columns { column.cost = column.cost.times(weight).plus(ties[index]) }
+  weight
 }
 
 // A kit that may be opened meets a need for its own number through the substitution of its
