@@ -11,15 +11,18 @@ pub data Effort { steps_left: Int, reserve: Int = 0, was_cut_short: Bool = false
 pub fn Effort.is_low(self) -> Bool { @steps_left < @reserve }
 
 // Runs a search for which any solution will do, so it doesn't count as cut short.
-pub fn Effort.in_a_hurry<T>(edit self, search: fn(edit Effort) -> T fails TooComplex) -> T
-    fails TooComplex {
-  var hurried = Effort { steps_left: @steps_left, reserve: @steps_left }
+pub fn Effort.in_a_hurry<T>(
+  edit self,
+  steps: Int,
+  search: fn(edit Effort) -> T fails TooComplex,
+) -> T fails TooComplex {
+  var hurried = Effort { steps_left: steps, reserve: steps }
   found = search(edit hurried) catch too_complex {
-    @steps_left = hurried.steps_left
+    @steps_left -= steps - hurried.steps_left
     fail too_complex
   }
 
-  @steps_left = hurried.steps_left
+  @steps_left -= steps - hurried.steps_left
   found
 }
 

@@ -254,7 +254,7 @@ pub fn score_of(listing: Listing, set: PartSet) -> Score {
   }
 }
 
-const longest_wait = 5
+pub const longest_wait = 5
 
 // The numbers from `loose_count` on are kits. Prices are in cents, and below these limits.
 data ShopKind {
@@ -327,6 +327,21 @@ pub fn random_job(edit rng: random.Rng) -> (Clerk, PartList) {
   }
 
   (random_clerk(edit rng, kind), random_list(edit rng, kind.part_count, 3))
+}
+
+// Too large for the clerk. Only kits are replaced by kits, and by lower ones, so there's no circle.
+pub fn random_long_job(edit rng: random.Rng) -> (Listing, PartList) {
+  kind = ShopKind { loose_count: 8, part_count: 13, loose_price: 3, kit_price: 4, has_orders: true }
+  var listing = Listing {}
+  for index in 0..kind.part_count {
+    var part = random_part(edit rng, kind, is_kit: index >= kind.loose_count)
+    part.replaced_by = []
+    part.interchanges_with = []
+    if index > 0 and rng.below(2) == 0 { part.replaced_by.push(random_list(edit rng, index, 2)) }
+    listing.parts["{index}"] = part
+  }
+
+  (listing, random_list(edit rng, kind.part_count, 6))
 }
 
 pub fn random_wait(edit rng: random.Rng) -> Days? {

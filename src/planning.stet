@@ -1,12 +1,13 @@
 // Chooses the day by which a plan is ready. A plan is a set, some of whose parts may be ordered.
 //
 // Waiting longer never loses a set or makes the cheapest one dearer. So the best day can be found
-// by halving the list of days on which something could arrive.
+// by halving the list of days on which something could arrive. That's done for each independent
+// portion of a list in turn, since searching all of a long list for each day would take too long.
 import ./catalog { Catalog }
 import ./effort { Effort, TooComplex }
-import ./listing { Days, PartList, PartNumber, Quantity, max_days }
+import ./listing { Days, Money, PartList, PartNumber, Quantity, max_days }
 import ./part_set { PartSet }
-import ./sourcing { Scope }
+import ./sourcing { Portion, Scope }
 import ./vehicle { Vehicle }
 
 // Why a number has no plan.
@@ -38,29 +39,46 @@ fn soonest_plan(
   // The shelf comes first, with all of the steps, so that this finds whatever `find_set` would.
   if sourcing.cheapest_set(catalog, vehicle, needs, edit effort, scope) is some(set) { return set }
 
-  var days = sourcing.lead_times(catalog, vehicle, needs, edit effort, scope)
-  var soonest: PartSet? = none
-  {
-    while days.get(days.size / 2) is some(day) {
-      found = effort.in_a_hurry(hurried => {
-        sourcing.cheapest_set(catalog, vehicle, needs, edit hurried, scope, day)
-      })
+  portions = sourcing.split_list(catalog, vehicle, needs, edit effort, scope, max_days)
+  var day = try portions.flat_map(portion => days_after(portion, 0)).min()
+  for portion in portions {
+    day = try first_day_with_set(catalog, vehicle, portion, day, edit effort, scope)
+  }
 
-      if found is some(set) {
-        days.retain(other => other < set.ready_in_days())
-        soonest = set
-      } else {
-        days.retain(other => other > day)
-      }
+  sourcing.cheapest_set(catalog, vehicle, needs, edit effort, scope, day)
+}
+
+// The later days on which something could arrive, in order.
+fn days_after(portion: Portion, day: Days) -> List<Days> {
+  Set.of(portion.items.map(item => item.days)).keys().filter(other => other > day).sorted()
+}
+
+fn first_day_with_set(
+  catalog: Catalog,
+  vehicle: Vehicle,
+  portion: Portion,
+  earliest: Days,
+  edit effort: Effort,
+  scope: Scope,
+) -> Days? {
+  var days = days_after(portion, earliest), next: Days? = earliest, first: Days? = none
+  while next is some(day) {
+    // Once some day is known to work, the reserve is kept for finding that day's set.
+    steps = if first is none { effort.steps_left } else { effort.steps_left - effort.reserve }
+    found = effort.in_a_hurry(steps, hurried => {
+      sourcing.cheapest_set(catalog, vehicle, portion.needs, edit hurried, scope, day)
+    }) catch TooComplex(too_complex) {
+      if first is none { fail too_complex }
+      effort.was_cut_short = true
+      break
     }
 
-    day = (try soonest).ready_in_days()
-    sourcing.cheapest_set(catalog, vehicle, needs, edit effort, scope, day)
-  } catch TooComplex(too_complex) {
-    if soonest is none { fail too_complex }
-    effort.was_cut_short = true
-    soonest
+    if found is not none { first = day }
+    days.retain(other => if found is none { other > day } else { other < day })
+    next = days.get(days.size / 2)
   }
+
+  first
 }
 
 fn cheapest_plan(
@@ -71,31 +89,52 @@ fn cheapest_plan(
   edit effort: Effort,
   scope: Scope,
 ) -> PartSet? {
-  var best = try sourcing.cheapest_set(catalog, vehicle, needs, edit effort, scope, within_days)
-  if best.ready_in_days() == 0 { return best }
+  best = try sourcing.cheapest_set(catalog, vehicle, needs, edit effort, scope, within_days)
+  if best.ready_in_days() == 0 or effort.was_cut_short { return best }
 
   {
-    var days = [Days(0)] + sourcing.lead_times(catalog, vehicle, needs, edit effort, scope)
-    days.retain(other => other < best.ready_in_days())
-
-    // Any sooner plan usually costs more, which the last of these days shows at once.
-    var next = days.last()
-    while not effort.was_cut_short and next is some(day) {
-      found = sourcing.cheapest_set(catalog, vehicle, needs, edit effort, scope, day, best.total())
-      if found is some(set) {
-        days.retain(other => other < set.ready_in_days())
-        best = set
-      } else {
-        days.retain(other => other > day)
-      }
-
-      next = days.get(days.size / 2)
+    picks = Map.of(best.picks, pick => (pick.item, pick))
+    var day: Days = 0
+    for portion in sourcing.split_list(catalog, vehicle, needs, edit effort, scope, within_days) {
+      share = PartSet { picks: portion.items.filter_map(item => picks.get(item)), swaps: [] }
+      day = first_day_at_price(catalog, vehicle, portion, share, day, edit effort, scope)
     }
+
+    if day == best.ready_in_days() { return best }
+
+    // This finds nothing only if it's cut short.
+    sourcing.cheapest_set(catalog, vehicle, needs, edit effort, scope, day, best.total()) else best
   } catch TooComplex(_) {
     effort.was_cut_short = true
+    best
+  }
+}
+
+// The first day from `earliest` on by which the portion can be had for as little as `cheapest`.
+fn first_day_at_price(
+  catalog: Catalog,
+  vehicle: Vehicle,
+  portion: Portion,
+  cheapest: PartSet,
+  earliest: Days,
+  edit effort: Effort,
+  scope: Scope,
+) -> Days {
+  var first = cheapest.ready_in_days()
+  if first <= earliest { return earliest }
+
+  // Any sooner set usually costs more, which the last of these days shows at once.
+  var days = [earliest] + days_after(portion, earliest).filter(other => other < first)
+  var next = days.last()
+  total = cheapest.total()
+  while next is some(day) {
+    found = sourcing.cheapest_set(catalog, vehicle, portion.needs, edit effort, scope, day, total)
+    if found is not none { first = day }
+    days.retain(other => if found is none { other > day } else { other < day })
+    next = days.get(days.size / 2)
   }
 
-  best
+  first
 }
 
 // Whether there's a plan for this number alone.

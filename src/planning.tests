@@ -54,6 +54,25 @@ test "of two plans at one price, the sooner wins, though it orders more items" {
   expect summary(listing, list("OLD"), 30) == "10.00 in 2"
 }
 
+test "two lines that share only an old kit's replacement are planned together" {
+  var listing = Listing {}
+  listing.parts["G"] = orderable(stocked(0, 0), 1000, days: 6)
+  listing.parts["B"] = orderable(stocked(0, 0), 200, days: 1)
+  listing.parts["OLD"] = replaced(stocked(1, 1000, "G"), "NEW")
+  listing.parts["NEW"] = stocked(0, 0, "B")
+  within_days: Days? = each(none, 30)
+  expect summary(listing, list("NEW G"), within_days) == "12.00 in 6"
+}
+
+test "an old kit that one line keeps shut isn't counted on for another" {
+  var listing = Listing {}
+  listing.parts["G"] = orderable(stocked(0, 0), 1000, days: 6)
+  listing.parts["NEW"] = orderable(stocked(0, 0), 200, days: 1)
+  listing.parts["OLD"] = replaced(stocked(1, 1000, "G NEW"), "NEW")
+  within_days: Days? = each(none, 30)
+  expect summary(listing, list("NEW G"), within_days) == "12.00 in 6"
+}
+
 test "a plan is as good as the best that the clerk finds by trying every day" {
   set_time_limit(120s)
   var rng = random.new(8), orders = 0
@@ -66,6 +85,30 @@ test "a plan is as good as the best that the clerk finds by trying every day" {
     expect not effort.was_cut_short
     expect found.map(plan => model.rating_of(catalog.listing, plan))
       == clerk.best_rating(needs, within_days)
+    if found is some(plan) and plan.ready_in_days() > 0 { orders += 1 }
+  }
+
+  expect orders > 700
+}
+
+test "planning a list in portions finds what searching all of it on every day does" {
+  set_time_limit(120s)
+  var rng = random.new(12), orders = 0
+  for _ in 0..4000 {
+    (listing, needs) = model.random_long_job(edit rng)
+    within_days = model.random_wait(edit rng)
+    catalog = Catalog(listing)
+    var effort = Effort { steps_left: 100_000_000 }, sets = List<PartSet>()
+    for day in 0..=(within_days else model.longest_wait) {
+      sets.push(
+        sourcing.cheapest_set(catalog, car, needs, edit effort, :any_set, day) else continue
+      )
+    }
+
+    best = if within_days is none { sets.first() } else { sets.min_by(set => set.total()) }
+    found = best_plan(catalog, car, needs, within_days, edit effort)
+    expect found.map(plan => model.rating_of(catalog.listing, plan))
+      == best.map(plan => model.rating_of(catalog.listing, plan))
     if found is some(plan) and plan.ready_in_days() > 0 { orders += 1 }
   }
 

@@ -2,10 +2,11 @@
 //
 // That's posed as a covering problem, with a row for each number that the needs lead to. There's a
 // column for each item that could be pulled or ordered, followed by one for each substitution.
+import graph
 import ./catalog { Catalog, newer_ranks_lower }
 import ./cover
 import ./effort { Effort, TooComplex }
-import ./listing { Days, Listing, Money, PartList, PartNumber, Quantity, Substitution, max_days }
+import ./listing { Days, Listing, Money, PartList, PartNumber, Quantity, Substitution }
 import ./part_set { Item, PartSet, Pick, Swap }
 import ./simplex { Column, Problem }
 import ./vehicle { Vehicle }
@@ -20,6 +21,9 @@ data Offer {
   pieces: PartList,  // the contents of a kit that may be opened, and otherwise the item itself
   newer: Set<PartNumber>,  // for a kit that may be opened, the numbers that have replaced it
 }
+
+// Some lines of a list, and all that could be pulled or ordered for them.
+pub data Portion { needs: PartList = Map(), items: List<Item> = [] }
 
 // The sets that a search chooses among. Each scope is narrower and quicker than the one before it.
 pub type Scope =
@@ -68,15 +72,7 @@ pub fn cheapest_set(
   }
 
   proof newer_ranks_lower(catalog)
-  offers = find_offers(
-    catalog,
-    vehicle,
-    needs,
-    wanted,
-    within_days,
-    opens_kits: scope is :any_set,
-    edit effort,
-  )
+  offers = find_offers(catalog, vehicle, needs, wanted, within_days, scope, edit effort)
   substitutions = find_substitutions(catalog, followed)
   (problem, cent_weight) = pose(catalog, needs, wanted.keys(), offers, substitutions)
   budget = max_total.map(total => cent_weight.times(:small(total.units + 1)))
@@ -89,24 +85,49 @@ pub fn cheapest_set(
   set
 }
 
-// The days, in order, on which something could arrive that a set in the scope might use.
-pub fn lead_times(
+// Splits a list into portions that can't affect each other's sets, on any day up to `within_days`.
+pub fn split_list(
   catalog: Catalog,
   vehicle: Vehicle,
   needs: PartList,
   edit effort: Effort,
   scope: Scope,
-) -> List<Days> fails TooComplex {
+  within_days: Days,
+) -> List<Portion> fails TooComplex {
   starts = needs_to_follow(catalog.listing, vehicle, needs, scope)
-  wanted = Set.of(needs.keys()).union(catalog.reachable(starts, into_kits: true, edit effort))
-  var days = Set<Days>()
-  for number in find_candidates(catalog, wanted, opens_kits: scope is :any_set, edit effort) {
-    for supply in supplies(catalog.listing, vehicle, number, max_days) {
-      if supply.item.is_ordered() { days.add(supply.item.days) }
+  followed = catalog.reachable(starts, into_kits: true, edit effort)
+  wanted = Set.of(needs.keys()).union(followed)
+  opens_kits = scope is :any_set
+  var nodes = Map<PartNumber, Size>(), ties = graph.UnionFind(), items = List<Item>()
+  for node, number in find_candidates(catalog, wanted, opens_kits, edit effort).keys() {
+    nodes[number] = node
+  }
+
+  for Substitution { part, by, .. } in find_substitutions(catalog, followed) {
+    for number, _ in by { _ = ties.union(nodes[part], nodes[number]) }
+  }
+
+  for number, node in nodes {
+    part = catalog.listing.parts[number]
+    effort.look_up(part.contains.size)
+    found = supplies(catalog.listing, vehicle, number, within_days)
+    items.append(found.map(supply => supply.item))
+    if found.is_empty() or not opens_kits or not part.is_kit() { continue }
+
+    // A need for a number that replaced this kit can keep it shut, though they share no part.
+    for other in part.contains.keys() + catalog.newer_than(number, edit effort).keys() {
+      if wanted.has(other) { _ = ties.union(node, nodes[other]) }
     }
   }
 
-  days.keys().sorted()
+  var portions = Map<Size, Portion>()
+  for number, quantity in needs {
+    portions.get_or_insert(ties.find(nodes[number]), Portion {}).needs[number] = quantity
+  }
+
+  for item in take items { portions[ties.find(nodes[item.part])].items.push(item) }
+
+  portions.values()
 }
 
 pub fn needs_to_follow(
@@ -181,7 +202,7 @@ fn find_offers(
   needs: PartList,
   wanted: Set<PartNumber>,
   within_days: Days,
-  opens_kits: Bool,
+  scope: Scope,
   edit effort: Effort,
 ) -> List<Offer> {
   claim if succeeds {
@@ -198,6 +219,7 @@ fn find_offers(
     }
   }
 
+  opens_kits = scope is :any_set
   var offers = List<Offer>()
   for number in find_candidates(catalog, wanted, opens_kits, edit effort) {
     part = catalog.listing.parts[number]
