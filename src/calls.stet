@@ -127,15 +127,32 @@ pub fn answer(catalog: Catalog, request: Request, answers: Answers) -> Answer fa
       }
   }
 
+  // So is a plan, and all of it can be pulled or ordered in time.
+  claim if succeeds and request is :plan_order(input, lists, within_days) {
+    result is :plan(plan, _)
+      and vehicle_named(input, answers) is some(vehicle)
+      and plan.is_for_sale(catalog.listing, vehicle, within_days else max_days)
+      and plan.ready_in_days() <= (within_days else max_days)
+      and every swap in plan.swaps { catalog.listing.allows(swap.substitution) }
+      and every list in lists { list_named(list, answers) is not none }
+      and every number: PartNumber {
+        plan.supplied(catalog.listing, number) >= asked_for(lists, answers, number)
+      }
+  }
+
   // An old kit is never opened to make up a number that replaced it.
-  claim if succeeds and request is :find_set(_, lists) and result is :set(set, _) {
+  claim if succeeds
+      and request is :find_set(_, lists) | :plan_order(_, lists, _)
+      and result is :set(set, _) | :plan(set, _) {
     every number: PartNumber {
       not set.may_go_backward(catalog.listing, number, asked_for(lists, answers, number) > 0)
     }
   }
 
   // A call that asks only for newer numbers never gets the old one, whole or opened.
-  claim if succeeds and request is :find_set(_, lists) and result is :set(set, _) {
+  claim if succeeds
+      and request is :find_set(_, lists) | :plan_order(_, lists, _)
+      and result is :set(set, _) | :plan(set, _) {
     every pick in set.picks {
       any number: PartNumber {
         asked_for(lists, answers, number) > 0
@@ -147,6 +164,12 @@ pub fn answer(catalog: Catalog, request: Request, answers: Answers) -> Answer fa
   // The search is for those quantities and no more.
   claim before find_set(_, _, needs, _) {
     request is :find_set(_, lists) and every number: PartNumber {
+      (needs.get(number) else 0) == asked_for(lists, answers, number)
+    }
+  }
+
+  claim before plan_order(_, _, needs, _) {
+    request is :plan_order(_, lists, _) and every number: PartNumber {
       (needs.get(number) else 0) == asked_for(lists, answers, number)
     }
   }

@@ -18,6 +18,9 @@ pub data Swap { substitution: Substitution, times: Size }
 
 pub fn PartSet.total(self) -> Money { @picks.sum(pick => pick.item.price * pick.quantity) }
 
+pub fn PartSet.pulled(self) -> List<Pick> { @picks.filter(pick => not pick.item.is_ordered()) }
+pub fn PartSet.ordered(self) -> List<Pick> { @picks.filter(pick => pick.item.is_ordered()) }
+
 pub fn PartSet.ready_in_days(self) -> Days {
   claim every pick in @picks { pick.item.days <= result }
   claim result == 0 or any pick in @picks { pick.item.days == result }
@@ -105,6 +108,23 @@ pub proof fn newest_number_is_supplied(
   }
 
   claim set.in_hand(listing, number) >= count_in(needs, number)
+}
+
+// All that `sourcing.cheapest_set` claims of a set.
+pub spec fn PartSet.is_valid(
+  self,
+  listing: Listing,
+  vehicle: Vehicle,
+  needs: PartList,
+  within_days: Int,
+) -> Bool {
+  @is_for_sale(listing, vehicle, within_days)
+    and @covers(listing, needs)
+    and every swap in @swaps { listing.allows(swap.substitution) }
+    and every number: PartNumber { not @may_go_backward(listing, number, needs.has(number)) }
+    and every pick in @picks {
+      any number, _ in needs { not listing.supersedes(number, pick.item.part) }
+    }
 }
 
 // Every part fits, and can be had in time at that price. Within 0 days, that means on the shelf.

@@ -23,6 +23,10 @@ pub fn best_plan(
   edit effort: Effort,
   scope: Scope = :any_set,
 ) -> PartSet? fails TooComplex {
+  claim if succeeds and result is some(plan) {
+    plan.is_valid(catalog.listing, vehicle, needs, within_days else max_days)
+  }
+
   match within_days {
     none => soonest_plan(catalog, vehicle, needs, edit effort, scope)
     some(days) => cheapest_plan(catalog, vehicle, needs, days, edit effort, scope)
@@ -89,6 +93,10 @@ fn cheapest_plan(
   edit effort: Effort,
   scope: Scope,
 ) -> PartSet? {
+  claim if succeeds and result is some(plan) {
+    plan.is_valid(catalog.listing, vehicle, needs, within_days)
+  }
+
   best = try sourcing.cheapest_set(catalog, vehicle, needs, edit effort, scope, within_days)
   if best.ready_in_days() == 0 or effort.was_cut_short { return best }
 
@@ -100,7 +108,7 @@ fn cheapest_plan(
       day = first_day_at_price(catalog, vehicle, portion, share, day, edit effort, scope)
     }
 
-    if day == best.ready_in_days() { return best }
+    if day >= best.ready_in_days() { return best }
 
     // This finds nothing only if it's cut short.
     sourcing.cheapest_set(catalog, vehicle, needs, edit effort, scope, day, best.total()) else best

@@ -180,13 +180,7 @@ pub fn reply_line(listing: Listing, batch: Batch, call: Size, outcome: Outcome) 
       json.try_decode<ErrorReply>(result) is some(reply)
         and reply.batch == batch.id
         and reply.id == batch.calls[call].id
-        and reply.error.code == failure.code
-        and (reply.error.parts else []) == failure.parts
-        and if reply.error.reasons is some(reasons) {
-          reasons == failure.reasons
-        } else {
-          failure.reasons.size == 0
-        }
+        and reply.error.describes(failure)
     }
   }
 
@@ -200,19 +194,20 @@ pub fn reply_line(listing: Listing, batch: Batch, call: Size, outcome: Outcome) 
     :answered(:plan(plan, is_best)) => {
       json.encode(Reply { batch: batch.id, id, result: plan_reply(listing, plan, is_best) })
     }
-    :failed(Failure { code, message, parts, reasons }) => {
-      error = Refusal {
-        code,
-        message,
-        parts: if parts.is_empty() { none } else { parts },
-        reasons: if reasons.is_empty() { none } else { reasons },
-      }
-
-      json.encode(ErrorReply { batch: batch.id, id, error })
-    }
+    :failed(failure) => json.encode(ErrorReply { batch: batch.id, id, error: refusal(failure) })
   }
 
   text + "\n"
+}
+
+spec fn Refusal.describes(self, failure: Failure) -> Bool {
+  @code == failure.code
+    and (@parts else []) == failure.parts
+    and if @reasons is some(reasons) {
+      reasons == failure.reasons
+    } else {
+      failure.reasons.size == 0
+    }
 }
 
 spec fn SetReply.describes(self, listing: Listing, set: PartSet) -> Bool {
@@ -224,15 +219,12 @@ spec fn SetReply.describes(self, listing: Listing, set: PartSet) -> Bool {
 }
 
 spec fn PlanReply.describes(self, listing: Listing, plan: PartSet) -> Bool {
-  pulled = plan.picks.filter(pick => not pick.item.is_ordered())
-  ordered = plan.picks.filter(pick => pick.item.is_ordered())
+  (pulled, ordered) = (plan.pulled(), plan.ordered())
   @pull.size == pulled.size
     and every at, pick in pulled { @pull[at].describes(listing, pick) }
     and @order.size == ordered.size
     and every at, pick in ordered { @order[at].describes(listing, pick) }
-    and every line in @pull { line.days is none }
-    and every line in @order { line.days is some(days) and days <= @ready_in_days }
-    and (@ready_in_days == 0 or any pick in plan.picks { pick.item.days == @ready_in_days })
+    and @ready_in_days == plan.ready_in_days()
     and @substitutions.size == plan.swaps.size
     and every at, swap in plan.swaps { @substitutions[at].describes(swap) }
     and @total.units == plan.picks.sum(pick => pick.item.price.units * pick.quantity)
@@ -257,6 +249,18 @@ spec fn SwapReply.describes(self, swap: Swap) -> Bool {
   @part == part and @quantity == swap.times and @reason == reason and @by == by
 }
 
+fn refusal(failure: Failure) -> Refusal {
+  claim result.describes(failure)
+
+  Failure { code, message, parts, reasons } = failure
+  Refusal {
+    code,
+    message,
+    parts: if parts.is_empty() { none } else { parts },
+    reasons: if reasons.is_empty() { none } else { reasons },
+  }
+}
+
 fn set_reply(listing: Listing, set: PartSet, is_cheapest: Bool) -> SetReply {
   claim result.describes(listing, set) and result.is_cheapest == is_cheapest
 
@@ -267,14 +271,12 @@ fn set_reply(listing: Listing, set: PartSet, is_cheapest: Bool) -> SetReply {
 fn plan_reply(listing: Listing, plan: PartSet, is_best: Bool) -> PlanReply {
   claim result.describes(listing, plan) and result.is_best == is_best
 
-  pulled = plan.picks.filter(pick => not pick.item.is_ordered())
-  ordered = plan.picks.filter(pick => pick.item.is_ordered())
   PlanReply {
     total: plan.total(),
     ready_in_days: plan.ready_in_days(),
     is_best,
-    pull: pulled.map(pick => pick_reply(listing, pick)),
-    order: ordered.map(pick => pick_reply(listing, pick)),
+    pull: plan.pulled().map(pick => pick_reply(listing, pick)),
+    order: plan.ordered().map(pick => pick_reply(listing, pick)),
     substitutions: plan.swaps.map(swap_reply),
   }
 }
