@@ -13,10 +13,13 @@ import server/listener
 
 const families = 20_000
 
-// An old pump, the pump and adapter that replace it, and a kit of those that costs less.
+// An old pump, the pump and adapter that replace it, and a kit of those that costs less. The pump
+// and the adapter can also be ordered, in $ days.
 const family = `"O#":{"name":"old pump","replaced_by":[{"P#":1,"A#":1}]},`
-  + `"P#":{"name":"pump","fits":[{"engine":"E"}],"stock":{"on_hand":5,"price":60}},`
-  + `"A#":{"name":"adapter","fits":[{"engine":"E"}],"stock":{"on_hand":5,"price":10}},`
+  + `"P#":{"name":"pump","fits":[{"engine":"E"}],"stock":{"on_hand":5,"price":60},`
+  + `"order":{"price":61,"days":$}},`
+  + `"A#":{"name":"adapter","fits":[{"engine":"E"}],"stock":{"on_hand":5,"price":10},`
+  + `"order":{"price":9,"days":$,"pack":4}},`
   + `"K#":{"name":"kit","fits":[{"engine":"E"}],"stock":{"on_hand":1,"price":65},`
   + `"contains":{"P#":1,"A#":1}}`
 
@@ -76,7 +79,9 @@ fn chain_of_kits() -> List<Text> {
 }
 
 fn catalog() -> Text {
-  parts = List.filled_by(families, index => family.replace("#", "{index}"))
+  parts = List.filled_by(families, index => {
+    family.replace("#", "{index}").replace("$", "{1 + index % 365}")
+  })
     + tangle()
     + rebuild()
     + chain_of_kits()
@@ -91,6 +96,13 @@ fn find_set(id: Int, count: Size, quantity: Int) -> Text {
 fn search_for(id: Int, parts: Map<Text, Int>) -> Text {
   args = json.object().text("vehicle", "@car").raw("parts", json.encode([parts]))
   json.object().text("id", "{id}").text("method", "find_set").object("args", args).finish()
+}
+
+// Asks for one more pump than the shelf has, from every family.
+fn plan_order(within_days: Int?) -> Text {
+  call = find_set(0, families, 7).replace("find_set", "plan_order")
+  days = within_days else return call
+  call.replace(`"vehicle"`, `"within_days":` + "{days}" + `,"vehicle"`)
 }
 
 // Sends a batch that identifies the vehicle first. Returns each engine, total or error, by its id.
@@ -155,6 +167,12 @@ fn check_sizes(port: net.Port) {
   // Nearly as many parts as fit on a line.
   check_outcome(ask(port, [find_set(0, families, 2)])["0"], "{135 * families}.00")
   check_outcome(ask(port, [find_set(0, families, 7)])["0"], "no_complete_set")
+
+  // Each family takes its kit, five pumps and two adapters, and orders a pump and a pack.
+  planned = "{(65 + 5 * 60 + 2 * 10 + 61 + 4 * 9) * families}.00"
+  check_outcome(ask(port, [plan_order(none)])["0"], planned)
+  check_outcome(ask(port, [plan_order(365)])["0"], planned)
+  check_outcome(ask(port, [plan_order(0)])["0"], "no_plan")
 }
 
 // A search that would take gigabytes mustn't put the whole server at risk.
