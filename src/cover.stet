@@ -39,7 +39,7 @@ fn relax_groups(problem: Problem, edit effort: Effort) -> List<RelaxedGroup>? {
 }
 
 // Returns the cheapest cover, if it costs less than `budget`. There's no budget until some other
-// cover has been found.
+// cover has been found, by this search or by its caller.
 fn cover_groups(
   groups: [RelaxedGroup],
   budget: Whole?,

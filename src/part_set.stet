@@ -18,8 +18,17 @@ pub data Swap { substitution: Substitution, times: Size }
 
 pub fn PartSet.total(self) -> Money { @picks.sum(pick => pick.item.price * pick.quantity) }
 
-pub fn PartSet.pulled(self) -> List<Pick> { @picks.filter(pick => not pick.item.is_ordered()) }
-pub fn PartSet.ordered(self) -> List<Pick> { @picks.filter(pick => pick.item.is_ordered()) }
+pub fn PartSet.pulled(self) -> List<Pick> {
+  claim result == @picks.filter(pick => pick.item.days == 0)
+
+  @picks.filter(pick => not pick.item.is_ordered())
+}
+
+pub fn PartSet.ordered(self) -> List<Pick> {
+  claim result == @picks.filter(pick => pick.item.days != 0)
+
+  @picks.filter(pick => pick.item.is_ordered())
+}
 
 pub fn PartSet.ready_in_days(self) -> Days {
   claim every pick in @picks { pick.item.days <= result }

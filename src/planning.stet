@@ -5,7 +5,7 @@
 // portion of a list in turn, since searching all of a long list for each day would take too long.
 import ./catalog { Catalog }
 import ./effort { Effort, TooComplex }
-import ./listing { Days, Money, PartList, PartNumber, Quantity, max_days }
+import ./listing { Days, PartList, PartNumber, Quantity, max_days }
 import ./part_set { PartSet }
 import ./sourcing { Portion, Scope }
 import ./vehicle { Vehicle }

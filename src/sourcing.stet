@@ -353,7 +353,7 @@ fn break_ties(edit columns: [Column], listing: Listing, offers: [Offer]) -> Whol
 
   var weight = one, ties = List.filled(columns.size, zero)
   for counts in measures {
-    var most = 0
+    var most: i128 = 0
     for index, count in counts {
       ties[index] = ties[index].plus(weight.times(:small(count)))
       most += count * columns[index].limit
