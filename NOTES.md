@@ -1,7 +1,7 @@
 # Notes
 
 ## Open questions
-None.
+- Should a `within_days` of null be `bad_call`? It counts as absent now, as a null `model`, `stock` or `order` does.
 
 ## Rules that always hold
 Rules 1 to 4 and 8 hold of a fallback as of any other answer. Rules 1 to 3 also hold of a plan, whose pulled and ordered parts make one set.
@@ -37,7 +37,6 @@ Rules 1 to 4 and 8 hold of a fallback as of any other answer. Rules 1 to 3 also 
 - A plan has one search's steps, however many days it compares. Without `within_days`, it orders nothing whenever `find_set` would return a set, even a fallback.
 - A plan has one more fallback than a set: numbers that can be pulled or ordered in time are taken as listed, and only the others are followed.
 - `no_plan` blames a number only once its reason is known. If steps run out before that, the number is left out, and the message says that there may be more.
-- A `within_days` or an `order` of null counts as absent.
 - A batch runs four calls at a time, and all of its calls see one version of the catalog. A connection's batches are answered in turn.
 - A batch with a missing or repeated call id is refused whole, since its replies couldn't be told apart.
 - A silent terminal is disconnected after an hour, or sooner if the server is full.

@@ -1,6 +1,6 @@
 # Parts counter lookups
 
-A TCP server for the terminals at an auto parts counter. In one batch, a terminal identifies a vehicle, lists the parts for a repair, and gets the cheapest complete set on the shelf, found through replaced numbers, interchanges and kits.
+A TCP server for the terminals at an auto parts counter. In one batch, a terminal identifies a vehicle, lists the parts for a repair, and gets the cheapest complete set on the shelf, found through replaced numbers, interchanges and kits. It can also get a plan of what to pull and what to order, with a price and a day.
 
     stet build
     tmp/main --listen 127.0.0.1:7040 --catalog sample/catalog.json
@@ -29,8 +29,21 @@ A *vehicle* is `{"engine": "V6-3.8", "built": "2004-02-16"}`. A *list* is `{"WP-
 | `identify_vehicle` | `vin` | a vehicle | `unknown_vehicle` |
 | `list_parts` | `vehicle`, `repair` | a list | `unknown_repair`, `repair_does_not_apply` |
 | `find_set` | `vehicle`, and `parts`: an array of lists, which are added up | a set | `unknown_part`, `no_complete_set`, `too_complex`, `busy` |
+| `plan_order` | the same, and an optional `within_days`, from 0 to 365 | a plan | `unknown_part`, `no_plan`, `too_complex`, `busy` |
 
 A *set* has the `parts` to pull with the price of each, their `total`, and the `substitutions` that lead to them, whose `by` is for one of the old part. Its `is_cheapest` is false if the search ran long and settled for the best set so far. If it had none by then, it falls back on one that opens no kit. If that finds nothing either, the reply is `too_complex`, unless some number is quickly seen to be short by itself.
+
+A *plan* has what to `pull` and what to `order`, both in the form of a set's `parts`, and the `total` and `substitutions` of the two together. An order also has its `days`, and its `quantity` counts items, in whole packs. `ready_in_days` is the longest of those days, or 0. A plan reserves nothing and sends no order.
+
+Without `within_days`, the soonest plan wins, and then the cheapest. With it, the cheapest that's ready by then wins, and then the soonest. Further ties go to the fewest items ordered, and then as for sets. `is_best` is false if the search ran long and settled or fell back. A list whose own numbers all fit, and can be had in time, is never `too_complex`.
+
+`no_plan` blames the numbers that have no plan even alone, and its `reasons` gives one of these for each, as in `{"WP-900": "too_late"}`:
+
+| Reason | Meaning |
+|-|-|
+| `too_late` | It has a plan, but not within `within_days` |
+| `nothing_fits` | It couldn't be had for this vehicle even if the shelf had no end of every part |
+| `unavailable` | Anything else |
 
 An error's `parts` names the numbers to blame, if any are. Any call may also fail with `unknown_method`, `bad_call`, `bad_reference`, `dependency_failed`, or `stopped` (a bug, or out of memory). After `bad_batch`, `too_long` or `full`, which have no id, the connection is closed.
 
@@ -43,16 +56,18 @@ It's one JSON file of `vehicles`, `repairs` and `parts`, as in [sample/catalog.j
 |-|-|
 | `fits` | Engines, or `"*"` for all, each with an optional first (`from`) and last (`to`) build date |
 | `stock` | `on_hand` and `price`, each up to a million |
+| `order` | The `price` of one item, up to a million, its `days`, from 1 to 365, and an optional `pack`, from 1 to 9999. Up to a million items can be ordered, in whole packs |
 | `replaced_by` | Lists, any one of which replaces this part, one way. One that's just one of a kit that contains this part is ignored, since that kit is found anyway |
 | `interchanges_with` | Numbers that replace it and that it replaces |
 | `contains` | A list of loose parts, which makes it a kit |
 
 ## How sure it is
-**Proved** of any set that `find_set` returns, even a fallback:
-- Every part, and everything in each kit, fits the engine and build date of the vehicle that the call names, and each part has the shelf's price.
+**Proved** of any set or plan that a call returns, even a fallback:
+- Every part, and everything in each kit, fits the engine and build date of the vehicle that the call names, and each part that's pulled has the shelf's price.
+- A set orders nothing. Each part that a plan orders has the catalog's price and days, and none takes longer than the call's `within_days`.
 - It was searched for with exactly the quantities that the call's lists add up to.
 - Every substitution is one that the catalog lists, in the direction that it allows.
-- A call that asks only for newer numbers never gets the old one as one of its `parts`, however many replacements and interchanges lie between them.
+- A call that asks only for newer numbers never gets the old one as a part to pull or order, however many replacements and interchanges lie between them.
 
 **Proved** of a catalog that loads: it's the listing that was read, less just the replacement lists that the server takes to name a part's own kit. That it picks the right lists is only tested.
 
@@ -60,21 +75,23 @@ It's one JSON file of `vehicles`, `repairs` and `parts`, as in [sample/catalog.j
 - Reading: a `"@id"` that's accepted stands for the one earlier call with that id, and a search gets as many lists as were sent.
 - Scheduling: no call gets two replies, and each gets one unless the batch is cut off. A call starts with the very answers that were sent for the calls that it refers to. It's given up only if one of those failed, and is never left waiting while none is running.
 - Answering: a VIN gets its own vehicle, and a repair the parts of a version that fits the vehicle, just when the catalog has one.
-- Writing: a reply reads back as its call's id and result, or its error's code and blamed numbers. A set's reply has just that set's parts, quantities, prices and substitutions, and its total is their exact sum.
+- Writing: a reply reads back as its call's id and result, or its error's code, blamed numbers and reasons. The reply for a set or a plan has just its parts, quantities, prices, days and substitutions, and its total is their exact sum. `ready_in_days` is the longest of those days.
 
 Each of these proofs stops at its own step, and doesn't rule out a panic or running out of memory. The code that joins the steps (`Batch.run` and src/talk.stet) is only tested.
 
 **Checked by the compiler:** once a batch has begun, nothing in it can fetch a newer catalog.
 
 **Checked at run time,** by checks that are proved to let nothing wrong through:
-- On every search, that the set covers every quantity in the call's lists, takes no more than is on the shelf, and opens no old kit whose pieces could stand for a number that replaced it. If it doesn't, the call fails as `stopped`.
+- On every search, that the set or plan covers every quantity in the call's lists, takes no more than is on the shelf, orders whole packs and at most a million of a number, and opens no old kit whose pieces could stand for a number that replaced it. If it doesn't, the call fails as `stopped`.
 - On every load, that no chain of substitutions leads from a one-way replacement back to the old number.
 
 **Only tested:**
 - Against a clerk who tries everything, in small random shops: that a set is found whenever there is one, that it's the cheapest, how ties are broken, that an old kit is opened wherever it may be, which numbers `no_complete_set` blames, and which catalogs are circular.
 - Against that clerk, with searches starved of steps: that the fallback opens no kit and finds a set whenever there's such a one, and that `is_cheapest` and `no_complete_set` are never wrong.
-- That random ten-line lists get a sure answer in a tenth of a search's steps, and that a long list whose own numbers are all stocked gets a set, in catalogs of 8 shapes.
+- Against that clerk, trying every day: that a plan is found whenever there is one, that it's the best, how its ties are broken, and whom `no_plan` blames and why. With too few steps, that `is_best`, `no_plan` and its reasons are never wrong, and that a list whose own numbers can be had gets a plan.
+- That a car on the lift gets the set that `find_set` would, and that splitting a list into independent portions doesn't change its plan's price or day.
+- That random ten-line lists get a sure answer, for a set or a plan, in a tenth of a search's steps, and that a long list whose own numbers are all stocked gets a set, in catalogs of 8 shapes.
 - That the size of the numbers doesn't change the solver's answer, on random problems, and that a search's steps limit its time and an unstocked number is still named, on large catalogs of 16 shapes.
 - On random batches, in varied orders: that calls with several references fail together just as they should.
-- By examples: what a search says when it runs short of steps; reading a VIN, a repair's name, or a vehicle or list that's written out; the other reasons to refuse a catalog; reloading, also in mid-batch; hang-ups; shutdowns; a call that takes too much memory; and `full`.
+- By examples: what a search says when it runs short of steps; reading a VIN, a repair's name, `within_days`, or a vehicle or list that's written out; the other reasons to refuse a catalog; reloading, also in mid-batch; hang-ups; shutdowns; a call that takes too much memory; and `full`.
 - On the built server: the largest requests, `busy` under overload, a shutdown in mid-batch, and its peak memory under a runaway search.
