@@ -17,10 +17,14 @@ data Supply { item: Item, max_items: Size, pack: Quantity = 1 }
 
 data Offer {
   supply: Supply,
+  is_kit: Bool,
   may_open: Bool,
   pieces: PartList,  // the contents of a kit that may be opened, and otherwise the item itself
   newer: Set<PartNumber>,  // for a kit that may be opened, the numbers that have replaced it
 }
+
+// The columns of each kit that may be opened, each with the size of its pack.
+type KitColumns = Map<PartNumber, List<(Size, Int)>>
 
 // Some lines of a list, and all that could be pulled or ordered for them.
 pub data Portion { needs: PartList = Map(), items: List<Item> = [] }
@@ -235,8 +239,10 @@ fn find_offers(
       and not part.contains.any((inner, _) => newer.has(inner) and needs.has(inner))
     if not may_open and not wanted.has(number) { continue }
 
-    pieces: PartList = if may_open { part.contains } else { Map.of_pairs([(number, 1)]) }
-    for supply in take found { offers.push(Offer { supply, may_open, pieces, newer }) }
+    for supply in take found {
+      pieces: PartList = if may_open { part.contains } else { Map.of_pairs([(number, 1)]) }
+      offers.push(Offer { supply, is_kit: part.is_kit(), may_open, pieces, newer })
+    }
   }
 
   offers
@@ -270,7 +276,7 @@ fn pose(
 
   // Leaving out what could never be used keeps the search's bounds tight.
   for offer in offers {
-    Supply { item, max_items, pack } = offer.supply
+    Supply { max_items, pack, .. } = offer.supply
     var amounts = Map<Size, Int>(), useful = 0
     for number, quantity in offer.pieces {
       row = rows.get(number) else continue
@@ -280,7 +286,7 @@ fn pose(
     }
 
     columns.push(Column {
-      cost: :small(item.price.units * pack),
+      cost: zero,
       limit: min(max_items, useful).ceil_div(pack),
       amounts,
       is_pack: pack > 1,
@@ -293,15 +299,16 @@ fn pose(
     columns.push(Column { cost: zero, limit: most[catalog.ranks[part]], amounts })
   }
 
-  cent_weight = break_ties(edit columns, catalog.listing, offers)
+  cent_weight = set_costs(edit columns, offers)
   var problem = Problem {
     needs: wanted.map(number => needs.get(number) else 0),
     columns,
     has_orders: offers.any(offer => offer.supply.item.is_ordered()),
   }
 
-  favor_whole_kits(edit problem, offers, substitutions)
-  keep_one_way(edit problem, offers, substitutions)
+  kit_columns = columns_of_kits(offers)
+  favor_whole_kits(edit problem, offers, substitutions, kit_columns)
+  keep_one_way(edit problem, offers, substitutions, kit_columns)
   (problem, cent_weight)
 }
 
@@ -336,41 +343,42 @@ fn most_needed(
   most
 }
 
-// Among sets of one price, this favors the fewest items ordered, then the fewest kits, and then the
-// fewest items and substitutions. Each weight exceeds all that the lesser ones could add up to.
-// Returns a cent's weight.
-fn break_ties(edit columns: [Column], listing: Listing, offers: [Offer]) -> Whole {
-  items = offers.map(offer => Int(offer.supply.pack))
-  measures = [
-    items + List.filled(columns.size - offers.size, 1),
-    offers.map(offer => if listing.parts[offer.supply.item.part].is_kit() {
-      Int(offer.supply.pack)
-    } else {
-      0
-    }),
-    offers.map(offer => if offer.supply.item.is_ordered() { Int(offer.supply.pack) } else { 0 }),
-  ]
-
-  var weight = one, ties = List.filled(columns.size, zero)
-  for counts in measures {
-    var most: i128 = 0
-    for index, count in counts {
-      ties[index] = ties[index].plus(weight.times(:small(count)))
-      most += count * columns[index].limit
-    }
-
-    weight = weight.times(:small(most + 1))
+// Price comes first. Among sets of one price, this favors the fewest items ordered, then the fewest
+// kits, and then the fewest items and substitutions. Each weight exceeds all that the lesser ones
+// could add up to. Returns a cent's weight.
+fn set_costs(edit columns: [Column], offers: [Offer]) -> Whole {
+  var most_uses: i128 = 0, most_kits = 0, most_ordered = 0
+  for column in columns[offers.size..] { most_uses += column.limit }
+  for index, Offer { supply, is_kit, .. } in offers {
+    items = columns[index].limit * supply.pack
+    most_uses += items
+    if is_kit { most_kits += items }
+    if supply.item.is_ordered() { most_ordered += items }
   }
 
-  for index, edit column in columns { column.cost = column.cost.times(weight).plus(ties[index]) }
-  weight
+  kit_weight = Whole.small(most_uses + 1)
+  order_weight = kit_weight.times(:small(most_kits + 1))
+  cent_weight = order_weight.times(:small(most_ordered + 1))
+  for edit column in columns[offers.size..] { column.cost = one }
+  for index, Offer { supply, is_kit, .. } in offers {
+    var weight = cent_weight.times(:small(supply.item.price.units)).plus(one)
+    if is_kit { weight = weight.plus(kit_weight) }
+    if supply.item.is_ordered() { weight = weight.plus(order_weight) }
+    columns[index].cost = weight.times(:small(supply.pack))
+  }
+
+  cent_weight
 }
 
 // A kit that may be opened meets a need for its own number through the substitution of its
 // contents. But it's then sold whole, so that mustn't count against it in a tie. This moves the
 // substitution's cost to a new column, which is used only for the kits that are made up instead.
-fn favor_whole_kits(edit problem: Problem, offers: [Offer], substitutions: [Substitution]) {
-  kit_columns = columns_of_kits(offers)
+fn favor_whole_kits(
+  edit problem: Problem,
+  offers: [Offer],
+  substitutions: [Substitution],
+  kit_columns: KitColumns,
+) {
   for index, substitution in substitutions {
     if substitution.reason is not :kit_contents { continue }
     packs = kit_columns.get(substitution.part) else continue
@@ -386,8 +394,12 @@ fn favor_whole_kits(edit problem: Problem, offers: [Offer], substitutions: [Subs
 
 // Gives each old kit a choice: either it's opened, or the substitutions are used that could pass
 // its pieces off as a number that replaced it. A kit that only makes itself up counts as neither.
-fn keep_one_way(edit problem: Problem, offers: [Offer], substitutions: [Substitution]) {
-  kit_columns = columns_of_kits(offers)
+fn keep_one_way(
+  edit problem: Problem,
+  offers: [Offer],
+  substitutions: [Substitution],
+  kit_columns: KitColumns,
+) {
   var making_up = Map<PartNumber, Size>(), swapping_in = Map<PartNumber, List<Size>>()
   for index, Substitution { part, reason, by } in substitutions {
     if reason is :kit_contents { making_up[part] = index }
@@ -421,9 +433,8 @@ fn keep_one_way(edit problem: Problem, offers: [Offer], substitutions: [Substitu
   }
 }
 
-// The columns of each kit that may be opened, each with the size of its pack.
-fn columns_of_kits(offers: [Offer]) -> Map<PartNumber, List<(Size, Int)>> {
-  var columns = Map<PartNumber, List<(Size, Int)>>()
+fn columns_of_kits(offers: [Offer]) -> KitColumns {
+  var columns = KitColumns()
   for index, Offer { supply, may_open, .. } in offers {
     if may_open {
       columns.get_or_insert(supply.item.part, []).push((index, supply.pack))
@@ -452,8 +463,10 @@ fn set_from(uses: [Size], offers: [Offer], substitutions: [Substitution]) -> Par
   }
 
   var to_open = Map<PartNumber, Int>()
-  for kit, packs in columns_of_kits(offers) {
-    to_open[kit] = packs.sum(((column, pack)) => uses[column] * pack)
+  for index, Offer { supply, may_open, .. } in offers {
+    if may_open and uses[index] > 0 {
+      to_open.get_or_insert(supply.item.part, 0) += uses[index] * supply.pack
+    }
   }
 
   var swaps = List<Swap>()
