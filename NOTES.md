@@ -1,20 +1,22 @@
 # Notes
 
 ## Open questions
-- Should a `within_days` of null be `bad_call`? It counts as absent now, as a null `model`, `stock` or `order` does.
+- Should a pump that I brought count alone for a number that was replaced by that pump plus an adapter? Now it doesn't, by rule 3: the adapter has to be brought or sold too.
+- Should an old kit that I brought be opened for a number that replaced it? Now it isn't, by rule 2: it stays shut wherever the shop's would.
 
 ## Rules that always hold
-Rules 1 to 4 and 8 hold of a fallback as of any other answer. Rules 1 to 3 also hold of a plan, whose pulled and ordered parts make one set.
+Rules 1 to 4, 8 and 10 hold of a fallback as of any other answer. Rules 1 to 3 also hold of a plan, whose pulled and ordered parts make one set. A set includes the items in `have` that it uses.
 
 1. I'm never offered a part that doesn't fit my engine and build date, not even inside a kit.
 2. A one-way replacement is never followed backward: if I need the new number, I'm not handed the old one for it.
 3. A set covers every quantity that I need. I never get half a set.
-4. Everything in a set from `find_set` is on the shelf.
+4. Everything in a set from `find_set` is on the shelf, unless I brought it.
 5. I don't pay more than I have to, and I get a kit where it costs less, unless the search had to stop early. I'm told that a set is the cheapest, or that there's none, only when that's so.
 6. When a call fails, only the calls that needed its answer fail with it, even if it ran out of memory.
 7. Once my batch has begun, each call gets exactly one reply, whatever order the calls finish in, and even through a shutdown.
 8. I can keep a plan's promise: what it pulls is on the shelf, what it orders can be ordered in that quantity at that price, and it's all here by `ready_in_days`, which is never past my `within_days`.
 9. I'm told that a plan is the best, that there's none, or why, only when that's so.
+10. I'm not charged for a part that I brought, and I'm never counted as having more of it than I said.
 
 ## Other rules
 - A lookup returns one set. It reserves and sells nothing, so two terminals can both be offered the last pump.
@@ -22,12 +24,13 @@ Rules 1 to 4 and 8 hold of a fallback as of any other answer. Rules 1 to 3 also 
 - A repair's list has no limit, and a batch holds all of its sets until it ends. So 98 searches take 100 MB for a repair of 1,000 parts, and nearly 2 GB for one of 20,000.
 - VINs, part numbers, engines and repair names match exactly, including case and hyphens. A part number has 1 to 64 bytes.
 - An old number that's still in stock is sold for itself. The number that's asked for, and those on the way, needn't fit or be stocked.
-- A part with no `fits` fits nothing, and so neither does a kit that contains it.
+- A part with no `fits` fits nothing, and so neither does a kit that contains it. That goes for what the customer brought too, and no piece of such a kit is used.
 - One quantity may be met by a mix of old, new and interchangeable parts.
 - A kit that's asked for may be made up from loose parts or other kits, and a cheaper kit may leave parts over.
 - A kit that has been replaced may still be opened for its parts. But not in a set that makes up a kit that replaced it, or that calls for a part of its own that replaced it, or for a call that asks only for numbers that replaced it. Rule 2 comes before rule 5 here.
 - Among sets of one price, the one with the fewest kits wins, and then the one with the fewest items and substitutions. A kit that's sold for its own number isn't a substitution.
-- `no_complete_set` blames the numbers that couldn't be had even if each were asked for alone, so it may blame none. If the search runs out of steps while it finds those, its message says that there may be more. Each number gets a quick look, wherever it's listed.
+- In a tie, the customer's items count as pulled items do, and the customer's kits as kits. So an item goes unused if a kit or a pack that's bought anyway covers its line.
+- `no_complete_set` blames the numbers that couldn't be had even if each were asked for alone, with all of `have`, so it may blame none. If the search runs out of steps while it finds those, its message says that there may be more. Each number gets a quick look, wherever it's listed.
 - A catalog is refused if it mentions an unknown part, has an empty replacement or repair, has a kit inside a kit, or has two versions of a repair for one vehicle.
 - It's also refused if replacements or contents lead back to where they began. That includes a part replaced by itself plus an adapter, by two of its kit, or by its kit and anything else.
 - A search has a fixed number of steps, worth a few seconds. After half of them it takes the best set that it has. It's `busy` if it hasn't finished in 8 seconds, as when other searches hold it up.
