@@ -299,7 +299,7 @@ fn find_set(
 ) -> Answer {
   check_known(catalog, needs)
   var effort = Effort { steps_left: max_steps, reserve: max_steps / 2 }
-  found = sourcing.cheapest_set(catalog, vehicle, needs, edit effort) catch TooComplex(_) {
+  found = sourcing.cheapest_set(catalog, vehicle, needs, Map(), edit effort) catch TooComplex(_) {
     return :set(fall_back(catalog, vehicle, needs, spare_steps), is_cheapest: false)
   }
 
@@ -312,7 +312,14 @@ fn find_set(
 fn fall_back(catalog: Catalog, vehicle: Vehicle, needs: PartList, spare_steps: Int) -> PartSet {
   for scope in [Scope.kits_shut, Scope.as_listed(0)] {
     var effort = Effort { steps_left: spare_steps, reserve: spare_steps / 2 }
-    found = sourcing.cheapest_set(catalog, vehicle, needs, edit effort, scope) catch TooComplex(_) {
+    found = sourcing.cheapest_set(
+      catalog,
+      vehicle,
+      needs,
+      Map(),
+      edit effort,
+      scope,
+    ) catch TooComplex(_) {
       continue
     }
 
@@ -334,7 +341,7 @@ fn shortage(
 ) -> Failure {
   is_short = look_at_each(needs, unused_steps, spare_steps, (number, effort) => {
     alone = Map.of_pairs([(number, needs[number])])
-    sourcing.cheapest_set(catalog, vehicle, alone, edit effort) is none
+    sourcing.cheapest_set(catalog, vehicle, alone, Map(), edit effort) is none
   })
 
   parts = needs.keys().filter(number => is_short.get(number) == true)
@@ -388,7 +395,14 @@ fn plan_order(
 ) -> Answer {
   check_known(catalog, needs)
   var effort = Effort { steps_left: max_steps, reserve: max_steps / 2 }
-  plan = planning.best_plan(catalog, vehicle, needs, within_days, edit effort) catch TooComplex(_) {
+  plan = planning.best_plan(
+    catalog,
+    vehicle,
+    needs,
+    Map(),
+    within_days,
+    edit effort,
+  ) catch TooComplex(_) {
     fallback = fall_back_on_plan(catalog, vehicle, needs, within_days, spare_steps)
     return :plan(fallback, is_best: false)
   }
@@ -411,11 +425,12 @@ fn fall_back_on_plan(
   scopes.push_unique(:as_listed(days))
   for scope in scopes {
     // With nothing to follow, each line takes a few steps, and no list may be too long for that.
-    is_plain = sourcing.needs_to_follow(catalog.listing, vehicle, needs, scope).is_empty()
+    is_plain = sourcing.needs_to_follow(catalog.listing, vehicle, needs, Map(), scope).is_empty()
     steps_left = if is_plain { Int.max_value() } else { spare_steps }
     var effort = Effort { steps_left, reserve: spare_steps / 2 }
     {
-      return planning.best_plan(catalog, vehicle, needs, within_days, edit effort, scope) else break
+      return planning.best_plan(catalog, vehicle, needs, Map(), within_days, edit effort, scope)
+        else break
     } catch TooComplex(_) {}
   }
 
@@ -442,10 +457,10 @@ fn find_verdicts(
   obstacles = look_at_each<Obstacle?>(needs, unused_steps, spare_steps, (number, effort) => {
     quantity = needs[number]
     has_plan = not short.has(number)
-      and planning.has_plan(catalog, vehicle, number, quantity, days, edit effort)
+      and planning.has_plan(catalog, vehicle, number, quantity, Map(), days, edit effort)
     if has_plan { return none }
     short.add(number)
-    planning.find_obstacle(catalog, vehicle, number, quantity, days, edit effort)
+    planning.find_obstacle(catalog, vehicle, number, quantity, Map(), days, edit effort)
   })
 
   Verdicts { obstacles, is_any_short: not short.is_empty() }

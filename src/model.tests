@@ -13,7 +13,8 @@ data Spare { number: PartNumber, kit: PartNumber }
 
 data Counter {
   pulled: List<PartNumber> = [],
-  unpacked: List<PartNumber> = [],  // the rest of the packs that have been ordered
+  handed_over: List<PartNumber> = [],  // by the customer
+  unpacked: List<PartNumber> = [],     // the rest of the packs that have been ordered
   opened: List<PartNumber> = [],
   made_up: List<PartNumber> = [],
   looked_for: List<PartNumber> = [],
@@ -23,6 +24,7 @@ data Counter {
 
 pub type Clerk {
   pub listing: Listing,
+  pub have: PartList = Map(),
   misfits: Set<PartNumber>,
   newer: Map<PartNumber, List<PartNumber>> = Map(),
   opens_kits: Bool = true,
@@ -95,12 +97,20 @@ fn Clerk.could_be_misread(self, counter: Counter) -> Bool {
   })
 }
 
-// Each way to get one `number`: from the shelf, from a pack that's been paid for, or in a new pack.
+// Each way to get one `number`: from the customer, from the shelf, from a pack that's been paid
+// for, or in a new pack.
 fn Clerk.sell(self, counter: Counter, number: PartNumber) -> List<Counter> {
   part = @listing.parts[number]
   if @misfits.has(number) or part.contains.any((inner, _) => @misfits.has(inner)) { return [] }
 
   var ways = List<Counter>()
+  if counter.handed_over.count(other => other == number) < (@have.get(number) else 0) {
+    var after = copy counter
+    after.handed_over.push(number)
+    after.score.pay(part, 0, 1)
+    ways.push(after)
+  }
+
   if part.stock is some(stock) and counter.pulled.count(other => other == number) < stock.on_hand {
     var after = copy counter
     after.pulled.push(number)
@@ -327,6 +337,18 @@ pub fn random_job(edit rng: random.Rng) -> (Clerk, PartList) {
   }
 
   (random_clerk(edit rng, kind), random_list(edit rng, kind.part_count, 3))
+}
+
+// A lookup or a job, for a customer who brought a few parts.
+pub fn random_visit(edit rng: random.Rng) -> (Clerk, PartList) {
+  var (clerk, needs) = if rng.below(2) == 0 {
+    random_lookup(edit rng)
+  } else {
+    random_job(edit rng)
+  }
+
+  clerk.have = random_list(edit rng, clerk.listing.parts.size, 4)
+  (clerk, needs)
 }
 
 // Too large for the clerk. Only kits are replaced by kits, and by lower ones, so there's no circle.

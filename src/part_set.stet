@@ -1,4 +1,5 @@
-// A set of parts to pull or order, and what it takes for one to cover a list of needs.
+// A set of parts to pull, order or use from those that the customer brought, and what it takes for
+// one to cover a list of needs.
 import ./catalog { Catalog }
 import ./effort { Effort }
 import ./listing { Days, Listing, Money, PartList, PartNumber, Price, Substitution, max_ordered }
@@ -6,8 +7,8 @@ import ./vehicle { Vehicle }
 
 pub data PartSet { picks: List<Pick>, swaps: List<Swap> }
 
-// An item that takes no days is pulled from the shelf, and any other is ordered.
-pub data Item { part: PartNumber, price: Price, days: Days = 0 }
+// Unless the customer brought it, an item that takes no days is pulled, and any other is ordered.
+pub data Item { part: PartNumber, price: Price, days: Days = 0, is_brought: Bool = false }
 
 pub fn Item.is_ordered(self) -> Bool { @days > 0 }
 
@@ -19,15 +20,40 @@ pub data Swap { substitution: Substitution, times: Size }
 pub fn PartSet.total(self) -> Money { @picks.sum(pick => pick.item.price * pick.quantity) }
 
 pub fn PartSet.pulled(self) -> List<Pick> {
-  claim result == @picks.filter(pick => pick.item.days == 0)
+  claim result == @picks.filter(pick => pick.item.days == 0 and not pick.item.is_brought)
 
-  @picks.filter(pick => not pick.item.is_ordered())
+  @picks.filter(pick => not pick.item.is_ordered() and not pick.item.is_brought)
 }
 
 pub fn PartSet.ordered(self) -> List<Pick> {
   claim result == @picks.filter(pick => pick.item.days != 0)
 
   @picks.filter(pick => pick.item.is_ordered())
+}
+
+// The customer's items that the set relies on.
+pub fn PartSet.used(self) -> Map<PartNumber, Int> {
+  claim every number: PartNumber { (result.get(number) else 0) == @count_used(number) }
+
+  var used = Tally {}
+  for pick in @picks {
+    if pick.item.is_brought { used.add(pick.item.part, pick.quantity) }
+  }
+
+  used.counts
+}
+
+pub spec fn PartSet.count_used(self, number: PartNumber) -> Int {
+  @picks.sum(pick => if pick.item.is_brought and pick.item.part == number {
+    pick.quantity
+  } else {
+    0
+  })
+}
+
+// The customer isn't counted as having more than was said.
+pub spec fn PartSet.is_fair(self, have: PartList) -> Bool {
+  every number: PartNumber { @count_used(number) <= count_in(have, number) }
 }
 
 pub fn PartSet.ready_in_days(self) -> Days {
@@ -125,9 +151,11 @@ pub spec fn PartSet.is_valid(
   listing: Listing,
   vehicle: Vehicle,
   needs: PartList,
+  have: PartList,
   within_days: Int,
 ) -> Bool {
   @is_for_sale(listing, vehicle, within_days)
+    and @is_fair(have)
     and @covers(listing, needs)
     and every swap in @swaps { listing.allows(swap.substitution) }
     and every number: PartNumber { not @may_go_backward(listing, number, needs.has(number)) }
@@ -137,6 +165,7 @@ pub spec fn PartSet.is_valid(
 }
 
 // Every part fits, and can be had in time at that price. Within 0 days, that means on the shelf.
+// What the customer brought has to fit too, and is free and here at once.
 pub spec fn PartSet.is_for_sale(
   self,
   listing: Listing,
@@ -153,7 +182,9 @@ pub spec fn Item.is_for_sale(self, listing: Listing, vehicle: Vehicle, within_da
 
 pub spec fn Item.is_listed(self, listing: Listing) -> Bool {
   part = listing.parts.get(@part) else return false
-  if @days == 0 {
+  if @is_brought {
+    @price == 0 and @days == 0
+  } else if @days == 0 {
     part.stock is some(stock) and @price == stock.price
   } else {
     part.order is some(terms) and @price == terms.price and @days == terms.days
@@ -169,10 +200,11 @@ pub spec fn PartSet.is_within_supply(self, listing: Listing) -> Bool {
 }
 
 spec fn Item.shares_source(self, other: Item) -> Bool {
-  @part == other.part and (@days == 0) == (other.days == 0)
+  @part == other.part and (@days == 0) == (other.days == 0) and @is_brought == other.is_brought
 }
 
 spec fn Pick.is_within_supply(self, listing: Listing) -> Bool {
+  if @item.is_brought { return true }  // `is_fair` limits these.
   part = listing.parts.get(@item.part) else return false
   if @item.days == 0 {
     part.stock is some(stock) and @quantity <= stock.on_hand
@@ -212,20 +244,21 @@ pub fn PartSet.is_complete(self, listing: Listing, needs: PartList) -> Bool {
 pub fn PartSet.is_obtainable(self, listing: Listing) -> Bool {
   claim if result { @is_within_supply(listing) }
 
-  var seen = Set<(PartNumber, Bool)>()
+  var seen = Set<(PartNumber, Bool, Bool)>()
   for at, pick in @picks {
     invariant every done in 0..at {
-      seen.has((@picks[done].item.part, @picks[done].item.days > 0))
+      seen.has((@picks[done].item.part, @picks[done].item.days > 0, @picks[done].item.is_brought))
     }
 
     invariant every done in 0..at {
       every earlier in 0..done { not @picks[earlier].item.shares_source(@picks[done].item) }
     }
 
-    if not seen.add((pick.item.part, pick.item.is_ordered())) { return false }
+    if not seen.add((pick.item.part, pick.item.is_ordered(), pick.item.is_brought)) { return false }
   }
 
   @picks.all(pick => {
+    if pick.item.is_brought { return true }
     part = listing.parts[pick.item.part]
     if pick.item.is_ordered() {
       part.order is some(terms) and pick.quantity % terms.pack == 0 and pick.quantity <= max_ordered
@@ -233,6 +266,12 @@ pub fn PartSet.is_obtainable(self, listing: Listing) -> Bool {
       part.stock is some(stock) and pick.quantity <= stock.on_hand
     }
   })
+}
+
+pub fn PartSet.gives_credit(self, have: PartList) -> Bool {
+  claim if result { @is_fair(have) }
+
+  @used().all((number, count) => count <= (have.get(number) else 0))
 }
 
 pub fn PartSet.is_one_way(self, catalog: Catalog, needs: PartList) -> Bool {

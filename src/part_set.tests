@@ -57,4 +57,16 @@ test "a set orders only what can be ordered, in whole packs, up to a million ite
   expect not set_of([ordered("NEW", 1)]).is_obtainable(shop())
 }
 
+fn brought(part: PartNumber, quantity: Size) -> Pick {
+  Pick { item: Item { part, price: 0, is_brought: true }, quantity, opened: 0 }
+}
+
+test "a set can't use more than the customer brought, even in two picks" {
+  have = list(`{"BOLT":4}`)
+  expect set_of([brought("BOLT", 4), pick("BOLT", 9)]).gives_credit(have)
+  expect not set_of([brought("BOLT", 5)]).gives_credit(have)
+  expect not set_of([brought("BOLT", 4), brought("BOLT", 1)]).gives_credit(have)
+  expect not set_of([brought("NEW", 1)]).gives_credit(have)
+}
+
 expect set_of([pick("NEW", 2), pick("BOLT", 5)]).total() == 8.75

@@ -19,17 +19,18 @@ pub fn best_plan(
   catalog: Catalog,
   vehicle: Vehicle,
   needs: PartList,
+  have: PartList,
   within_days: Days?,
   edit effort: Effort,
   scope: Scope = :any_set,
 ) -> PartSet? fails TooComplex {
   claim if succeeds and result is some(plan) {
-    plan.is_valid(catalog.listing, vehicle, needs, within_days else max_days)
+    plan.is_valid(catalog.listing, vehicle, needs, have, within_days else max_days)
   }
 
   match within_days {
-    none => soonest_plan(catalog, vehicle, needs, edit effort, scope)
-    some(days) => cheapest_plan(catalog, vehicle, needs, days, edit effort, scope)
+    none => soonest_plan(catalog, vehicle, needs, have, edit effort, scope)
+    some(days) => cheapest_plan(catalog, vehicle, needs, have, days, edit effort, scope)
   }
 }
 
@@ -37,19 +38,22 @@ fn soonest_plan(
   catalog: Catalog,
   vehicle: Vehicle,
   needs: PartList,
+  have: PartList,
   edit effort: Effort,
   scope: Scope,
 ) -> PartSet? {
   // The shelf comes first, with all of the steps, so that this finds whatever `find_set` would.
-  if sourcing.cheapest_set(catalog, vehicle, needs, edit effort, scope) is some(set) { return set }
-
-  portions = sourcing.split_list(catalog, vehicle, needs, edit effort, scope, max_days)
-  var day = try portions.flat_map(portion => days_after(portion, 0)).min()
-  for portion in portions {
-    day = try first_day_with_set(catalog, vehicle, portion, day, edit effort, scope)
+  if sourcing.cheapest_set(catalog, vehicle, needs, have, edit effort, scope) is some(set) {
+    return set
   }
 
-  sourcing.cheapest_set(catalog, vehicle, needs, edit effort, scope, day)
+  portions = sourcing.split_list(catalog, vehicle, needs, have, edit effort, scope, max_days)
+  var day = try portions.flat_map(portion => days_after(portion, 0)).min()
+  for portion in portions {
+    day = try first_day_with_set(catalog, vehicle, portion, have, day, edit effort, scope)
+  }
+
+  sourcing.cheapest_set(catalog, vehicle, needs, have, edit effort, scope, day)
 }
 
 // The later days on which something could arrive, in order.
@@ -61,6 +65,7 @@ fn first_day_with_set(
   catalog: Catalog,
   vehicle: Vehicle,
   portion: Portion,
+  have: PartList,
   earliest: Days,
   edit effort: Effort,
   scope: Scope,
@@ -70,7 +75,7 @@ fn first_day_with_set(
     // Once some day is known to work, the reserve is kept for finding that day's set.
     steps = if first is none { effort.steps_left } else { effort.steps_left - effort.reserve }
     found = effort.in_a_hurry(steps, hurried => {
-      sourcing.cheapest_set(catalog, vehicle, portion.needs, edit hurried, scope, day)
+      sourcing.cheapest_set(catalog, vehicle, portion.needs, have, edit hurried, scope, day)
     }) catch TooComplex(too_complex) {
       if first is none { fail too_complex }
       effort.was_cut_short = true
@@ -89,29 +94,39 @@ fn cheapest_plan(
   catalog: Catalog,
   vehicle: Vehicle,
   needs: PartList,
+  have: PartList,
   within_days: Days,
   edit effort: Effort,
   scope: Scope,
 ) -> PartSet? {
   claim if succeeds and result is some(plan) {
-    plan.is_valid(catalog.listing, vehicle, needs, within_days)
+    plan.is_valid(catalog.listing, vehicle, needs, have, within_days)
   }
 
-  best = try sourcing.cheapest_set(catalog, vehicle, needs, edit effort, scope, within_days)
+  best = try sourcing.cheapest_set(catalog, vehicle, needs, have, edit effort, scope, within_days)
   if best.ready_in_days() == 0 or effort.was_cut_short { return best }
 
   {
     picks = Map.of(best.picks, pick => (pick.item, pick))
     var day: Days = 0
-    for portion in sourcing.split_list(catalog, vehicle, needs, edit effort, scope, within_days) {
+    for portion in sourcing.split_list(
+      catalog,
+      vehicle,
+      needs,
+      have,
+      edit effort,
+      scope,
+      within_days,
+    ) {
       share = PartSet { picks: portion.items.filter_map(item => picks.get(item)), swaps: [] }
-      day = first_day_at_price(catalog, vehicle, portion, share, day, edit effort, scope)
+      day = first_day_at_price(catalog, vehicle, portion, have, share, day, edit effort, scope)
     }
 
     if day >= best.ready_in_days() { return best }
 
     // This finds nothing only if it's cut short.
-    sourcing.cheapest_set(catalog, vehicle, needs, edit effort, scope, day, best.total()) else best
+    sourcing.cheapest_set(catalog, vehicle, needs, have, edit effort, scope, day, best.total())
+      else best
   } catch TooComplex(_) {
     effort.was_cut_short = true
     best
@@ -123,6 +138,7 @@ fn first_day_at_price(
   catalog: Catalog,
   vehicle: Vehicle,
   portion: Portion,
+  have: PartList,
   cheapest: PartSet,
   earliest: Days,
   edit effort: Effort,
@@ -136,7 +152,8 @@ fn first_day_at_price(
   var next = days.last()
   total = cheapest.total()
   while next is some(day) {
-    found = sourcing.cheapest_set(catalog, vehicle, portion.needs, edit effort, scope, day, total)
+    found =
+      sourcing.cheapest_set(catalog, vehicle, portion.needs, have, edit effort, scope, day, total)
     if found is not none { first = day }
     days.retain(other => if found is none { other > day } else { other < day })
     next = days.get(days.size / 2)
@@ -151,12 +168,13 @@ pub fn has_plan(
   vehicle: Vehicle,
   number: PartNumber,
   quantity: Quantity,
+  have: PartList,
   within_days: Days,
   edit effort: Effort,
 ) -> Bool fails TooComplex {
   alone = Map.of_pairs([(number, quantity)])
-  sourcing.count_available(catalog.listing, vehicle, number, within_days) >= quantity
-    or sourcing.cheapest_set(catalog, vehicle, alone, edit effort, :any_set, within_days)
+  sourcing.count_available(catalog.listing, vehicle, number, have, within_days) >= quantity
+    or sourcing.cheapest_set(catalog, vehicle, alone, have, edit effort, :any_set, within_days)
       is not none
 }
 
@@ -166,18 +184,19 @@ pub fn find_obstacle(
   vehicle: Vehicle,
   number: PartNumber,
   quantity: Quantity,
+  have: PartList,
   within_days: Days,
   edit effort: Effort,
 ) -> Obstacle fails TooComplex {
   if not could_fit(catalog, vehicle, number, edit effort) { return :nothing_fits }
-  is_late =
-    within_days < max_days and has_plan(catalog, vehicle, number, quantity, max_days, edit effort)
+  is_late = within_days < max_days
+    and has_plan(catalog, vehicle, number, quantity, have, max_days, edit effort)
   if is_late { :too_late } else { :unavailable }
 }
 
 // Whether `number` could be had from a shelf with no end of every part. No kit need be opened
 // there, since a kit fits only if its parts do. Numbers that interchange share a rank, and so an
-// answer.
+// answer. Such a shelf has whatever the customer brought.
 fn could_fit(catalog: Catalog, vehicle: Vehicle, number: PartNumber, edit effort: Effort) -> Bool {
   reached = catalog.reachable([number], into_kits: true, edit effort)
   var met_ranks = Set<Int>()

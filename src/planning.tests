@@ -7,7 +7,7 @@ import ./shop { car, list, orderable, replaced, stocked }
 // Returns a plan's total and day, which it has to be sure of within these steps.
 fn summary(listing: Listing, needs: PartList, within_days: Days?, steps: Int = 1_000_000) -> Text? {
   var effort = Effort { steps_left: steps }
-  plan = try best_plan(Catalog(listing), car, needs, within_days, edit effort)
+  plan = try best_plan(Catalog(listing), car, needs, Map(), within_days, edit effort)
   expect not effort.was_cut_short
   "{plan.total()} in {plan.ready_in_days()}"
 }
@@ -81,7 +81,7 @@ test "a plan is as good as the best that the clerk finds by trying every day" {
     catalog = Catalog(clerk.listing) catch :circular(_) { continue }
     within_days = model.random_wait(edit rng)
     var effort = Effort { steps_left: 1_000_000 }
-    found = best_plan(catalog, car, needs, within_days, edit effort)
+    found = best_plan(catalog, car, needs, Map(), within_days, edit effort)
     expect not effort.was_cut_short
     expect found.map(plan => model.rating_of(catalog.listing, plan))
       == clerk.best_rating(needs, within_days)
@@ -101,16 +101,34 @@ test "planning a list in portions finds what searching all of it on every day do
     var effort = Effort { steps_left: 100_000_000 }, sets = List<PartSet>()
     for day in 0..=(within_days else model.longest_wait) {
       sets.push(
-        sourcing.cheapest_set(catalog, car, needs, edit effort, :any_set, day) else continue
+        sourcing.cheapest_set(catalog, car, needs, Map(), edit effort, :any_set, day) else continue
       )
     }
 
     best = if within_days is none { sets.first() } else { sets.min_by(set => set.total()) }
-    found = best_plan(catalog, car, needs, within_days, edit effort)
+    found = best_plan(catalog, car, needs, Map(), within_days, edit effort)
     expect found.map(plan => model.rating_of(catalog.listing, plan))
       == best.map(plan => model.rating_of(catalog.listing, plan))
     if found is some(plan) and plan.ready_in_days() > 0 { orders += 1 }
   }
 
   expect orders > 700
+}
+
+test "with the customer's own parts, a plan is as good as the clerk's best" {
+  set_time_limit(120s)
+  var rng = random.new(13), uses = 0
+  for _ in 0..12_000 {
+    var (clerk, needs) = model.random_visit(edit rng)
+    catalog = Catalog(clerk.listing) catch :circular(_) { continue }
+    within_days = model.random_wait(edit rng)
+    var effort = Effort { steps_left: 1_000_000 }
+    found = best_plan(catalog, car, needs, clerk.have, within_days, edit effort)
+    expect not effort.was_cut_short
+    expect found.map(plan => model.rating_of(catalog.listing, plan))
+      == clerk.best_rating(needs, within_days)
+    if found is some(plan) and not plan.used().is_empty() { uses += 1 }
+  }
+
+  expect uses > 1000
 }

@@ -41,9 +41,14 @@ pub fn for_later_builds(part: Part) -> Part {
   Part { ..part, fits: [Fitment { engine: "V6", from: Date.of(2004, 2, 17) }] }
 }
 
-pub fn look_up(listing: Listing, needs: PartList, within_days: Days = 0) -> PartSet? {
+pub fn look_up(
+  listing: Listing,
+  needs: PartList,
+  within_days: Days = 0,
+  have: PartList = Map(),
+) -> PartSet? {
   var effort = Effort { steps_left: 1_000_000 }
-  sourcing.cheapest_set(Catalog(listing), car, needs, edit effort, :any_set, within_days)
+  sourcing.cheapest_set(Catalog(listing), car, needs, have, edit effort, :any_set, within_days)
 }
 
 // Every part is on the shelf loose, under so many overlapping kits that a search runs out of steps.

@@ -1,7 +1,8 @@
 // Follows replaced numbers and kits to the cheapest complete set that can be had by some day.
 //
 // That's posed as a covering problem, with a row for each number that the needs lead to. There's a
-// column for each item that could be pulled or ordered, followed by one for each substitution.
+// column for each item that could be pulled or ordered, or that the customer has, followed by one
+// for each substitution.
 import graph
 import ./catalog { Catalog, newer_ranks_lower }
 import ./cover
@@ -12,7 +13,7 @@ import ./simplex { Column, Problem }
 import ./vehicle { Vehicle }
 import ./whole { Whole, one, zero }
 
-// One way to get a number. Its column counts packs, and on the shelf a pack is one item.
+// One way to get a number. Its column counts packs, and only an order's have several items.
 data Supply { item: Item, max_items: Size, pack: Quantity = 1 }
 
 data Offer {
@@ -26,7 +27,7 @@ data Offer {
 // The columns of each kit that may be opened, each with the size of its pack.
 type KitColumns = Map<PartNumber, List<(Size, Int)>>
 
-// Some lines of a list, and all that could be pulled or ordered for them.
+// Some lines of a list, and all that could be had for them.
 pub data Portion { needs: PartList = Map(), items: List<Item> = [] }
 
 // The sets that a search chooses among. Each scope is narrower and quicker than the one before it.
@@ -40,6 +41,7 @@ pub fn cheapest_set(
   catalog: Catalog,
   vehicle: Vehicle,
   needs: PartList,
+  have: PartList,
   edit effort: Effort,
   scope: Scope = :any_set,
   within_days: Days = 0,
@@ -48,6 +50,8 @@ pub fn cheapest_set(
   claim if succeeds and result is some(set) {
     set.is_for_sale(catalog.listing, vehicle, within_days) and set.covers(catalog.listing, needs)
   }
+
+  claim if succeeds and result is some(set) { set.is_fair(have) }
 
   // Every substitution is the catalog's, in the catalog's direction.
   claim if succeeds and result is some(set) {
@@ -68,7 +72,7 @@ pub fn cheapest_set(
     }
   }
 
-  starts = needs_to_follow(catalog.listing, vehicle, needs, scope)
+  starts = needs_to_follow(catalog.listing, vehicle, needs, have, scope)
   followed = catalog.reachable(starts, into_kits: true, edit effort)
   wanted = Set.of(needs.keys()).union(followed)
   prove every number in wanted {
@@ -76,7 +80,7 @@ pub fn cheapest_set(
   }
 
   proof newer_ranks_lower(catalog)
-  offers = find_offers(catalog, vehicle, needs, wanted, within_days, scope, edit effort)
+  offers = find_offers(catalog, vehicle, needs, have, wanted, within_days, scope, edit effort)
   substitutions = find_substitutions(catalog, followed)
   (problem, cent_weight) = pose(catalog, needs, wanted.keys(), offers, substitutions)
   budget = max_total.map(total => cent_weight.times(:small(total.units + 1)))
@@ -85,6 +89,7 @@ pub fn cheapest_set(
   // The search isn't proved, so its answer is checked.
   if not set.is_complete(catalog.listing, needs) { panic("the search left a need uncovered") }
   if not set.is_obtainable(catalog.listing) { panic("the search took what can't be had") }
+  if not set.gives_credit(have) { panic("the search miscounted what the customer brought") }
   if not set.is_one_way(catalog, needs) { panic("the search opened an old kit for a newer number") }
   set
 }
@@ -94,11 +99,12 @@ pub fn split_list(
   catalog: Catalog,
   vehicle: Vehicle,
   needs: PartList,
+  have: PartList,
   edit effort: Effort,
   scope: Scope,
   within_days: Days,
 ) -> List<Portion> fails TooComplex {
-  starts = needs_to_follow(catalog.listing, vehicle, needs, scope)
+  starts = needs_to_follow(catalog.listing, vehicle, needs, have, scope)
   followed = catalog.reachable(starts, into_kits: true, edit effort)
   wanted = Set.of(needs.keys()).union(followed)
   opens_kits = scope is :any_set
@@ -114,7 +120,7 @@ pub fn split_list(
   for number, node in nodes {
     part = catalog.listing.parts[number]
     effort.look_up(part.contains.size)
-    found = supplies(catalog.listing, vehicle, number, within_days)
+    found = supplies(catalog.listing, vehicle, number, have, within_days)
     items.append(found.map(supply => supply.item))
     if found.is_empty() or not opens_kits or not part.is_kit() { continue }
 
@@ -138,22 +144,24 @@ pub fn needs_to_follow(
   listing: Listing,
   vehicle: Vehicle,
   needs: PartList,
+  have: PartList,
   scope: Scope,
 ) -> List<PartNumber> {
   needs.keys().filter(number => {
     :as_listed(days) = scope else return true
-    count_available(listing, vehicle, number, days) < needs[number]
+    count_available(listing, vehicle, number, have, days) < needs[number]
   })
 }
 
-// How many of this very number can be pulled or ordered in time.
+// How many of this very number the customer has, or can get in time.
 pub fn count_available(
   listing: Listing,
   vehicle: Vehicle,
   number: PartNumber,
+  have: PartList,
   within_days: Days,
 ) -> Int {
-  supplies(listing, vehicle, number, within_days).sum(supply => supply.max_items)
+  supplies(listing, vehicle, number, have, within_days).sum(supply => supply.max_items)
 }
 
 // The ways to get `number` in time, if it fits.
@@ -161,6 +169,7 @@ fn supplies(
   listing: Listing,
   vehicle: Vehicle,
   number: PartNumber,
+  have: PartList,
   within_days: Days,
 ) -> List<Supply> {
   claim every supply in result {
@@ -169,6 +178,11 @@ fn supplies(
 
   part = listing.parts[number]
   var found = List<Supply>()
+  if have.get(number) is some(quantity) {
+    item = Item { part: number, price: 0, is_brought: true }
+    found.push(Supply { item, max_items: quantity })
+  }
+
   if part.stock is some(stock) and stock.on_hand > 0 {
     found.push(Supply { item: Item { part: number, price: stock.price }, max_items: stock.on_hand })
   }
@@ -204,6 +218,7 @@ fn find_offers(
   catalog: Catalog,
   vehicle: Vehicle,
   needs: PartList,
+  have: PartList,
   wanted: Set<PartNumber>,
   within_days: Days,
   scope: Scope,
@@ -228,7 +243,7 @@ fn find_offers(
   for number in find_candidates(catalog, wanted, opens_kits, edit effort) {
     part = catalog.listing.parts[number]
     effort.look_up(part.contains.size)
-    found = supplies(catalog.listing, vehicle, number, within_days)
+    found = supplies(catalog.listing, vehicle, number, have, within_days)
     if found.is_empty() { continue }
 
     // The needs alone may keep an old kit shut. Otherwise that depends on the rest of the set.

@@ -1,12 +1,17 @@
 import ./listing { Part }
 import ./shop { for_another_engine, for_later_builds, list, look_up, replaced, stocked }
 
-// Returns the picks in the form that `list` reads, in order of their numbers.
-fn picks(needs: Str, parts: [(Str, Part)]) -> Text? {
+// Returns the picks in the form that `list` reads, in order of their numbers. The customer's come
+// last, each after "own ".
+fn picks(needs: Str, parts: [(Str, Part)], have: Str = "") -> Text? {
   var listing = Listing {}
   for (number, part) in parts { listing.parts[number] = part }
-  set = try look_up(listing, list(needs))
-  set.picks.map(pick => "{pick.item.part}*{pick.quantity}").sorted().join(" ")
+  set = try look_up(listing, list(needs), have: list(have))
+  words = set.picks.map(pick => {
+    "{if pick.item.is_brought { "own " } else { "" }}{pick.item.part}*{pick.quantity}"
+  })
+
+  words.sorted().join(" ")
 }
 
 fn gone() -> Part { Part { name: "no longer made" } }
@@ -187,4 +192,36 @@ test "a million each of many dear kits don't overflow" {
   }
 
   expect look_up(listing, needs, within_days: 1)?.total() == 100_000_000_000_000
+}
+
+test "a part that was brought stands for an older number, and never for a newer one" {
+  parts = [("OLD", replaced(stocked(5, 100), "NEW")), ("NEW", stocked(5, 900))]
+  expect picks("OLD*3", parts, have: "NEW*2") == "OLD*1 own NEW*2"
+  expect picks("NEW", parts, have: "OLD") == "NEW*1"
+  expect picks("OLD NEW", parts, have: "NEW") == "OLD*1 own NEW*1"
+}
+
+test "a pump that was brought still needs its adapter" {
+  old_pump = replaced(gone(), "PUMP ADAPTER")
+  parts = [("OLD", old_pump), ("PUMP", stocked(0, 6400)), ("ADAPTER", stocked(1, 1100))]
+  expect picks("OLD", parts, have: "PUMP") == "ADAPTER*1 own PUMP*1"
+  expect picks("OLD*2", parts, have: "PUMP*2") is none
+}
+
+test "a kit that was brought counts as itself or as its contents, but not both" {
+  parts = [("A", stocked(9, 100)), ("B", stocked(9, 100)), ("KIT", stocked(0, 0, "A B"))]
+  expect picks(each("KIT", "A B"), parts, have: "KIT*2") == "own KIT*1"
+  expect picks("KIT A", parts, have: "KIT") == "A*1 own KIT*1"
+}
+
+test "a kit that was brought stays shut if it would go backward, or anything in it doesn't fit" {
+  parts = [
+    ("A", stocked(0, 0)),
+    ("B", for_later_builds(gone())),
+    ("MISFIT", stocked(0, 0, "A*2 B")),
+    ("OLD", replaced(stocked(0, 0, "A*2"), "NEW")),
+    ("NEW", stocked(5, 900, "A*2")),
+  ]
+  expect picks("NEW", parts, have: "OLD MISFIT") == "NEW*1"
+  expect picks("A*2", parts, have: "OLD MISFIT") == "own OLD*1"
 }
