@@ -28,7 +28,7 @@ A *vehicle* is `{"engine": "V6-3.8", "built": "2004-02-16"}`. A *list* is `{"WP-
 |-|-|-|-|
 | `identify_vehicle` | `vin` | a vehicle | `unknown_vehicle` |
 | `list_parts` | `vehicle`, `repair` | a list | `unknown_repair`, `repair_does_not_apply` |
-| `find_set` | `vehicle`, and `parts`: an array of lists, which are added up | a set | `unknown_part`, `no_complete_set`, `too_complex`, `busy` |
+| `find_set` | `vehicle`, `parts`: an array of lists, which are added up, and an optional `have`: one list | a set | `unknown_part`, `no_complete_set`, `too_complex`, `busy` |
 | `plan_order` | the same, and an optional `within_days`, from 0 to 365 | a plan | `unknown_part`, `no_plan`, `too_complex`, `busy` |
 
 A *set* has the `parts` to pull with the price of each, their `total`, and the `substitutions` that lead to them, whose `by` is for one of the old part. Its `is_cheapest` is false if the search ran long and settled for the best set so far. If it had none by then, it falls back on one that opens no kit. If that finds nothing either, the reply is `too_complex`, unless some number is quickly seen to be short by itself.
@@ -37,7 +37,9 @@ A *plan* has what to `pull` and what to `order`, both in the form of a set's `pa
 
 Without `within_days`, the soonest plan wins, and then the cheapest. With it, the cheapest that's ready by then wins, and then the soonest. Further ties go to the fewest items ordered, and then as for sets. `is_best` is false if the search ran long and settled or fell back. A list whose own numbers all fit, and can be had in time, is never `too_complex`.
 
-`no_plan` blames the numbers that have no plan even alone, and its `reasons` gives one of these for each, as in `{"WP-900": "too_late"}`:
+`have` is what the customer brought. Those items cost nothing, are here at once and needn't be stocked. Otherwise they count as pulled items do: for their own numbers, for those that they replace or interchange with, or as a kit's contents. One that doesn't fit isn't used. The result then has `used`, a list of the items that it relies on, by their own numbers, and its `substitutions` lead to those too. `parts`, `pull`, `order` and `total` cover only what the shop sells. A null `have` or `within_days` counts as absent.
+
+`no_plan` blames the numbers that have no plan even alone, with all of `have`, and its `reasons` gives one of these for each, as in `{"WP-900": "too_late"}`:
 
 | Reason | Meaning |
 |-|-|

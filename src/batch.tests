@@ -10,7 +10,7 @@ type Behavior = quick | slow | failing | slowly_failing | panicking | greedy
 fn call_that(behavior: Behavior, used_calls: [Size]) -> Call {
   vehicle = Vehicle { ..car, engine: behavior.name }
   lists = used_calls.map(call => Input<PartList>.answer_of(call))
-  Call { id: behavior.name, request: :find_set(:given(vehicle), lists) }
+  Call { id: behavior.name, request: :find_set(:given(vehicle), lists, none) }
 }
 
 fn hold_memory(bytes: Size) {
@@ -20,7 +20,7 @@ fn hold_memory(bytes: Size) {
 
 fn behave(request: Request, answers: Answers) -> Answer fails Failure {
   expect answers.keys() == request.references()
-  :find_set(:given(Vehicle { engine: name, .. }), _) = request else panic("not from call_that")
+  :find_set(:given(Vehicle { engine: name, .. }), _, _) = request else panic("not from call_that")
   if name.starts_with("slow") { _ = tasks.sleep(1s) }
   if name == "panicking" { panic("a bug in one call") }
   if name == "greedy" { hold_memory(800 << 20) }

@@ -20,8 +20,13 @@ pub type Input<T> = given(T) | answer_of(Size)
 pub type Request =
   | identify_vehicle(vin: Text)
   | list_parts(vehicle: Input<Vehicle>, repair: Text)
-  | find_set(vehicle: Input<Vehicle>, lists: List<Input<PartList>>)
-  | plan_order(vehicle: Input<Vehicle>, lists: List<Input<PartList>>, within_days: Days?)
+  | find_set(vehicle: Input<Vehicle>, lists: List<Input<PartList>>, have: Input<PartList>?)
+  | plan_order(
+    vehicle: Input<Vehicle>,
+    lists: List<Input<PartList>>,
+    have: Input<PartList>?,
+    within_days: Days?,
+  )
   | malformed(Failure)  // A call that couldn't be read. It fails in its turn, like any other.
 
 pub type Answer =
@@ -66,8 +71,10 @@ pub spec fn Request.refers_to(self, call: Int) -> Bool {
   match self {
     :identify_vehicle(_) | :malformed(_) => false
     :list_parts(vehicle, _) => vehicle.used_call() == call
-    :find_set(vehicle, lists) | :plan_order(vehicle, lists, _) => {
-      vehicle.used_call() == call or any list in lists { list.used_call() == call }
+    :find_set(vehicle, lists, have) | :plan_order(vehicle, lists, have, _) => {
+      vehicle.used_call() == call
+        or any list in lists { list.used_call() == call }
+        or (have is some(list) and list.used_call() == call)
     }
   }
 }
@@ -82,10 +89,15 @@ pub fn Request.references(self) -> List<Size> {
   match self {
     :identify_vehicle(_) | :malformed(_) => []
     :list_parts(vehicle, _) => vehicle.references()
-    :find_set(vehicle, lists) | :plan_order(vehicle, lists, _) => {
-      Set.of(vehicle.references() + lists.flat_map(list => list.references())).keys()
+    :find_set(vehicle, lists, have) | :plan_order(vehicle, lists, have, _) => {
+      for_have = have?.references() else []
+      Set.of(vehicle.references() + lists.flat_map(list => list.references()) + for_have).keys()
     }
   }
+}
+
+pub fn Request.gives_have(self) -> Bool {
+  self is :find_set(_, _, some(_)) | :plan_order(_, _, some(_), _)
 }
 
 fn Input.references(self) -> List<Size> {
@@ -116,7 +128,7 @@ pub fn answer(catalog: Catalog, request: Request, answers: Answers) -> Answer fa
   }
 
   // A set is for the vehicle that the call names, and covers all of the lists that it names.
-  claim if succeeds and request is :find_set(input, lists) {
+  claim if succeeds and request is :find_set(input, lists, _) {
     result is :set(set, _)
       and vehicle_named(input, answers) is some(vehicle)
       and set.is_for_sale(catalog.listing, vehicle, within_days: 0)
@@ -128,7 +140,7 @@ pub fn answer(catalog: Catalog, request: Request, answers: Answers) -> Answer fa
   }
 
   // So is a plan, and all of it can be pulled or ordered in time.
-  claim if succeeds and request is :plan_order(input, lists, within_days) {
+  claim if succeeds and request is :plan_order(input, lists, _, within_days) {
     result is :plan(plan, _)
       and vehicle_named(input, answers) is some(vehicle)
       and plan.is_for_sale(catalog.listing, vehicle, within_days else max_days)
@@ -142,7 +154,7 @@ pub fn answer(catalog: Catalog, request: Request, answers: Answers) -> Answer fa
 
   // An old kit is never opened to make up a number that replaced it.
   claim if succeeds
-      and request is :find_set(_, lists) | :plan_order(_, lists, _)
+      and request is :find_set(_, lists, _) | :plan_order(_, lists, _, _)
       and result is :set(set, _) | :plan(set, _) {
     every number: PartNumber {
       not set.may_go_backward(catalog.listing, number, asked_for(lists, answers, number) > 0)
@@ -151,7 +163,7 @@ pub fn answer(catalog: Catalog, request: Request, answers: Answers) -> Answer fa
 
   // A call that asks only for newer numbers never gets the old one, whole or opened.
   claim if succeeds
-      and request is :find_set(_, lists) | :plan_order(_, lists, _)
+      and request is :find_set(_, lists, _) | :plan_order(_, lists, _, _)
       and result is :set(set, _) | :plan(set, _) {
     every pick in set.picks {
       any number: PartNumber {
@@ -161,28 +173,45 @@ pub fn answer(catalog: Catalog, request: Request, answers: Answers) -> Answer fa
     }
   }
 
-  // The search is for those quantities and no more.
+  // The customer's items come from the list that the call names as `have`.
+  claim if succeeds
+      and request is :find_set(_, _, have) | :plan_order(_, _, have, _)
+      and result is :set(set, _) | :plan(set, _) {
+    have_named(have, answers) is some(brought) and set.is_fair(brought)
+  }
+
+  // The search is for those quantities and no more, with all of `have`.
   claim before find_set(_, _, needs, _) {
-    request is :find_set(_, lists) and every number: PartNumber {
+    request is :find_set(_, lists, _) and every number: PartNumber {
       (needs.get(number) else 0) == asked_for(lists, answers, number)
     }
   }
 
   claim before plan_order(_, _, needs, _) {
-    request is :plan_order(_, lists, _) and every number: PartNumber {
+    request is :plan_order(_, lists, _, _) and every number: PartNumber {
       (needs.get(number) else 0) == asked_for(lists, answers, number)
     }
+  }
+
+  claim before find_set(have: brought) {
+    request is :find_set(_, _, have) and have_named(have, answers) == brought
+  }
+
+  claim before plan_order(have: brought) {
+    request is :plan_order(_, _, have, _) and have_named(have, answers) == brought
   }
 
   match request {
     :identify_vehicle(vin) => :vehicle(identify_vehicle(catalog, vin))
     :list_parts(vehicle, repair) =>
       :parts(list_parts(catalog, vehicle_from(vehicle, answers), repair))
-    :find_set(vehicle, lists) => run_search(() => {
-      find_set(catalog, vehicle_from(vehicle, answers), add_up(lists, answers))
+    :find_set(vehicle, lists, have) => run_search(() => {
+      (car, needs) = (vehicle_from(vehicle, answers), add_up(lists, answers))
+      find_set(catalog, car, needs, have: have_from(have, answers))
     })
-    :plan_order(vehicle, lists, within_days) => run_search(() => {
-      plan_order(catalog, vehicle_from(vehicle, answers), add_up(lists, answers), within_days)
+    :plan_order(vehicle, lists, have, within_days) => run_search(() => {
+      (car, needs) = (vehicle_from(vehicle, answers), add_up(lists, answers))
+      plan_order(catalog, car, needs, within_days, have: have_from(have, answers))
     })
     :malformed(failure) => fail failure
   }
@@ -231,6 +260,14 @@ fn parts_from(input: Input<PartList>, answers: Answers) -> PartList {
       parts
     }
   }
+}
+
+spec fn have_named(input: Input<PartList>?, answers: Answers) -> PartList? {
+  if input is some(list) { list_named(list, answers) } else { PartList() }
+}
+
+fn have_from(input: Input<PartList>?, answers: Answers) -> PartList {
+  if input is some(list) { parts_from(list, answers) } else { PartList() }
 }
 
 spec fn asked_for(lists: [Input<PartList>], answers: Answers, number: PartNumber) -> Int {
@@ -283,8 +320,9 @@ fn list_parts(catalog: Catalog, vehicle: Vehicle, repair: Str) -> PartList {
   version.parts
 }
 
-fn check_known(catalog: Catalog, needs: PartList) {
-  unknown = needs.keys().filter(number => not catalog.listing.parts.has(number))
+fn check_known(catalog: Catalog, needs: PartList, have: PartList) {
+  numbers = needs.keys() + have.keys().filter(number => not needs.has(number))
+  unknown = numbers.filter(number => not catalog.listing.parts.has(number))
   if not unknown.is_empty() {
     fail Failure { code: :unknown_part, message: "these aren't in the catalog", parts: unknown }
   }
@@ -296,27 +334,34 @@ fn find_set(
   needs: PartList,
   max_steps: Int = max_search_steps,
   spare_steps: Int = max_spare_steps,
+  have: PartList = Map(),
 ) -> Answer {
-  check_known(catalog, needs)
+  check_known(catalog, needs, have)
   var effort = Effort { steps_left: max_steps, reserve: max_steps / 2 }
-  found = sourcing.cheapest_set(catalog, vehicle, needs, Map(), edit effort) catch TooComplex(_) {
-    return :set(fall_back(catalog, vehicle, needs, spare_steps), is_cheapest: false)
+  found = sourcing.cheapest_set(catalog, vehicle, needs, have, edit effort) catch TooComplex(_) {
+    return :set(fall_back(catalog, vehicle, needs, have, spare_steps), is_cheapest: false)
   }
 
-  set = found else fail shortage(catalog, vehicle, needs, effort.steps_left, spare_steps)
+  set = found else fail shortage(catalog, vehicle, needs, have, effort.steps_left, spare_steps)
   :set(set, is_cheapest: not effort.was_cut_short)
 }
 
 // For a search that ran out of steps. That no narrower search finds a set doesn't show that there's
 // none, but a number that's short by itself does.
-fn fall_back(catalog: Catalog, vehicle: Vehicle, needs: PartList, spare_steps: Int) -> PartSet {
+fn fall_back(
+  catalog: Catalog,
+  vehicle: Vehicle,
+  needs: PartList,
+  have: PartList,
+  spare_steps: Int,
+) -> PartSet {
   for scope in [Scope.kits_shut, Scope.as_listed(0)] {
     var effort = Effort { steps_left: spare_steps, reserve: spare_steps / 2 }
     found = sourcing.cheapest_set(
       catalog,
       vehicle,
       needs,
-      Map(),
+      have,
       edit effort,
       scope,
     ) catch TooComplex(_) {
@@ -326,22 +371,23 @@ fn fall_back(catalog: Catalog, vehicle: Vehicle, needs: PartList, spare_steps: I
     return found else break
   }
 
-  failure = shortage(catalog, vehicle, needs, unused_steps: 0, spare_steps)
+  failure = shortage(catalog, vehicle, needs, have, unused_steps: 0, spare_steps)
   if not failure.parts.is_empty() { fail failure }
   fail too_complex
 }
 
-// Says which needs the shelf couldn't meet even one at a time.
+// Says which needs couldn't be met even one at a time, by the shelf and all of `have`.
 fn shortage(
   catalog: Catalog,
   vehicle: Vehicle,
   needs: PartList,
+  have: PartList,
   unused_steps: Int,
   spare_steps: Int,
 ) -> Failure {
   is_short = look_at_each(needs, unused_steps, spare_steps, (number, effort) => {
     alone = Map.of_pairs([(number, needs[number])])
-    sourcing.cheapest_set(catalog, vehicle, alone, Map(), edit effort) is none
+    sourcing.cheapest_set(catalog, vehicle, alone, have, edit effort) is none
   })
 
   parts = needs.keys().filter(number => is_short.get(number) == true)
@@ -392,24 +438,26 @@ fn plan_order(
   within_days: Days?,
   max_steps: Int = max_search_steps,
   spare_steps: Int = max_spare_steps,
+  have: PartList = Map(),
 ) -> Answer {
-  check_known(catalog, needs)
+  check_known(catalog, needs, have)
   var effort = Effort { steps_left: max_steps, reserve: max_steps / 2 }
   plan = planning.best_plan(
     catalog,
     vehicle,
     needs,
-    Map(),
+    have,
     within_days,
     edit effort,
   ) catch TooComplex(_) {
-    fallback = fall_back_on_plan(catalog, vehicle, needs, within_days, spare_steps)
+    fallback = fall_back_on_plan(catalog, vehicle, needs, have, within_days, spare_steps)
     return :plan(fallback, is_best: false)
   }
 
   if plan is some(best) { return :plan(best, is_best: not effort.was_cut_short) }
   days = within_days else max_days
-  fail no_plan(needs, find_verdicts(catalog, vehicle, needs, days, effort.steps_left, spare_steps))
+  verdicts = find_verdicts(catalog, vehicle, needs, have, days, effort.steps_left, spare_steps)
+  fail no_plan(needs, verdicts)
 }
 
 // Like `fall_back`, but its last resort is to take the numbers that can be ordered as listed too.
@@ -417,6 +465,7 @@ fn fall_back_on_plan(
   catalog: Catalog,
   vehicle: Vehicle,
   needs: PartList,
+  have: PartList,
   within_days: Days?,
   spare_steps: Int,
 ) -> PartSet {
@@ -425,16 +474,16 @@ fn fall_back_on_plan(
   scopes.push_unique(:as_listed(days))
   for scope in scopes {
     // With nothing to follow, each line takes a few steps, and no list may be too long for that.
-    is_plain = sourcing.needs_to_follow(catalog.listing, vehicle, needs, Map(), scope).is_empty()
+    is_plain = sourcing.needs_to_follow(catalog.listing, vehicle, needs, have, scope).is_empty()
     steps_left = if is_plain { Int.max_value() } else { spare_steps }
     var effort = Effort { steps_left, reserve: spare_steps / 2 }
     {
-      return planning.best_plan(catalog, vehicle, needs, Map(), within_days, edit effort, scope)
+      return planning.best_plan(catalog, vehicle, needs, have, within_days, edit effort, scope)
         else break
     } catch TooComplex(_) {}
   }
 
-  verdicts = find_verdicts(catalog, vehicle, needs, days, unused_steps: 0, spare_steps)
+  verdicts = find_verdicts(catalog, vehicle, needs, have, days, unused_steps: 0, spare_steps)
   fail if verdicts.is_any_short { no_plan(needs, verdicts) } else { too_complex }
 }
 
@@ -449,6 +498,7 @@ fn find_verdicts(
   catalog: Catalog,
   vehicle: Vehicle,
   needs: PartList,
+  have: PartList,
   days: Days,
   unused_steps: Int,
   spare_steps: Int,
@@ -457,10 +507,10 @@ fn find_verdicts(
   obstacles = look_at_each<Obstacle?>(needs, unused_steps, spare_steps, (number, effort) => {
     quantity = needs[number]
     has_plan = not short.has(number)
-      and planning.has_plan(catalog, vehicle, number, quantity, Map(), days, edit effort)
+      and planning.has_plan(catalog, vehicle, number, quantity, have, days, edit effort)
     if has_plan { return none }
     short.add(number)
-    planning.find_obstacle(catalog, vehicle, number, quantity, Map(), days, edit effort)
+    planning.find_obstacle(catalog, vehicle, number, quantity, have, days, edit effort)
   })
 
   Verdicts { obstacles, is_any_short: not short.is_empty() }

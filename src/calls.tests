@@ -48,7 +48,7 @@ test "a search that has no steps left to find every shortage says that there may
 
 test "a search whose time is up is busy, and doesn't pass for a shortage" {
   catalog = Catalog(Listing { parts: Map.of_pairs([("PLUG", stocked(9, 300))]) })
-  request = Request.find_set(:given(car), [:given(list("PLUG"))])
+  request = Request.find_set(:given(car), [:given(list("PLUG"))], none)
   expect tasks.limit_waits(0s, () => answer(catalog, request, Answers())) fails Failure {
     code: :busy,
     ..,
@@ -59,7 +59,8 @@ test "a search whose time is up is busy, and doesn't pass for a shortage" {
 
 test "a call needs each answer once, however often it refers to it" {
   lists = List<Input<PartList>>.filled(50_000, :answer_of(1))
-  expect Request.find_set(:answer_of(0), lists).references() == [0, 1]
+  expect Request.find_set(:answer_of(0), lists, none).references() == [0, 1]
+  expect Request.find_set(:answer_of(0), lists, some(:answer_of(1))).references() == [0, 1]
 }
 
 // Thirty loose parts, all in stock, under thirty large kits that each cost a little less.
@@ -497,4 +498,30 @@ test "a pack of bolts is promptly weighed against 3,000 kits that hold that bolt
   catalog = Catalog(listing)
   expect plan_summary(() => plan_order(catalog, car, list("P0 BOLT*36"), 30, prompt_steps))
     == "49.00 in 3 true"
+}
+
+test "with the customer's own parts, a set, or the numbers to blame and why, are the clerk's" {
+  set_time_limit(120s)
+  var rng = random.new(14), excused = 0
+  for _ in 0..8000 {
+    var (clerk, needs) = model.random_visit(edit rng)
+    catalog = Catalog(clerk.listing) catch :circular(_) { continue }
+    within_days = model.random_wait(edit rng)
+    _ = plan_order(catalog, car, needs, within_days, have: clerk.have) catch failure {
+      expect failure.code == :no_plan and failure.reasons == clerk.obstacles(needs, within_days)
+    }
+
+    found = find_set(catalog, car, needs, have: clerk.have) catch failure {
+      expect failure.code == :no_complete_set and clerk.best_score(needs) is none
+      expect failure.parts == clerk.short_numbers(needs)
+      clerk.have = PartList()
+      if failure.parts != clerk.short_numbers(needs) { excused += 1 }
+      continue
+    }
+
+    :set(set, is_cheapest) = found else panic("not a set")
+    expect is_cheapest and clerk.best_score(needs) == model.score_of(catalog.listing, set)
+  }
+
+  expect excused > 100
 }

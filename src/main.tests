@@ -631,3 +631,143 @@ test "when there's no plan, each number that has none by itself is blamed, with 
     expect (error.root().get("reasons")?.json() else "") == reasons
   })
 }
+
+fn with_have(search: Str, have: Str) -> Text {
+  search.replace(`"vehicle"`, `"have":` + have + `,"vehicle"`)
+}
+
+// Identifies the vehicle, lists both repairs, and returns the reply to a search with the id "s".
+fn reply_with_have(vin: Str, search: Str, have: Str) -> Text {
+  lines = send("terminal", batch_line("b", [
+    identify("car", vin),
+    list_parts("pump", `"@car"`, "water pump"),
+    list_parts("thermostat", `"@car"`, "thermostat"),
+    with_have(search, have),
+  ]))
+  reply_to(lines, "s")
+}
+
+fn set_with(vin: Str, list: Str, have: Str) -> Text {
+  reply_with_have(vin, find_set("s", `"@car"`, "[{list}]"), have)
+}
+
+fn plan_with(vin: Str, list: Str, have: Str, within_days: Str = "") -> Text {
+  reply_with_have(vin, plan_order("s", `"@car"`, "[{list}]", within_days), have)
+}
+
+fn used_in(reply: Str) -> Text { json.parse(reply).root().get("used")?.json() else "absent" }
+
+fn set_in_words(cheapest_set: Str) -> Text {
+  set = json.parse(cheapest_set)
+  expect set.at("is_cheapest").bool()
+  lines = set.at("parts").items().list()
+  words = lines.map(line => "{line.at("part").text()}*{line.at("quantity").int()}")
+  "[{words.sorted().join(" ")}] {total_of(cheapest_set)} {used_in(cheapest_set)}"
+}
+
+test "a set sells only what the customer lacks, and says what it uses" with scenarios {
+  with_server(() => {
+    for (vin, list, have, expected) in [
+      (early_vin, `"@pump"`, `{"BT-8":4}`, `[BT-8*2 KT-1*1] 75.60 {"BT-8":4}`),
+      (early_vin, `"@pump"`, `{"BT-8":10,"TH-20":1}`, `[KT-1*1] 74.00 {"BT-8":6}`),
+      (later_vin, `"@pump"`, `{"FP-3510":1}`, `[BT-8*6 WP-300*1] 62.80 {"FP-3510":1}`),
+      (early_vin, `"@pump"`, `{"WP-300":1}`, `[BT-8*6 KT-1*1] 78.80 {}`),
+      (early_vin, `"@pump"`, `{"FP-3510":1}`, `[BT-8*6 KT-1*1] 78.80 {}`),
+      (early_vin, `"@pump"`, `{}`, `[BT-8*6 KT-1*1] 78.80 {}`),
+      (early_vin, `"@pump"`, `null`, `[BT-8*6 KT-1*1] 78.80 absent`),
+      (early_vin, `"@thermostat"`, `{"KT-2":1}`, `[] 0.00 {"KT-2":1}`),
+      (early_vin, `{"TH-20":6}`, `{"TH-20":2}`, `[TH-20*4] 68.00 {"TH-20":2}`),
+    ] {
+      expect set_in_words(set_with(vin, list, have)) == expected
+    }
+  })
+}
+
+test "substitutions lead to the customer's own pump" with scenarios {
+  with_server(() => {
+    set = set_with(later_vin, `"@pump"`, `{"WP-300":1}`)
+    expect set_in_words(set) == `[BT-8*6 FP-3510*1] 9.05 {"WP-300":1}`
+    expect json.parse(set).at("substitutions").items().list().map(swap => swap.json()).sorted() == [
+      `{"part":"GK-10","quantity":1,"reason":"interchange","by":{"FP-3510":1}}`,
+      `{"part":"WP-100","quantity":1,"reason":"replaced","by":{"WP-200":1}}`,
+      `{"part":"WP-200","quantity":1,"reason":"replaced","by":{"WP-300":1}}`,
+    ]
+  })
+}
+
+test "a plan pulls and orders only what the customer lacks" with scenarios {
+  with_server(() => {
+    for (vin, list, have, within_days, expected) in [
+      (scout_vin, `"@pump"`, `{"WP-900":1}`, "", "pull [BT-8*4] order [] 3.20 in 0"),
+      (scout_vin, `"@pump"`, `{"BT-8":4}`, "", "pull [] order [WP-900*1] 43.00 in 3"),
+      (early_vin, `{"BT-8":220}`, `{"BT-8":20}`, "", "pull [BT-8*200] order [] 160.00 in 0"),
+      (early_vin, `{"BT-8":220}`, `{"BT-8":20}`, "3", "pull [] order [BT-8*200] 100.00 in 3"),
+    ] {
+      plan = plan_with(vin, list, have, within_days)
+      expect in_words(plan) == expected and used_in(plan) == have
+    }
+
+    expect plan_with(early_vin, `"@pump"`, "null") == plan_for(early_vin, `"@pump"`)
+    expect used_in(plan_with(early_vin, `"@pump"`, `{}`)) == `{}`
+  })
+}
+
+fn blame_in(failure: Str) -> Text {
+  error = json.parse(failure)
+  "{error.at("code").text()} {(error.root().get("reasons") else error.at("parts")).json()}"
+}
+
+test "a number is blamed only if the customer's parts aren't enough either" with scenarios {
+  with_server(() => {
+    expect blame_in(set_with(early_vin, `{"TH-20":7}`, `{"TH-20":1}`))
+      == `no_complete_set ["TH-20"]`
+    expect blame_in(set_with(early_vin, `{"TH-20":6,"BT-8":300}`, `{"TH-20":2}`))
+      == `no_complete_set ["BT-8"]`
+    expect blame_in(plan_with(scout_vin, `"@pump"`, `{"BT-8":4}`, "2"))
+      == `no_plan {"WP-900":"too_late"}`
+  })
+}
+
+test "a have is checked as any list is, and a wrong one fails alone" with scenarios {
+  is_plan = each(false, true)
+  cases = [
+    (`{"XX-1":1}`, "unknown_part"),
+    (`{"BT-8":0}`, "bad_call"),
+    (`"@car"`, "bad_reference"),
+    (`"@typo"`, "dependency_failed"),
+    (`"@job"`, "ok"),
+    (`{"BT-8":10000}`, "bad_call"),
+    (`["@job"]`, "bad_call"),
+    (`"@nobody"`, "bad_reference"),
+    (`{"BT-8":1,"BT-8":1}`, "bad_call"),
+  ]
+  searches = List.filled_by(cases.size, index => {
+    search = with_have(find_set("{index}", `"@car"`, `["@job"]`), cases[index].0)
+    if is_plan { search.replace("find_set", "plan_order") } else { search }
+  })
+
+  with_server(() => {
+    lines = send(
+      "a",
+      batch_line(
+        "b",
+        [
+          identify("car", early_vin),
+          list_parts("job", `"@car"`, "thermostat"),
+          list_parts("typo", `"@car"`, "no such repair"),
+        ] + searches,
+      ),
+    )
+
+    expect outcomes_in(lines)
+      == List.filled_by(cases.size, index => "{index} {cases[index].1}")
+        + ["car ok", "job ok", "typo unknown_repair"]
+    expect blame_in(reply_to(lines, "0")) == `unknown_part ["XX-1"]`
+
+    same = reply_to(lines, "4")
+    expect used_in(same) == `{"TH-20":1,"BT-8":2}` and total_of(same) == "0.00"
+    expect json.parse(same).at(if is_plan { "pull" } else { "parts" }).json() == "[]"
+    expect blame_in(set_with(early_vin, `{"XX-1":1}`, `{"XX-2":1,"XX-1":1}`))
+      == `unknown_part ["XX-1","XX-2"]`
+  })
+}

@@ -324,7 +324,7 @@ pub fn random_lookup(edit rng: random.Rng) -> (Clerk, PartList) {
 }
 
 // Little is on the shelf, and most parts can be ordered. Where prices are low, many plans tie.
-pub fn random_job(edit rng: random.Rng) -> (Clerk, PartList) {
+pub fn random_job(edit rng: random.Rng, has_orders: Bool = true) -> (Clerk, PartList) {
   (loose_price, kit_price) = if rng.below(2) == 0 { (2, 2) } else { (12, 16) }
   has_old_kits = rng.below(2) == 0
   kind = ShopKind {
@@ -333,20 +333,16 @@ pub fn random_job(edit rng: random.Rng) -> (Clerk, PartList) {
     loose_price,
     kit_price,
     has_old_kits,
-    has_orders: true,
+    has_orders,
   }
 
   (random_clerk(edit rng, kind), random_list(edit rng, kind.part_count, 3))
 }
 
-// A lookup or a job, for a customer who brought a few parts.
+// A job for a customer who brought a few parts. The clerk would take minutes in some larger shops.
 pub fn random_visit(edit rng: random.Rng) -> (Clerk, PartList) {
-  var (clerk, needs) = if rng.below(2) == 0 {
-    random_lookup(edit rng)
-  } else {
-    random_job(edit rng)
-  }
-
+  has_orders = rng.below(2) == 0
+  var (clerk, needs) = random_job(edit rng, has_orders)
   clerk.have = random_list(edit rng, clerk.listing.parts.size, 4)
   (clerk, needs)
 }
@@ -378,7 +374,7 @@ fn compare_in_shops(count: Int, kind: ShopKind) -> Int {
     needs = random_list(edit rng, kind.part_count, 3)
     catalog = Catalog(clerk.listing) catch :circular(_) { continue }
 
-    request = calls.Request.find_set(:given(shop.car), [:given(needs)])
+    request = calls.Request.find_set(:given(shop.car), [:given(needs)], none)
     answer = calls.answer(catalog, request, Answers()) catch failure {
       expect failure.code == :no_complete_set and clerk.best_score(needs) is none
       expect failure.parts == clerk.short_numbers(needs)

@@ -14,7 +14,7 @@ fn summary(listing: Listing, needs: PartList, within_days: Days?, steps: Int = 1
 
 fn blamed(listing: Listing, needs: PartList, within_days: Days) -> List<Text> {
   catalog = Catalog(listing)
-  request = calls.Request.plan_order(:given(car), [:given(needs)], within_days)
+  request = calls.Request.plan_order(:given(car), [:given(needs)], none, within_days)
   _ = calls.answer(catalog, request, Answers()) catch failure {
     return failure.reasons.map((number, obstacle) => "{number} {obstacle.name}")
   }

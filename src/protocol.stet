@@ -27,6 +27,7 @@ data SetReply is Json {
   total: Money,
   is_cheapest: Bool,
   parts: List<PickReply>,
+  used: Used,
   substitutions: List<SwapReply>,
 }
 
@@ -36,8 +37,12 @@ data PlanReply is Json {
   is_best: Bool,
   pull: List<PickReply>,
   order: List<PickReply>,
+  used: Used,
   substitutions: List<SwapReply>,
 }
+
+// The customer's items that an answer relies on. It's there just if the call has a `have`.
+type Used = Map<PartNumber, Int>?
 
 data PickReply {
   part: PartNumber,
@@ -94,14 +99,21 @@ fn read_request(call: json.Node, earlier: [Call]) -> Request {
 
   // Each "@id" stands for the call that has that id, and no list is left out.
   claim if succeeds
-      and result is :list_parts(vehicle, _) | :find_set(vehicle, _) | :plan_order(vehicle, _, _) {
+      and result is :list_parts(vehicle, _)
+        | :find_set(vehicle, _, _)
+        | :plan_order(vehicle, _, _, _) {
     is_named_by(vehicle.used_call(), call.at("args").at("vehicle"), earlier)
   }
 
-  claim if succeeds and result is :find_set(_, lists) | :plan_order(_, lists, _) {
+  claim if succeeds and result is :find_set(_, lists, _) | :plan_order(_, lists, _, _) {
     nodes = call.at("args").at("parts").items().list()
     lists.size == nodes.size
       and every at, list in lists { is_named_by(list.used_call(), nodes[at], earlier) }
+  }
+
+  claim if succeeds and result is :find_set(_, _, have) | :plan_order(_, _, have, _) {
+    node = call.at("args").at("have")
+    (have is not none) == node.has_value() and is_named_by(have?.used_call(), node, earlier)
   }
 
   call.deny_unknown_names(["id", "method", "args"])
@@ -119,15 +131,20 @@ fn read_request(call: json.Node, earlier: [Call]) -> Request {
       :list_parts(read_input<Vehicle>(args.at("vehicle"), earlier), args.at("repair").text())
     }
     "find_set" => {
-      args.deny_unknown_names(["vehicle", "parts"])
+      args.deny_unknown_names(["vehicle", "parts", "have"])
       vehicle = read_input<Vehicle>(args.at("vehicle"), earlier)
-      :find_set(vehicle, read_lists(args.at("parts"), earlier))
+      :find_set(vehicle, read_lists(args.at("parts"), earlier), read_have(args.at("have"), earlier))
     }
     "plan_order" => {
-      args.deny_unknown_names(["vehicle", "parts", "within_days"])
+      args.deny_unknown_names(["vehicle", "parts", "have", "within_days"])
       vehicle = read_input<Vehicle>(args.at("vehicle"), earlier)
       within_days = args.at("within_days").opt_int(0, max_days).map(days => Days(days))
-      :plan_order(vehicle, read_lists(args.at("parts"), earlier), within_days)
+      :plan_order(
+        vehicle,
+        read_lists(args.at("parts"), earlier),
+        read_have(args.at("have"), earlier),
+        within_days,
+      )
     }
     else => fail Failure { code: :unknown_method, message: "there is no method {method}" }
   }
@@ -135,6 +152,10 @@ fn read_request(call: json.Node, earlier: [Call]) -> Request {
 
 fn read_lists(node: json.Node, earlier: [Call]) -> List<Input<PartList>> {
   node.items().list().map(list => read_input<PartList>(list, earlier))
+}
+
+fn read_have(node: json.Node, earlier: [Call]) -> Input<PartList>? {
+  if node.has_value() { read_input<PartList>(node, earlier) } else { none }
 }
 
 spec fn is_named_by(used_call: Size?, node: json.Node, earlier: [Call]) -> Bool {
@@ -168,6 +189,7 @@ pub fn reply_line(listing: Listing, batch: Batch, call: Size, outcome: Outcome) 
         and reply.id == batch.calls[call].id
         and reply.result.is_cheapest == is_cheapest
         and reply.result.describes(listing, set)
+        and (reply.result.used is not none) == batch.calls[call].request.gives_have()
     }
     :answered(:plan(plan, is_best)) => {
       json.try_decode<Reply<PlanReply>>(result) is some(reply)
@@ -175,6 +197,7 @@ pub fn reply_line(listing: Listing, batch: Batch, call: Size, outcome: Outcome) 
         and reply.id == batch.calls[call].id
         and reply.result.is_best == is_best
         and reply.result.describes(listing, plan)
+        and (reply.result.used is not none) == batch.calls[call].request.gives_have()
     }
     :failed(failure) => {
       json.try_decode<ErrorReply>(result) is some(reply)
@@ -185,14 +208,23 @@ pub fn reply_line(listing: Listing, batch: Batch, call: Size, outcome: Outcome) 
   }
 
   id = batch.calls[call].id
+  shows_used = batch.calls[call].request.gives_have()
   text = match outcome {
     :answered(:vehicle(vehicle)) => json.encode(Reply { batch: batch.id, id, result: vehicle })
     :answered(:parts(parts)) => json.encode(Reply { batch: batch.id, id, result: parts })
     :answered(:set(set, is_cheapest)) => {
-      json.encode(Reply { batch: batch.id, id, result: set_reply(listing, set, is_cheapest) })
+      json.encode(Reply {
+        batch: batch.id,
+        id,
+        result: set_reply(listing, set, is_cheapest, shows_used),
+      })
     }
     :answered(:plan(plan, is_best)) => {
-      json.encode(Reply { batch: batch.id, id, result: plan_reply(listing, plan, is_best) })
+      json.encode(Reply {
+        batch: batch.id,
+        id,
+        result: plan_reply(listing, plan, is_best, shows_used),
+      })
     }
     :failed(failure) => json.encode(ErrorReply { batch: batch.id, id, error: refusal(failure) })
   }
@@ -211,8 +243,10 @@ spec fn Refusal.describes(self, failure: Failure) -> Bool {
 }
 
 spec fn SetReply.describes(self, listing: Listing, set: PartSet) -> Bool {
-  @parts.size == set.picks.size
-    and every at, pick in set.picks { @parts[at].describes(listing, pick) }
+  sold = set.sold()
+  @parts.size == sold.size
+    and every at, pick in sold { @parts[at].describes(listing, pick) }
+    and is_used_by(@used, set)
     and @substitutions.size == set.swaps.size
     and every at, swap in set.swaps { @substitutions[at].describes(swap) }
     and @total.units == set.picks.sum(pick => pick.item.price.units * pick.quantity)
@@ -224,10 +258,16 @@ spec fn PlanReply.describes(self, listing: Listing, plan: PartSet) -> Bool {
     and every at, pick in pulled { @pull[at].describes(listing, pick) }
     and @order.size == ordered.size
     and every at, pick in ordered { @order[at].describes(listing, pick) }
+    and is_used_by(@used, plan)
     and @ready_in_days == plan.ready_in_days()
     and @substitutions.size == plan.swaps.size
     and every at, swap in plan.swaps { @substitutions[at].describes(swap) }
     and @total.units == plan.picks.sum(pick => pick.item.price.units * pick.quantity)
+}
+
+spec fn is_used_by(used: Used, set: PartSet) -> Bool {
+  counts = used else return true
+  every number: PartNumber { (counts.get(number) else 0) == set.count_used(number) }
 }
 
 spec fn PickReply.describes(self, listing: Listing, pick: Pick) -> Bool {
@@ -261,15 +301,22 @@ fn refusal(failure: Failure) -> Refusal {
   }
 }
 
-fn set_reply(listing: Listing, set: PartSet, is_cheapest: Bool) -> SetReply {
+fn set_reply(listing: Listing, set: PartSet, is_cheapest: Bool, shows_used: Bool) -> SetReply {
   claim result.describes(listing, set) and result.is_cheapest == is_cheapest
+  claim (result.used is not none) == shows_used
 
-  parts = set.picks.map(pick => pick_reply(listing, pick))
-  SetReply { total: set.total(), is_cheapest, parts, substitutions: set.swaps.map(swap_reply) }
+  SetReply {
+    total: set.total(),
+    is_cheapest,
+    parts: set.sold().map(pick => pick_reply(listing, pick)),
+    used: if shows_used { set.used() } else { none },
+    substitutions: set.swaps.map(swap_reply),
+  }
 }
 
-fn plan_reply(listing: Listing, plan: PartSet, is_best: Bool) -> PlanReply {
+fn plan_reply(listing: Listing, plan: PartSet, is_best: Bool, shows_used: Bool) -> PlanReply {
   claim result.describes(listing, plan) and result.is_best == is_best
+  claim (result.used is not none) == shows_used
 
   PlanReply {
     total: plan.total(),
@@ -277,6 +324,7 @@ fn plan_reply(listing: Listing, plan: PartSet, is_best: Bool) -> PlanReply {
     is_best,
     pull: plan.pulled().map(pick => pick_reply(listing, pick)),
     order: plan.ordered().map(pick => pick_reply(listing, pick)),
+    used: if shows_used { plan.used() } else { none },
     substitutions: plan.swaps.map(swap_reply),
   }
 }
