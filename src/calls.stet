@@ -173,11 +173,11 @@ pub fn answer(catalog: Catalog, request: Request, answers: Answers) -> Answer fa
     }
   }
 
-  // The customer's items come from the list that the call names as `have`.
+  // The customer gets credit for what the call names as `have`, and for no more.
   claim if succeeds
       and request is :find_set(_, _, have) | :plan_order(_, _, have, _)
       and result is :set(set, _) | :plan(set, _) {
-    have_named(have, answers) is some(brought) and set.is_fair(brought)
+    have_named(have, answers) is some(brought) and set.is_fair(catalog.listing, brought)
   }
 
   // The search is for those quantities and no more, with all of `have`.

@@ -525,3 +525,37 @@ test "with the customer's own parts, a set, or the numbers to blame and why, are
 
   expect excused > 100
 }
+
+test "a search that settles still doesn't sell what the customer brought" {
+  var listing = Listing {}
+  listing.parts["PLUG"] = stocked(9, 300)
+  listing.parts["PACK"] = stocked(9, 800, "PLUG*4")
+  plugs = Catalog(listing)
+
+  var outcomes = List.filled_by(400, max_steps => {
+    summary(() => find_set(plugs, car, list("PLUG*7"), max_steps, 0, have: list("PACK*2")))
+  })
+
+  outcomes.dedup()
+  expect outcomes == ["too_complex []", "0.00 false", "0.00 true"]
+}
+
+test "with too few steps, a plan uses the customer's parts before the shop's, and tells no lies" {
+  set_time_limit(120s)
+  var rng = random.new(15), settled = 0
+  for _ in 0..12_000 {
+    var (clerk, needs) = model.random_visit(edit rng)
+    catalog = Catalog(clerk.listing) catch :circular(_) { continue }
+    within_days = model.random_wait(edit rng)
+    var effort = Effort { steps_left: 1_000_000, reserve: 1_000_000 - rng.below(2000) }
+    found = planning.best_plan(catalog, car, needs, clerk.have, within_days, edit effort)
+    best = clerk.best_rating(needs, within_days)
+    expect (found is none) == (best is none)
+    plan = found else continue
+    expect effort.was_cut_short or best == model.rating_of(catalog.listing, plan)
+    expect not clerk.could_put_back(needs, plan)
+    if effort.was_cut_short { settled += 1 }
+  }
+
+  expect settled > 100
+}

@@ -3,7 +3,7 @@ import random
 import ./calls { Answers }
 import ./catalog { Catalog }
 import ./listing { Days, Listing, Part, PartList, PartNumber }
-import ./part_set { PartSet }
+import ./part_set { Item, PartSet, Pick }
 import ./planning { Obstacle }
 import ./shop { for_another_engine, for_later_builds, stocked }
 
@@ -248,6 +248,30 @@ pub fn Clerk.obstacles(
   }
 
   found
+}
+
+// Whether an item or a pack that costs something could go back, if the customer's unused items took
+// its place, or the contents of their kits did. An old kit may have to stay shut.
+pub fn Clerk.could_put_back(self, needs: PartList, set: PartSet) -> Bool {
+  var with_all = copy set
+  for number, brought in @have {
+    if not @listing.fits(number, shop.car) { continue }
+    quantity = brought - (set.used().get(number) else 0)
+    may_open = @listing.parts[number].is_kit() and @newer[number].is_empty()
+    item = Item { part: number, price: 0, is_brought: true }
+    with_all.picks.push(Pick { item, quantity, opened: if may_open { quantity } else { 0 } })
+  }
+
+  for index, pick in set.picks {
+    if pick.item.price == 0 { continue }
+    terms = if pick.item.days > 0 { @listing.parts[pick.item.part].order } else { none }
+    quantity = pick.quantity - (terms?.pack else 1)
+    var fewer = copy with_all
+    fewer.picks[index] = Pick { ..pick, quantity, opened: min(pick.opened, quantity) }
+    if fewer.is_complete(@listing, needs) { return true }
+  }
+
+  false
 }
 
 pub fn rating_of(listing: Listing, plan: PartSet) -> Rating {

@@ -57,9 +57,19 @@ pub spec fn PartSet.count_used(self, number: PartNumber) -> Int {
   })
 }
 
-// The customer isn't counted as having more than was said.
-pub spec fn PartSet.is_fair(self, have: PartList) -> Bool {
+// The customer isn't counted as having more than was said, and isn't sold an item, or a pack, while
+// as many of that very number go unused.
+pub spec fn PartSet.is_fair(self, listing: Listing, have: PartList) -> Bool {
   every number: PartNumber { @count_used(number) <= count_in(have, number) }
+    and every pick in @picks {
+      unused = count_in(have, pick.item.part) - @count_used(pick.item.part)
+      pick.item.is_brought or unused < pick.item.sold_in(listing)
+    }
+}
+
+// The fewest that can be bought.
+fn Item.sold_in(self, listing: Listing) -> Int {
+  if @days > 0 and listing.parts.get(@part)?.order is some(terms) { terms.pack } else { 1 }
 }
 
 pub fn PartSet.ready_in_days(self) -> Days {
@@ -161,7 +171,7 @@ pub spec fn PartSet.is_valid(
   within_days: Int,
 ) -> Bool {
   @is_for_sale(listing, vehicle, within_days)
-    and @is_fair(have)
+    and @is_fair(listing, have)
     and @covers(listing, needs)
     and every swap in @swaps { listing.allows(swap.substitution) }
     and every number: PartNumber { not @may_go_backward(listing, number, needs.has(number)) }
@@ -274,10 +284,15 @@ pub fn PartSet.is_obtainable(self, listing: Listing) -> Bool {
   })
 }
 
-pub fn PartSet.gives_credit(self, have: PartList) -> Bool {
-  claim if result { @is_fair(have) }
+pub fn PartSet.gives_credit(self, listing: Listing, have: PartList) -> Bool {
+  claim if result { @is_fair(listing, have) }
 
-  @used().all((number, count) => count <= (have.get(number) else 0))
+  used = @used()
+  used.all((number, count) => count <= (have.get(number) else 0)) and @picks.all(pick => {
+    if pick.item.is_brought { return true }
+    quantity = have.get(pick.item.part) else return true
+    quantity - (used.get(pick.item.part) else 0) < pick.item.sold_in(listing)
+  })
 }
 
 pub fn PartSet.is_one_way(self, catalog: Catalog, needs: PartList) -> Bool {

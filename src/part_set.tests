@@ -63,10 +63,18 @@ fn brought(part: PartNumber, quantity: Size) -> Pick {
 
 test "a set can't use more than the customer brought, even in two picks" {
   have = list(`{"BOLT":4}`)
-  expect set_of([brought("BOLT", 4), pick("BOLT", 9)]).gives_credit(have)
-  expect not set_of([brought("BOLT", 5)]).gives_credit(have)
-  expect not set_of([brought("BOLT", 4), brought("BOLT", 1)]).gives_credit(have)
-  expect not set_of([brought("NEW", 1)]).gives_credit(have)
+  expect set_of([brought("BOLT", 4), pick("BOLT", 9)]).gives_credit(shop(), have)
+  expect not set_of([brought("BOLT", 5)]).gives_credit(shop(), have)
+  expect not set_of([brought("BOLT", 4), brought("BOLT", 1)]).gives_credit(shop(), have)
+  expect not set_of([brought("NEW", 1)]).gives_credit(shop(), have)
+}
+
+test "a set can't sell an item or a pack while the customer's own go unused" {
+  have = list(`{"BOLT":30}`)
+  expect not set_of([pick("BOLT", 1)]).gives_credit(shop(), have)
+  expect not set_of([brought("BOLT", 29), pick("BOLT", 1)]).gives_credit(shop(), have)
+  expect not set_of([brought("BOLT", 5), ordered("BOLT", 25)]).gives_credit(shop(), have)
+  expect set_of([brought("BOLT", 6), ordered("BOLT", 25)]).gives_credit(shop(), have)
 }
 
 expect set_of([pick("NEW", 2), pick("BOLT", 5)]).total() == 8.75

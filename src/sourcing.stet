@@ -5,9 +5,9 @@
 // for each substitution.
 import graph
 import ./catalog { Catalog, newer_ranks_lower }
-import ./cover
 import ./effort { Effort, TooComplex }
 import ./listing { Days, Listing, Money, PartList, PartNumber, Quantity, Substitution }
+import ./own_first
 import ./part_set { Item, PartSet, Pick, Swap }
 import ./simplex { Column, Problem }
 import ./vehicle { Vehicle }
@@ -51,7 +51,7 @@ pub fn cheapest_set(
     set.is_for_sale(catalog.listing, vehicle, within_days) and set.covers(catalog.listing, needs)
   }
 
-  claim if succeeds and result is some(set) { set.is_fair(have) }
+  claim if succeeds and result is some(set) { set.is_fair(catalog.listing, have) }
 
   // Every substitution is the catalog's, in the catalog's direction.
   claim if succeeds and result is some(set) {
@@ -84,12 +84,16 @@ pub fn cheapest_set(
   substitutions = find_substitutions(catalog, followed)
   (problem, cent_weight) = pose(catalog, needs, wanted.keys(), offers, substitutions)
   budget = max_total.map(total => cent_weight.times(:small(total.units + 1)))
-  set = set_from((try cover.cheapest(problem, edit effort, budget)).uses, offers, substitutions)
+  found = try own_first.cheapest(problem, brought_columns(offers), edit effort, budget)
+  set = set_from(found.uses, offers, substitutions)
 
   // The search isn't proved, so its answer is checked.
   if not set.is_complete(catalog.listing, needs) { panic("the search left a need uncovered") }
   if not set.is_obtainable(catalog.listing) { panic("the search took what can't be had") }
-  if not set.gives_credit(have) { panic("the search miscounted what the customer brought") }
+  if not set.gives_credit(catalog.listing, have) {
+    panic("the search miscounted what the customer brought")
+  }
+
   if not set.is_one_way(catalog, needs) { panic("the search opened an old kit for a newer number") }
   set
 }
@@ -459,6 +463,15 @@ fn columns_of_kits(offers: [Offer]) -> KitColumns {
   columns
 }
 
+fn brought_columns(offers: [Offer]) -> List<Size> {
+  var columns = List<Size>()
+  for index, offer in offers {
+    if offer.supply.item.is_brought { columns.push(index) }
+  }
+
+  columns
+}
+
 fn add_row(edit problem: Problem, need: Int, amounts: [(Size, Int)]) -> Size {
   row = problem.needs.size
   problem.needs.push(need)
@@ -498,14 +511,37 @@ fn set_from(uses: [Size], offers: [Offer], substitutions: [Substitution]) -> Par
     if times > 0 { swaps.push(Swap { substitution, times }) }
   }
 
+  packs = prefer_brought(uses[..offers.size], offers)
   var picks = List<Pick>()
   for index, offer in offers {
-    quantity = uses[index] * offer.supply.pack
+    quantity = packs[index] * offer.supply.pack
     if quantity == 0 { continue }
-    opened = if offer.may_open { min(quantity, to_open[offer.supply.item.part]) } else { 0 }
+    opened = if offer.may_open {
+      min(quantity, to_open.get(offer.supply.item.part) else 0)
+    } else {
+      0
+    }
+
     if opened > 0 { to_open[offer.supply.item.part] -= opened }
     picks.push(Pick { item: offer.supply.item, quantity, opened })
   }
 
   PartSet { picks, swaps }
+}
+
+// A tie, or a search that stopped early, may take the shop's item where the customer has the very
+// same. This takes the customer's instead, whose offer comes just before the shop's.
+fn prefer_brought(take uses: List<Size>, offers: [Offer]) -> List<Size> {
+  for own in brought_columns(offers) {
+    Supply { item, max_items, .. } = offers[own].supply
+    for index in own + 1..offers.size {
+      Supply { item: sold, pack, .. } = offers[index].supply
+      if sold.part != item.part { break }
+      packs = min(uses[index], (max_items - uses[own]) / pack)
+      uses[index] -= packs
+      uses[own] += packs * pack
+    }
+  }
+
+  uses
 }

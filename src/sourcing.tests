@@ -225,3 +225,8 @@ test "a kit that was brought stays shut if it would go backward, or anything in 
   expect picks("NEW", parts, have: "OLD MISFIT") == "NEW*1"
   expect picks("A*2", parts, have: "OLD MISFIT") == "own OLD*1"
 }
+
+test "the customer's item is used before the shop's, even one that's free" {
+  parts = [("A", stocked(9, 0)), ("KIT", stocked(0, 0, "A*2"))]
+  expect picks("A*3", parts, have: "A*2 KIT") == "A*1 own A*2"
+}

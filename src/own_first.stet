@@ -1,0 +1,74 @@
+// Solves a covering problem in which some columns are the customer's own items.
+//
+// A search that has to stop early could leave such an item unused, and buy its like. So all of them
+// are put on the counter first, and only the rest is searched for. That can't raise the price, and
+// it's no harder than a search without them. Any steps that are left go to breaking the tie.
+import ./cover { Cover }
+import ./effort { Effort, TooComplex }
+import ./simplex { Column, Problem }
+import ./whole { Whole, zero }
+
+// Like `cover.cheapest`. The `own` columns have no price, and cost just what they count in a tie.
+pub fn cheapest(take problem: Problem, own: [Size], edit effort: Effort, budget: Whole?) -> Cover?
+    fails TooComplex {
+  // An old kit takes from a row if opening it would rule something out, so the search has to
+  // choose.
+  harmless = own.filter(index => problem.columns[index].amounts.all((_, amount) => amount >= 0))
+  if harmless.is_empty() { return cover.cheapest(problem, edit effort, budget) }
+
+  var uses = (try cover.cheapest(using_up(problem, harmless), edit effort, budget)).uses
+  for index in harmless { uses[index] = problem.columns[index].limit }
+  first = without_extras(problem, uses, last: harmless)
+  if effort.is_low() {
+    effort.was_cut_short = true
+    return first
+  }
+
+  better = cover.cheapest(problem, edit effort, first.cost) catch TooComplex(_) {
+    effort.was_cut_short = true
+    none
+  }
+
+  better else first
+}
+
+// The problem that's left when these columns are used to their limits.
+fn using_up(take problem: Problem, columns: [Size]) -> Problem {
+  for index in columns {
+    column = replace(edit problem.columns[index], Column { cost: zero, limit: 0, amounts: Map() })
+    for row, amount in column.amounts { problem.needs[row] -= amount * column.limit }
+  }
+
+  problem
+}
+
+// Puts back whatever the rows can do without. The `last` columns are kept in preference to the
+// others, and the cheaper ones in preference to the dearer.
+fn without_extras(problem: Problem, take uses: List<Size>, last: [Size]) -> Cover {
+  Problem { needs, columns, .. } = problem
+  var surplus = needs.map(need => -need)
+  for index, column in columns {
+    for row, amount in column.amounts { surplus[row] += amount * uses[index] }
+  }
+
+  kept = Set.of(last)
+  var order = List.filled_by(columns.size, index => index).filter(index => uses[index] > 0)
+  order.sort_with((one, other) => {
+    if kept.has(one) != kept.has(other) { return kept.has(other) }
+    columns[one].cost.compare(columns[other].cost) > 0
+  })
+
+  var cost = zero
+  for index in order {
+    var extra = uses[index]
+    for row, amount in columns[index].amounts {
+      if amount > 0 { extra = min(extra, surplus[row] / amount) }
+    }
+
+    for row, amount in columns[index].amounts { surplus[row] -= amount * extra }
+    uses[index] -= extra
+    cost = cost.plus(columns[index].cost.times(:small(uses[index])))
+  }
+
+  Cover { cost, uses }
+}
