@@ -34,7 +34,7 @@ Rules 1 to 4, 8 and 10 hold of a fallback as of any other answer. Rules 1 to 3 a
 - A catalog is refused if it mentions an unknown part, has an empty replacement or repair, has a kit inside a kit, or has two versions of a repair for one vehicle.
 - It's also refused if replacements or contents lead back to where they began. That includes a part replaced by itself plus an adapter, by two of its kit, or by its kit and anything else.
 - A search has a fixed number of steps, worth a few seconds. After half of them it takes the best set that it has. It's `busy` if it hasn't finished in 8 seconds, as when other searches hold it up.
-- A search that runs out of steps with no set falls back on one that opens no kit, with `is_cheapest` false. A kit may still be sold for its own number, or made up from loose parts. If that runs out of steps too, numbers that are on the shelf in full are taken as listed, and only the others are followed.
+- A search that runs out of steps with no set falls back on one that opens none of the shop's kits, with `is_cheapest` false. The customer's may still be opened. A kit may still be sold for its own number, or made up from loose parts. If that runs out of steps too, numbers that are on the shelf in full are taken as listed, and only the others are followed.
 - If the fallback finds nothing, the reply is `no_complete_set` if some number is quickly seen to be short by itself, and otherwise `too_complex`.
 - A plan pays for a whole pack of kits, but those that it has no use for stay shut, so they don't count as opened old kits. In a tie, every item of a pack counts.
 - A plan has one search's steps, however many days it compares. Without `within_days`, it orders nothing whenever `find_set` would return a set, even a fallback.

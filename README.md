@@ -31,7 +31,7 @@ A *vehicle* is `{"engine": "V6-3.8", "built": "2004-02-16"}`. A *list* is `{"WP-
 | `find_set` | `vehicle`, `parts`: an array of lists, which are added up, and an optional `have`: one list | a set | `unknown_part`, `no_complete_set`, `too_complex`, `busy` |
 | `plan_order` | the same, and an optional `within_days`, from 0 to 365 | a plan | `unknown_part`, `no_plan`, `too_complex`, `busy` |
 
-A *set* has the `parts` to pull with the price of each, their `total`, and the `substitutions` that lead to them, whose `by` is for one of the old part. Its `is_cheapest` is false if the search ran long and settled for the best set so far. If it had none by then, it falls back on one that opens no kit. If that finds nothing either, the reply is `too_complex`, unless some number is quickly seen to be short by itself.
+A *set* has the `parts` to pull with the price of each, their `total`, and the `substitutions` that lead to them, whose `by` is for one of the old part. Its `is_cheapest` is false if the search ran long and settled for the best set so far. If it had none by then, it falls back on one that opens none of the shop's kits. If that finds nothing either, the reply is `too_complex`, unless some number is quickly seen to be short by itself.
 
 A *plan* has what to `pull` and what to `order`, both in the form of a set's `parts`, and the `total` and `substitutions` of the two together. An order also has its `days`, and its `quantity` counts items, in whole packs. `ready_in_days` is the longest of those days, or 0. A plan reserves nothing and sends no order.
 

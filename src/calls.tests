@@ -559,3 +559,49 @@ test "with too few steps, a plan uses the customer's parts before the shop's, an
 
   expect settled > 100
 }
+
+test "a long list that runs out of steps still opens the customer's kits, however many" {
+  (listing, needs) = shop.tangled_shop()
+  catalog = Catalog(listing)
+  kits = list(List.filled_by(150, index => "K{index}*9").join(" "))
+  max_steps = each(0, 1_000_000)
+  expect summary(() => find_set(catalog, car, needs, max_steps, have: kits)) == "0.00 false"
+  expect plan_summary(() => plan_order(catalog, car, needs, 9, max_steps, have: kits))
+    == "0.00 in 0 false"
+
+  saved = listing.parts["K0"].contains.map((number, quantity) => {
+    (listing.parts[number].stock else panic("it's stocked")).price * min(quantity, needs[number])
+  })
+
+  expect summary(() => find_set(catalog, car, needs, max_steps, have: list("K0")))
+    == "{731_720 - saved.sum()} false"
+}
+
+test "a fallback costs what a clerk charges who opens only the customer's kits" {
+  set_time_limit(120s)
+  var rng = random.new(16), opened = 0
+  for _ in 0..8000 {
+    var (clerk, needs) = model.random_visit(edit rng)
+    catalog = Catalog(clerk.listing) catch :circular(_) { continue }
+    within_days = model.random_wait(edit rng)
+    spare_steps = if rng.below(2) == 0 { max_spare_steps } else { rng.below(300) }
+    best = clerk.best_rating(needs, within_days, opens_kits: false)
+
+    found = plan_order(catalog, car, needs, within_days, 0, spare_steps, clerk.have) catch failure {
+      expect not can_be_had_as_listed(clerk.listing, needs, within_days else 365)
+      expect spare_steps < max_spare_steps or best is none
+      obstacles = clerk.obstacles(needs, within_days)
+      expect failure.reasons.all((number, why) => obstacles.get(number) == why)
+      continue
+    }
+
+    :plan(plan, false) = found else panic("not a fallback")
+    expect plan.picks.all(pick => pick.opened == 0 or pick.item.is_brought)
+    if spare_steps < max_spare_steps { continue }
+    (day, score) = best else panic("the clerk has no plan")
+    expect plan.ready_in_days() == day and plan.total().units == score.cents
+    if plan.picks.any(pick => pick.opened > 0) { opened += 1 }
+  }
+
+  expect opened > 100
+}

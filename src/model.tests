@@ -27,7 +27,7 @@ pub type Clerk {
   pub have: PartList = Map(),
   misfits: Set<PartNumber>,
   newer: Map<PartNumber, List<PartNumber>> = Map(),
-  opens_kits: Bool = true,
+  opens_kits: Bool = true,  // The customer's are opened either way.
   within_days: Int = 0,
   best: Score? = none,
 }
@@ -166,8 +166,9 @@ fn Clerk.find(edit self, pieces: [Piece], take counter: Counter) {
 
   for kit in @listing.parts.keys() {
     contents = one_by_one(@listing.parts[kit].contains)
-    if not @opens_kits or not contents.has(number) { continue }
+    if not contents.has(number) { continue }
     for after in @sell(counter, kit) {
+      if not @opens_kits and after.handed_over == counter.handed_over { continue }
       spare = after.spare + contents.map(inner => Spare { number: inner, kit })
       @find(pieces, Counter { ..after, spare, opened: after.opened + [kit] })
     }

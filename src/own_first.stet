@@ -9,8 +9,14 @@ import ./simplex { Column, Problem }
 import ./whole { Whole, zero }
 
 // Like `cover.cheapest`. The `own` columns have no price, and cost just what they count in a tie.
-pub fn cheapest(take problem: Problem, own: [Size], edit effort: Effort, budget: Whole?) -> Cover?
-    fails TooComplex {
+// Without `breaks_tie`, any cover of the lowest price may be returned.
+pub fn cheapest(
+  take problem: Problem,
+  own: [Size],
+  edit effort: Effort,
+  budget: Whole?,
+  breaks_tie: Bool,
+) -> Cover? fails TooComplex {
   // An old kit takes from a row if opening it would rule something out, so the search has to
   // choose.
   harmless = own.filter(index => problem.columns[index].amounts.all((_, amount) => amount >= 0))
@@ -19,6 +25,7 @@ pub fn cheapest(take problem: Problem, own: [Size], edit effort: Effort, budget:
   var uses = (try cover.cheapest(using_up(problem, harmless), edit effort, budget)).uses
   for index in harmless { uses[index] = problem.columns[index].limit }
   first = without_extras(problem, uses, last: harmless)
+  if not breaks_tie { return first }
   if effort.is_low() {
     effort.was_cut_short = true
     return first

@@ -31,6 +31,7 @@ type KitColumns = Map<PartNumber, List<(Size, Int)>>
 pub data Portion { needs: PartList = Map(), items: List<Item> = [] }
 
 // The sets that a search chooses among. Each scope is narrower and quicker than the one before it.
+// Only the shop's kits stay shut, and not the customer's.
 pub type Scope =
   | any_set
   | kits_shut
@@ -80,11 +81,13 @@ pub fn cheapest_set(
   }
 
   proof newer_ranks_lower(catalog)
-  offers = find_offers(catalog, vehicle, needs, have, wanted, within_days, scope, edit effort)
+  offers =
+    find_offers(catalog, vehicle, needs, have, wanted, followed, within_days, scope, edit effort)
   substitutions = find_substitutions(catalog, followed)
   (problem, cent_weight) = pose(catalog, needs, wanted.keys(), offers, substitutions)
   budget = max_total.map(total => cent_weight.times(:small(total.units + 1)))
-  found = try own_first.cheapest(problem, brought_columns(offers), edit effort, budget)
+  own = brought_columns(offers)
+  found = try own_first.cheapest(problem, own, edit effort, budget, breaks_tie: scope is :any_set)
   set = set_from(found.uses, offers, substitutions)
 
   // The search isn't proved, so its answer is checked.
@@ -113,7 +116,7 @@ pub fn split_list(
   wanted = Set.of(needs.keys()).union(followed)
   opens_kits = scope is :any_set
   var nodes = Map<PartNumber, Size>(), ties = graph.UnionFind(), items = List<Item>()
-  for node, number in find_candidates(catalog, wanted, opens_kits, edit effort).keys() {
+  for node, number in find_candidates(catalog, wanted, have, opens_kits, edit effort).keys() {
     nodes[number] = node
   }
 
@@ -126,7 +129,7 @@ pub fn split_list(
     effort.look_up(part.contains.size)
     found = supplies(catalog.listing, vehicle, number, have, within_days)
     items.append(found.map(supply => supply.item))
-    if found.is_empty() or not opens_kits or not part.is_kit() { continue }
+    if found.is_empty() or not part.is_kit() or not (opens_kits or have.has(number)) { continue }
 
     // A need for a number that replaced this kit can keep it shut, though they share no part.
     for other in part.contains.keys() + catalog.newer_than(number, edit effort).keys() {
@@ -203,15 +206,18 @@ fn supplies(
 fn find_candidates(
   catalog: Catalog,
   wanted: Set<PartNumber>,
+  have: PartList,
   opens_kits: Bool,
   edit effort: Effort,
 ) -> Set<PartNumber> {
   var candidates = copy wanted
-  if opens_kits {
+  if opens_kits or not have.is_empty() {
     for number in wanted {
       kits = catalog.kits_with(number)
       effort.look_up(kits.size)
-      candidates.extend(kits)
+      for kit in kits {
+        if opens_kits or have.has(kit) { candidates.add(kit) }
+      }
     }
   }
 
@@ -224,6 +230,7 @@ fn find_offers(
   needs: PartList,
   have: PartList,
   wanted: Set<PartNumber>,
+  followed: Set<PartNumber>,
   within_days: Days,
   scope: Scope,
   edit effort: Effort,
@@ -244,23 +251,27 @@ fn find_offers(
 
   opens_kits = scope is :any_set
   var offers = List<Offer>()
-  for number in find_candidates(catalog, wanted, opens_kits, edit effort) {
+  for number in find_candidates(catalog, wanted, have, opens_kits, edit effort) {
     part = catalog.listing.parts[number]
     effort.look_up(part.contains.size)
     found = supplies(catalog.listing, vehicle, number, have, within_days)
     if found.is_empty() { continue }
 
+    // A kit that's taken as listed has to stay whole to count for its own number.
+    is_as_listed = not opens_kits and wanted.has(number) and not followed.has(number)
+    is_openable = part.is_kit() and (opens_kits or have.has(number)) and not is_as_listed
+
     // The needs alone may keep an old kit shut. Otherwise that depends on the rest of the set.
-    is_openable = opens_kits and part.is_kit()
     newer = if is_openable { catalog.newer_than(number, edit effort) } else { Set<PartNumber>() }
     may_open = is_openable
       and needs.any((need, _) => not newer.has(need))
       and not part.contains.any((inner, _) => newer.has(inner) and needs.has(inner))
-    if not may_open and not wanted.has(number) { continue }
 
     for supply in take found {
-      pieces: PartList = if may_open { part.contains } else { Map.of_pairs([(number, 1)]) }
-      offers.push(Offer { supply, is_kit: part.is_kit(), may_open, pieces, newer })
+      opens = may_open and (opens_kits or supply.item.is_brought)
+      if not opens and not wanted.has(number) { continue }
+      pieces: PartList = if opens { part.contains } else { Map.of_pairs([(number, 1)]) }
+      offers.push(Offer { supply, is_kit: part.is_kit(), may_open: opens, pieces, newer })
     }
   }
 
