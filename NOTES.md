@@ -3,6 +3,7 @@
 ## Open questions
 - Should a pump that I brought count alone for a number that was replaced by that pump plus an adapter? Now it doesn't, by rule 3: the adapter has to be brought or sold too.
 - Should an old kit that I brought be opened for a number that replaced it? Now it isn't, by rule 2: it stays shut wherever the shop's would.
+- Should the very last fallback be `too_complex` if it can't count a part that I brought for an older or interchanging number? Now it gives a set that isn't called the cheapest, and may sell me that number. It takes thousands of lines that all lead to the same parts.
 
 ## Rules that always hold
 Rules 1 to 4, 8 and 10 hold of a fallback as of any other answer. Rules 1 to 3 also hold of a plan, whose pulled and ordered parts make one set. A set includes the items in `have` that it uses.
@@ -35,6 +36,7 @@ Rules 1 to 4, 8 and 10 hold of a fallback as of any other answer. Rules 1 to 3 a
 - It's also refused if replacements or contents lead back to where they began. That includes a part replaced by itself plus an adapter, by two of its kit, or by its kit and anything else.
 - A search has a fixed number of steps, worth a few seconds. After half of them it takes the best set that it has. It's `busy` if it hasn't finished in 8 seconds, as when other searches hold it up.
 - A search that runs out of steps with no set falls back on one that opens none of the shop's kits, with `is_cheapest` false. The customer's may still be opened. A kit may still be sold for its own number, or made up from loose parts. If that runs out of steps too, numbers that are on the shelf in full are taken as listed, and only the others are followed.
+- With `have`, a fallback first also follows the numbers that the customer's items could stand for in full. Only if that runs out of steps too does an item count just for its own number, or as the contents of a kit that isn't itself on the list.
 - If the fallback finds nothing, the reply is `no_complete_set` if some number is quickly seen to be short by itself, and otherwise `too_complex`.
 - A plan pays for a whole pack of kits, but those that it has no use for stay shut, so they don't count as opened old kits. In a tie, every item of a pack counts.
 - A plan has one search's steps, however many days it compares. Without `within_days`, it orders nothing whenever `find_set` would return a set, even a fallback.

@@ -355,7 +355,7 @@ fn fall_back(
   have: PartList,
   spare_steps: Int,
 ) -> PartSet {
-  for scope in [Scope.kits_shut, Scope.as_listed(0)] {
+  for scope in fallback_scopes(have, days: 0) {
     var effort = Effort { steps_left: spare_steps, reserve: spare_steps / 2 }
     found = sourcing.cheapest_set(
       catalog,
@@ -374,6 +374,17 @@ fn fall_back(
   failure = shortage(catalog, vehicle, needs, have, unused_steps: 0, spare_steps)
   if not failure.parts.is_empty() { fail failure }
   fail too_complex
+}
+
+// A plan tries a set's fallbacks first, so that it finds whatever `find_set` would.
+fn fallback_scopes(have: PartList, days: Days) -> List<Scope> {
+  var scopes: List<Scope> = [:kits_shut]
+  for day in [0, days] {
+    if not have.is_empty() { scopes.push_unique(:toward_have(day)) }
+    scopes.push_unique(:as_listed(day))
+  }
+
+  scopes
 }
 
 // Says which needs couldn't be met even one at a time, by the shelf and all of `have`.
@@ -470,9 +481,7 @@ fn fall_back_on_plan(
   spare_steps: Int,
 ) -> PartSet {
   days = within_days else max_days
-  var scopes: List<Scope> = [:kits_shut, :as_listed(0)]
-  scopes.push_unique(:as_listed(days))
-  for scope in scopes {
+  for scope in fallback_scopes(have, days) {
     // With nothing to follow, each line takes a few steps, and no list may be too long for that.
     is_plain = sourcing.needs_to_follow(catalog.listing, vehicle, needs, have, scope).is_empty()
     steps_left = if is_plain { Int.max_value() } else { spare_steps }

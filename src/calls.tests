@@ -605,3 +605,31 @@ test "a fallback costs what a clerk charges who opens only the customer's kits" 
 
   expect opened > 100
 }
+
+// So many lines lead to one bolt that there are too few steps to follow them all.
+fn shop_with_one_bolt() -> (Catalog, PartList) {
+  var listing = Listing {}, needs = PartList()
+  listing.parts["BOLT"] = stocked(5000, 1)
+  for index in 0..2000 {
+    listing.parts["{index}"] = replaced(stocked(9, 1000), "NEW{index} BOLT")
+    listing.parts["NEW{index}"] = stocked(9, 300)
+    needs["{index}"] = 1
+  }
+
+  listing.parts["KIT"] = stocked(0, 0, "NEW7 BOLT 8")
+  (Catalog(listing), needs)
+}
+
+test "a list that's taken as listed is still followed to what the customer brought" {
+  (catalog, needs) = shop_with_one_bolt()
+  (have, total) = each(("NEW7 BOLT", "19990.00"), ("KIT 9", "19970.00"), ("BOLT", "20000.00"))
+  expect summary(() => find_set(catalog, car, needs, 0, 500_000, list(have))) == "{total} false"
+  expect plan_summary(() => plan_order(catalog, car, needs, 9, 0, 500_000, list(have)))
+    == "{total} in 0 false"
+}
+
+test "if even that takes too long, the customer's own numbers and kits still count" {
+  (catalog, needs) = shop_with_one_bolt()
+  have = list("KIT 9 BOLT*2000 " + List.filled_by(2000, index => "NEW{index}").join(" "))
+  expect summary(() => find_set(catalog, car, needs, 0, 500_000, have)) == "19980.00 false"
+}

@@ -204,6 +204,25 @@ pub fn Catalog.newer_than(self, number: PartNumber, edit effort: Effort) -> Set<
   Set.of(successors.keys().filter(next => @ranks[next] < @ranks[number]))
 }
 
+// Which of the `reached` numbers could be met with no end of the parts that are at hand. Numbers
+// that interchange share a rank, and so an answer.
+pub fn Catalog.ranks_met_by(
+  self,
+  reached: Set<PartNumber>,
+  is_at_hand: fn(PartNumber) -> Bool,
+) -> Set<Int> {
+  var met_ranks = Set<Int>()
+  for number in reached.keys().sorted_by(number => @ranks[number]) {
+    is_met = is_at_hand(number) or @substitutions(number).any(substitution => {
+      substitution.by.all((other, _) => met_ranks.has(@ranks[other]))
+    })
+
+    if is_met { met_ranks.add(@ranks[number]) }
+  }
+
+  met_ranks
+}
+
 pub fn Catalog.kits_with(self, number: PartNumber) -> [PartNumber] { mentions(@kits, number) }
 
 fn mentions(index: Index, number: PartNumber) -> [PartNumber] { index.get(number) else [] }

@@ -195,19 +195,9 @@ pub fn find_obstacle(
 }
 
 // Whether `number` could be had from a shelf with no end of every part. No kit need be opened
-// there, since a kit fits only if its parts do. Numbers that interchange share a rank, and so an
-// answer. Such a shelf has whatever the customer brought.
+// there, since a kit fits only if its parts do. That shelf also has whatever the customer brought.
 fn could_fit(catalog: Catalog, vehicle: Vehicle, number: PartNumber, edit effort: Effort) -> Bool {
   reached = catalog.reachable([number], into_kits: true, edit effort)
-  var met_ranks = Set<Int>()
-  for next in reached.keys().sorted_by(next => catalog.ranks[next]) {
-    is_met = catalog.listing.fits(next, vehicle)
-      or catalog.substitutions(next).any(substitution => {
-        substitution.by.all((other, _) => met_ranks.has(catalog.ranks[other]))
-      })
-
-    if is_met { met_ranks.add(catalog.ranks[next]) }
-  }
-
+  met_ranks = catalog.ranks_met_by(reached, next => catalog.listing.fits(next, vehicle))
   met_ranks.has(catalog.ranks[number])
 }

@@ -35,6 +35,7 @@ pub data Portion { needs: PartList = Map(), items: List<Item> = [] }
 pub type Scope =
   | any_set
   | kits_shut
+  | toward_have(Days)  // Like the next, but it follows a number that `have` could stand for too.
   | as_listed(Days)  // Kits stay shut, and a number that can be had in full by then isn't followed.
 
 // Returns none if no set in the scope covers the needs, in time and for at most `max_total`.
@@ -73,7 +74,7 @@ pub fn cheapest_set(
     }
   }
 
-  starts = needs_to_follow(catalog.listing, vehicle, needs, have, scope)
+  starts = find_starts(catalog, vehicle, needs, have, scope, edit effort)
   followed = catalog.reachable(starts, into_kits: true, edit effort)
   wanted = Set.of(needs.keys()).union(followed)
   prove every number in wanted {
@@ -111,7 +112,7 @@ pub fn split_list(
   scope: Scope,
   within_days: Days,
 ) -> List<Portion> fails TooComplex {
-  starts = needs_to_follow(catalog.listing, vehicle, needs, have, scope)
+  starts = find_starts(catalog, vehicle, needs, have, scope, edit effort)
   followed = catalog.reachable(starts, into_kits: true, edit effort)
   wanted = Set.of(needs.keys()).union(followed)
   opens_kits = scope is :any_set
@@ -145,6 +146,34 @@ pub fn split_list(
   for item in take items { portions[ties.find(nodes[item.part])].items.push(item) }
 
   portions.values()
+}
+
+// The needs whose substitutions are followed.
+fn find_starts(
+  catalog: Catalog,
+  vehicle: Vehicle,
+  needs: PartList,
+  have: PartList,
+  scope: Scope,
+  edit effort: Effort,
+) -> List<PartNumber> {
+  claim if succeeds {
+    every number in result { needs.has(number) }
+  }
+
+  :toward_have(days) =
+    scope else return needs_to_follow(catalog.listing, vehicle, needs, have, scope)
+  reached = catalog.reachable(needs.keys(), into_kits: true, edit effort)
+  var brought = Set<PartNumber>()
+  for number in find_candidates(catalog, reached, have, opens_kits: false, edit effort) {
+    if not have.has(number) { continue }
+    brought.add(number)
+    brought.extend(catalog.listing.parts[number].contains.keys())
+  }
+
+  met_ranks = catalog.ranks_met_by(reached, number => brought.has(number))
+  short = Set.of(needs_to_follow(catalog.listing, vehicle, needs, have, :as_listed(days)))
+  needs.keys().filter(number => short.has(number) or met_ranks.has(catalog.ranks[number]))
 }
 
 pub fn needs_to_follow(
