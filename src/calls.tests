@@ -633,3 +633,17 @@ test "if even that takes too long, the customer's own numbers and kits still cou
   have = list("KIT 9 BOLT*2000 " + List.filled_by(2000, index => "NEW{index}").join(" "))
   expect summary(() => find_set(catalog, car, needs, 0, 500_000, have)) == "19980.00 false"
 }
+
+test "any ten-line list promptly gets a sure answer, whatever the customer brought" {
+  set_time_limit(120s)
+  var rng = random.new(17)
+  for _ in 0..150 {
+    (catalog, needs) = random_short_list(edit rng)
+    numbers = catalog.listing.parts.keys()
+    var have = PartList()
+    for _ in 0..=rng.below(8) { have[numbers[rng.below(numbers.size)]] = 1 + rng.below(5) }
+
+    outcome = summary(() => find_set(catalog, car, needs, prompt_steps, spare_steps: 0, have))
+    expect outcome.ends_with(" true") or outcome.starts_with("no_complete_set")
+  }
+}

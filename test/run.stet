@@ -105,6 +105,14 @@ fn plan_order(within_days: Int?) -> Text {
   call.replace(`"vehicle"`, `"within_days":` + "{days}" + `,"vehicle"`)
 }
 
+// Asks for `quantity` old pumps from half of the families, and brings a kit for each.
+fn bringing_kits(method: Str, quantity: Int) -> Text {
+  have = Map.of_pairs(List.filled_by(families / 2, index => ("K{index}", 1)))
+  find_set(0, families / 2, quantity)
+    .replace("find_set", method)
+    .replace(`"vehicle"`, `"have":` + json.encode(have) + `,"vehicle"`)
+}
+
 // Sends a batch that identifies the vehicle first. Returns each engine, total or error, by its id.
 fn ask(port: net.Port, calls: [Text]) -> Map<Text, Text> {
   socket = net.connect("127.0.0.1", port)
@@ -173,6 +181,11 @@ fn check_sizes(port: net.Port) {
   check_outcome(ask(port, [plan_order(none)])["0"], planned)
   check_outcome(ask(port, [plan_order(365)])["0"], planned)
   check_outcome(ask(port, [plan_order(0)])["0"], "no_plan")
+
+  // The customer's kits leave one fewer to find in each family.
+  check_outcome(ask(port, [bringing_kits("find_set", 7)])["0"], "{415 * families / 2}.00")
+  check_outcome(ask(port, [bringing_kits("find_set", 8)])["0"], "no_complete_set")
+  check_outcome(ask(port, [bringing_kits("plan_order", 8)])["0"], "{482 * families / 2}.00")
 }
 
 // A search that would take gigabytes mustn't put the whole server at risk.
