@@ -19,11 +19,7 @@ pub data Swap { substitution: Substitution, times: Size }
 
 pub fn PartSet.total(self) -> Money { @picks.sum(pick => pick.item.price * pick.quantity) }
 
-pub fn PartSet.sold(self) -> List<Pick> {
-  claim result == @picks.filter(pick => not pick.item.is_brought)
-
-  @picks.filter(pick => not pick.item.is_brought)
-}
+pub fn PartSet.sold(self) -> List<Pick> { @picks.filter(pick => not pick.item.is_brought) }
 
 pub fn PartSet.pulled(self) -> List<Pick> {
   claim result == @picks.filter(pick => pick.item.days == 0 and not pick.item.is_brought)

@@ -113,7 +113,11 @@ fn read_request(call: json.Node, earlier: [Call]) -> Request {
 
   claim if succeeds and result is :find_set(_, _, have) | :plan_order(_, _, have, _) {
     node = call.at("args").at("have")
-    (have is not none) == node.has_value() and is_named_by(have?.used_call(), node, earlier)
+    if have is some(list) {
+      node.has_value() and is_named_by(list.used_call(), node, earlier)
+    } else {
+      not node.has_value()
+    }
   }
 
   call.deny_unknown_names(["id", "method", "args"])
@@ -151,10 +155,19 @@ fn read_request(call: json.Node, earlier: [Call]) -> Request {
 }
 
 fn read_lists(node: json.Node, earlier: [Call]) -> List<Input<PartList>> {
+  claim if succeeds {
+    nodes = node.items().list()
+    result.size == nodes.size
+      and every at, list in result { is_named_by(list.used_call(), nodes[at], earlier) }
+  }
+
   node.items().list().map(list => read_input<PartList>(list, earlier))
 }
 
 fn read_have(node: json.Node, earlier: [Call]) -> Input<PartList>? {
+  claim if succeeds { (result is not none) == node.has_value() }
+  claim if succeeds and result is some(list) { is_named_by(list.used_call(), node, earlier) }
+
   if node.has_value() { read_input<PartList>(node, earlier) } else { none }
 }
 
@@ -243,7 +256,7 @@ spec fn Refusal.describes(self, failure: Failure) -> Bool {
 }
 
 spec fn SetReply.describes(self, listing: Listing, set: PartSet) -> Bool {
-  sold = set.sold()
+  sold = set.picks.filter(pick => not pick.item.is_brought)
   @parts.size == sold.size
     and every at, pick in sold { @parts[at].describes(listing, pick) }
     and is_used_by(@used, set)
