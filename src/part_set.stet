@@ -59,13 +59,12 @@ pub spec fn PartSet.is_fair(self, listing: Listing, have: PartList) -> Bool {
   every number: PartNumber { @count_used(number) <= count_in(have, number) }
     and every pick in @picks {
       unused = count_in(have, pick.item.part) - @count_used(pick.item.part)
-      pick.item.is_brought or unused < pick.item.sold_in(listing)
+      pick.item.is_brought
+        or unused <= 0
+        or (pick.item.days > 0
+          and listing.parts.get(pick.item.part)?.order is some(terms)
+          and unused < terms.pack)
     }
-}
-
-// The fewest that can be bought.
-fn Item.sold_in(self, listing: Listing) -> Int {
-  if @days > 0 and listing.parts.get(@part)?.order is some(terms) { terms.pack } else { 1 }
 }
 
 pub fn PartSet.ready_in_days(self) -> Days {
@@ -287,7 +286,8 @@ pub fn PartSet.gives_credit(self, listing: Listing, have: PartList) -> Bool {
   used.all((number, count) => count <= (have.get(number) else 0)) and @picks.all(pick => {
     if pick.item.is_brought { return true }
     quantity = have.get(pick.item.part) else return true
-    quantity - (used.get(pick.item.part) else 0) < pick.item.sold_in(listing)
+    terms = if pick.item.is_ordered() { listing.parts[pick.item.part].order } else { none }
+    quantity - (used.get(pick.item.part) else 0) < (terms?.pack else 1)
   })
 }
 
