@@ -301,7 +301,7 @@ data ShopKind {
   has_orders: Bool = false,
 }
 
-fn random_list(edit rng: random.Rng, numbers: Int, max_size: Int) -> PartList {
+pub fn random_list(edit rng: random.Rng, numbers: Int, max_size: Int) -> PartList {
   var list = PartList()
   for _ in 0..=rng.below(max_size) { list["{rng.below(numbers)}"] = 1 + rng.below(3) / 2 }
   list

@@ -132,3 +132,29 @@ test "with the customer's own parts, a plan is as good as the clerk's best" {
 
   expect uses > 1000
 }
+
+test "on longer lists, bringing parts never makes a plan dearer, or leaves a job without one" {
+  set_time_limit(120s)
+  var rng = random.new(18), savings = 0
+  for _ in 0..2000 {
+    (listing, needs) = model.random_long_job(edit rng)
+    have = model.random_list(edit rng, listing.parts.size, 6)
+    catalog = Catalog(listing)
+    var effort = Effort { steps_left: 100_000_000 }, sets = List<PartSet>()
+    for day in 0..=model.longest_wait {
+      sets.push(
+        sourcing.cheapest_set(catalog, car, needs, have, edit effort, :any_set, day) else continue
+      )
+    }
+
+    found = best_plan(catalog, car, needs, have, model.longest_wait, edit effort)
+    expect found.map(plan => model.rating_of(catalog.listing, plan))
+      == sets.min_by(set => set.total()).map(plan => model.rating_of(catalog.listing, plan))
+
+    without = best_plan(catalog, car, needs, Map(), model.longest_wait, edit effort) else continue
+    expect found is some(plan) and plan.total() <= without.total()
+    if found?.total() != without.total() { savings += 1 }
+  }
+
+  expect savings > 200
+}
