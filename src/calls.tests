@@ -647,3 +647,46 @@ test "any ten-line list promptly gets a sure answer, whatever the customer broug
     expect outcome.ends_with(" true") or outcome.starts_with("no_complete_set")
   }
 }
+
+// What a search that settles for its first answer charges.
+fn hurried_total(parts: [(Str, Part)], needs: Str, have: Str, scope: Scope) -> Text {
+  var listing = Listing {}
+  for (number, part) in parts { listing.parts[number] = part }
+  var effort = Effort { steps_left: 1_000_000, reserve: 1_000_000 }
+  set = sourcing.cheapest_set(Catalog(listing), car, list(needs), list(have), edit effort, scope, 9)
+  (set else panic("there's a set")).total().text()
+}
+
+test "a search that settles doesn't sell or order an old kit that the customer brought" {
+  kit = each(stocked(1, 800, "A B"), shop.orderable(stocked(0, 0, "A B"), 600, days: 1, pack: 3))
+  parts = [
+    ("A", shop.orderable(stocked(1, 400), 500, days: 3, pack: 3)),
+    ("B", shop.orderable(stocked(0, 0), 1000, days: 1)),
+    ("OLD", replaced(kit, "B*2")),
+  ]
+  expect hurried_total(parts, "A OLD", "OLD A B", each(Scope.any_set, Scope.kits_shut)) == "0.00"
+}
+
+test "nor does it keep a part that it bought for a substitution that it has dropped" {
+  parts = [
+    ("A", stocked(0, 0)),
+    ("B", replaced(stocked(0, 0), "BOX")),
+    ("C", stocked(2, 3)),
+    ("D", stocked(2, 11)),
+    ("KIT", replaced(stocked(2, 19, "A C B*2"), "D")),
+    ("OWN", replaced(stocked(0, 0, "D"), "B")),
+    ("BOX", replaced(stocked(1, 15, "A C*2"), "C")),
+  ]
+  expect hurried_total(parts, "KIT D*2", "OWN A*2", :any_set) == "0.22"
+}
+
+test "nor does it sell a second old kit, to keep whole, when the customer brought two" {
+  parts = [
+    ("A", stocked(0, 0)),
+    ("B", stocked(1, 11)),
+    ("C", stocked(3, 8)),
+    ("OLD", replaced(stocked(1, 8, "A*2 B C*2"), "C")),
+    ("OLDER", replaced(stocked(0, 0), "OLD")),
+  ]
+  expect hurried_total(parts, "A OLDER", "OLD*2", each(Scope.any_set, Scope.kits_shut)) == "0.00"
+}

@@ -17,14 +17,17 @@ pub fn cheapest(
   budget: Whole?,
   breaks_tie: Bool,
 ) -> Cover? fails TooComplex {
-  // An old kit takes from a row if opening it would rule something out, so the search has to
-  // choose.
-  harmless = own.filter(index => problem.columns[index].amounts.all((_, amount) => amount >= 0))
-  if harmless.is_empty() { return cover.cheapest(problem, edit effort, budget) }
+  if own.is_empty() { return cover.cheapest(problem, edit effort, budget) }
 
-  var uses = (try cover.cheapest(using_up(problem, harmless), edit effort, budget)).uses
+  // An old kit takes from a row if opening it would rule something out. The search has to choose
+  // whether to use it, but is given no reason to spare it.
+  harmless = own.filter(index => problem.columns[index].amounts.all((_, amount) => amount >= 0))
+  var rest = using_up(problem, harmless)
+  for index in own { rest.columns[index].cost = zero }
+
+  var uses = (try cover.cheapest(rest, edit effort, budget)).uses
   for index in harmless { uses[index] = problem.columns[index].limit }
-  first = without_extras(problem, uses, last: harmless)
+  first = without_extras(problem, uses, last: own)
   if not breaks_tie { return first }
   if effort.is_low() {
     effort.was_cut_short = true
@@ -58,15 +61,13 @@ fn without_extras(problem: Problem, take uses: List<Size>, last: [Size]) -> Cove
     for row, amount in column.amounts { surplus[row] += amount * uses[index] }
   }
 
-  kept = Set.of(last)
-  var order = List.filled_by(columns.size, index => index).filter(index => uses[index] > 0)
-  order.sort_with((one, other) => {
-    if kept.has(one) != kept.has(other) { return kept.has(other) }
-    columns[one].cost.compare(columns[other].cost) > 0
-  })
+  var dearest_first = List.filled_by(columns.size, index => index).filter(index => uses[index] > 0)
+  dearest_first.sort_with((one, other) => columns[one].cost.compare(columns[other].cost) > 0)
 
-  var cost = zero
-  for index in order {
+  // A substitution that's dropped can leave more of the others over, so they get a second turn.
+  kept = Set.of(last)
+  others = dearest_first.filter(index => not kept.has(index))
+  for index in others + others + dearest_first.filter(index => kept.has(index)) {
     var extra = uses[index]
     for row, amount in columns[index].amounts {
       if amount > 0 { extra = min(extra, surplus[row] / amount) }
@@ -74,8 +75,8 @@ fn without_extras(problem: Problem, take uses: List<Size>, last: [Size]) -> Cove
 
     for row, amount in columns[index].amounts { surplus[row] -= amount * extra }
     uses[index] -= extra
-    cost = cost.plus(columns[index].cost.times(:small(uses[index])))
   }
 
+  cost = whole.sum(dearest_first, index => columns[index].cost.times(:small(uses[index])))
   Cover { cost, uses }
 }
