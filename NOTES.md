@@ -3,7 +3,7 @@
 ## Open questions
 - Should a pump that I brought count alone for a number that was replaced by that pump plus an adapter? Now it doesn't, by rule 3: the adapter has to be brought or sold too.
 - Should an old kit that I brought be opened for a number that replaced it? Now it isn't, by rule 2: it stays shut wherever the shop's would.
-- Should the very last fallback be `too_complex` if it can't count a part that I brought for an older or interchanging number? Now it gives a set that isn't called the cheapest, and may sell me that number. It takes thousands of lines that all lead to the same parts.
+- Should the very last fallback be `too_complex` if it can't count a part that I brought for an older or interchanging number? Now it gives a set that isn't called the cheapest, and may sell me that number. It takes thousands of lines that all lead to the same parts, or a chain of thousands of replacements.
 
 ## Rules that always hold
 Rules 1 to 4, 8 and 10 hold of a fallback as of any other answer. Rules 1 to 3 also hold of a plan, whose pulled and ordered parts make one set. A set includes the items in `have` that it uses.
@@ -30,7 +30,8 @@ Rules 1 to 4, 8 and 10 hold of a fallback as of any other answer. Rules 1 to 3 a
 - A kit that's asked for may be made up from loose parts or other kits, and a cheaper kit may leave parts over.
 - A kit that has been replaced may still be opened for its parts. But not in a set that makes up a kit that replaced it, or that calls for a part of its own that replaced it, or for a call that asks only for numbers that replaced it. Rule 2 comes before rule 5 here.
 - Among sets of one price, the one with the fewest kits wins, and then the one with the fewest items and substitutions. A kit that's sold for its own number isn't a substitution.
-- In a tie, the customer's items count as pulled items do, and the customer's kits as kits. So an item goes unused if a kit or a pack that's bought anyway covers its line.
+- In a tie, the customer's items count as pulled items do, and the customer's kits as kits. So an item goes unused if a kit or a pack that's bought anyway covers its line. But the customer's item is used before the shop's of the same number, even a free one.
+- With `have`, a search finds the price first, and then breaks the tie. If it runs long on the tie, `is_cheapest` or `is_best` is false even at a total of 0.00. A fallback doesn't break ties over the customer's items.
 - `no_complete_set` blames the numbers that couldn't be had even if each were asked for alone, with all of `have`, so it may blame none. If the search runs out of steps while it finds those, its message says that there may be more. Each number gets a quick look, wherever it's listed.
 - A catalog is refused if it mentions an unknown part, has an empty replacement or repair, has a kit inside a kit, or has two versions of a repair for one vehicle.
 - It's also refused if replacements or contents lead back to where they began. That includes a part replaced by itself plus an adapter, by two of its kit, or by its kit and anything else.
@@ -40,7 +41,7 @@ Rules 1 to 4, 8 and 10 hold of a fallback as of any other answer. Rules 1 to 3 a
 - If the fallback finds nothing, the reply is `no_complete_set` if some number is quickly seen to be short by itself, and otherwise `too_complex`.
 - A plan pays for a whole pack of kits, but those that it has no use for stay shut, so they don't count as opened old kits. In a tie, every item of a pack counts.
 - A plan has one search's steps, however many days it compares. Without `within_days`, it orders nothing whenever `find_set` would return a set, even a fallback.
-- A plan has one more fallback than a set: numbers that can be pulled or ordered in time are taken as listed, and only the others are followed.
+- A plan has a further fallback: numbers that can be pulled or ordered in time are taken as listed, and only the others are followed.
 - `no_plan` blames a number only once its reason is known. If steps run out before that, the number is left out, and the message says that there may be more.
 - A batch runs four calls at a time, and all of its calls see one version of the catalog. A connection's batches are answered in turn.
 - A batch with a missing or repeated call id is refused whole, since its replies couldn't be told apart.
