@@ -64,36 +64,44 @@ It's one JSON file of `vehicles`, `repairs` and `parts`, as in [sample/catalog.j
 | `contains` | A list of loose parts, which makes it a kit |
 
 ## How sure it is
-**Proved** of any set or plan that a call returns, even a fallback:
-- Every part, and everything in each kit, fits the engine and build date of the vehicle that the call names, and each part that's pulled has the shelf's price. The customer's items that are used fit too, cost nothing and take no days.
-- A set orders nothing. Each part that a plan orders has the catalog's price and days, and none takes longer than the call's `within_days`.
-- It was searched for with exactly the quantities that the call's lists add up to, and with just the `have` that the call names.
-- Every substitution is one that the catalog lists, in the direction that it allows.
-- A call that asks only for newer numbers never gets the old one as a part to pull, order or use, however many replacements and interchanges lie between them.
+The proofs say what's true of an answer once there is one. That a set or plan is found, and that it's the cheapest or the soonest, is only tested. A call can still fail as `stopped` with its parts on the shelf, as it does among 200 numbers that all list each other as interchanges ([REVIEWS.md](REVIEWS.md)).
 
-**Proved** of a catalog that loads: it's the listing that was read, less just the replacement lists that the server takes to name a part's own kit. That it picks the right lists is only tested.
+Each proof covers one step of a batch. The code that joins the steps (`Batch.run` and src/talk.stet) is only tested. So is reading the catalog's file, and the values that a call writes out, such as a build date or a quantity.
+
+**Proved** of any set or plan that a call returns, even a fallback:
+- Every part that's pulled, ordered or used from `have` fits the vehicle's engine and build date, and so does everything in each kit.
+- Each part that's pulled has the shelf's price. The customer's items that are used cost nothing and take no days.
+- A set orders nothing. Each part that a plan orders has the catalog's price and days, and none takes longer than the call's `within_days`.
+- The search starts from exactly the quantities that the call's lists add up to, and from the call's own `have`.
+- Every substitution is one that the catalog lists, in the direction that it allows.
+- If every number on a call's lists has replaced some old number, however many steps back, that old number is never pulled, ordered or used from `have`. It may still come inside a kit.
+
+**Proved** of a catalog that loads: nothing in it is changed, except that some `replaced_by` lists are dropped. That those are just the ones that name a part's own kit is only tested.
 
 **Proved** of the other steps of a batch:
 - Reading: a `"@id"` that's accepted stands for the one earlier call with that id, and a search gets as many lists as were sent.
 - Scheduling: no call gets two replies, and each gets one unless the batch is cut off. A call starts with the very answers that were sent for the calls that it refers to. It's given up only if one of those failed, and is never left waiting while none is running.
-- Answering: a VIN gets its own vehicle, and a repair the parts of a version that fits the vehicle, just when the catalog has one.
-- Writing: a reply reads back as its call's id and result, or its error's code, blamed numbers and reasons. The reply for a set or a plan has just the parts that the shop sells, with their quantities, prices and days, and its substitutions. Its total is their exact sum, and any `used` counts just the customer's items in it. `ready_in_days` is the longest of those days.
-
-Each of these proofs stops at its own step, and doesn't rule out a panic or running out of memory. The code that joins the steps (`Batch.run` and src/talk.stet) is only tested.
+- Answering: a VIN gets its own vehicle, and a repair gets the parts of a version that fits the vehicle. Either fails only if the catalog has none.
+- Writing: a reply has its call's id and result, or its error's code, blamed numbers and reasons. A set or plan lists just what the shop sells, with quantities, prices and days, and its substitutions. `total` is the exact sum, `ready_in_days` is the longest wait, and any `used` counts just the customer's items that the answer takes.
 
 **Checked by the compiler:** once a batch has begun, nothing in it can fetch a newer catalog.
 
-**Checked at run time,** by checks that are proved to let nothing wrong through:
-- On every search, that the set or plan covers every quantity in the call's lists, takes no more than is on the shelf or in `have`, orders whole packs and at most a million of a number, and opens no old kit whose pieces could stand for a number that replaced it. If it doesn't, the call fails as `stopped`.
-- On every search, that it pulls nothing while one of that very number in `have` goes unused, and orders nothing while a whole pack's worth does.
-- On every load, that no chain of substitutions leads from a one-way replacement back to the old number.
+**Checked on every search,** by checks that are proved to let nothing wrong through. If one fails, the call is `stopped`.
+- The set or plan covers every quantity in the call's lists.
+- It takes no more than is on the shelf or in `have`, and orders whole packs, up to a million of a number.
+- It opens no old kit whose pieces could stand for a number that replaced that kit.
+- The customer isn't sold a part while one of that very number in `have` goes unused. A pack isn't ordered while a whole pack's worth goes unused.
+
+That last check covers only the number on the box. That a brought part also counts for an older or interchanging number, or as a kit's contents, is only tested. On a list of thousands of lines, a fallback may miss it and sell the part anyway.
+
+**Checked on every load,** by a proved check: no chain of substitutions leads from a one-way replacement back to the old number.
 
 **Only tested:**
-- Against a clerk who tries everything, in small random shops: that a set is found whenever there is one, that it's the cheapest, how ties are broken, that an old kit is opened wherever it may be, which numbers `no_complete_set` blames, and which catalogs are circular.
+- Against a "clerk", a slow model that tries everything, in small random shops: that a set is found whenever there is one, that it's the cheapest, how ties are broken, that an old kit is opened wherever it may be, which numbers `no_complete_set` blames, and which catalogs are circular.
 - Against that clerk, with searches starved of steps: that the fallback opens none of the shop's kits and finds a set whenever there's such a one, and that `is_cheapest` and `no_complete_set` are never wrong.
 - Against that clerk, trying every day: that a plan is found whenever there is one, that it's the best, how its ties are broken, and whom `no_plan` blames and why. With too few steps, that `is_best`, `no_plan` and its reasons are never wrong, and that a list whose own numbers can be had gets a plan.
-- Against that clerk, with `have`: the best set and plan, their ties, who's blamed and why, and a fallback's price and day. With too few steps, that nothing is sold which the customer's unused items or their kits' contents would make needless. On longer lists, that `have` never makes a plan dearer.
-- That a car on the lift gets the set that `find_set` would, and that splitting a list into independent portions doesn't change its plan's price or day.
+- Against that clerk, with `have`: the best set and plan, their ties, who's blamed and why, and a fallback's price and day. That a search which settles for its best so far sells nothing that the customer's unused items or their kits' contents would make needless. On longer lists, that `have` doesn't make the best plan dearer. It can make one dearer whose `is_best` is false.
+- That a plan without `within_days` gets the set that `find_set` would, if there is one, and that planning a list's unrelated lines separately doesn't change the price or day.
 - That random ten-line lists get a sure answer, for a set or a plan, in a tenth of a search's steps, and that a long list whose own numbers are all stocked gets a set, in catalogs of 8 shapes.
 - That the size of the numbers doesn't change the solver's answer, on random problems, and that a search's steps limit its time and an unstocked number is still named, on large catalogs of 16 shapes.
 - On random batches, in varied orders: that calls with several references fail together just as they should.
