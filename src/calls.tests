@@ -690,3 +690,47 @@ test "nor does it sell a second old kit, to keep whole, when the customer brough
   ]
   expect hurried_total(parts, "A OLDER", "OLD*2", each(Scope.any_set, Scope.kits_shut)) == "0.00"
 }
+
+// K holds P and G, and is replaced by P2 and G.
+fn shop_with_revised_kit(kits_on_hand: Int) -> Catalog {
+  shop.catalog([
+    ("K", replaced(stocked(kits_on_hand, 4000, "P G"), "P2 G")),
+    ("P", stocked(9, 6000)),
+    ("P2", stocked(9, 7000)),
+    ("G", stocked(9, 500)),
+  ])
+}
+
+// Returns a set's or a plan's total, and the customer's items that it uses.
+fn bill(answer: Answer) -> Text {
+  :set(set, _) | :plan(set, _) = answer else panic("not a set or a plan")
+  "{set.total()} [{set.used().map((number, count) => "{number}*{count}").join(" ")}]"
+}
+
+test "the customer's old kit is opened for a part of its own that replaced it" {
+  catalog = shop_with_revised_kit(each(0, 9))
+  (needs, expected) = each(
+    ("P G", "0.00 [K*1]"),
+    ("G", "0.00 [K*1]"),
+    ("P2 G", "70.00 [K*1]"),
+    ("P2", "70.00 []"),
+    ("P*2 G*2", "65.00 [K*1]"),
+  )
+  expect bill(find_set(catalog, car, list(needs), have: list("K"))) == expected
+  expect bill(plan_order(catalog, car, list(needs), 9, have: list("K"))) == expected
+}
+
+test "the shop's old kit stays shut for such a part" {
+  expect bill(find_set(shop_with_revised_kit(9), car, list("P G"))) == "65.00 []"
+}
+
+test "the customer's old kit stays shut for a kit that replaced it" {
+  catalog = shop.catalog([
+    ("OLD", replaced(stocked(0, 0, "A G"), "NEW")),
+    ("NEW", stocked(0, 0, "A B")),
+    ("A", stocked(5, 6000)),
+    ("B", stocked(5, 800)),
+    ("G", stocked(0, 0)),
+  ])
+  expect bill(find_set(catalog, car, list("NEW"), have: list("OLD"))) == "68.00 []"
+}

@@ -2,7 +2,7 @@
 import time { Date }
 import ./catalog { Catalog }
 import ./effort { Effort }
-import ./listing { Days, Listing, Money, OrderTerms, Part, PartList, Stock }
+import ./listing { Days, Listing, Money, OrderTerms, Part, PartList, PartNumber, Stock }
 import ./part_set { PartSet }
 import ./sourcing
 import ./vehicle { Fitment, Vehicle }
@@ -39,6 +39,10 @@ pub fn for_another_engine(part: Part) -> Part { Part { ..part, fits: [Fitment { 
 
 pub fn for_later_builds(part: Part) -> Part {
   Part { ..part, fits: [Fitment { engine: "V6", from: Date.of(2004, 2, 17) }] }
+}
+
+pub fn catalog(take parts: List<(PartNumber, Part)>) -> Catalog {
+  Catalog(Listing { parts: Map.of_pairs(parts) })
 }
 
 pub fn look_up(
