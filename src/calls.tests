@@ -734,3 +734,21 @@ test "the customer's old kit stays shut for a kit that replaced it" {
   ])
   expect bill(find_set(catalog, car, list("NEW"), have: list("OLD"))) == "68.00 []"
 }
+
+test "whatever has replaced the customer's kit, any of what's in it costs nothing" {
+  var rng = random.new(19), boxes = 0
+  for _ in 0..5000 {
+    (clerk, _) = model.random_lookup(edit rng)
+    catalog = Catalog(clerk.listing) catch :circular(_) { continue }
+    for kit, part in clerk.listing.parts {
+      needs = part.contains.filter((_, _) => rng.below(3) > 0)
+      if needs.is_empty() or not clerk.listing.fits(kit, car) { continue }
+      max_steps = rng.below(2) * max_search_steps
+      expect summary(() => find_set(catalog, car, needs, max_steps, have: list(kit)))
+        .starts_with("0.00 ")
+      boxes += 1
+    }
+  }
+
+  expect boxes > 1000
+}

@@ -9,13 +9,14 @@ import ./shop { for_another_engine, for_later_builds, stocked }
 
 // `tried` has the numbers that this piece has already been, so that interchanges don't loop.
 data Piece { number: PartNumber, tried: List<PartNumber> }
-data Spare { number: PartNumber, kit: PartNumber }
+data Spare { number: PartNumber, kit: PartNumber, is_brought: Bool }
 
 data Counter {
   pulled: List<PartNumber> = [],
   handed_over: List<PartNumber> = [],  // by the customer
   unpacked: List<PartNumber> = [],     // the rest of the packs that have been ordered
-  opened: List<PartNumber> = [],
+  opened: List<PartNumber> = [],       // the shop's kits
+  opened_own: List<PartNumber> = [],
   made_up: List<PartNumber> = [],
   looked_for: List<PartNumber> = [],
   spare: List<Spare> = [],
@@ -29,6 +30,7 @@ pub type Clerk {
   newer: Map<PartNumber, List<PartNumber>> = Map(),
   opens_kits: Bool = true,  // The customer's are opened either way.
   within_days: Int = 0,
+  asked_for: List<PartNumber> = [],
   best: Score? = none,
 }
 
@@ -94,6 +96,16 @@ fn Clerk.could_be_misread(self, counter: Counter) -> Bool {
       counter.made_up.has(number)
         or (counter.looked_for.has(number) and @listing.parts[kit].contains.has(number))
     })
+  }) or counter.opened_own.any(kit => not @may_open_own(kit, counter.made_up))
+}
+
+// The customer's kit isn't replaced by what's in it. But it isn't opened just for numbers that did
+// replace it.
+fn Clerk.may_open_own(self, kit: PartNumber, made_up: [PartNumber]) -> Bool {
+  contents = @listing.parts[kit].contains
+  newer = @newer[kit].filter(number => not contents.has(number))
+  not newer.any(number => made_up.has(number)) and @asked_for.any(need => {
+    not newer.has(need) and @reached(need, into_kits: true).any(number => contents.has(number))
   })
 }
 
@@ -152,9 +164,10 @@ fn Clerk.find(edit self, pieces: [Piece], take counter: Counter) {
   path = tried + [number]
 
   // A spare piece is free, and saving it for a later piece of the same number would gain nothing.
-  // But one from an old kit never stands for a number that replaced that kit.
+  // But one from the shop's old kit never stands for a number that replaced that kit.
   usable = counter.spare.find_where(spare => {
-    spare.number == number and not path.any(step => @newer[spare.kit].has(step))
+    spare.number == number
+      and (spare.is_brought or not path.any(step => @newer[spare.kit].has(step)))
   })
 
   if usable is some(at) {
@@ -168,9 +181,12 @@ fn Clerk.find(edit self, pieces: [Piece], take counter: Counter) {
     contents = one_by_one(@listing.parts[kit].contains)
     if not contents.has(number) { continue }
     for after in @sell(counter, kit) {
-      if not @opens_kits and after.handed_over == counter.handed_over { continue }
-      spare = after.spare + contents.map(inner => Spare { number: inner, kit })
-      @find(pieces, Counter { ..after, spare, opened: after.opened + [kit] })
+      is_brought = after.handed_over != counter.handed_over
+      if not @opens_kits and not is_brought { continue }
+      var opened = copy after
+      opened.spare.append(contents.map(inner => Spare { number: inner, kit, is_brought }))
+      if is_brought { opened.opened_own.push(kit) } else { opened.opened.push(kit) }
+      @find(pieces, opened)
     }
   }
 
@@ -198,6 +214,7 @@ pub fn Clerk.best_score(
 ) -> Score? {
   @within_days = within_days
   @opens_kits = opens_kits
+  @asked_for = needs.keys()
   @best = none
   @find(pieces_for(one_by_one(needs), []), Counter {})
   @best
