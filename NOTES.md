@@ -1,9 +1,7 @@
 # Notes
 
 ## Open questions
-- Should a pump that I brought count alone for a number that was replaced by that pump plus an adapter? Now it doesn't, by rule 3: the adapter has to be brought or sold too.
-- Should an old kit that I brought be opened for a number that replaced it? Now it isn't, by rule 2: it stays shut wherever the shop's would.
-- Should the very last fallback be `too_complex` if it can't count a part that I brought for an older or interchanging number? Now it gives a set that isn't called the cheapest, and may sell me that number. It takes thousands of lines that all lead to the same parts, or a chain of thousands of replacements.
+- Should an old kit that I brought be opened for a number that only interchanges with one of its own parts? Say that K holds G, and is replaced by P2 and G. Now a list of just G's twin leaves K shut, since the twin still counts as having replaced K.
 
 ## Rules that always hold
 Rules 1 to 4, 8 and 10 hold of a fallback as of any other answer. Rules 1 to 3 also hold of a plan, whose pulled and ordered parts make one set. A set includes the items in `have` that it uses.
@@ -17,7 +15,7 @@ Rules 1 to 4, 8 and 10 hold of a fallback as of any other answer. Rules 1 to 3 a
 7. Once my batch has begun, each call gets exactly one reply, whatever order the calls finish in, and even through a shutdown.
 8. I can keep a plan's promise: what it pulls is on the shelf, what it orders can be ordered in that quantity at that price, and it's all here by `ready_in_days`, which is never past my `within_days`.
 9. I'm told that a plan is the best, that there's none, or why, only when that's so.
-10. I'm not charged for a part that I brought, and I'm never counted as having more of it than I said.
+10. I'm not charged for a part that I brought, and I'm never counted as having more of it than I said. But on thousands of lines, the very last fallback may sell me a number that my part could stand for.
 
 ## Other rules
 - A lookup returns one set. It reserves and sells nothing, so two terminals can both be offered the last pump.
@@ -29,6 +27,8 @@ Rules 1 to 4, 8 and 10 hold of a fallback as of any other answer. Rules 1 to 3 a
 - One quantity may be met by a mix of old, new and interchangeable parts.
 - A kit that's asked for may be made up from loose parts or other kits, and a cheaper kit may leave parts over.
 - A kit that has been replaced may still be opened for its parts. But not in a set that makes up a kit that replaced it, or that calls for a part of its own that replaced it, or for a call that asks only for numbers that replaced it. Rule 2 comes before rule 5 here.
+- For a kit that the customer brought, a part that's in it doesn't count as having replaced it. The kit is opened only if some number on the list that hasn't replaced it leads to one of its parts.
+- A pump that the customer brought still needs its adapter, where a number was replaced by both.
 - Among sets of one price, the one with the fewest kits wins, and then the one with the fewest items and substitutions. A kit that's sold for its own number isn't a substitution.
 - In a tie, the customer's items count as pulled items do, and the customer's kits as kits. So an item goes unused if a kit or a pack that's bought anyway covers its line. But the customer's item is used before the shop's of the same number, even a free one.
 - With `have`, a search finds the price first, and then breaks the tie. If it runs long on the tie, `is_cheapest` or `is_best` is false even at a total of 0.00. A fallback doesn't break ties over the customer's items.

@@ -74,7 +74,7 @@ Each proof covers one step of a batch. The code that joins the steps (`Batch.run
 - A set orders nothing. Each part that a plan orders has the catalog's price and days, and none takes longer than the call's `within_days`.
 - The search starts from exactly the quantities that the call's lists add up to, and from the call's own `have`.
 - Every substitution is one that the catalog lists, in the direction that it allows.
-- If every number on a call's lists has replaced some old number, however many steps back, that old number is never pulled, ordered or used from `have`. It may still come inside a kit.
+- If every number on a call's lists has replaced some old number, however many steps back, that old number is never pulled, ordered or used from `have`. It may still come inside a kit. A kit in `have` doesn't count as replaced by its own parts, here or below.
 
 **Proved** of a catalog that loads: nothing in it is changed, except that some `replaced_by` lists are dropped. That those are just the ones that name a part's own kit is only tested.
 

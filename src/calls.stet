@@ -168,7 +168,7 @@ pub fn answer(catalog: Catalog, request: Request, answers: Answers) -> Answer fa
     every pick in set.picks {
       any number: PartNumber {
         asked_for(lists, answers, number) > 0
-          and not catalog.listing.supersedes(number, pick.item.part)
+          and not pick.item.is_replaced_by(catalog.listing, number)
       }
     }
   }

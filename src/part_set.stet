@@ -12,6 +12,25 @@ pub data Item { part: PartNumber, price: Price, days: Days = 0, is_brought: Bool
 
 pub fn Item.is_ordered(self) -> Bool { @days > 0 }
 
+// A kit that the customer brought doesn't count as replaced by a part that's in it.
+pub spec fn Item.is_replaced_by(self, listing: Listing, number: PartNumber) -> Bool {
+  listing.supersedes(number, @part)
+    and not (@is_brought and listing.parts.get(@part) is some(kit) and kit.contains.has(number))
+}
+
+// Those of the `newer` numbers that count as having replaced this item.
+pub fn Item.replacers(self, listing: Listing, take newer: Set<PartNumber>) -> Set<PartNumber> {
+  claim every number in old newer {
+    if @is_replaced_by(listing, number) { result.has(number) }
+  }
+
+  if @is_brought {
+    newer.retain(number => not listing.parts[@part].contains.has(number))
+  }
+
+  newer
+}
+
 // `opened` of these are kits that count as their contents, and not as themselves.
 pub data Pick { item: Item, quantity: Size, opened: Size } where opened <= quantity
 
@@ -123,7 +142,7 @@ spec fn PartSet.may_pass_off(
 ) -> Bool {
   is_inside = listing.parts.get(pick.item.part) is some(kit) and kit.contains.has(number)
   pick.opened > 0
-    and listing.supersedes(number, pick.item.part)
+    and pick.item.is_replaced_by(listing, number)
     and (@makes_up(number) or (is_inside and (is_asked_for or @swaps_in(number))))
 }
 
@@ -171,7 +190,7 @@ pub spec fn PartSet.is_valid(
     and every swap in @swaps { listing.allows(swap.substitution) }
     and every number: PartNumber { not @may_go_backward(listing, number, needs.has(number)) }
     and every pick in @picks {
-      any number, _ in needs { not listing.supersedes(number, pick.item.part) }
+      any number, _ in needs { not pick.item.is_replaced_by(listing, number) }
     }
 }
 
@@ -311,7 +330,8 @@ pub fn PartSet.is_one_way(self, catalog: Catalog, needs: PartList) -> Bool {
 
     if pick.opened == 0 { continue }
     contents = catalog.listing.parts[pick.item.part].contains
-    is_backward = catalog.newer_than(pick.item.part, edit effort).any(number => {
+    newer = catalog.newer_than(pick.item.part, edit effort)
+    is_backward = pick.item.replacers(catalog.listing, newer).any(number => {
       made_up.has(number)
         or (contents.has(number) and (needs.has(number) or swapped_in.has(number)))
     })

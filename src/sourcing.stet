@@ -70,7 +70,7 @@ pub fn cheapest_set(
   // Someone who needs only newer numbers never gets the old one, whole or opened.
   claim if succeeds and result is some(set) {
     every pick in set.picks {
-      any number, _ in needs { not catalog.listing.supersedes(number, pick.item.part) }
+      any number, _ in needs { not pick.item.is_replaced_by(catalog.listing, number) }
     }
   }
 
@@ -273,7 +273,7 @@ fn find_offers(
   claim if succeeds {
     every offer in result {
       wanted.has(offer.supply.item.part) or any number, _ in needs {
-        not catalog.listing.supersedes(number, offer.supply.item.part)
+        not offer.supply.item.is_replaced_by(catalog.listing, number)
       }
     }
   }
@@ -290,21 +290,52 @@ fn find_offers(
     is_as_listed = not opens_kits and wanted.has(number) and not followed.has(number)
     is_openable = part.is_kit() and (opens_kits or have.has(number)) and not is_as_listed
 
-    // The needs alone may keep an old kit shut. Otherwise that depends on the rest of the set.
-    newer = if is_openable { catalog.newer_than(number, edit effort) } else { Set<PartNumber>() }
-    may_open = is_openable
-      and needs.any((need, _) => not newer.has(need))
-      and not part.contains.any((inner, _) => newer.has(inner) and needs.has(inner))
+    all_newer = if is_openable {
+      catalog.newer_than(number, edit effort)
+    } else {
+      Set<PartNumber>()
+    }
 
+    // The customer's kit comes first, and if that has to stay shut, then so do the shop's.
+    var may_open = is_openable
     for supply in take found {
-      opens = may_open and (opens_kits or supply.item.is_brought)
-      if not opens and not wanted.has(number) { continue }
-      pieces: PartList = if opens { part.contains } else { Map.of_pairs([(number, 1)]) }
-      offers.push(Offer { supply, is_kit: part.is_kit(), may_open: opens, pieces, newer })
+      newer = supply.item.replacers(catalog.listing, all_newer)
+      may_open = may_open
+        and (opens_kits or supply.item.is_brought)
+        and needs_may_open(catalog, needs, supply.item, newer, edit effort)
+      if not may_open and not wanted.has(number) { continue }
+      pieces: PartList = if may_open { part.contains } else { Map.of_pairs([(number, 1)]) }
+      offers.push(Offer { supply, is_kit: part.is_kit(), may_open, pieces, newer })
     }
   }
 
   offers
+}
+
+// The needs alone may keep an old kit shut. Otherwise that depends on the rest of the set.
+fn needs_may_open(
+  catalog: Catalog,
+  needs: PartList,
+  kit: Item,
+  newer: Set<PartNumber>,
+  edit effort: Effort,
+) -> Bool {
+  claim if succeeds and result {
+    any need, _ in needs { not newer.has(need) }
+  }
+
+  contents = catalog.listing.parts[kit.part].contains
+  if needs.all((need, _) => newer.has(need)) { return false }
+  if contents.any((inner, _) => newer.has(inner) and needs.has(inner)) { return false }
+  if not kit.is_brought or newer.is_empty() or contents.any((inner, _) => needs.has(inner)) {
+    return true
+  }
+
+  // A number that replaced the customer's kit may lead to a part in it, but some other need has to
+  // lead there too.
+  others = needs.keys().filter(need => not newer.has(need))
+  reached = catalog.reachable(others, into_kits: true, edit effort)
+  contents.any((inner, _) => reached.has(inner))
 }
 
 // Each substitution comes before those for the parts that it leads to, apart from interchanges.
@@ -466,30 +497,43 @@ fn keep_one_way(
   }
 
   for kit, packs in kit_columns {
-    Offer { pieces, newer, .. } = offers[packs[0].0]
-    var rivals = Set.of(newer.filter_map(number => making_up.get(number)))
-    for number, _ in pieces {
-      if newer.has(number) and swapping_in.get(number) is some(found) { rivals.extend(found) }
-    }
+    // The shop's kits may have more rivals than the customer's, whose column comes first.
+    rivals = find_rivals(offers[packs[0].0], making_up, swapping_in)
+    shop_rivals = find_rivals(offers[packs[packs.size - 1].0], making_up, swapping_in)
+    for (choosers, barred) in [(packs[..], rivals), (packs[1..], shop_rivals.difference(rivals))] {
+      if barred.is_empty() { continue }
 
-    if rivals.is_empty() { continue }
+      is_opened = problem.columns.size
+      problem.columns.push(Column { cost: zero, limit: 1, amounts: Map(), is_choice: true })
+      most_kits = choosers.sum(((column, pack)) => problem.columns[column].limit * pack)
+      row = add_row(edit problem, 0, [(is_opened, most_kits)])
+      for (column, pack) in choosers { problem.columns[column].amounts[row] = -pack }
+      if making_up.get(kit) is some(own) { problem.columns[offers.size + own].amounts[row] = 1 }
 
-    is_opened = problem.columns.size
-    problem.columns.push(Column { cost: zero, limit: 1, amounts: Map(), is_choice: true })
-    most_kits = packs.sum(((column, pack)) => problem.columns[column].limit * pack)
-    row = add_row(edit problem, 0, [(is_opened, most_kits)])
-    for (column, pack) in packs { problem.columns[column].amounts[row] = -pack }
-    if making_up.get(kit) is some(own) { problem.columns[offers.size + own].amounts[row] = 1 }
-
-    for rival in rivals {
-      limit = problem.columns[offers.size + rival].limit
-      rival_row = add_row(edit problem, -limit, [(is_opened, -limit), (offers.size + rival, -1)])
-      Substitution { part, reason, .. } = substitutions[rival]
-      if reason is :kit_contents and kit_columns.get(part) is some(whole) {
-        for (column, pack) in whole { problem.columns[column].amounts[rival_row] = pack }
+      for rival in barred {
+        limit = problem.columns[offers.size + rival].limit
+        rival_row = add_row(edit problem, -limit, [(is_opened, -limit), (offers.size + rival, -1)])
+        Substitution { part, reason, .. } = substitutions[rival]
+        if reason is :kit_contents and kit_columns.get(part) is some(whole) {
+          for (column, pack) in whole { problem.columns[column].amounts[rival_row] = pack }
+        }
       }
     }
   }
+}
+
+// The substitutions that can't be used in a set that opens this kit.
+fn find_rivals(
+  kit: Offer,
+  making_up: Map<PartNumber, Size>,
+  swapping_in: Map<PartNumber, List<Size>>,
+) -> Set<Size> {
+  var rivals = Set.of(kit.newer.filter_map(number => making_up.get(number)))
+  for number, _ in kit.pieces {
+    if kit.newer.has(number) and swapping_in.get(number) is some(found) { rivals.extend(found) }
+  }
+
+  rivals
 }
 
 fn columns_of_kits(offers: [Offer]) -> KitColumns {
