@@ -752,3 +752,81 @@ test "whatever has replaced the customer's kit, any of what's in it costs nothin
 
   expect boxes > 1000
 }
+
+// P is now sold in K, which is replaced by K2. Only K2 is on the shelf, unless `changes` say so.
+fn shop_with_new_kit(take changes: List<(PartNumber, Part)> = []) -> Catalog {
+  parts: List<(PartNumber, Part)> = [
+    ("P", replaced(stocked(0, 0), "K")),
+    ("P2", stocked(0, 0)),
+    ("G", stocked(0, 0)),
+    ("K", replaced(stocked(0, 0, "P G"), "K2")),
+    ("K2", stocked(1, 7000, "P2 G")),
+  ]
+  shop.catalog(parts + changes)
+}
+
+// What `find_set` says, which a plan has to agree with.
+fn quote(catalog: Catalog, needs: Str) -> Text {
+  outcome = summary(() => find_set(catalog, car, list(needs)))
+  plan = plan_summary(() => plan_order(catalog, car, list(needs), each(none, some(30))))
+  expect if outcome.starts_with("no_") {
+    plan.starts_with("no_plan")
+  } else {
+    plan.replace(" in 0", "") == outcome
+  }
+
+  outcome
+}
+
+test "a part that's now sold in a kit is followed to that kit's replacement" {
+  catalog = shop_with_new_kit()
+  expect quote(catalog, "P") == "70.00 true"
+  expect bill(find_set(catalog, car, list("P"), have: list("K2"))) == "0.00 [K2*1]"
+
+  :set(set, _) = find_set(catalog, car, list("P")) else panic("not a set")
+  steps = set.swaps.map(swap => "{swap.substitution.part} {swap.substitution.by.keys().join(" ")}")
+  expect steps == ["P K", "K K2"]
+}
+
+test "all that stands for that kit counts for the one part" {
+  expect quote(shop_with_new_kit(), "P*2") == "no_complete_set [P]"
+  expect quote(shop_with_new_kit([("G", stocked(9, 500))]), "P G") == "75.00 true"
+}
+
+test "it's followed to an interchange of the kit too, and through any number of kits" {
+  twin = Part { ..stocked(0, 0, "P G"), interchanges_with: ["K2"] }
+  expect quote(shop_with_new_kit([("K", twin)]), "P") == "70.00 true"
+
+  changes: List<(PartNumber, Part)> = [
+    ("K2", replaced(stocked(0, 0, "P G*2"), "K3")),
+    ("K3", stocked(1, 8000, "P2 G")),
+  ]
+  expect quote(shop_with_new_kit(changes), "P") == "80.00 true"
+}
+
+test "the part's own kit is still opened for it" {
+  catalog = shop_with_new_kit([("K", replaced(stocked(1, 6000, "P G"), "K2"))])
+  expect quote(catalog, "P G") == "60.00 true"
+  expect quote(catalog, "P*2") == "130.00 true"
+}
+
+test "a catalog still loads if the kit's replacement leads back to the part" {
+  expect quote(shop_with_new_kit([("K2", stocked(1, 7000, "P G*2"))]), "P") == "70.00 true"
+
+  changes: List<(PartNumber, Part)> = [
+    ("K", replaced(stocked(9, 100, "P G"), "P G")),
+    ("P", replaced(stocked(9, 5000), "K")),
+  ]
+  expect quote(shop_with_new_kit(changes), "P") == "50.00 true"
+}
+
+test "the new kit and the new part don't lead back to the old ones" {
+  catalog = shop_with_new_kit([
+    ("P", replaced(stocked(9, 5000), "K")),
+    ("G", stocked(9, 500)),
+    ("K", replaced(stocked(9, 6000, "P G"), "K2")),
+    ("K2", stocked(0, 0, "P2 G")),
+  ])
+  expect quote(catalog, "K2") == "no_complete_set [K2]"
+  expect quote(catalog, "P2") == "no_complete_set [P2]"
+}
