@@ -830,3 +830,28 @@ test "the new kit and the new part don't lead back to the old ones" {
   expect quote(catalog, "K2") == "no_complete_set [K2]"
   expect quote(catalog, "P2") == "no_complete_set [P2]"
 }
+
+test "where parts are now sold in kits, a plan or the reasons for none are the clerk's" {
+  set_time_limit(120s)
+  var rng = random.new(20), followed = 0
+  for _ in 0..8000 {
+    var (clerk, needs) = model.random_kit_job(edit rng)
+    catalog = Catalog(clerk.listing) catch :circular(_) { continue }
+    within_days = model.random_wait(edit rng)
+    best = clerk.best_rating(needs, within_days)
+    found = plan_order(catalog, car, needs, within_days, have: clerk.have) catch failure {
+      expect best is none and failure.reasons == clerk.obstacles(needs, within_days)
+      continue
+    }
+
+    :plan(plan, true) = found else panic("not the best plan")
+    expect best == model.rating_of(catalog.listing, plan)
+    is_followed = plan.swaps.any(swap => {
+      swap.substitution.by.any((kit, _) => catalog.kits_with(swap.substitution.part).has(kit))
+    })
+
+    if is_followed { followed += 1 }
+  }
+
+  expect followed > 100
+}

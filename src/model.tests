@@ -17,7 +17,9 @@ data Counter {
   unpacked: List<PartNumber> = [],     // the rest of the packs that have been ordered
   opened: List<PartNumber> = [],       // the shop's kits
   opened_own: List<PartNumber> = [],
-  made_up: List<PartNumber> = [],
+  made_up: List<PartNumber> = [],  // and the parts that were followed to their own kits
+  swapped: List<(PartNumber, PartNumber)> = [],
+  taken: List<Item> = [],
   looked_for: List<PartNumber> = [],
   spare: List<Spare> = [],
   score: Score = Score {},
@@ -46,10 +48,16 @@ fn one_by_one(list: PartList) -> List<PartNumber> {
   list.entry_list().flat_map(entry => List.filled(entry.value, entry.key))
 }
 
-// "Now sold in the kit" tells the clerk nothing new.
+// "Now sold in the kit" isn't a one-way replacement.
 fn Clerk.replacements(self, number: PartNumber) -> List<List<PartNumber>> {
   lists = @listing.parts[number].replaced_by.map(list => one_by_one(list))
   lists.filter(list => not (list is [kit] and @listing.parts[kit].contains.has(number)))
+}
+
+fn Clerk.own_kits(self, number: PartNumber) -> List<PartNumber> {
+  lists = @listing.parts[number].replaced_by.map(list => one_by_one(list))
+  kits = lists.filter(list => not @replacements(number).has(list)).flatten()
+  kits.filter(kit => not @stand_ins(kit).is_empty())
 }
 
 fn Clerk.stand_ins(self, number: PartNumber) -> List<List<PartNumber>> {
@@ -64,12 +72,21 @@ fn Clerk.stand_ins(self, number: PartNumber) -> List<List<PartNumber>> {
   lists
 }
 
-fn Clerk.reached(self, start: PartNumber, into_kits: Bool = false) -> List<PartNumber> {
+fn Clerk.reached(
+  self,
+  start: PartNumber,
+  into_kits: Bool = false,
+  to_own_kits: Bool = false,
+) -> List<PartNumber> {
   var numbers: List<PartNumber> = [start], at = 0
   while at < numbers.size {
     for next in @stand_ins(numbers[at]).flatten() { numbers.push_unique(next) }
     if into_kits {
       for inner, _ in @listing.parts[numbers[at]].contains { numbers.push_unique(inner) }
+    }
+
+    if to_own_kits {
+      for kit in @own_kits(numbers[at]) { numbers.push_unique(kit) }
     }
 
     at += 1
@@ -99,13 +116,32 @@ fn Clerk.could_be_misread(self, counter: Counter) -> Bool {
   }) or counter.opened_own.any(kit => not @may_open_own(kit, counter.made_up))
 }
 
+// Nor may its substitutions lead from a number to an item that that number replaced.
+fn Clerk.goes_backward(self, counter: Counter) -> Bool {
+  counter.taken.any(item => {
+    contents = @listing.parts[item.part].contains
+    newer = @newer[item.part].filter(number => not (item.is_brought and contents.has(number)))
+    var sources: List<PartNumber> = [item.part], at = 0
+    while at < sources.size {
+      for (from, to) in counter.swapped {
+        if to == sources[at] { sources.push_unique(from) }
+      }
+
+      at += 1
+    }
+
+    sources.any(number => newer.has(number))
+  })
+}
+
 // The customer's kit isn't replaced by what's in it. But it isn't opened just for numbers that did
 // replace it.
 fn Clerk.may_open_own(self, kit: PartNumber, made_up: [PartNumber]) -> Bool {
   contents = @listing.parts[kit].contains
   newer = @newer[kit].filter(number => not contents.has(number))
   not newer.any(number => made_up.has(number)) and @asked_for.any(need => {
-    not newer.has(need) and @reached(need, into_kits: true).any(number => contents.has(number))
+    not newer.has(need)
+      and @reached(need, into_kits: true, to_own_kits: true).any(number => contents.has(number))
   })
 }
 
@@ -142,6 +178,11 @@ fn Clerk.sell(self, counter: Counter, number: PartNumber) -> List<Counter> {
     ways.push(after)
   }
 
+  for edit way in ways {
+    is_brought = way.handed_over != counter.handed_over
+    way.taken.push_unique(Item { part: number, price: 0, is_brought })
+  }
+
   ways
 }
 
@@ -155,7 +196,7 @@ fn Clerk.find(edit self, pieces: [Piece], take counter: Counter) {
   if @best is some(best) and counter.score >= best { return }
   if @could_be_misread(counter) { return }
   Piece { number, tried } = pieces.first() else {
-    @best = counter.score
+    if not @goes_backward(counter) { @best = counter.score }
     return
   }
 
@@ -192,14 +233,30 @@ fn Clerk.find(edit self, pieces: [Piece], take counter: Counter) {
 
   counter.score.items_and_swaps += 1
   for list in @stand_ins(number) {
-    if not list.any(next => tried.has(next)) { @find(pieces_for(list, path) + rest, copy counter) }
+    if list.any(next => tried.has(next)) { continue }
+    @find(pieces_for(list, path) + rest, counter.swapping(number, list))
   }
 
   contents = one_by_one(@listing.parts[number].contains)
   if contents.size > 0 {
     counter.made_up.push(number)
-    @find(pieces_for(contents, path) + rest, counter)
+    return @find(pieces_for(contents, path) + rest, counter.swapping(number, contents))
   }
+
+  // All that stands for a part's own kit counts for that one part.
+  counter.made_up.push(number)
+  counter.score.items_and_swaps += 1
+  for kit in @own_kits(number) {
+    for list in @stand_ins(kit) {
+      if tried.has(number) or list.any(next => path.has(next)) { continue }
+      @find(pieces_for(list, path) + rest, counter.swapping(number, [kit]).swapping(kit, list))
+    }
+  }
+}
+
+fn Counter.swapping(take self, number: PartNumber, list: [PartNumber]) -> Counter {
+  for next in list { @swapped.push_unique((number, next)) }
+  self
 }
 
 fn pieces_for(numbers: [PartNumber], tried: [PartNumber]) -> List<Piece> {
@@ -316,6 +373,7 @@ data ShopKind {
   kit_price: Int,
   has_old_kits: Bool = false,  // Each kit is also replaced by a lower number.
   has_orders: Bool = false,
+  has_own_kits: Bool = false,  // Many parts are now sold in a kit, and kits replace each other.
 }
 
 pub fn random_list(edit rng: random.Rng, numbers: Int, max_size: Int) -> PartList {
@@ -341,6 +399,23 @@ fn random_part(edit rng: random.Rng, kind: ShopKind, is_kit: Bool) -> Part {
   part
 }
 
+fn sell_in_kits(edit rng: random.Rng, edit listing: Listing, kind: ShopKind) {
+  for _, edit part in listing.parts {
+    if rng.below(3) > 0 { part.replaced_by = [] }
+    if rng.below(3) == 0 { part.stock = none }
+  }
+
+  for kit in kind.loose_count..kind.part_count {
+    for inner in listing.parts["{kit}"].contains.keys() {
+      if rng.below(2) == 0 { listing.parts[inner].replaced_by.push(shop.list("{kit}")) }
+    }
+
+    if rng.below(4) > 0 {
+      listing.parts["{kit}"].replaced_by.push(shop.list("{rng.below(kit)}"))
+    }
+  }
+}
+
 fn random_clerk(edit rng: random.Rng, kind: ShopKind) -> Clerk {
   var listing = Listing {}, misfits = Set<PartNumber>()
   for index in 0..kind.part_count {
@@ -354,6 +429,7 @@ fn random_clerk(edit rng: random.Rng, kind: ShopKind) -> Clerk {
     listing.parts["{index}"] = part
   }
 
+  if kind.has_own_kits { sell_in_kits(edit rng, edit listing, kind) }
   var clerk = Clerk { listing, misfits }
   clerk.newer = Map.of(clerk.listing.parts.keys(), number => (number, clerk.newer_than(number)))
   clerk
@@ -387,6 +463,22 @@ pub fn random_visit(edit rng: random.Rng) -> (Clerk, PartList) {
   var (clerk, needs) = random_job(edit rng, has_orders)
   clerk.have = random_list(edit rng, clerk.listing.parts.size, 4)
   (clerk, needs)
+}
+
+// A job in a shop whose parts lead to their own kits, and often from there back to themselves.
+pub fn random_kit_job(edit rng: random.Rng) -> (Clerk, PartList) {
+  kind = ShopKind {
+    loose_count: 3,
+    part_count: 6,
+    loose_price: 12,
+    kit_price: 6,
+    has_orders: rng.below(3) == 0,
+    has_own_kits: true,
+  }
+
+  var clerk = random_clerk(edit rng, kind)
+  if rng.below(3) == 0 { clerk.have = random_list(edit rng, kind.part_count, 2) }
+  (clerk, random_list(edit rng, kind.part_count, 2))
 }
 
 // Too large for the clerk. Only kits are replaced by kits, and by lower ones, so there's no circle.
