@@ -2,6 +2,7 @@
 
 ## Open questions
 - Should an old kit that I brought be opened for a number that only interchanges with one of its own parts? Say that K holds G, and is replaced by P2 and G. Now a list of just G's twin leaves K shut, since the twin still counts as having replaced K.
+- Should a part's own kit be sold whole for that part, where it has to stay shut as an old kit? Now it isn't: the part is followed only to what stands for the kit, which may cost more.
 
 ## Rules that always hold
 Rules 1 to 4, 8 and 10 hold of a fallback as of any other answer. Rules 1 to 3 also hold of a plan, whose pulled and ordered parts make one set. A set includes the items in `have` that it uses.
@@ -27,6 +28,7 @@ Rules 1 to 4, 8 and 10 hold of a fallback as of any other answer. Rules 1 to 3 a
 - One quantity may be met by a mix of old, new and interchangeable parts.
 - A kit that's asked for may be made up from loose parts or other kits, and a cheaper kit may leave parts over.
 - A kit that has been replaced may still be opened for its parts. But not in a set that makes up a kit that replaced it, or that calls for a part of its own that replaced it, or for a call that asks only for numbers that replaced it. Rule 2 comes before rule 5 here.
+- A part that's now sold in a kit may be followed to what stands for that kit, even where that leads back to the part. But a set's substitutions never lead from a number to one that it replaced and that the set supplies or makes up, even for another line. And following the part keeps shut any kit that it replaced.
 - For a kit that the customer brought, a part that's in it doesn't count as having replaced it. The kit is opened only if some number on the list that hasn't replaced it leads to one of its parts.
 - A pump that the customer brought still needs its adapter, where a number was replaced by both.
 - Among sets of one price, the one with the fewest kits wins, and then the one with the fewest items and substitutions. A kit that's sold for its own number isn't a substitution.

@@ -59,9 +59,11 @@ It's one JSON file of `vehicles`, `repairs` and `parts`, as in [sample/catalog.j
 | `fits` | Engines, or `"*"` for all, each with an optional first (`from`) and last (`to`) build date |
 | `stock` | `on_hand` and `price`, each up to a million |
 | `order` | The `price` of one item, up to a million, its `days`, from 1 to 365, and an optional `pack`, from 1 to 9999. Up to a million items can be ordered, in whole packs |
-| `replaced_by` | Lists, any one of which replaces this part, one way. One that's just one of a kit that contains this part is ignored, since that kit is found anyway |
+| `replaced_by` | Lists, any one of which replaces this part, one way. One that's just one of a kit that contains this part says that it's now sold in that kit (see below) |
 | `interchanges_with` | Numbers that replace it and that it replaces |
 | `contains` | A list of loose parts, which makes it a kit |
+
+A part that's now sold in a kit is found by opening that kit, and it also leads on to whatever replaces the kit or interchanges with it, however many steps away. All that stands for the kit then counts for that one part, and for no other line. So if P's kit is replaced by K2, which holds P2 and G, then a list of P and G gets a K2 and another G. The step from the part to its kit is shown as `replaced`.
 
 ## How sure it is
 The proofs say what's true of an answer once there is one. That a set or plan is found, and that it's the cheapest or the soonest, is only tested. A call can still fail as `stopped` with its parts on the shelf, as it does among 200 numbers that all list each other as interchanges ([REVIEWS.md](REVIEWS.md)).
@@ -76,7 +78,7 @@ Each proof covers one step of a batch. The code that joins the steps (`Batch.run
 - Every substitution is one that the catalog lists, in the direction that it allows.
 - If every number on a call's lists has replaced some old number, however many steps back, that old number is never pulled, ordered or used from `have`. It may still come inside a kit. A kit in `have` doesn't count as replaced by its own parts, here or below.
 
-**Proved** of a catalog that loads: nothing in it is changed, except that some `replaced_by` lists are dropped. That those are just the ones that name a part's own kit is only tested.
+**Proved** of a catalog that loads: nothing in it is changed.
 
 **Proved** of the other steps of a batch:
 - Reading: a `"@id"` that's accepted stands for the one earlier call with that id, and a search gets as many lists as were sent.
@@ -94,12 +96,13 @@ Each proof covers one step of a batch. The code that joins the steps (`Batch.run
 
 That last check covers only the number on the box. That a brought part also counts for an older or interchanging number, or as a kit's contents, is only tested. On a list of thousands of lines, a fallback may miss it and sell the part anyway.
 
-**Checked on every load,** by a proved check: no chain of substitutions leads from a one-way replacement back to the old number.
+**Checked on every load,** by a proved check: no chain of substitutions leads from a one-way replacement back to the old number, except through a part's own kit. That a set never goes backward by that way, on a list that also has other numbers, is only tested.
 
 **Only tested:**
 - Against a "clerk", a slow model that tries everything, in small random shops: that a set is found whenever there is one, that it's the cheapest, how ties are broken, that an old kit is opened wherever it may be, which numbers `no_complete_set` blames, and which catalogs are circular.
 - Against that clerk, with searches starved of steps: that the fallback opens none of the shop's kits and finds a set whenever there's such a one, and that `is_cheapest` and `no_complete_set` are never wrong.
 - Against that clerk, trying every day: that a plan is found whenever there is one, that it's the best, how its ties are broken, and whom `no_plan` blames and why. With too few steps, that `is_best`, `no_plan` and its reasons are never wrong, and that a list whose own numbers can be had gets a plan.
+- Against that clerk, where parts are now sold in kits: the best plan, or whom `no_plan` blames and why.
 - Against that clerk, with `have`: the best set and plan, their ties, who's blamed and why, and a fallback's price and day. That a search which settles for its best so far sells nothing that the customer's unused items or their kits' contents would make needless. On longer lists, that `have` doesn't make the best plan dearer. It can make one dearer whose `is_best` is false.
 - That a plan without `within_days` gets the set that `find_set` would, if there is one, and that planning a list's unrelated lines separately doesn't change the price or day.
 - That random ten-line lists get a sure answer, for a set or a plan, in a tenth of a search's steps, and that a long list whose own numbers are all stocked gets a set, in catalogs of 8 shapes.

@@ -1,7 +1,7 @@
 // A listing whose entries are known to agree with each other, with indexes for following them.
 import graph
 import ./effort { Effort, TooComplex }
-import ./listing { Listing, Part, PartNumber, RepairVersion, Substitution, is_one_way }
+import ./listing { Listing, Part, PartList, PartNumber, RepairVersion, Substitution, is_one_way }
 
 part proofs/catalog
 
@@ -14,7 +14,7 @@ pub type Catalog {
   interchanges: Index,
   kits: Index,
 }
-  claim every number, part in @listing.parts { is_ranked(@ranks, number, part) }
+  claim every number, part in @listing.parts { is_ranked(@listing, @ranks, number, part) }
   claim every number, others in @interchanges {
     every other in others { @listing.lists_interchange(other, number) }
   }
@@ -26,11 +26,17 @@ spec fn is_indexed(index: Index, number: PartNumber, mentioned: [PartNumber]) ->
   every other in mentioned { index.get(other) is some(numbers) and numbers.has(number) }
 }
 
-// A part ranks above its replacements and its contents, so neither can lead back to it.
-spec fn is_ranked(ranks: Map<PartNumber, Int>, number: PartNumber, part: Part) -> Bool {
+// A part ranks above its replacements and its contents, so neither can lead back to it. Only
+// the step to its own kit goes up.
+spec fn is_ranked(
+  listing: Listing,
+  ranks: Map<PartNumber, Int>,
+  number: PartNumber,
+  part: Part,
+) -> Bool {
   ranks.get(number) is some(rank)
     and every list in part.replaced_by {
-      every next, _ in list { is_below(ranks, next, rank) }
+      listing.names_own_kit(number, list) or every next, _ in list { is_below(ranks, next, rank) }
     }
     and every inner, _ in part.contains { is_below(ranks, inner, rank) }
     and every other in part.interchanges_with { ranks.get(other) == rank }
@@ -64,9 +70,8 @@ pub CatalogError is Shown {
 }
 
 pub fn Catalog.new(take listing: Listing) -> Catalog fails CatalogError {
-  claim if succeeds { result.listing.is_read_from(old listing) }
+  claim if succeeds { identical(result.listing, old listing) }
 
-  listing.drop_own_kits()
   for name, versions in listing.repairs {
     if is_ambiguous(versions) { fail CatalogError.ambiguous_repair(name) }
     for version in versions { check_known(listing, name, version.parts.keys()) }
@@ -89,7 +94,15 @@ pub fn Catalog.substitutions(self, number: PartNumber) -> List<Substitution> {
   }
 
   part = @listing.parts[number]
-  var found = part.replaced_by.map(by => Substitution { part: number, reason: :replaced, by })
+  var found = List<Substitution>()
+  for by in part.replaced_by {
+    if not @listing.names_own_kit(number, by) {
+      found.push(Substitution { part: number, reason: :replaced, by })
+    } else if @leads_on(by) {
+      found.push(Substitution { part: number, reason: :own_kit, by })
+    }
+  }
+
   if part.is_kit() {
     found.push(Substitution { part: number, reason: :kit_contents, by: part.contains })
   }
@@ -101,7 +114,13 @@ pub fn Catalog.substitutions(self, number: PartNumber) -> List<Substitution> {
   found
 }
 
-// Returns `starts` and every number that they lead to, nearest first. `graph.reachable` does the
+// A part's own kit is found from the part anyway, so it's followed only if something stands for it.
+fn Catalog.leads_on(self, kits: PartList) -> Bool {
+  kits.any((kit, _) => @count_next(kit, into_kits: false) > 0)
+}
+
+// Returns `starts` and every number that they lead to, nearest first. `into_kits` also follows a
+// kit to its contents, and a part to its own kit. `graph.reachable` does the
 // same, but its claims can't be used of a step that may panic.
 pub fn Catalog.reachable(
   self,
@@ -114,20 +133,11 @@ pub fn Catalog.reachable(
   }
 
   claim if succeeds { @listing.is_closed(result, into_kits) }
-  claim if succeeds {
-    every number in result {
-      any start in starts { @ranks_no_higher(number, start) }
-    }
-  }
 
   var found = Set.of(starts), newest = found.keys()
   while not newest.is_empty() {
     invariant every start in starts { found.has(start) }
     invariant every number in newest { found.has(number) }
-    invariant every number in found {
-      any start in starts { @ranks_no_higher(number, start) }
-    }
-
     invariant every number in found {
       newest.has(number) or every next: PartNumber {
         if @listing.leads_to(number, next, into_kits) { found.has(next) }
@@ -140,10 +150,6 @@ pub fn Catalog.reachable(
       every next: PartNumber {
         if @listing.leads_to(number, next, into_kits) { further.has(next) }
       }
-    }
-
-    prove every next in further {
-      any number in newest { @ranks_no_higher(next, number) }
     }
 
     newest = add_new(edit found, further)
@@ -169,18 +175,23 @@ fn add_new(edit found: Set<PartNumber>, numbers: [PartNumber]) -> List<PartNumbe
 
 fn Catalog.next_numbers(self, number: PartNumber, into_kits: Bool) -> List<PartNumber> {
   claim every next: PartNumber {
-    result.has(next) == @listing.leads_to(number, next, into_kits)
+    if @listing.leads_to(number, next, into_kits) { result.has(next) }
   }
 
-  claim every next in result { @ranks_no_higher(next, number) }
-
   part = @listing.parts[number]
-  var numbers = part.replaced_by.flat_map(list => list.keys())
+  var numbers = List<PartNumber>()
+  for list in part.replaced_by {
+    if not @listing.names_own_kit(number, list) or (into_kits and @leads_on(list)) {
+      numbers.append(list.keys())
+    }
+  }
+
   if into_kits { numbers.append(part.contains.keys()) }
   numbers + part.interchanges_with + mentions(@interchanges, number)
 }
 
-// The size of `next_numbers`, so that a search that can't afford them doesn't collect them.
+// A bound on the size of `next_numbers`, so that a search that can't afford them doesn't collect
+// them.
 fn Catalog.count_next(self, number: PartNumber, into_kits: Bool) -> Int {
   part = @listing.parts[number]
   part.replaced_by.sum(list => list.size)
@@ -209,27 +220,46 @@ pub fn Catalog.newer_than(self, number: PartNumber, edit effort: Effort) -> Set<
 pub fn Catalog.ranks_met_by(
   self,
   reached: Set<PartNumber>,
+  edit effort: Effort,
   is_at_hand: fn(PartNumber) -> Bool,
-) -> Set<Int> {
+) -> Set<Int> fails TooComplex {
+  numbers = reached.keys().sorted_by(number => @ranks[number])
   var met_ranks = Set<Int>()
-  for number in reached.keys().sorted_by(number => @ranks[number]) {
-    is_met = is_at_hand(number) or @substitutions(number).any(substitution => {
-      substitution.by.all((other, _) => met_ranks.has(@ranks[other]))
-    })
+  loop {
+    known = met_ranks.size
+    for number in numbers {
+      is_met = is_at_hand(number) or @substitutions(number).any(substitution => {
+        substitution.by.all((other, _) => met_ranks.has(@ranks[other]))
+      })
 
-    if is_met { met_ranks.add(@ranks[number]) }
+      if is_met { met_ranks.add(@ranks[number]) }
+    }
+
+    // A part ranks below its own kit, so it learns of that kit in the next pass.
+    if met_ranks.size == known or not reached.any(number => @has_own_kit(number)) {
+      return met_ranks
+    }
+
+    effort.look_up(numbers.sum(number => 1 + @count_next(number, into_kits: true)))
   }
+}
 
-  met_ranks
+// Whether this part is followed to a kit that it's now sold in.
+pub fn Catalog.has_own_kit(self, number: PartNumber) -> Bool {
+  @listing.parts[number].replaced_by.any(
+    list => @listing.names_own_kit(number, list) and @leads_on(list)
+  )
 }
 
 pub fn Catalog.kits_with(self, number: PartNumber) -> [PartNumber] { mentions(@kits, number) }
 
 fn mentions(index: Index, number: PartNumber) -> [PartNumber] { index.get(number) else [] }
 
-// Once a one-way replacement has been followed, no further steps arrive back at the old number.
+// Once a one-way replacement has been followed, no further steps arrive back at the old number,
+// except by way of a part's own kit.
 pub proof fn no_way_back(catalog: Catalog, steps: [Substitution]) {
   require catalog.listing.is_chain(steps), is_one_way(steps)
+  require every step in steps { step.reason is not :own_kit }
   claim not steps[steps.size - 1].by.has(steps[0].part)
 
   chain_descends(catalog, steps)
@@ -242,25 +272,27 @@ fn check_known(listing: Listing, entry: Str, numbers: [PartNumber]) {
 }
 
 fn check_part(listing: Listing, number: PartNumber, part: Part) {
-  check_known(listing, number, one_way_targets(part) + part.interchanges_with)
+  check_known(listing, number, one_way_targets(listing, number) + part.interchanges_with)
   if part.replaced_by.any(list => list.is_empty()) { fail CatalogError.empty_replacement(number) }
   if part.contains.any((inner, _) => listing.parts[inner].is_kit()) {
     fail CatalogError.nested_kit(number)
   }
 }
 
-fn one_way_targets(part: Part) -> List<PartNumber> {
-  part.replaced_by.flat_map(list => list.keys()) + part.contains.keys()
+fn one_way_targets(listing: Listing, number: PartNumber) -> List<PartNumber> {
+  part = listing.parts[number]
+  lists = part.replaced_by.filter(list => not listing.names_own_kit(number, list))
+  lists.flat_map(list => list.keys()) + part.contains.keys()
 }
 
 fn rank_parts(listing: Listing) -> Map<PartNumber, Int> {
   claim if succeeds {
-    every number, part in listing.parts { is_ranked(result, number, part) }
+    every number, part in listing.parts { is_ranked(listing, result, number, part) }
   }
 
   var edges = List<(PartNumber, PartNumber)>(), ranks = Map<PartNumber, Int>()
   for number, part in listing.parts {
-    for next in one_way_targets(part) { edges.push((number, next)) }
+    for next in one_way_targets(listing, number) { edges.push((number, next)) }
     for other in part.interchanges_with { edges.extend([(number, other), (other, number)]) }
   }
 
@@ -269,17 +301,24 @@ fn rank_parts(listing: Listing) -> Map<PartNumber, Int> {
   }
 
   for number, part in listing.parts {
-    if not has_proper_rank(ranks, number, part) { fail CatalogError.circular(number) }
+    if not has_proper_rank(listing, ranks, number, part) { fail CatalogError.circular(number) }
   }
 
   ranks
 }
 
-fn has_proper_rank(ranks: Map<PartNumber, Int>, number: PartNumber, part: Part) -> Bool {
-  claim result == is_ranked(ranks, number, part)
+fn has_proper_rank(
+  listing: Listing,
+  ranks: Map<PartNumber, Int>,
+  number: PartNumber,
+  part: Part,
+) -> Bool {
+  claim result == is_ranked(listing, ranks, number, part)
 
   rank = ranks[number]
-  part.replaced_by.all(list => list.all((next, _) => ranks[next] < rank))
+  part.replaced_by.all(list => {
+    listing.names_own_kit(number, list) or list.all((next, _) => ranks[next] < rank)
+  })
     and part.contains.all((inner, _) => ranks[inner] < rank)
     and part.interchanges_with.all(other => ranks[other] == rank)
 }

@@ -43,39 +43,21 @@ pub data OrderTerms { price: Price, days: LeadTime, pack: Quantity = 1 }
 
 pub fn OrderTerms.max_items(self) -> Size { max_ordered / @pack * @pack }
 
-pub type Reason = replaced | interchange | kit_contents
+// `own_kit` leads from a part to a kit that it's now sold in, on the way to what stands for that
+// kit.
+pub type Reason = replaced | interchange | kit_contents | own_kit
 
 // One of `part` isn't needed if all of `by` is there instead.
 pub data Substitution { part: PartNumber, reason: Reason, by: PartList }
 
 pub fn Part.is_kit(self) -> Bool { not @contains.is_empty() }
 
-// A replacement list that's just one of a kit that contains `number` is no replacement. It only
-// says that the kit supplies that part, as the kit's own entry does.
-fn Listing.names_own_kit(self, number: PartNumber, list: PartList) -> Bool {
+// A replacement list that's just one of a kit that contains `number` is no one-way replacement,
+// since that kit may still be made up from the part.
+pub fn Listing.names_own_kit(self, number: PartNumber, list: PartList) -> Bool {
   list.size == 1 and list.all((kit, quantity) => {
     quantity == 1 and @parts.get(kit) is some(part) and part.contains.has(number)
   })
-}
-
-// Whether this differs from `written` just by leaving those lists out.
-pub spec fn Listing.is_read_from(self, written: Listing) -> Bool {
-  identical(self, Listing { ..written, parts: @parts })
-    and every number: PartNumber { @parts.has(number) == written.parts.has(number) }
-    and every number, part in written.parts {
-      identical(@parts[number], Part { ..part, replaced_by: written.replacements(number) })
-    }
-}
-
-fn Listing.replacements(self, number: PartNumber) -> List<PartList> {
-  @parts[number].replaced_by.filter(list => not @names_own_kit(number, list))
-}
-
-pub fn Listing.drop_own_kits(edit self) {
-  claim @is_read_from(old self)
-
-  kept = Map.of(@parts.keys(), number => (number, @replacements(number)))
-  for number, edit part in @parts { part.replaced_by = kept[number] }
 }
 
 pub spec fn Listing.has_repair(self, repair: Str, vehicle: Vehicle) -> Bool {
@@ -92,7 +74,9 @@ pub spec fn Listing.calls_for(self, repair: Str, vehicle: Vehicle, parts: PartLi
 pub spec fn Listing.allows(self, substitution: Substitution) -> Bool {
   Substitution { part: number, reason, by } = substitution
   match reason {
-    :replaced => @parts.get(number) is some(part) and part.replaced_by.has(by)
+    :replaced | :own_kit => @parts.get(number) is some(part)
+      and part.replaced_by.has(by)
+      and @names_own_kit(number, by) == (reason is :own_kit)
     :kit_contents => @parts.get(number) is some(part) and by.size > 0 and by == part.contains
     :interchange => by.size == 1 and every other, quantity in by {
       quantity == 1 and (@lists_interchange(number, other) or @lists_interchange(other, number))
@@ -100,11 +84,13 @@ pub spec fn Listing.allows(self, substitution: Substitution) -> Bool {
   }
 }
 
-// Whether `next` is among the parts that can directly take the place of `number`.
+// Whether `next` is among the parts that can directly take the place of `number`, other than its
+// own kits.
 pub spec fn Listing.leads_to(self, number: PartNumber, next: PartNumber, into_kits: Bool) -> Bool {
   if @lists_interchange(number, next) or @lists_interchange(next, number) { return true }
   part = @parts.get(number) else return false
-  (into_kits and part.contains.has(next)) or any list in part.replaced_by { list.has(next) }
+  (into_kits and part.contains.has(next))
+    or any list in part.replaced_by { list.has(next) and not @names_own_kit(number, list) }
 }
 
 pub spec fn Listing.is_closed(self, numbers: Set<PartNumber>, into_kits: Bool) -> Bool {
@@ -130,7 +116,7 @@ pub spec fn is_one_way(steps: [Substitution]) -> Bool {
 pub spec fn Listing.is_succession(self, steps: [Substitution]) -> Bool {
   @is_chain(steps)
     and is_one_way(steps)
-    and every step in steps { step.reason is not :kit_contents }
+    and every step in steps { step.reason is :replaced | :interchange }
 }
 
 pub spec fn Listing.supersedes(self, newer: PartNumber, older: PartNumber) -> Bool {

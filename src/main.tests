@@ -338,13 +338,28 @@ fn reload_with_pump_replaced_by(list: Str) {
 // That reload also changes the thermostat's price.
 fn was_reloaded() -> Bool { total_of(set_for(early_vin, `[{"TH-20":1}]`)) == "18.00" }
 
-test "a part that's now sold in a kit changes no answer" with scenarios {
+test "a part that's now sold in a kit changes no answer, if nothing stands for that kit"
+    with scenarios {
   lookups = [`["@pump"]`, `[{"WP-400":1}]`, `[{"WP-400":4}]`, `[{"KT-1":3}]`]
   with_server(() => {
     sets = lookups.map(lists => set_for(early_vin, lists))
     expect sets.map(set => total_of(set)) == ["78.80", "64.00", "266.00", "227.75"]
     reload_with_pump_replaced_by(`{"KT-1": 1}`)
     expect was_reloaded() and lookups.map(lists => set_for(early_vin, lists)) == sets
+  })
+}
+
+test "a reply shows the step to a part's own kit as a replacement" with scenarios {
+  catalog = `{"parts":{"P":{"name":"pump","replaced_by":[{"K":1}]},`
+    + `"K":{"name":"kit","contains":{"P":1},"replaced_by":[{"K2":1}]},`
+    + `"K2":{"name":"new kit","fits":[{"engine":"*"}],"stock":{"on_hand":1,"price":70}}}}`
+  with_server(() => {
+    reload_config([("catalog.json", catalog)])
+    wait(1s)
+    set = reply_to(send("a", batch_line("b", [find_set("set", early_car, `[{"P":1}]`)])), "set")
+    expect json.parse(set).at("substitutions").json()
+      == `[{"part":"P","quantity":1,"reason":"replaced","by":{"K":1}},`
+        + `{"part":"K","quantity":1,"reason":"replaced","by":{"K2":1}}]`
   })
 }
 

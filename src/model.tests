@@ -19,7 +19,7 @@ data Counter {
   opened_own: List<PartNumber> = [],
   made_up: List<PartNumber> = [],  // and the parts that were followed to their own kits
   swapped: List<(PartNumber, PartNumber)> = [],
-  taken: List<Item> = [],
+  met: List<PartNumber> = [],  // by an item or a spare piece, or by being made up
   looked_for: List<PartNumber> = [],
   spare: List<Spare> = [],
   score: Score = Score {},
@@ -30,6 +30,9 @@ pub type Clerk {
   pub have: PartList = Map(),
   misfits: Set<PartNumber>,
   newer: Map<PartNumber, List<PartNumber>> = Map(),
+  lists_for: Map<PartNumber, List<List<PartNumber>>> = Map(),  // each number's `stand_ins`
+  kits_for: Map<PartNumber, List<PartNumber>> = Map(),  // and its `own_kits`
+  leads_to: Map<PartNumber, List<PartNumber>> = Map(),  // and all that it's `reached`
   opens_kits: Bool = true,  // The customer's are opened either way.
   within_days: Int = 0,
   asked_for: List<PartNumber> = [],
@@ -116,12 +119,11 @@ fn Clerk.could_be_misread(self, counter: Counter) -> Bool {
   }) or counter.opened_own.any(kit => not @may_open_own(kit, counter.made_up))
 }
 
-// Nor may its substitutions lead from a number to an item that that number replaced.
+// Nor may its substitutions lead from a number to one that it replaced, and stop there.
 fn Clerk.goes_backward(self, counter: Counter) -> Bool {
-  counter.taken.any(item => {
-    contents = @listing.parts[item.part].contains
-    newer = @newer[item.part].filter(number => not (item.is_brought and contents.has(number)))
-    var sources: List<PartNumber> = [item.part], at = 0
+  counter.met.any(older => {
+    if @newer[older].is_empty() { return false }
+    var sources: List<PartNumber> = [older], at = 0
     while at < sources.size {
       for (from, to) in counter.swapped {
         if to == sources[at] { sources.push_unique(from) }
@@ -130,7 +132,7 @@ fn Clerk.goes_backward(self, counter: Counter) -> Bool {
       at += 1
     }
 
-    sources.any(number => newer.has(number))
+    sources.any(number => @newer[older].has(number))
   })
 }
 
@@ -139,9 +141,9 @@ fn Clerk.goes_backward(self, counter: Counter) -> Bool {
 fn Clerk.may_open_own(self, kit: PartNumber, made_up: [PartNumber]) -> Bool {
   contents = @listing.parts[kit].contains
   newer = @newer[kit].filter(number => not contents.has(number))
+  if newer.is_empty() { return true }
   not newer.any(number => made_up.has(number)) and @asked_for.any(need => {
-    not newer.has(need)
-      and @reached(need, into_kits: true, to_own_kits: true).any(number => contents.has(number))
+    not newer.has(need) and @leads_to[need].any(number => contents.has(number))
   })
 }
 
@@ -178,11 +180,6 @@ fn Clerk.sell(self, counter: Counter, number: PartNumber) -> List<Counter> {
     ways.push(after)
   }
 
-  for edit way in ways {
-    is_brought = way.handed_over != counter.handed_over
-    way.taken.push_unique(Item { part: number, price: 0, is_brought })
-  }
-
   ways
 }
 
@@ -194,9 +191,9 @@ fn Score.pay(edit self, part: Part, cents: Int, items: Int) {
 
 fn Clerk.find(edit self, pieces: [Piece], take counter: Counter) {
   if @best is some(best) and counter.score >= best { return }
-  if @could_be_misread(counter) { return }
+  if @could_be_misread(counter) or @goes_backward(counter) { return }
   Piece { number, tried } = pieces.first() else {
-    if not @goes_backward(counter) { @best = counter.score }
+    @best = counter.score
     return
   }
 
@@ -213,10 +210,10 @@ fn Clerk.find(edit self, pieces: [Piece], take counter: Counter) {
 
   if usable is some(at) {
     _ = counter.spare.remove(at)
-    return @find(rest, counter)
+    return @find(rest, counter.meeting(number))
   }
 
-  for after in @sell(counter, number) { @find(rest, after) }
+  for after in @sell(counter, number) { @find(rest, after.meeting(number)) }
 
   for kit in @listing.parts.keys() {
     contents = one_by_one(@listing.parts[kit].contains)
@@ -232,26 +229,35 @@ fn Clerk.find(edit self, pieces: [Piece], take counter: Counter) {
   }
 
   counter.score.items_and_swaps += 1
-  for list in @stand_ins(number) {
+  for list in copy @lists_for[number] {
     if list.any(next => tried.has(next)) { continue }
     @find(pieces_for(list, path) + rest, counter.swapping(number, list))
   }
 
   contents = one_by_one(@listing.parts[number].contains)
   if contents.size > 0 {
+    if contents.any(inner => tried.has(inner)) { return }
     counter.made_up.push(number)
-    return @find(pieces_for(contents, path) + rest, counter.swapping(number, contents))
+    return @find(
+      pieces_for(contents, path) + rest,
+      counter.meeting(number).swapping(number, contents),
+    )
   }
 
   // All that stands for a part's own kit counts for that one part.
   counter.made_up.push(number)
   counter.score.items_and_swaps += 1
-  for kit in @own_kits(number) {
-    for list in @stand_ins(kit) {
+  for kit in copy @kits_for[number] {
+    for list in copy @lists_for[kit] {
       if tried.has(number) or list.any(next => path.has(next)) { continue }
       @find(pieces_for(list, path) + rest, counter.swapping(number, [kit]).swapping(kit, list))
     }
   }
+}
+
+fn Counter.meeting(take self, number: PartNumber) -> Counter {
+  @met.push_unique(number)
+  self
 }
 
 fn Counter.swapping(take self, number: PartNumber, list: [PartNumber]) -> Counter {
@@ -403,6 +409,10 @@ fn sell_in_kits(edit rng: random.Rng, edit listing: Listing, kind: ShopKind) {
   for _, edit part in listing.parts {
     if rng.below(3) > 0 { part.replaced_by = [] }
     if rng.below(3) == 0 { part.stock = none }
+
+    // The clerk would take minutes to go around circles with more pieces than this.
+    while part.contains.values().sum() > 2 { part.contains.swap_remove(part.contains.keys()[0]) }
+    part.replaced_by.retain(list => list.values().sum() <= 2)
   }
 
   for kit in kind.loose_count..kind.part_count {
@@ -432,6 +442,12 @@ fn random_clerk(edit rng: random.Rng, kind: ShopKind) -> Clerk {
   if kind.has_own_kits { sell_in_kits(edit rng, edit listing, kind) }
   var clerk = Clerk { listing, misfits }
   clerk.newer = Map.of(clerk.listing.parts.keys(), number => (number, clerk.newer_than(number)))
+  clerk.lists_for = Map.of(clerk.listing.parts.keys(), number => (number, clerk.stand_ins(number)))
+  clerk.kits_for = Map.of(clerk.listing.parts.keys(), number => (number, clerk.own_kits(number)))
+  clerk.leads_to = Map.of(clerk.listing.parts.keys(), number => {
+    (number, clerk.reached(number, into_kits: true, to_own_kits: true))
+  })
+
   clerk
 }
 

@@ -1,7 +1,7 @@
 // A set of parts to pull, order or use from those that the customer brought, and what it takes for
 // one to cover a list of needs.
 import ./catalog { Catalog }
-import ./effort { Effort }
+import ./effort { Effort, TooComplex }
 import ./listing { Days, Listing, Money, PartList, PartNumber, Price, Substitution, max_ordered }
 import ./vehicle { Vehicle }
 
@@ -122,8 +122,8 @@ spec fn count_in_pick(listing: Listing, pick: Pick, number: PartNumber) -> Int {
 }
 
 // Whether pieces of a kit that `number` has replaced could end up standing for `number`. A set
-// doesn't say where each piece goes, so they could if it's made up at all, or is called for and is
-// in that kit.
+// doesn't say where each piece goes, so they could if it's made up or followed to its own kit at
+// all, or is called for and is in that kit.
 pub spec fn PartSet.may_go_backward(
   self,
   listing: Listing,
@@ -148,7 +148,7 @@ spec fn PartSet.may_pass_off(
 
 pub spec fn PartSet.makes_up(self, number: PartNumber) -> Bool {
   any swap in @swaps {
-    swap.substitution.reason is :kit_contents and swap.substitution.part == number
+    swap.substitution.reason is :kit_contents | :own_kit and swap.substitution.part == number
   }
 }
 
@@ -317,7 +317,7 @@ pub fn PartSet.is_one_way(self, catalog: Catalog, needs: PartList) -> Bool {
     }
   }
 
-  kit_swaps = @swaps.filter(swap => swap.substitution.reason is :kit_contents)
+  kit_swaps = @swaps.filter(swap => swap.substitution.reason is :kit_contents | :own_kit)
   made_up = Set.of(kit_swaps.map(swap => swap.substitution.part))
   swapped_in = Set.of(@swaps.flat_map(swap => swap.substitution.by.keys()))
   var effort = Effort { steps_left: Int.max_value() }  // The search has counted these same walks.
@@ -340,6 +340,58 @@ pub fn PartSet.is_one_way(self, catalog: Catalog, needs: PartList) -> Bool {
   }
 
   true
+}
+
+pub fn PartSet.uses_own_kit(self) -> Bool {
+  @swaps.any(swap => swap.substitution.reason is :own_kit)
+}
+
+// Swaps that lead to `older` from a number that replaced it.
+pub data WayBack { older: PartNumber, steps: List<Substitution> }
+
+// A part's own kit may lead through an older number to whatever else replaces that. But a set goes
+// backward if it stops at that number, to supply it or make it up.
+pub fn PartSet.find_way_back(
+  self,
+  catalog: Catalog,
+  needs: PartList,
+  edit effort: Effort,
+) -> WayBack? fails TooComplex {
+  var stopping = Tally {}, leading_to = Map<PartNumber, List<Substitution>>()
+  stopping.add_list(needs, 1)
+  for Swap { substitution, times } in @swaps {
+    if substitution.reason is not :kit_contents { stopping.add(substitution.part, -times) }
+    stopping.add_list(substitution.by, times)
+    for number, _ in substitution.by { leading_to.get_or_insert(number, []).push(substitution) }
+  }
+
+  for older, _ in leading_to {
+    if stopping.count(older) <= 0 { continue }
+    newer = catalog.newer_than(older, edit effort)
+    if newer.is_empty() { continue }
+
+    // Each number that leads to `older`, with its step and the number that comes next.
+    var onward = Map<PartNumber, (Substitution, PartNumber)>(), waiting: List<PartNumber> = [older]
+    while waiting.pop() is some(next) {
+      for step in leading_to.get(next) else [] {
+        effort.look_up(step.by.size)
+        if step.part == older or onward.has(step.part) { continue }
+        onward[step.part] = (step, next)
+        waiting.push(step.part)
+      }
+    }
+
+    var number = onward.keys().first_where(source => newer.has(source)) else continue
+    var steps = List<Substitution>()
+    while onward.get(number) is some((step, next)) {
+      steps.push(step)
+      number = next
+    }
+
+    return WayBack { older, steps }
+  }
+
+  none
 }
 
 type Tally { counts: Map<PartNumber, Int> = Map() }

@@ -5,7 +5,7 @@
 // portion of a list in turn, since searching all of a long list for each day would take too long.
 import ./catalog { Catalog }
 import ./effort { Effort, TooComplex }
-import ./listing { Days, PartList, PartNumber, Quantity, max_days }
+import ./listing { Days, PartList, PartNumber, Quantity, Substitution, max_days }
 import ./part_set { PartSet }
 import ./sourcing { Portion, Scope }
 import ./vehicle { Vehicle }
@@ -198,6 +198,37 @@ pub fn find_obstacle(
 // there, since a kit fits only if its parts do. That shelf also has whatever the customer brought.
 fn could_fit(catalog: Catalog, vehicle: Vehicle, number: PartNumber, edit effort: Effort) -> Bool {
   reached = catalog.reachable([number], into_kits: true, edit effort)
-  met_ranks = catalog.ranks_met_by(reached, next => catalog.listing.fits(next, vehicle))
-  met_ranks.has(catalog.ranks[number])
+  met_ranks =
+    catalog.ranks_met_by(reached, edit effort, next => catalog.listing.fits(next, vehicle))
+  if not met_ranks.has(catalog.ranks[number]) { return false }
+  not reached.any(next => catalog.has_own_kit(next))
+    or fits_going_forward(catalog, vehicle, number, [], edit effort)
+}
+
+// A part's own kit may lead to a number that fits, but that one of those on the `way` has replaced.
+fn fits_going_forward(
+  catalog: Catalog,
+  vehicle: Vehicle,
+  number: PartNumber,
+  way: [PartNumber],
+  edit effort: Effort,
+  is_own_kit: Bool = false,
+) -> Bool fails TooComplex {
+  effort.look_up(1 + way.size)
+  if way.has(number) { return false }
+  may_stop = not is_own_kit and not catalog.newer_than(number, edit effort).has_any(Set.of(way))
+  if may_stop and catalog.listing.fits(number, vehicle) { return true }
+
+  further = way + [number]
+  for Substitution { reason, by, .. } in catalog.substitutions(number) {
+    if reason is :kit_contents and not may_stop { continue }
+    all_fit = by.all((next, _) => {
+      // allow(may-not-terminate): each level spends effort.
+      fits_going_forward(catalog, vehicle, next, further, edit effort, reason is :own_kit)
+    })
+
+    if all_fit { return true }
+  }
+
+  false
 }

@@ -299,7 +299,10 @@ spec fn PickReply.describes(self, listing: Listing, pick: Pick) -> Bool {
 
 spec fn SwapReply.describes(self, swap: Swap) -> Bool {
   Substitution { part, reason, by } = swap.substitution
-  @part == part and @quantity == swap.times and @reason == reason and @by == by
+  @part == part
+    and @quantity == swap.times
+    and @by == by
+    and @reason == if reason is :own_kit { :replaced } else { reason }
 }
 
 fn refusal(failure: Failure) -> Refusal {
@@ -356,7 +359,14 @@ fn pick_reply(listing: Listing, pick: Pick) -> PickReply {
 
 fn swap_reply(swap: Swap) -> SwapReply {
   Substitution { part, reason, by } = swap.substitution
-  SwapReply { part, quantity: swap.times, reason, by }
+
+  // The catalog lists a part's own kit as a replacement.
+  SwapReply {
+    part,
+    quantity: swap.times,
+    reason: if reason is :own_kit { :replaced } else { reason },
+    by,
+  }
 }
 
 pub fn done_line(batch: Batch) -> Text {

@@ -5,10 +5,11 @@
 // for each substitution.
 import graph
 import ./catalog { Catalog, newer_ranks_lower }
+import ./cover { Cover }
 import ./effort { Effort, TooComplex }
 import ./listing { Days, Listing, Money, PartList, PartNumber, Quantity, Substitution }
 import ./own_first
-import ./part_set { Item, PartSet, Pick, Swap }
+import ./part_set { Item, PartSet, Pick, Swap, WayBack }
 import ./simplex { Column, Problem }
 import ./vehicle { Vehicle }
 import ./whole { Whole, one, zero }
@@ -77,19 +78,18 @@ pub fn cheapest_set(
   starts = find_starts(catalog, vehicle, needs, have, scope, edit effort)
   followed = catalog.reachable(starts, into_kits: true, edit effort)
   wanted = Set.of(needs.keys()).union(followed)
-  prove every number in wanted {
-    any need, _ in needs { catalog.ranks_no_higher(number, need) }
-  }
-
-  proof newer_ranks_lower(catalog)
   offers =
     find_offers(catalog, vehicle, needs, have, wanted, followed, within_days, scope, edit effort)
   substitutions = find_substitutions(catalog, followed)
-  (problem, cent_weight) = pose(catalog, needs, wanted.keys(), offers, substitutions)
+  (problem, cent_weight) = pose(catalog, needs, wanted.keys(), offers, substitutions, edit effort)
   budget = max_total.map(total => cent_weight.times(:small(total.units + 1)))
-  own = brought_columns(offers)
-  found = try own_first.cheapest(problem, own, edit effort, budget, breaks_tie: scope is :any_set)
-  set = set_from(found.uses, offers, substitutions)
+  found = try solve(catalog, needs, problem, offers, substitutions, budget, scope, edit effort)
+  var set = set_from(found.uses, offers, substitutions)
+
+  // Ranks would put the step to a part's own kit after the steps from that kit.
+  if set.uses_own_kit() {
+    set.swaps.sort_by(swap => followed.position(swap.substitution.part) else panic("it's followed"))
+  }
 
   // The search isn't proved, so its answer is checked.
   if not set.is_complete(catalog.listing, needs) { panic("the search left a need uncovered") }
@@ -100,6 +100,77 @@ pub fn cheapest_set(
 
   if not set.is_one_way(catalog, needs) { panic("the search opened an old kit for a newer number") }
   set
+}
+
+// Finds the cheapest cover that has no way back to an older number. Only a circle through a part's
+// own kit can make one, so it's dealt with when it happens, by trying each way to block it.
+fn solve(
+  catalog: Catalog,
+  needs: PartList,
+  take problem: Problem,
+  offers: [Offer],
+  substitutions: [Substitution],
+  budget: Whole?,
+  scope: Scope,
+  edit effort: Effort,
+) -> Cover? fails TooComplex {
+  (own, breaks_tie) = (brought_columns(offers), scope is :any_set)
+  if not substitutions.any(substitution => substitution.reason is :own_kit) {
+    return own_first.cheapest(problem, own, edit effort, budget, breaks_tie)
+  }
+
+  found = try own_first.cheapest(problem, own, edit effort, budget, breaks_tie)
+  set = set_from(found.uses, offers, substitutions)
+  if not set.uses_own_kit() { return found }
+  way_back = set.find_way_back(catalog, needs, edit effort) else return found
+
+  var best: Cover? = none
+  for (need, amounts) in blocks(way_back, needs, offers, substitutions) {
+    if best is not none and effort.is_low() {
+      effort.was_cut_short = true
+      break
+    }
+
+    var narrower = copy problem
+    _ = add_row(edit narrower, need, amounts)
+
+    // allow(may-not-terminate): each level blocks another way, and spends effort on what's left.
+    other = solve(catalog, needs, narrower, offers, substitutions, budget, scope, edit effort)
+      else continue
+    if other.cost.compare(best?.cost else other.cost.plus(one)) < 0 { best = other }
+  }
+
+  best
+}
+
+// The rows, any one of which blocks a way back. Either all of the older number is passed on, or one
+// of the steps isn't taken.
+fn blocks(
+  way_back: WayBack,
+  needs: PartList,
+  offers: [Offer],
+  substitutions: [Substitution],
+) -> List<(Int, List<(Size, Int)>)> {
+  WayBack { older, steps } = way_back
+  kit_columns = columns_of_kits(offers)
+  var passing_on = List<(Size, Int)>(), without = steps.map(_ => List<(Size, Int)>())
+  var made_up = offers.size + substitutions.size
+  for index, substitution in substitutions {
+    Substitution { part, reason, by } = substitution
+
+    // `favor_whole_kits` counts the kits that are really made up in columns of their own.
+    var column = offers.size + index
+    if reason is :kit_contents and kit_columns.has(part) {
+      column = made_up
+      made_up += 1
+    }
+
+    amount = Int(part == older and reason is not :kit_contents) - (by.get(older) else 0)
+    if amount != 0 { passing_on.push((column, amount)) }
+    if steps.find(substitution) is some(step) { without[step].push((column, -1)) }
+  }
+
+  [(Int(needs.get(older) else 0), passing_on)] + without.map(amounts => (0, amounts))
 }
 
 // Splits a list into portions that can't affect each other's sets, on any day up to `within_days`.
@@ -171,7 +242,7 @@ fn find_starts(
     brought.extend(catalog.listing.parts[number].contains.keys())
   }
 
-  met_ranks = catalog.ranks_met_by(reached, number => brought.has(number))
+  met_ranks = catalog.ranks_met_by(reached, edit effort, number => brought.has(number))
   short = Set.of(needs_to_follow(catalog.listing, vehicle, needs, have, :as_listed(days)))
   needs.keys().filter(number => short.has(number) or met_ranks.has(catalog.ranks[number]))
 }
@@ -272,13 +343,15 @@ fn find_offers(
 
   claim if succeeds {
     every offer in result {
-      wanted.has(offer.supply.item.part) or any number, _ in needs {
+      any number, _ in needs {
         not offer.supply.item.is_replaced_by(catalog.listing, number)
       }
     }
   }
 
   opens_kits = scope is :any_set
+  oldest_need = needs.keys().max_by(number => catalog.ranks[number]) else return []
+  proof newer_ranks_lower(catalog)
   var offers = List<Offer>()
   for number in find_candidates(catalog, wanted, have, opens_kits, edit effort) {
     part = catalog.listing.parts[number]
@@ -290,7 +363,9 @@ fn find_offers(
     is_as_listed = not opens_kits and wanted.has(number) and not followed.has(number)
     is_openable = part.is_kit() and (opens_kits or have.has(number)) and not is_as_listed
 
-    all_newer = if is_openable {
+    // A part's own kit may lead to a number that every need has replaced.
+    may_be_older = catalog.ranks[number] > catalog.ranks[oldest_need]
+    all_newer = if is_openable or may_be_older {
       catalog.newer_than(number, edit effort)
     } else {
       Set<PartNumber>()
@@ -300,6 +375,7 @@ fn find_offers(
     var may_open = is_openable
     for supply in take found {
       newer = supply.item.replacers(catalog.listing, all_newer)
+      if needs.all((need, _) => newer.has(need)) { break }
       may_open = may_open
         and (opens_kits or supply.item.is_brought)
         and needs_may_open(catalog, needs, supply.item, newer, edit effort)
@@ -320,12 +396,7 @@ fn needs_may_open(
   newer: Set<PartNumber>,
   edit effort: Effort,
 ) -> Bool {
-  claim if succeeds and result {
-    any need, _ in needs { not newer.has(need) }
-  }
-
   contents = catalog.listing.parts[kit.part].contains
-  if needs.all((need, _) => newer.has(need)) { return false }
   if contents.any((inner, _) => newer.has(inner) and needs.has(inner)) { return false }
   if not kit.is_brought or newer.is_empty() or contents.any((inner, _) => needs.has(inner)) {
     return true
@@ -338,7 +409,8 @@ fn needs_may_open(
   contents.any((inner, _) => reached.has(inner))
 }
 
-// Each substitution comes before those for the parts that it leads to, apart from interchanges.
+// Each substitution comes before those for the parts that it leads to, apart from interchanges and
+// steps to a part's own kit.
 fn find_substitutions(catalog: Catalog, wanted: Set<PartNumber>) -> List<Substitution> {
   claim every substitution in result {
     wanted.has(substitution.part) and catalog.listing.allows(substitution)
@@ -359,10 +431,11 @@ fn pose(
   wanted: [PartNumber],
   offers: [Offer],
   substitutions: [Substitution],
+  edit effort: Effort,
 ) -> (Problem, Whole) {
   var rows = Map<PartNumber, Size>(), columns = List<Column>()
   for row, number in wanted { rows[number] = row }
-  most = most_needed(catalog, needs, offers, substitutions)
+  most = most_needed(catalog, needs, offers, substitutions, edit effort)
 
   // Leaving out what could never be used keeps the search's bounds tight.
   for offer in offers {
@@ -399,6 +472,7 @@ fn pose(
   kit_columns = columns_of_kits(offers)
   favor_whole_kits(edit problem, offers, substitutions, kit_columns)
   keep_one_way(edit problem, offers, substitutions, kit_columns)
+  lead_past_own_kits(edit problem, offers.size, substitutions)
   (problem, cent_weight)
 }
 
@@ -408,6 +482,7 @@ fn most_needed(
   needs: PartList,
   offers: [Offer],
   substitutions: [Substitution],
+  edit effort: Effort,
 ) -> Map<Int, Int> {
   var most = Map<Int, Int>()
   for number, quantity in needs { most.get_or_insert(catalog.ranks[number], 0) += quantity }
@@ -421,16 +496,47 @@ fn most_needed(
 
   // Quantities multiply along a chain, but each part that's needed takes at least one real piece.
   all_pieces = offers.sum(offer => offer.supply.max_items * offer.pieces.values().sum())
-  for Substitution { part, reason, by } in substitutions {
-    if reason is :interchange { continue }
-    times = most[catalog.ranks[part]]
-    for number, quantity in by {
-      edit needed = most.get_or_insert(catalog.ranks[number], 0)
-      needed = Int(min(needed + i128(times) * quantity, all_pieces))
+  pass_down(catalog, edit most, substitutions, all_pieces)
+
+  // A part's own kit ranks above it, so each step to one takes another pass. No piece needs to take
+  // the same step twice.
+  steps_up = substitutions.filter(substitution => substitution.reason is :own_kit)
+  var last_added = copy most
+  for _ in steps_up {
+    var added = Map<Int, Int>()
+    for Substitution { part, by, .. } in steps_up {
+      (times, kit_rank) = (last_added[catalog.ranks[part]], catalog.ranks[by.key_at(0)])
+      if times > 0 and most[kit_rank] < all_pieces { added.get_or_insert(kit_rank, 0) += times }
     }
+
+    if added.is_empty() { break }
+    effort.look_up(substitutions.size)
+    pass_down(catalog, edit added, substitutions, all_pieces)
+    for rank, times in added {
+      most[rank] = max(most[rank], min(most[rank] + times, all_pieces))
+    }
+
+    last_added = added
   }
 
   most
+}
+
+// Adds what the counts of each rank could call for in the ranks below it.
+fn pass_down(
+  catalog: Catalog,
+  edit counts: Map<Int, Int>,
+  substitutions: [Substitution],
+  limit: Int,
+) {
+  for Substitution { part, reason, by } in substitutions {
+    times = counts.get_or_insert(catalog.ranks[part], 0)
+    if reason is :interchange | :own_kit { continue }
+    for number, quantity in by {
+      edit needed = counts.get_or_insert(catalog.ranks[number], 0)
+      needed = Int(min(needed + i128(times) * quantity, limit))
+    }
+  }
 }
 
 // Price comes first. Among sets of one price, this favors the fewest items ordered, then the fewest
@@ -490,9 +596,9 @@ fn keep_one_way(
   substitutions: [Substitution],
   kit_columns: KitColumns,
 ) {
-  var making_up = Map<PartNumber, Size>(), swapping_in = Map<PartNumber, List<Size>>()
+  var making_up = Map<PartNumber, List<Size>>(), swapping_in = Map<PartNumber, List<Size>>()
   for index, Substitution { part, reason, by } in substitutions {
-    if reason is :kit_contents { making_up[part] = index }
+    if reason is :kit_contents | :own_kit { making_up.get_or_insert(part, []).push(index) }
     for number, _ in by { swapping_in.get_or_insert(number, []).push(index) }
   }
 
@@ -508,7 +614,7 @@ fn keep_one_way(
       most_kits = choosers.sum(((column, pack)) => problem.columns[column].limit * pack)
       row = add_row(edit problem, 0, [(is_opened, most_kits)])
       for (column, pack) in choosers { problem.columns[column].amounts[row] = -pack }
-      if making_up.get(kit) is some(own) { problem.columns[offers.size + own].amounts[row] = 1 }
+      if making_up.get(kit) is some([own]) { problem.columns[offers.size + own].amounts[row] = 1 }
 
       for rival in barred {
         limit = problem.columns[offers.size + rival].limit
@@ -525,15 +631,33 @@ fn keep_one_way(
 // The substitutions that can't be used in a set that opens this kit.
 fn find_rivals(
   kit: Offer,
-  making_up: Map<PartNumber, Size>,
+  making_up: Map<PartNumber, List<Size>>,
   swapping_in: Map<PartNumber, List<Size>>,
 ) -> Set<Size> {
-  var rivals = Set.of(kit.newer.filter_map(number => making_up.get(number)))
+  var rivals = Set<Size>()
+  for number in kit.newer { rivals.extend(making_up.get(number) else []) }
   for number, _ in kit.pieces {
     if kit.newer.has(number) and swapping_in.get(number) is some(found) { rivals.extend(found) }
   }
 
   rivals
+}
+
+// A part's own kit supplies it only by being opened. So each step to that kit has to go on to
+// something that replaces it or interchanges with it.
+fn lead_past_own_kits(edit problem: Problem, first_column: Size, substitutions: [Substitution]) {
+  var rows = Map<PartNumber, Size>()
+  for index, Substitution { reason, by, .. } in substitutions {
+    if reason is not :own_kit { continue }
+    row = rows.get_or_insert_by(by.key_at(0), () => add_row(edit problem, 0, []))
+    problem.columns[first_column + index].amounts[row] = -1
+  }
+
+  for index, Substitution { part, reason, .. } in substitutions {
+    if reason is :replaced | :interchange and rows.get(part) is some(row) {
+      problem.columns[first_column + index].amounts[row] = 1
+    }
+  }
 }
 
 fn columns_of_kits(offers: [Offer]) -> KitColumns {

@@ -230,3 +230,45 @@ test "the customer's item is used before the shop's, even one that's free" {
   parts = [("A", stocked(9, 0)), ("KIT", stocked(0, 0, "A*2"))]
   expect picks("A*3", parts, have: "A*2 KIT") == "A*1 own A*2"
 }
+
+test "a part's own kit doesn't lead to a kit that the part replaced, however often it's listed" {
+  pump = each(replaced(stocked(0, 0), "KIT"), replaced(replaced(stocked(0, 0), "KIT"), "KIT"))
+  expect picks("PUMP BOLT", [
+    ("PUMP", pump),
+    ("BOLT", stocked(1, 100)),
+    ("KIT", replaced(stocked(0, 0, "PUMP"), "MIDDLE")),
+    ("MIDDLE", replaced(replaced(stocked(1, 100), "PUMP"), "NEWEST")),
+    ("NEWEST", stocked(1, 900)),
+  ]) == "BOLT*1 NEWEST*1"
+}
+
+test "nor is an old kit sold for a part of the new kit, though it's sold for that part alone" {
+  parts = [
+    ("A", replaced(stocked(0, 0), "FIRST")),
+    ("B", stocked(9, 100)),
+    ("C", stocked(0, 0)),
+    ("FIRST", replaced(stocked(0, 0, "A"), "SECOND")),
+    ("SECOND", replaced(stocked(9, 100, "C"), "THIRD")),
+    ("THIRD", stocked(1, 900, "A B")),
+  ]
+  expect picks("THIRD B", parts) == "B*1 THIRD*1"
+  expect picks("A B", parts) == "B*1 SECOND*1"
+}
+
+test "the part's own kit isn't sold whole for it, to get around staying shut" {
+  expect picks("P G", [
+    ("P", replaced(stocked(1, 6000), "K")),
+    ("P2", stocked(1, 7000)),
+    ("G", stocked(9, 500)),
+    ("K", replaced(stocked(1, 4000, "P G"), "P2 G")),
+  ]) == "G*1 P*1"
+}
+
+test "nor does it lead to an older part that comes inside some other kit" {
+  expect picks("NEW", [
+    ("NEW", replaced(stocked(0, 0), "KIT")),
+    ("KIT", replaced(stocked(0, 0, "NEW"), "OLD")),
+    ("OLD", replaced(stocked(0, 0), "NEW")),
+    ("BOX", stocked(1, 100, "OLD")),
+  ]) is none
+}

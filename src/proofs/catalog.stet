@@ -2,7 +2,7 @@
 part of catalog
 
 proof fn chain_descends(catalog: Catalog, steps: [Substitution]) {
-  require catalog.listing.is_chain(steps)
+  require catalog.listing.is_chain(steps), every step in steps { step.reason is not :own_kit }
   claim catalog.ranks.get(steps[0].part) is some(rank)
     and every next, _ in steps[steps.size - 1].by {
       is_below(catalog.ranks, next, if is_one_way(steps) { rank } else { rank + 1 })
@@ -13,7 +13,7 @@ proof fn chain_descends(catalog: Catalog, steps: [Substitution]) {
 }
 
 proof fn chain_stays_in(listing: Listing, steps: [Substitution], numbers: Set<PartNumber>) {
-  require listing.is_chain(steps), every step in steps { step.reason is not :kit_contents }
+  require listing.is_chain(steps), every step in steps { step.reason is :replaced | :interchange }
   require numbers.has(steps[0].part), listing.is_closed(numbers, false)
   claim every next, _ in steps[steps.size - 1].by { numbers.has(next) }
 
@@ -23,7 +23,7 @@ proof fn chain_stays_in(listing: Listing, steps: [Substitution], numbers: Set<Pa
 }
 
 proof fn step_descends(catalog: Catalog, step: Substitution) {
-  require catalog.listing.allows(step)
+  require catalog.listing.allows(step), step.reason is not :own_kit
   claim catalog.ranks.get(step.part) is some(rank) and every next, _ in step.by {
     is_below(catalog.ranks, next, if step.reason is :interchange { rank + 1 } else { rank })
   }
