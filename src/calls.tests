@@ -766,9 +766,9 @@ fn shop_with_new_kit(take changes: List<(PartNumber, Part)> = []) -> Catalog {
 }
 
 // What `find_set` says, which a plan has to agree with.
-fn quote(catalog: Catalog, needs: Str) -> Text {
+fn quote(catalog: Catalog, needs: Str, within_days: Days? = 30) -> Text {
   outcome = summary(() => find_set(catalog, car, list(needs)))
-  plan = plan_summary(() => plan_order(catalog, car, list(needs), each(none, some(30))))
+  plan = plan_summary(() => plan_order(catalog, car, list(needs), within_days))
   expect if outcome.starts_with("no_") {
     plan.starts_with("no_plan")
   } else {
@@ -780,7 +780,7 @@ fn quote(catalog: Catalog, needs: Str) -> Text {
 
 test "a part that's now sold in a kit is followed to that kit's replacement" {
   catalog = shop_with_new_kit()
-  expect quote(catalog, "P") == "70.00 true"
+  expect quote(catalog, "P", each(none, some(30))) == "70.00 true"
   expect bill(find_set(catalog, car, list("P"), have: list("K2"))) == "0.00 [K2*1]"
 
   :set(set, _) = find_set(catalog, car, list("P")) else panic("not a set")
@@ -854,4 +854,25 @@ test "where parts are now sold in kits, a plan or the reasons for none are the c
   }
 
   expect followed > 100
+}
+
+// Like `quote`, with just the memory that a call has.
+fn quote_in_memory(catalog: Catalog, needs: Str) -> Text {
+  within_days = each(none, some(30))
+  limits = tasks.Limits { memory: 256 << 20 }
+  tasks.isolated(limits: limits, () => quote(catalog, needs, within_days))
+}
+
+test "a filter is found among hundreds of numbers that all list each other" {
+  set_time_limit(120s)
+  catalog = Catalog(shop.filters(each(200, 400)))
+  (needs, expected) =
+    each(("F0", "5.00 true"), ("F199*12", "62.00 true"), ("F199*51", "no_complete_set [F199]"))
+  expect quote_in_memory(catalog, needs) == expected
+}
+
+test "seven bolts are found among thousands of kits that hold them" {
+  set_time_limit(120s)
+  (count, bolt) = each((1500, stocked(2, 80)), (20_000, stocked(7, 3000)))
+  expect quote_in_memory(Catalog(shop.bolt_in_kits(count, bolt)), "B*7") == "41.00 true"
 }

@@ -55,6 +55,27 @@ pub fn look_up(
   sourcing.cheapest_set(Catalog(listing), car, needs, have, edit effort, :any_set, within_days)
 }
 
+// Each of these filters lists all of the others as interchanges. The first five are on the shelf.
+pub fn filters(count: Size) -> Listing {
+  numbers = List<PartNumber>.filled_by(count, index => "F{index}")
+  var listing = Listing {}
+  for index, number in numbers {
+    part = stocked(if index < 5 { 10 } else { 0 }, 500 + 100 * index)
+    listing.parts[number] = Part { ..part, interchanges_with: numbers.filter(other => other != number) }
+  }
+
+  listing
+}
+
+// Each of these kits holds four of the bolt B, and costs a dollar more than the last.
+pub fn bolt_in_kits(count: Size, bolt: Part) -> Listing {
+  var listing = Listing {}
+  listing.parts["B"] = bolt
+  listing.parts["P"] = stocked(0, 0)
+  for index in 0..count { listing.parts["K{index}"] = stocked(1, 2000 + 100 * index, "P B*4") }
+  listing
+}
+
 // Every part is on the shelf loose, under so many overlapping kits that a search runs out of steps.
 pub fn tangled_shop() -> (Listing, PartList) {
   var listing = Listing {}, needs = PartList()
