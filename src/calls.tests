@@ -876,3 +876,50 @@ test "seven bolts are found among thousands of kits that hold them" {
   (count, bolt) = each((1500, stocked(2, 80)), (20_000, stocked(7, 3000)))
   expect quote_in_memory(Catalog(shop.bolt_in_kits(count, bolt)), "B*7") == "41.00 true"
 }
+
+type Knot = all_list_each_other | long_chain | chain_of_kits | many_kits | varied_kits | one_bolt
+
+// A catalog that's far too large to search in full, and a list whose own numbers are on the shelf.
+fn knotted_shop(knot: Knot) -> (Catalog, PartList) {
+  var listing = Listing {}, needs = list("0*7")
+  listing.parts["0"] = stocked(7, 90_000)
+  match knot {
+    :all_list_each_other => {
+      listing = shop.filters(500)
+      for _, edit part in listing.parts { part.stock = stocked(1, 500).stock }
+      needs = list(listing.parts.keys().join(" "))
+    }
+    :long_chain => for index in 1..200_000 {
+      listing.parts["{index - 1}"].replaced_by.push(list("{index}"))
+      listing.parts["{index}"] = stocked(1, 500)
+    }
+    :chain_of_kits => for index in 1..3000 {
+      listing.parts["{index - 1}"].replaced_by.push(list("{index}"))
+      listing.parts["P{index}"] = stocked(0, 0)
+      listing.parts["{index}"] = stocked(1, 500, "P{index}")
+    }
+    :many_kits => for index in 0..300_000 { listing.parts["K{index}"] = stocked(1, 500, "0*4") }
+    :varied_kits => {
+      listing.parts["1"] = stocked(9999, 900)
+      needs["1"] = 9999
+      for index in 1..4000 {
+        listing.parts["K{index}"] = stocked(1, 2000 + 7 * index, "0*4 1*{index}")
+      }
+    }
+    :one_bolt => for index in 1..20_000 {
+      listing.parts["{index}"] = replaced(stocked(1, 100_000), "NEW{index}*2 0*3")
+      listing.parts["NEW{index}"] = stocked(3, 300)
+      needs["{index}"] = 1
+    }
+  }
+
+  (Catalog(listing), needs)
+}
+
+test "in a call's memory, a list that's on the shelf gets a set, whatever it's linked to" {
+  set_time_limit(120s)
+  (catalog, needs) = knotted_shop(each(Knot.all))
+  limits = tasks.Limits { memory: 256 << 20 }
+  expect tasks.isolated(limits: limits, () => find_set(catalog, car, needs, prompt_steps * 2))
+    is :set(_, _)
+}

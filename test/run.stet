@@ -193,7 +193,7 @@ fn check_memory(server: exec.Child, port: net.Port) {
   searches = [0, 2999].map(index => search_for(index, Map.of_pairs([("C{index}", 1)])))
   outcomes = ask(port, searches)
   check_outcome(outcomes["2999"], "5.00")
-  if outcomes["0"] != "stopped" { check_outcome(outcomes["0"], "5.00") }
+  check_outcome(outcomes["0"], "5.00")
 
   _ = Exec.signal(server, :term, false)
   _ = Exec.wait_without_reaping(server)
