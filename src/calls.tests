@@ -323,7 +323,7 @@ test "a number that's been seen to be short isn't lost to a long look at another
   needs["MISSING"] = 1
   catalog = Catalog(listing)
 
-  // Any one of the others alone would take more memory than a call has.
+  // Any one of the others alone is too large to search.
   limits = tasks.Limits { memory: 256 << 20 }
   expect tasks.isolated(
     limits: limits,

@@ -5,6 +5,8 @@ import ./listing { Listing, Part, PartList, PartNumber, RepairVersion, Substitut
 
 part proofs/catalog
 
+pub const cells_per_number = 2  // the memory that a number takes in a set
+
 // For each number, the parts whose entries mention it.
 type Index = Map<PartNumber, List<PartNumber>>
 
@@ -145,14 +147,13 @@ pub fn Catalog.reachable(
     }
 
     effort.look_up(newest.sum(number => 1 + @count_next(number, into_kits)))
-    further = newest.flat_map(number => @next_numbers(number, into_kits))
-    prove every number in newest {
-      every next: PartNumber {
-        if @listing.leads_to(number, next, into_kits) { further.has(next) }
-      }
+    var further = List<PartNumber>()
+    for number in newest {
+      effort.check_room(cells_per_number * found.size + @count_next(number, into_kits))
+      further.append(add_new(edit found, @next_numbers(number, into_kits)))
     }
 
-    newest = add_new(edit found, further)
+    newest = further
   }
 
   found
@@ -173,7 +174,7 @@ fn add_new(edit found: Set<PartNumber>, numbers: [PartNumber]) -> List<PartNumbe
   added
 }
 
-fn Catalog.next_numbers(self, number: PartNumber, into_kits: Bool) -> List<PartNumber> {
+pub fn Catalog.next_numbers(self, number: PartNumber, into_kits: Bool) -> List<PartNumber> {
   claim every next: PartNumber {
     if @listing.leads_to(number, next, into_kits) { result.has(next) }
   }

@@ -9,6 +9,8 @@ import ./effort { Effort, TooComplex }
 import ./simplex { Column, Problem, Relaxation }
 import ./whole { Whole }
 
+const max_finding_numbers = 3_000_000  // about 25 MB
+
 pub data Cover { cost: Whole, uses: List<Size> }
 
 // Rows that share no column with any others. `columns` has their columns' positions in the whole.
@@ -16,7 +18,7 @@ data Group { problem: Problem, columns: List<Size> }
 data RelaxedGroup { group: Group, relaxation: Relaxation }
 
 // What has been found out about groups, by their columns' ids and their rows' needs.
-type Findings = Map<(List<Size>, List<Int>), Finding>
+data Findings { known: Map<(List<Size>, List<Int>), Finding> = Map(), numbers: Int = 0 }
 type Finding = cheapest(Cover) | nothing_under(budget: Whole?)
 
 // Only a cover that costs less than `budget` counts. If `effort` runs low, this returns the best
@@ -24,12 +26,13 @@ type Finding = cheapest(Cover) | nothing_under(budget: Whole?)
 pub fn cheapest(take problem: Problem, edit effort: Effort, budget: Whole? = none) -> Cover?
     fails TooComplex {
   for index, edit column in problem.columns { column.id = index }
-  var findings = Findings()
+  var findings = Findings {}
   cover_groups(try relax_groups(problem, edit effort), budget, edit findings, edit effort)
 }
 
 fn relax_groups(problem: Problem, edit effort: Effort) -> List<RelaxedGroup>? {
   effort.spend(problem.size())
+  effort.hold(problem.cells())
   var relaxed = List<RelaxedGroup>()
   for group in split(problem) {
     relaxed.push(RelaxedGroup { relaxation: try simplex.relax(group.problem, edit effort), group })
@@ -76,7 +79,7 @@ fn cover_group(
   }
 
   key = (problem.columns.map(column => column.id), copy problem.needs)
-  match findings.get(key) {
+  match findings.known.get(key) {
     some(:cheapest(cover)) => return if is_under(budget, cover.cost) { cover } else { none }
     some(:nothing_under(none)) => return none
     some(:nothing_under(some(tried))) if not is_under(budget, tried) => return none
@@ -87,13 +90,23 @@ fn cover_group(
     if is_under(budget, cost) { none } else { column }
   })
 
+  held = effort.cells_held
   found = if too_dear.is_empty() {
     branch(problem, relaxation, budget, edit findings, edit effort)
   } else {
     cover_without(problem, Set.of(too_dear), budget, edit findings, edit effort)
   }
 
-  findings[key] = if found is some(cover) { :cheapest(cover) } else { :nothing_under(budget) }
+  effort.cells_held = held
+  if findings.numbers < max_finding_numbers {
+    findings.numbers += 30 + 2 * problem.columns.size + problem.needs.size
+    findings.known[key] = if found is some(cover) {
+      :cheapest(cover)
+    } else {
+      :nothing_under(budget)
+    }
+  }
+
   found
 }
 
@@ -108,6 +121,7 @@ fn cover_without(
 ) -> Cover? {
   kept =
     List.filled_by(problem.columns.size, index => index).filter(index => not dropped.has(index))
+  effort.hold(problem.cells())
   smaller = Problem { ..problem, columns: kept.map(index => problem.columns[index]) }
   found =
     try cover_groups(try relax_groups(smaller, edit effort), budget, edit findings, edit effort)
@@ -125,17 +139,20 @@ fn branch(
   edit findings: Findings,
   edit effort: Effort,
 ) -> Cover? {
-  chosen = column_to_settle(problem, relaxation, is_hurried: effort.is_low())
+  is_cramped = effort.is_cramped()
+  chosen = column_to_settle(problem, relaxation, is_hurried: effort.is_low() or is_cramped)
   column = problem.columns[chosen]
   rounded_down = Int(relaxation.uses[chosen].count())
 
-  // One more pack is the quickest way to a cover, whose cost then rules out most others.
+  // One more pack is the quickest way to a cover, whose cost then rules out most others. One more
+  // of any column takes the fewest levels, each of which holds a copy of the problem.
   var sweeps = [(rounded_down, -1), (rounded_down + 1, 1)]
-  if column.is_pack { sweeps.reverse() }
+  if column.is_pack or is_cramped { sweeps.reverse() }
 
   // The relaxed cost never falls as the count moves away from the relaxation's. So once it's too
   // high, or there's no solution, nothing further in that direction is worth trying.
   var best: Cover? = none
+  held = effort.cells_held
   for (start, direction) in sweeps {
     var count = start
     while 0 <= count <= column.limit {
@@ -146,13 +163,22 @@ fn branch(
         return best
       }
 
-      groups = relax_groups(settle(copy problem, chosen, count), edit effort) else break
-      least = whole.sum(groups, relaxed => relaxed.relaxation.cost.floor())
-      if not is_under(budget_left, least) { break }
+      effort.cells_held = held
+      {
+        effort.check_room(2 * problem.cells())
+        groups = relax_groups(settle(copy problem, chosen, count), edit effort) else break
+        least = whole.sum(groups, relaxed => relaxed.relaxation.cost.floor())
+        if not is_under(budget_left, least) { break }
 
-      if cover_groups(groups, budget_left, edit findings, edit effort) is some(rest) {
-        uses = rest.uses[..chosen] + [count] + rest.uses[chosen..]
-        best = Cover { cost: rest.cost.plus(spent), uses }
+        if cover_groups(groups, budget_left, edit findings, edit effort) is some(rest) {
+          uses = rest.uses[..chosen] + [count] + rest.uses[chosen..]
+          best = Cover { cost: rest.cost.plus(spent), uses }
+        }
+      } catch TooComplex(too_complex) {
+        // Running out of memory doesn't lose a cover that's been found.
+        if budget_left is none { fail too_complex }
+        effort.was_cut_short = true
+        return best
       }
 
       count += direction

@@ -19,16 +19,12 @@ pub spec fn Item.is_replaced_by(self, listing: Listing, number: PartNumber) -> B
 }
 
 // Those of the `newer` numbers that count as having replaced this item.
-pub fn Item.replacers(self, listing: Listing, take newer: Set<PartNumber>) -> Set<PartNumber> {
-  claim every number in old newer {
+pub fn Item.replacers(self, listing: Listing, newer: Set<PartNumber>) -> Set<PartNumber> {
+  claim every number in newer {
     if @is_replaced_by(listing, number) { result.has(number) }
   }
 
-  if @is_brought {
-    newer.retain(number => not listing.parts[@part].contains.has(number))
-  }
-
-  newer
+  newer.filter(number => not (@is_brought and listing.parts[@part].contains.has(number)))
 }
 
 // `opened` of these are kits that count as their contents, and not as themselves.

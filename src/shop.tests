@@ -61,7 +61,10 @@ pub fn filters(count: Size) -> Listing {
   var listing = Listing {}
   for index, number in numbers {
     part = stocked(if index < 5 { 10 } else { 0 }, 500 + 100 * index)
-    listing.parts[number] = Part { ..part, interchanges_with: numbers.filter(other => other != number) }
+    listing.parts[number] = Part {
+      ..part,
+      interchanges_with: numbers.filter(other => other != number),
+    }
   }
 
   listing
@@ -72,7 +75,10 @@ pub fn bolt_in_kits(count: Size, bolt: Part) -> Listing {
   var listing = Listing {}
   listing.parts["B"] = bolt
   listing.parts["P"] = stocked(0, 0)
-  for index in 0..count { listing.parts["K{index}"] = stocked(1, 2000 + 100 * index, "P B*4") }
+  for index in 0..count {
+    listing.parts["K{index}"] = stocked(1, 2000 + 100 * index, "P B*4")
+  }
+
   listing
 }
 

@@ -7,6 +7,8 @@ import ./effort { Effort, TooComplex }
 import ./whole { Whole, gcd, one, zero }
 
 const steps_per_large_word = 40  // Numbers beyond an i128 take about this much longer.
+const cells_per_equation = 5
+const cells_per_term = 2
 
 // Choose how often to use each column, so that every row gets what it needs at the least cost.
 // Only a problem with orders is searched in the ways that suit packs, since they could change which
@@ -27,6 +29,9 @@ pub data Column {
 pub fn Problem.size(self) -> Int {
   @needs.size + @columns.sum(column => 1 + column.amounts.size)
 }
+
+// The memory that it takes, with its relaxation.
+pub fn Problem.cells(self) -> Int { @size() + 4 * @columns.size }
 
 pub data Fraction { numerator: Whole, denominator: Whole } where denominator.sign() > 0
 
@@ -74,6 +79,7 @@ type Tableau {
 
 // Returns none if even fractions can't meet the needs.
 pub fn relax(problem: Problem, edit effort: Effort) -> Relaxation? fails TooComplex {
+  effort.check_room(problem.cells() + cells_per_equation * problem.needs.size)
   var tableau = Tableau(problem)
   effort.spend(problem.size())
   var is_stalled = false
@@ -157,7 +163,13 @@ fn Tableau.pivot(edit self, row: Size, variable: Size, edit effort: Effort) {
   solved = @equations[row].solved_for(variable)
   @equations[row] = solved
   effort.spend(@equations.size)
-  for edit equation in @equations { equation.substitute(solved, edit effort) }
+  var cells = 0
+  for edit equation in @equations {
+    equation.substitute(solved, edit effort)
+    cells += cells_per_equation + cells_per_term * equation.terms.size
+    effort.check_room(cells)
+  }
+
   @cost.substitute(solved, edit effort)
 }
 
@@ -173,7 +185,8 @@ fn Equation.solved_for(self, variable: Size) -> Equation {
 
 fn Equation.substitute(edit self, solved: Equation, edit effort: Effort) {
   weight = @terms.swap_remove(solved.variable) else return
-  effort.spend(@terms.size + solved.terms.size)
+  most_terms = @terms.size + solved.terms.size
+  effort.spend(most_terms)
 
   @divisor = @divisor.times(solved.divisor)
   @constant = @constant.times(solved.divisor).plus(weight.times(solved.constant))
@@ -182,6 +195,12 @@ fn Equation.substitute(edit self, solved: Equation, edit effort: Effort) {
     edit factor = @terms.get_or_insert(variable, zero)
     factor = factor.plus(weight.times(added))
     if factor == zero { @terms.swap_remove(variable) }
+  }
+
+  // Terms that cancel would otherwise keep memory that isn't counted.
+  if most_terms > 4 * @terms.size + 32 {
+    effort.spend(most_terms)
+    @terms.shrink_to_fit()
   }
 
   var large_words = 0

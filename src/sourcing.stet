@@ -4,7 +4,7 @@
 // column for each item that could be pulled or ordered, or that the customer has, followed by one
 // for each substitution.
 import graph
-import ./catalog { Catalog, newer_ranks_lower }
+import ./catalog { Catalog, cells_per_number, newer_ranks_lower }
 import ./cover { Cover }
 import ./effort { Effort, TooComplex }
 import ./listing { Days, Listing, Money, PartList, PartNumber, Quantity, Substitution }
@@ -14,6 +14,11 @@ import ./simplex { Column, Problem }
 import ./vehicle { Vehicle }
 import ./whole { Whole, one, zero }
 
+// The memory that each takes, apart from the numbers in it.
+const cells_per_row = 4
+const cells_per_offer = 6
+const cells_per_substitution = 3
+
 // One way to get a number. Its column counts packs, and only an order's have several items.
 data Supply { item: Item, max_items: Size, pack: Quantity = 1 }
 
@@ -22,7 +27,7 @@ data Offer {
   is_kit: Bool,
   may_open: Bool,
   pieces: PartList,  // the contents of a kit that may be opened, and otherwise the item itself
-  newer: Set<PartNumber>,  // for a kit that may be opened, the numbers that have replaced it
+  newer: Set<PartNumber>,  // for a kit that may be opened, the wanted numbers that have replaced it
 }
 
 // The columns of each kit that may be opened, each with the size of its pack.
@@ -75,12 +80,10 @@ pub fn cheapest_set(
     }
   }
 
-  starts = find_starts(catalog, vehicle, needs, have, scope, edit effort)
-  followed = catalog.reachable(starts, into_kits: true, edit effort)
-  wanted = Set.of(needs.keys()).union(followed)
+  (wanted, followed) = find_wanted(catalog, vehicle, needs, have, scope, edit effort)
   offers =
     find_offers(catalog, vehicle, needs, have, wanted, followed, within_days, scope, edit effort)
-  substitutions = find_substitutions(catalog, followed)
+  substitutions = find_substitutions(catalog, followed, edit effort)
   (problem, cent_weight) = pose(catalog, needs, wanted.keys(), offers, substitutions, edit effort)
   budget = max_total.map(total => cent_weight.times(:small(total.units + 1)))
   found = try solve(catalog, needs, problem, offers, substitutions, budget, scope, edit effort)
@@ -119,6 +122,8 @@ fn solve(
     return own_first.cheapest(problem, own, edit effort, budget, breaks_tie)
   }
 
+  effort.hold(problem.cells())
+  held = effort.cells_held
   found = try own_first.cheapest(problem, own, edit effort, budget, breaks_tie)
   set = set_from(found.uses, offers, substitutions)
   if not set.uses_own_kit() { return found }
@@ -131,6 +136,7 @@ fn solve(
       break
     }
 
+    effort.cells_held = held
     var narrower = copy problem
     _ = add_row(edit narrower, need, amounts)
 
@@ -183,17 +189,17 @@ pub fn split_list(
   scope: Scope,
   within_days: Days,
 ) -> List<Portion> fails TooComplex {
-  starts = find_starts(catalog, vehicle, needs, have, scope, edit effort)
-  followed = catalog.reachable(starts, into_kits: true, edit effort)
-  wanted = Set.of(needs.keys()).union(followed)
+  (wanted, followed) = find_wanted(catalog, vehicle, needs, have, scope, edit effort)
   opens_kits = scope is :any_set
   var nodes = Map<PartNumber, Size>(), ties = graph.UnionFind(), items = List<Item>()
   for node, number in find_candidates(catalog, wanted, have, opens_kits, edit effort).keys() {
     nodes[number] = node
   }
 
-  for Substitution { part, by, .. } in find_substitutions(catalog, followed) {
-    for number, _ in by { _ = ties.union(nodes[part], nodes[number]) }
+  for number in followed {
+    for next in catalog.next_numbers(number, into_kits: true) {
+      _ = ties.union(nodes[number], nodes[next])
+    }
   }
 
   for number, node in nodes {
@@ -219,6 +225,23 @@ pub fn split_list(
   portions.values()
 }
 
+// Begins a search, which holds nothing from the one before. Returns the numbers that the needs lead
+// to, and those of them whose substitutions are followed.
+fn find_wanted(
+  catalog: Catalog,
+  vehicle: Vehicle,
+  needs: PartList,
+  have: PartList,
+  scope: Scope,
+  edit effort: Effort,
+) -> (Set<PartNumber>, Set<PartNumber>) {
+  effort.cells_held = 0
+  starts = find_starts(catalog, vehicle, needs, have, scope, edit effort)
+  followed = catalog.reachable(starts, into_kits: true, edit effort)
+  effort.hold(cells_per_number * (needs.size + followed.size))
+  (Set.of(needs.keys()).union(followed), followed)
+}
+
 // The needs whose substitutions are followed.
 fn find_starts(
   catalog: Catalog,
@@ -228,10 +251,6 @@ fn find_starts(
   scope: Scope,
   edit effort: Effort,
 ) -> List<PartNumber> {
-  claim if succeeds {
-    every number in result { needs.has(number) }
-  }
-
   :toward_have(days) =
     scope else return needs_to_follow(catalog.listing, vehicle, needs, have, scope)
   reached = catalog.reachable(needs.keys(), into_kits: true, edit effort)
@@ -315,6 +334,7 @@ fn find_candidates(
     for number in wanted {
       kits = catalog.kits_with(number)
       effort.look_up(kits.size)
+      effort.check_room(cells_per_number * (candidates.size + kits.size))
       for kit in kits {
         if opens_kits or have.has(kit) { candidates.add(kit) }
       }
@@ -374,13 +394,14 @@ fn find_offers(
     // The customer's kit comes first, and if that has to stay shut, then so do the shop's.
     var may_open = is_openable
     for supply in take found {
-      newer = supply.item.replacers(catalog.listing, all_newer)
+      newer = supply.item.replacers(catalog.listing, all_newer).intersection(wanted)
       if needs.all((need, _) => newer.has(need)) { break }
       may_open = may_open
         and (opens_kits or supply.item.is_brought)
         and needs_may_open(catalog, needs, supply.item, newer, edit effort)
       if not may_open and not wanted.has(number) { continue }
       pieces: PartList = if may_open { part.contains } else { Map.of_pairs([(number, 1)]) }
+      effort.hold(cells_per_offer + cells_per_number * (pieces.size + newer.size))
       offers.push(Offer { supply, is_kit: part.is_kit(), may_open, pieces, newer })
     }
   }
@@ -411,14 +432,26 @@ fn needs_may_open(
 
 // Each substitution comes before those for the parts that it leads to, apart from interchanges and
 // steps to a part's own kit.
-fn find_substitutions(catalog: Catalog, wanted: Set<PartNumber>) -> List<Substitution> {
-  claim every substitution in result {
-    wanted.has(substitution.part) and catalog.listing.allows(substitution)
+fn find_substitutions(
+  catalog: Catalog,
+  wanted: Set<PartNumber>,
+  edit effort: Effort,
+) -> List<Substitution> {
+  claim if succeeds {
+    every substitution in result {
+      wanted.has(substitution.part) and catalog.listing.allows(substitution)
+    }
   }
 
   var found = List<Substitution>()
   for number in wanted.keys().sorted_by(number => -catalog.ranks[number]) {
-    found.append(catalog.substitutions(number))
+    substitutions = catalog.substitutions(number)
+    effort.hold(
+      substitutions.sum(
+        substitution => cells_per_substitution + cells_per_number * substitution.by.size
+      )
+    )
+    found.append(substitutions)
   }
 
   found
@@ -433,6 +466,8 @@ fn pose(
   substitutions: [Substitution],
   edit effort: Effort,
 ) -> (Problem, Whole) {
+  // The columns take less than what they stand for.
+  effort.check_room(effort.cells_held / 2)
   var rows = Map<PartNumber, Size>(), columns = List<Column>()
   for row, number in wanted { rows[number] = row }
   most = most_needed(catalog, needs, offers, substitutions, edit effort)
@@ -471,8 +506,9 @@ fn pose(
 
   kit_columns = columns_of_kits(offers)
   favor_whole_kits(edit problem, offers, substitutions, kit_columns)
-  keep_one_way(edit problem, offers, substitutions, kit_columns)
+  keep_one_way(edit problem, offers, substitutions, kit_columns, edit effort)
   lead_past_own_kits(edit problem, offers.size, substitutions)
+  effort.hold(problem.cells())
   (problem, cent_weight)
 }
 
@@ -595,6 +631,7 @@ fn keep_one_way(
   offers: [Offer],
   substitutions: [Substitution],
   kit_columns: KitColumns,
+  edit effort: Effort,
 ) {
   var making_up = Map<PartNumber, List<Size>>(), swapping_in = Map<PartNumber, List<Size>>()
   for index, Substitution { part, reason, by } in substitutions {
@@ -608,6 +645,7 @@ fn keep_one_way(
     shop_rivals = find_rivals(offers[packs[packs.size - 1].0], making_up, swapping_in)
     for (choosers, barred) in [(packs[..], rivals), (packs[1..], shop_rivals.difference(rivals))] {
       if barred.is_empty() { continue }
+      effort.check_room(cells_per_row * (problem.needs.size + barred.size))
 
       is_opened = problem.columns.size
       problem.columns.push(Column { cost: zero, limit: 1, amounts: Map(), is_choice: true })
