@@ -66,7 +66,7 @@ It's one JSON file of `vehicles`, `repairs` and `parts`, as in [sample/catalog.j
 A part that's now sold in a kit is found by opening that kit, and it also leads on to whatever replaces the kit or interchanges with it, however many steps away. All that stands for the kit then counts for that one part, and for no other line. So if P's kit is replaced by K2, which holds P2 and G, then a list of P and G gets a K2 and another G. The step from the part to its kit is shown as `replaced`.
 
 ## How sure it is
-The proofs say what's true of an answer once there is one. That a set or plan is found, and that it's the cheapest or the soonest, is only tested. A call can still fail as `stopped` with its parts on the shelf, as it does among 200 numbers that all list each other as interchanges ([REVIEWS.md](REVIEWS.md)).
+The proofs say what's true of an answer once there is one. That a set or plan is found, and that it's the cheapest or the soonest, is only tested.
 
 Each proof covers one step of a batch. The code that joins the steps (`Batch.run` and src/talk.stet) is only tested. So is reading the catalog's file, and the values that a call writes out, such as a build date or a quantity.
 
@@ -102,10 +102,12 @@ That last check covers only the number on the box. That a brought part also coun
 - Against a "clerk", a slow model that tries everything, in small random shops: that a set is found whenever there is one, that it's the cheapest, how ties are broken, that an old kit is opened wherever it may be, which numbers `no_complete_set` blames, and which catalogs are circular.
 - Against that clerk, with searches starved of steps: that the fallback opens none of the shop's kits and finds a set whenever there's such a one, and that `is_cheapest` and `no_complete_set` are never wrong.
 - Against that clerk, trying every day: that a plan is found whenever there is one, that it's the best, how its ties are broken, and whom `no_plan` blames and why. With too few steps, that `is_best`, `no_plan` and its reasons are never wrong, and that a list whose own numbers can be had gets a plan.
+- Against that clerk, where groups list a great many interchanges: the best set.
 - Against that clerk, where parts are now sold in kits: the best plan, or whom `no_plan` blames and why.
 - Against that clerk, with `have`: the best set and plan, their ties, who's blamed and why, and a fallback's price and day. That a search which settles for its best so far sells nothing that the customer's unused items or their kits' contents would make needless. On longer lists, that `have` doesn't make the best plan dearer. It can make one dearer whose `is_best` is false.
 - That a plan without `within_days` gets the set that `find_set` would, if there is one, and that planning a list's unrelated lines separately doesn't change the price or day.
 - That random ten-line lists get a sure answer, for a set or a plan, in a tenth of a search's steps, and that a long list whose own numbers are all stocked gets a set, in catalogs of 8 shapes.
+- That a search keeps within a call's memory, and still finds a list that's on the shelf, in six kinds of catalog that are too large to search. Its count of memory is an estimate.
 - That the size of the numbers doesn't change the solver's answer, on random problems, and that a search's steps limit its time and an unstocked number is still named, on large catalogs of 16 shapes.
 - On random batches, in varied orders: that calls with several references fail together just as they should.
 - By examples: what a search says when it runs short of steps; reading a VIN, a repair's name, `within_days`, or a vehicle or list that's written out; that `used` is there just when there's a `have`; what the last fallbacks make of `have`; the other reasons to refuse a catalog; reloading, also in mid-batch; hang-ups; shutdowns; a call that takes too much memory; and `full`.

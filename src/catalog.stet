@@ -109,7 +109,7 @@ pub fn Catalog.substitutions(self, number: PartNumber) -> List<Substitution> {
     found.push(Substitution { part: number, reason: :kit_contents, by: part.contains })
   }
 
-  for other in part.interchanges_with + mentions(@interchanges, number) {
+  for other in @interchanges_of(number) {
     found.push(Substitution { part: number, reason: :interchange, by: Map.of_pairs([(other, 1)]) })
   }
 
@@ -188,7 +188,7 @@ pub fn Catalog.next_numbers(self, number: PartNumber, into_kits: Bool) -> List<P
   }
 
   if into_kits { numbers.append(part.contains.keys()) }
-  numbers + part.interchanges_with + mentions(@interchanges, number)
+  numbers + @interchanges_of(number)
 }
 
 // A bound on the size of `next_numbers`, so that a search that can't afford them doesn't collect
@@ -197,8 +197,16 @@ fn Catalog.count_next(self, number: PartNumber, into_kits: Bool) -> Int {
   part = @listing.parts[number]
   part.replaced_by.sum(list => list.size)
     + (if into_kits { part.contains.size } else { 0 })
-    + part.interchanges_with.size
-    + mentions(@interchanges, number).size
+    + @count_interchanges(number)
+}
+
+// A number is here twice if each of the two lists the other.
+pub fn Catalog.interchanges_of(self, number: PartNumber) -> List<PartNumber> {
+  @listing.parts[number].interchanges_with + mentions(@interchanges, number)
+}
+
+pub fn Catalog.count_interchanges(self, number: PartNumber) -> Int {
+  @listing.parts[number].interchanges_with.size + mentions(@interchanges, number).size
 }
 
 // The numbers that have replaced `number` one way, directly or through others.

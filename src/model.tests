@@ -379,7 +379,8 @@ data ShopKind {
   kit_price: Int,
   has_old_kits: Bool = false,  // Each kit is also replaced by a lower number.
   has_orders: Bool = false,
-  has_own_kits: Bool = false,  // Many parts are now sold in a kit, and kits replace each other.
+  has_interchanges: Bool = false,  // Many loose parts interchange, and few are replaced.
+  has_own_kits: Bool = false,      // Many parts are now sold in a kit, and kits replace each other.
 }
 
 pub fn random_list(edit rng: random.Rng, numbers: Int, max_size: Int) -> PartList {
@@ -430,6 +431,12 @@ fn random_clerk(edit rng: random.Rng, kind: ShopKind) -> Clerk {
   var listing = Listing {}, misfits = Set<PartNumber>()
   for index in 0..kind.part_count {
     var part = random_part(edit rng, kind, is_kit: index >= kind.loose_count)
+    if kind.has_interchanges and not part.is_kit() {
+      part.replaced_by.truncate(rng.below(3) / 2)
+      part.interchanges_with = ["{rng.below(kind.loose_count)}"]
+      if rng.below(2) == 0 { part.stock = none }
+    }
+
     if kind.has_old_kits and part.is_kit() { part = shop.replaced(part, "{rng.below(index)}") }
     if rng.below(8) == 0 {
       part = if rng.below(2) == 0 { for_another_engine(part) } else { for_later_builds(part) }
@@ -591,4 +598,60 @@ test "where parts can be ordered, a search finds a set as good as the clerk's be
   }
 
   expect orders > 400
+}
+
+// Each group of interchanges is made a large one, with numbers that lead nowhere else.
+fn with_large_groups(take listing: Listing) -> Listing {
+  for number in listing.parts.keys() {
+    if listing.parts[number].interchanges_with.is_empty() { continue }
+    twins = List<PartNumber>.filled_by(24, index => "{number}-{index}")
+    for twin in twins {
+      listing.parts[twin] = Part { name: "twin", interchanges_with: twins }
+    }
+
+    listing.parts[number].interchanges_with.push(twins[0])
+  }
+
+  listing
+}
+
+test "where a group lists a great many interchanges, a search still finds the clerk's best" {
+  set_time_limit(120s)
+  var rng = random.new(21), swapped = 0
+  for _ in 0..4000 {
+    kind = ShopKind {
+      loose_count: 5,
+      part_count: 7,
+      loose_price: 3,
+      kit_price: 3,
+      has_old_kits: true,
+      has_interchanges: true,
+    }
+
+    var clerk = random_clerk(edit rng, kind)
+    needs = random_list(edit rng, kind.part_count, 2)
+    _ = Catalog(clerk.listing) catch :circular(_) { continue }
+    found = shop.look_up(with_large_groups(clerk.listing), needs)
+    expect found.map(set => score_of(clerk.listing, set)) == clerk.best_score(needs)
+    if found is some(set) and set.swaps.any(swap => swap.substitution.reason is :interchange) {
+      swapped += 1
+    }
+  }
+
+  expect swapped > 200
+}
+
+test "in such a group, a search goes around a part that would keep an old kit shut" {
+  var listing = Listing {}
+  for (number, others) in [("A", "NEW B"), ("B", "C"), ("C", "D"), ("NEW", "D"), ("D", "")] {
+    interchanges_with = shop.list(others).keys()
+    listing.parts[number] = Part {
+      ..stocked(if number == "D" { 1 } else { 0 }, 100),
+      interchanges_with,
+    }
+  }
+
+  listing.parts["G"] = stocked(0, 0)
+  listing.parts["OLD"] = shop.replaced(stocked(1, 100, "NEW G"), "NEW")
+  expect shop.look_up(with_large_groups(listing), shop.list("A G"))?.swaps.size == 3
 }

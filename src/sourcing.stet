@@ -7,6 +7,7 @@ import graph
 import ./catalog { Catalog, cells_per_number, newer_ranks_lower }
 import ./cover { Cover }
 import ./effort { Effort, TooComplex }
+import ./interchanges { Shortcuts, Stops }
 import ./listing { Days, Listing, Money, PartList, PartNumber, Quantity, Substitution }
 import ./own_first
 import ./part_set { Item, PartSet, Pick, Swap, WayBack }
@@ -83,7 +84,8 @@ pub fn cheapest_set(
   (wanted, followed) = find_wanted(catalog, vehicle, needs, have, scope, edit effort)
   offers =
     find_offers(catalog, vehicle, needs, have, wanted, followed, within_days, scope, edit effort)
-  substitutions = find_substitutions(catalog, followed, edit effort)
+  shortcuts = find_shortcuts(catalog, needs, followed, offers, edit effort)
+  substitutions = find_substitutions(catalog, followed, shortcuts, edit effort)
   (problem, cent_weight) = pose(catalog, needs, wanted.keys(), offers, substitutions, edit effort)
   budget = max_total.map(total => cent_weight.times(:small(total.units + 1)))
   found = try solve(catalog, needs, problem, offers, substitutions, budget, scope, edit effort)
@@ -430,11 +432,39 @@ fn needs_may_open(
   contents.any((inner, _) => reached.has(inner))
 }
 
+fn find_shortcuts(
+  catalog: Catalog,
+  needs: PartList,
+  followed: Set<PartNumber>,
+  offers: [Offer],
+  edit effort: Effort,
+) -> Shortcuts {
+  groups = interchanges.large_groups(catalog, followed)
+  if groups.is_empty() { return Shortcuts() }
+
+  var stops = Stops { called_for: Set.of(needs.keys()) }
+  for number in followed {
+    part = catalog.listing.parts[number]
+    for list in part.replaced_by + [part.contains] {
+      stops.called_for.extend(list.keys())
+      if not list.is_empty() { stops.could_be_met.add(number) }
+    }
+  }
+
+  for Offer { pieces, newer, .. } in offers {
+    stops.could_be_met.extend(pieces.keys())
+    stops.may_be_barred.extend(pieces.keys().filter(number => newer.has(number)))
+  }
+
+  interchanges.find_shortcuts(catalog, groups, stops, edit effort)
+}
+
 // Each substitution comes before those for the parts that it leads to, apart from interchanges and
 // steps to a part's own kit.
 fn find_substitutions(
   catalog: Catalog,
   wanted: Set<PartNumber>,
+  take shortcuts: Shortcuts,
   edit effort: Effort,
 ) -> List<Substitution> {
   claim if succeeds {
@@ -445,7 +475,14 @@ fn find_substitutions(
 
   var found = List<Substitution>()
   for number in wanted.keys().sorted_by(number => -catalog.ranks[number]) {
-    substitutions = catalog.substitutions(number)
+    var substitutions = catalog.substitutions(number)
+    if edit shortcuts.get(number) is some(others) {
+      // Each is crossed off as it's kept, since it may be listed both ways.
+      substitutions.retain(
+        swap => swap.reason is not :interchange or others.swap_remove(swap.by.key_at(0))
+      )
+    }
+
     effort.hold(
       substitutions.sum(
         substitution => cells_per_substitution + cells_per_number * substitution.by.size
