@@ -923,3 +923,37 @@ test "in a call's memory, a list that's on the shelf gets a set, whatever it's l
   expect tasks.isolated(limits: limits, () => find_set(catalog, car, needs, prompt_steps * 2))
     is :set(_, _)
 }
+
+test "a hard line of plugs doesn't have the customer pay for a part that's in their kit" {
+  set_time_limit(120s)
+  catalog = shop.catalog(
+    shop.plugs() + [
+      ("OLD", replaced(stocked(0, 0, "A G"), "NEW")),
+      ("NEW", stocked(0, 0, "A B")),
+      ("A", stocked(5, 6000)),
+      ("B", stocked(0, 0)),
+      ("G", stocked(0, 0)),
+    ]
+  )
+  needs =
+    list(each("S*61 OLD A", "S*61 A OLD", "OLD S*61 A", "A S*61 OLD", "OLD A S*61", "A OLD S*61"))
+  have = list("OLD*2")
+  expect bill(find_set(catalog, car, needs, prompt_steps / 4, have: have)) == "310.00 [OLD*2]"
+  expect bill(plan_order(catalog, car, needs, each(none, some(30)), prompt_steps / 4, have: have))
+    == "310.00 [OLD*2]"
+}
+
+test "a hard line of clips doesn't have the customer order a pack and pull a kit too" {
+  set_time_limit(120s)
+  catalog = shop.catalog(
+    shop.clips() + [
+      ("B", shop.orderable(stocked(0, 0), 800, days: 2, pack: 10)),
+      ("K", stocked(2, 3400, "B*4")),
+    ]
+  )
+  needs = list(each("C0*1234 B*5", "B*5 C0*1234"))
+  :plan(plan, _) =
+    plan_order(catalog, car, needs, each(none, some(7)), prompt_steps) else panic("not a plan")
+  expect plan.total() == 688.00 and plan.ordered().sum(pick => pick.quantity) == 1240
+  expect plan.pulled().map(pick => "{pick.item.part}*{pick.quantity}") == ["K*2"]
+}

@@ -82,6 +82,27 @@ pub fn bolt_in_kits(count: Size, bolt: Part) -> Listing {
   listing
 }
 
+// Twenty brands of the plug S cost the same, in boxes of mixed sizes. No search for 61 can be sure.
+pub fn plugs() -> List<(PartNumber, Part)> {
+  var parts: List<(PartNumber, Part)> = [("S", stocked(0, 0))]
+  for index in 0..20 {
+    count = 4 + 2 * (index % 3)
+    parts.push(("S{index}", Part { ..stocked(0, 0), interchanges_with: ["S"] }))
+    parts.push(("X{index}", stocked(9, 500 * count, "S{index}*{count}")))
+  }
+
+  parts
+}
+
+// The same goes for 1,234 of the clip C0, whose brands are ordered in packs of mixed sizes.
+pub fn clips() -> List<(PartNumber, Part)> {
+  List<(PartNumber, Part)>.filled_by(8, index => {
+    var clip = orderable(stocked(0, 0), 50, days: 3, pack: [10, 20, 50, 100, 250][index % 5])
+    if index > 0 { clip.interchanges_with.push("C0") }
+    ("C{index}", clip)
+  })
+}
+
 // Every part is on the shelf loose, under so many overlapping kits that a search runs out of steps.
 pub fn tangled_shop() -> (Listing, PartList) {
   var listing = Listing {}, needs = PartList()
