@@ -957,3 +957,77 @@ test "a hard line of clips doesn't have the customer order a pack and pull a kit
   expect plan.total() == 688.00 and plan.ordered().sum(pick => pick.quantity) == 1240
   expect plan.pulled().map(pick => "{pick.item.part}*{pick.quantity}") == ["K*2"]
 }
+
+// Parts and a list for them, on which a search settles, or else falls back.
+fn hard_job(kind: Int) -> (List<(PartNumber, Part)>, PartList) {
+  if kind == 0 { return (shop.plugs(), list("S*61")) }
+  if kind == 1 { return (shop.clips(), list("C0*1234")) }
+  (listing, needs) = shop.tangled_shop()
+  (listing.parts.map((number, part) => (number, part)), needs)
+}
+
+test "wherever they're listed among hard lines, easy lines cost what the clerk charges for them" {
+  set_time_limit(120s)
+  var rng = random.new(22), compared = 0
+  for _ in 0..700 {
+    var (clerk, easy) = model.random_visit(edit rng)
+    _ = Catalog(clerk.listing) catch :circular(_) { continue }
+    kind = rng.below(3)
+    (parts, hard) = hard_job(kind)
+    days: Days = if kind == 1 { 3 + rng.below(3) } else { rng.below(2) * rng.below(6) }
+    best = clerk.best_score(easy, within_days: days) else continue
+
+    catalog = shop.catalog(parts + clerk.listing.parts.map((number, part) => (number, part)))
+    var lines = hard.entry_list() + easy.entry_list()
+    rng.shuffle(edit lines)
+    needs = Map.of(lines, line => (line.key, line.value))
+    found = if days == 0 {
+      find_set(catalog, car, needs, 300_000, have: clerk.have)
+    } else {
+      plan_order(catalog, car, needs, days, 300_000, have: clerk.have)
+    }
+
+    :set(set, false) | :plan(set, false) = found else panic("the hard lines were easy")
+    picks = set.picks.filter(pick => clerk.listing.parts.has(pick.item.part))
+    expect PartSet { picks, swaps: [] }.total().units == best.cents
+    compared += 1
+  }
+
+  expect compared > 100
+}
+
+test "however few the steps, nothing that's sold could simply be put back" {
+  set_time_limit(120s)
+  var rng = random.new(23), unsure = 0
+  for _ in 0..20_000 {
+    var (clerk, needs) = match rng.below(3) {
+      0 => model.random_job(edit rng)
+      1 => model.random_visit(edit rng)
+      else => model.random_kit_job(edit rng)
+    }
+
+    catalog = Catalog(clerk.listing) catch :circular(_) { continue }
+    (max_steps, spare_steps) = (rng.below(3000), rng.below(1000))
+    found = (if rng.below(4) == 0 {
+      find_set(catalog, car, needs, max_steps, spare_steps, clerk.have)
+    } else {
+      plan_order(
+        catalog,
+        car,
+        needs,
+        model.random_wait(edit rng),
+        max_steps,
+        spare_steps,
+        clerk.have,
+      )
+    }) catch _ {
+      continue
+    }
+
+    :set(set, is_sure) | :plan(set, is_sure) = found else panic("not a set or a plan")
+    expect not clerk.could_put_back(needs, set)
+    if not is_sure { unsure += 1 }
+  }
+
+  expect unsure > 1000
+}

@@ -3,7 +3,7 @@ import random
 import ./calls { Answers }
 import ./catalog { Catalog }
 import ./listing { Days, Listing, Part, PartList, PartNumber }
-import ./part_set { Item, PartSet, Pick }
+import ./part_set { Item, PartSet, Pick, Swap }
 import ./planning { Obstacle }
 import ./shop { for_another_engine, for_later_builds, stocked }
 
@@ -331,25 +331,41 @@ pub fn Clerk.obstacles(
   found
 }
 
-// Whether an item or a pack that costs something could go back, if the customer's unused items took
-// its place, or the contents of their kits did. An old kit may have to stay shut.
-pub fn Clerk.could_put_back(self, needs: PartList, set: PartSet) -> Bool {
-  var with_all = copy set
-  for number, brought in @have {
-    if not @listing.fits(number, shop.car) { continue }
-    quantity = brought - (set.used().get(number) else 0)
-    may_open = @listing.parts[number].is_kit() and @newer[number].is_empty()
+// Whether an item or a pack that costs something could go back, with the same substitutions. The
+// customer's unused items may take its place, and so may the contents of any kit that's left over.
+pub fn Clerk.could_put_back(edit self, needs: PartList, set: PartSet) -> Bool {
+  var picks = set.sold()
+  for number, quantity in @have {
     item = Item { part: number, price: 0, is_brought: true }
-    with_all.picks.push(Pick { item, quantity, opened: if may_open { quantity } else { 0 } })
+    if @listing.fits(number, shop.car) { picks.push(Pick { item, quantity, opened: 0 }) }
   }
 
-  for index, pick in set.picks {
-    if pick.item.price == 0 { continue }
-    terms = if pick.item.days > 0 { @listing.parts[pick.item.part].order } else { none }
-    quantity = pick.quantity - (terms?.pack else 1)
-    var fewer = copy with_all
-    fewer.picks[index] = Pick { ..pick, quantity, opened: min(pick.opened, quantity) }
-    if fewer.is_complete(@listing, needs) { return true }
+  @asked_for = needs.keys()
+  var counter = Counter { looked_for: needs.keys() }
+  for Swap { substitution, .. } in set.swaps {
+    counter.looked_for.append(substitution.by.keys())
+    if substitution.reason is :kit_contents | :own_kit { counter.made_up.push(substitution.part) }
+  }
+
+  for index, Pick { item, quantity, .. } in picks {
+    if item.price == 0 { continue }
+    terms = if item.days > 0 { @listing.parts[item.part].order } else { none }
+    var fewer = PartSet { picks, swaps: set.swaps }
+    fewer.picks[index] = Pick { item, quantity: quantity - (terms?.pack else 1), opened: 0 }
+    if @could_cover(needs, fewer, counter) { return true }
+  }
+
+  false
+}
+
+// Tries every way of opening the picks from this one on.
+fn Clerk.could_cover(self, needs: PartList, take set: PartSet, counter: Counter, at: Size = 0) -> Bool {
+  Pick { item, quantity, .. } = copy (set.picks.get(at) else return set.is_complete(@listing, needs))
+  opening = if item.is_brought { Counter { ..counter, opened_own: [item.part] } } else { Counter { ..counter, opened: [item.part] } }
+  may_open = @listing.parts[item.part].is_kit() and not @could_be_misread(opening)
+  for opened in 0..=(if may_open { quantity } else { 0 }) {
+    set.picks[at] = Pick { item, quantity, opened }
+    if @could_cover(needs, copy set, counter, at + 1) { return true }
   }
 
   false
