@@ -7,7 +7,8 @@ import ./effort { Effort, TooComplex }
 import ./listing { Days, PartList, PartNumber, Quantity, max_days }
 import ./part_set { PartSet }
 import ./planning { Obstacle }
-import ./sourcing { Scope }
+import ./search
+import ./sourcing
 import ./vehicle { Vehicle }
 
 const max_search_steps = 100_000_000  // a few seconds
@@ -217,12 +218,12 @@ pub fn answer(catalog: Catalog, request: Request, answers: Answers) -> Answer fa
   }
 }
 
-fn run_search(search: pure fn() -> Answer fails Failure) -> Answer {
+fn run_search(work: pure fn() -> Answer fails Failure) -> Answer {
   if listener.is_stopping() {
     fail Failure { code: :busy, message: "the server is shutting down, so try again" }
   }
 
-  tasks.limit_waits(search_timeout, () => cores.compute(search))
+  tasks.limit_waits(search_timeout, () => cores.compute(work))
     else fail Failure { code: :busy, message: "too many searches are waiting, so try again" }
 }
 
@@ -337,54 +338,23 @@ fn find_set(
   have: PartList = Map(),
 ) -> Answer {
   check_known(catalog, needs, have)
-  var effort = Effort { steps_left: max_steps, reserve: max_steps / 2 }
-  found = sourcing.cheapest_set(catalog, vehicle, needs, have, edit effort) catch TooComplex(_) {
-    return :set(fall_back(catalog, vehicle, needs, have, spare_steps), is_cheapest: false)
+  var effort = Effort { steps_left: max_steps }
+  found = search.best(
+    catalog,
+    vehicle,
+    needs,
+    have,
+    0,
+    edit effort,
+    spare_steps,
+  ) catch TooComplex(_) {
+    // A number that's short by itself still shows that there's no set.
+    failure = shortage(catalog, vehicle, needs, have, unused_steps: 0, spare_steps)
+    fail if failure.parts.is_empty() { too_complex } else { failure }
   }
 
   set = found else fail shortage(catalog, vehicle, needs, have, effort.steps_left, spare_steps)
   :set(set, is_cheapest: not effort.was_cut_short)
-}
-
-// For a search that ran out of steps. That no narrower search finds a set doesn't show that there's
-// none, but a number that's short by itself does.
-fn fall_back(
-  catalog: Catalog,
-  vehicle: Vehicle,
-  needs: PartList,
-  have: PartList,
-  spare_steps: Int,
-) -> PartSet {
-  for scope in fallback_scopes(have, days: 0) {
-    var effort = Effort { steps_left: spare_steps, reserve: spare_steps / 2 }
-    found = sourcing.cheapest_set(
-      catalog,
-      vehicle,
-      needs,
-      have,
-      edit effort,
-      scope,
-    ) catch TooComplex(_) {
-      continue
-    }
-
-    return found else break
-  }
-
-  failure = shortage(catalog, vehicle, needs, have, unused_steps: 0, spare_steps)
-  if not failure.parts.is_empty() { fail failure }
-  fail too_complex
-}
-
-// A plan tries a set's fallbacks first, so that it finds whatever `find_set` would.
-fn fallback_scopes(have: PartList, days: Days) -> List<Scope> {
-  var scopes: List<Scope> = [:kits_shut]
-  for day in [0, days] {
-    if not have.is_empty() { scopes.push_unique(:toward_have(day)) }
-    scopes.push_unique(:as_listed(day))
-  }
-
-  scopes
 }
 
 // Says which needs couldn't be met even one at a time, by the shelf and all of `have`.
@@ -452,48 +422,24 @@ fn plan_order(
   have: PartList = Map(),
 ) -> Answer {
   check_known(catalog, needs, have)
-  var effort = Effort { steps_left: max_steps, reserve: max_steps / 2 }
-  plan = planning.best_plan(
+  var effort = Effort { steps_left: max_steps }
+  days = within_days else max_days
+  plan = search.best(
     catalog,
     vehicle,
     needs,
     have,
     within_days,
     edit effort,
+    spare_steps,
   ) catch TooComplex(_) {
-    fallback = fall_back_on_plan(catalog, vehicle, needs, have, within_days, spare_steps)
-    return :plan(fallback, is_best: false)
+    verdicts = find_verdicts(catalog, vehicle, needs, have, days, unused_steps: 0, spare_steps)
+    fail if verdicts.is_any_short { no_plan(needs, verdicts) } else { too_complex }
   }
 
   if plan is some(best) { return :plan(best, is_best: not effort.was_cut_short) }
-  days = within_days else max_days
   verdicts = find_verdicts(catalog, vehicle, needs, have, days, effort.steps_left, spare_steps)
   fail no_plan(needs, verdicts)
-}
-
-// Like `fall_back`, but its last resort is to take the numbers that can be ordered as listed too.
-fn fall_back_on_plan(
-  catalog: Catalog,
-  vehicle: Vehicle,
-  needs: PartList,
-  have: PartList,
-  within_days: Days?,
-  spare_steps: Int,
-) -> PartSet {
-  days = within_days else max_days
-  for scope in fallback_scopes(have, days) {
-    // With nothing to follow, each line takes a few steps, and no list may be too long for that.
-    is_plain = sourcing.needs_to_follow(catalog.listing, vehicle, needs, have, scope).is_empty()
-    steps_left = if is_plain { Int.max_value() } else { spare_steps }
-    var effort = Effort { steps_left, reserve: spare_steps / 2 }
-    {
-      return planning.best_plan(catalog, vehicle, needs, have, within_days, edit effort, scope)
-        else break
-    } catch TooComplex(_) {}
-  }
-
-  verdicts = find_verdicts(catalog, vehicle, needs, have, days, unused_steps: 0, spare_steps)
-  fail if verdicts.is_any_short { no_plan(needs, verdicts) } else { too_complex }
 }
 
 // What's known of a list's numbers, each taken alone.

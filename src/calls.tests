@@ -1,11 +1,13 @@
 import random
 import ./listing { Listing, Part }
 import ./model
+import ./sourcing { Scope }
 import ./shop { car, list, replaced, stocked }
 
-test "with fewer steps a search settles for a dearer set and says so, and then gives up" {
+test "with fewer steps a search settles for a dearer set and says so, and then takes the list as it is or gives up" {
   var listing = Listing {}
-  listing.parts["PLUG"] = stocked(9, 300)
+  (on_hand, last_resort) = each((6, "too_complex"), (7, "21.00 false"))
+  listing.parts["PLUG"] = stocked(on_hand, 300)
   listing.parts["PACK"] = stocked(9, 800, "PLUG*4")
   plugs = Catalog(listing)
 
@@ -21,7 +23,7 @@ test "with fewer steps a search settles for a dearer set and says so, and then g
   }
 
   outcomes.dedup()
-  expect outcomes == ["16.00 true", "17.00 false", "too_complex"]
+  expect outcomes == ["16.00 true", "17.00 false", last_resort]
 }
 
 test "a search that has no steps left to find every shortage says that there may be others" {
@@ -29,9 +31,11 @@ test "a search that has no steps left to find every shortage says that there may
   for number in ["A", "B", "C"] { listing.parts[number] = stocked(1, 100) }
   catalog = Catalog(listing)
 
+  // The longer list is split, which leaves it enough steps to blame its first line.
+  (needs, all, first) = each(("A*2 B C*2", "A C", "A"), ("A*2", "A", ""))
   var outcomes = List<Text>()
   for max_steps in reverse 0..400 {
-    _ = find_set(catalog, car, list("A*2 B C*2"), max_steps, spare_steps: 0) catch failure {
+    _ = find_set(catalog, car, list(needs), max_steps, spare_steps: 0) catch failure {
       outcomes.push("{failure.code.name} [{failure.parts.join(" ")}] {failure.message}")
     }
   }
@@ -39,9 +43,8 @@ test "a search that has no steps left to find every shortage says that there may
   expect outcomes.size == 400
   outcomes.dedup()
   expect outcomes == [
-    "no_complete_set [A C] the shelf has too little that fits for these",
-    "no_complete_set [A] other parts may be short as well",
-    "no_complete_set [] other parts may be short as well",
+    "no_complete_set [{all}] the shelf has too little that fits for these",
+    "no_complete_set [{first}] other parts may be short as well",
     "too_complex [] there are too many choices, so ask for fewer parts",
   ]
 }
@@ -528,7 +531,7 @@ test "with the customer's own parts, a set, or the numbers to blame and why, are
 
 test "a search that settles still doesn't sell what the customer brought" {
   var listing = Listing {}
-  listing.parts["PLUG"] = stocked(9, 300)
+  listing.parts["PLUG"] = stocked(6, 300)
   listing.parts["PACK"] = stocked(9, 800, "PLUG*4")
   plugs = Catalog(listing)
 

@@ -117,8 +117,11 @@ pub fn Catalog.substitutions(self, number: PartNumber) -> List<Substitution> {
 }
 
 // A part's own kit is found from the part anyway, so it's followed only if something stands for it.
-fn Catalog.leads_on(self, kits: PartList) -> Bool {
-  kits.any((kit, _) => @count_next(kit, into_kits: false) > 0)
+fn Catalog.leads_on(self, kits: PartList) -> Bool { kits.any((kit, _) => @has_stand_in(kit)) }
+
+// Whether anything replaces this kit or interchanges with it.
+pub fn Catalog.has_stand_in(self, kit: PartNumber) -> Bool {
+  @count_next(kit, into_kits: false) > 0
 }
 
 // Returns `starts` and every number that they lead to, nearest first. `into_kits` also follows a

@@ -359,9 +359,21 @@ pub fn Clerk.could_put_back(edit self, needs: PartList, set: PartSet) -> Bool {
 }
 
 // Tries every way of opening the picks from this one on.
-fn Clerk.could_cover(self, needs: PartList, take set: PartSet, counter: Counter, at: Size = 0) -> Bool {
-  Pick { item, quantity, .. } = copy (set.picks.get(at) else return set.is_complete(@listing, needs))
-  opening = if item.is_brought { Counter { ..counter, opened_own: [item.part] } } else { Counter { ..counter, opened: [item.part] } }
+fn Clerk.could_cover(
+  self,
+  needs: PartList,
+  take set: PartSet,
+  counter: Counter,
+  at: Size = 0,
+) -> Bool {
+  Pick { item, quantity, .. } =
+    copy (set.picks.get(at) else return set.is_complete(@listing, needs))
+  opening = if item.is_brought {
+    Counter { ..counter, opened_own: [item.part] }
+  } else {
+    Counter { ..counter, opened: [item.part] }
+  }
+
   may_open = @listing.parts[item.part].is_kit() and not @could_be_misread(opening)
   for opened in 0..=(if may_open { quantity } else { 0 }) {
     set.picks[at] = Pick { item, quantity, opened }

@@ -239,6 +239,29 @@ spec fn Pick.is_within_supply(self, listing: Listing) -> Bool {
   }
 }
 
+// The search isn't proved, so its answers are checked.
+pub fn PartSet.check(self, catalog: Catalog, needs: PartList, have: PartList) fails TooComplex {
+  claim if succeeds {
+    @covers(catalog.listing, needs)
+      and @is_within_supply(catalog.listing)
+      and @is_fair(catalog.listing, have)
+  }
+
+  claim if succeeds {
+    every number: PartNumber {
+      not @may_go_backward(catalog.listing, number, needs.has(number))
+    }
+  }
+
+  if not @is_complete(catalog.listing, needs) { panic("the search left a need uncovered") }
+  if not @is_obtainable(catalog.listing) { panic("the search took what can't be had") }
+  if not @gives_credit(catalog.listing, have) {
+    panic("the search miscounted what the customer brought")
+  }
+
+  if not @is_one_way(catalog, needs) { panic("the search opened an old kit for a newer number") }
+}
+
 pub fn PartSet.is_complete(self, listing: Listing, needs: PartList) -> Bool {
   claim if result { @covers(listing, needs) }
 

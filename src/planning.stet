@@ -48,17 +48,12 @@ fn soonest_plan(
   }
 
   portions = sourcing.split_list(catalog, vehicle, needs, have, edit effort, scope, max_days)
-  var day = try portions.flat_map(portion => days_after(portion, 0)).min()
+  var day = try portions.flat_map(portion => portion.days_after(0)).min()
   for portion in portions {
     day = try first_day_with_set(catalog, vehicle, portion, have, day, edit effort, scope)
   }
 
   sourcing.cheapest_set(catalog, vehicle, needs, have, edit effort, scope, day)
-}
-
-// The later days on which something could arrive, in order.
-fn days_after(portion: Portion, day: Days) -> List<Days> {
-  Set.of(portion.items.map(item => item.days)).keys().filter(other => other > day).sorted()
 }
 
 fn first_day_with_set(
@@ -70,7 +65,7 @@ fn first_day_with_set(
   edit effort: Effort,
   scope: Scope,
 ) -> Days? {
-  var days = days_after(portion, earliest), next: Days? = earliest, first: Days? = none
+  var days = portion.days_after(earliest), next: Days? = earliest, first: Days? = none
   while next is some(day) {
     // Once some day is known to work, the reserve is kept for finding that day's set.
     steps = if first is none { effort.steps_left } else { effort.steps_left - effort.reserve }
@@ -148,7 +143,7 @@ fn first_day_at_price(
   if first <= earliest { return earliest }
 
   // Any sooner set usually costs more, which the last of these days shows at once.
-  var days = [earliest] + days_after(portion, earliest).filter(other => other < first)
+  var days = [earliest] + portion.days_after(earliest).filter(other => other < first)
   var next = days.last()
   total = cheapest.total()
   while next is some(day) {

@@ -37,6 +37,11 @@ type KitColumns = Map<PartNumber, List<(Size, Int)>>
 // Some lines of a list, and all that could be had for them.
 pub data Portion { needs: PartList = Map(), items: List<Item> = [] }
 
+// The later days on which something could arrive, in order.
+pub fn Portion.days_after(self, day: Days) -> List<Days> {
+  Set.of(@items.map(item => item.days)).keys().filter(other => other > day).sorted()
+}
+
 // The sets that a search chooses among. Each scope is narrower and quicker than the one before it.
 // Only the shop's kits stay shut, and not the customer's.
 pub type Scope =
@@ -96,14 +101,7 @@ pub fn cheapest_set(
     set.swaps.sort_by(swap => followed.position(swap.substitution.part) else panic("it's followed"))
   }
 
-  // The search isn't proved, so its answer is checked.
-  if not set.is_complete(catalog.listing, needs) { panic("the search left a need uncovered") }
-  if not set.is_obtainable(catalog.listing) { panic("the search took what can't be had") }
-  if not set.gives_credit(catalog.listing, have) {
-    panic("the search miscounted what the customer brought")
-  }
-
-  if not set.is_one_way(catalog, needs) { panic("the search opened an old kit for a newer number") }
+  set.check(catalog, needs, have)
   set
 }
 
@@ -204,6 +202,7 @@ pub fn split_list(
     }
   }
 
+  var old_kits = List<PartNumber>()
   for number, node in nodes {
     part = catalog.listing.parts[number]
     effort.look_up(part.contains.size)
@@ -211,10 +210,15 @@ pub fn split_list(
     items.append(found.map(supply => supply.item))
     if found.is_empty() or not part.is_kit() or not (opens_kits or have.has(number)) { continue }
 
-    // A need for a number that replaced this kit can keep it shut, though they share no part.
-    for other in part.contains.keys() + catalog.newer_than(number, edit effort).keys() {
-      if wanted.has(other) { _ = ties.union(node, nodes[other]) }
+    if not followed.has(number) and catalog.has_stand_in(number) { old_kits.push(number) }
+    for inner, _ in part.contains {
+      if wanted.has(inner) { _ = ties.union(node, nodes[inner]) }
     }
+  }
+
+  // A need for a number that replaced a kit can keep it shut, though they share no part.
+  for (number, next) in steps_toward(catalog, old_kits, wanted, edit effort) {
+    _ = ties.union(nodes.get_or_insert(number, nodes.size), nodes.get_or_insert(next, nodes.size))
   }
 
   var portions = Map<Size, Portion>()
@@ -225,6 +229,33 @@ pub fn split_list(
   for item in take items { portions[ties.find(nodes[item.part])].items.push(item) }
 
   portions.values()
+}
+
+// The replacements and interchanges on the ways from `starts` to any of the `wanted` numbers.
+fn steps_toward(
+  catalog: Catalog,
+  starts: [PartNumber],
+  wanted: Set<PartNumber>,
+  edit effort: Effort,
+) -> List<(PartNumber, PartNumber)> {
+  numbers = catalog.reachable(starts, into_kits: false, edit effort).keys()
+  var leading_ranks = Set<Int>(), steps = List<(PartNumber, PartNumber)>()
+  for number in numbers.sorted_by(number => catalog.ranks[number]) {
+    leads = wanted.has(number) or catalog.next_numbers(number, into_kits: false)
+      .any(next => { leading_ranks.has(catalog.ranks[next]) })
+
+    if leads { leading_ranks.add(catalog.ranks[number]) }
+  }
+
+  for number in numbers {
+    for next in catalog.next_numbers(number, into_kits: false) {
+      if leading_ranks.has(catalog.ranks[next]) { steps.push((number, next)) }
+    }
+
+    effort.check_room(cells_per_number * steps.size)
+  }
+
+  steps
 }
 
 // Begins a search, which holds nothing from the one before. Returns the numbers that the needs lead
@@ -336,7 +367,10 @@ fn find_candidates(
     for number in wanted {
       kits = catalog.kits_with(number)
       effort.look_up(kits.size)
-      effort.check_room(cells_per_number * (candidates.size + kits.size))
+      if opens_kits {
+        effort.check_room(cells_per_number * (candidates.size + kits.size))
+      }
+
       for kit in kits {
         if opens_kits or have.has(kit) { candidates.add(kit) }
       }

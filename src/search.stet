@@ -1,0 +1,246 @@
+// Shares a call's steps among the lines of its list, and falls back where they run out.
+//
+// Most lists are searched whole, in a small part of the steps. Any other is split into portions
+// that can't affect each other, so that a hard one settles or falls back by itself.
+import ./catalog { Catalog }
+import ./effort { Effort, TooComplex }
+import ./listing { Days, PartList, max_days }
+import ./part_set { PartSet }
+import ./planning
+import ./sourcing { Scope }
+import ./vehicle { Vehicle }
+
+// A portion of the list, and what's been found for it.
+data Task {
+  needs: PartList,
+  order_days: List<Days> = [],  // the days on which something could arrive for it
+  best: PartSet? = none,
+  is_finished: Bool = false,  // Nothing's better than `best`.
+}
+
+// Some portion is sure to have no set.
+data NoSet {}
+
+// Finds the best plan, which within 0 days is the shelf's cheapest set. Returns none if there's
+// sure to be none, and fails if it can't tell. If it settles or falls back, with `spare_steps` for
+// each fallback, it sets `effort.was_cut_short`.
+pub fn best(
+  catalog: Catalog,
+  vehicle: Vehicle,
+  needs: PartList,
+  have: PartList,
+  within_days: Days?,
+  edit effort: Effort,
+  spare_steps: Int,
+) -> PartSet? fails TooComplex {
+  claim if succeeds and result is some(set) {
+    set.is_valid(catalog.listing, vehicle, needs, have, within_days else max_days)
+  }
+
+  var first_try = Effort { steps_left: first_try_steps(effort.steps_left, needs.size) }
+  {
+    found = planning.best_plan(catalog, vehicle, needs, have, within_days, edit first_try)
+    if not first_try.was_cut_short { return found }
+  } catch TooComplex(_) {}
+
+  // A car on the lift gets whatever `find_set` would.
+  if within_days is none {
+    var on_shelf = copy effort
+
+    // allow(may-not-terminate): a search within 0 days doesn't come here.
+    shelf = best(catalog, vehicle, needs, have, 0, edit on_shelf, spare_steps) catch TooComplex(_) {
+      none
+    }
+
+    if shelf is not none {
+      effort = on_shelf
+      return shelf
+    }
+
+    effort.steps_left = max(on_shelf.steps_left, effort.steps_left / 4)
+  }
+
+  var tasks = split(catalog, vehicle, needs, have, within_days else max_days, edit effort)
+  take_turns(edit tasks, within_days is none, edit effort, (portion, turn) => {
+    planning.best_plan(catalog, vehicle, portion, have, within_days, edit turn)
+  }) catch NoSet(_) {
+    return none
+  }
+
+  unsolved = tasks.count(task => task.best is none)
+  for edit task in tasks {
+    if task.best is not none { continue }
+    task.best = fall_back(catalog, vehicle, task.needs, have, within_days, spare_steps / unsolved)
+      else fail TooComplex {}
+  }
+
+  // Each portion may use the days that the slowest one takes. With `within_days` that can only
+  // break a tie, which doesn't matter unless the plan is called the best.
+  var is_sure = tasks.all(task => task.is_finished)
+  if is_sure or within_days is none {
+    last_day = tasks.map(task => task.ready_in_days()).max() else 0
+    for edit task in tasks {
+      task.is_finished = not task.order_days.any(day => task.ready_in_days() < day <= last_day)
+    }
+
+    take_turns(edit tasks, is_soonest: false, edit effort, (portion, turn) => {
+      sourcing.cheapest_set(catalog, vehicle, portion, have, edit turn, :any_set, last_day)
+    }) catch NoSet(_) {
+      panic("waiting longer lost a set")
+    }
+
+    is_sure = is_sure and tasks.all(task => task.is_finished)
+  }
+
+  effort.was_cut_short = not is_sure
+  set = join(tasks.filter_map(task => task.best))
+  set.check(catalog, needs, have)
+  set
+}
+
+// These come on top of what the portions get. They're enough for a long list of easy lines.
+fn first_try_steps(all_steps: Int, lines: Size) -> Int {
+  min(all_steps / 20 + 1000 * lines, all_steps / 4)
+}
+
+fn Task.ready_in_days(self) -> Days { @best?.ready_in_days() else 0 }
+
+// A list that's too large even to split is one task.
+fn split(
+  catalog: Catalog,
+  vehicle: Vehicle,
+  needs: PartList,
+  have: PartList,
+  days: Days,
+  edit effort: Effort,
+) -> List<Task> {
+  portions = sourcing.split_list(
+    catalog,
+    vehicle,
+    needs,
+    have,
+    edit effort,
+    :any_set,
+    days,
+  ) catch TooComplex(_) {
+    return [Task { needs }]
+  }
+
+  portions.map(portion => Task { needs: portion.needs, order_days: portion.days_after(0) })
+}
+
+// Gives each unfinished task an equal share of the steps, so that its place on the list doesn't
+// matter. The first round takes a tenth of them. The tasks that are left start again with the rest,
+// so long as that at least doubles their share.
+fn take_turns(
+  edit tasks: [Task],
+  is_soonest: Bool,
+  edit effort: Effort,
+  search: fn(PartList, edit Effort) -> PartSet? fails TooComplex,
+) fails NoSet {
+  var share = 0
+  loop {
+    waiting = tasks.count(task => not task.is_finished)
+    if waiting == 0 { return }
+    next_share = effort.steps_left / waiting / (if share == 0 and waiting > 1 { 10 } else { 1 })
+    if next_share <= 2 * share { return }
+    share = next_share
+
+    for edit task in tasks {
+      if task.is_finished { continue }
+      var turn = Effort { steps_left: share, reserve: share / 2 }
+      found = search(task.needs, edit turn) catch TooComplex(_) {
+        turn.was_cut_short = true
+        none
+      }
+
+      effort.steps_left -= share - turn.steps_left
+      task.is_finished = not turn.was_cut_short
+      if task.is_finished {
+        task.best = found else fail NoSet {}
+      } else if found is some(set) {
+        task.keep_better(set, is_soonest)
+      }
+    }
+  }
+}
+
+fn Task.keep_better(edit self, take set: PartSet, is_soonest: Bool) {
+  if @best is some(best) {
+    (day, best_day) = if is_soonest { (set.ready_in_days(), best.ready_in_days()) } else { (0, 0) }
+    if (day, set.total()) >= (best_day, best.total()) { return }
+  }
+
+  @best = set
+}
+
+fn join(sets: [PartSet]) -> PartSet {
+  PartSet { picks: sets.flat_map(set => set.picks), swaps: sets.flat_map(set => set.swaps) }
+}
+
+// Tries narrower and narrower searches. That none of them finds a set doesn't show that there's
+// none.
+fn fall_back(
+  catalog: Catalog,
+  vehicle: Vehicle,
+  needs: PartList,
+  have: PartList,
+  within_days: Days?,
+  steps: Int,
+) -> PartSet? {
+  for scope in fallback_scopes(have, within_days else max_days) {
+    var effort = Effort { steps_left: steps, reserve: steps / 2 }
+    {
+      return planning.best_plan(catalog, vehicle, needs, have, within_days, edit effort, scope)
+    } catch TooComplex(_) {}
+  }
+
+  line_by_line(catalog, vehicle, needs, have, within_days)
+}
+
+fn fallback_scopes(have: PartList, days: Days) -> List<Scope> {
+  var scopes: List<Scope> = [:kits_shut]
+  for day in [0, days] {
+    if not have.is_empty() { scopes.push_unique(:toward_have(day)) }
+    scopes.push_unique(:as_listed(day))
+  }
+
+  scopes
+}
+
+// Gets just the list's own numbers, if they can all be had. With nothing to follow and nothing to
+// open, each line takes a few steps, and no list or catalog is too large for that.
+fn line_by_line(
+  catalog: Catalog,
+  vehicle: Vehicle,
+  needs: PartList,
+  have: PartList,
+  within_days: Days?,
+) -> PartSet? {
+  scope = Scope.as_listed(within_days else max_days)
+  if not sourcing.needs_to_follow(catalog.listing, vehicle, needs, have, scope).is_empty() {
+    return none
+  }
+
+  var sets = List<PartSet>(), effort = Effort { steps_left: Int.max_value() }
+  for number, quantity in needs {
+    var line = PartList(), brought = PartList()
+    line[number] = quantity
+    if have.get(number) is some(count) { brought[number] = count }
+    set = planning.best_plan(
+      catalog,
+      vehicle,
+      line,
+      brought,
+      within_days,
+      edit effort,
+      scope,
+    ) catch TooComplex(_) {
+      none
+    }
+
+    sets.push(set else panic("a number that can be had has a set"))
+  }
+
+  join(sets)
+}
