@@ -19,6 +19,7 @@ Rules 1 to 4, 8 and 10 hold of a fallback as of any other answer. Rules 1 to 3 a
 10. I'm not charged for a part that I brought, and I'm never counted as having more of it than I said. But on thousands of lines, the very last fallback may sell me a number that my part could stand for.
 11. If my list's own numbers all fit and are on the shelf, I get a set, however the catalog links them to others.
 12. A line that's easy alone, and shares no parts or kits with the hard ones, costs what it does alone, wherever I list it.
+13. I'm never sold an item or a pack that I could simply put back, keeping the same substitutions.
 
 ## Other rules
 - A lookup returns one set. It reserves and sells nothing, so two terminals can both be offered the last pump.
@@ -45,6 +46,7 @@ Rules 1 to 4, 8 and 10 hold of a fallback as of any other answer. Rules 1 to 3 a
 - A search that runs out of steps with no set falls back on one that opens none of the shop's kits, with `is_cheapest` false. The customer's may still be opened. A kit may still be sold for its own number, or made up from loose parts. If that runs out of steps too, numbers that are on the shelf in full are taken as listed, and only the others are followed.
 - With `have`, a fallback first also follows the numbers that the customer's items could stand for in full. Only if that runs out of steps too does an item count just for its own number, or as the contents of a kit that isn't itself on the list.
 - The last resort is to take each line as listed, if all of the portion's own numbers can be had. It has no limit on its steps.
+- An answer that isn't called the best has its extras put back, dearest pack first. For that, it opens any kit that's left over from a pack or that the customer brought, if rule 2 allows, even in a fallback.
 - If the fallback finds nothing, the reply is `no_complete_set` if some number is quickly seen to be short by itself, and otherwise `too_complex`.
 - A plan pays for a whole pack of kits, but those that it has no use for stay shut, so they don't count as opened old kits. In a tie, every item of a pack counts.
 - A plan has one search's steps, however many days it compares. Without `within_days`, it orders nothing whenever `find_set` would return a set, even a fallback.

@@ -1,6 +1,8 @@
 import random
 import ./listing { Listing, Part }
 import ./model
+import ./part_set { Pick }
+import ./put_back
 import ./sourcing { Scope }
 import ./shop { car, list, replaced, stocked }
 
@@ -415,6 +417,17 @@ fn can_be_had_as_listed(listing: Listing, needs: PartList, days: Int) -> Bool {
   })
 }
 
+// The only kits of the shop's that a fallback may open are those that are left over from a pack.
+fn opens_spare_kits(catalog: Catalog, plan: PartSet) -> Bool {
+  kits = plan.sold().filter(pick => pick.opened > 0)
+  for Pick { item, .. } in kits {
+    expect plan.ordered().any(pick => pick.item.part == item.part)
+    expect (catalog.listing.parts[item.part].order?.pack else 1) > 1
+  }
+
+  not kits.is_empty()
+}
+
 test "with too few steps, a plan does as well as a clerk who opens no kit, and tells no lies" {
   set_time_limit(120s)
   var rng = random.new(10), fallbacks = 0
@@ -442,7 +455,13 @@ test "with too few steps, a plan does as well as a clerk who opens no kit, and t
     rating = model.rating_of(catalog.listing, plan)
     expect plan.ready_in_days() <= (within_days else 365) and (not is_best or best == rating)
     if max_steps == 0 and spare_steps == max_spare_steps {
-      expect not is_best and best_unopened == rating
+      expect not is_best
+      if opens_spare_kits(catalog, plan) {
+        expect best_unopened is some((day, score)) and rating.0 <= day and rating.1 <= score
+      } else {
+        expect best_unopened == rating
+      }
+
       fallbacks += 1
     }
   }
@@ -556,7 +575,7 @@ test "with too few steps, a plan uses the customer's parts before the shop's, an
     expect (found is none) == (best is none)
     plan = found else continue
     expect effort.was_cut_short or best == model.rating_of(catalog.listing, plan)
-    expect not clerk.could_put_back(needs, plan)
+    expect not clerk.could_put_back(needs, put_back.extras(catalog, car, needs, clerk.have, plan))
     if effort.was_cut_short { settled += 1 }
   }
 
@@ -599,9 +618,14 @@ test "a fallback costs what a clerk charges who opens only the customer's kits" 
     }
 
     :plan(plan, false) = found else panic("not a fallback")
-    expect plan.picks.all(pick => pick.opened == 0 or pick.item.is_brought)
+    opens_spares = opens_spare_kits(catalog, plan)
     if spare_steps < max_spare_steps { continue }
     (day, score) = best else panic("the clerk has no plan")
+    if opens_spares {
+      expect plan.ready_in_days() <= day and plan.total().units <= score.cents
+      continue
+    }
+
     expect plan.ready_in_days() == day and plan.total().units == score.cents
     if plan.picks.any(pick => pick.opened > 0) { opened += 1 }
   }
@@ -1033,4 +1057,19 @@ test "however few the steps, nothing that's sold could simply be put back" {
   }
 
   expect unsure > 1000
+}
+
+test "a fallback opens the rest of a pack of kits, rather than sell what's in them" {
+  catalog = shop.catalog([
+    ("A", stocked(9, 500)),
+    ("KIT", shop.orderable(stocked(0, 0, "A B"), 100, 1, pack: 2)),
+    ("B", stocked(0, 0)),
+  ])
+  expect plan_summary(() => plan_order(catalog, car, list("KIT A*2"), 9, max_steps: 0))
+    == "7.00 in 1 false"
+}
+
+test "the last resort still opens the customer's kits" {
+  catalog = shop.catalog([("PLUG", stocked(9, 300)), ("PACK", stocked(0, 0, "PLUG*4"))])
+  expect bill(find_set(catalog, car, list("PLUG*7"), 0, 0, have: list("PACK"))) == "9.00 [PACK*1]"
 }

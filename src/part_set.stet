@@ -336,9 +336,7 @@ pub fn PartSet.is_one_way(self, catalog: Catalog, needs: PartList) -> Bool {
     }
   }
 
-  kit_swaps = @swaps.filter(swap => swap.substitution.reason is :kit_contents | :own_kit)
-  made_up = Set.of(kit_swaps.map(swap => swap.substitution.part))
-  swapped_in = Set.of(@swaps.flat_map(swap => swap.substitution.by.keys()))
+  reading = @reading()
   var effort = Effort { steps_left: Int.max_value() }  // The search has counted these same walks.
   for at, pick in @picks {
     invariant every done in @picks[..at] {
@@ -348,17 +346,44 @@ pub fn PartSet.is_one_way(self, catalog: Catalog, needs: PartList) -> Bool {
     }
 
     if pick.opened == 0 { continue }
-    contents = catalog.listing.parts[pick.item.part].contains
-    newer = catalog.newer_than(pick.item.part, edit effort)
-    is_backward = pick.item.replacers(catalog.listing, newer).any(number => {
-      made_up.has(number)
-        or (contents.has(number) and (needs.has(number) or swapped_in.has(number)))
-    })
-
-    if is_backward { return false }
+    newer = pick.item.replacers(catalog.listing, catalog.newer_than(pick.item.part, edit effort))
+    if reading.keeps_shut(catalog.listing, needs, pick.item, newer) { return false }
   }
 
   true
+}
+
+// What a set's swaps say of the numbers that an old kit's pieces could be passed off as.
+pub data Reading { made_up: Set<PartNumber>, swapped_in: Set<PartNumber> }
+
+pub fn PartSet.reading(self) -> Reading {
+  claim every number: PartNumber {
+    if @makes_up(number) { result.made_up.has(number) }
+  }
+
+  claim every number: PartNumber {
+    if @swaps_in(number) { result.swapped_in.has(number) }
+  }
+
+  kit_swaps = @swaps.filter(swap => swap.substitution.reason is :kit_contents | :own_kit)
+  Reading {
+    made_up: Set.of(kit_swaps.map(swap => swap.substitution.part)),
+    swapped_in: Set.of(@swaps.flat_map(swap => swap.substitution.by.keys())),
+  }
+}
+
+pub fn Reading.keeps_shut(
+  self,
+  listing: Listing,
+  needs: PartList,
+  kit: Item,
+  newer: Set<PartNumber>,
+) -> Bool {
+  contents = listing.parts[kit.part].contains
+  newer.any(number => {
+    @made_up.has(number)
+      or (contents.has(number) and (needs.has(number) or @swapped_in.has(number)))
+  })
 }
 
 pub fn PartSet.uses_own_kit(self) -> Bool {

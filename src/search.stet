@@ -7,6 +7,7 @@ import ./effort { Effort, TooComplex }
 import ./listing { Days, PartList, max_days }
 import ./part_set { PartSet }
 import ./planning
+import ./put_back
 import ./sourcing { Scope }
 import ./vehicle { Vehicle }
 
@@ -93,7 +94,8 @@ pub fn best(
   }
 
   effort.was_cut_short = not is_sure
-  set = join(tasks.filter_map(task => task.best))
+  var set = join(tasks.filter_map(task => task.best))
+  if not is_sure { set = put_back.extras(catalog, vehicle, needs, have, set) }
   set.check(catalog, needs, have)
   set
 }

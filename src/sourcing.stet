@@ -446,7 +446,7 @@ fn find_offers(
 }
 
 // The needs alone may keep an old kit shut. Otherwise that depends on the rest of the set.
-fn needs_may_open(
+pub fn needs_may_open(
   catalog: Catalog,
   needs: PartList,
   kit: Item,

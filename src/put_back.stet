@@ -1,0 +1,225 @@
+// Takes out of a set whatever it can do without, keeping its substitutions.
+//
+// A best set has nothing to spare. But one from a search that settled or fell back may sell a pack
+// that no line needs, or a part that's in a kit that's left over or that the customer brought.
+import ./catalog { Catalog }
+import ./effort { Effort, TooComplex }
+import ./listing { Listing, PartList, PartNumber }
+import ./part_set { Item, PartSet, Pick, Swap }
+import ./sourcing
+import ./vehicle { Vehicle }
+
+// These are for finding out what has replaced each item. If they run out, the other kits stay shut,
+// and the customer's other items stay unused.
+const max_steps = 20_000_000
+
+// What's on the counter of one number, and how many the list and its substitutions call for.
+data Pile {
+  called_for: Int = 0,
+  own: Int = 0,
+  sold: Int = 0,
+  from_kits: Int = 0,
+  opens_own: Bool = false,
+  opens_all: Bool = false,
+}
+
+type Piles = Map<PartNumber, Pile>
+
+fn Pile.spare(self) -> Int { @own + @sold + @from_kits - max(@called_for, 0) }
+
+// Every kit that's spare is opened, if it may be.
+fn Pile.opened(self) -> Int {
+  if @opens_all { @spare() } else if @opens_own { min(@spare(), @own) } else { 0 }
+}
+
+pub fn extras(
+  catalog: Catalog,
+  vehicle: Vehicle,
+  needs: PartList,
+  have: PartList,
+  take set: PartSet,
+) -> PartSet {
+  claim identical(result.swaps, (old set).swaps)
+  claim every pick in result.picks {
+    any before in (old set).picks { pick.item == before.item }
+      or (pick.item.is_for_sale(catalog.listing, vehicle, 0)
+        and any number, _ in needs { not pick.item.is_replaced_by(catalog.listing, number) })
+  }
+
+  var piles = piles_called_for(needs, set.swaps), effort = Effort { steps_left: max_steps }
+  unused = unused_items(catalog, vehicle, needs, have, set, piles, edit effort)
+  items = set.picks.map(pick => pick.item) + unused
+
+  // All that the customer brought goes on the counter first.
+  var counts: List<Int> = set.picks.map(pick => Int(pick.quantity)) + unused.map(_ => 0)
+  for index, item in items {
+    if item.is_brought { counts[index] = have[item.part] }
+    edit pile = piles.get_or_insert(item.part, Pile {})
+    if item.is_brought { pile.own += counts[index] } else { pile.sold += counts[index] }
+  }
+
+  open_spare_kits(catalog, needs, set, items, edit piles, edit effort)
+
+  // The shop's go back first, from the dearest pack down. Then the customer's that weren't used do.
+  packs = items.map(item => pack_size(catalog.listing, item))
+  for index in List.filled_by(items.size, index => index).sorted_by(index => {
+    (items[index].is_brought, -items[index].price.units * packs[index], -index)
+  }) {
+    counts[index] -= put_back(
+      catalog.listing,
+      edit piles,
+      items[index],
+      counts[index],
+      packs[index],
+    )
+  }
+
+  PartSet { picks: picks_from(items, counts, piles), swaps: set.swaps }
+}
+
+fn piles_called_for(needs: PartList, swaps: [Swap]) -> Piles {
+  var piles = Piles()
+  for number, quantity in needs { piles[number] = Pile { called_for: quantity } }
+  for Swap { substitution, times } in swaps {
+    piles.get_or_insert(substitution.part, Pile {}).called_for -= times
+    for number, quantity in substitution.by {
+      piles.get_or_insert(number, Pile {}).called_for += times * quantity
+    }
+  }
+
+  piles
+}
+
+fn is_called_for(piles: Piles, number: PartNumber) -> Bool {
+  (piles.get(number)?.called_for else 0) > 0
+}
+
+fn is_worth_opening(listing: Listing, piles: Piles, kit: PartNumber) -> Bool {
+  listing.parts[kit].contains.any((inner, _) => is_called_for(piles, inner))
+}
+
+// The customer's items that the set has none of, and could have a use for.
+fn unused_items(
+  catalog: Catalog,
+  vehicle: Vehicle,
+  needs: PartList,
+  have: PartList,
+  set: PartSet,
+  piles: Piles,
+  edit effort: Effort,
+) -> List<Item> {
+  claim every item in result {
+    item.is_for_sale(catalog.listing, vehicle, 0)
+      and any number, _ in needs { not item.is_replaced_by(catalog.listing, number) }
+  }
+
+  used = set.used()
+  var items = List<Item>()
+  for number, _ in have {
+    if used.has(number) or not catalog.listing.fits(number, vehicle) { continue }
+    if not is_called_for(piles, number) and not is_worth_opening(catalog.listing, piles, number) {
+      continue
+    }
+
+    item = Item { part: number, price: 0, is_brought: true }
+    newer = item.replacers(
+      catalog.listing,
+      catalog.newer_than(item.part, edit effort),
+    ) catch TooComplex(_) {
+      continue
+    }
+
+    if needs.any((need, _) => not newer.has(need)) { items.push(item) }
+  }
+
+  items
+}
+
+fn open_spare_kits(
+  catalog: Catalog,
+  needs: PartList,
+  set: PartSet,
+  items: [Item],
+  edit piles: Piles,
+  edit effort: Effort,
+) {
+  already_open = Set.of(
+    set.picks.filter(pick => pick.opened > 0).map(pick => (pick.item.part, pick.item.is_brought))
+  )
+  reading = set.reading()
+  for item in items {
+    if not is_worth_opening(catalog.listing, piles, item.part) or piles[item.part].spare() == 0 {
+      continue
+    }
+
+    if not already_open.has((item.part, item.is_brought)) {
+      {
+        newer = item.replacers(catalog.listing, catalog.newer_than(item.part, edit effort))
+        if reading.keeps_shut(catalog.listing, needs, item, newer) { continue }
+        if needs.all((need, _) => newer.has(need)) { continue }
+        if not sourcing.needs_may_open(catalog, needs, item, newer, edit effort) { continue }
+      } catch TooComplex(_) {
+        continue
+      }
+    }
+
+    change_pile(catalog.listing, edit piles, item.part, (edit pile) => {
+      if item.is_brought { pile.opens_own = true } else { pile.opens_all = true }
+    })
+  }
+}
+
+fn pack_size(listing: Listing, item: Item) -> Int {
+  if item.is_ordered() and listing.parts[item.part].order is some(terms) { terms.pack } else { 1 }
+}
+
+// Takes as many whole packs of these `count` items off the counter as it can, and says how many
+// items.
+fn put_back(listing: Listing, edit piles: Piles, item: Item, count: Int, pack: Int) -> Int {
+  pile = piles[item.part]
+  var needless = pile.opened()
+  for inner, quantity in listing.parts[item.part].contains {
+    if is_called_for(piles, inner) { needless = min(needless, piles[inner].spare() / quantity) }
+  }
+
+  // Any spare items that aren't opened are the shop's, unless none may be.
+  is_open = item.is_brought and pile.opens_own
+  extra =
+    min(count, needless + if is_open { 0 } else { pile.spare() - pile.opened() }) / pack * pack
+  change_pile(listing, edit piles, item.part, (edit changed) => {
+    if item.is_brought { changed.own -= extra } else { changed.sold -= extra }
+  })
+
+  extra
+}
+
+// Keeps the piles of a kit's contents in step with its own.
+fn change_pile(listing: Listing, edit piles: Piles, number: PartNumber, change: fn(edit Pile)) {
+  before = piles[number].opened()
+  change(edit piles[number])
+  more = piles[number].opened() - before
+  for inner, quantity in listing.parts[number].contains {
+    piles.get_or_insert(inner, Pile {}).from_kits += more * quantity
+  }
+}
+
+fn picks_from(items: [Item], counts: [Int], piles: Piles) -> List<Pick> {
+  claim every pick in result { items.has(pick.item) }
+
+  // The customer's kits are opened before the shop's.
+  var picks = List<Pick>(), to_open = Map<PartNumber, Int>()
+  for index, item in items {
+    (quantity, pile) = (Size(counts[index]), piles[item.part])
+    if quantity == 0 { continue }
+    var opened = min(pile.opened(), pile.own)
+    if not item.is_brought {
+      edit left = to_open.get_or_insert(item.part, pile.opened() - opened)
+      opened = min(quantity, left)
+      left -= opened
+    }
+
+    picks.push(Pick { item, quantity, opened })
+  }
+
+  picks
+}
