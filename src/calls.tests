@@ -1073,3 +1073,59 @@ test "the last resort still opens the customer's kits" {
   catalog = shop.catalog([("PLUG", stocked(9, 300)), ("PACK", stocked(0, 0, "PLUG*4"))])
   expect bill(find_set(catalog, car, list("PLUG*7"), 0, 0, have: list("PACK"))) == "9.00 [PACK*1]"
 }
+
+// Each kit and each part is replaced by the next. The kits cost less in pairs that take two days.
+fn shop_with_successive_kits(count: Size) -> Catalog {
+  var listing = Listing {}
+  listing.parts["G"] = stocked(1, 300)
+  for index in 0..count {
+    var kit = shop.orderable(
+      stocked(1, 5000 + 100 * index, "P{index} G"),
+      4000 + 100 * index,
+      days: 2,
+      pack: 2,
+    )
+    var part = stocked(0, 0)
+    if index < count - 1 {
+      kit = replaced(kit, "K{index + 1}")
+      part = replaced(part, "P{index + 1}")
+    }
+
+    listing.parts["K{index}"] = kit
+    listing.parts["P{index}"] = part
+  }
+
+  Catalog(listing)
+}
+
+test "under a long run of kits, a customer who can wait pays no more than the shelf's set" {
+  set_time_limit(120s)
+  (catalog, needs) = (shop_with_successive_kits(each(40, 80)), list("K0*3 P0 G*2"))
+  expect summary(() => find_set(catalog, car, needs, prompt_steps)) == "209.00 true"
+  :plan(plan, is_best) = plan_order(catalog, car, needs, 30, prompt_steps) else panic("not a plan")
+  expect plan.total() <= 209.00 and (not is_best or plan.total() == 163.00)
+}
+
+test "nor under many large kits, where both searches settle" {
+  set_time_limit(120s)
+  var listing = Listing {}, needs = PartList()
+  prices = List.filled_by(50, index => 100 * (1 + 37 * index % 199))
+  for index, cents in prices {
+    days = [1, 2, 3, 5, 10][index % 5]
+    part = stocked(if index % 3 == 0 { 0 } else { 99 }, cents)
+    listing.parts["P{index}"] = shop.orderable(part, cents, days, pack: 1 + 3 * (index % 2))
+    needs["P{index}"] = 1 + 53 * index % 99
+
+    contents =
+      Map.of_pairs(List.filled_by(20, j => ((index + j * j) % 50, 1 + (index + 3 * j) % 16)))
+    worth = contents.map((inner, quantity) => prices[inner] * quantity).sum()
+    price = worth * (85 + index % 15) / 10_000 * 100
+    words = contents.map((inner, quantity) => "P{inner}*{quantity}").join(" ")
+    listing.parts["K{index}"] = shop.orderable(stocked(9, price, words), price, days)
+  }
+
+  catalog = Catalog(listing)
+  :set(set, _) = find_set(catalog, car, needs) else panic("not a set")
+  :plan(plan, _) = plan_order(catalog, car, needs, 2) else panic("not a plan")
+  expect plan.total() <= set.total()
+}
