@@ -1129,3 +1129,30 @@ test "nor under many large kits, where both searches settle" {
   :plan(plan, _) = plan_order(catalog, car, needs, 2) else panic("not a plan")
   expect plan.total() <= set.total()
 }
+
+test "however few the steps, being willing to wait never costs more than the shelf's set" {
+  set_time_limit(120s)
+  var rng = random.new(24), compared = 0
+  for _ in 0..6000 {
+    (listing, needs) = model.random_long_job(edit rng)
+    catalog = Catalog(listing)
+    have = if rng.below(2) == 0 {
+      model.random_list(edit rng, listing.parts.size, 6)
+    } else {
+      PartList()
+    }
+
+    (max_steps, spare_steps) = (rng.below(1 << rng.below(15)), rng.below(2000))
+    found = find_set(catalog, car, needs, max_steps, spare_steps, have) catch _ { continue }
+    :set(set, _) = found else panic("not a set")
+    for within_days in [0, 1 + rng.below(model.longest_wait)] {
+      :plan(plan, _) = plan_order(catalog, car, needs, within_days, max_steps, spare_steps, have)
+        else panic("not a plan")
+      expect plan.total() <= set.total()
+    }
+
+    compared += 1
+  }
+
+  expect compared > 500
+}
