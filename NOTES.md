@@ -20,6 +20,7 @@ Rules 1 to 4, 8 and 10 hold of a fallback as of any other answer. Rules 1 to 3 a
 11. If my list's own numbers all fit and are on the shelf, I get a set, however the catalog links them to others.
 12. A line that's easy alone, and shares no parts or kits with the hard ones, costs what it does alone, wherever I list it.
 13. I'm never sold an item or a pack that I could simply put back, keeping the same substitutions.
+14. Being willing to wait never costs me more than the shelf's set: if `find_set` has a set, a plan with any `within_days` costs no more.
 
 ## Other rules
 - A lookup returns one set. It reserves and sells nothing, so two terminals can both be offered the last pump.
@@ -49,7 +50,7 @@ Rules 1 to 4, 8 and 10 hold of a fallback as of any other answer. Rules 1 to 3 a
 - An answer that isn't called the best has its extras put back, dearest pack first. For that, it opens any kit that's left over from a pack or that the customer brought, if rule 2 allows, even in a fallback.
 - If the fallback finds nothing, the reply is `no_complete_set` if some number is quickly seen to be short by itself, and otherwise `too_complex`.
 - A plan pays for a whole pack of kits, but those that it has no use for stay shut, so they don't count as opened old kits. In a tie, every item of a pack counts.
-- A plan has one search's steps, however many days it compares. Without `within_days`, it orders nothing whenever `find_set` would return a set, even a fallback.
+- A plan has one search's steps, however many days it compares. If its first try isn't sure, it runs `find_set`'s search, and goes on with the steps that are left, or a quarter of them. Without `within_days`, it orders nothing whenever `find_set` would return a set, even a fallback.
 - A plan has a further fallback: numbers that can be pulled or ordered in time are taken as listed, and only the others are followed.
 - `no_plan` blames a number only once its reason is known. If steps run out before that, the number is left out, and the message says that there may be more.
 - A batch runs four calls at a time, and all of its calls see one version of the catalog. A connection's batches are answered in turn.

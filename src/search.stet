@@ -4,7 +4,7 @@
 // that can't affect each other, so that a hard one settles or falls back by itself.
 import ./catalog { Catalog }
 import ./effort { Effort, TooComplex }
-import ./listing { Days, PartList, max_days }
+import ./listing { Days, PartList, PartNumber, max_days }
 import ./part_set { PartSet }
 import ./planning
 import ./put_back
@@ -15,8 +15,9 @@ import ./vehicle { Vehicle }
 data Task {
   needs: PartList,
   order_days: List<Days> = [],  // the days on which something could arrive for it
+  on_shelf: PartSet? = none,
   best: PartSet? = none,
-  is_finished: Bool = false,  // Nothing's better than `best`.
+  is_finished: Bool = false,  // Searching again wouldn't improve on `best`.
 }
 
 // Some portion is sure to have no set.
@@ -44,60 +45,86 @@ pub fn best(
     if not first_try.was_cut_short { return found }
   } catch TooComplex(_) {}
 
-  // A car on the lift gets whatever `find_set` would.
-  if within_days is none {
-    var on_shelf = copy effort
+  // An unsure plan mustn't be worse than what `find_set` gives, so that very search comes first. It
+  // leaves the plan at least a quarter of the steps.
+  var shelf: PartSet? = none
+  if within_days != 0 {
+    least_steps = effort.steps_left / 4
 
     // allow(may-not-terminate): a search within 0 days doesn't come here.
-    shelf = best(catalog, vehicle, needs, have, 0, edit on_shelf, spare_steps) catch TooComplex(_) {
+    shelf = best(catalog, vehicle, needs, have, 0, edit effort, spare_steps) catch TooComplex(_) {
       none
     }
 
-    if shelf is not none {
-      effort = on_shelf
-      return shelf
-    }
-
-    effort.steps_left = max(on_shelf.steps_left, effort.steps_left / 4)
+    if shelf is not none and within_days is none { return shelf }
+    effort.steps_left = max(effort.steps_left, least_steps)
   }
 
-  var tasks = split(catalog, vehicle, needs, have, within_days else max_days, edit effort)
+  var tasks = split(catalog, vehicle, needs, have, within_days else max_days, shelf, edit effort)
+
+  // A task that starts out finished is only as sure as the shelf's set.
+  effort.was_cut_short = effort.was_cut_short and tasks.any(task => task.is_finished)
   take_turns(edit tasks, within_days is none, edit effort, (portion, turn) => {
     planning.best_plan(catalog, vehicle, portion, have, within_days, edit turn)
   }) catch NoSet(_) {
     return none
   }
 
-  unsolved = tasks.count(task => task.best is none)
-  for edit task in tasks {
-    if task.best is not none { continue }
-    task.best = fall_back(catalog, vehicle, task.needs, have, within_days, spare_steps / unsolved)
-      else fail TooComplex {}
+  complete(catalog, vehicle, edit tasks, have, within_days, spare_steps)
+  if not tasks.all(task => task.is_finished) { effort.was_cut_short = true }
+
+  // With `within_days`, a later day can only break a tie, which matters only to the best plan.
+  if within_days is none or not effort.was_cut_short {
+    use_last_day(catalog, vehicle, edit tasks, have, edit effort)
   }
 
-  // Each portion may use the days that the slowest one takes. With `within_days` that can only
-  // break a tie, which doesn't matter unless the plan is called the best.
-  var is_sure = tasks.all(task => task.is_finished)
-  if is_sure or within_days is none {
-    last_day = tasks.map(task => task.ready_in_days()).max() else 0
-    for edit task in tasks {
-      task.is_finished = not task.order_days.any(day => task.ready_in_days() < day <= last_day)
-    }
-
-    take_turns(edit tasks, is_soonest: false, edit effort, (portion, turn) => {
-      sourcing.cheapest_set(catalog, vehicle, portion, have, edit turn, :any_set, last_day)
-    }) catch NoSet(_) {
-      panic("waiting longer lost a set")
-    }
-
-    is_sure = is_sure and tasks.all(task => task.is_finished)
-  }
-
-  effort.was_cut_short = not is_sure
   var set = join(tasks.filter_map(task => task.best))
-  if not is_sure { set = put_back.extras(catalog, vehicle, needs, have, set) }
+  if effort.was_cut_short { set = put_back.extras(catalog, vehicle, needs, have, set) }
   set.check(catalog, needs, have)
   set
+}
+
+// Gives each unfinished task a fallback if it has nothing, and the shelf's set if that costs less.
+fn complete(
+  catalog: Catalog,
+  vehicle: Vehicle,
+  edit tasks: [Task],
+  have: PartList,
+  within_days: Days?,
+  spare_steps: Int,
+) fails TooComplex {
+  unsolved = tasks.count(task => task.best is none)
+  for edit task in tasks {
+    if task.is_finished { continue }
+    if task.best is none {
+      task.best = fall_back(catalog, vehicle, task.needs, have, within_days, spare_steps / unsolved)
+    }
+
+    if task.on_shelf.take() is some(set) { task.keep_better(set, is_soonest: false) }
+    if task.best is none { fail TooComplex {} }
+  }
+}
+
+// Lets each task use all of the days that the slowest one takes.
+fn use_last_day(
+  catalog: Catalog,
+  vehicle: Vehicle,
+  edit tasks: [Task],
+  have: PartList,
+  edit effort: Effort,
+) {
+  last_day = tasks.map(task => task.ready_in_days()).max() else 0
+  for edit task in tasks {
+    task.is_finished = not task.order_days.any(day => task.ready_in_days() < day <= last_day)
+  }
+
+  take_turns(edit tasks, is_soonest: false, edit effort, (portion, turn) => {
+    sourcing.cheapest_set(catalog, vehicle, portion, have, edit turn, :any_set, last_day)
+  }) catch NoSet(_) {
+    panic("waiting longer lost a set")
+  }
+
+  if not tasks.all(task => task.is_finished) { effort.was_cut_short = true }
 }
 
 // These come on top of what the portions get. They're enough for a long list of easy lines.
@@ -107,13 +134,14 @@ fn first_try_steps(all_steps: Int, lines: Size) -> Int {
 
 fn Task.ready_in_days(self) -> Days { @best?.ready_in_days() else 0 }
 
-// A list that's too large even to split is one task.
+// Splits the list, and the shelf's set with it. A list that's too large even for that is one task.
 fn split(
   catalog: Catalog,
   vehicle: Vehicle,
   needs: PartList,
   have: PartList,
   days: Days,
+  take shelf: PartSet?,
   edit effort: Effort,
 ) -> List<Task> {
   portions = sourcing.split_list(
@@ -125,10 +153,28 @@ fn split(
     :any_set,
     days,
   ) catch TooComplex(_) {
-    return [Task { needs }]
+    return [Task { needs, on_shelf: shelf }]
   }
 
-  portions.map(portion => Task { needs: portion.needs, order_days: portion.days_after(0) })
+  var tasks =
+    portions.map(portion => Task { needs: portion.needs, order_days: portion.days_after(0) })
+  set = shelf else return tasks
+
+  var owners = Map<PartNumber, Size>()
+  for index, portion in portions {
+    for number in portion.numbers { owners[number] = index }
+  }
+
+  var shares = List.filled(tasks.size, PartSet { picks: [], swaps: [] })
+  for pick in set.picks { shares[owners[pick.item.part]].picks.push(pick) }
+  for swap in set.swaps { shares[owners[swap.substitution.part]].swaps.push(swap) }
+  for index, edit task in tasks {
+    // With nothing to order, another search would only repeat the shelf's.
+    task.is_finished = task.order_days.is_empty()
+    if task.is_finished { task.best = shares[index] } else { task.on_shelf = shares[index] }
+  }
+
+  tasks
 }
 
 // Gives each unfinished task an equal share of the steps, so that its place on the list doesn't

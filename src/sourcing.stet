@@ -34,8 +34,8 @@ data Offer {
 // The columns of each kit that may be opened, each with the size of its pack.
 type KitColumns = Map<PartNumber, List<(Size, Int)>>
 
-// Some lines of a list, and all that could be had for them.
-pub data Portion { needs: PartList = Map(), items: List<Item> = [] }
+// Some lines of a list, all the numbers that bear on them, and all that could be had for them.
+pub data Portion { needs: PartList = Map(), numbers: List<PartNumber> = [], items: List<Item> = [] }
 
 // The later days on which something could arrive, in order.
 pub fn Portion.days_after(self, day: Days) -> List<Days> {
@@ -227,6 +227,9 @@ pub fn split_list(
   }
 
   for item in take items { portions[ties.find(nodes[item.part])].items.push(item) }
+  for number, node in nodes {
+    if edit portions.get(ties.find(node)) is some(portion) { portion.numbers.push(number) }
+  }
 
   portions.values()
 }
