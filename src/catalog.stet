@@ -5,14 +5,13 @@ import ./listing { Listing, Part, PartList, PartNumber, RepairVersion, Substitut
 
 part proofs/catalog
 
-pub const cells_per_number = 2  // the memory that a number takes in a set
-
 // For each number, the parts whose entries mention it.
 type Index = Map<PartNumber, List<PartNumber>>
 
 pub type Catalog {
   pub readonly listing: Listing,
   pub readonly ranks: Map<PartNumber, Int>,  // Only parts that interchange have the same rank.
+  pub readonly cells_per_number: Int,        // the memory that its longest number takes in a set
   interchanges: Index,
   kits: Index,
 }
@@ -83,6 +82,7 @@ pub fn Catalog.new(take listing: Listing) -> Catalog fails CatalogError {
 
   Catalog {
     ranks: rank_parts(listing),
+    cells_per_number: 2 + (listing.parts.map((number, _) => number.size).max() else 0) / 32,
     interchanges: index_interchanges(listing),
     kits: index_kits(listing),
     listing,
@@ -152,7 +152,7 @@ pub fn Catalog.reachable(
     effort.look_up(newest.sum(number => 1 + @count_next(number, into_kits)))
     var further = List<PartNumber>()
     for number in newest {
-      effort.check_room(cells_per_number * found.size + @count_next(number, into_kits))
+      effort.check_room(@cells_per_number * (found.size + 2 * @count_next(number, into_kits)))
       further.append(add_new(edit found, @next_numbers(number, into_kits)))
     }
 

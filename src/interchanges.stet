@@ -3,7 +3,7 @@
 // A cross-reference list of 400 numbers that all name each other has 160,000 interchanges. But each
 // of them counts the same, so a best set only takes a shortest way from a number that's called for
 // to one that could be met.
-import ./catalog { Catalog, cells_per_number }
+import ./catalog { Catalog }
 import ./effort { Effort, TooComplex }
 import ./listing { PartNumber }
 
@@ -49,7 +49,7 @@ pub fn find_shortcuts(
       for end in ends {
         var number = copy end
         while number != start and came_from.swap_remove(number) is some(before) {
-          if shortcuts[before].add(number) { effort.hold(cells_per_number) }
+          if shortcuts[before].add(number) { effort.hold(catalog.cells_per_number) }
           number = before
         }
       }

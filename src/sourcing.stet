@@ -4,7 +4,7 @@
 // column for each item that could be pulled or ordered, or that the customer has, followed by one
 // for each substitution.
 import graph
-import ./catalog { Catalog, cells_per_number, newer_ranks_lower }
+import ./catalog { Catalog, newer_ranks_lower }
 import ./cover { Cover }
 import ./effort { Effort, TooComplex }
 import ./interchanges { Shortcuts, Stops }
@@ -19,6 +19,9 @@ import ./whole { Whole, one, zero }
 const cells_per_row = 4
 const cells_per_offer = 6
 const cells_per_substitution = 3
+
+// A list's portions and their items hold each number about this many times.
+const copies_in_a_split = 4
 
 // One way to get a number. Its column counts packs, and only an order's have several items.
 data Supply { item: Item, max_items: Size, pack: Quantity = 1 }
@@ -193,6 +196,7 @@ pub fn split_list(
   opens_kits = scope is :any_set
   var nodes = Map<PartNumber, Size>(), ties = graph.UnionFind(), items = List<Item>()
   for node, number in find_candidates(catalog, wanted, have, opens_kits, edit effort).keys() {
+    effort.hold(copies_in_a_split * catalog.cells_per_number)
     nodes[number] = node
   }
 
@@ -242,6 +246,7 @@ fn steps_toward(
   edit effort: Effort,
 ) -> List<(PartNumber, PartNumber)> {
   numbers = catalog.reachable(starts, into_kits: false, edit effort).keys()
+  effort.hold(3 * catalog.cells_per_number * numbers.size)
   var leading_ranks = Set<Int>(), steps = List<(PartNumber, PartNumber)>()
   for number in numbers.sorted_by(number => catalog.ranks[number]) {
     leads = wanted.has(number) or catalog.next_numbers(number, into_kits: false)
@@ -255,7 +260,7 @@ fn steps_toward(
       if leading_ranks.has(catalog.ranks[next]) { steps.push((number, next)) }
     }
 
-    effort.check_room(cells_per_number * steps.size)
+    effort.check_room(catalog.cells_per_number * 2 * steps.size)
   }
 
   steps
@@ -274,7 +279,7 @@ fn find_wanted(
   effort.cells_held = 0
   starts = find_starts(catalog, vehicle, needs, have, scope, edit effort)
   followed = catalog.reachable(starts, into_kits: true, edit effort)
-  effort.hold(cells_per_number * (needs.size + followed.size))
+  effort.hold(catalog.cells_per_number * (needs.size + followed.size))
   (Set.of(needs.keys()).union(followed), followed)
 }
 
@@ -371,7 +376,7 @@ fn find_candidates(
       kits = catalog.kits_with(number)
       effort.look_up(kits.size)
       if opens_kits {
-        effort.check_room(cells_per_number * (candidates.size + kits.size))
+        effort.check_room(2 * catalog.cells_per_number * (candidates.size + kits.size))
       }
 
       for kit in kits {
@@ -440,7 +445,7 @@ fn find_offers(
         and needs_may_open(catalog, needs, supply.item, newer, edit effort)
       if not may_open and not wanted.has(number) { continue }
       pieces: PartList = if may_open { part.contains } else { Map.of_pairs([(number, 1)]) }
-      effort.hold(cells_per_offer + cells_per_number * (pieces.size + newer.size))
+      effort.hold(cells_per_offer + catalog.cells_per_number * (pieces.size + newer.size))
       offers.push(Offer { supply, is_kit: part.is_kit(), may_open, pieces, newer })
     }
   }
@@ -522,7 +527,7 @@ fn find_substitutions(
 
     effort.hold(
       substitutions.sum(
-        substitution => cells_per_substitution + cells_per_number * substitution.by.size
+        substitution => cells_per_substitution + catalog.cells_per_number * substitution.by.size
       )
     )
     found.append(substitutions)
