@@ -42,7 +42,7 @@ Rules 1 to 4, 8 and 10 hold of a fallback as of any other answer. Rules 1 to 3 a
 - A catalog is refused if it mentions an unknown part, has an empty replacement or repair, has a kit inside a kit, or has two versions of a repair for one vehicle.
 - It's also refused if replacements or contents lead back to where they began. That includes a part replaced by itself plus an adapter, by two of its kit, or by its kit and anything else.
 - A search has a fixed number of steps, worth a few seconds. After half of them it takes the best set that it has. It's `busy` if it hasn't finished in 8 seconds, as when other searches hold it up.
-- A search also counts its memory. One that's too large for a call settles or falls back, just as if it had run out of steps.
+- A search also counts its memory. One that's too large for a call settles or falls back, just as if it had run out of steps. If it fills the call's memory anyway, the call is made once more, with just a quick fallback.
 - A list that has no sure answer after a short first try is split into portions that share no parts or kits. They get equal shares of the steps, and each settles or falls back by itself. A list that leads to hundreds of thousands of numbers may be too large to split.
 - A search that runs out of steps with no set falls back on one that opens none of the shop's kits, with `is_cheapest` false. The customer's may still be opened. A kit may still be sold for its own number, or made up from loose parts. If that runs out of steps too, numbers that are on the shelf in full are taken as listed, and only the others are followed.
 - With `have`, a fallback first also follows the numbers that the customer's items could stand for in full. Only if that runs out of steps too does an item count just for its own number, or as the contents of a kit that isn't itself on the list.

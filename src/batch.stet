@@ -2,7 +2,7 @@
 import queue
 import tasks
 import server/listener
-import ./calls { Answer, Answers, Failure, Outcome, Request }
+import ./calls { Answer, Answers, Attempt, Failure, Outcome, Request }
 import ./schedule { Schedule }
 
 // With only a few calls running for each batch, a large batch can't crowd other terminals out.
@@ -21,10 +21,11 @@ fn finished(take request: queue.Request<Finished>) -> queue.Response<Finished> {
   FinishedCalls.handle(request)
 }
 
-// Gets each call's outcome from `answer`, and passes it to `reply` as soon as it's known.
+// Gets each call's outcome from `answer`, and passes it to `reply` as soon as it's known. A call
+// that runs out of memory gets a second try.
 pub fn Batch.run(
   self,
-  answer: concurrent fn(Request, Answers) -> Answer fails Failure,
+  answer: concurrent fn(Request, Answers, Attempt) -> Answer fails Failure,
   reply: fn(Size, Outcome) fails listener.EndReason,
 ) fails listener.EndReason {
   room = @calls.size + 1  // Neither queue ever fills, so the workers and this task can't deadlock.
@@ -33,7 +34,7 @@ pub fn Batch.run(
       max_tasks: max_running_calls,
       start => @direct(job => start(job), () => queue.pop(finished), reply),
       job => {
-        outcome = outcome_of(() => answer(@calls[job.call].request, job.answers))
+        outcome = outcome_of(attempt => answer(@calls[job.call].request, job.answers, attempt))
 
         // This is refused only if the batch was canceled, and then nobody is listening.
         _ = queue.put(finished, Finished { call: job.call, outcome })
@@ -134,12 +135,21 @@ spec fn was_failed(call: Int) -> Bool {
 }
 
 // Even a panic or an exceeded limit fails only this call.
-fn outcome_of(answer: concurrent fn() -> Answer fails Failure) -> Outcome {
-  Outcome.answered(tasks.isolated(limits: call_limits, answer)) catch error {
-    match error {
-      Failure(failure) => :failed(failure)
-      tasks.StopReport(report) => {
-        :failed(Failure { code: :stopped, message: "the call was stopped: {report.reason}" })
+fn outcome_of(answer: concurrent fn(Attempt) -> Answer fails Failure) -> Outcome {
+  var attempt = Attempt.first
+  loop {
+    return Outcome.answered(
+      tasks.isolated(limits: call_limits, () => answer(attempt))
+    ) catch error {
+      match error {
+        Failure(failure) => :failed(failure)
+        tasks.StopReport(report) if report.reason is :memory and attempt is :first => {
+          attempt = :in_less_memory
+          continue
+        }
+        tasks.StopReport(report) => {
+          :failed(Failure { code: :stopped, message: "the call was stopped: {report.reason}" })
+        }
       }
     }
   }

@@ -4,7 +4,7 @@ import ./listing { PartList }
 import ./shop { car }
 import ./vehicle { Vehicle }
 
-type Behavior = quick | slow | failing | slowly_failing | panicking | greedy
+type Behavior = quick | slow | failing | slowly_failing | panicking | greedy | greedy_at_first
 
 // The name of the vehicle's engine says how the call behaves.
 fn call_that(behavior: Behavior, used_calls: [Size]) -> Call {
@@ -18,12 +18,15 @@ fn hold_memory(bytes: Size) {
   expect blocks.sum(block => block.size) == bytes
 }
 
-fn behave(request: Request, answers: Answers) -> Answer fails Failure {
+fn behave(request: Request, answers: Answers, attempt: Attempt) -> Answer fails Failure {
   expect answers.keys() == request.references()
   :find_set(:given(Vehicle { engine: name, .. }), _, _) = request else panic("not from call_that")
   if name.starts_with("slow") { _ = tasks.sleep(1s) }
   if name == "panicking" { panic("a bug in one call") }
-  if name == "greedy" { hold_memory(800 << 20) }
+  if name == "greedy" or (name == "greedy_at_first" and attempt is :first) {
+    hold_memory(800 << 20)
+  }
+
   if name.ends_with("failing") { fail Failure { code: :unknown_vehicle, message: "" } }
   :parts(PartList())
 }
@@ -61,9 +64,15 @@ test "a panic in a call fails only the calls that need it" {
 }
 
 test "a call that takes too much memory fails only the calls that need it" {
-  sim.allow_panics(1)
+  sim.allow_panics(2)
   sent = replies([call_that(:greedy, []), call_that(:quick, [0]), call_that(:slow, [])])
   expect sent == [(0, "stopped"), (1, "dependency_failed"), (2, "ok")]
+}
+
+test "a call that fits in its memory on the second attempt gets that answer, once" {
+  sim.allow_panics(1)
+  expect replies([call_that(:greedy_at_first, []), call_that(:quick, [0])])
+    == [(0, "ok"), (1, "ok")]
 }
 
 data Planned { is_slow: Bool, is_failing: Bool, used_calls: List<u8> } where used_calls.size <= 3

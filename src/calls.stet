@@ -15,6 +15,13 @@ const max_search_steps = 100_000_000  // a few seconds
 const max_spare_steps = 20_000_000    // for each thing that's tried when a search has no set
 const search_timeout = 8s             // This includes the wait for a free core.
 
+// A search only estimates its memory. If it's stopped for that anyway, the second attempt goes
+// straight to the fallbacks, with too few steps to fill it again.
+pub table Attempt | max_steps: Int   | spare_steps: Int {
+  first           | max_search_steps | max_spare_steps
+  in_less_memory  | 0                | max_spare_steps / 100
+}
+
 // An argument is written out, or is the answer of the call at an earlier position in the batch.
 pub type Input<T> = given(T) | answer_of(Size)
 
@@ -109,7 +116,12 @@ fn Input.references(self) -> List<Size> {
 }
 
 // `answers` has to hold the answer of each call in `request.references()`.
-pub fn answer(catalog: Catalog, request: Request, answers: Answers) -> Answer fails Failure {
+pub fn answer(
+  catalog: Catalog,
+  request: Request,
+  answers: Answers,
+  attempt: Attempt = :first,
+) -> Answer fails Failure {
   // A VIN is answered just when it's listed, and with its own vehicle.
   claim if request is :identify_vehicle(vin) {
     match catalog.listing.vehicles.get(vin) {
@@ -208,11 +220,26 @@ pub fn answer(catalog: Catalog, request: Request, answers: Answers) -> Answer fa
       :parts(list_parts(catalog, vehicle_from(vehicle, answers), repair))
     :find_set(vehicle, lists, have) => run_search(() => {
       (car, needs) = (vehicle_from(vehicle, answers), add_up(lists, answers))
-      find_set(catalog, car, needs, have: have_from(have, answers))
+      find_set(
+        catalog,
+        car,
+        needs,
+        attempt.max_steps,
+        attempt.spare_steps,
+        have_from(have, answers),
+      )
     })
     :plan_order(vehicle, lists, have, within_days) => run_search(() => {
       (car, needs) = (vehicle_from(vehicle, answers), add_up(lists, answers))
-      plan_order(catalog, car, needs, within_days, have: have_from(have, answers))
+      plan_order(
+        catalog,
+        car,
+        needs,
+        within_days,
+        attempt.max_steps,
+        attempt.spare_steps,
+        have_from(have, answers),
+      )
     })
     :malformed(failure) => fail failure
   }

@@ -949,6 +949,12 @@ test "in a call's memory, a list that's on the shelf gets a set, whatever it's l
   limits = tasks.Limits { memory: 256 << 20 }
   expect tasks.isolated(limits: limits, () => find_set(catalog, car, needs, prompt_steps * 2))
     is :set(_, _)
+
+  // A second attempt takes far less.
+  request = Request.find_set(:given(car), [:given(needs)], none)
+  small = tasks.Limits { memory: 64 << 20 }
+  expect tasks.isolated(limits: small, () => answer(catalog, request, Answers(), :in_less_memory))
+    is :set(_, false)
 }
 
 test "a hard line of plugs doesn't have the customer pay for a part that's in their kit" {

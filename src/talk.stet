@@ -53,7 +53,7 @@ fn answer_batch(edit connection: listener.Connection, catalog: Catalog, batch: B
   claim never uses LiveCatalog
 
   batch.run(
-    (request, answers) => calls.answer(catalog, request, answers),
+    (request, answers, attempt) => calls.answer(catalog, request, answers, attempt),
     (call, outcome) => {
       connection.send(protocol.reply_line(catalog.listing, batch, call, outcome))
       connection.flush()  // Or it could be held back until the slowest call has finished.
