@@ -7,7 +7,7 @@ import ./effort { Effort, TooComplex }
 import ./listing { Days, PartList, PartNumber, Quantity, max_days }
 import ./part_set { PartSet }
 import ./planning { Obstacle }
-import ./search
+import ./search { Job }
 import ./sourcing
 import ./vehicle { Vehicle }
 
@@ -245,12 +245,12 @@ pub fn answer(
   }
 }
 
-fn run_search(work: pure fn() -> Answer fails Failure) -> Answer {
+fn run_search(search: pure fn() -> Answer fails Failure) -> Answer {
   if listener.is_stopping() {
     fail Failure { code: :busy, message: "the server is shutting down, so try again" }
   }
 
-  tasks.limit_waits(search_timeout, () => cores.compute(work))
+  tasks.limit_waits(search_timeout, () => cores.compute(search))
     else fail Failure { code: :busy, message: "too many searches are waiting, so try again" }
 }
 
@@ -365,16 +365,9 @@ fn find_set(
   have: PartList = Map(),
 ) -> Answer {
   check_known(catalog, needs, have)
+  job = Job { catalog, vehicle, needs, have, within_days: 0 }
   var effort = Effort { steps_left: max_steps }
-  found = search.best(
-    catalog,
-    vehicle,
-    needs,
-    have,
-    0,
-    edit effort,
-    spare_steps,
-  ) catch TooComplex(_) {
+  found = job.best(edit effort, spare_steps) catch TooComplex(_) {
     // A number that's short by itself still shows that there's no set.
     failure = shortage(catalog, vehicle, needs, have, unused_steps: 0, spare_steps)
     fail if failure.parts.is_empty() { too_complex } else { failure }
@@ -449,17 +442,10 @@ fn plan_order(
   have: PartList = Map(),
 ) -> Answer {
   check_known(catalog, needs, have)
+  job = Job { catalog, vehicle, needs, have, within_days }
   var effort = Effort { steps_left: max_steps }
   days = within_days else max_days
-  plan = search.best(
-    catalog,
-    vehicle,
-    needs,
-    have,
-    within_days,
-    edit effort,
-    spare_steps,
-  ) catch TooComplex(_) {
+  plan = job.best(edit effort, spare_steps) catch TooComplex(_) {
     verdicts = find_verdicts(catalog, vehicle, needs, have, days, unused_steps: 0, spare_steps)
     fail if verdicts.is_any_short { no_plan(needs, verdicts) } else { too_complex }
   }

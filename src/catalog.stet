@@ -150,16 +150,51 @@ pub fn Catalog.reachable(
     }
 
     effort.look_up(newest.sum(number => 1 + @count_next(number, into_kits)))
-    var further = List<PartNumber>()
-    for number in newest {
-      effort.check_room(@cells_per_number * (found.size + 2 * @count_next(number, into_kits)))
-      further.append(add_new(edit found, @next_numbers(number, into_kits)))
-    }
-
-    newest = further
+    newest = @add_next(edit found, newest, into_kits, effort)
   }
 
   found
+}
+
+// Adds what these numbers lead to, and returns those that weren't there yet.
+fn Catalog.add_next(
+  self,
+  edit found: Set<PartNumber>,
+  numbers: [PartNumber],
+  into_kits: Bool,
+  effort: Effort,
+) -> List<PartNumber> fails TooComplex {
+  claim if succeeds {
+    every number: PartNumber {
+      found.has(number) == ((old found).has(number) or result.has(number))
+    }
+  }
+
+  claim if succeeds {
+    every number in numbers {
+      every next: PartNumber {
+        if @listing.leads_to(number, next, into_kits) { found.has(next) }
+      }
+    }
+  }
+
+  var added = List<PartNumber>()
+  for at, number in numbers {
+    invariant every other: PartNumber {
+      found.has(other) == ((old found).has(other) or added.has(other))
+    }
+
+    invariant every done in numbers[..at] {
+      every next: PartNumber {
+        if @listing.leads_to(done, next, into_kits) { found.has(next) }
+      }
+    }
+
+    effort.check_room(@cells_per_number * (found.size + 2 * @count_next(number, into_kits)))
+    added.append(add_new(edit found, @next_numbers(number, into_kits)))
+  }
+
+  added
 }
 
 // Returns the numbers that weren't there yet.
@@ -183,12 +218,10 @@ pub fn Catalog.next_numbers(self, number: PartNumber, into_kits: Bool) -> List<P
   }
 
   part = @listing.parts[number]
-  var numbers = List<PartNumber>()
-  for list in part.replaced_by {
-    if not @listing.names_own_kit(number, list) or (into_kits and @leads_on(list)) {
-      numbers.append(list.keys())
-    }
-  }
+  var numbers = part.replaced_by.flat_map(list => {
+    is_followed = not @listing.names_own_kit(number, list) or (into_kits and @leads_on(list))
+    if is_followed { list.keys() } else { [] }
+  })
 
   if into_kits { numbers.append(part.contains.keys()) }
   numbers + @interchanges_of(number)

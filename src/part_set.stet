@@ -206,6 +206,18 @@ pub spec fn Item.is_for_sale(self, listing: Listing, vehicle: Vehicle, within_da
   listing.is_made_for(@part, vehicle) and @is_listed(listing) and @days <= within_days
 }
 
+// It's for sale, and isn't too old for every one of the needs.
+pub spec fn Item.may_serve(
+  self,
+  listing: Listing,
+  vehicle: Vehicle,
+  needs: PartList,
+  within_days: Int,
+) -> Bool {
+  @is_for_sale(listing, vehicle, within_days)
+    and any number, _ in needs { not @is_replaced_by(listing, number) }
+}
+
 pub spec fn Item.is_listed(self, listing: Listing) -> Bool {
   part = listing.parts.get(@part) else return false
   if @is_brought {

@@ -42,8 +42,7 @@ pub fn extras(
   claim identical(result.swaps, (old set).swaps)
   claim every pick in result.picks {
     any before in (old set).picks { pick.item == before.item }
-      or (pick.item.is_for_sale(catalog.listing, vehicle, 0)
-        and any number, _ in needs { not pick.item.is_replaced_by(catalog.listing, number) })
+      or pick.item.may_serve(catalog.listing, vehicle, needs, 0)
   }
 
   var piles = piles_called_for(needs, set.swaps), effort = Effort { steps_left: max_steps }
@@ -108,10 +107,7 @@ fn unused_items(
   piles: Piles,
   edit effort: Effort,
 ) -> List<Item> {
-  claim every item in result {
-    item.is_for_sale(catalog.listing, vehicle, 0)
-      and any number, _ in needs { not item.is_replaced_by(catalog.listing, number) }
-  }
+  claim every item in result { item.may_serve(catalog.listing, vehicle, needs, 0) }
 
   used = set.used()
   var items = List<Item>()
@@ -129,7 +125,9 @@ fn unused_items(
       continue
     }
 
-    if needs.any((need, _) => not newer.has(need)) { items.push(item) }
+    if needs.all((need, _) => newer.has(need)) { continue }
+    prove item.may_serve(catalog.listing, vehicle, needs, 0)
+    items.push(item)
   }
 
   items

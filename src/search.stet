@@ -11,6 +11,15 @@ import ./put_back
 import ./sourcing { Scope }
 import ./vehicle { Vehicle }
 
+// What a call asks for. Within 0 days, that's the shelf's cheapest set.
+pub data Job {
+  catalog: read Catalog,
+  vehicle: read Vehicle,
+  needs: read PartList,
+  have: read PartList,
+  within_days: Days?,
+}
+
 // A portion of the list, and what's been found for it.
 data Task {
   needs: PartList,
@@ -23,108 +32,61 @@ data Task {
 // Some portion is sure to have no set.
 data NoSet {}
 
-// Finds the best plan, which within 0 days is the shelf's cheapest set. Returns none if there's
-// sure to be none, and fails if it can't tell. If it settles or falls back, with `spare_steps` for
-// each fallback, it sets `effort.was_cut_short`.
-pub fn best(
-  catalog: Catalog,
-  vehicle: Vehicle,
-  needs: PartList,
-  have: PartList,
-  within_days: Days?,
-  edit effort: Effort,
-  spare_steps: Int,
-) -> PartSet? fails TooComplex {
+fn Job.days(self) -> Days { @within_days else max_days }
+
+spec fn Job.includes(self, lines: PartList) -> Bool {
+  every number, _ in lines { @needs.has(number) }
+}
+
+// Whether each pick and swap of this set could be part of the answer. The rest of what makes an
+// answer valid is checked once it's whole.
+spec fn Job.admits(self, set: PartSet) -> Bool {
+  every pick in set.picks {
+    pick.item.may_serve(@catalog.listing, @vehicle, @needs, @days())
+  } and every swap in set.swaps { @catalog.listing.allows(swap.substitution) }
+}
+
+spec fn Job.admits_task(self, task: Task) -> Bool {
+  @includes(task.needs)
+    and (task.best is none or task.best is some(best) and @admits(best))
+    and (task.on_shelf is none or task.on_shelf is some(set) and @admits(set))
+}
+
+// Returns none if there's sure to be no plan, and fails if it can't tell. If it settles or falls
+// back, with `spare_steps` for each fallback, it sets `effort.was_cut_short`.
+pub fn Job.best(self, edit effort: Effort, spare_steps: Int) -> PartSet? fails TooComplex {
   claim if succeeds and result is some(set) {
-    set.is_valid(catalog.listing, vehicle, needs, have, within_days else max_days)
+    set.is_valid(@catalog.listing, @vehicle, @needs, @have, @within_days else max_days)
   }
 
-  var first_try = Effort { steps_left: first_try_steps(effort.steps_left, needs.size) }
+  var first_try = Effort { steps_left: first_try_steps(effort.steps_left, @needs.size) }
   {
-    found = planning.best_plan(catalog, vehicle, needs, have, within_days, edit first_try)
+    found = planning.best_plan(@catalog, @vehicle, @needs, @have, @within_days, edit first_try)
     if not first_try.was_cut_short { return found }
   } catch TooComplex(_) {}
 
   // An unsure plan mustn't be worse than what `find_set` gives, so that very search comes first. It
   // leaves the plan at least a quarter of the steps.
   var shelf: PartSet? = none
-  if within_days != 0 {
+  if @within_days != 0 {
     least_steps = effort.steps_left / 4
 
     // allow(may-not-terminate): a search within 0 days doesn't come here.
-    shelf = best(catalog, vehicle, needs, have, 0, edit effort, spare_steps) catch TooComplex(_) {
+    shelf = Job { ..self, within_days: 0 }.best(edit effort, spare_steps) catch TooComplex(_) {
       none
     }
 
-    if shelf is not none and within_days is none { return shelf }
+    if shelf is not none and @within_days is none { return shelf }
     effort.steps_left = max(effort.steps_left, least_steps)
   }
 
-  var tasks = split(catalog, vehicle, needs, have, within_days else max_days, shelf, edit effort)
-
-  // A task that starts out finished is only as sure as the shelf's set.
-  effort.was_cut_short = effort.was_cut_short and tasks.any(task => task.is_finished)
-  take_turns(edit tasks, within_days is none, edit effort, (portion, turn) => {
-    planning.best_plan(catalog, vehicle, portion, have, within_days, edit turn)
-  }) catch NoSet(_) {
-    return none
+  var set = try @by_portions(shelf, edit effort, spare_steps)
+  if effort.was_cut_short {
+    set = put_back.extras(@catalog, @vehicle, @needs, @have, set)
   }
 
-  complete(catalog, vehicle, edit tasks, have, within_days, spare_steps)
-  if not tasks.all(task => task.is_finished) { effort.was_cut_short = true }
-
-  // With `within_days`, a later day can only break a tie, which matters only to the best plan.
-  if within_days is none or not effort.was_cut_short {
-    use_last_day(catalog, vehicle, edit tasks, have, edit effort)
-  }
-
-  var set = join(tasks.filter_map(task => task.best))
-  if effort.was_cut_short { set = put_back.extras(catalog, vehicle, needs, have, set) }
-  set.check(catalog, needs, have)
+  set.check(@catalog, @needs, @have)
   set
-}
-
-// Gives each unfinished task a fallback if it has nothing, and the shelf's set if that costs less.
-fn complete(
-  catalog: Catalog,
-  vehicle: Vehicle,
-  edit tasks: [Task],
-  have: PartList,
-  within_days: Days?,
-  spare_steps: Int,
-) fails TooComplex {
-  unsolved = tasks.count(task => task.best is none)
-  for edit task in tasks {
-    if task.is_finished { continue }
-    if task.best is none {
-      task.best = fall_back(catalog, vehicle, task.needs, have, within_days, spare_steps / unsolved)
-    }
-
-    if task.on_shelf.take() is some(set) { task.keep_better(set, is_soonest: false) }
-    if task.best is none { fail TooComplex {} }
-  }
-}
-
-// Lets each task use all of the days that the slowest one takes.
-fn use_last_day(
-  catalog: Catalog,
-  vehicle: Vehicle,
-  edit tasks: [Task],
-  have: PartList,
-  edit effort: Effort,
-) {
-  last_day = tasks.map(task => task.ready_in_days()).max() else 0
-  for edit task in tasks {
-    task.is_finished = not task.order_days.any(day => task.ready_in_days() < day <= last_day)
-  }
-
-  take_turns(edit tasks, is_soonest: false, edit effort, (portion, turn) => {
-    sourcing.cheapest_set(catalog, vehicle, portion, have, edit turn, :any_set, last_day)
-  }) catch NoSet(_) {
-    panic("waiting longer lost a set")
-  }
-
-  if not tasks.all(task => task.is_finished) { effort.was_cut_short = true }
 }
 
 // These come on top of what the portions get. They're enough for a long list of easy lines.
@@ -132,42 +94,46 @@ fn first_try_steps(all_steps: Int, lines: Size) -> Int {
   min(all_steps / 20 + 1000 * lines, all_steps / 4)
 }
 
-fn Task.ready_in_days(self) -> Days { @best?.ready_in_days() else 0 }
+fn Job.by_portions(self, shelf: PartSet?, edit effort: Effort, spare_steps: Int) -> PartSet?
+    fails TooComplex {
+  proved require if shelf is some(set) { @admits(set) }
+  claim if succeeds and result is some(set) { @admits(set) }
+
+  var tasks = @split(shelf, edit effort)
+
+  // A task that starts out finished is only as sure as the shelf's set.
+  effort.was_cut_short = effort.was_cut_short and tasks.any(task => task.is_finished)
+  @take_turns(edit tasks, by_day: none, edit effort) catch NoSet(_) { return none }
+  @complete(edit tasks, spare_steps)
+  if not tasks.all(task => task.is_finished) { effort.was_cut_short = true }
+
+  // With `within_days`, a later day can only break a tie, which matters only to the best plan.
+  if @within_days is none or not effort.was_cut_short { @use_last_day(edit tasks, edit effort) }
+  join(tasks.filter_map(task => task.best))
+}
 
 // Splits the list, and the shelf's set with it. A list that's too large even for that is one task.
-fn split(
-  catalog: Catalog,
-  vehicle: Vehicle,
-  needs: PartList,
-  have: PartList,
-  days: Days,
-  take shelf: PartSet?,
-  edit effort: Effort,
-) -> List<Task> {
+fn Job.split(self, shelf: PartSet?, edit effort: Effort) -> List<Task> {
+  proved require if shelf is some(set) { @admits(set) }
+  claim every task in result { @admits_task(task) }
+
   portions = sourcing.split_list(
-    catalog,
-    vehicle,
-    needs,
-    have,
+    @catalog,
+    @vehicle,
+    @needs,
+    @have,
     edit effort,
     :any_set,
-    days,
+    @days(),
   ) catch TooComplex(_) {
-    return [Task { needs, on_shelf: shelf }]
+    return [Task { needs: @needs, on_shelf: shelf }]
   }
 
   var tasks =
     portions.map(portion => Task { needs: portion.needs, order_days: portion.days_after(0) })
   set = shelf else return tasks
 
-  var owners = Map<PartNumber, Size>()
-  for index, portion in portions {
-    for number in portion.numbers { owners[number] = index }
-  }
-
-  var shares = List.filled(tasks.size, PartSet { picks: [], swaps: [] })
-  for pick in set.picks { shares[owners[pick.item.part]].picks.push(pick) }
-  for swap in set.swaps { shares[owners[swap.substitution.part]].swaps.push(swap) }
+  shares = share_out(set, portions)
   for index, edit task in tasks {
     // With nothing to order, another search would only repeat the shelf's.
     task.is_finished = task.order_days.is_empty()
@@ -177,15 +143,36 @@ fn split(
   tasks
 }
 
-// Gives each unfinished task an equal share of the steps, so that its place on the list doesn't
-// matter. The first round takes a tenth of them. The tasks that are left start again with the rest,
-// so long as that at least doubles their share.
-fn take_turns(
-  edit tasks: [Task],
-  is_soonest: Bool,
-  edit effort: Effort,
-  search: fn(PartList, edit Effort) -> PartSet? fails TooComplex,
-) fails NoSet {
+fn share_out(set: PartSet, portions: [sourcing.Portion]) -> List<PartSet> {
+  claim every share in result {
+    every pick in share.picks {
+      any whole in set.picks { whole.item == pick.item }
+    }
+      and every swap in share.swaps {
+        any whole in set.swaps { identical(whole, swap) }
+      }
+  }
+
+  var owners = Map<PartNumber, Size>()
+  for index, portion in portions {
+    for number in portion.numbers { owners[number] = index }
+  }
+
+  var shares = List.filled(portions.size, PartSet { picks: [], swaps: [] })
+  for pick in set.picks { shares[owners[pick.item.part]].picks.push(pick) }
+  for swap in set.swaps { shares[owners[swap.substitution.part]].swaps.push(swap) }
+  shares
+}
+
+// Searches each unfinished task for its best plan, or for its cheapest set `by_day`.
+//
+// They get equal shares of the steps, so that a task's place on the list doesn't matter. The first
+// round takes a tenth of the steps. The tasks that are left start again with the rest, so long as
+// that at least doubles their share.
+fn Job.take_turns(self, edit tasks: [Task], by_day: Days?, edit effort: Effort) fails NoSet {
+  proved require (by_day else 0) <= @days(), every task in tasks { @admits_task(task) }
+  claim every task in tasks { @admits_task(task) }
+
   var share = 0
   loop {
     waiting = tasks.count(task => not task.is_finished)
@@ -197,19 +184,32 @@ fn take_turns(
     for edit task in tasks {
       if task.is_finished { continue }
       var turn = Effort { steps_left: share, reserve: share / 2 }
-      found = search(task.needs, edit turn) catch TooComplex(_) {
-        turn.was_cut_short = true
-        none
-      }
-
+      found = @search(task.needs, by_day, edit turn)
       effort.steps_left -= share - turn.steps_left
       task.is_finished = not turn.was_cut_short
       if task.is_finished {
         task.best = found else fail NoSet {}
       } else if found is some(set) {
-        task.keep_better(set, is_soonest)
+        task.keep_better(set, is_soonest: @within_days is none and by_day is none)
       }
     }
+  }
+}
+
+// Running out of steps counts as being cut short.
+fn Job.search(self, lines: PartList, by_day: Days?, edit effort: Effort) -> PartSet? {
+  proved require @includes(lines), (by_day else 0) <= @days()
+  claim if result is some(set) { @admits(set) }
+
+  {
+    match by_day {
+      none => planning.best_plan(@catalog, @vehicle, lines, @have, @within_days, edit effort)
+      some(day) =>
+        sourcing.cheapest_set(@catalog, @vehicle, lines, @have, edit effort, :any_set, day)
+    }
+  } catch TooComplex(_) {
+    effort.was_cut_short = true
+    none
   }
 }
 
@@ -222,28 +222,57 @@ fn Task.keep_better(edit self, take set: PartSet, is_soonest: Bool) {
   @best = set
 }
 
+// Gives each unfinished task a fallback if it has nothing, and the shelf's set if that costs less.
+fn Job.complete(self, edit tasks: [Task], spare_steps: Int) fails TooComplex {
+  proved require every task in tasks { @admits_task(task) }
+  claim every task in tasks { @admits_task(task) }
+
+  unsolved = tasks.count(task => task.best is none)
+  for edit task in tasks {
+    if task.is_finished { continue }
+    if task.best is none { task.best = @fall_back(task.needs, spare_steps / unsolved) }
+    if task.on_shelf.take() is some(set) { task.keep_better(set, is_soonest: false) }
+    if task.best is none { fail TooComplex {} }
+  }
+}
+
+// Lets each task use all of the days that the slowest one takes.
+fn Job.use_last_day(self, edit tasks: [Task], edit effort: Effort) {
+  proved require every task in tasks { @admits_task(task) }
+  claim every task in tasks { @admits_task(task) }
+
+  last_day = tasks.map(task => task.ready_in_days()).max() else 0
+  for edit task in tasks {
+    task.is_finished = not task.order_days.any(day => task.ready_in_days() < day <= last_day)
+  }
+
+  @take_turns(edit tasks, by_day: last_day, edit effort) catch NoSet(_) {
+    panic("waiting longer lost a set")
+  }
+
+  if not tasks.all(task => task.is_finished) { effort.was_cut_short = true }
+}
+
+fn Task.ready_in_days(self) -> Days { @best?.ready_in_days() else 0 }
+
 fn join(sets: [PartSet]) -> PartSet {
   PartSet { picks: sets.flat_map(set => set.picks), swaps: sets.flat_map(set => set.swaps) }
 }
 
 // Tries narrower and narrower searches. That none of them finds a set doesn't show that there's
 // none.
-fn fall_back(
-  catalog: Catalog,
-  vehicle: Vehicle,
-  needs: PartList,
-  have: PartList,
-  within_days: Days?,
-  steps: Int,
-) -> PartSet? {
-  for scope in fallback_scopes(have, within_days else max_days) {
+fn Job.fall_back(self, lines: PartList, steps: Int) -> PartSet? {
+  proved require @includes(lines)
+  claim if result is some(set) { @admits(set) }
+
+  for scope in fallback_scopes(@have, @days()) {
     var effort = Effort { steps_left: steps, reserve: steps / 2 }
     {
-      return planning.best_plan(catalog, vehicle, needs, have, within_days, edit effort, scope)
+      return planning.best_plan(@catalog, @vehicle, lines, @have, @within_days, edit effort, scope)
     } catch TooComplex(_) {}
   }
 
-  line_by_line(catalog, vehicle, needs, have, within_days)
+  @line_by_line(lines)
 }
 
 fn fallback_scopes(have: PartList, days: Days) -> List<Scope> {
@@ -256,38 +285,37 @@ fn fallback_scopes(have: PartList, days: Days) -> List<Scope> {
   scopes
 }
 
-// Gets just the list's own numbers, if they can all be had. With nothing to follow and nothing to
-// open, each line takes a few steps, and no list or catalog is too large for that.
-fn line_by_line(
-  catalog: Catalog,
-  vehicle: Vehicle,
-  needs: PartList,
-  have: PartList,
-  within_days: Days?,
-) -> PartSet? {
-  scope = Scope.as_listed(within_days else max_days)
-  if not sourcing.needs_to_follow(catalog.listing, vehicle, needs, have, scope).is_empty() {
+// Gets just the lines' own numbers, if they can all be had. With nothing to follow and nothing to
+// open, each takes a few steps, and no list or catalog is too large for that.
+fn Job.line_by_line(self, lines: PartList) -> PartSet? {
+  proved require @includes(lines)
+  claim if result is some(set) { @admits(set) }
+
+  scope = Scope.as_listed(@days())
+  if not sourcing.needs_to_follow(@catalog.listing, @vehicle, lines, @have, scope).is_empty() {
     return none
   }
 
   var sets = List<PartSet>(), effort = Effort { steps_left: Int.max_value() }
-  for number, quantity in needs {
+  for number, quantity in lines {
+    invariant every set in sets { @admits(set) }
+
     var line = PartList(), brought = PartList()
     line[number] = quantity
-    if have.get(number) is some(count) { brought[number] = count }
-    set = planning.best_plan(
-      catalog,
-      vehicle,
+    if @have.get(number) is some(count) { brought[number] = count }
+    found = planning.best_plan(
+      @catalog,
+      @vehicle,
       line,
       brought,
-      within_days,
+      @within_days,
       edit effort,
       scope,
     ) catch TooComplex(_) {
       none
     }
 
-    sets.push(set else panic("a number that can be had has a set"))
+    sets.push(found else panic("a number that can be had has a set"))
   }
 
   join(sets)

@@ -192,6 +192,12 @@ pub fn split_list(
   scope: Scope,
   within_days: Days,
 ) -> List<Portion> fails TooComplex {
+  claim if succeeds {
+    every portion in result {
+      every number, _ in portion.needs { needs.has(number) }
+    }
+  }
+
   (wanted, followed) = find_wanted(catalog, vehicle, needs, have, scope, edit effort)
   opens_kits = scope is :any_set
   var nodes = Map<PartNumber, Size>(), ties = graph.UnionFind(), items = List<Item>()
@@ -225,14 +231,28 @@ pub fn split_list(
     _ = ties.union(nodes.get_or_insert(number, nodes.size), nodes.get_or_insert(next, nodes.size))
   }
 
-  var portions = Map<Size, Portion>()
-  for number, quantity in needs {
-    portions.get_or_insert(ties.find(nodes[number]), Portion {}).needs[number] = quantity
+  portions_of(needs, items, nodes, ties.labels(nodes.size))
+}
+
+// Numbers are in one portion if their nodes have the same label.
+fn portions_of(
+  needs: PartList,
+  take items: List<Item>,
+  nodes: Map<PartNumber, Size>,
+  labels: [Size],
+) -> List<Portion> {
+  claim every portion in result {
+    every number, _ in portion.needs { needs.has(number) }
   }
 
-  for item in take items { portions[ties.find(nodes[item.part])].items.push(item) }
+  var portions = Map<Size, Portion>()
+  for number, quantity in needs {
+    portions.get_or_insert(labels[nodes[number]], Portion {}).needs[number] = quantity
+  }
+
+  for item in take items { portions[labels[nodes[item.part]]].items.push(item) }
   for number, node in nodes {
-    if edit portions.get(ties.find(node)) is some(portion) { portion.numbers.push(number) }
+    if edit portions.get(labels[node]) is some(portion) { portion.numbers.push(number) }
   }
 
   portions.values()
@@ -438,8 +458,13 @@ fn find_offers(
     // The customer's kit comes first, and if that has to stay shut, then so do the shop's.
     var may_open = is_openable
     for supply in take found {
-      newer = supply.item.replacers(catalog.listing, all_newer).intersection(wanted)
-      if needs.all((need, _) => newer.has(need)) { break }
+      replacers = supply.item.replacers(catalog.listing, all_newer)
+      if needs.all((need, _) => replacers.has(need)) { break }
+      prove any need, _ in needs { not supply.item.is_replaced_by(catalog.listing, need) } by {
+        cases may_be_older
+      }
+
+      newer = replacers.intersection(wanted)
       may_open = may_open
         and (opens_kits or supply.item.is_brought)
         and needs_may_open(catalog, needs, supply.item, newer, edit effort)
