@@ -5,7 +5,7 @@
 - Should a part's own kit be sold whole for that part, where it has to stay shut as an old kit? Now it isn't: the part is followed only to what stands for the kit, which may cost more.
 
 ## Rules that always hold
-Rules 1 to 4, 8 and 10 hold of a fallback as of any other answer. Rules 1 to 3 also hold of a plan, whose pulled and ordered parts make one set. A set includes the items in `have` that it uses.
+Rules 1 to 4, 8 and 10 to 14 hold of a fallback as of any other answer. Rules 1 to 3 also hold of a plan, whose pulled and ordered parts make one set. A set includes the items in `have` that it uses.
 
 1. I'm never offered a part that doesn't fit my engine and build date, not even inside a kit.
 2. A one-way replacement is never followed backward: if I need the new number, I'm not handed the old one for it.
@@ -45,7 +45,7 @@ Rules 1 to 4, 8 and 10 hold of a fallback as of any other answer. Rules 1 to 3 a
 - A search also counts its memory. One that's too large for a call settles or falls back, just as if it had run out of steps. If it fills the call's memory anyway, the call is made once more, with just a quick fallback.
 - A list that has no sure answer after a short first try is split into portions that share no parts or kits. They get equal shares of the steps, and each settles or falls back by itself. A list that leads to hundreds of thousands of numbers may be too large to split.
 - A search that runs out of steps with no set falls back on one that opens none of the shop's kits, with `is_cheapest` false. The customer's may still be opened. A kit may still be sold for its own number, or made up from loose parts. If that runs out of steps too, numbers that are on the shelf in full are taken as listed, and only the others are followed.
-- With `have`, a fallback first also follows the numbers that the customer's items could stand for in full. Only if that runs out of steps too does an item count just for its own number, or as the contents of a kit that isn't itself on the list.
+- With `have`, a fallback first also follows the numbers that the customer's items could stand for in full. Only if that runs out of steps too does an item count just for its own number, or as the contents of a kit that can be spared.
 - The last resort is to take each line as listed, if all of the portion's own numbers can be had. It has no limit on its steps.
 - An answer that isn't called the best has its extras put back, dearest pack first. For that, it opens any kit that's left over from a pack or that the customer brought, if rule 2 allows, even in a fallback.
 - If the fallback finds nothing, the reply is `no_complete_set` if some number is quickly seen to be short by itself, and otherwise `too_complex`.

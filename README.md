@@ -31,13 +31,15 @@ A *vehicle* is `{"engine": "V6-3.8", "built": "2004-02-16"}`. A *list* is `{"WP-
 | `find_set` | `vehicle`, `parts`: an array of lists, which are added up, and an optional `have`: one list | a set | `unknown_part`, `no_complete_set`, `too_complex`, `busy` |
 | `plan_order` | the same, and an optional `within_days`, from 0 to 365 | a plan | `unknown_part`, `no_plan`, `too_complex`, `busy` |
 
-A *set* has the `parts` to pull with the price of each, their `total`, and the `substitutions` that lead to them, whose `by` is for one of the old part. Its `is_cheapest` is false if the search ran long and settled for the best set so far. If it had none by then, it falls back on one that opens none of the shop's kits. If that finds nothing either, the reply is `too_complex`, unless some number is quickly seen to be short by itself.
+A *set* has the `parts` to pull with the price of each, their `total`, and the `substitutions` that lead to them, whose `by` is for one of the old part. Its `is_cheapest` is false if the search ran long and settled for the best set so far. If it had none by then, or was too large for a call's memory, it falls back on one that opens none of the shop's kits. If that finds nothing either, the reply is `too_complex`, unless some number is quickly seen to be short by itself. A list whose own numbers all fit and are on the shelf always gets a set.
+
+A hard line may take a few seconds. It settles or falls back only with the lines that share its parts or kits, so the others cost what they do alone. No answer sells an item or a pack that could simply be put back, keeping its substitutions.
 
 A *plan* has what to `pull` and what to `order`, both in the form of a set's `parts`, and the `total` and `substitutions` of the two together. An order also has its `days`, and its `quantity` counts items, in whole packs. `ready_in_days` is the longest of those days, or 0. A plan reserves nothing and sends no order.
 
-Without `within_days`, the soonest plan wins, and then the cheapest. With it, the cheapest that's ready by then wins, and then the soonest. Further ties go to the fewest items ordered, and then as for sets. `is_best` is false if the search ran long and settled or fell back. A list whose own numbers all fit, and can be had in time, is never `too_complex`.
+Without `within_days`, the soonest plan wins, and then the cheapest. With it, the cheapest that's ready by then wins, and then the soonest. Further ties go to the fewest items ordered, and then as for sets. `is_best` is false if the search ran long and settled or fell back. A list whose own numbers all fit, and can be had in time, is never `too_complex`. Whenever `find_set` would return a set, a plan with any `within_days` costs no more. Apart from that, a plan that isn't called the best may get dearer with more days, or with more in `have`.
 
-`have` is what the customer brought. Those items cost nothing, are here at once and needn't be stocked. Otherwise they count as pulled items do: for their own numbers, for those that they replace or interchange with, or as a kit's contents. One that doesn't fit isn't used. The result then has `used`, a list of the items that it relies on, by their own numbers, and its `substitutions` lead to those too. `parts`, `pull`, `order` and `total` cover only what the shop sells. A null `have` or `within_days` counts as absent.
+`have` is what the customer brought. Those items cost nothing, are here at once and needn't be stocked. Otherwise they count as pulled items do: for their own numbers, for those that they replace or interchange with, or as a kit's contents. One that doesn't fit isn't used. An old kit that was brought is opened for its own parts, even those that replaced it, but not for a kit that replaced it. On thousands of lines, the very last fallback may sell a number that a brought part could stand for. The result then has `used`, a list of the items that it relies on, by their own numbers, and its `substitutions` lead to those too. `parts`, `pull`, `order` and `total` cover only what the shop sells. A null `have` or `within_days` counts as absent.
 
 `no_plan` blames the numbers that have no plan even alone, with all of `have`, and its `reasons` gives one of these for each, as in `{"WP-900": "too_late"}`:
 
@@ -76,7 +78,7 @@ Each proof covers one step of a batch. The code that joins the steps (`Batch.run
 - A set orders nothing. Each part that a plan orders has the catalog's price and days, and none takes longer than the call's `within_days`.
 - The search starts from exactly the quantities that the call's lists add up to, and from the call's own `have`.
 - Every substitution is one that the catalog lists, in the direction that it allows.
-- If every number on a call's lists has replaced some old number, however many steps back, that old number is never pulled, ordered or used from `have`. It may still come inside a kit. A kit in `have` doesn't count as replaced by its own parts, here or below.
+- If every number on a call's lists has replaced some old number, however many steps back, that old number is never pulled, ordered or used from `have`. It may still come inside a kit. A kit in `have` doesn't count as replaced by its own parts.
 
 **Proved** of a catalog that loads: nothing in it is changed.
 
@@ -91,12 +93,12 @@ Each proof covers one step of a batch. The code that joins the steps (`Batch.run
 **Checked on every search,** by checks that are proved to let nothing wrong through. If one fails, the call is `stopped`.
 - The set or plan covers every quantity in the call's lists.
 - It takes no more than is on the shelf or in `have`, and orders whole packs, up to a million of a number.
-- It opens no old kit whose pieces could stand for a number that replaced that kit.
+- It opens no old kit while it makes up a kit that replaced that one, or follows a part that replaced it to that part's own kit. Nor does it open one of the shop's while it calls for a part in it that replaced it.
 - The customer isn't sold a part while one of that very number in `have` goes unused. A pack isn't ordered while a whole pack's worth goes unused.
 
 That last check covers only the number on the box. That a brought part also counts for an older or interchanging number, or as a kit's contents, is only tested. On a list of thousands of lines, a fallback may miss it and sell the part anyway.
 
-**Checked on every load,** by a proved check: no chain of substitutions leads from a one-way replacement back to the old number, except through a part's own kit. That a set never goes backward by that way, on a list that also has other numbers, is only tested.
+**Checked on every load,** by a proved check: no chain of substitutions leads from a one-way replacement back to the old number, except through a part's own kit. A search looks for such a way back in its own answer, but that it finds every one is only tested.
 
 **Only tested:**
 - Against a "clerk", a slow model that tries everything, in small random shops: that a set is found whenever there is one, that it's the cheapest, how ties are broken, that an old kit is opened wherever it may be, which numbers `no_complete_set` blames, and which catalogs are circular.
@@ -104,11 +106,13 @@ That last check covers only the number on the box. That a brought part also coun
 - Against that clerk, trying every day: that a plan is found whenever there is one, that it's the best, how its ties are broken, and whom `no_plan` blames and why. With too few steps, that `is_best`, `no_plan` and its reasons are never wrong, and that a list whose own numbers can be had gets a plan.
 - Against that clerk, where groups list a great many interchanges: the best set.
 - Against that clerk, where parts are now sold in kits: the best plan, or whom `no_plan` blames and why.
-- Against that clerk, with `have`: the best set and plan, their ties, who's blamed and why, and a fallback's price and day. That a search which settles for its best so far sells nothing that the customer's unused items or their kits' contents would make needless. On longer lists, that `have` doesn't make the best plan dearer. It can make one dearer whose `is_best` is false.
+- Against that clerk, with `have`: the best set and plan, their ties, who's blamed and why, and a fallback's price and day. On longer lists, that `have` doesn't make the best plan dearer. It can make one dearer whose `is_best` is false.
+- Against that clerk, that easy lines keep their price wherever they're listed among hard ones. With too few steps, that nothing that's sold could be put back, even by opening a kit that's left over or that the customer brought.
+- That a plan with `within_days` costs no more than `find_set`'s set, however few the steps, and that what's in the customer's own kit costs nothing.
 - That a plan without `within_days` gets the set that `find_set` would, if there is one, and that planning a list's unrelated lines separately doesn't change the price or day.
 - That random ten-line lists get a sure answer, for a set or a plan, in a tenth of a search's steps, and that a long list whose own numbers are all stocked gets a set, in catalogs of 8 shapes.
 - That a search keeps within a call's memory, and still finds a list that's on the shelf, in six kinds of catalog that are too large to search. Its count of memory is an estimate.
 - That the size of the numbers doesn't change the solver's answer, on random problems, and that a search's steps limit its time and an unstocked number is still named, on large catalogs of 16 shapes.
 - On random batches, in varied orders: that calls with several references fail together just as they should.
-- By examples: what a search says when it runs short of steps; reading a VIN, a repair's name, `within_days`, or a vehicle or list that's written out; that `used` is there just when there's a `have`; what the last fallbacks make of `have`; the other reasons to refuse a catalog; reloading, also in mid-batch; hang-ups; shutdowns; a call that takes too much memory; and `full`.
-- On the built server: the largest requests, `busy` under overload, a shutdown in mid-batch, and its peak memory under a runaway search.
+- By examples: what a search says when it runs short of steps; reading a VIN, a repair's name, `within_days`, or a vehicle or list that's written out; that `used` is there just when there's a `have`; what the last fallbacks make of `have`; the other reasons to refuse a catalog; reloading, also in mid-batch; hang-ups; shutdowns; a call that takes too much memory, and its second attempt; and `full`.
+- On the built server: the largest requests, a hard line before a thousand easy ones, `busy` under overload, a shutdown in mid-batch, and its peak memory under a runaway search.

@@ -1,4 +1,5 @@
 # Reviews
+A later ticket mended or settled everything below. NOTES.md has today's rules.
 
 ## 2027-01-08, at 2ecb68b
 One bug, and four cases for the owner. No wrong price, fit or quantity was found in an answer that's called the best.

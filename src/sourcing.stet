@@ -269,9 +269,8 @@ fn steps_toward(
   effort.hold(3 * catalog.cells_per_number * numbers.size)
   var leading_ranks = Set<Int>(), steps = List<(PartNumber, PartNumber)>()
   for number in numbers.sorted_by(number => catalog.ranks[number]) {
-    leads = wanted.has(number) or catalog.next_numbers(number, into_kits: false)
-      .any(next => { leading_ranks.has(catalog.ranks[next]) })
-
+    nexts = catalog.next_numbers(number, into_kits: false)
+    leads = wanted.has(number) or nexts.any(next => leading_ranks.has(catalog.ranks[next]))
     if leads { leading_ranks.add(catalog.ranks[number]) }
   }
 

@@ -78,6 +78,23 @@ fn chain_of_kits() -> List<Text> {
   })
 }
 
+// Twenty brands of the plug S at one price, in boxes of mixed sizes.
+fn plugs() -> List<Text> {
+  brand = `"S#":{"name":"plug","fits":[{"engine":"E"}],"interchanges_with":["S"]},`
+    + `"X#":{"name":"box","fits":[{"engine":"E"}],"stock":{"on_hand":9,"price":$},`
+    + `"contains":{"S#":%}}`
+  [`"S":{"name":"plug"}`] + List.filled_by(20, index => {
+    count = 4 + 2 * (index % 3)
+    brand.replace("#", "{index}").replace("$", "{5 * count}").replace("%", "{count}")
+  })
+}
+
+// The hub has more interchanges than a search could hold.
+fn hub() -> List<Text> {
+  spoke = `"H#":{"name":"spoke","interchanges_with":["H"]}`
+  [stocked("H", 7)] + List.filled_by(330_000, index => spoke.replace("#", "{index}"))
+}
+
 fn catalog() -> Text {
   parts = List.filled_by(families, index => {
     family.replace("#", "{index}").replace("$", "{1 + index % 365}")
@@ -85,6 +102,8 @@ fn catalog() -> Text {
     + tangle()
     + rebuild()
     + chain_of_kits()
+    + plugs()
+    + hub()
   `{"vehicles":{"V":{"engine":"E","built":"2004-02-16"}},"parts":{` + parts.join(",") + "}}"
 }
 
@@ -188,12 +207,25 @@ fn check_sizes(port: net.Port) {
   check_outcome(ask(port, [bringing_kits("plan_order", 8)])["0"], "{482 * families / 2}.00")
 }
 
+// No search for the plugs can be sure, and the pumps after them still get their kits.
+fn check_hard_line(port: net.Port) {
+  var parts = Map<Text, Int>()
+  parts["S"] = 61
+  for index in 0..1000 { parts["O{index}"] = 1 }
+  search = search_for(0, parts)
+  plan = search.replace("find_set", "plan_order").replace(`"vehicle"`, `"within_days":2,"vehicle"`)
+  for call in [search, plan] {
+    check_outcome(ask(port, [call])["0"], "{310 + 65 * 1000}.00")
+  }
+}
+
 // A search that would take gigabytes mustn't put the whole server at risk.
 fn check_memory(server: exec.Child, port: net.Port) {
   searches = [0, 2999].map(index => search_for(index, Map.of_pairs([("C{index}", 1)])))
   outcomes = ask(port, searches)
   check_outcome(outcomes["2999"], "5.00")
   check_outcome(outcomes["0"], "5.00")
+  check_outcome(ask(port, [search_for(0, Map.of_pairs([("H", 1)]))])["0"], "7.00")
 
   _ = Exec.signal(server, :term, false)
   _ = Exec.wait_without_reaping(server)
@@ -240,6 +272,7 @@ fn main() {
   io.save("catalog.json", catalog())
   server = start(port)
   check_sizes(port)
+  check_hard_line(port)
   check_shutdown(server, port)
   check_memory(start(port), port)
 
