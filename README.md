@@ -80,7 +80,7 @@ Each proof covers one step of a batch. The code that joins the steps (`Batch.run
 - Every substitution is one that the catalog lists, in the direction that it allows.
 - If every number on a call's lists has replaced some old number, however many steps back, that old number is never pulled, ordered or used from `have`. It may still come inside a kit. A kit in `have` doesn't count as replaced by its own parts.
 
-**Proved** of a catalog that loads: nothing in it is changed.
+**Proved** of a catalog that loads: nothing in it is changed. Telling which `replaced_by` lists name a part's own kit is only tested.
 
 **Proved** of the other steps of a batch:
 - Reading: a `"@id"` that's accepted stands for the one earlier call with that id, and a search gets as many lists as were sent.

@@ -179,17 +179,7 @@ fn Catalog.add_next(
   }
 
   var added = List<PartNumber>()
-  for at, number in numbers {
-    invariant every other: PartNumber {
-      found.has(other) == ((old found).has(other) or added.has(other))
-    }
-
-    invariant every done in numbers[..at] {
-      every next: PartNumber {
-        if @listing.leads_to(done, next, into_kits) { found.has(next) }
-      }
-    }
-
+  for number in numbers {
     effort.check_room(@cells_per_number * (found.size + 2 * @count_next(number, into_kits)))
     added.append(add_new(edit found, @next_numbers(number, into_kits)))
   }

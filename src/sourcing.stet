@@ -311,6 +311,10 @@ fn find_starts(
   scope: Scope,
   edit effort: Effort,
 ) -> List<PartNumber> {
+  claim if succeeds {
+    every number in result { needs.has(number) }
+  }
+
   :toward_have(days) =
     scope else return needs_to_follow(catalog.listing, vehicle, needs, have, scope)
   reached = catalog.reachable(needs.keys(), into_kits: true, edit effort)
