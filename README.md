@@ -111,6 +111,7 @@ That last check covers only the number on the box. That a brought part also coun
 - That a plan with `within_days` costs no more than `find_set`'s set, however few the steps, and that what's in the customer's own kit costs nothing.
 - That a plan without `within_days` gets the set that `find_set` would, if there is one, and that planning a list's unrelated lines separately doesn't change the price or day.
 - That random ten-line lists get a sure answer, for a set or a plan, in a tenth of a search's steps, and that a long list whose own numbers are all stocked gets a set, in catalogs of 8 shapes.
+- That random six-line lists get a sure set in a tenth of the steps, where parts lead through families of kits. With orders too, a few such lists take a second or settle.
 - That a search keeps within a call's memory, and still finds a list that's on the shelf, in six kinds of catalog that are too large to search. Its count of memory is an estimate.
 - That the size of the numbers doesn't change the solver's answer, on random problems, and that a search's steps limit its time and an unstocked number is still named, on large catalogs of 16 shapes.
 - On random batches, in varied orders: that calls with several references fail together just as they should.

@@ -1162,3 +1162,43 @@ test "however few the steps, being willing to wait never costs more than the she
 
   expect compared > 500
 }
+
+// Six families of four successive kits, which share bolts. Many parts are now sold in a kit, and
+// some come back in a later one.
+fn shop_with_kit_families(edit rng: random.Rng) -> Catalog {
+  var listing = Listing {}
+  for bolt in 0..3 { listing.parts["B{bolt}"] = stocked(9, 100) }
+  for family in 0..6 {
+    for age in 0..4 {
+      listing.parts["P{family}-{age}"] = stocked(rng.below(3), 3000 + rng.below(4000))
+      listing.parts["G{family}-{age}"] = stocked(rng.below(3), 200 + rng.below(600))
+      inner = ["P", "G"].map(kind => "{kind}{family}-{age * rng.below(2)}")
+      bolts = "B{rng.below(3)}*{1 + rng.below(6)}"
+      var kit = stocked(rng.below(3), 3500 + rng.below(4500), "{inner.join(" ")} {bolts}")
+      if age < 3 { kit = replaced(kit, "K{family}-{age + 1}") }
+      listing.parts["K{family}-{age}"] = kit
+      for number in inner {
+        if rng.below(2) == 0 {
+          listing.parts[number].replaced_by.push(list("K{family}-{age}"))
+        }
+      }
+    }
+  }
+
+  Catalog(listing)
+}
+
+test "a short list promptly gets a sure answer, though its parts lead through families of kits" {
+  set_time_limit(120s)
+  var rng = random.new(25), sets_found = 0
+  for _ in 0..300 {
+    catalog = shop_with_kit_families(edit rng)
+    numbers = catalog.listing.parts.keys()
+    needs = list(List.filled_by(6, _ => "{numbers[rng.below(numbers.size)]}").join(" "))
+    outcome = summary(() => find_set(catalog, car, needs, prompt_steps, spare_steps: 0))
+    expect outcome.ends_with(" true") or outcome.starts_with("no_complete_set")
+    if outcome.ends_with(" true") { sets_found += 1 }
+  }
+
+  expect sets_found > 50
+}

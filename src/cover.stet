@@ -193,8 +193,8 @@ fn is_under(budget: Whole?, cost: Whole) -> Bool { cost.compare(budget else retu
 // A choice that's half made comes first. So does half a substitution, since no choice of kits can
 // mend it, unless there are fewer kits to settle. Kits that tie several rows together are next, and
 // the dearest of those decides the most. In a hurry, it's quicker to reach some cover by settling
-// only the fractions. With orders that's always quicker, since most other kits are then dropped.
-// Part of a pack counts as half a substitution.
+// only the fractions. With `fractions_first` that's always quicker, since most other kits are then
+// dropped. Part of a pack counts as half a substitution.
 fn column_to_settle(problem: Problem, relaxation: Relaxation, is_hurried: Bool) -> Size {
   is_fraction = relaxation.uses.map(used => not used.is_whole())
   is_half_swap = List.filled_by(problem.columns.size, index => {
@@ -209,7 +209,7 @@ fn column_to_settle(problem: Problem, relaxation: Relaxation, is_hurried: Bool) 
       column.is_choice and is_fraction[index],
       are_swaps_first and is_half_swap[index],
       is_bundle(column),
-      (is_hurried or problem.has_orders) and is_fraction[index],
+      (is_hurried or problem.fractions_first) and is_fraction[index],
       joins_rows(column),
     )
   })
@@ -254,7 +254,7 @@ fn split(problem: Problem) -> List<Group> {
   components = links.connected_components()
 
   empty = Group {
-    problem: Problem { needs: [], columns: [], has_orders: problem.has_orders },
+    problem: Problem { needs: [], columns: [], fractions_first: problem.fractions_first },
     columns: [],
   }
 

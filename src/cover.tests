@@ -95,7 +95,7 @@ test "it finds that too in the ways that it searches orders" {
     + List.filled_by(2000, _ => problem_with_shared_rows(edit rng))
     + List.filled_by(2000, _ => problem_with_close_prices(edit rng))
   for edit problem in problems {
-    problem.has_orders = true
+    problem.fractions_first = true
     for edit column in problem.columns { column.is_pack = rng.below(3) == 0 }
   }
 

@@ -11,9 +11,9 @@ const cells_per_equation = 5
 const cells_per_term = 2
 
 // Choose how often to use each column, so that every row gets what it needs at the least cost.
-// Only a problem with orders is searched in the ways that suit packs, since they could change which
-// of two equal sets the shelf gives.
-pub data Problem { needs: List<Int>, columns: List<Column>, has_orders: Bool = false }
+// `fractions_first` searches it in the ways that suit packs and a part's own kits. It's off for
+// other problems, since it could change which of two equal sets the shelf gives.
+pub data Problem { needs: List<Int>, columns: List<Column>, fractions_first: Bool = false }
 
 // Each use gives `amounts` to some rows, and takes from those whose amounts are negative.
 // A choice stands for no part, but decides which other columns may be used.
@@ -35,8 +35,8 @@ pub fn Problem.cells(self) -> Int { @size() + 4 * @columns.size }
 
 pub data Fraction { numerator: Whole, denominator: Whole } where denominator.sign() > 0
 
-// No solution in whole numbers costs less than `bound`, which is at least `cost`. If the problem
-// has orders, then for each column that's unused here, no solution uses it for less than
+// No solution in whole numbers costs less than `bound`, which is at least `cost`. With
+// `fractions_first`, for each column that's unused here, no solution uses it for less than
 // `cost_with`.
 pub data Relaxation {
   cost: Fraction,
@@ -91,7 +91,7 @@ pub fn relax(problem: Problem, edit effort: Effort) -> Relaxation? fails TooComp
   }
 
   var relaxation = tableau.relaxation(edit effort)
-  if problem.has_orders { relaxation.cost_with = tableau.cost_with_each_unused() }
+  if problem.fractions_first { relaxation.cost_with = tableau.cost_with_each_unused() }
   relaxation
 }
 

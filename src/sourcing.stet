@@ -608,7 +608,8 @@ fn pose(
   var problem = Problem {
     needs: wanted.map(number => needs.get(number) else 0),
     columns,
-    has_orders: offers.any(offer => offer.supply.item.is_ordered()),
+    fractions_first: offers.any(offer => offer.supply.item.is_ordered())
+      or substitutions.any(substitution => substitution.reason is :own_kit),
   }
 
   kit_columns = columns_of_kits(offers)
