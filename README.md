@@ -41,7 +41,7 @@ Without `within_days`, the soonest plan wins, and then the cheapest. With it, th
 
 `have` is what the customer brought. Those items cost nothing, are here at once and needn't be stocked. Otherwise they count as pulled items do: for their own numbers, for those that they replace or interchange with, or as a kit's contents. One that doesn't fit isn't used. An old kit that was brought is opened for its own parts, even those that replaced it, but not for a kit that replaced it. On thousands of lines, the very last fallback may sell a number that a brought part could stand for. The result then has `used`, a list of the items that it relies on, by their own numbers, and its `substitutions` lead to those too. `parts`, `pull`, `order` and `total` cover only what the shop sells. A null `have` or `within_days` counts as absent.
 
-`no_plan` blames the numbers that have no plan even alone, with all of `have`, and its `reasons` gives one of these for each, as in `{"WP-900": "too_late"}`:
+`no_complete_set` and `no_plan` blame the numbers that couldn't be had even if each were asked for alone, with all of `have`, so they may blame none. The `reasons` of `no_plan` gives one of these for each, as in `{"WP-900": "too_late"}`:
 
 | Reason | Meaning |
 |-|-|
