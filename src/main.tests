@@ -6,6 +6,7 @@ import ./protocol
 const sample: [u8] = embed "../sample/catalog.json"
 const early_vin = "1RT0EARLY4K000001"
 const later_vin = "1RT0LATER5K000002"
+const scout_vin = "1RT0SMALL5K000003"
 const early_car = `{"engine":"V6-3.8","built":"2004-02-16"}`
 const small_car = `{"engine":"L4-2.2","built":"2005-03-10"}`
 
@@ -39,8 +40,21 @@ fn list_parts(id: Str, vehicle: Str, repair: Str) -> Text {
   call(id, "list_parts", json.object().raw("vehicle", vehicle).text("repair", repair).finish())
 }
 
-fn find_set(id: Str, vehicle: Str, lists: Str) -> Text {
-  call(id, "find_set", json.object().raw("vehicle", vehicle).raw("parts", lists).finish())
+type Method = find_set | plan_order
+
+// The arguments are JSON, so that they can be wrong. An empty one is left out.
+fn search(
+  id: Str,
+  method: Method,
+  vehicle: Str,
+  lists: Str,
+  have: Str = "",
+  within_days: Str = "",
+) -> Text {
+  var args = json.object().raw("vehicle", vehicle).raw("parts", lists)
+  if not have.is_empty() { args = args.raw("have", have) }
+  if not within_days.is_empty() { args = args.raw("within_days", within_days) }
+  call(id, method.name, args.finish())
 }
 
 // Their replies fill the connection, so a batch stalls until the terminal reads them.
@@ -80,17 +94,48 @@ fn reply_to(lines: [Text], id: Str) -> Text {
 }
 
 // Identifies the vehicle, lists both repairs, and returns the result or the error of a search.
-fn set_for(vin: Str, lists: Str, connection: Str = "terminal") -> Text {
+fn ask(
+  method: Method,
+  vin: Str,
+  lists: Str,
+  have: Str = "",
+  within_days: Str = "",
+  connection: Str = "terminal",
+) -> Text {
   lines = send(connection, batch_line("b", [
     identify("car", vin),
     list_parts("pump", `"@car"`, "water pump"),
     list_parts("thermostat", `"@car"`, "thermostat"),
-    find_set("set", `"@car"`, lists),
+    search("search", method, `"@car"`, lists, have, within_days),
   ]))
-  reply_to(lines, "set")
+  reply_to(lines, "search")
 }
 
 fn total_of(set: Str) -> Text { json.parse(set).at("total").json() }
+
+// Puts a set or a plan into words. It has to be called the cheapest or the best.
+fn in_words(result: Str) -> Text {
+  document = json.parse(result)
+  is_plan = document.at("is_best").has_value()
+  expect document.at(if is_plan { "is_best" } else { "is_cheapest" }).bool()
+
+  names: List<Text> = if is_plan { ["pull", "order"] } else { ["parts"] }
+  var words = names.map(name => {
+    lines = document.at(name).items().list()
+    items = lines.map(line => "{line.at("part").text()}*{line.at("quantity").int()}")
+    "{name} [{items.sorted().join(" ")}]"
+  })
+
+  words.push(total_of(result))
+  if is_plan { words.push("in {document.at("ready_in_days").int()}") }
+  if document.root().get("used") is some(used) { words.push("used {used.json()}") }
+  words.join(" ")
+}
+
+fn blame_in(failure: Str) -> Text {
+  error = json.parse(failure)
+  "{error.at("code").text()} {(error.root().get("reasons") else error.at("parts")).json()}"
+}
 
 test "a VIN identifies a vehicle's engine and build date" with scenarios {
   with_server(() => {
@@ -116,7 +161,7 @@ test "a repair lists the parts of the version that fits the vehicle" with scenar
 
 test "an old pump's number leads to a kit with the new pump and its adapter" with scenarios {
   with_server(() => {
-    expect set_for(early_vin, `["@pump"]`)
+    expect ask(:find_set, early_vin, `["@pump"]`)
       == `{"total":78.80,"is_cheapest":true,"parts":[`
         + `{"part":"BT-8","name":"Bolt, M8 x 30","quantity":6,"price":0.80},`
         + `{"part":"KT-1","name":"Water pump kit","quantity":1,"price":74.00,`
@@ -129,10 +174,10 @@ test "an old pump's number leads to a kit with the new pump and its adapter" wit
 
 test "several lists are added up and covered together" with scenarios {
   with_server(() => {
-    expect total_of(set_for(early_vin, `["@pump","@thermostat"]`)) == "89.00"
-    expect total_of(set_for(early_vin, `["@pump","@thermostat",{"BT-8":1}]`)) == "89.80"
-    expect total_of(set_for(early_vin, `["@pump","@pump"]`)) == "157.60"
-    expect set_for(early_vin, `[]`)
+    expect total_of(ask(:find_set, early_vin, `["@pump","@thermostat"]`)) == "89.00"
+    expect total_of(ask(:find_set, early_vin, `["@pump","@thermostat",{"BT-8":1}]`)) == "89.80"
+    expect total_of(ask(:find_set, early_vin, `["@pump","@pump"]`)) == "157.60"
+    expect ask(:find_set, early_vin, `[]`)
       == `{"total":0.00,"is_cheapest":true,"parts":[],"substitutions":[]}`
   })
 }
@@ -147,7 +192,7 @@ test "a search that fails names the parts that are to blame" with scenarios {
     (`["@car"]`, "bad_reference", ""),
   )
   with_server(() => {
-    error = json.parse(set_for(early_vin, lists))
+    error = json.parse(ask(:find_set, early_vin, lists))
     expect error.at("code").text() == code
     expect (error.root().get("parts")?.json() else "") == parts
   })
@@ -156,7 +201,7 @@ test "a search that fails names the parts that are to blame" with scenarios {
 test "terminals that use the same ids at once each get their own vehicle's set" with scenarios {
   with_server(() => {
     totals = simulate(only: [], () => tasks.map([early_vin, later_vin], vin => {
-      total_of(set_for(vin, `["@pump"]`, connection: vin))
+      total_of(ask(:find_set, vin, `["@pump"]`, connection: vin))
     }))
 
     expect totals == ["78.80", "67.05"]
@@ -180,12 +225,13 @@ test "a call that is wrong or unreadable fails alone" with scenarios {
 
 test "a vehicle with a field that the server doesn't know is refused, and not taken to fit"
     with scenarios {
-  vehicle = early_car.replace("}", "," + each(`"trim":"4WD"`, `"Engine":"L4-2.2"`) + "}")
+  field = each(`"trim":"4WD"`, `"Engine":"L4-2.2"`)
+  vehicle = `{"engine":"V6-3.8","built":"2004-02-16",` + field + "}"
   with_server(() => {
     expect outcomes([
-      find_set("a", vehicle, `[{"BT-8":1}]`),
+      search("a", :find_set, vehicle, `[{"BT-8":1}]`),
       list_parts("b", vehicle, "thermostat"),
-      find_set("c", early_car, `[{"BT-8":1}]`),
+      search("c", :find_set, early_car, `[{"BT-8":1}]`),
       identify("d", early_vin),
     ]) == ["a bad_call", "b bad_call", "c ok", "d ok"]
   })
@@ -210,8 +256,8 @@ test "a call with several references fails if any one of them does, and the othe
       identify("car", if failing == "car" { "typo" } else { early_vin }),
       list_parts("first", early_car, if failing == "first" { "typo" } else { "water pump" }),
       list_parts("second", early_car, if failing == "second" { "typo" } else { "thermostat" }),
-      find_set("both", `"@car"`, `["@first","@second"]`),
-      find_set("pump", early_car, `["@first"]`),
+      search("both", :find_set, `"@car"`, `["@first","@second"]`),
+      search("pump", :find_set, early_car, `["@first"]`),
     ]))
 
     expect lines.size == 6
@@ -236,9 +282,9 @@ test "each search in a batch is for the vehicle and the lists that it names" wit
       identify("car", early_vin),
       list_parts("JOB", `"@car"`, "thermostat"),
       list_parts("job", `"@car"`, "water pump"),
-      find_set("a", `"@car"`, `["@job"]`),
-      find_set("b", `"@car 2"`, `["@job"]`),
-      find_set("c", `"@car 2"`, `["@JOB"]`),
+      search("a", :find_set, `"@car"`, `["@job"]`),
+      search("b", :find_set, `"@car 2"`, `["@job"]`),
+      search("c", :find_set, `"@car 2"`, `["@JOB"]`),
     ]))
     expect ["a", "b", "c"].map(id => total_of(reply_to(lines, id))) == ["78.80", "67.05", "18.60"]
   })
@@ -275,7 +321,7 @@ test "a terminal that hangs up partway through a batch gives up its place" with 
     }
 
     wait(1s)
-    expect total_of(set_for(early_vin, `["@pump"]`)) == "78.80"
+    expect total_of(ask(:find_set, early_vin, `["@pump"]`)) == "78.80"
   })
 }
 
@@ -310,18 +356,18 @@ test "the shelf follows the catalog file, but a wrong file changes nothing" with
       text.replace(`"on_hand": 2, "price": 74`, `"on_hand": 0, "price": 74`),
     )
     wait(5s)
-    expect total_of(set_for(early_vin, `["@pump"]`)) == "84.55"
+    expect total_of(ask(:find_set, early_vin, `["@pump"]`)) == "84.55"
 
     since = checkpoint()
     reload_config([("catalog.json", text.replace(`{"WP-300": 1}`, `{"WP-100": 1}`))])
     wait(1s)
     expect since.was_logged("of WP-100 lead back to it")
-    expect total_of(set_for(early_vin, `["@pump"]`)) == "84.55"
+    expect total_of(ask(:find_set, early_vin, `["@pump"]`)) == "84.55"
 
     for wrong in [copy text[..text.size / 2], text.replace("74.00", "-74.00")] {
       reload_config([("catalog.json", wrong)])
       wait(1s)
-      expect total_of(set_for(early_vin, `["@pump"]`)) == "84.55"
+      expect total_of(ask(:find_set, early_vin, `["@pump"]`)) == "84.55"
     }
 
     expect since.was_logged("KT-1.stock.price")
@@ -336,16 +382,18 @@ fn reload_with_pump_replaced_by(list: Str) {
 }
 
 // That reload also changes the thermostat's price.
-fn was_reloaded() -> Bool { total_of(set_for(early_vin, `[{"TH-20":1}]`)) == "18.00" }
+fn was_reloaded() -> Bool {
+  total_of(ask(:find_set, early_vin, `[{"TH-20":1}]`)) == "18.00"
+}
 
 test "a part that's now sold in a kit changes no answer, if nothing stands for that kit"
     with scenarios {
   lookups = [`["@pump"]`, `[{"WP-400":1}]`, `[{"WP-400":4}]`, `[{"KT-1":3}]`]
   with_server(() => {
-    sets = lookups.map(lists => set_for(early_vin, lists))
+    sets = lookups.map(lists => ask(:find_set, early_vin, lists))
     expect sets.map(set => total_of(set)) == ["78.80", "64.00", "266.00", "227.75"]
     reload_with_pump_replaced_by(`{"KT-1": 1}`)
-    expect was_reloaded() and lookups.map(lists => set_for(early_vin, lists)) == sets
+    expect was_reloaded() and lookups.map(lists => ask(:find_set, early_vin, lists)) == sets
   })
 }
 
@@ -356,14 +404,18 @@ test "a reply shows the step to a part's own kit as a replacement" with scenario
   with_server(() => {
     reload_config([("catalog.json", catalog)])
     wait(1s)
-    set = reply_to(send("a", batch_line("b", [find_set("set", early_car, `[{"P":1}]`)])), "set")
+    set = reply_to(
+      send("a", batch_line("b", [search("set", :find_set, early_car, `[{"P":1}]`)])),
+      "set",
+    )
     expect json.parse(set).at("substitutions").json()
       == `[{"part":"P","quantity":1,"reason":"replaced","by":{"K":1}},`
         + `{"part":"K","quantity":1,"reason":"replaced","by":{"K2":1}}]`
   })
 }
 
-test "any other list that leads back to its part is refused" with scenarios {
+test "a list that leads back to its part is refused, unless it's just that part's own kit"
+    with scenarios {
   list = each(`{"WP-400": 1, "AD-40": 1}`, `{"KT-1": 1, "BT-8": 1}`, `{"KT-1": 2}`)
   with_server(() => {
     since = checkpoint()
@@ -400,22 +452,22 @@ test "a batch keeps its catalog through a reload, and the next batch gets the ne
   lookup = [
     identify("car", early_vin),
     list_parts("job", `"@car"`, "water pump"),
-    find_set("set", `"@car"`, `["@job"]`),
+    search("set", :find_set, `"@car"`, `["@job"]`),
   ]
 
   with_server(() => {
-    old_set = set_for(early_vin, `["@pump"]`)
+    old_set = ask(:find_set, early_vin, `["@pump"]`)
     early = write_bytes("slow", batch_line("b", calls_with_long_replies() + lookup), 0s).bytes()
     expect not early.contains(`"job"`)
 
     changed = sample.utf8_lossy().replace("Water pump kit", "Pump kit").replace("74.00", "70.00")
     reload_config([("catalog.json", changed)])
     wait(1s)
-    expect total_of(set_for(early_vin, `["@pump"]`)) == "74.80"
+    expect total_of(ask(:find_set, early_vin, `["@pump"]`)) == "74.80"
 
     lines = lines_in(early + write_bytes("slow", "", 1s).bytes())
     expect reply_to(lines, "set") == old_set
-    expect total_of(set_for(early_vin, `["@pump"]`, connection: "slow")) == "74.80"
+    expect total_of(ask(:find_set, early_vin, `["@pump"]`, connection: "slow")) == "74.80"
   })
 }
 
@@ -466,8 +518,8 @@ test "through a shutdown, every batch that has begun gets each reply and its don
   calls = calls_with_long_replies() + [
     identify("car", early_vin),
     list_parts("job", `"@car"`, "water pump"),
-    find_set("set", `"@car"`, `["@job"]`),
-    plan_order("plan", `"@car"`, `["@job"]`),
+    search("set", :find_set, `"@car"`, `["@job"]`),
+    search("plan", :plan_order, `"@car"`, `["@job"]`),
     identify("last", "no such VIN"),
     list_parts("lost", `"@last"`, "water pump"),
   ]
@@ -507,49 +559,19 @@ test "a shutdown ends in time, even if a terminal never reads its replies" with 
   })
 }
 
-const scout_vin = "1RT0SMALL5K000003"
-
-fn plan_order(id: Str, vehicle: Str, lists: Str, within_days: Str = "") -> Text {
-  var args = json.object().raw("vehicle", vehicle).raw("parts", lists)
-  if not within_days.is_empty() { args = args.raw("within_days", within_days) }
-  call(id, "plan_order", args.finish())
-}
-
-// Identifies the vehicle, lists its pump repair, and returns the result or the error of a plan.
-fn plan_for(vin: Str, list: Str, within_days: Str = "", connection: Str = "terminal") -> Text {
-  lines = send(connection, batch_line("b", [
-    identify("car", vin),
-    list_parts("pump", `"@car"`, "water pump"),
-    plan_order("plan", `"@car"`, "[{list}]", within_days),
-  ]))
-  reply_to(lines, "plan")
-}
-
-fn in_words(best_plan: Str) -> Text {
-  plan = json.parse(best_plan)
-  expect plan.at("is_best").bool()
-  lists = ["pull", "order"].map(name => {
-    lines = plan.at(name).items().list()
-    words = lines.map(line => "{line.at("part").text()}*{line.at("quantity").int()}")
-    "{name} [{words.sorted().join(" ")}]"
-  })
-
-  "{lists.join(" ")} {total_of(best_plan)} in {plan.at("ready_in_days").int()}"
-}
-
 test "a job that has no set gets a plan, and a wrong call for one fails alone" with scenarios {
   with_server(() => {
     lines = send("a", batch_line("b", [
       identify("car", scout_vin),
       list_parts("job", `"@car"`, "water pump"),
-      find_set("set", `"@car"`, `["@job"]`),
-      plan_order("plan", `"@car"`, `["@job"]`),
+      search("set", :find_set, `"@car"`, `["@job"]`),
+      search("plan", :plan_order, `"@car"`, `["@job"]`),
       identify("typo", "no such VIN"),
-      plan_order("lost", `"@typo"`, `["@job"]`),
-      plan_order("1", `"@car"`, `["@job"]`, "-1"),
-      plan_order("2", `"@car"`, `["@job"]`, "366"),
-      plan_order("3", `"@car"`, `["@job"]`, "1.5"),
-      plan_order("4", `"@car"`, `["@job"]`, `"2"`),
+      search("lost", :plan_order, `"@typo"`, `["@job"]`),
+      search("1", :plan_order, `"@car"`, `["@job"]`, within_days: "-1"),
+      search("2", :plan_order, `"@car"`, `["@job"]`, within_days: "366"),
+      search("3", :plan_order, `"@car"`, `["@job"]`, within_days: "1.5"),
+      search("4", :plan_order, `"@car"`, `["@job"]`, within_days: `"2"`),
     ]))
 
     expect outcomes_in(lines)
@@ -572,14 +594,14 @@ test "a job that has no set gets a plan, and a wrong call for one fails alone" w
 test "a plan's lists are checked as a set's are, and it isn't a vehicle or a list" with scenarios {
   with_server(() => {
     expect outcomes([
-      plan_order("a", early_car, `[]`),
-      plan_order("b", `"@a"`, `[]`),
-      plan_order("c", early_car, `["@a"]`),
-      find_set("d", early_car, `["@a"]`),
-      plan_order("e", early_car, `[{"XX-1":1}]`),
-      plan_order("f", early_car, `["@e"]`),
-      plan_order("g", early_car, `[{"BT-8":9999},{"BT-8":1}]`),
-      plan_order("h", early_car, `[]`, "1").replace("plan_order", "find_set"),
+      search("a", :plan_order, early_car, `[]`),
+      search("b", :plan_order, `"@a"`, `[]`),
+      search("c", :plan_order, early_car, `["@a"]`),
+      search("d", :find_set, early_car, `["@a"]`),
+      search("e", :plan_order, early_car, `[{"XX-1":1}]`),
+      search("f", :plan_order, early_car, `["@e"]`),
+      search("g", :plan_order, early_car, `[{"BT-8":9999},{"BT-8":1}]`),
+      search("h", :find_set, early_car, `[]`, within_days: "1"),
     ])
       == [
         "a ok",
@@ -598,7 +620,8 @@ test "a car on the lift gets the soonest plan, and one that can wait the cheapes
   from_shelf = "pull [BT-8*6 KT-1*1] order [] 78.80 in 0"
   with_server(() => {
     for within_days in ["", "null", "0", "4"] {
-      expect in_words(plan_for(early_vin, `"@pump"`, within_days)) == from_shelf
+      expect in_words(ask(:plan_order, early_vin, `["@pump"]`, within_days: within_days))
+        == from_shelf
     }
 
     for (list, within_days, expected) in [
@@ -609,7 +632,7 @@ test "a car on the lift gets the soonest plan, and one that can wait the cheapes
       (`{"BT-8":210}`, "", "pull [BT-8*10] order [BT-8*200] 108.00 in 3"),
       (`{"BT-8":220}`, "", "pull [] order [BT-8*225] 112.50 in 3"),
     ] {
-      expect in_words(plan_for(early_vin, list, within_days)) == expected
+      expect in_words(ask(:plan_order, early_vin, "[{list}]", within_days: within_days)) == expected
     }
   })
 }
@@ -618,7 +641,8 @@ test "terminals that plan at once each get their own plan, and reserve nothing" 
   with_server(() => {
     jobs = [(later_vin, "1"), (later_vin, "1"), (early_vin, "365")]
     plans = simulate(only: [], () => tasks.map_index(jobs.size, index => {
-      in_words(plan_for(jobs[index].0, `"@pump"`, jobs[index].1, connection: "{index}"))
+      (vin, days) = jobs[index]
+      in_words(ask(:plan_order, vin, `["@pump"]`, within_days: days, connection: "{index}"))
     }))
 
     later = "pull [BT-8*6 FP-3510*1] order [WP-300*1] 59.05 in 1"
@@ -640,68 +664,35 @@ test "when there's no plan, each number that has none by itself is blamed, with 
     (early_vin, `{"WP-100":4,"WP-400":3}`, "1", "", ""),
   )
   with_server(() => {
-    error = json.parse(plan_for(vin, list, within_days))
+    error = json.parse(ask(:plan_order, vin, "[{list}]", within_days: within_days))
     expect error.at("code").text() == "no_plan"
     expect (error.root().get("parts")?.json() else "") == parts
     expect (error.root().get("reasons")?.json() else "") == reasons
   })
 }
 
-fn with_have(search: Str, have: Str) -> Text {
-  search.replace(`"vehicle"`, `"have":` + have + `,"vehicle"`)
-}
-
-// Identifies the vehicle, lists both repairs, and returns the reply to a search with the id "s".
-fn reply_with_have(vin: Str, search: Str, have: Str) -> Text {
-  lines = send("terminal", batch_line("b", [
-    identify("car", vin),
-    list_parts("pump", `"@car"`, "water pump"),
-    list_parts("thermostat", `"@car"`, "thermostat"),
-    with_have(search, have),
-  ]))
-  reply_to(lines, "s")
-}
-
-fn set_with(vin: Str, list: Str, have: Str) -> Text {
-  reply_with_have(vin, find_set("s", `"@car"`, "[{list}]"), have)
-}
-
-fn plan_with(vin: Str, list: Str, have: Str, within_days: Str = "") -> Text {
-  reply_with_have(vin, plan_order("s", `"@car"`, "[{list}]", within_days), have)
-}
-
-fn used_in(reply: Str) -> Text { json.parse(reply).root().get("used")?.json() else "absent" }
-
-fn set_in_words(cheapest_set: Str) -> Text {
-  set = json.parse(cheapest_set)
-  expect set.at("is_cheapest").bool()
-  lines = set.at("parts").items().list()
-  words = lines.map(line => "{line.at("part").text()}*{line.at("quantity").int()}")
-  "[{words.sorted().join(" ")}] {total_of(cheapest_set)} {used_in(cheapest_set)}"
-}
-
 test "a set sells only what the customer lacks, and says what it uses" with scenarios {
   with_server(() => {
     for (vin, list, have, expected) in [
-      (early_vin, `"@pump"`, `{"BT-8":4}`, `[BT-8*2 KT-1*1] 75.60 {"BT-8":4}`),
-      (early_vin, `"@pump"`, `{"BT-8":10,"TH-20":1}`, `[KT-1*1] 74.00 {"BT-8":6}`),
-      (later_vin, `"@pump"`, `{"FP-3510":1}`, `[BT-8*6 WP-300*1] 62.80 {"FP-3510":1}`),
-      (early_vin, `"@pump"`, `{"WP-300":1}`, `[BT-8*6 KT-1*1] 78.80 {}`),
-      (early_vin, `"@pump"`, `{"FP-3510":1}`, `[BT-8*6 KT-1*1] 78.80 {}`),
-      (early_vin, `"@pump"`, `{}`, `[BT-8*6 KT-1*1] 78.80 {}`),
-      (early_vin, `"@pump"`, `null`, `[BT-8*6 KT-1*1] 78.80 absent`),
-      (early_vin, `"@thermostat"`, `{"KT-2":1}`, `[] 0.00 {"KT-2":1}`),
-      (early_vin, `{"TH-20":6}`, `{"TH-20":2}`, `[TH-20*4] 68.00 {"TH-20":2}`),
+      (early_vin, `"@pump"`, `{"BT-8":4}`, `parts [BT-8*2 KT-1*1] 75.60 used {"BT-8":4}`),
+      (early_vin, `"@pump"`, `{"BT-8":10,"TH-20":1}`, `parts [KT-1*1] 74.00 used {"BT-8":6}`),
+      (later_vin, `"@pump"`, `{"FP-3510":1}`, `parts [BT-8*6 WP-300*1] 62.80 used {"FP-3510":1}`),
+      (early_vin, `"@pump"`, `{"WP-300":1}`, `parts [BT-8*6 KT-1*1] 78.80 used {}`),
+      (early_vin, `"@pump"`, `{"FP-3510":1}`, `parts [BT-8*6 KT-1*1] 78.80 used {}`),
+      (early_vin, `"@pump"`, `{}`, `parts [BT-8*6 KT-1*1] 78.80 used {}`),
+      (early_vin, `"@pump"`, `null`, `parts [BT-8*6 KT-1*1] 78.80`),
+      (early_vin, `"@thermostat"`, `{"KT-2":1}`, `parts [] 0.00 used {"KT-2":1}`),
+      (early_vin, `{"TH-20":6}`, `{"TH-20":2}`, `parts [TH-20*4] 68.00 used {"TH-20":2}`),
     ] {
-      expect set_in_words(set_with(vin, list, have)) == expected
+      expect in_words(ask(:find_set, vin, "[{list}]", have)) == expected
     }
   })
 }
 
 test "substitutions lead to the customer's own pump" with scenarios {
   with_server(() => {
-    set = set_with(later_vin, `"@pump"`, `{"WP-300":1}`)
-    expect set_in_words(set) == `[BT-8*6 FP-3510*1] 9.05 {"WP-300":1}`
+    set = ask(:find_set, later_vin, `["@pump"]`, `{"WP-300":1}`)
+    expect in_words(set) == `parts [BT-8*6 FP-3510*1] 9.05 used {"WP-300":1}`
     expect json.parse(set).at("substitutions").items().list().map(swap => swap.json()).sorted() == [
       `{"part":"GK-10","quantity":1,"reason":"interchange","by":{"FP-3510":1}}`,
       `{"part":"WP-100","quantity":1,"reason":"replaced","by":{"WP-200":1}}`,
@@ -718,33 +709,30 @@ test "a plan pulls and orders only what the customer lacks" with scenarios {
       (early_vin, `{"BT-8":220}`, `{"BT-8":20}`, "", "pull [BT-8*200] order [] 160.00 in 0"),
       (early_vin, `{"BT-8":220}`, `{"BT-8":20}`, "3", "pull [] order [BT-8*200] 100.00 in 3"),
     ] {
-      plan = plan_with(vin, list, have, within_days)
-      expect in_words(plan) == expected and used_in(plan) == have
+      plan = ask(:plan_order, vin, "[{list}]", have, within_days)
+      expect in_words(plan) == "{expected} used {have}"
     }
 
-    expect plan_with(early_vin, `"@pump"`, "null") == plan_for(early_vin, `"@pump"`)
-    expect used_in(plan_with(early_vin, `"@pump"`, `{}`)) == `{}`
+    without_have = ask(:plan_order, early_vin, `["@pump"]`)
+    expect ask(:plan_order, early_vin, `["@pump"]`, have: "null") == without_have
+    expect in_words(ask(:plan_order, early_vin, `["@pump"]`, have: `{}`))
+      == in_words(without_have) + ` used {}`
   })
-}
-
-fn blame_in(failure: Str) -> Text {
-  error = json.parse(failure)
-  "{error.at("code").text()} {(error.root().get("reasons") else error.at("parts")).json()}"
 }
 
 test "a number is blamed only if the customer's parts aren't enough either" with scenarios {
   with_server(() => {
-    expect blame_in(set_with(early_vin, `{"TH-20":7}`, `{"TH-20":1}`))
+    expect blame_in(ask(:find_set, early_vin, `[{"TH-20":7}]`, `{"TH-20":1}`))
       == `no_complete_set ["TH-20"]`
-    expect blame_in(set_with(early_vin, `{"TH-20":6,"BT-8":300}`, `{"TH-20":2}`))
+    expect blame_in(ask(:find_set, early_vin, `[{"TH-20":6,"BT-8":300}]`, `{"TH-20":2}`))
       == `no_complete_set ["BT-8"]`
-    expect blame_in(plan_with(scout_vin, `"@pump"`, `{"BT-8":4}`, "2"))
+    expect blame_in(ask(:plan_order, scout_vin, `["@pump"]`, `{"BT-8":4}`, "2"))
       == `no_plan {"WP-900":"too_late"}`
   })
 }
 
 test "a have is checked as any list is, and a wrong one fails alone" with scenarios {
-  is_plan = each(false, true)
+  method = each(Method.all)
   cases = [
     (`{"XX-1":1}`, "unknown_part"),
     (`{"BT-8":0}`, "bad_call"),
@@ -757,8 +745,7 @@ test "a have is checked as any list is, and a wrong one fails alone" with scenar
     (`{"BT-8":1,"BT-8":1}`, "bad_call"),
   ]
   searches = List.filled_by(cases.size, index => {
-    search = with_have(find_set("{index}", `"@car"`, `["@job"]`), cases[index].0)
-    if is_plan { search.replace("find_set", "plan_order") } else { search }
+    search("{index}", method, `"@car"`, `["@job"]`, have: cases[index].0)
   })
 
   with_server(() => {
@@ -779,10 +766,9 @@ test "a have is checked as any list is, and a wrong one fails alone" with scenar
         + ["car ok", "job ok", "typo unknown_repair"]
     expect blame_in(reply_to(lines, "0")) == `unknown_part ["XX-1"]`
 
-    same = reply_to(lines, "4")
-    expect used_in(same) == `{"TH-20":1,"BT-8":2}` and total_of(same) == "0.00"
-    expect json.parse(same).at(if is_plan { "pull" } else { "parts" }).json() == "[]"
-    expect blame_in(set_with(early_vin, `{"XX-1":1}`, `{"XX-2":1,"XX-1":1}`))
+    nothing = if method is :find_set { "parts [] 0.00" } else { "pull [] order [] 0.00 in 0" }
+    expect in_words(reply_to(lines, "4")) == nothing + ` used {"TH-20":1,"BT-8":2}`
+    expect blame_in(ask(:find_set, early_vin, `[{"XX-1":1}]`, `{"XX-2":1,"XX-1":1}`))
       == `unknown_part ["XX-1","XX-2"]`
   })
 }

@@ -23,8 +23,6 @@ const family = `"O#":{"name":"old pump","replaced_by":[{"P#":1,"A#":1}]},`
   + `"K#":{"name":"kit","fits":[{"engine":"E"}],"stock":{"on_hand":1,"price":65},`
   + `"contains":{"P#":1,"A#":1}}`
 
-const identify = `{"id":"car","method":"identify_vehicle","args":{"vin":"V"}}`
-
 const tangled_count = 200
 
 fn stocked(number: Str, price: Int, contains: Map<Text, Int> = Map(), on_hand: Int = 9) -> Text {
@@ -107,36 +105,54 @@ fn catalog() -> Text {
   `{"vehicles":{"V":{"engine":"E","built":"2004-02-16"}},"parts":{` + parts.join(",") + "}}"
 }
 
-// Asks for `quantity` old pumps from each of the first `count` families.
-fn find_set(id: Int, count: Size, quantity: Int) -> Text {
-  search_for(id, Map.of_pairs(List.filled_by(count, index => ("O{index}", quantity))))
+// A call for the vehicle that the batch identifies first.
+data Search {
+  method: Text = "find_set",
+  parts: Map<Text, Int>,
+  have: Map<Text, Int>? = none,
+  within_days: Int? = none,
 }
 
-fn search_for(id: Int, parts: Map<Text, Int>) -> Text {
-  args = json.object().text("vehicle", "@car").raw("parts", json.encode([parts]))
-  json.object().text("id", "{id}").text("method", "find_set").object("args", args).finish()
+fn Search.call(self, id: Int) -> Text {
+  var args = json.object().text("vehicle", "@car").put("parts", [@parts])
+  if @have is some(have) { args = args.put("have", have) }
+  if @within_days is some(days) { args = args.put("within_days", days) }
+  call_text("{id}", @method, args)
 }
+
+fn identify(id: Str, vin: Str) -> Text {
+  call_text(id, "identify_vehicle", json.object().text("vin", vin))
+}
+
+fn call_text(id: Str, method: Str, take args: json.Writer) -> Text {
+  json.object().text("id", id).text("method", method).object("args", args).finish()
+}
+
+// Lists `quantity` of each of the first `count` numbers with this prefix.
+fn numbered(prefix: Str, count: Size, quantity: Int) -> Map<Text, Int> {
+  Map.of_pairs(List.filled_by(count, index => ("{prefix}{index}", quantity)))
+}
+
+// Asks for `quantity` old pumps from each of the first `count` families.
+fn pumps(count: Size, quantity: Int) -> Search { Search { parts: numbered("O", count, quantity) } }
+
+fn one_of(number: Str) -> Search { Search { parts: Map.of_pairs([(copy number, 1)]) } }
 
 // Asks for one more pump than the shelf has, from every family.
-fn plan_order(within_days: Int?) -> Text {
-  call = find_set(0, families, 7).replace("find_set", "plan_order")
-  days = within_days else return call
-  call.replace(`"vehicle"`, `"within_days":` + "{days}" + `,"vehicle"`)
+fn plan_all_pumps(within_days: Int?) -> Search {
+  Search { method: "plan_order", parts: numbered("O", families, 7), within_days }
 }
 
 // Asks for `quantity` old pumps from half of the families, and brings a kit for each.
-fn bringing_kits(method: Str, quantity: Int) -> Text {
-  have = Map.of_pairs(List.filled_by(families / 2, index => ("K{index}", 1)))
-  find_set(0, families / 2, quantity)
-    .replace("find_set", method)
-    .replace(`"vehicle"`, `"have":` + json.encode(have) + `,"vehicle"`)
+fn bringing_kits(method: Str, quantity: Int) -> Search {
+  Search { ..pumps(families / 2, quantity), method, have: numbered("K", families / 2, 1) }
 }
 
 // Sends a batch that identifies the vehicle first. Returns each engine, total or error, by its id.
 fn ask(port: net.Port, calls: [Text]) -> Map<Text, Text> {
   socket = net.connect("127.0.0.1", port)
   var terminal = listener.wrap_outgoing(socket.id(), 60s), outcomes = Map<Text, Text>()
-  terminal.send(`{"batch":"b","calls":[` + identify + "," + calls.join(",") + "]}\n")
+  terminal.send(`{"batch":"b","calls":[` + identify("car", "V") + "," + calls.join(",") + "]}\n")
   loop {
     reply = json.parse(terminal.read_line(16 << 20))
     if reply.at("done").opt_bool() == true { return outcomes }
@@ -153,6 +169,10 @@ fn check_outcome(found: Str, expected: Str) {
   if found != expected { panic("expected {expected}, and got {found}") }
 }
 
+fn check_search(port: net.Port, search: Search, expected: Str) {
+  check_outcome(ask(port, [search.call(0)])["0"], expected)
+}
+
 // There's one kit, and the rest are loose.
 fn price_of(quantity: Int) -> Text {
   if quantity > 6 { "no_complete_set" } else { "{65 + 70 * (quantity - 1)}.00" }
@@ -160,8 +180,8 @@ fn price_of(quantity: Int) -> Text {
 
 // Sends far more searches than the server has time for. Each call still has to get its reply.
 fn check_overload(port: net.Port) {
-  parts = Map.of_pairs(List.filled_by(tangled_count, index => ("T{index}", 1)))
-  searches = List.filled_by(4, id => search_for(id, parts))
+  parts = numbered("T", tangled_count, 1)
+  searches = List.filled_by(4, id => Search { parts }.call(id))
   var busy_count = 0
   for outcomes in tasks.map_index(8, _ => ask(port, searches)) {
     check_outcome(outcomes["car"], "E")
@@ -178,33 +198,33 @@ fn check_overload(port: net.Port) {
   if busy_count == 0 { panic("no search was busy") }
 
   // The searches that were given up don't go on using the cores.
-  check_outcome(ask(port, [find_set(0, 1, 1)])["0"], price_of(1))
+  check_search(port, pumps(1, 1), price_of(1))
 }
 
 fn check_sizes(port: net.Port) {
   // Many terminals at once.
   tasks.each_index(100, index => {
-    check_outcome(ask(port, [find_set(0, 1, 1 + index % 7)])["0"], price_of(1 + index % 7))
+    check_search(port, pumps(1, 1 + index % 7), price_of(1 + index % 7))
   })
 
   // As many calls as a batch may have.
-  outcomes = ask(port, List.filled_by(99, index => find_set(index, 1, 1 + index % 7)))
+  outcomes = ask(port, List.filled_by(99, index => pumps(1, 1 + index % 7).call(index)))
   for index in 0..99 { check_outcome(outcomes["{index}"], price_of(1 + index % 7)) }
 
   // Nearly as many parts as fit on a line.
-  check_outcome(ask(port, [find_set(0, families, 2)])["0"], "{135 * families}.00")
-  check_outcome(ask(port, [find_set(0, families, 7)])["0"], "no_complete_set")
+  check_search(port, pumps(families, 2), "{135 * families}.00")
+  check_search(port, pumps(families, 7), "no_complete_set")
 
   // Each family takes its kit, five pumps and two adapters, and orders a pump and a pack.
   planned = "{(65 + 5 * 60 + 2 * 10 + 61 + 4 * 9) * families}.00"
-  check_outcome(ask(port, [plan_order(none)])["0"], planned)
-  check_outcome(ask(port, [plan_order(365)])["0"], planned)
-  check_outcome(ask(port, [plan_order(0)])["0"], "no_plan")
+  check_search(port, plan_all_pumps(none), planned)
+  check_search(port, plan_all_pumps(365), planned)
+  check_search(port, plan_all_pumps(0), "no_plan")
 
   // The customer's kits leave one fewer to find in each family.
-  check_outcome(ask(port, [bringing_kits("find_set", 7)])["0"], "{415 * families / 2}.00")
-  check_outcome(ask(port, [bringing_kits("find_set", 8)])["0"], "no_complete_set")
-  check_outcome(ask(port, [bringing_kits("plan_order", 8)])["0"], "{482 * families / 2}.00")
+  check_search(port, bringing_kits("find_set", 7), "{415 * families / 2}.00")
+  check_search(port, bringing_kits("find_set", 8), "no_complete_set")
+  check_search(port, bringing_kits("plan_order", 8), "{482 * families / 2}.00")
 }
 
 // No search for the plugs can be sure, and the pumps after them still get their kits.
@@ -212,20 +232,18 @@ fn check_hard_line(port: net.Port) {
   var parts = Map<Text, Int>()
   parts["S"] = 61
   for index in 0..1000 { parts["O{index}"] = 1 }
-  search = search_for(0, parts)
-  plan = search.replace("find_set", "plan_order").replace(`"vehicle"`, `"within_days":2,"vehicle"`)
-  for call in [search, plan] {
-    check_outcome(ask(port, [call])["0"], "{310 + 65 * 1000}.00")
-  }
+  total = "{310 + 65 * 1000}.00"
+  check_search(port, Search { parts }, total)
+  check_search(port, Search { method: "plan_order", parts, within_days: 2 }, total)
 }
 
 // A search that would take gigabytes mustn't put the whole server at risk.
 fn check_memory(server: exec.Child, port: net.Port) {
-  searches = [0, 2999].map(index => search_for(index, Map.of_pairs([("C{index}", 1)])))
+  searches = [0, 2999].map(index => one_of("C{index}").call(index))
   outcomes = ask(port, searches)
   check_outcome(outcomes["2999"], "5.00")
   check_outcome(outcomes["0"], "5.00")
-  check_outcome(ask(port, [search_for(0, Map.of_pairs([("H", 1)]))])["0"], "7.00")
+  check_search(port, one_of("H"), "7.00")
 
   _ = Exec.signal(server, :term, false)
   _ = Exec.wait_without_reaping(server)
@@ -236,8 +254,7 @@ fn check_memory(server: exec.Child, port: net.Port) {
 // Stops the server while a batch has far more searches left than a shutdown has time for.
 fn check_shutdown(server: exec.Child, port: net.Port) {
   parts = Map.of_pairs(List.filled_by(150, index => ("R{index}", 1 + 53 * index % 99)))
-  calls = List.filled_by(40, id => search_for(id, parts))
-    + [identify.replace("car", "typo").replace(`"V"`, `"W"`)]
+  calls = List.filled_by(40, id => Search { parts }.call(id)) + [identify("typo", "W")]
   (outcomes, _) = tasks.all(
     () => ask(port, calls),
     () => {
