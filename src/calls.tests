@@ -1202,3 +1202,48 @@ test "a short list promptly gets a sure answer, though its parts lead through fa
 
   expect sets_found > 50
 }
+
+// Returns the picks of a set or a plan that's called the best, and then its total and day.
+fn best_picks(answer: Answer) -> Text {
+  :set(set, true) | :plan(set, true) = answer else panic("not the best set or plan")
+  words = set.picks.map(pick => {
+    "{if pick.item.is_brought { "own " } else { "" }}{pick.item.part}*{pick.quantity}"
+  })
+
+  "{words.sorted().join(" ")} for {set.total()} in {set.ready_in_days()}"
+}
+
+test "the customer's old kit stays shut for a number that only interchanges with a part in it" {
+  catalog = shop.catalog([
+    ("K", replaced(stocked(0, 0, "P G"), "P2 G")),
+    ("P", stocked(1, 6000)),
+    ("P2", stocked(1, 7000)),
+    ("G", stocked(1, 500)),
+    ("T", Part { ..stocked(1, 600), interchanges_with: ["G"] }),
+  ])
+  expect best_picks(find_set(catalog, car, list("T"), have: list("K"))) == "G*1 for 5.00 in 0"
+  expect best_picks(find_set(catalog, car, list("T P"), have: list("K"))) == "own K*1 for 0.00 in 0"
+}
+
+test "a part's own kit that has to stay shut is sold whole for it only by way of an interchange" {
+  parts: List<(PartNumber, Part)> = [
+    ("K", replaced(stocked(1, 4000, "P G"), "P2 G")),
+    ("P", replaced(stocked(1, 6000), "K")),
+    ("P2", stocked(1, 7000)),
+    ("G", stocked(1, 500)),
+  ]
+  expect best_picks(find_set(shop.catalog(parts), car, list("P"))) == "K*1 for 40.00 in 0"
+  expect best_picks(find_set(shop.catalog(parts), car, list("P G"))) == "G*1 P*1 for 65.00 in 0"
+
+  with_twin = shop.catalog(parts + [("KX", Part { ..stocked(0, 0), interchanges_with: ["K"] })])
+  expect best_picks(find_set(with_twin, car, list("P G"))) == "G*1 K*1 for 45.00 in 0"
+}
+
+test "a part is followed to its own kit's replacement that comes in packs" {
+  catalog = shop_with_new_kit([("K2", shop.orderable(stocked(0, 0, "P2 G"), 5500, 4, pack: 2))])
+  expect best_picks(plan_order(catalog, car, list(each("P", "P G")), none))
+    == "K2*2 for 110.00 in 4"
+  expect best_picks(plan_order(catalog, car, list("P*3"), none)) == "K2*4 for 220.00 in 4"
+  expect plan_summary(() => plan_order(catalog, car, list("P"), 3))
+    .starts_with("no_plan [P too_late]")
+}

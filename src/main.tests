@@ -772,3 +772,46 @@ test "a have is checked as any list is, and a wrong one fails alone" with scenar
       == `unknown_part ["XX-1","XX-2"]`
   })
 }
+
+test "a part fits from its first build date, and not the day before" with scenarios {
+  (built, expected) =
+    each(("2005-08-31", "parts [KT-1*1] 74.00"), ("2005-09-01", "parts [WP-300*1] 58.00"))
+  vehicle = json.object().text("engine", "V6-3.8").text("built", built).finish()
+  with_server(() => {
+    lines = send("a", batch_line("b", [search("set", :find_set, vehicle, `[{"WP-300":1}]`)]))
+    expect in_words(reply_to(lines, "set")) == expected
+  })
+}
+
+test "a kit is made up from another kit, whether it's the shop's or the customer's" with scenarios {
+  with_server(() => {
+    expect in_words(ask(:find_set, early_vin, `[{"KT-2":2}]`))
+      == "parts [BT-8*8 KT-1*1 KT-2*1 TH-20*1] 186.40"
+    expect in_words(ask(:find_set, early_vin, `[{"KT-1":1}]`, have: `{"KT-2":1}`))
+      == `parts [] 0.00 used {"KT-2":1}`
+  })
+}
+
+test "kits are pulled, and then ordered, for a gasket that interchanges with theirs"
+    with scenarios {
+  with_server(() => {
+    expect in_words(ask(:find_set, early_vin, `[{"FP-3510":10}]`))
+      == "parts [FP-3510*9 KT-1*1] 112.25"
+    expect blame_in(ask(:find_set, early_vin, `[{"FP-3510":13}]`)) == `no_complete_set ["FP-3510"]`
+    expect in_words(ask(:plan_order, early_vin, `[{"FP-3510":13}]`))
+      == "pull [FP-3510*9] order [KT-1*4] 310.25 in 5"
+  })
+}
+
+test "a plan for no parts uses nothing that the customer brought" with scenarios {
+  with_server(() => {
+    expect in_words(ask(:plan_order, early_vin, `[]`, have: `{"BT-8":1}`))
+      == `pull [] order [] 0.00 in 0 used {}`
+  })
+}
+
+test "a part number has to match in case too" with scenarios {
+  with_server(() => {
+    expect blame_in(ask(:find_set, early_vin, `[{"wp-100":1}]`)) == `unknown_part ["wp-100"]`
+  })
+}
