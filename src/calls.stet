@@ -5,9 +5,10 @@ import server/listener
 import ./catalog { Catalog }
 import ./effort { Effort, TooComplex }
 import ./listing { Days, PartList, PartNumber, Quantity, max_days }
+import ./lookup { Lookup }
 import ./part_set { PartSet }
 import ./planning { Obstacle }
-import ./search { Job }
+import ./search
 import ./sourcing
 import ./vehicle { Vehicle }
 
@@ -245,12 +246,12 @@ pub fn answer(
   }
 }
 
-fn run_search(search: pure fn() -> Answer fails Failure) -> Answer {
+fn run_search(work: pure fn() -> Answer fails Failure) -> Answer {
   if listener.is_stopping() {
     fail Failure { code: :busy, message: "the server is shutting down, so try again" }
   }
 
-  tasks.limit_waits(search_timeout, () => cores.compute(search))
+  tasks.limit_waits(search_timeout, () => cores.compute(work))
     else fail Failure { code: :busy, message: "too many searches are waiting, so try again" }
 }
 
@@ -365,30 +366,24 @@ fn find_set(
   have: PartList = Map(),
 ) -> Answer {
   check_known(catalog, needs, have)
-  job = Job { catalog, vehicle, needs, have, within_days: 0 }
+  lookup = Lookup { catalog, vehicle, needs, have, within_days: 0 }
   var effort = Effort { steps_left: max_steps }
-  found = job.best(edit effort, spare_steps) catch TooComplex(_) {
+  found = search.best_answer(lookup, edit effort, spare_steps) catch TooComplex(_) {
     // A number that's short by itself still shows that there's no set.
-    failure = shortage(catalog, vehicle, needs, have, unused_steps: 0, spare_steps)
+    failure = shortage(lookup, unused_steps: 0, spare_steps)
     fail if failure.parts.is_empty() { too_complex } else { failure }
   }
 
-  set = found else fail shortage(catalog, vehicle, needs, have, effort.steps_left, spare_steps)
+  set = found else fail shortage(lookup, effort.steps_left, spare_steps)
   :set(set, is_cheapest: not effort.was_cut_short)
 }
 
 // Says which needs couldn't be met even one at a time, by the shelf and all of `have`.
-fn shortage(
-  catalog: Catalog,
-  vehicle: Vehicle,
-  needs: PartList,
-  have: PartList,
-  unused_steps: Int,
-  spare_steps: Int,
-) -> Failure {
+fn shortage(lookup: Lookup, unused_steps: Int, spare_steps: Int) -> Failure {
+  needs = lookup.needs
   is_short = look_at_each(needs, unused_steps, spare_steps, (number, effort) => {
     alone = Map.of_pairs([(number, needs[number])])
-    sourcing.cheapest_set(catalog, vehicle, alone, have, edit effort) is none
+    sourcing.cheapest_set(lookup.for_lines(alone), edit effort) is none
   })
 
   parts = needs.keys().filter(number => is_short.get(number) == true)
@@ -442,16 +437,15 @@ fn plan_order(
   have: PartList = Map(),
 ) -> Answer {
   check_known(catalog, needs, have)
-  job = Job { catalog, vehicle, needs, have, within_days }
+  lookup = Lookup { catalog, vehicle, needs, have, within_days }
   var effort = Effort { steps_left: max_steps }
-  days = within_days else max_days
-  plan = job.best(edit effort, spare_steps) catch TooComplex(_) {
-    verdicts = find_verdicts(catalog, vehicle, needs, have, days, unused_steps: 0, spare_steps)
+  plan = search.best_answer(lookup, edit effort, spare_steps) catch TooComplex(_) {
+    verdicts = find_verdicts(lookup, unused_steps: 0, spare_steps)
     fail if verdicts.is_any_short { no_plan(needs, verdicts) } else { too_complex }
   }
 
   if plan is some(best) { return :plan(best, is_best: not effort.was_cut_short) }
-  verdicts = find_verdicts(catalog, vehicle, needs, have, days, effort.steps_left, spare_steps)
+  verdicts = find_verdicts(lookup, effort.steps_left, spare_steps)
   fail no_plan(needs, verdicts)
 }
 
@@ -462,23 +456,15 @@ data Verdicts {
   is_any_short: Bool,
 }
 
-fn find_verdicts(
-  catalog: Catalog,
-  vehicle: Vehicle,
-  needs: PartList,
-  have: PartList,
-  days: Days,
-  unused_steps: Int,
-  spare_steps: Int,
-) -> Verdicts {
+fn find_verdicts(lookup: Lookup, unused_steps: Int, spare_steps: Int) -> Verdicts {
+  needs = lookup.needs
   var short = Set<PartNumber>()
   obstacles = look_at_each<Obstacle?>(needs, unused_steps, spare_steps, (number, effort) => {
-    quantity = needs[number]
-    has_plan = not short.has(number)
-      and planning.has_plan(catalog, vehicle, number, quantity, have, days, edit effort)
+    alone = Map.of_pairs([(number, needs[number])])
+    has_plan = not short.has(number) and planning.has_plan(lookup.for_lines(alone), edit effort)
     if has_plan { return none }
     short.add(number)
-    planning.find_obstacle(catalog, vehicle, number, quantity, have, days, edit effort)
+    planning.find_obstacle(lookup.for_lines(alone), edit effort)
   })
 
   Verdicts { obstacles, is_any_short: not short.is_empty() }

@@ -3,7 +3,7 @@ import ./listing { Listing, Part }
 import ./model
 import ./part_set { Pick }
 import ./put_back
-import ./sourcing { Scope }
+import ./lookup { Scope }
 import ./shop { car, list, replaced, stocked }
 
 test "with fewer steps a search settles for a dearer set and says so, and then takes the list as it is or gives up" {
@@ -570,12 +570,15 @@ test "with too few steps, a plan uses the customer's parts before the shop's, an
     catalog = Catalog(clerk.listing) catch :circular(_) { continue }
     within_days = model.random_wait(edit rng)
     var effort = Effort { steps_left: 1_000_000, reserve: 1_000_000 - rng.below(2000) }
-    found = planning.best_plan(catalog, car, needs, clerk.have, within_days, edit effort)
+    found = planning.best_plan(shop.lookup(catalog, needs, clerk.have, within_days), edit effort)
     best = clerk.best_rating(needs, within_days)
     expect (found is none) == (best is none)
     plan = found else continue
     expect effort.was_cut_short or best == model.rating_of(catalog.listing, plan)
-    expect not clerk.could_put_back(needs, put_back.extras(catalog, car, needs, clerk.have, plan))
+    expect not clerk.could_put_back(
+      needs,
+      put_back.extras(shop.lookup(catalog, needs, clerk.have, within_days), plan),
+    )
     if effort.was_cut_short { settled += 1 }
   }
 
@@ -680,7 +683,10 @@ fn hurried_total(parts: [(Str, Part)], needs: Str, have: Str, scope: Scope) -> T
   var listing = Listing {}
   for (number, part) in parts { listing.parts[number] = part }
   var effort = Effort { steps_left: 1_000_000, reserve: 1_000_000 }
-  set = sourcing.cheapest_set(Catalog(listing), car, list(needs), list(have), edit effort, scope, 9)
+  set = sourcing.cheapest_set(
+    Lookup { ..shop.lookup(Catalog(listing), list(needs), list(have), 9), scope },
+    edit effort,
+  )
   (set else panic("there's a set")).total().text()
 }
 

@@ -3,6 +3,7 @@
 import ./catalog { Catalog }
 import ./effort { Effort, TooComplex }
 import ./listing { Days, Listing, Money, PartList, PartNumber, Price, Substitution, max_ordered }
+import ./lookup { Lookup }
 import ./vehicle { Vehicle }
 
 pub data PartSet { picks: List<Pick>, swaps: List<Swap> }
@@ -171,20 +172,17 @@ pub proof fn newest_number_is_supplied(
   claim set.in_hand(listing, number) >= count_in(needs, number)
 }
 
-// All that `sourcing.cheapest_set` claims of a set.
-pub spec fn PartSet.is_valid(
-  self,
-  listing: Listing,
-  vehicle: Vehicle,
-  needs: PartList,
-  have: PartList,
-  within_days: Int,
-) -> Bool {
-  @is_for_sale(listing, vehicle, within_days)
-    and @is_fair(listing, have)
+// All that's claimed of the answer to a lookup.
+pub spec fn PartSet.is_valid(self, lookup: Lookup) -> Bool {
+  (listing, needs) = (lookup.catalog.listing, lookup.needs)
+  @is_for_sale(listing, lookup.vehicle, lookup.days())
+    and @is_fair(listing, lookup.have)
     and @covers(listing, needs)
+    // Every substitution is the catalog's, in the catalog's direction.
     and every swap in @swaps { listing.allows(swap.substitution) }
+    // An old kit is never opened to make up a number that replaced it.
     and every number: PartNumber { not @may_go_backward(listing, number, needs.has(number)) }
+    // Someone who needs only newer numbers never gets the old one, whole or opened.
     and every pick in @picks {
       any number, _ in needs { not pick.item.is_replaced_by(listing, number) }
     }

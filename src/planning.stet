@@ -6,8 +6,9 @@
 import ./catalog { Catalog }
 import ./effort { Effort, TooComplex }
 import ./listing { Days, PartList, PartNumber, Quantity, Substitution, max_days }
+import ./lookup { Lookup }
 import ./part_set { PartSet }
-import ./sourcing { Portion, Scope }
+import ./sourcing { Portion }
 import ./vehicle { Vehicle }
 
 // Why a number has no plan.
@@ -15,62 +16,41 @@ pub type Obstacle = too_late | nothing_fits | unavailable
 
 // Returns none if no plan in the scope is ready in time. If it has to settle for a plan that may
 // not be the best, it sets `effort.was_cut_short`.
-pub fn best_plan(
-  catalog: Catalog,
-  vehicle: Vehicle,
-  needs: PartList,
-  have: PartList,
-  within_days: Days?,
-  edit effort: Effort,
-  scope: Scope = :any_set,
-) -> PartSet? fails TooComplex {
-  claim if succeeds and result is some(plan) {
-    plan.is_valid(catalog.listing, vehicle, needs, have, within_days else max_days)
-  }
+pub fn best_plan(lookup: Lookup, edit effort: Effort) -> PartSet? fails TooComplex {
+  claim if succeeds and result is some(plan) { plan.is_valid(lookup) }
 
-  match within_days {
-    none => soonest_plan(catalog, vehicle, needs, have, edit effort, scope)
-    some(days) => cheapest_plan(catalog, vehicle, needs, have, days, edit effort, scope)
+  if lookup.within_days is none {
+    soonest_plan(lookup, edit effort)
+  } else {
+    cheapest_plan(lookup, edit effort)
   }
 }
 
-fn soonest_plan(
-  catalog: Catalog,
-  vehicle: Vehicle,
-  needs: PartList,
-  have: PartList,
-  edit effort: Effort,
-  scope: Scope,
-) -> PartSet? {
+fn soonest_plan(lookup: Lookup, edit effort: Effort) -> PartSet? {
   // The shelf comes first, with all of the steps, so that this finds whatever `find_set` would.
-  if sourcing.cheapest_set(catalog, vehicle, needs, have, edit effort, scope) is some(set) {
-    return set
-  }
+  if sourcing.cheapest_set(lookup.by_day(0), edit effort) is some(set) { return set }
 
-  portions = sourcing.split_list(catalog, vehicle, needs, have, edit effort, scope, max_days)
+  portions = sourcing.split_list(lookup, edit effort)
   var day = try portions.flat_map(portion => portion.days_after(0)).min()
   for portion in portions {
-    day = try first_day_with_set(catalog, vehicle, portion, have, day, edit effort, scope)
+    day = try first_day_with_set(lookup, portion, day, edit effort)
   }
 
-  sourcing.cheapest_set(catalog, vehicle, needs, have, edit effort, scope, day)
+  sourcing.cheapest_set(lookup.by_day(day), edit effort)
 }
 
 fn first_day_with_set(
-  catalog: Catalog,
-  vehicle: Vehicle,
+  lookup: Lookup,
   portion: Portion,
-  have: PartList,
   earliest: Days,
   edit effort: Effort,
-  scope: Scope,
 ) -> Days? {
   var days = portion.days_after(earliest), next: Days? = earliest, first: Days? = none
   while next is some(day) {
     // Once some day is known to work, the reserve is kept for finding that day's set.
     steps = if first is none { effort.steps_left } else { effort.steps_left - effort.reserve }
     found = effort.in_a_hurry(steps, hurried => {
-      sourcing.cheapest_set(catalog, vehicle, portion.needs, have, edit hurried, scope, day)
+      sourcing.cheapest_set(lookup.for_lines(portion.needs).by_day(day), edit hurried)
     }) catch TooComplex(too_complex) {
       if first is none { fail too_complex }
       effort.was_cut_short = true
@@ -85,43 +65,24 @@ fn first_day_with_set(
   first
 }
 
-fn cheapest_plan(
-  catalog: Catalog,
-  vehicle: Vehicle,
-  needs: PartList,
-  have: PartList,
-  within_days: Days,
-  edit effort: Effort,
-  scope: Scope,
-) -> PartSet? {
-  claim if succeeds and result is some(plan) {
-    plan.is_valid(catalog.listing, vehicle, needs, have, within_days)
-  }
+fn cheapest_plan(lookup: Lookup, edit effort: Effort) -> PartSet? {
+  claim if succeeds and result is some(plan) { plan.is_valid(lookup) }
 
-  best = try sourcing.cheapest_set(catalog, vehicle, needs, have, edit effort, scope, within_days)
+  best = try sourcing.cheapest_set(lookup, edit effort)
   if best.ready_in_days() == 0 or effort.was_cut_short { return best }
 
   {
     picks = Map.of(best.picks, pick => (pick.item, pick))
     var day: Days = 0
-    for portion in sourcing.split_list(
-      catalog,
-      vehicle,
-      needs,
-      have,
-      edit effort,
-      scope,
-      within_days,
-    ) {
+    for portion in sourcing.split_list(lookup, edit effort) {
       share = PartSet { picks: portion.items.filter_map(item => picks.get(item)), swaps: [] }
-      day = first_day_at_price(catalog, vehicle, portion, have, share, day, edit effort, scope)
+      day = first_day_at_price(lookup, portion, share, day, edit effort)
     }
 
     if day >= best.ready_in_days() { return best }
 
     // This finds nothing only if it's cut short.
-    sourcing.cheapest_set(catalog, vehicle, needs, have, edit effort, scope, day, best.total())
-      else best
+    sourcing.cheapest_set(lookup.by_day(day), edit effort, best.total()) else best
   } catch TooComplex(_) {
     effort.was_cut_short = true
     best
@@ -130,14 +91,11 @@ fn cheapest_plan(
 
 // The first day from `earliest` on by which the portion can be had for as little as `cheapest`.
 fn first_day_at_price(
-  catalog: Catalog,
-  vehicle: Vehicle,
+  lookup: Lookup,
   portion: Portion,
-  have: PartList,
   cheapest: PartSet,
   earliest: Days,
   edit effort: Effort,
-  scope: Scope,
 ) -> Days {
   var first = cheapest.ready_in_days()
   if first <= earliest { return earliest }
@@ -147,8 +105,7 @@ fn first_day_at_price(
   var next = days.last()
   total = cheapest.total()
   while next is some(day) {
-    found =
-      sourcing.cheapest_set(catalog, vehicle, portion.needs, have, edit effort, scope, day, total)
+    found = sourcing.cheapest_set(lookup.for_lines(portion.needs).by_day(day), edit effort, total)
     if found is not none { first = day }
     days.retain(other => if found is none { other > day } else { other < day })
     next = days.get(days.size / 2)
@@ -157,35 +114,17 @@ fn first_day_at_price(
   first
 }
 
-// Whether there's a plan for this number alone.
-pub fn has_plan(
-  catalog: Catalog,
-  vehicle: Vehicle,
-  number: PartNumber,
-  quantity: Quantity,
-  have: PartList,
-  within_days: Days,
-  edit effort: Effort,
-) -> Bool fails TooComplex {
-  alone = Map.of_pairs([(number, quantity)])
-  sourcing.count_available(catalog.listing, vehicle, number, have, within_days) >= quantity
-    or sourcing.cheapest_set(catalog, vehicle, alone, have, edit effort, :any_set, within_days)
-      is not none
+// For a lookup of one line.
+pub fn has_plan(alone: Lookup, edit effort: Effort) -> Bool fails TooComplex {
+  sourcing.short_as_listed(alone).is_empty()
+    or sourcing.cheapest_set(alone, edit effort) is not none
 }
 
-// For a number that has no plan within these days.
-pub fn find_obstacle(
-  catalog: Catalog,
-  vehicle: Vehicle,
-  number: PartNumber,
-  quantity: Quantity,
-  have: PartList,
-  within_days: Days,
-  edit effort: Effort,
-) -> Obstacle fails TooComplex {
-  if not could_fit(catalog, vehicle, number, edit effort) { return :nothing_fits }
-  is_late = within_days < max_days
-    and has_plan(catalog, vehicle, number, quantity, have, max_days, edit effort)
+// For a lookup of one line, which has no plan.
+pub fn find_obstacle(alone: Lookup, edit effort: Effort) -> Obstacle fails TooComplex {
+  number = alone.needs.key_at(0)
+  if not could_fit(alone.catalog, alone.vehicle, number, edit effort) { return :nothing_fits }
+  is_late = alone.days() < max_days and has_plan(alone.by_day(max_days), edit effort)
   if is_late { :too_late } else { :unavailable }
 }
 

@@ -7,7 +7,7 @@ import ./shop { car, list, orderable, replaced, stocked }
 // Returns a plan's total and day, which it has to be sure of within these steps.
 fn summary(listing: Listing, needs: PartList, within_days: Days?, steps: Int = 1_000_000) -> Text? {
   var effort = Effort { steps_left: steps }
-  plan = try best_plan(Catalog(listing), car, needs, Map(), within_days, edit effort)
+  plan = try best_plan(shop.lookup(Catalog(listing), needs, Map(), within_days), edit effort)
   expect not effort.was_cut_short
   "{plan.total()} in {plan.ready_in_days()}"
 }
@@ -81,7 +81,7 @@ test "a plan is as good as the best that the clerk finds by trying every day" {
     catalog = Catalog(clerk.listing) catch :circular(_) { continue }
     within_days = model.random_wait(edit rng)
     var effort = Effort { steps_left: 1_000_000 }
-    found = best_plan(catalog, car, needs, Map(), within_days, edit effort)
+    found = best_plan(shop.lookup(catalog, needs, Map(), within_days), edit effort)
     expect not effort.was_cut_short
     expect found.map(plan => model.rating_of(catalog.listing, plan))
       == clerk.best_rating(needs, within_days)
@@ -101,12 +101,12 @@ test "planning a list in portions finds what searching all of it on every day do
     var effort = Effort { steps_left: 100_000_000 }, sets = List<PartSet>()
     for day in 0..=(within_days else model.longest_wait) {
       sets.push(
-        sourcing.cheapest_set(catalog, car, needs, Map(), edit effort, :any_set, day) else continue
+        sourcing.cheapest_set(shop.lookup(catalog, needs, Map(), day), edit effort) else continue
       )
     }
 
     best = if within_days is none { sets.first() } else { sets.min_by(set => set.total()) }
-    found = best_plan(catalog, car, needs, Map(), within_days, edit effort)
+    found = best_plan(shop.lookup(catalog, needs, Map(), within_days), edit effort)
     expect found.map(plan => model.rating_of(catalog.listing, plan))
       == best.map(plan => model.rating_of(catalog.listing, plan))
     if found is some(plan) and plan.ready_in_days() > 0 { orders += 1 }
@@ -123,7 +123,7 @@ test "with the customer's own parts, a plan is as good as the clerk's best" {
     catalog = Catalog(clerk.listing) catch :circular(_) { continue }
     within_days = model.random_wait(edit rng)
     var effort = Effort { steps_left: 1_000_000 }
-    found = best_plan(catalog, car, needs, clerk.have, within_days, edit effort)
+    found = best_plan(shop.lookup(catalog, needs, clerk.have, within_days), edit effort)
     expect not effort.was_cut_short
     expect found.map(plan => model.rating_of(catalog.listing, plan))
       == clerk.best_rating(needs, within_days)
@@ -143,15 +143,16 @@ test "on longer lists, bringing parts never makes a plan dearer, or leaves a job
     var effort = Effort { steps_left: 100_000_000 }, sets = List<PartSet>()
     for day in 0..=model.longest_wait {
       sets.push(
-        sourcing.cheapest_set(catalog, car, needs, have, edit effort, :any_set, day) else continue
+        sourcing.cheapest_set(shop.lookup(catalog, needs, have, day), edit effort) else continue
       )
     }
 
-    found = best_plan(catalog, car, needs, have, model.longest_wait, edit effort)
+    found = best_plan(shop.lookup(catalog, needs, have, model.longest_wait), edit effort)
     expect found.map(plan => model.rating_of(catalog.listing, plan))
       == sets.min_by(set => set.total()).map(plan => model.rating_of(catalog.listing, plan))
 
-    without = best_plan(catalog, car, needs, Map(), model.longest_wait, edit effort) else continue
+    without =
+      best_plan(shop.lookup(catalog, needs, Map(), model.longest_wait), edit effort) else continue
     expect found is some(plan) and plan.total() <= without.total()
     if found?.total() != without.total() { savings += 1 }
   }

@@ -5,9 +5,9 @@
 import ./catalog { Catalog }
 import ./effort { Effort, TooComplex }
 import ./listing { Listing, PartList, PartNumber }
+import ./lookup { Lookup }
 import ./part_set { Item, PartSet, Pick, Swap }
 import ./sourcing
-import ./vehicle { Vehicle }
 
 // These are for finding out what has replaced each item. If they run out, the other kits stay shut,
 // and the customer's other items stay unused.
@@ -32,21 +32,16 @@ fn Pile.opened(self) -> Int {
   if @opens_all { @spare() } else if @opens_own { min(@spare(), @own) } else { 0 }
 }
 
-pub fn extras(
-  catalog: Catalog,
-  vehicle: Vehicle,
-  needs: PartList,
-  have: PartList,
-  take set: PartSet,
-) -> PartSet {
+pub fn extras(lookup: Lookup, take set: PartSet) -> PartSet {
   claim identical(result.swaps, (old set).swaps)
   claim every pick in result.picks {
     any before in (old set).picks { pick.item == before.item }
-      or pick.item.may_serve(catalog.listing, vehicle, needs, 0)
+      or pick.item.may_serve(lookup.catalog.listing, lookup.vehicle, lookup.needs, 0)
   }
 
+  Lookup { catalog, needs, have, .. } = lookup
   var piles = piles_called_for(needs, set.swaps), effort = Effort { steps_left: max_steps }
-  unused = unused_items(catalog, vehicle, needs, have, set, piles, edit effort)
+  unused = unused_items(lookup, set, piles, edit effort)
   items = set.picks.map(pick => pick.item) + unused
 
   // All that the customer brought goes on the counter first.
@@ -57,7 +52,7 @@ pub fn extras(
     if item.is_brought { pile.own += counts[index] } else { pile.sold += counts[index] }
   }
 
-  open_spare_kits(catalog, needs, set, items, edit piles, edit effort)
+  open_spare_kits(lookup, set, items, edit piles, edit effort)
 
   // The shop's go back first, from the dearest pack down. Then the customer's that weren't used do.
   packs = items.map(item => pack_size(catalog.listing, item))
@@ -98,17 +93,12 @@ fn is_worth_opening(listing: Listing, piles: Piles, kit: PartNumber) -> Bool {
 }
 
 // The customer's items that the set has none of, and could have a use for.
-fn unused_items(
-  catalog: Catalog,
-  vehicle: Vehicle,
-  needs: PartList,
-  have: PartList,
-  set: PartSet,
-  piles: Piles,
-  edit effort: Effort,
-) -> List<Item> {
-  claim every item in result { item.may_serve(catalog.listing, vehicle, needs, 0) }
+fn unused_items(lookup: Lookup, set: PartSet, piles: Piles, edit effort: Effort) -> List<Item> {
+  claim every item in result {
+    item.may_serve(lookup.catalog.listing, lookup.vehicle, lookup.needs, 0)
+  }
 
+  Lookup { catalog, vehicle, needs, have, .. } = lookup
   used = set.used()
   var items = List<Item>()
   for number, _ in have {
@@ -134,13 +124,13 @@ fn unused_items(
 }
 
 fn open_spare_kits(
-  catalog: Catalog,
-  needs: PartList,
+  lookup: Lookup,
   set: PartSet,
   items: [Item],
   edit piles: Piles,
   edit effort: Effort,
 ) {
+  Lookup { catalog, needs, .. } = lookup
   already_open = Set.of(
     set.picks.filter(pick => pick.opened > 0).map(pick => (pick.item.part, pick.item.is_brought))
   )
@@ -155,7 +145,7 @@ fn open_spare_kits(
         newer = item.replacers(catalog.listing, catalog.newer_than(item.part, edit effort))
         if reading.keeps_shut(catalog.listing, needs, item, newer) { continue }
         if needs.all((need, _) => newer.has(need)) { continue }
-        if not sourcing.needs_may_open(catalog, needs, item, newer, edit effort) { continue }
+        if not sourcing.needs_may_open(lookup, item, newer, edit effort) { continue }
       } catch TooComplex(_) {
         continue
       }

@@ -5,20 +5,11 @@
 import ./catalog { Catalog }
 import ./effort { Effort, TooComplex }
 import ./listing { Days, PartList, PartNumber, max_days }
+import ./lookup { Lookup, Scope }
 import ./part_set { PartSet }
 import ./planning
 import ./put_back
-import ./sourcing { Scope }
-import ./vehicle { Vehicle }
-
-// What a call asks for. Within 0 days, that's the shelf's cheapest set.
-pub data Job {
-  catalog: read Catalog,
-  vehicle: read Vehicle,
-  needs: read PartList,
-  have: read PartList,
-  within_days: Days?,
-}
+import ./sourcing
 
 // A portion of the list, and what's been found for it.
 data Task {
@@ -32,60 +23,52 @@ data Task {
 // Some portion is sure to have no set.
 data NoSet {}
 
-fn Job.days(self) -> Days { @within_days else max_days }
-
-spec fn Job.includes(self, lines: PartList) -> Bool {
-  every number, _ in lines { @needs.has(number) }
+spec fn includes(lookup: Lookup, lines: PartList) -> Bool {
+  every number, _ in lines { lookup.needs.has(number) }
 }
 
 // Whether each pick and swap of this set could be part of the answer. The rest of what makes an
 // answer valid is checked once it's whole.
-spec fn Job.admits(self, set: PartSet) -> Bool {
+spec fn admits(lookup: Lookup, set: PartSet) -> Bool {
   every pick in set.picks {
-    pick.item.may_serve(@catalog.listing, @vehicle, @needs, @days())
-  } and every swap in set.swaps { @catalog.listing.allows(swap.substitution) }
+    pick.item.may_serve(lookup.catalog.listing, lookup.vehicle, lookup.needs, lookup.days())
+  } and every swap in set.swaps { lookup.catalog.listing.allows(swap.substitution) }
 }
 
-spec fn Job.admits_task(self, task: Task) -> Bool {
-  @includes(task.needs)
-    and (task.best is none or task.best is some(best) and @admits(best))
-    and (task.on_shelf is none or task.on_shelf is some(set) and @admits(set))
+spec fn admits_task(lookup: Lookup, task: Task) -> Bool {
+  includes(lookup, task.needs)
+    and (task.best is none or task.best is some(best) and admits(lookup, best))
+    and (task.on_shelf is none or task.on_shelf is some(set) and admits(lookup, set))
 }
 
 // Returns none if there's sure to be no plan, and fails if it can't tell. If it settles or falls
 // back, with `spare_steps` for each fallback, it sets `effort.was_cut_short`.
-pub fn Job.best(self, edit effort: Effort, spare_steps: Int) -> PartSet? fails TooComplex {
-  claim if succeeds and result is some(set) {
-    set.is_valid(@catalog.listing, @vehicle, @needs, @have, @within_days else max_days)
-  }
+pub fn best_answer(lookup: Lookup, edit effort: Effort, spare_steps: Int) -> PartSet?
+    fails TooComplex {
+  claim if succeeds and result is some(set) { set.is_valid(lookup) }
 
-  var first_try = Effort { steps_left: first_try_steps(effort.steps_left, @needs.size) }
+  var first_try = Effort { steps_left: first_try_steps(effort.steps_left, lookup.needs.size) }
   {
-    found = planning.best_plan(@catalog, @vehicle, @needs, @have, @within_days, edit first_try)
+    found = planning.best_plan(lookup, edit first_try)
     if not first_try.was_cut_short { return found }
   } catch TooComplex(_) {}
 
   // An unsure plan mustn't be worse than what `find_set` gives, so that very search comes first. It
   // leaves the plan at least a quarter of the steps.
   var shelf: PartSet? = none
-  if @within_days != 0 {
+  if lookup.within_days != 0 {
     least_steps = effort.steps_left / 4
 
     // allow(may-not-terminate): a search within 0 days doesn't come here.
-    shelf = Job { ..self, within_days: 0 }.best(edit effort, spare_steps) catch TooComplex(_) {
-      none
-    }
-
-    if shelf is not none and @within_days is none { return shelf }
+    shelf = best_answer(lookup.by_day(0), edit effort, spare_steps) catch TooComplex(_) { none }
+    if shelf is not none and lookup.within_days is none { return shelf }
     effort.steps_left = max(effort.steps_left, least_steps)
   }
 
-  var set = try @by_portions(shelf, edit effort, spare_steps)
-  if effort.was_cut_short {
-    set = put_back.extras(@catalog, @vehicle, @needs, @have, set)
-  }
+  var set = try by_portions(lookup, shelf, edit effort, spare_steps)
+  if effort.was_cut_short { set = put_back.extras(lookup, set) }
 
-  set.check(@catalog, @needs, @have)
+  set.check(lookup.catalog, lookup.needs, lookup.have)
   set
 }
 
@@ -94,39 +77,34 @@ fn first_try_steps(all_steps: Int, lines: Size) -> Int {
   min(all_steps / 20 + 1000 * lines, all_steps / 4)
 }
 
-fn Job.by_portions(self, shelf: PartSet?, edit effort: Effort, spare_steps: Int) -> PartSet?
+fn by_portions(lookup: Lookup, shelf: PartSet?, edit effort: Effort, spare_steps: Int) -> PartSet?
     fails TooComplex {
-  proved require if shelf is some(set) { @admits(set) }
-  claim if succeeds and result is some(set) { @admits(set) }
+  proved require if shelf is some(set) { admits(lookup, set) }
+  claim if succeeds and result is some(set) { admits(lookup, set) }
 
-  var tasks = @split(shelf, edit effort)
+  var tasks = split(lookup, shelf, edit effort)
 
   // A task that starts out finished is only as sure as the shelf's set.
   effort.was_cut_short = effort.was_cut_short and tasks.any(task => task.is_finished)
-  @take_turns(edit tasks, by_day: none, edit effort) catch NoSet(_) { return none }
-  @complete(edit tasks, spare_steps)
+  take_turns(lookup, edit tasks, by_day: none, edit effort) catch NoSet(_) { return none }
+  complete(lookup, edit tasks, spare_steps)
   if not tasks.all(task => task.is_finished) { effort.was_cut_short = true }
 
   // With `within_days`, a later day can only break a tie, which matters only to the best plan.
-  if @within_days is none or not effort.was_cut_short { @use_last_day(edit tasks, edit effort) }
+  if lookup.within_days is none or not effort.was_cut_short {
+    use_last_day(lookup, edit tasks, edit effort)
+  }
+
   join(tasks.filter_map(task => task.best))
 }
 
 // Splits the list, and the shelf's set with it. A list that's too large even for that is one task.
-fn Job.split(self, shelf: PartSet?, edit effort: Effort) -> List<Task> {
-  proved require if shelf is some(set) { @admits(set) }
-  claim every task in result { @admits_task(task) }
+fn split(lookup: Lookup, shelf: PartSet?, edit effort: Effort) -> List<Task> {
+  proved require if shelf is some(set) { admits(lookup, set) }
+  claim every task in result { admits_task(lookup, task) }
 
-  portions = sourcing.split_list(
-    @catalog,
-    @vehicle,
-    @needs,
-    @have,
-    edit effort,
-    :any_set,
-    @days(),
-  ) catch TooComplex(_) {
-    return [Task { needs: @needs, on_shelf: shelf }]
+  portions = sourcing.split_list(lookup, edit effort) catch TooComplex(_) {
+    return [Task { needs: lookup.needs, on_shelf: shelf }]
   }
 
   var tasks =
@@ -169,9 +147,9 @@ fn share_out(set: PartSet, portions: [sourcing.Portion]) -> List<PartSet> {
 // They get equal shares of the steps, so that a task's place on the list doesn't matter. The first
 // round takes a tenth of the steps. The tasks that are left start again with the rest, so long as
 // that at least doubles their share.
-fn Job.take_turns(self, edit tasks: [Task], by_day: Days?, edit effort: Effort) fails NoSet {
-  proved require (by_day else 0) <= @days(), every task in tasks { @admits_task(task) }
-  claim every task in tasks { @admits_task(task) }
+fn take_turns(lookup: Lookup, edit tasks: [Task], by_day: Days?, edit effort: Effort) fails NoSet {
+  proved require (by_day else 0) <= lookup.days(), every task in tasks { admits_task(lookup, task) }
+  claim every task in tasks { admits_task(lookup, task) }
 
   var share = 0
   loop {
@@ -184,28 +162,27 @@ fn Job.take_turns(self, edit tasks: [Task], by_day: Days?, edit effort: Effort) 
     for edit task in tasks {
       if task.is_finished { continue }
       var turn = Effort { steps_left: share, reserve: share / 2 }
-      found = @search(task.needs, by_day, edit turn)
+      found = search_lines(lookup, task.needs, by_day, edit turn)
       effort.steps_left -= share - turn.steps_left
       task.is_finished = not turn.was_cut_short
       if task.is_finished {
         task.best = found else fail NoSet {}
       } else if found is some(set) {
-        task.keep_better(set, is_soonest: @within_days is none and by_day is none)
+        task.keep_better(set, is_soonest: lookup.within_days is none and by_day is none)
       }
     }
   }
 }
 
 // Running out of steps counts as being cut short.
-fn Job.search(self, lines: PartList, by_day: Days?, edit effort: Effort) -> PartSet? {
-  proved require @includes(lines), (by_day else 0) <= @days()
-  claim if result is some(set) { @admits(set) }
+fn search_lines(lookup: Lookup, lines: PartList, by_day: Days?, edit effort: Effort) -> PartSet? {
+  proved require includes(lookup, lines), (by_day else 0) <= lookup.days()
+  claim if result is some(set) { admits(lookup, set) }
 
   {
     match by_day {
-      none => planning.best_plan(@catalog, @vehicle, lines, @have, @within_days, edit effort)
-      some(day) =>
-        sourcing.cheapest_set(@catalog, @vehicle, lines, @have, edit effort, :any_set, day)
+      none => planning.best_plan(lookup.for_lines(lines), edit effort)
+      some(day) => sourcing.cheapest_set(lookup.for_lines(lines).by_day(day), edit effort)
     }
   } catch TooComplex(_) {
     effort.was_cut_short = true
@@ -223,30 +200,33 @@ fn Task.keep_better(edit self, take set: PartSet, is_soonest: Bool) {
 }
 
 // Gives each unfinished task a fallback if it has nothing, and the shelf's set if that costs less.
-fn Job.complete(self, edit tasks: [Task], spare_steps: Int) fails TooComplex {
-  proved require every task in tasks { @admits_task(task) }
-  claim every task in tasks { @admits_task(task) }
+fn complete(lookup: Lookup, edit tasks: [Task], spare_steps: Int) fails TooComplex {
+  proved require every task in tasks { admits_task(lookup, task) }
+  claim every task in tasks { admits_task(lookup, task) }
 
   unsolved = tasks.count(task => task.best is none)
   for edit task in tasks {
     if task.is_finished { continue }
-    if task.best is none { task.best = @fall_back(task.needs, spare_steps / unsolved) }
+    if task.best is none {
+      task.best = fall_back(lookup, task.needs, spare_steps / unsolved)
+    }
+
     if task.on_shelf.take() is some(set) { task.keep_better(set, is_soonest: false) }
     if task.best is none { fail TooComplex {} }
   }
 }
 
 // Lets each task use all of the days that the slowest one takes.
-fn Job.use_last_day(self, edit tasks: [Task], edit effort: Effort) {
-  proved require every task in tasks { @admits_task(task) }
-  claim every task in tasks { @admits_task(task) }
+fn use_last_day(lookup: Lookup, edit tasks: [Task], edit effort: Effort) {
+  proved require every task in tasks { admits_task(lookup, task) }
+  claim every task in tasks { admits_task(lookup, task) }
 
   last_day = tasks.map(task => task.ready_in_days()).max() else 0
   for edit task in tasks {
     task.is_finished = not task.order_days.any(day => task.ready_in_days() < day <= last_day)
   }
 
-  @take_turns(edit tasks, by_day: last_day, edit effort) catch NoSet(_) {
+  take_turns(lookup, edit tasks, by_day: last_day, edit effort) catch NoSet(_) {
     panic("waiting longer lost a set")
   }
 
@@ -261,18 +241,18 @@ fn join(sets: [PartSet]) -> PartSet {
 
 // Tries narrower and narrower searches. That none of them finds a set doesn't show that there's
 // none.
-fn Job.fall_back(self, lines: PartList, steps: Int) -> PartSet? {
-  proved require @includes(lines)
-  claim if result is some(set) { @admits(set) }
+fn fall_back(lookup: Lookup, lines: PartList, steps: Int) -> PartSet? {
+  proved require includes(lookup, lines)
+  claim if result is some(set) { admits(lookup, set) }
 
-  for scope in fallback_scopes(@have, @days()) {
+  for scope in fallback_scopes(lookup.have, lookup.days()) {
     var effort = Effort { steps_left: steps, reserve: steps / 2 }
     {
-      return planning.best_plan(@catalog, @vehicle, lines, @have, @within_days, edit effort, scope)
+      return planning.best_plan(Lookup { ..lookup, needs: lines, scope }, edit effort)
     } catch TooComplex(_) {}
   }
 
-  @line_by_line(lines)
+  line_by_line(lookup, lines)
 }
 
 fn fallback_scopes(have: PartList, days: Days) -> List<Scope> {
@@ -287,34 +267,21 @@ fn fallback_scopes(have: PartList, days: Days) -> List<Scope> {
 
 // Gets just the lines' own numbers, if they can all be had. With nothing to follow and nothing to
 // open, each takes a few steps, and no list or catalog is too large for that.
-fn Job.line_by_line(self, lines: PartList) -> PartSet? {
-  proved require @includes(lines)
-  claim if result is some(set) { @admits(set) }
+fn line_by_line(lookup: Lookup, lines: PartList) -> PartSet? {
+  proved require includes(lookup, lines)
+  claim if result is some(set) { admits(lookup, set) }
 
-  scope = Scope.as_listed(@days())
-  if not sourcing.needs_to_follow(@catalog.listing, @vehicle, lines, @have, scope).is_empty() {
-    return none
-  }
+  if not sourcing.short_as_listed(lookup.for_lines(lines)).is_empty() { return none }
 
   var sets = List<PartSet>(), effort = Effort { steps_left: Int.max_value() }
   for number, quantity in lines {
-    invariant every set in sets { @admits(set) }
+    invariant every set in sets { admits(lookup, set) }
 
     var line = PartList(), brought = PartList()
     line[number] = quantity
-    if @have.get(number) is some(count) { brought[number] = count }
-    found = planning.best_plan(
-      @catalog,
-      @vehicle,
-      line,
-      brought,
-      @within_days,
-      edit effort,
-      scope,
-    ) catch TooComplex(_) {
-      none
-    }
-
+    if lookup.have.get(number) is some(count) { brought[number] = count }
+    alone = Lookup { ..lookup, needs: line, have: brought, scope: :as_listed(lookup.days()) }
+    found = planning.best_plan(alone, edit effort) catch TooComplex(_) { none }
     sets.push(found else panic("a number that can be had has a set"))
   }
 

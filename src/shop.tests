@@ -3,6 +3,7 @@ import time { Date }
 import ./catalog { Catalog }
 import ./effort { Effort }
 import ./listing { Days, Listing, Money, OrderTerms, Part, PartList, PartNumber, Stock }
+import ./lookup { Lookup }
 import ./part_set { PartSet }
 import ./sourcing
 import ./vehicle { Fitment, Vehicle }
@@ -45,6 +46,10 @@ pub fn catalog(take parts: List<(PartNumber, Part)>) -> Catalog {
   Catalog(Listing { parts: Map.of_pairs(parts) })
 }
 
+pub fn lookup(catalog: Catalog, needs: PartList, have: PartList, within_days: Days?) -> Lookup {
+  Lookup { catalog, vehicle: car, needs, have, within_days }
+}
+
 pub fn look_up(
   listing: Listing,
   needs: PartList,
@@ -52,7 +57,7 @@ pub fn look_up(
   have: PartList = Map(),
 ) -> PartSet? {
   var effort = Effort { steps_left: 1_000_000 }
-  sourcing.cheapest_set(Catalog(listing), car, needs, have, edit effort, :any_set, within_days)
+  sourcing.cheapest_set(lookup(Catalog(listing), needs, have, within_days), edit effort)
 }
 
 // Each of these filters lists all of the others as interchanges. The first five are on the shelf.

@@ -9,10 +9,10 @@ import ./cover { Cover }
 import ./effort { Effort, TooComplex }
 import ./interchanges { Shortcuts, Stops }
 import ./listing { Days, Listing, Money, PartList, PartNumber, Quantity, Substitution }
+import ./lookup { Lookup }
 import ./own_first
 import ./part_set { Item, PartSet, Pick, Swap, WayBack }
 import ./simplex { Column, Problem }
-import ./vehicle { Vehicle }
 import ./whole { Whole, one, zero }
 
 // The memory that each takes, apart from the numbers in it.
@@ -45,63 +45,27 @@ pub fn Portion.days_after(self, day: Days) -> List<Days> {
   Set.of(@items.map(item => item.days)).keys().filter(other => other > day).sorted()
 }
 
-// The sets that a search chooses among. Each scope is narrower and quicker than the one before it.
-// Only the shop's kits stay shut, and not the customer's.
-pub type Scope =
-  | any_set
-  | kits_shut
-  | toward_have(Days)  // Like the next, but it follows a number that `have` could stand for too.
-  | as_listed(Days)  // Kits stay shut, and a number that can be had in full by then isn't followed.
+// Returns none if no set in the lookup's scope covers its needs, in time and for at most
+// `max_total`.
+pub fn cheapest_set(lookup: Lookup, edit effort: Effort, max_total: Money? = none) -> PartSet?
+    fails TooComplex {
+  claim if succeeds and result is some(set) { set.is_valid(lookup) }
 
-// Returns none if no set in the scope covers the needs, in time and for at most `max_total`.
-pub fn cheapest_set(
-  catalog: Catalog,
-  vehicle: Vehicle,
-  needs: PartList,
-  have: PartList,
-  edit effort: Effort,
-  scope: Scope = :any_set,
-  within_days: Days = 0,
-  max_total: Money? = none,
-) -> PartSet? fails TooComplex {
-  claim if succeeds and result is some(set) {
-    set.is_for_sale(catalog.listing, vehicle, within_days) and set.covers(catalog.listing, needs)
-  }
-
-  claim if succeeds and result is some(set) { set.is_fair(catalog.listing, have) }
-
-  // Every substitution is the catalog's, in the catalog's direction.
-  claim if succeeds and result is some(set) {
-    every swap in set.swaps { catalog.listing.allows(swap.substitution) }
-  }
-
-  // An old kit is never opened to make up a number that replaced it.
-  claim if succeeds and result is some(set) {
-    every number: PartNumber {
-      not set.may_go_backward(catalog.listing, number, needs.has(number))
-    }
-  }
-
-  // Someone who needs only newer numbers never gets the old one, whole or opened.
-  claim if succeeds and result is some(set) {
-    every pick in set.picks {
-      any number, _ in needs { not pick.item.is_replaced_by(catalog.listing, number) }
-    }
-  }
-
-  (wanted, followed) = find_wanted(catalog, vehicle, needs, have, scope, edit effort)
-  offers =
-    find_offers(catalog, vehicle, needs, have, wanted, followed, within_days, scope, edit effort)
-  shortcuts = find_shortcuts(catalog, needs, followed, offers, edit effort)
-  substitutions = find_substitutions(catalog, followed, shortcuts, edit effort)
-  (problem, cent_weight) = pose(catalog, needs, wanted.keys(), offers, substitutions, edit effort)
+  Lookup { catalog, needs, have, .. } = lookup
+  reach = find_reach(lookup, edit effort)
+  offers = find_offers(lookup, reach, edit effort)
+  shortcuts = find_shortcuts(lookup, reach.followed, offers, edit effort)
+  substitutions = find_substitutions(catalog, reach.followed, shortcuts, edit effort)
+  (problem, cent_weight) = pose(lookup, reach.wanted.keys(), offers, substitutions, edit effort)
   budget = max_total.map(total => cent_weight.times(:small(total.units + 1)))
-  found = try solve(catalog, needs, problem, offers, substitutions, budget, scope, edit effort)
+  found = try solve(lookup, problem, offers, substitutions, budget, edit effort)
   var set = set_from(found.uses, offers, substitutions)
 
   // Ranks would put the step to a part's own kit after the steps from that kit.
   if set.uses_own_kit() {
-    set.swaps.sort_by(swap => followed.position(swap.substitution.part) else panic("it's followed"))
+    set.swaps.sort_by(swap => {
+      reach.followed.position(swap.substitution.part) else panic("it's followed")
+    })
   }
 
   set.check(catalog, needs, have)
@@ -111,16 +75,14 @@ pub fn cheapest_set(
 // Finds the cheapest cover that has no way back to an older number. Only a circle through a part's
 // own kit can make one, so it's dealt with when it happens, by trying each way to block it.
 fn solve(
-  catalog: Catalog,
-  needs: PartList,
+  lookup: Lookup,
   take problem: Problem,
   offers: [Offer],
   substitutions: [Substitution],
   budget: Whole?,
-  scope: Scope,
   edit effort: Effort,
 ) -> Cover? fails TooComplex {
-  (own, breaks_tie) = (brought_columns(offers), scope is :any_set)
+  (own, breaks_tie) = (brought_columns(offers), lookup.scope is :any_set)
   if not substitutions.any(substitution => substitution.reason is :own_kit) {
     return own_first.cheapest(problem, own, edit effort, budget, breaks_tie)
   }
@@ -130,10 +92,10 @@ fn solve(
   found = try own_first.cheapest(problem, own, edit effort, budget, breaks_tie)
   set = set_from(found.uses, offers, substitutions)
   if not set.uses_own_kit() { return found }
-  way_back = set.find_way_back(catalog, needs, edit effort) else return found
+  way_back = set.find_way_back(lookup.catalog, lookup.needs, edit effort) else return found
 
   var best: Cover? = none
-  for (need, amounts) in blocks(way_back, needs, offers, substitutions) {
+  for (need, amounts) in blocks(way_back, lookup.needs, offers, substitutions) {
     if best is not none and effort.is_low() {
       effort.was_cut_short = true
       break
@@ -144,8 +106,7 @@ fn solve(
     _ = add_row(edit narrower, need, amounts)
 
     // allow(may-not-terminate): each level blocks another way, and spends effort on what's left.
-    other = solve(catalog, needs, narrower, offers, substitutions, budget, scope, edit effort)
-      else continue
+    other = solve(lookup, narrower, offers, substitutions, budget, edit effort) else continue
     if other.cost.compare(best?.cost else other.cost.plus(one)) < 0 { best = other }
   }
 
@@ -182,26 +143,18 @@ fn blocks(
   [(Int(needs.get(older) else 0), passing_on)] + without.map(amounts => (0, amounts))
 }
 
-// Splits a list into portions that can't affect each other's sets, on any day up to `within_days`.
-pub fn split_list(
-  catalog: Catalog,
-  vehicle: Vehicle,
-  needs: PartList,
-  have: PartList,
-  edit effort: Effort,
-  scope: Scope,
-  within_days: Days,
-) -> List<Portion> fails TooComplex {
+// Splits a list into portions that can't affect each other's sets, on any day that it allows.
+pub fn split_list(lookup: Lookup, edit effort: Effort) -> List<Portion> fails TooComplex {
   claim if succeeds {
     every portion in result {
-      every number, _ in portion.needs { needs.has(number) }
+      every number, _ in portion.needs { lookup.needs.has(number) }
     }
   }
 
-  (wanted, followed) = find_wanted(catalog, vehicle, needs, have, scope, edit effort)
-  opens_kits = scope is :any_set
+  catalog = lookup.catalog
+  Reach { wanted, followed } = find_reach(lookup, edit effort)
   var nodes = Map<PartNumber, Size>(), ties = graph.UnionFind(), items = List<Item>()
-  for node, number in find_candidates(catalog, wanted, have, opens_kits, edit effort).keys() {
+  for node, number in find_candidates(lookup, wanted, edit effort).keys() {
     effort.hold(copies_in_a_split * catalog.cells_per_number)
     nodes[number] = node
   }
@@ -216,9 +169,9 @@ pub fn split_list(
   for number, node in nodes {
     part = catalog.listing.parts[number]
     effort.look_up(part.contains.size)
-    found = supplies(catalog.listing, vehicle, number, have, within_days)
+    found = supplies(lookup, number)
     items.append(found.map(supply => supply.item))
-    if found.is_empty() or not part.is_kit() or not (opens_kits or have.has(number)) { continue }
+    if found.is_empty() or not part.is_kit() or not lookup.opens_any(number) { continue }
 
     if not followed.has(number) and catalog.has_stand_in(number) { old_kits.push(number) }
     for inner, _ in part.contains {
@@ -231,7 +184,7 @@ pub fn split_list(
     _ = ties.union(nodes.get_or_insert(number, nodes.size), nodes.get_or_insert(next, nodes.size))
   }
 
-  portions_of(needs, items, nodes, ties.labels(nodes.size))
+  portions_of(lookup.needs, items, nodes, ties.labels(nodes.size))
 }
 
 // Numbers are in one portion if their nodes have the same label.
@@ -285,88 +238,68 @@ fn steps_toward(
   steps
 }
 
-// Begins a search, which holds nothing from the one before. Returns the numbers that the needs lead
-// to, and those of them whose substitutions are followed.
-fn find_wanted(
-  catalog: Catalog,
-  vehicle: Vehicle,
-  needs: PartList,
-  have: PartList,
-  scope: Scope,
-  edit effort: Effort,
-) -> (Set<PartNumber>, Set<PartNumber>) {
+// The numbers that the needs lead to, and those of them whose substitutions are followed.
+data Reach { wanted: Set<PartNumber>, followed: Set<PartNumber> }
+
+// Begins a search, which holds nothing from the one before.
+fn find_reach(lookup: Lookup, edit effort: Effort) -> Reach {
+  Lookup { catalog, needs, .. } = lookup
   effort.cells_held = 0
-  starts = find_starts(catalog, vehicle, needs, have, scope, edit effort)
+  starts = find_starts(lookup, edit effort)
   followed = catalog.reachable(starts, into_kits: true, edit effort)
   effort.hold(catalog.cells_per_number * (needs.size + followed.size))
-  (Set.of(needs.keys()).union(followed), followed)
+  Reach { wanted: Set.of(needs.keys()).union(followed), followed }
 }
 
 // The needs whose substitutions are followed.
-fn find_starts(
-  catalog: Catalog,
-  vehicle: Vehicle,
-  needs: PartList,
-  have: PartList,
-  scope: Scope,
-  edit effort: Effort,
-) -> List<PartNumber> {
+fn find_starts(lookup: Lookup, edit effort: Effort) -> List<PartNumber> {
   claim if succeeds {
-    every number in result { needs.has(number) }
+    every number in result { lookup.needs.has(number) }
   }
 
-  :toward_have(days) =
-    scope else return needs_to_follow(catalog.listing, vehicle, needs, have, scope)
+  match lookup.scope {
+    :any_set | :kits_shut => lookup.needs.keys()
+    :as_listed(days) => short_as_listed(lookup.by_day(days))
+    :toward_have(days) => {
+      met_ranks = ranks_met_by_have(lookup, edit effort)
+      short = Set.of(short_as_listed(lookup.by_day(days)))
+      lookup.needs.keys().filter(number => {
+        short.has(number) or met_ranks.has(lookup.catalog.ranks[number])
+      })
+    }
+  }
+}
+
+// The ranks that the customer's items, and the contents of the customer's kits, could stand for.
+fn ranks_met_by_have(lookup: Lookup, edit effort: Effort) -> Set<Int> {
+  Lookup { catalog, needs, have, .. } = lookup
   reached = catalog.reachable(needs.keys(), into_kits: true, edit effort)
   var brought = Set<PartNumber>()
-  for number in find_candidates(catalog, reached, have, opens_kits: false, edit effort) {
+  for number in find_candidates(lookup, reached, edit effort) {
     if not have.has(number) { continue }
     brought.add(number)
     brought.extend(catalog.listing.parts[number].contains.keys())
   }
 
-  met_ranks = catalog.ranks_met_by(reached, edit effort, number => brought.has(number))
-  short = Set.of(needs_to_follow(catalog.listing, vehicle, needs, have, :as_listed(days)))
-  needs.keys().filter(number => short.has(number) or met_ranks.has(catalog.ranks[number]))
+  catalog.ranks_met_by(reached, edit effort, number => brought.has(number))
 }
 
-pub fn needs_to_follow(
-  listing: Listing,
-  vehicle: Vehicle,
-  needs: PartList,
-  have: PartList,
-  scope: Scope,
-) -> List<PartNumber> {
-  needs.keys().filter(number => {
-    :as_listed(days) = scope else return true
-    count_available(listing, vehicle, number, have, days) < needs[number]
+// The needs that can't be met in time by their very numbers, from `have`, the shelf and an order.
+pub fn short_as_listed(lookup: Lookup) -> List<PartNumber> {
+  lookup.needs.keys().filter(number => {
+    supplies(lookup, number).sum(supply => supply.max_items) < lookup.needs[number]
   })
 }
 
-// How many of this very number the customer has, or can get in time.
-pub fn count_available(
-  listing: Listing,
-  vehicle: Vehicle,
-  number: PartNumber,
-  have: PartList,
-  within_days: Days,
-) -> Int {
-  supplies(listing, vehicle, number, have, within_days).sum(supply => supply.max_items)
-}
-
 // The ways to get `number` in time, if it fits.
-fn supplies(
-  listing: Listing,
-  vehicle: Vehicle,
-  number: PartNumber,
-  have: PartList,
-  within_days: Days,
-) -> List<Supply> {
+fn supplies(lookup: Lookup, number: PartNumber) -> List<Supply> {
   claim every supply in result {
-    supply.item.part == number and supply.item.is_for_sale(listing, vehicle, within_days)
+    supply.item.part == number
+      and supply.item.is_for_sale(lookup.catalog.listing, lookup.vehicle, lookup.days())
   }
 
-  part = listing.parts[number]
+  Lookup { catalog, vehicle, have, .. } = lookup
+  part = catalog.listing.parts[number]
   var found = List<Supply>()
   if have.get(number) is some(quantity) {
     item = Item { part: number, price: 0, is_brought: true }
@@ -377,78 +310,65 @@ fn supplies(
     found.push(Supply { item: Item { part: number, price: stock.price }, max_items: stock.on_hand })
   }
 
-  if part.order is some(terms) and terms.days <= within_days {
+  if part.order is some(terms) and terms.days <= lookup.days() {
     item = Item { part: number, price: terms.price, days: terms.days }
     found.push(Supply { item, max_items: terms.max_items(), pack: terms.pack })
   }
 
-  if found.is_empty() or listing.fits(number, vehicle) { found } else { [] }
+  if found.is_empty() or catalog.listing.fits(number, vehicle) { found } else { [] }
 }
 
 // The wanted numbers, and the kits that could be opened for them.
 fn find_candidates(
-  catalog: Catalog,
+  lookup: Lookup,
   wanted: Set<PartNumber>,
-  have: PartList,
-  opens_kits: Bool,
   edit effort: Effort,
 ) -> Set<PartNumber> {
   var candidates = copy wanted
-  if opens_kits or not have.is_empty() {
-    for number in wanted {
-      kits = catalog.kits_with(number)
-      effort.look_up(kits.size)
-      if opens_kits {
-        effort.check_room(2 * catalog.cells_per_number * (candidates.size + kits.size))
-      }
+  if not lookup.opens_kits() and lookup.have.is_empty() { return candidates }
 
-      for kit in kits {
-        if opens_kits or have.has(kit) { candidates.add(kit) }
-      }
+  for number in wanted {
+    kits = lookup.catalog.kits_with(number)
+    effort.look_up(kits.size)
+    if lookup.opens_kits() {
+      effort.check_room(2 * lookup.catalog.cells_per_number * (candidates.size + kits.size))
+    }
+
+    for kit in kits {
+      if lookup.opens_any(kit) { candidates.add(kit) }
     }
   }
 
   candidates
 }
 
-fn find_offers(
-  catalog: Catalog,
-  vehicle: Vehicle,
-  needs: PartList,
-  have: PartList,
-  wanted: Set<PartNumber>,
-  followed: Set<PartNumber>,
-  within_days: Days,
-  scope: Scope,
-  edit effort: Effort,
-) -> List<Offer> {
+fn find_offers(lookup: Lookup, reach: Reach, edit effort: Effort) -> List<Offer> {
   claim if succeeds {
     every offer in result {
-      offer.supply.item.is_for_sale(catalog.listing, vehicle, within_days)
+      offer.supply.item.may_serve(
+        lookup.catalog.listing,
+        lookup.vehicle,
+        lookup.needs,
+        lookup.days(),
+      )
     }
   }
 
-  claim if succeeds {
-    every offer in result {
-      any number, _ in needs {
-        not offer.supply.item.is_replaced_by(catalog.listing, number)
-      }
-    }
-  }
-
-  opens_kits = scope is :any_set
+  Lookup { catalog, needs, .. } = lookup
+  Reach { wanted, followed } = reach
+  opens_kits = lookup.opens_kits()
   oldest_need = needs.keys().max_by(number => catalog.ranks[number]) else return []
   proof newer_ranks_lower(catalog)
   var offers = List<Offer>()
-  for number in find_candidates(catalog, wanted, have, opens_kits, edit effort) {
+  for number in find_candidates(lookup, wanted, edit effort) {
     part = catalog.listing.parts[number]
     effort.look_up(part.contains.size)
-    found = supplies(catalog.listing, vehicle, number, have, within_days)
+    found = supplies(lookup, number)
     if found.is_empty() { continue }
 
     // A kit that's taken as listed has to stay whole to count for its own number.
     is_as_listed = not opens_kits and wanted.has(number) and not followed.has(number)
-    is_openable = part.is_kit() and (opens_kits or have.has(number)) and not is_as_listed
+    is_openable = part.is_kit() and lookup.opens_any(number) and not is_as_listed
 
     // A part's own kit may lead to a number that every need has replaced.
     may_be_older = catalog.ranks[number] > catalog.ranks[oldest_need]
@@ -470,7 +390,7 @@ fn find_offers(
       newer = replacers.intersection(wanted)
       may_open = may_open
         and (opens_kits or supply.item.is_brought)
-        and needs_may_open(catalog, needs, supply.item, newer, edit effort)
+        and needs_may_open(lookup, supply.item, newer, edit effort)
       if not may_open and not wanted.has(number) { continue }
       pieces: PartList = if may_open { part.contains } else { Map.of_pairs([(number, 1)]) }
       effort.hold(cells_per_offer + catalog.cells_per_number * (pieces.size + newer.size))
@@ -483,12 +403,12 @@ fn find_offers(
 
 // The needs alone may keep an old kit shut. Otherwise that depends on the rest of the set.
 pub fn needs_may_open(
-  catalog: Catalog,
-  needs: PartList,
+  lookup: Lookup,
   kit: Item,
   newer: Set<PartNumber>,
   edit effort: Effort,
 ) -> Bool {
+  Lookup { catalog, needs, .. } = lookup
   contents = catalog.listing.parts[kit.part].contains
   if contents.any((inner, _) => newer.has(inner) and needs.has(inner)) { return false }
   if not kit.is_brought or newer.is_empty() or contents.any((inner, _) => needs.has(inner)) {
@@ -503,12 +423,12 @@ pub fn needs_may_open(
 }
 
 fn find_shortcuts(
-  catalog: Catalog,
-  needs: PartList,
+  lookup: Lookup,
   followed: Set<PartNumber>,
   offers: [Offer],
   edit effort: Effort,
 ) -> Shortcuts {
+  Lookup { catalog, needs, .. } = lookup
   groups = interchanges.large_groups(catalog, followed)
   if groups.is_empty() { return Shortcuts() }
 
@@ -533,18 +453,18 @@ fn find_shortcuts(
 // steps to a part's own kit.
 fn find_substitutions(
   catalog: Catalog,
-  wanted: Set<PartNumber>,
+  followed: Set<PartNumber>,
   take shortcuts: Shortcuts,
   edit effort: Effort,
 ) -> List<Substitution> {
   claim if succeeds {
     every substitution in result {
-      wanted.has(substitution.part) and catalog.listing.allows(substitution)
+      followed.has(substitution.part) and catalog.listing.allows(substitution)
     }
   }
 
   var found = List<Substitution>()
-  for number in wanted.keys().sorted_by(number => -catalog.ranks[number]) {
+  for number in followed.keys().sorted_by(number => -catalog.ranks[number]) {
     var substitutions = catalog.substitutions(number)
     if edit shortcuts.get(number) is some(others) {
       // Each is crossed off as it's kept, since it may be listed both ways.
@@ -566,18 +486,19 @@ fn find_substitutions(
 
 // Returns the problem, and what a cent counts for in its costs.
 fn pose(
-  catalog: Catalog,
-  needs: PartList,
+  lookup: Lookup,
   wanted: [PartNumber],
   offers: [Offer],
   substitutions: [Substitution],
   edit effort: Effort,
 ) -> (Problem, Whole) {
+  Lookup { catalog, needs, .. } = lookup
+
   // The columns take less than what they stand for.
   effort.check_room(effort.cells_held / 2)
   var rows = Map<PartNumber, Size>(), columns = List<Column>()
   for row, number in wanted { rows[number] = row }
-  most = most_needed(catalog, needs, offers, substitutions, edit effort)
+  most = most_needed(lookup, offers, substitutions, edit effort)
 
   // Leaving out what could never be used keeps the search's bounds tight.
   for offer in offers {
@@ -622,12 +543,12 @@ fn pose(
 
 // For each rank, a bound on how many of its parts a set could have any use for.
 fn most_needed(
-  catalog: Catalog,
-  needs: PartList,
+  lookup: Lookup,
   offers: [Offer],
   substitutions: [Substitution],
   edit effort: Effort,
 ) -> Map<Int, Int> {
+  Lookup { catalog, needs, .. } = lookup
   var most = Map<Int, Int>()
   for number, quantity in needs { most.get_or_insert(catalog.ranks[number], 0) += quantity }
 
