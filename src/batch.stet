@@ -12,7 +12,8 @@ const call_limits = tasks.Limits { memory: 256 << 20 }
 pub data Batch { id: Text, calls: List<Call> }
 pub data Call { id: Text, request: Request }
 
-data Job { call: Size, answers: Answers }
+// A call that has all the answers that it needs.
+data ReadyCall { call: Size, answers: Answers }
 data Finished { call: Size, outcome: Outcome }
 
 shared port FinishedCalls = queue.Queue<Finished> { handle }
@@ -30,14 +31,14 @@ pub fn Batch.run(
 ) fails listener.EndReason {
   room = @calls.size + 1  // Neither queue ever fills, so the workers and this task can't deadlock.
   with FinishedCalls = queue.Queue<Finished>.new(room) {
-    queue.Queue<Job>.new(room).feed_workers(
+    queue.Queue<ReadyCall>.new(room).feed_workers(
       max_tasks: max_running_calls,
-      start => @direct(job => start(job), () => queue.pop(finished), reply),
-      job => {
-        outcome = outcome_of(attempt => answer(@calls[job.call].request, job.answers, attempt))
+      start => @direct(ready => start(ready), () => queue.pop(finished), reply),
+      ready => {
+        outcome = outcome_of(attempt => answer(@calls[ready.call].request, ready.answers, attempt))
 
         // This is refused only if the batch was canceled, and then nobody is listening.
-        _ = queue.put(finished, Finished { call: job.call, outcome })
+        _ = queue.put(finished, Finished { call: ready.call, outcome })
       },
     ) catch queue.Unfinished(_) {
       fail listener.EndReason.aborted
@@ -47,7 +48,7 @@ pub fn Batch.run(
 
 fn Batch.direct(
   self,
-  start: fn(take Job) -> Bool,
+  start: fn(take ReadyCall) -> Bool,
   next_finished: fn() -> tasks.Next<Finished>,
   reply: fn(Size, Outcome) fails listener.EndReason,
 ) {
@@ -58,10 +59,10 @@ fn Batch.direct(
   }
 
   // A call starts with the very answers that were sent for the calls that it refers to.
-  claim before start_job(job, _) {
+  claim before start_call(ready, _) {
     every need: Size {
-      if @calls[job.call].request.refers_to(need) {
-        job.answers.get(need) is some(answer) and was_answered(need, answer)
+      if @calls[ready.call].request.refers_to(need) {
+        ready.answers.get(need) is some(answer) and was_answered(need, answer)
       }
     }
   }
@@ -73,36 +74,36 @@ fn Batch.direct(
         and any need: Size { @calls[call].request.refers_to(need) and was_failed(need) })
   }
 
-  var plan = Schedule(@calls.map(call => call.request.references())), answers = Answers()
+  var schedule = Schedule(@calls.map(call => call.request.references())), answers = Answers()
   loop {
-    invariant plan.needs.size == @calls.size
-    invariant every call, needs in plan.needs {
+    invariant schedule.needs.size == @calls.size
+    invariant every call, needs in schedule.needs {
       every need: Size { needs.has(need) == @calls[call].request.refers_to(need) }
     }
 
-    invariant every call, status in plan.statuses {
+    invariant every call, status in schedule.statuses {
       (send_reply(call) called) == (status is :answered | :failed | :skipped)
     }
 
-    invariant every call, status in plan.statuses {
+    invariant every call, status in schedule.statuses {
       if status is :failed | :skipped { was_failed(call) }
     }
 
     invariant every call, answer in answers { was_answered(call, answer) }
 
-    match plan.next() {
+    match schedule.next() {
       some(:run(call)) => {
-        needed = Map.of(plan.needs[call], need => (need, answers[need]))
-        start_job(Job { call, answers: needed }, start)
+        needed = Map.of(schedule.needs[call], need => (need, answers[need]))
+        start_call(ReadyCall { call, answers: needed }, start)
       }
       some(:skip(call, failed_call)) => {
         message = "it needs the answer of {@calls[failed_call].id}, which failed"
         send_reply(call, :failed(Failure { code: :dependency_failed, message }), reply)
       }
       none => {
-        if not plan.has_running_calls() { return }
+        if not schedule.has_running_calls() { return }
         Finished { call, outcome } = wait_for_call(next_finished)
-        plan.finish(call, is_answered: outcome is :answered(_))
+        schedule.finish(call, is_answered: outcome is :answered(_))
         if outcome is :answered(answer) { answers[call] = answer }
         send_reply(call, outcome, reply)
       }
@@ -111,8 +112,8 @@ fn Batch.direct(
 }
 
 // `direct` uses its callbacks only through these three, so that its claims can name their calls.
-fn start_job(take job: Job, start: fn(take Job) -> Bool) {
-  if not start(job) { fail listener.EndReason.aborted }
+fn start_call(take ready: ReadyCall, start: fn(take ReadyCall) -> Bool) {
+  if not start(ready) { fail listener.EndReason.aborted }
 }
 
 fn wait_for_call(next_finished: fn() -> tasks.Next<Finished>) -> Finished {

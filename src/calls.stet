@@ -2,25 +2,27 @@
 import cores
 import tasks
 import server/listener
+import ./blame { Blame, Obstacle }
 import ./catalog { Catalog }
 import ./effort { Effort, TooComplex }
 import ./listing { Days, PartList, PartNumber, Quantity, max_days }
-import ./lookup { Lookup }
+import ./lookup { Goal, Lookup }
 import ./part_set { PartSet }
-import ./planning { Obstacle }
 import ./search
-import ./sourcing
 import ./vehicle { Vehicle }
 
-const max_search_steps = 100_000_000  // a few seconds
-const max_spare_steps = 20_000_000    // for each thing that's tried when a search has no set
-const search_timeout = 8s             // This includes the wait for a free core.
+const search_timeout = 8s  // This includes the wait for a free core.
+
+// The `spare` steps are for each thing that's tried when a search has no set.
+pub data StepLimits { search: Int, spare: Int }
+
+pub const full_steps = StepLimits { search: 100_000_000, spare: 20_000_000 }  // a few seconds
 
 // A search only estimates its memory. If it's stopped for that anyway, the second attempt goes
 // straight to the fallbacks, with too few steps to fill it again.
-pub table Attempt | max_steps: Int   | spare_steps: Int {
-  first           | max_search_steps | max_spare_steps
-  in_less_memory  | 0                | max_spare_steps / 100
+pub table Attempt | limits: StepLimits {
+  first           | full_steps
+  in_less_memory  | StepLimits { search: 0, spare: full_steps.spare / 100 }
 }
 
 // An argument is written out, or is the answer of the call at an earlier position in the batch.
@@ -109,6 +111,10 @@ pub fn Request.gives_have(self) -> Bool {
   self is :find_set(_, _, some(_)) | :plan_order(_, _, some(_), _)
 }
 
+fn Request.goal_and_days(self) -> (Goal, Days?) {
+  if self is :plan_order(_, _, _, within_days) { (:plan, within_days) } else { (:set, 0) }
+}
+
 fn Input.references(self) -> List<Size> {
   match self {
     :given(_) => []
@@ -195,53 +201,27 @@ pub fn answer(
   }
 
   // The search is for those quantities and no more, with all of `have`.
-  claim before find_set(_, _, needs, _) {
-    request is :find_set(_, lists, _) and every number: PartNumber {
-      (needs.get(number) else 0) == asked_for(lists, answers, number)
-    }
-  }
-
-  claim before plan_order(_, _, needs, _) {
-    request is :plan_order(_, lists, _, _) and every number: PartNumber {
-      (needs.get(number) else 0) == asked_for(lists, answers, number)
-    }
-  }
-
-  claim before find_set(have: brought) {
-    request is :find_set(_, _, have) and have_named(have, answers) == brought
-  }
-
-  claim before plan_order(have: brought) {
-    request is :plan_order(_, _, have, _) and have_named(have, answers) == brought
+  claim before look_up(lookup, _, _) {
+    request is :find_set(_, lists, have) | :plan_order(_, lists, have, _)
+      and have_named(have, answers) == lookup.have
+      and every number: PartNumber {
+        (lookup.needs.get(number) else 0) == asked_for(lists, answers, number)
+      }
   }
 
   match request {
     :identify_vehicle(vin) => :vehicle(identify_vehicle(catalog, vin))
     :list_parts(vehicle, repair) =>
       :parts(list_parts(catalog, vehicle_from(vehicle, answers), repair))
-    :find_set(vehicle, lists, have) => run_search(() => {
-      (car, needs) = (vehicle_from(vehicle, answers), add_up(lists, answers))
-      find_set(
-        catalog,
-        car,
-        needs,
-        attempt.max_steps,
-        attempt.spare_steps,
-        have_from(have, answers),
-      )
-    })
-    :plan_order(vehicle, lists, have, within_days) => run_search(() => {
-      (car, needs) = (vehicle_from(vehicle, answers), add_up(lists, answers))
-      plan_order(
-        catalog,
-        car,
-        needs,
-        within_days,
-        attempt.max_steps,
-        attempt.spare_steps,
-        have_from(have, answers),
-      )
-    })
+    :find_set(vehicle_input, lists, have_input)
+        | :plan_order(vehicle_input, lists, have_input, _) => {
+      run_search(() => {
+        vehicle = vehicle_from(vehicle_input, answers)
+        (needs, have) = (add_up(lists, answers), have_from(have_input, answers))
+        (goal, within_days) = request.goal_and_days()
+        look_up(Lookup { catalog, vehicle, needs, have, within_days }, goal, attempt.limits)
+      })
+    }
     :malformed(failure) => fail failure
   }
 }
@@ -349,7 +329,8 @@ fn list_parts(catalog: Catalog, vehicle: Vehicle, repair: Str) -> PartList {
   version.parts
 }
 
-fn check_known(catalog: Catalog, needs: PartList, have: PartList) {
+fn check_known(lookup: Lookup) {
+  Lookup { catalog, needs, have, .. } = lookup
   numbers = needs.keys() + have.keys().filter(number => not needs.has(number))
   unknown = numbers.filter(number => not catalog.listing.parts.has(number))
   if not unknown.is_empty() {
@@ -357,127 +338,32 @@ fn check_known(catalog: Catalog, needs: PartList, have: PartList) {
   }
 }
 
-fn find_set(
-  catalog: Catalog,
-  vehicle: Vehicle,
-  needs: PartList,
-  max_steps: Int = max_search_steps,
-  spare_steps: Int = max_spare_steps,
-  have: PartList = Map(),
-) -> Answer {
-  check_known(catalog, needs, have)
-  lookup = Lookup { catalog, vehicle, needs, have, within_days: 0 }
-  var effort = Effort { steps_left: max_steps }
-  found = search.best_answer(lookup, edit effort, spare_steps) catch TooComplex(_) {
-    // A number that's short by itself still shows that there's no set.
-    failure = shortage(lookup, unused_steps: 0, spare_steps)
-    fail if failure.parts.is_empty() { too_complex } else { failure }
+// Answers `find_set` and `plan_order`.
+pub fn look_up(lookup: Lookup, goal: Goal, limits: StepLimits) -> Answer fails Failure {
+  check_known(lookup)
+  var effort = Effort { steps_left: limits.search }
+  found = search.best_answer(lookup, edit effort, limits.spare) catch TooComplex(_) {
+    // A number that's short by itself still shows that there's no answer.
+    blamed = blame.find(lookup, goal, unused_steps: 0, limits.spare)
+    fail if blamed.is_any_short { shortage(goal, blamed) } else { too_complex }
   }
 
-  set = found else fail shortage(lookup, effort.steps_left, spare_steps)
-  :set(set, is_cheapest: not effort.was_cut_short)
-}
-
-// Says which needs couldn't be met even one at a time, by the shelf and all of `have`.
-fn shortage(lookup: Lookup, unused_steps: Int, spare_steps: Int) -> Failure {
-  needs = lookup.needs
-  is_short = look_at_each(needs, unused_steps, spare_steps, (number, effort) => {
-    alone = Map.of_pairs([(number, needs[number])])
-    sourcing.cheapest_set(lookup.for_lines(alone), edit effort) is none
-  })
-
-  parts = needs.keys().filter(number => is_short.get(number) == true)
-  message = caveat(parts, is_whole: is_short.size == needs.size)
-    else "the shelf has too little that fits for these"
-  Failure { code: :no_complete_set, message, parts }
-}
-
-// What a failure has to say if the blamed numbers don't explain it.
-fn caveat(blamed: [PartNumber], is_whole: Bool) -> Text? {
-  if not is_whole { return "other parts may be short as well" }
-  if blamed.is_empty() {
-    return "each part can be had alone, but not all of them together"
+  set = found else fail shortage(goal, blame.find(lookup, goal, effort.steps_left, limits.spare))
+  match goal {
+    :set => :set(set, is_cheapest: not effort.was_cut_short)
+    :plan => :plan(set, is_best: not effort.was_cut_short)
   }
-
-  none
 }
 
-// Returns what `look` finds for each number, unless it runs out of steps. Each first gets an equal
-// share of the spare steps, so that a slow one can't hide the rest. The slow ones then take turns
-// with any steps that the search left unused.
-fn look_at_each<T>(
-  needs: PartList,
-  unused_steps: Int,
-  spare_steps: Int,
-  look: fn(PartNumber, edit Effort) -> T fails TooComplex,
-) -> Map<PartNumber, T> {
-  var found = Map<PartNumber, T>()
-  for (all_steps, shares) in [(spare_steps, needs.size), (unused_steps, 1)] {
-    var steps_left = all_steps
-    for number, _ in needs {
-      if found.has(number) { continue }
-      steps = min(all_steps / shares, steps_left)
-      var effort = Effort { steps_left: steps, reserve: steps }  // Any set will do.
-      { found[number] = look(number, edit effort) } catch TooComplex(_) {}
-
-      steps_left -= steps - effort.steps_left
-    }
-  }
-
-  found
+fn shortage(goal: Goal, blamed: Blame) -> Failure {
+  Blame { parts, reasons, is_whole, .. } = blamed
+  code: Code = if goal is :set { :no_complete_set } else { :no_plan }
+  Failure { code, message: shortage_message(is_whole, parts.is_empty(), goal), parts, reasons }
 }
 
-fn plan_order(
-  catalog: Catalog,
-  vehicle: Vehicle,
-  needs: PartList,
-  within_days: Days?,
-  max_steps: Int = max_search_steps,
-  spare_steps: Int = max_spare_steps,
-  have: PartList = Map(),
-) -> Answer {
-  check_known(catalog, needs, have)
-  lookup = Lookup { catalog, vehicle, needs, have, within_days }
-  var effort = Effort { steps_left: max_steps }
-  plan = search.best_answer(lookup, edit effort, spare_steps) catch TooComplex(_) {
-    verdicts = find_verdicts(lookup, unused_steps: 0, spare_steps)
-    fail if verdicts.is_any_short { no_plan(needs, verdicts) } else { too_complex }
-  }
-
-  if plan is some(best) { return :plan(best, is_best: not effort.was_cut_short) }
-  verdicts = find_verdicts(lookup, effort.steps_left, spare_steps)
-  fail no_plan(needs, verdicts)
-}
-
-// What's known of a list's numbers, each taken alone.
-data Verdicts {
-  obstacles: Map<PartNumber, Obstacle?>,  // A number with a plan has none.
-  // This counts a number even if there were no steps left to find its obstacle.
-  is_any_short: Bool,
-}
-
-fn find_verdicts(lookup: Lookup, unused_steps: Int, spare_steps: Int) -> Verdicts {
-  needs = lookup.needs
-  var short = Set<PartNumber>()
-  obstacles = look_at_each<Obstacle?>(needs, unused_steps, spare_steps, (number, effort) => {
-    alone = Map.of_pairs([(number, needs[number])])
-    has_plan = not short.has(number) and planning.has_plan(lookup.for_lines(alone), edit effort)
-    if has_plan { return none }
-    short.add(number)
-    planning.find_obstacle(lookup.for_lines(alone), edit effort)
-  })
-
-  Verdicts { obstacles, is_any_short: not short.is_empty() }
-}
-
-fn no_plan(needs: PartList, verdicts: Verdicts) -> Failure {
-  var reasons = Map<PartNumber, Obstacle>()
-  for number, _ in needs {
-    if verdicts.obstacles.get(number) is some(some(obstacle)) { reasons[number] = obstacle }
-  }
-
-  parts = reasons.keys()
-  message = caveat(parts, is_whole: verdicts.obstacles.size == needs.size)
-    else "too little that fits can be pulled or ordered in time for these"
-  Failure { code: :no_plan, message, parts, reasons }
+table shortage_message(is_whole: Bool, blames_none: Bool, goal: Goal) -> Str {
+  false | _     | _     => "other parts may be short as well"
+  true  | true  | _     => "each part can be had alone, but not all of them together"
+  true  | false | :set  => "the shelf has too little that fits for these"
+  true  | false | :plan => "too little that fits can be pulled or ordered in time for these"
 }

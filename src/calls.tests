@@ -2,9 +2,11 @@ import random
 import ./listing { Listing, Part }
 import ./model
 import ./part_set { Pick }
+import ./planning
 import ./put_back
+import ./sourcing
 import ./lookup { Scope }
-import ./shop { car, list, replaced, stocked }
+import ./shop { car, find_set, list, plan_order, replaced, stocked }
 
 test "with fewer steps a search settles for a dearer set and says so, and then takes the list as it is or gives up" {
   var listing = Listing {}
@@ -15,7 +17,7 @@ test "with fewer steps a search settles for a dearer set and says so, and then t
 
   var outcomes = List<Text>()
   for max_steps in reverse 0..400 {
-    found = find_set(plugs, car, list("PLUG*7"), max_steps, spare_steps: 0) catch failure {
+    found = find_set(plugs, list("PLUG*7"), steps: max_steps, spare: 0) catch failure {
       outcomes.push(failure.code.name)
       continue
     }
@@ -37,7 +39,7 @@ test "a search that has no steps left to find every shortage says that there may
   (needs, all, first) = each(("A*2 B C*2", "A C", "A"), ("A*2", "A", ""))
   var outcomes = List<Text>()
   for max_steps in reverse 0..400 {
-    _ = find_set(catalog, car, list(needs), max_steps, spare_steps: 0) catch failure {
+    _ = find_set(catalog, list(needs), steps: max_steps, spare: 0) catch failure {
       outcomes.push("{failure.code.name} [{failure.parts.join(" ")}] {failure.message}")
     }
   }
@@ -87,7 +89,7 @@ test "a long list under many large kits gets its cheapest set" {
   var rng = random.new(1)
   catalog = rebuild_shop(edit rng)
   needs = list(List.filled_by(30, index => "{index}*{1 + rng.below(99)}").join(" "))
-  expect find_set(catalog, car, needs) is :set(_, true)
+  expect find_set(catalog, needs) is :set(_, true)
 }
 
 test "looking through kits that don't fit uses up steps too" {
@@ -101,13 +103,7 @@ test "looking through kits that don't fit uses up steps too" {
   }
 
   // To try each number alone takes 250,000 looks at a kit.
-  expect find_set(
-    Catalog(listing),
-    car,
-    needs,
-    max_steps: 200_000,
-    spare_steps: 40_000,
-  ) fails Failure {
+  expect find_set(Catalog(listing), needs, steps: 200_000, spare: 40_000) fails Failure {
     code: :no_complete_set,
     message: "other parts may be short as well",
     parts: ["MISSING"],
@@ -146,7 +142,7 @@ test "a search's steps limit its time, and an unstocked number is named wherever
   limits = tasks.Limits { cpu: :total(2s) }
   expect tasks.isolated(
     limits: limits,
-    () => summary(() => find_set(catalog, car, needs, 1_000_000, spare_steps: 1_000_000)),
+    () => summary(() => find_set(catalog, needs, steps: 1_000_000, spare: 1_000_000)),
   ) == "no_complete_set [FIRST MIDDLE LAST]"
 }
 
@@ -157,7 +153,7 @@ fn summary(search: fn() -> Answer fails Failure) -> Text {
   "{set.total()} {is_cheapest}"
 }
 
-const prompt_steps = max_search_steps / 10
+const prompt_steps = full_steps.search / 10
 
 // Half of each of OLD's replacements is on the shelf, and eight kits hold the same bolt as they do.
 fn shop_with_half_replacements() -> Listing {
@@ -179,7 +175,7 @@ fn ten_lines(bolts: Int) -> PartList {
 
 test "a ten-line list with one line that can't be had promptly blames that line" {
   catalog = Catalog(shop_with_half_replacements())
-  expect summary(() => find_set(catalog, car, ten_lines(30), prompt_steps))
+  expect summary(() => find_set(catalog, ten_lines(30), steps: prompt_steps))
     == "no_complete_set [OLD]"
 }
 
@@ -189,7 +185,7 @@ test "with a dearer replacement in stock, that list promptly gets its cheapest s
   listing.parts["D"] = stocked(1, 4000)
   catalog = Catalog(listing)
   (bolts, expected) = each((30, "375.00 true"), (31, "376.00 true"))
-  expect summary(() => find_set(catalog, car, ten_lines(bolts), prompt_steps)) == expected
+  expect summary(() => find_set(catalog, ten_lines(bolts), steps: prompt_steps)) == expected
 }
 
 // Eight to twelve kits hold the same hardware. The old numbers need some too, and compete for a few
@@ -238,7 +234,7 @@ test "any ten-line list promptly gets its cheapest set, or hears that there's no
   var rng = random.new(1), sets_found = 0
   for _ in 0..300 {
     (catalog, needs) = random_short_list(edit rng)
-    found = find_set(catalog, car, needs, prompt_steps) catch failure {
+    found = find_set(catalog, needs, steps: prompt_steps) catch failure {
       expect failure.code == :no_complete_set
       expect failure.message != "other parts may be short as well"
       continue
@@ -257,7 +253,7 @@ test "a long list that runs out of steps still names a number that's short by it
   for number in ["A", "C"] { listing.parts[number] = stocked(1, 500) }
   needs["OLD"] = 1
   catalog = Catalog(listing)
-  expect summary(() => find_set(catalog, car, needs, 1_000_000)) == "no_complete_set [OLD]"
+  expect summary(() => find_set(catalog, needs, steps: 1_000_000)) == "no_complete_set [OLD]"
 }
 
 test "a long list that runs out of steps gets its parts loose, through a replacement too" {
@@ -266,7 +262,7 @@ test "a long list that runs out of steps gets its parts loose, through a replace
   _ = needs.swap_remove("P0")
   needs[each("P0", "WAS")] = 1
   catalog = Catalog(listing)
-  expect summary(() => find_set(catalog, car, needs, 1_000_000)) == "731720.00 false"
+  expect summary(() => find_set(catalog, needs, steps: 1_000_000)) == "731720.00 false"
 }
 
 test "a list whose own numbers are all on the shelf gets a set, however they're tied together" {
@@ -285,7 +281,7 @@ test "a list whose own numbers are all on the shelf gets a set, however they're 
     }
   }
 
-  expect find_set(Catalog(listing), car, needs, 1_000_000, spare_steps: 500_000) is :set(_, _)
+  expect find_set(Catalog(listing), needs, steps: 1_000_000, spare: 500_000) is :set(_, _)
 }
 
 test "with too few steps, a search does as well as a clerk who opens no kit, and tells no lies" {
@@ -297,7 +293,7 @@ test "with too few steps, a search does as well as a clerk who opens no kit, and
     best = clerk.best_score(needs)
     best_unopened = clerk.best_score(needs, opens_kits: false)
 
-    found = find_set(catalog, car, needs, max_steps) catch failure {
+    found = find_set(catalog, needs, steps: max_steps) catch failure {
       expect best_unopened is none
       expect failure.parts == clerk.short_numbers(needs)
       expect if failure.code == :too_complex { failure.parts.is_empty() } else { best is none }
@@ -332,7 +328,7 @@ test "a number that's been seen to be short isn't lost to a long look at another
   limits = tasks.Limits { memory: 256 << 20 }
   expect tasks.isolated(
     limits: limits,
-    () => summary(() => find_set(catalog, car, needs, 1_000_000)),
+    () => summary(() => find_set(catalog, needs, steps: 1_000_000)),
   ) == "no_complete_set [MISSING]"
 }
 
@@ -343,7 +339,7 @@ test "when there's no plan, the numbers to blame and their reasons are the clerk
     var (clerk, needs) = model.random_job(edit rng)
     catalog = Catalog(clerk.listing) catch :circular(_) { continue }
     within_days = model.random_wait(edit rng)
-    _ = plan_order(catalog, car, needs, within_days) catch failure {
+    _ = plan_order(catalog, needs, within_days) catch failure {
       expected = clerk.obstacles(needs, within_days)
       expect failure.code == :no_plan
       expect failure.parts == expected.keys() and failure.reasons == expected
@@ -362,7 +358,7 @@ test "a part that fits is only unavailable, though it would take more than any s
 
   listing.parts["10"] = shop.orderable(stocked(0, 0), 1, days: 1)
   catalog = Catalog(listing)
-  outcome = plan_summary(() => plan_order(catalog, car, list("0"), 0))
+  outcome = plan_summary(() => plan_order(catalog, list("0"), 0))
   expect outcome.starts_with("no_plan [0 unavailable]")
 }
 
@@ -385,7 +381,7 @@ test "with few steps, a number is blamed only once its reason is known" {
   catalog = Catalog(listing)
 
   var outcomes = List.filled_by(400, spare_steps => {
-    plan_summary(() => plan_order(catalog, car, list("A B"), 8, 0, spare_steps))
+    plan_summary(() => plan_order(catalog, list("A B"), 8, steps: 0, spare: spare_steps))
   })
 
   outcomes.dedup()
@@ -405,7 +401,7 @@ test "a plan that runs out of steps takes its parts loose, and keeps to its days
   catalog = Catalog(listing)
 
   within_days: Days? = each(none, 8, 9)
-  expect plan_summary(() => plan_order(catalog, car, needs, within_days, 1_000_000))
+  expect plan_summary(() => plan_order(catalog, needs, within_days, steps: 1_000_000))
     == if within_days == 9 { "731720.00 in 9 false" } else { "731722.00 in 2 false" }
 }
 
@@ -436,13 +432,19 @@ test "with too few steps, a plan does as well as a clerk who opens no kit, and t
     catalog = Catalog(clerk.listing) catch :circular(_) { continue }
     within_days = model.random_wait(edit rng)
     max_steps = min(rng.below(4), 1) * rng.below(2000)
-    spare_steps = if rng.below(2) == 0 { max_spare_steps } else { rng.below(300) }
+    spare_steps = if rng.below(2) == 0 { full_steps.spare } else { rng.below(300) }
     best = clerk.best_rating(needs, within_days)
     best_unopened = clerk.best_rating(needs, within_days, opens_kits: false)
 
-    found = plan_order(catalog, car, needs, within_days, max_steps, spare_steps) catch failure {
+    found = plan_order(
+      catalog,
+      needs,
+      within_days,
+      steps: max_steps,
+      spare: spare_steps,
+    ) catch failure {
       expect not can_be_had_as_listed(clerk.listing, needs, within_days else 365)
-      expect spare_steps < max_spare_steps or best_unopened is none
+      expect spare_steps < full_steps.spare or best_unopened is none
       if failure.code == :too_complex { continue }
 
       obstacles = clerk.obstacles(needs, within_days)
@@ -454,7 +456,7 @@ test "with too few steps, a plan does as well as a clerk who opens no kit, and t
     :plan(plan, is_best) = found else panic("not a plan")
     rating = model.rating_of(catalog.listing, plan)
     expect plan.ready_in_days() <= (within_days else 365) and (not is_best or best == rating)
-    if max_steps == 0 and spare_steps == max_spare_steps {
+    if max_steps == 0 and spare_steps == full_steps.spare {
       expect not is_best
       if opens_spare_kits(catalog, plan) {
         expect best_unopened is some((day, score)) and rating.0 <= day and rating.1 <= score
@@ -475,10 +477,10 @@ test "however few the steps, a car on the lift gets the set that find_set would 
     (clerk, needs) = model.random_job(edit rng)
     catalog = Catalog(clerk.listing) catch :circular(_) { continue }
     (max_steps, spare_steps) = (rng.below(500), rng.below(200))
-    found = find_set(catalog, car, needs, max_steps, spare_steps) catch _ { continue }
+    found = find_set(catalog, needs, steps: max_steps, spare: spare_steps) catch _ { continue }
     :set(set, is_cheapest) = found else panic("not a set")
-    :plan(plan, is_best) =
-      plan_order(catalog, car, needs, none, max_steps, spare_steps) else panic("not a plan")
+    :plan(plan, is_best) = plan_order(catalog, needs, none, steps: max_steps, spare: spare_steps)
+      else panic("not a plan")
     expect plan == set and is_best == is_cheapest
     sets_found += 1
   }
@@ -501,8 +503,8 @@ test "any ten-line list promptly gets its best plan, whatever packs its parts co
     }
 
     catalog = Catalog(listing)
-    expect plan_order(catalog, car, needs, none, prompt_steps) is :plan(_, true)
-    expect plan_order(catalog, car, needs, 30, prompt_steps) is :plan(_, true)
+    expect plan_order(catalog, needs, none, steps: prompt_steps) is :plan(_, true)
+    expect plan_order(catalog, needs, 30, steps: prompt_steps) is :plan(_, true)
   }
 }
 
@@ -518,7 +520,7 @@ test "a pack of bolts is promptly weighed against 3,000 kits that hold that bolt
 
   listing.parts["K0"] = shop.orderable(stocked(0, 0, "P0 BOLT*8"), 2400, kit_days)
   catalog = Catalog(listing)
-  expect plan_summary(() => plan_order(catalog, car, list("P0 BOLT*36"), 30, prompt_steps))
+  expect plan_summary(() => plan_order(catalog, list("P0 BOLT*36"), 30, steps: prompt_steps))
     == "49.00 in 3 true"
 }
 
@@ -529,11 +531,11 @@ test "with the customer's own parts, a set, or the numbers to blame and why, are
     var (clerk, needs) = model.random_visit(edit rng)
     catalog = Catalog(clerk.listing) catch :circular(_) { continue }
     within_days = model.random_wait(edit rng)
-    _ = plan_order(catalog, car, needs, within_days, have: clerk.have) catch failure {
+    _ = plan_order(catalog, needs, within_days, clerk.have) catch failure {
       expect failure.code == :no_plan and failure.reasons == clerk.obstacles(needs, within_days)
     }
 
-    found = find_set(catalog, car, needs, have: clerk.have) catch failure {
+    found = find_set(catalog, needs, clerk.have) catch failure {
       expect failure.code == :no_complete_set and clerk.best_score(needs) is none
       expect failure.parts == clerk.short_numbers(needs)
       clerk.have = PartList()
@@ -555,7 +557,7 @@ test "a search that settles still doesn't sell what the customer brought" {
   plugs = Catalog(listing)
 
   var outcomes = List.filled_by(400, max_steps => {
-    summary(() => find_set(plugs, car, list("PLUG*7"), max_steps, 0, have: list("PACK*2")))
+    summary(() => find_set(plugs, list("PLUG*7"), have: list("PACK*2"), steps: max_steps, spare: 0))
   })
 
   outcomes.dedup()
@@ -590,15 +592,15 @@ test "a long list that runs out of steps still opens the customer's kits, howeve
   catalog = Catalog(listing)
   kits = list(List.filled_by(150, index => "K{index}*9").join(" "))
   max_steps = each(0, 1_000_000)
-  expect summary(() => find_set(catalog, car, needs, max_steps, have: kits)) == "0.00 false"
-  expect plan_summary(() => plan_order(catalog, car, needs, 9, max_steps, have: kits))
+  expect summary(() => find_set(catalog, needs, have: kits, steps: max_steps)) == "0.00 false"
+  expect plan_summary(() => plan_order(catalog, needs, 9, have: kits, steps: max_steps))
     == "0.00 in 0 false"
 
   saved = listing.parts["K0"].contains.map((number, quantity) => {
     (listing.parts[number].stock else panic("it's stocked")).price * min(quantity, needs[number])
   })
 
-  expect summary(() => find_set(catalog, car, needs, max_steps, have: list("K0")))
+  expect summary(() => find_set(catalog, needs, have: list("K0"), steps: max_steps))
     == "{731_720 - saved.sum()} false"
 }
 
@@ -609,12 +611,19 @@ test "a fallback costs what a clerk charges who opens only the customer's kits" 
     var (clerk, needs) = model.random_visit(edit rng)
     catalog = Catalog(clerk.listing) catch :circular(_) { continue }
     within_days = model.random_wait(edit rng)
-    spare_steps = if rng.below(2) == 0 { max_spare_steps } else { rng.below(300) }
+    spare_steps = if rng.below(2) == 0 { full_steps.spare } else { rng.below(300) }
     best = clerk.best_rating(needs, within_days, opens_kits: false)
 
-    found = plan_order(catalog, car, needs, within_days, 0, spare_steps, clerk.have) catch failure {
+    found = plan_order(
+      catalog,
+      needs,
+      within_days,
+      clerk.have,
+      steps: 0,
+      spare: spare_steps,
+    ) catch failure {
       expect not can_be_had_as_listed(clerk.listing, needs, within_days else 365)
-      expect spare_steps < max_spare_steps or best is none
+      expect spare_steps < full_steps.spare or best is none
       obstacles = clerk.obstacles(needs, within_days)
       expect failure.reasons.all((number, why) => obstacles.get(number) == why)
       continue
@@ -622,7 +631,7 @@ test "a fallback costs what a clerk charges who opens only the customer's kits" 
 
     :plan(plan, false) = found else panic("not a fallback")
     opens_spares = opens_spare_kits(catalog, plan)
-    if spare_steps < max_spare_steps { continue }
+    if spare_steps < full_steps.spare { continue }
     (day, score) = best else panic("the clerk has no plan")
     if opens_spares {
       expect plan.ready_in_days() <= day and plan.total().units <= score.cents
@@ -653,15 +662,16 @@ fn shop_with_one_bolt() -> (Catalog, PartList) {
 test "a list that's taken as listed is still followed to what the customer brought" {
   (catalog, needs) = shop_with_one_bolt()
   (have, total) = each(("NEW7 BOLT", "19990.00"), ("KIT 9", "19970.00"), ("BOLT", "20000.00"))
-  expect summary(() => find_set(catalog, car, needs, 0, 500_000, list(have))) == "{total} false"
-  expect plan_summary(() => plan_order(catalog, car, needs, 9, 0, 500_000, list(have)))
+  expect summary(() => find_set(catalog, needs, list(have), steps: 0, spare: 500_000))
+    == "{total} false"
+  expect plan_summary(() => plan_order(catalog, needs, 9, list(have), steps: 0, spare: 500_000))
     == "{total} in 0 false"
 }
 
 test "if even that takes too long, the customer's own numbers and kits still count" {
   (catalog, needs) = shop_with_one_bolt()
   have = list("KIT 9 BOLT*2000 " + List.filled_by(2000, index => "NEW{index}").join(" "))
-  expect summary(() => find_set(catalog, car, needs, 0, 500_000, have)) == "19980.00 false"
+  expect summary(() => find_set(catalog, needs, have, steps: 0, spare: 500_000)) == "19980.00 false"
 }
 
 test "any ten-line list promptly gets a sure answer, whatever the customer brought" {
@@ -673,7 +683,7 @@ test "any ten-line list promptly gets a sure answer, whatever the customer broug
     var have = PartList()
     for _ in 0..=rng.below(8) { have[numbers[rng.below(numbers.size)]] = 1 + rng.below(5) }
 
-    outcome = summary(() => find_set(catalog, car, needs, prompt_steps, spare_steps: 0, have))
+    outcome = summary(() => find_set(catalog, needs, have, steps: prompt_steps, spare: 0))
     expect outcome.ends_with(" true") or outcome.starts_with("no_complete_set")
   }
 }
@@ -749,12 +759,12 @@ test "the customer's old kit is opened for a part of its own that replaced it" {
     ("P2", "70.00 []"),
     ("P*2 G*2", "65.00 [K*1]"),
   )
-  expect bill(find_set(catalog, car, list(needs), have: list("K"))) == expected
-  expect bill(plan_order(catalog, car, list(needs), 9, have: list("K"))) == expected
+  expect bill(find_set(catalog, list(needs), have: list("K"))) == expected
+  expect bill(plan_order(catalog, list(needs), 9, have: list("K"))) == expected
 }
 
 test "the shop's old kit stays shut for such a part" {
-  expect bill(find_set(shop_with_revised_kit(9), car, list("P G"))) == "65.00 []"
+  expect bill(find_set(shop_with_revised_kit(9), list("P G"))) == "65.00 []"
 }
 
 test "the customer's old kit stays shut for a kit that replaced it" {
@@ -765,7 +775,7 @@ test "the customer's old kit stays shut for a kit that replaced it" {
     ("B", stocked(5, 800)),
     ("G", stocked(0, 0)),
   ])
-  expect bill(find_set(catalog, car, list("NEW"), have: list("OLD"))) == "68.00 []"
+  expect bill(find_set(catalog, list("NEW"), have: list("OLD"))) == "68.00 []"
 }
 
 test "whatever has replaced the customer's kit, any of what's in it costs nothing" {
@@ -776,8 +786,8 @@ test "whatever has replaced the customer's kit, any of what's in it costs nothin
     for kit, part in clerk.listing.parts {
       needs = part.contains.filter((_, _) => rng.below(3) > 0)
       if needs.is_empty() or not clerk.listing.fits(kit, car) { continue }
-      max_steps = rng.below(2) * max_search_steps
-      expect summary(() => find_set(catalog, car, needs, max_steps, have: list(kit)))
+      max_steps = rng.below(2) * full_steps.search
+      expect summary(() => find_set(catalog, needs, have: list(kit), steps: max_steps))
         .starts_with("0.00 ")
       boxes += 1
     }
@@ -800,8 +810,8 @@ fn shop_with_new_kit(take changes: List<(PartNumber, Part)> = []) -> Catalog {
 
 // What `find_set` says, which a plan has to agree with.
 fn quote(catalog: Catalog, needs: Str, within_days: Days? = 30) -> Text {
-  outcome = summary(() => find_set(catalog, car, list(needs)))
-  plan = plan_summary(() => plan_order(catalog, car, list(needs), within_days))
+  outcome = summary(() => find_set(catalog, list(needs)))
+  plan = plan_summary(() => plan_order(catalog, list(needs), within_days))
   expect if outcome.starts_with("no_") {
     plan.starts_with("no_plan")
   } else {
@@ -814,9 +824,9 @@ fn quote(catalog: Catalog, needs: Str, within_days: Days? = 30) -> Text {
 test "a part that's now sold in a kit is followed to that kit's replacement" {
   catalog = shop_with_new_kit()
   expect quote(catalog, "P", each(none, some(30))) == "70.00 true"
-  expect bill(find_set(catalog, car, list("P"), have: list("K2"))) == "0.00 [K2*1]"
+  expect bill(find_set(catalog, list("P"), have: list("K2"))) == "0.00 [K2*1]"
 
-  :set(set, _) = find_set(catalog, car, list("P")) else panic("not a set")
+  :set(set, _) = find_set(catalog, list("P")) else panic("not a set")
   steps = set.swaps.map(swap => "{swap.substitution.part} {swap.substitution.by.keys().join(" ")}")
   expect steps == ["P K", "K K2"]
 }
@@ -872,7 +882,7 @@ test "where parts are now sold in kits, a plan or the reasons for none are the c
     catalog = Catalog(clerk.listing) catch :circular(_) { continue }
     within_days = model.random_wait(edit rng)
     best = clerk.best_rating(needs, within_days)
-    found = plan_order(catalog, car, needs, within_days, have: clerk.have) catch failure {
+    found = plan_order(catalog, needs, within_days, clerk.have) catch failure {
       expect best is none and failure.reasons == clerk.obstacles(needs, within_days)
       continue
     }
@@ -953,7 +963,7 @@ test "in a call's memory, a list that's on the shelf gets a set, whatever it's l
   set_time_limit(120s)
   (catalog, needs) = knotted_shop(each(Knot.all))
   limits = tasks.Limits { memory: 256 << 20 }
-  expect tasks.isolated(limits: limits, () => find_set(catalog, car, needs, prompt_steps * 2))
+  expect tasks.isolated(limits: limits, () => find_set(catalog, needs, steps: prompt_steps * 2))
     is :set(_, _)
 
   // A second attempt takes far less.
@@ -977,8 +987,8 @@ test "a hard line of plugs doesn't have the customer pay for a part that's in th
   needs =
     list(each("S*61 OLD A", "S*61 A OLD", "OLD S*61 A", "A S*61 OLD", "OLD A S*61", "A OLD S*61"))
   have = list("OLD*2")
-  expect bill(find_set(catalog, car, needs, prompt_steps / 4, have: have)) == "310.00 [OLD*2]"
-  expect bill(plan_order(catalog, car, needs, each(none, some(30)), prompt_steps / 4, have: have))
+  expect bill(find_set(catalog, needs, have, steps: prompt_steps / 4)) == "310.00 [OLD*2]"
+  expect bill(plan_order(catalog, needs, each(none, some(30)), have, steps: prompt_steps / 4))
     == "310.00 [OLD*2]"
 }
 
@@ -992,7 +1002,7 @@ test "a hard line of clips doesn't have the customer order a pack and pull a kit
   )
   needs = list(each("C0*1234 B*5", "B*5 C0*1234"))
   :plan(plan, _) =
-    plan_order(catalog, car, needs, each(none, some(7)), prompt_steps) else panic("not a plan")
+    plan_order(catalog, needs, each(none, some(7)), steps: prompt_steps) else panic("not a plan")
   expect plan.total() == 688.00 and plan.ordered().sum(pick => pick.quantity) == 1240
   expect plan.pulled().map(pick => "{pick.item.part}*{pick.quantity}") == ["K*2"]
 }
@@ -1021,9 +1031,9 @@ test "wherever they're listed among hard lines, easy lines cost what the clerk c
     rng.shuffle(edit lines)
     needs = Map.of(lines, line => (line.key, line.value))
     found = if days == 0 {
-      find_set(catalog, car, needs, 300_000, have: clerk.have)
+      find_set(catalog, needs, clerk.have, steps: 300_000)
     } else {
-      plan_order(catalog, car, needs, days, 300_000, have: clerk.have)
+      plan_order(catalog, needs, days, clerk.have, steps: 300_000)
     }
 
     :set(set, false) | :plan(set, false) = found else panic("the hard lines were easy")
@@ -1048,16 +1058,15 @@ test "however few the steps, nothing that's sold could simply be put back" {
     catalog = Catalog(clerk.listing) catch :circular(_) { continue }
     (max_steps, spare_steps) = (rng.below(3000), rng.below(1000))
     found = (if rng.below(4) == 0 {
-      find_set(catalog, car, needs, max_steps, spare_steps, clerk.have)
+      find_set(catalog, needs, clerk.have, steps: max_steps, spare: spare_steps)
     } else {
       plan_order(
         catalog,
-        car,
         needs,
         model.random_wait(edit rng),
-        max_steps,
-        spare_steps,
         clerk.have,
+        steps: max_steps,
+        spare: spare_steps,
       )
     }) catch _ {
       continue
@@ -1077,13 +1086,13 @@ test "a fallback opens the rest of a pack of kits, rather than sell what's in th
     ("KIT", shop.orderable(stocked(0, 0, "A B"), 100, 1, pack: 2)),
     ("B", stocked(0, 0)),
   ])
-  expect plan_summary(() => plan_order(catalog, car, list("KIT A*2"), 9, max_steps: 0))
-    == "7.00 in 1 false"
+  expect plan_summary(() => plan_order(catalog, list("KIT A*2"), 9, steps: 0)) == "7.00 in 1 false"
 }
 
 test "the last resort still opens the customer's kits" {
   catalog = shop.catalog([("PLUG", stocked(9, 300)), ("PACK", stocked(0, 0, "PLUG*4"))])
-  expect bill(find_set(catalog, car, list("PLUG*7"), 0, 0, have: list("PACK"))) == "9.00 [PACK*1]"
+  expect bill(find_set(catalog, list("PLUG*7"), have: list("PACK"), steps: 0, spare: 0))
+    == "9.00 [PACK*1]"
 }
 
 // Each kit and each part is replaced by the next. The kits cost less in pairs that take two days.
@@ -1113,8 +1122,9 @@ fn shop_with_successive_kits(count: Size) -> Catalog {
 test "under a long run of kits, a customer who can wait pays no more than the shelf's set" {
   set_time_limit(120s)
   (catalog, needs) = (shop_with_successive_kits(each(40, 80)), list("K0*3 P0 G*2"))
-  expect summary(() => find_set(catalog, car, needs, prompt_steps)) == "209.00 true"
-  :plan(plan, is_best) = plan_order(catalog, car, needs, 30, prompt_steps) else panic("not a plan")
+  expect summary(() => find_set(catalog, needs, steps: prompt_steps)) == "209.00 true"
+  :plan(plan, is_best) =
+    plan_order(catalog, needs, 30, steps: prompt_steps) else panic("not a plan")
   expect plan.total() <= 209.00 and (not is_best or plan.total() == 163.00)
 }
 
@@ -1137,8 +1147,8 @@ test "nor under many large kits, where both searches settle" {
   }
 
   catalog = Catalog(listing)
-  :set(set, _) = find_set(catalog, car, needs) else panic("not a set")
-  :plan(plan, _) = plan_order(catalog, car, needs, 2) else panic("not a plan")
+  :set(set, _) = find_set(catalog, needs) else panic("not a set")
+  :plan(plan, _) = plan_order(catalog, needs, 2) else panic("not a plan")
   expect plan.total() <= set.total()
 }
 
@@ -1155,11 +1165,20 @@ test "however few the steps, being willing to wait never costs more than the she
     }
 
     (max_steps, spare_steps) = (rng.below(1 << rng.below(15)), rng.below(2000))
-    found = find_set(catalog, car, needs, max_steps, spare_steps, have) catch _ { continue }
+    found = find_set(catalog, needs, have, steps: max_steps, spare: spare_steps) catch _ {
+      continue
+    }
+
     :set(set, _) = found else panic("not a set")
     for within_days in [0, 1 + rng.below(model.longest_wait)] {
-      :plan(plan, _) = plan_order(catalog, car, needs, within_days, max_steps, spare_steps, have)
-        else panic("not a plan")
+      :plan(plan, _) = plan_order(
+        catalog,
+        needs,
+        within_days,
+        have,
+        steps: max_steps,
+        spare: spare_steps,
+      ) else panic("not a plan")
       expect plan.total() <= set.total()
     }
 
@@ -1201,7 +1220,7 @@ test "a short list promptly gets a sure answer, though its parts lead through fa
     catalog = shop_with_kit_families(edit rng)
     numbers = catalog.listing.parts.keys()
     needs = list(List.filled_by(6, _ => "{numbers[rng.below(numbers.size)]}").join(" "))
-    outcome = summary(() => find_set(catalog, car, needs, prompt_steps, spare_steps: 0))
+    outcome = summary(() => find_set(catalog, needs, steps: prompt_steps, spare: 0))
     expect outcome.ends_with(" true") or outcome.starts_with("no_complete_set")
     if outcome.ends_with(" true") { sets_found += 1 }
   }
@@ -1227,8 +1246,8 @@ test "the customer's old kit stays shut for a number that only interchanges with
     ("G", stocked(1, 500)),
     ("T", Part { ..stocked(1, 600), interchanges_with: ["G"] }),
   ])
-  expect best_picks(find_set(catalog, car, list("T"), have: list("K"))) == "G*1 for 5.00 in 0"
-  expect best_picks(find_set(catalog, car, list("T P"), have: list("K"))) == "own K*1 for 0.00 in 0"
+  expect best_picks(find_set(catalog, list("T"), have: list("K"))) == "G*1 for 5.00 in 0"
+  expect best_picks(find_set(catalog, list("T P"), have: list("K"))) == "own K*1 for 0.00 in 0"
 }
 
 test "a part's own kit that has to stay shut is sold whole for it only by way of an interchange" {
@@ -1238,18 +1257,16 @@ test "a part's own kit that has to stay shut is sold whole for it only by way of
     ("P2", stocked(1, 7000)),
     ("G", stocked(1, 500)),
   ]
-  expect best_picks(find_set(shop.catalog(parts), car, list("P"))) == "K*1 for 40.00 in 0"
-  expect best_picks(find_set(shop.catalog(parts), car, list("P G"))) == "G*1 P*1 for 65.00 in 0"
+  expect best_picks(find_set(shop.catalog(parts), list("P"))) == "K*1 for 40.00 in 0"
+  expect best_picks(find_set(shop.catalog(parts), list("P G"))) == "G*1 P*1 for 65.00 in 0"
 
   with_twin = shop.catalog(parts + [("KX", Part { ..stocked(0, 0), interchanges_with: ["K"] })])
-  expect best_picks(find_set(with_twin, car, list("P G"))) == "G*1 K*1 for 45.00 in 0"
+  expect best_picks(find_set(with_twin, list("P G"))) == "G*1 K*1 for 45.00 in 0"
 }
 
 test "a part is followed to its own kit's replacement that comes in packs" {
   catalog = shop_with_new_kit([("K2", shop.orderable(stocked(0, 0, "P2 G"), 5500, 4, pack: 2))])
-  expect best_picks(plan_order(catalog, car, list(each("P", "P G")), none))
-    == "K2*2 for 110.00 in 4"
-  expect best_picks(plan_order(catalog, car, list("P*3"), none)) == "K2*4 for 220.00 in 4"
-  expect plan_summary(() => plan_order(catalog, car, list("P"), 3))
-    .starts_with("no_plan [P too_late]")
+  expect best_picks(plan_order(catalog, list(each("P", "P G")), none)) == "K2*2 for 110.00 in 4"
+  expect best_picks(plan_order(catalog, list("P*3"), none)) == "K2*4 for 220.00 in 4"
+  expect plan_summary(() => plan_order(catalog, list("P"), 3)).starts_with("no_plan [P too_late]")
 }

@@ -13,6 +13,9 @@ pub data Lookup {
   scope: Scope = :any_set,
 }
 
+// A set is a plan within 0 days. The two calls differ in how they word an answer or a failure.
+pub type Goal = set | plan
+
 // The sets that a search chooses among. Each scope is narrower and quicker than the one before it.
 // Only the shop's kits stay shut, and not the customer's.
 pub type Scope =

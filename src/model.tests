@@ -1,10 +1,10 @@
 // Compares the search with a clerk who tries every way of finding each piece, one at a time.
 import random
+import ./blame { Obstacle }
 import ./calls { Answers }
 import ./catalog { Catalog }
 import ./listing { Days, Listing, Part, PartList, PartNumber }
 import ./part_set { Item, PartSet, Pick, Swap }
-import ./planning { Obstacle }
 import ./shop { for_another_engine, for_later_builds, stocked }
 
 // `tried` has the numbers that this piece has already been, so that interchanges don't loop.

@@ -9,10 +9,6 @@ import ./listing { Days, PartList, PartNumber, Quantity, Substitution, max_days 
 import ./lookup { Lookup }
 import ./part_set { PartSet }
 import ./sourcing { Portion }
-import ./vehicle { Vehicle }
-
-// Why a number has no plan.
-pub type Obstacle = too_late | nothing_fits | unavailable
 
 // Returns none if no plan in the scope is ready in time. If it has to settle for a plan that may
 // not be the best, it sets `effort.was_cut_short`.
@@ -112,57 +108,4 @@ fn first_day_at_price(
   }
 
   first
-}
-
-// For a lookup of one line.
-pub fn has_plan(alone: Lookup, edit effort: Effort) -> Bool fails TooComplex {
-  sourcing.short_as_listed(alone).is_empty()
-    or sourcing.cheapest_set(alone, edit effort) is not none
-}
-
-// For a lookup of one line, which has no plan.
-pub fn find_obstacle(alone: Lookup, edit effort: Effort) -> Obstacle fails TooComplex {
-  number = alone.needs.key_at(0)
-  if not could_fit(alone.catalog, alone.vehicle, number, edit effort) { return :nothing_fits }
-  is_late = alone.days() < max_days and has_plan(alone.by_day(max_days), edit effort)
-  if is_late { :too_late } else { :unavailable }
-}
-
-// Whether `number` could be had from a shelf with no end of every part. No kit need be opened
-// there, since a kit fits only if its parts do. That shelf also has whatever the customer brought.
-fn could_fit(catalog: Catalog, vehicle: Vehicle, number: PartNumber, edit effort: Effort) -> Bool {
-  reached = catalog.reachable([number], into_kits: true, edit effort)
-  met_ranks =
-    catalog.ranks_met_by(reached, edit effort, next => catalog.listing.fits(next, vehicle))
-  if not met_ranks.has(catalog.ranks[number]) { return false }
-  not reached.any(next => catalog.has_own_kit(next))
-    or fits_going_forward(catalog, vehicle, number, [], edit effort)
-}
-
-// A part's own kit may lead to a number that fits, but that one of those on the `way` has replaced.
-fn fits_going_forward(
-  catalog: Catalog,
-  vehicle: Vehicle,
-  number: PartNumber,
-  way: [PartNumber],
-  edit effort: Effort,
-  is_own_kit: Bool = false,
-) -> Bool fails TooComplex {
-  effort.look_up(1 + way.size)
-  if way.has(number) { return false }
-  may_stop = not is_own_kit and not catalog.newer_than(number, edit effort).has_any(Set.of(way))
-  if may_stop and catalog.listing.fits(number, vehicle) { return true }
-
-  further = way + [number]
-  for Substitution { reason, by, .. } in catalog.substitutions(number) {
-    if reason is :kit_contents and not may_stop { continue }
-    all_fit = by.all((next, _) => {
-      // allow(may-not-terminate): each level spends effort.
-      fits_going_forward(catalog, vehicle, next, further, edit effort, reason is :own_kit)
-    })
-
-    if all_fit { return true }
-  }
-
-  false
 }

@@ -1,10 +1,10 @@
 // The lines of JSON that a terminal and the server exchange.
 import json { Json }
 import ./batch { Batch, Call }
+import ./blame { Obstacle }
 import ./calls { Code, Failure, Input, Outcome, Request }
 import ./listing { Days, Listing, Money, PartList, PartNumber, Reason, Substitution, max_days }
 import ./part_set { PartSet, Pick, Swap }
-import ./planning { Obstacle }
 import ./vehicle { Vehicle }
 
 pub const max_line_size = 256 << 10

@@ -1,5 +1,6 @@
 // Helpers for tests that build a small shop and look a set up in it.
 import time { Date }
+import ./calls { Answer, Failure, StepLimits, full_steps }
 import ./catalog { Catalog }
 import ./effort { Effort }
 import ./listing { Days, Listing, Money, OrderTerms, Part, PartList, PartNumber, Stock }
@@ -48,6 +49,28 @@ pub fn catalog(take parts: List<(PartNumber, Part)>) -> Catalog {
 
 pub fn lookup(catalog: Catalog, needs: PartList, have: PartList, within_days: Days?) -> Lookup {
   Lookup { catalog, vehicle: car, needs, have, within_days }
+}
+
+pub fn find_set(
+  catalog: Catalog,
+  needs: PartList,
+  have: PartList = Map(),
+  steps: Int = full_steps.search,
+  spare: Int = full_steps.spare,
+) -> Answer fails Failure {
+  calls.look_up(lookup(catalog, needs, have, 0), :set, StepLimits { search: steps, spare })
+}
+
+pub fn plan_order(
+  catalog: Catalog,
+  needs: PartList,
+  within_days: Days?,
+  have: PartList = Map(),
+  steps: Int = full_steps.search,
+  spare: Int = full_steps.spare,
+) -> Answer fails Failure {
+  limits = StepLimits { search: steps, spare }
+  calls.look_up(lookup(catalog, needs, have, within_days), :plan, limits)
 }
 
 pub fn look_up(

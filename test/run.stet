@@ -180,8 +180,8 @@ fn price_of(quantity: Int) -> Text {
 
 // Sends far more searches than the server has time for. Each call still has to get its reply.
 fn check_overload(port: net.Port) {
-  parts = numbered("T", tangled_count, 1)
-  searches = List.filled_by(4, id => Search { parts }.call(id))
+  search = Search { parts: numbered("T", tangled_count, 1) }
+  searches = List.filled_by(4, id => search.call(id))
   var busy_count = 0
   for outcomes in tasks.map_index(8, _ => ask(port, searches)) {
     check_outcome(outcomes["car"], "E")
@@ -254,7 +254,8 @@ fn check_memory(server: exec.Child, port: net.Port) {
 // Stops the server while a batch has far more searches left than a shutdown has time for.
 fn check_shutdown(server: exec.Child, port: net.Port) {
   parts = Map.of_pairs(List.filled_by(150, index => ("R{index}", 1 + 53 * index % 99)))
-  calls = List.filled_by(40, id => Search { parts }.call(id)) + [identify("typo", "W")]
+  search = Search { parts }
+  calls = List.filled_by(40, id => search.call(id)) + [identify("typo", "W")]
   (outcomes, _) = tasks.all(
     () => ask(port, calls),
     () => {
