@@ -3,6 +3,7 @@ import ./catalog { Catalog }
 import ./effort { Effort, TooComplex }
 import ./listing { PartList, PartNumber, Substitution, max_days }
 import ./lookup { Goal, Lookup }
+import ./offers
 import ./sourcing
 import ./vehicle { Vehicle }
 
@@ -73,7 +74,7 @@ fn look_at_each<T>(
 // Only a plan saves its steps on a number that can be had as listed. Doing that for a set too would
 // change what a failure says when the steps run out.
 fn has_answer(alone: Lookup, goal: Goal, edit effort: Effort) -> Bool fails TooComplex {
-  (goal is :plan and sourcing.short_as_listed(alone).is_empty())
+  (goal is :plan and offers.short_as_listed(alone).is_empty())
     or sourcing.cheapest_set(alone, edit effort) is not none
 }
 

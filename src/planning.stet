@@ -8,7 +8,8 @@ import ./effort { Effort, TooComplex }
 import ./listing { Days, PartList, PartNumber, Quantity, Substitution, max_days }
 import ./lookup { Lookup }
 import ./part_set { PartSet }
-import ./sourcing { Portion }
+import ./portions { Portion, split_list }
+import ./sourcing
 
 // Returns none if no plan in the scope is ready in time. If it has to settle for a plan that may
 // not be the best, it sets `effort.was_cut_short`.
@@ -26,7 +27,7 @@ fn soonest_plan(lookup: Lookup, edit effort: Effort) -> PartSet? {
   // The shelf comes first, with all of the steps, so that this finds whatever `find_set` would.
   if sourcing.cheapest_set(lookup.by_day(0), edit effort) is some(set) { return set }
 
-  portions = sourcing.split_list(lookup, edit effort)
+  portions = split_list(lookup, edit effort)
   var day = try portions.flat_map(portion => portion.days_after(0)).min()
   for portion in portions {
     day = try first_day_with_set(lookup, portion, day, edit effort)
@@ -70,7 +71,7 @@ fn cheapest_plan(lookup: Lookup, edit effort: Effort) -> PartSet? {
   {
     picks = Map.of(best.picks, pick => (pick.item, pick))
     var day: Days = 0
-    for portion in sourcing.split_list(lookup, edit effort) {
+    for portion in split_list(lookup, edit effort) {
       share = PartSet { picks: portion.items.filter_map(item => picks.get(item)), swaps: [] }
       day = first_day_at_price(lookup, portion, share, day, edit effort)
     }

@@ -6,8 +6,8 @@ import ./catalog { Catalog }
 import ./effort { Effort, TooComplex }
 import ./listing { Listing, PartList, PartNumber }
 import ./lookup { Lookup }
+import ./offers
 import ./part_set { Item, PartSet, Pick, Swap }
-import ./sourcing
 
 // These are for finding out what has replaced each item. If they run out, the other kits stay shut,
 // and the customer's other items stay unused.
@@ -145,7 +145,7 @@ fn open_spare_kits(
         newer = item.replacers(catalog.listing, catalog.newer_than(item.part, edit effort))
         if reading.keeps_shut(catalog.listing, needs, item, newer) { continue }
         if needs.all((need, _) => newer.has(need)) { continue }
-        if not sourcing.needs_may_open(lookup, item, newer, edit effort) { continue }
+        if not offers.needs_may_open(lookup, item, newer, edit effort) { continue }
       } catch TooComplex(_) {
         continue
       }

@@ -6,8 +6,10 @@ import ./catalog { Catalog }
 import ./effort { Effort, TooComplex }
 import ./listing { Days, PartList, PartNumber, max_days }
 import ./lookup { Lookup, Scope }
+import ./offers
 import ./part_set { PartSet }
 import ./planning
+import ./portions { Portion, split_list }
 import ./put_back
 import ./sourcing
 
@@ -103,7 +105,7 @@ fn split(lookup: Lookup, shelf: PartSet?, edit effort: Effort) -> List<Task> {
   proved require if shelf is some(set) { admits(lookup, set) }
   claim every task in result { admits_task(lookup, task) }
 
-  portions = sourcing.split_list(lookup, edit effort) catch TooComplex(_) {
+  portions = split_list(lookup, edit effort) catch TooComplex(_) {
     return [Task { needs: lookup.needs, on_shelf: shelf }]
   }
 
@@ -121,7 +123,7 @@ fn split(lookup: Lookup, shelf: PartSet?, edit effort: Effort) -> List<Task> {
   tasks
 }
 
-fn share_out(set: PartSet, portions: [sourcing.Portion]) -> List<PartSet> {
+fn share_out(set: PartSet, portions: [Portion]) -> List<PartSet> {
   claim every share in result {
     every pick in share.picks {
       any whole in set.picks { whole.item == pick.item }
@@ -271,7 +273,7 @@ fn line_by_line(lookup: Lookup, lines: PartList) -> PartSet? {
   proved require includes(lookup, lines)
   claim if result is some(set) { admits(lookup, set) }
 
-  if not sourcing.short_as_listed(lookup.for_lines(lines)).is_empty() { return none }
+  if not offers.short_as_listed(lookup.for_lines(lines)).is_empty() { return none }
 
   var sets = List<PartSet>(), effort = Effort { steps_left: Int.max_value() }
   for number, quantity in lines {

@@ -3,13 +3,13 @@
 // That's posed as a covering problem, with a row for each number that the needs lead to. There's a
 // column for each item that could be pulled or ordered, or that the customer has, followed by one
 // for each substitution.
-import graph
-import ./catalog { Catalog, newer_ranks_lower }
+import ./catalog { Catalog }
 import ./cover { Cover }
 import ./effort { Effort, TooComplex }
 import ./interchanges { Shortcuts, Stops }
 import ./listing { Days, Listing, Money, PartList, PartNumber, Quantity, Substitution }
 import ./lookup { Lookup }
+import ./offers { Offer, Supply, find_offers, find_reach }
 import ./own_first
 import ./part_set { Item, PartSet, Pick, Swap, WayBack }
 import ./simplex { Column, Problem }
@@ -17,33 +17,10 @@ import ./whole { Whole, one, zero }
 
 // The memory that each takes, apart from the numbers in it.
 const cells_per_row = 4
-const cells_per_offer = 6
 const cells_per_substitution = 3
-
-// A list's portions and their items hold each number about this many times.
-const copies_in_a_split = 4
-
-// One way to get a number. Its column counts packs, and only an order's have several items.
-data Supply { item: Item, max_items: Size, pack: Quantity = 1 }
-
-data Offer {
-  supply: Supply,
-  is_kit: Bool,
-  may_open: Bool,
-  pieces: PartList,  // the contents of a kit that may be opened, and otherwise the item itself
-  newer: Set<PartNumber>,  // for a kit that may be opened, the wanted numbers that have replaced it
-}
 
 // The columns of each kit that may be opened, each with the size of its pack.
 type KitColumns = Map<PartNumber, List<(Size, Int)>>
-
-// Some lines of a list, all the numbers that bear on them, and all that could be had for them.
-pub data Portion { needs: PartList = Map(), numbers: List<PartNumber> = [], items: List<Item> = [] }
-
-// The later days on which something could arrive, in order.
-pub fn Portion.days_after(self, day: Days) -> List<Days> {
-  Set.of(@items.map(item => item.days)).keys().filter(other => other > day).sorted()
-}
 
 // Returns none if no set in the lookup's scope covers its needs, in time and for at most
 // `max_total`.
@@ -141,285 +118,6 @@ fn blocks(
   }
 
   [(Int(needs.get(older) else 0), passing_on)] + without.map(amounts => (0, amounts))
-}
-
-// Splits a list into portions that can't affect each other's sets, on any day that it allows.
-pub fn split_list(lookup: Lookup, edit effort: Effort) -> List<Portion> fails TooComplex {
-  claim if succeeds {
-    every portion in result {
-      every number, _ in portion.needs { lookup.needs.has(number) }
-    }
-  }
-
-  catalog = lookup.catalog
-  Reach { wanted, followed } = find_reach(lookup, edit effort)
-  var nodes = Map<PartNumber, Size>(), ties = graph.UnionFind(), items = List<Item>()
-  for node, number in find_candidates(lookup, wanted, edit effort).keys() {
-    effort.hold(copies_in_a_split * catalog.cells_per_number)
-    nodes[number] = node
-  }
-
-  for number in followed {
-    for next in catalog.next_numbers(number, into_kits: true) {
-      _ = ties.union(nodes[number], nodes[next])
-    }
-  }
-
-  var old_kits = List<PartNumber>()
-  for number, node in nodes {
-    part = catalog.listing.parts[number]
-    effort.look_up(part.contains.size)
-    found = supplies(lookup, number)
-    items.append(found.map(supply => supply.item))
-    if found.is_empty() or not part.is_kit() or not lookup.opens_any(number) { continue }
-
-    if not followed.has(number) and catalog.has_stand_in(number) { old_kits.push(number) }
-    for inner, _ in part.contains {
-      if wanted.has(inner) { _ = ties.union(node, nodes[inner]) }
-    }
-  }
-
-  // A need for a number that replaced a kit can keep it shut, though they share no part.
-  for (number, next) in steps_toward(catalog, old_kits, wanted, edit effort) {
-    _ = ties.union(nodes.get_or_insert(number, nodes.size), nodes.get_or_insert(next, nodes.size))
-  }
-
-  portions_of(lookup.needs, items, nodes, ties.labels(nodes.size))
-}
-
-// Numbers are in one portion if their nodes have the same label.
-fn portions_of(
-  needs: PartList,
-  take items: List<Item>,
-  nodes: Map<PartNumber, Size>,
-  labels: [Size],
-) -> List<Portion> {
-  claim every portion in result {
-    every number, _ in portion.needs { needs.has(number) }
-  }
-
-  var portions = Map<Size, Portion>()
-  for number, quantity in needs {
-    portions.get_or_insert(labels[nodes[number]], Portion {}).needs[number] = quantity
-  }
-
-  for item in take items { portions[labels[nodes[item.part]]].items.push(item) }
-  for number, node in nodes {
-    if edit portions.get(labels[node]) is some(portion) { portion.numbers.push(number) }
-  }
-
-  portions.values()
-}
-
-// The replacements and interchanges on the ways from `starts` to any of the `wanted` numbers.
-fn steps_toward(
-  catalog: Catalog,
-  starts: [PartNumber],
-  wanted: Set<PartNumber>,
-  edit effort: Effort,
-) -> List<(PartNumber, PartNumber)> {
-  numbers = catalog.reachable(starts, into_kits: false, edit effort).keys()
-  effort.hold(3 * catalog.cells_per_number * numbers.size)
-  var leading_ranks = Set<Int>(), steps = List<(PartNumber, PartNumber)>()
-  for number in numbers.sorted_by(number => catalog.ranks[number]) {
-    nexts = catalog.next_numbers(number, into_kits: false)
-    leads = wanted.has(number) or nexts.any(next => leading_ranks.has(catalog.ranks[next]))
-    if leads { leading_ranks.add(catalog.ranks[number]) }
-  }
-
-  for number in numbers {
-    for next in catalog.next_numbers(number, into_kits: false) {
-      if leading_ranks.has(catalog.ranks[next]) { steps.push((number, next)) }
-    }
-
-    effort.check_room(catalog.cells_per_number * 2 * steps.size)
-  }
-
-  steps
-}
-
-// The numbers that the needs lead to, and those of them whose substitutions are followed.
-data Reach { wanted: Set<PartNumber>, followed: Set<PartNumber> }
-
-// Begins a search, which holds nothing from the one before.
-fn find_reach(lookup: Lookup, edit effort: Effort) -> Reach {
-  Lookup { catalog, needs, .. } = lookup
-  effort.cells_held = 0
-  starts = find_starts(lookup, edit effort)
-  followed = catalog.reachable(starts, into_kits: true, edit effort)
-  effort.hold(catalog.cells_per_number * (needs.size + followed.size))
-  Reach { wanted: Set.of(needs.keys()).union(followed), followed }
-}
-
-// The needs whose substitutions are followed.
-fn find_starts(lookup: Lookup, edit effort: Effort) -> List<PartNumber> {
-  claim if succeeds {
-    every number in result { lookup.needs.has(number) }
-  }
-
-  match lookup.scope {
-    :any_set | :kits_shut => lookup.needs.keys()
-    :as_listed(days) => short_as_listed(lookup.by_day(days))
-    :toward_have(days) => {
-      met_ranks = ranks_met_by_have(lookup, edit effort)
-      short = Set.of(short_as_listed(lookup.by_day(days)))
-      lookup.needs.keys().filter(number => {
-        short.has(number) or met_ranks.has(lookup.catalog.ranks[number])
-      })
-    }
-  }
-}
-
-// The ranks that the customer's items, and the contents of the customer's kits, could stand for.
-fn ranks_met_by_have(lookup: Lookup, edit effort: Effort) -> Set<Int> {
-  Lookup { catalog, needs, have, .. } = lookup
-  reached = catalog.reachable(needs.keys(), into_kits: true, edit effort)
-  var brought = Set<PartNumber>()
-  for number in find_candidates(lookup, reached, edit effort) {
-    if not have.has(number) { continue }
-    brought.add(number)
-    brought.extend(catalog.listing.parts[number].contains.keys())
-  }
-
-  catalog.ranks_met_by(reached, edit effort, number => brought.has(number))
-}
-
-// The needs that can't be met in time by their very numbers, from `have`, the shelf and an order.
-pub fn short_as_listed(lookup: Lookup) -> List<PartNumber> {
-  lookup.needs.keys().filter(number => {
-    supplies(lookup, number).sum(supply => supply.max_items) < lookup.needs[number]
-  })
-}
-
-// The ways to get `number` in time, if it fits.
-fn supplies(lookup: Lookup, number: PartNumber) -> List<Supply> {
-  claim every supply in result {
-    supply.item.part == number
-      and supply.item.is_for_sale(lookup.catalog.listing, lookup.vehicle, lookup.days())
-  }
-
-  Lookup { catalog, vehicle, have, .. } = lookup
-  part = catalog.listing.parts[number]
-  var found = List<Supply>()
-  if have.get(number) is some(quantity) {
-    item = Item { part: number, price: 0, is_brought: true }
-    found.push(Supply { item, max_items: quantity })
-  }
-
-  if part.stock is some(stock) and stock.on_hand > 0 {
-    found.push(Supply { item: Item { part: number, price: stock.price }, max_items: stock.on_hand })
-  }
-
-  if part.order is some(terms) and terms.days <= lookup.days() {
-    item = Item { part: number, price: terms.price, days: terms.days }
-    found.push(Supply { item, max_items: terms.max_items(), pack: terms.pack })
-  }
-
-  if found.is_empty() or catalog.listing.fits(number, vehicle) { found } else { [] }
-}
-
-// The wanted numbers, and the kits that could be opened for them.
-fn find_candidates(
-  lookup: Lookup,
-  wanted: Set<PartNumber>,
-  edit effort: Effort,
-) -> Set<PartNumber> {
-  var candidates = copy wanted
-  if not lookup.opens_kits() and lookup.have.is_empty() { return candidates }
-
-  for number in wanted {
-    kits = lookup.catalog.kits_with(number)
-    effort.look_up(kits.size)
-    if lookup.opens_kits() {
-      effort.check_room(2 * lookup.catalog.cells_per_number * (candidates.size + kits.size))
-    }
-
-    for kit in kits {
-      if lookup.opens_any(kit) { candidates.add(kit) }
-    }
-  }
-
-  candidates
-}
-
-fn find_offers(lookup: Lookup, reach: Reach, edit effort: Effort) -> List<Offer> {
-  claim if succeeds {
-    every offer in result {
-      offer.supply.item.may_serve(
-        lookup.catalog.listing,
-        lookup.vehicle,
-        lookup.needs,
-        lookup.days(),
-      )
-    }
-  }
-
-  Lookup { catalog, needs, .. } = lookup
-  Reach { wanted, followed } = reach
-  opens_kits = lookup.opens_kits()
-  oldest_need = needs.keys().max_by(number => catalog.ranks[number]) else return []
-  proof newer_ranks_lower(catalog)
-  var offers = List<Offer>()
-  for number in find_candidates(lookup, wanted, edit effort) {
-    part = catalog.listing.parts[number]
-    effort.look_up(part.contains.size)
-    found = supplies(lookup, number)
-    if found.is_empty() { continue }
-
-    // A kit that's taken as listed has to stay whole to count for its own number.
-    is_as_listed = not opens_kits and wanted.has(number) and not followed.has(number)
-    is_openable = part.is_kit() and lookup.opens_any(number) and not is_as_listed
-
-    // A part's own kit may lead to a number that every need has replaced.
-    may_be_older = catalog.ranks[number] > catalog.ranks[oldest_need]
-    all_newer = if is_openable or may_be_older {
-      catalog.newer_than(number, edit effort)
-    } else {
-      Set<PartNumber>()
-    }
-
-    // The customer's kit comes first, and if that has to stay shut, then so do the shop's.
-    var may_open = is_openable
-    for supply in take found {
-      replacers = supply.item.replacers(catalog.listing, all_newer)
-      if needs.all((need, _) => replacers.has(need)) { break }
-      prove any need, _ in needs { not supply.item.is_replaced_by(catalog.listing, need) } by {
-        cases may_be_older
-      }
-
-      newer = replacers.intersection(wanted)
-      may_open = may_open
-        and (opens_kits or supply.item.is_brought)
-        and needs_may_open(lookup, supply.item, newer, edit effort)
-      if not may_open and not wanted.has(number) { continue }
-      pieces: PartList = if may_open { part.contains } else { Map.of_pairs([(number, 1)]) }
-      effort.hold(cells_per_offer + catalog.cells_per_number * (pieces.size + newer.size))
-      offers.push(Offer { supply, is_kit: part.is_kit(), may_open, pieces, newer })
-    }
-  }
-
-  offers
-}
-
-// The needs alone may keep an old kit shut. Otherwise that depends on the rest of the set.
-pub fn needs_may_open(
-  lookup: Lookup,
-  kit: Item,
-  newer: Set<PartNumber>,
-  edit effort: Effort,
-) -> Bool {
-  Lookup { catalog, needs, .. } = lookup
-  contents = catalog.listing.parts[kit.part].contains
-  if contents.any((inner, _) => newer.has(inner) and needs.has(inner)) { return false }
-  if not kit.is_brought or newer.is_empty() or contents.any((inner, _) => needs.has(inner)) {
-    return true
-  }
-
-  // A number that replaced the customer's kit may lead to a part in it, but some other need has to
-  // lead there too.
-  others = needs.keys().filter(need => not newer.has(need))
-  reached = catalog.reachable(others, into_kits: true, edit effort)
-  contents.any((inner, _) => reached.has(inner))
 }
 
 fn find_shortcuts(
