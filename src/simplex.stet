@@ -33,6 +33,19 @@ pub fn Problem.size(self) -> Int {
 // The memory that it takes, with its relaxation.
 pub fn Problem.cells(self) -> Int { @size() + 4 * @columns.size }
 
+// Takes what each column gives to the new row, and returns that row.
+pub fn Problem.add_row(edit self, need: Int, amounts: [(Size, Int)]) -> Size {
+  row = @needs.size
+  @needs.push(need)
+  for (column, amount) in amounts { @columns[column].amounts[row] = amount }
+  row
+}
+
+pub fn Problem.add_column(edit self, take column: Column) -> Size {
+  @columns.push(column)
+  @columns.size - 1
+}
+
 pub data Fraction { numerator: Whole, denominator: Whole } where denominator.sign() > 0
 
 // No solution in whole numbers costs less than `bound`, which is at least `cost`. With

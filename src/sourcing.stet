@@ -7,6 +7,7 @@ import ./catalog { Catalog }
 import ./cover { Cover }
 import ./effort { Effort, TooComplex }
 import ./interchanges { Shortcuts, Stops }
+import ./layout { KitColumn, Layout }
 import ./listing { Days, Listing, Money, PartList, PartNumber, Quantity, Substitution }
 import ./lookup { Lookup }
 import ./offers { Offer, Supply, find_offers, find_reach }
@@ -19,9 +20,6 @@ import ./whole { Whole, one, zero }
 const cells_per_row = 4
 const cells_per_substitution = 3
 
-// The columns of each kit that may be opened, each with the size of its pack.
-type KitColumns = Map<PartNumber, List<(Size, Int)>>
-
 // Returns none if no set in the lookup's scope covers its needs, in time and for at most
 // `max_total`.
 pub fn cheapest_set(lookup: Lookup, edit effort: Effort, max_total: Money? = none) -> PartSet?
@@ -33,10 +31,11 @@ pub fn cheapest_set(lookup: Lookup, edit effort: Effort, max_total: Money? = non
   offers = find_offers(lookup, reach, edit effort)
   shortcuts = find_shortcuts(lookup, reach.followed, offers, edit effort)
   substitutions = find_substitutions(catalog, reach.followed, shortcuts, edit effort)
-  (problem, cent_weight) = pose(lookup, reach.wanted.keys(), offers, substitutions, edit effort)
+  var layout = Layout(offers, substitutions)
+  (problem, cent_weight) = pose(lookup, reach.wanted.keys(), edit layout, edit effort)
   budget = max_total.map(total => cent_weight.times(:small(total.units + 1)))
-  found = try solve(lookup, problem, offers, substitutions, budget, edit effort)
-  var set = set_from(found.uses, offers, substitutions)
+  found = try solve(lookup, problem, layout, budget, edit effort)
+  var set = layout.set_from(found.uses)
 
   // Ranks would put the step to a part's own kit after the steps from that kit.
   if set.uses_own_kit() {
@@ -54,25 +53,24 @@ pub fn cheapest_set(lookup: Lookup, edit effort: Effort, max_total: Money? = non
 fn solve(
   lookup: Lookup,
   take problem: Problem,
-  offers: [Offer],
-  substitutions: [Substitution],
+  layout: Layout,
   budget: Whole?,
   edit effort: Effort,
 ) -> Cover? fails TooComplex {
-  (own, breaks_tie) = (brought_columns(offers), lookup.scope is :any_set)
-  if not substitutions.any(substitution => substitution.reason is :own_kit) {
+  (own, breaks_tie) = (layout.brought.values(), lookup.scope is :any_set)
+  if not layout.has_own_kit_steps() {
     return own_first.cheapest(problem, own, edit effort, budget, breaks_tie)
   }
 
   effort.hold(problem.cells())
   held = effort.cells_held
   found = try own_first.cheapest(problem, own, edit effort, budget, breaks_tie)
-  set = set_from(found.uses, offers, substitutions)
+  set = layout.set_from(found.uses)
   if not set.uses_own_kit() { return found }
   way_back = set.find_way_back(lookup.catalog, lookup.needs, edit effort) else return found
 
   var best: Cover? = none
-  for (need, amounts) in blocks(way_back, lookup.needs, offers, substitutions) {
+  for Row { need, amounts } in blocks(way_back, lookup.needs, layout) {
     if best is not none and effort.is_low() {
       effort.was_cut_short = true
       break
@@ -80,44 +78,32 @@ fn solve(
 
     effort.cells_held = held
     var narrower = copy problem
-    _ = add_row(edit narrower, need, amounts)
+    _ = narrower.add_row(need, amounts)
 
     // allow(may-not-terminate): each level blocks another way, and spends effort on what's left.
-    other = solve(lookup, narrower, offers, substitutions, budget, edit effort) else continue
+    other = solve(lookup, narrower, layout, budget, edit effort) else continue
     if other.cost.compare(best?.cost else other.cost.plus(one)) < 0 { best = other }
   }
 
   best
 }
 
+data Row { need: Int = 0, amounts: List<(Size, Int)> = [] }
+
 // The rows, any one of which blocks a way back. Either all of the older number is passed on, or one
 // of the steps isn't taken.
-fn blocks(
-  way_back: WayBack,
-  needs: PartList,
-  offers: [Offer],
-  substitutions: [Substitution],
-) -> List<(Int, List<(Size, Int)>)> {
+fn blocks(way_back: WayBack, needs: PartList, layout: Layout) -> List<Row> {
   WayBack { older, steps } = way_back
-  kit_columns = columns_of_kits(offers)
-  var passing_on = List<(Size, Int)>(), without = steps.map(_ => List<(Size, Int)>())
-  var made_up = offers.size + substitutions.size
-  for index, substitution in substitutions {
+  var passing_on = Row { need: needs.get(older) else 0 }, without = steps.map(_ => Row {})
+  for index, substitution in layout.substitutions {
     Substitution { part, reason, by } = substitution
-
-    // `favor_whole_kits` counts the kits that are really made up in columns of their own.
-    var column = offers.size + index
-    if reason is :kit_contents and kit_columns.has(part) {
-      column = made_up
-      made_up += 1
-    }
-
+    column = layout.counting_column(index)
     amount = Int(part == older and reason is not :kit_contents) - (by.get(older) else 0)
-    if amount != 0 { passing_on.push((column, amount)) }
-    if steps.find(substitution) is some(step) { without[step].push((column, -1)) }
+    if amount != 0 { passing_on.amounts.push((column, amount)) }
+    if steps.find(substitution) is some(step) { without[step].amounts.push((column, -1)) }
   }
 
-  [(Int(needs.get(older) else 0), passing_on)] + without.map(amounts => (0, amounts))
+  [passing_on] + without
 }
 
 fn find_shortcuts(
@@ -186,25 +172,48 @@ fn find_substitutions(
 fn pose(
   lookup: Lookup,
   wanted: [PartNumber],
-  offers: [Offer],
-  substitutions: [Substitution],
+  edit layout: Layout,
   edit effort: Effort,
 ) -> (Problem, Whole) {
-  Lookup { catalog, needs, .. } = lookup
+  claim identical(layout.offers, (old layout).offers)
+    and identical(layout.substitutions, (old layout).substitutions)
 
   // The columns take less than what they stand for.
   effort.check_room(effort.cells_held / 2)
+  var problem = Problem {
+    needs: wanted.map(number => lookup.needs.get(number) else 0),
+    columns: make_columns(lookup, wanted, layout, edit effort),
+    fractions_first: layout.offers.any(offer => offer.supply.item.is_ordered())
+      or layout.has_own_kit_steps(),
+  }
+
+  cent_weight = set_costs(edit problem.columns, layout)
+  favor_whole_kits(edit problem, edit layout)
+  keep_one_way(edit problem, layout, edit effort)
+  lead_past_own_kits(edit problem, layout)
+  effort.hold(problem.cells())
+  (problem, cent_weight)
+}
+
+// The columns of the offers and the substitutions, with no costs yet.
+fn make_columns(
+  lookup: Lookup,
+  wanted: [PartNumber],
+  layout: Layout,
+  edit effort: Effort,
+) -> List<Column> {
+  ranks = lookup.catalog.ranks
   var rows = Map<PartNumber, Size>(), columns = List<Column>()
   for row, number in wanted { rows[number] = row }
-  most = most_needed(lookup, offers, substitutions, edit effort)
+  most = most_needed(lookup, layout.offers, layout.substitutions, edit effort)
 
   // Leaving out what could never be used keeps the search's bounds tight.
-  for offer in offers {
+  for offer in layout.offers {
     Supply { max_items, pack, .. } = offer.supply
     var amounts = Map<Size, Int>(), useful = 0
     for number, quantity in offer.pieces {
       row = rows.get(number) else continue
-      needed = most[catalog.ranks[number]]
+      needed = most[ranks[number]]
       amounts[row] = min(quantity * pack, needed)
       useful = max(useful, needed.ceil_div(quantity))
     }
@@ -217,26 +226,13 @@ fn pose(
     })
   }
 
-  for Substitution { part, by, .. } in substitutions {
+  for Substitution { part, by, .. } in layout.substitutions {
     var amounts = Map.of_pairs(by.map((number, quantity) => (rows[number], -quantity)))
     amounts.increment(rows[part])
-    columns.push(Column { cost: zero, limit: most[catalog.ranks[part]], amounts })
+    columns.push(Column { cost: zero, limit: most[ranks[part]], amounts })
   }
 
-  cent_weight = set_costs(edit columns, offers)
-  var problem = Problem {
-    needs: wanted.map(number => needs.get(number) else 0),
-    columns,
-    fractions_first: offers.any(offer => offer.supply.item.is_ordered())
-      or substitutions.any(substitution => substitution.reason is :own_kit),
-  }
-
-  kit_columns = columns_of_kits(offers)
-  favor_whole_kits(edit problem, offers, substitutions, kit_columns)
-  keep_one_way(edit problem, offers, substitutions, kit_columns, edit effort)
-  lead_past_own_kits(edit problem, offers.size, substitutions)
-  effort.hold(problem.cells())
-  (problem, cent_weight)
+  columns
 }
 
 // For each rank, a bound on how many of its parts a set could have any use for.
@@ -305,11 +301,16 @@ fn pass_down(
 // Price comes first. Among sets of one price, this favors the fewest items ordered, then the fewest
 // kits, and then the fewest items and substitutions. Each weight exceeds all that the lesser ones
 // could add up to. Returns a cent's weight.
-fn set_costs(edit columns: [Column], offers: [Offer]) -> Whole {
+fn set_costs(edit columns: [Column], layout: Layout) -> Whole {
   var most_uses: i128 = 0, most_kits = 0, most_ordered = 0
-  for column in columns[offers.size..] { most_uses += column.limit }
-  for index, Offer { supply, is_kit, .. } in offers {
-    items = columns[index].limit * supply.pack
+  for index in 0..layout.substitutions.size {
+    edit column = columns[layout.substitution_column(index)]
+    column.cost = one
+    most_uses += column.limit
+  }
+
+  for column, Offer { supply, is_kit, .. } in layout.offers {
+    items = columns[column].limit * supply.pack
     most_uses += items
     if is_kit { most_kits += items }
     if supply.item.is_ordered() { most_ordered += items }
@@ -318,12 +319,11 @@ fn set_costs(edit columns: [Column], offers: [Offer]) -> Whole {
   kit_weight = Whole.small(most_uses + 1)
   order_weight = kit_weight.times(:small(most_kits + 1))
   cent_weight = order_weight.times(:small(most_ordered + 1))
-  for edit column in columns[offers.size..] { column.cost = one }
-  for index, Offer { supply, is_kit, .. } in offers {
+  for column, Offer { supply, is_kit, .. } in layout.offers {
     var weight = cent_weight.times(:small(supply.item.price.units)).plus(one)
     if is_kit { weight = weight.plus(kit_weight) }
     if supply.item.is_ordered() { weight = weight.plus(order_weight) }
-    columns[index].cost = weight.times(:small(supply.pack))
+    columns[column].cost = weight.times(:small(supply.pack))
   }
 
   cent_weight
@@ -332,189 +332,108 @@ fn set_costs(edit columns: [Column], offers: [Offer]) -> Whole {
 // A kit that may be opened meets a need for its own number through the substitution of its
 // contents. But it's then sold whole, so that mustn't count against it in a tie. This moves the
 // substitution's cost to a new column, which is used only for the kits that are made up instead.
-fn favor_whole_kits(
-  edit problem: Problem,
-  offers: [Offer],
-  substitutions: [Substitution],
-  kit_columns: KitColumns,
-) {
-  for index, substitution in substitutions {
-    if substitution.reason is not :kit_contents { continue }
-    packs = kit_columns.get(substitution.part) else continue
+fn favor_whole_kits(edit problem: Problem, edit layout: Layout) {
+  for index in 0..layout.substitutions.size {
+    Substitution { part, reason, .. } = layout.substitutions[index]
+    if reason is not :kit_contents { continue }
+    kits = layout.kits.get(part) else continue
 
-    row = add_row(edit problem, 0, packs)
-    edit contents = problem.columns[offers.size + index]
+    row = problem.add_row(0, kits.map(kit => (kit.column, kit.pack)))
+    edit contents = problem.columns[layout.substitution_column(index)]
     made_up = Column { ..contents, amounts: Map.of_pairs([(row, 1)]) }
     contents.amounts[row] = -1
     contents.cost = zero
-    problem.columns.push(made_up)
+    layout.set_counting_column(index, problem.add_column(made_up))
   }
 }
 
-// Gives each old kit a choice: either it's opened, or the substitutions are used that could pass
-// its pieces off as a number that replaced it. A kit that only makes itself up counts as neither.
-fn keep_one_way(
-  edit problem: Problem,
-  offers: [Offer],
-  substitutions: [Substitution],
-  kit_columns: KitColumns,
-  edit effort: Effort,
-) {
-  var making_up = Map<PartNumber, List<Size>>(), swapping_in = Map<PartNumber, List<Size>>()
-  for index, Substitution { part, reason, by } in substitutions {
-    if reason is :kit_contents | :own_kit { making_up.get_or_insert(part, []).push(index) }
-    for number, _ in by { swapping_in.get_or_insert(number, []).push(index) }
+// For each number, the positions of the substitutions that make it up, and of those that call for
+// it.
+data SwapIndex {
+  making_up: Map<PartNumber, List<Size>> = Map(),
+  swapping_in: Map<PartNumber, List<Size>> = Map(),
+}
+
+// Gives each old kit a choice: either it's opened, or its rivals are used. Those are the
+// substitutions that could pass its pieces off as a number that replaced it.
+fn keep_one_way(edit problem: Problem, layout: Layout, edit effort: Effort) {
+  var swaps = SwapIndex {}
+  for index, Substitution { part, reason, by } in layout.substitutions {
+    if reason is :kit_contents | :own_kit { swaps.making_up.get_or_insert(part, []).push(index) }
+    for number, _ in by { swaps.swapping_in.get_or_insert(number, []).push(index) }
   }
 
-  for kit, packs in kit_columns {
-    // The shop's kits may have more rivals than the customer's, whose column comes first.
-    rivals = find_rivals(offers[packs[0].0], making_up, swapping_in)
-    shop_rivals = find_rivals(offers[packs[packs.size - 1].0], making_up, swapping_in)
-    for (choosers, barred) in [(packs[..], rivals), (packs[1..], shop_rivals.difference(rivals))] {
-      if barred.is_empty() { continue }
-      effort.check_room(cells_per_row * (problem.needs.size + barred.size))
+  for number, kits in layout.kits {
+    // The rivals of the customer's kit are rivals of the shop's too, which may have more.
+    own_rivals = swaps.rivals_of(layout, kits.first_where(kit => kit.is_brought))
+    shop_rivals = swaps.rivals_of(layout, kits.first_where(kit => not kit.is_brought))
+    making_itself = swaps.making_up.get(number) else []
+    if not own_rivals.is_empty() {
+      add_choice(edit problem, layout, kits, making_itself, own_rivals, edit effort)
+    }
 
-      is_opened = problem.columns.size
-      problem.columns.push(Column { cost: zero, limit: 1, amounts: Map(), is_choice: true })
-      most_kits = choosers.sum(((column, pack)) => problem.columns[column].limit * pack)
-      row = add_row(edit problem, 0, [(is_opened, most_kits)])
-      for (column, pack) in choosers { problem.columns[column].amounts[row] = -pack }
-      if making_up.get(kit) is some([own]) { problem.columns[offers.size + own].amounts[row] = 1 }
-
-      for rival in barred {
-        limit = problem.columns[offers.size + rival].limit
-        rival_row = add_row(edit problem, -limit, [(is_opened, -limit), (offers.size + rival, -1)])
-        Substitution { part, reason, .. } = substitutions[rival]
-        if reason is :kit_contents and kit_columns.get(part) is some(whole) {
-          for (column, pack) in whole { problem.columns[column].amounts[rival_row] = pack }
-        }
-      }
+    further_rivals = shop_rivals.difference(own_rivals)
+    if not further_rivals.is_empty() {
+      sold = kits.filter(kit => not kit.is_brought)
+      add_choice(edit problem, layout, sold, making_itself, further_rivals, edit effort)
     }
   }
 }
 
-// The substitutions that can't be used in a set that opens this kit.
-fn find_rivals(
-  kit: Offer,
-  making_up: Map<PartNumber, List<Size>>,
-  swapping_in: Map<PartNumber, List<Size>>,
-) -> Set<Size> {
+fn SwapIndex.rivals_of(self, layout: Layout, kit: KitColumn?) -> Set<Size> {
+  Offer { newer, pieces, .. } = layout.offers[kit?.column else return Set()]
   var rivals = Set<Size>()
-  for number in kit.newer { rivals.extend(making_up.get(number) else []) }
-  for number, _ in kit.pieces {
-    if kit.newer.has(number) and swapping_in.get(number) is some(found) { rivals.extend(found) }
+  for number in newer { rivals.extend(@making_up.get(number) else []) }
+  for number, _ in pieces {
+    if newer.has(number) and @swapping_in.get(number) is some(found) { rivals.extend(found) }
   }
 
   rivals
 }
 
+// Lets a set open these kits or use their rivals, but not both. A kit that only makes itself up
+// counts as neither.
+fn add_choice(
+  edit problem: Problem,
+  layout: Layout,
+  kits: [KitColumn],
+  making_itself: [Size],
+  rivals: Set<Size>,
+  edit effort: Effort,
+) {
+  effort.check_room(cells_per_row * (problem.needs.size + rivals.size))
+  is_opened = problem.add_column(Column { cost: zero, limit: 1, amounts: Map(), is_choice: true })
+  most_kits = kits.sum(kit => problem.columns[kit.column].limit * kit.pack)
+  row = problem.add_row(0, [(is_opened, most_kits)])
+  for kit in kits { problem.columns[kit.column].amounts[row] = -kit.pack }
+  if making_itself is [index] {
+    problem.columns[layout.substitution_column(index)].amounts[row] = 1
+  }
+
+  for rival in rivals {
+    column = layout.substitution_column(rival)
+    limit = problem.columns[column].limit
+    rival_row = problem.add_row(-limit, [(is_opened, -limit), (column, -1)])
+    Substitution { part, reason, .. } = layout.substitutions[rival]
+    if reason is :kit_contents and layout.kits.get(part) is some(whole) {
+      for kit in whole { problem.columns[kit.column].amounts[rival_row] = kit.pack }
+    }
+  }
+}
+
 // A part's own kit supplies it only by being opened. So each step to that kit has to go on to
 // something that replaces it or interchanges with it.
-fn lead_past_own_kits(edit problem: Problem, first_column: Size, substitutions: [Substitution]) {
+fn lead_past_own_kits(edit problem: Problem, layout: Layout) {
   var rows = Map<PartNumber, Size>()
-  for index, Substitution { reason, by, .. } in substitutions {
+  for index, Substitution { reason, by, .. } in layout.substitutions {
     if reason is not :own_kit { continue }
-    row = rows.get_or_insert_by(by.key_at(0), () => add_row(edit problem, 0, []))
-    problem.columns[first_column + index].amounts[row] = -1
+    row = rows.get_or_insert_by(by.key_at(0), () => problem.add_row(0, []))
+    problem.columns[layout.substitution_column(index)].amounts[row] = -1
   }
 
-  for index, Substitution { part, reason, .. } in substitutions {
+  for index, Substitution { part, reason, .. } in layout.substitutions {
     if reason is :replaced | :interchange and rows.get(part) is some(row) {
-      problem.columns[first_column + index].amounts[row] = 1
+      problem.columns[layout.substitution_column(index)].amounts[row] = 1
     }
   }
-}
-
-fn columns_of_kits(offers: [Offer]) -> KitColumns {
-  var columns = KitColumns()
-  for index, Offer { supply, may_open, .. } in offers {
-    if may_open {
-      columns.get_or_insert(supply.item.part, []).push((index, supply.pack))
-    }
-  }
-
-  columns
-}
-
-fn brought_columns(offers: [Offer]) -> List<Size> {
-  var columns = List<Size>()
-  for index, offer in offers {
-    if offer.supply.item.is_brought { columns.push(index) }
-  }
-
-  columns
-}
-
-fn add_row(edit problem: Problem, need: Int, amounts: [(Size, Int)]) -> Size {
-  row = problem.needs.size
-  problem.needs.push(need)
-  for (column, amount) in amounts { problem.columns[column].amounts[row] = amount }
-  row
-}
-
-fn set_from(uses: [Size], offers: [Offer], substitutions: [Substitution]) -> PartSet {
-  claim every pick in result.picks {
-    any offer in offers {
-      pick.item == offer.supply.item and (offer.may_open or pick.opened == 0)
-    }
-  }
-
-  claim every swap in result.swaps {
-    any substitution in substitutions { identical(swap.substitution, substitution) }
-  }
-
-  var to_open = Map<PartNumber, Int>()
-  for index, Offer { supply, may_open, .. } in offers {
-    if may_open and uses[index] > 0 {
-      to_open.get_or_insert(supply.item.part, 0) += uses[index] * supply.pack
-    }
-  }
-
-  var swaps = List<Swap>()
-  for index, substitution in substitutions {
-    var times = uses[offers.size + index]
-
-    // A kit that would be opened just to make itself up stays whole.
-    if substitution.reason is :kit_contents and edit to_open.get(substitution.part) is some(left) {
-      whole = min(times, left)
-      left -= whole
-      times -= whole
-    }
-
-    if times > 0 { swaps.push(Swap { substitution, times }) }
-  }
-
-  packs = prefer_brought(uses[..offers.size], offers)
-  var picks = List<Pick>()
-  for index, offer in offers {
-    quantity = packs[index] * offer.supply.pack
-    if quantity == 0 { continue }
-    opened = if offer.may_open {
-      min(quantity, to_open.get(offer.supply.item.part) else 0)
-    } else {
-      0
-    }
-
-    if opened > 0 { to_open[offer.supply.item.part] -= opened }
-    picks.push(Pick { item: offer.supply.item, quantity, opened })
-  }
-
-  PartSet { picks, swaps }
-}
-
-// A tie, or a search that stopped early, may take the shop's item where the customer has the very
-// same. This takes the customer's instead, whose offer comes just before the shop's.
-fn prefer_brought(take uses: List<Size>, offers: [Offer]) -> List<Size> {
-  for own in brought_columns(offers) {
-    Supply { item, max_items, .. } = offers[own].supply
-    for index in own + 1..offers.size {
-      Supply { item: sold, pack, .. } = offers[index].supply
-      if sold.part != item.part { break }
-      packs = min(uses[index], (max_items - uses[own]) / pack)
-      uses[index] -= packs
-      uses[own] += packs * pack
-    }
-  }
-
-  uses
 }
