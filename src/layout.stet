@@ -1,7 +1,7 @@
 // Says what each column of a lookup's covering problem stands for, and reads a set out of a cover.
 //
 // The offers come first, so an offer's column is its position. Each substitution has a column too.
-// Posing the problem adds more, which stand for no part.
+// posing.stet adds more, which stand for no part.
 import ./listing { PartNumber, Substitution }
 import ./offers { Offer, Supply }
 import ./part_set { PartSet, Pick, Swap }

@@ -400,54 +400,6 @@ pub fn PartSet.uses_own_kit(self) -> Bool {
   @swaps.any(swap => swap.substitution.reason is :own_kit)
 }
 
-// Swaps that lead to `older` from a number that replaced it.
-pub data WayBack { older: PartNumber, steps: List<Substitution> }
-
-// A part's own kit may lead through an older number to whatever else replaces that. But a set goes
-// backward if it stops at that number, to supply it or make it up.
-pub fn PartSet.find_way_back(
-  self,
-  catalog: Catalog,
-  needs: PartList,
-  edit effort: Effort,
-) -> WayBack? fails TooComplex {
-  var stopping = Tally {}, leading_to = Map<PartNumber, List<Substitution>>()
-  stopping.add_list(needs, 1)
-  for Swap { substitution, times } in @swaps {
-    if substitution.reason is not :kit_contents { stopping.add(substitution.part, -times) }
-    stopping.add_list(substitution.by, times)
-    for number, _ in substitution.by { leading_to.get_or_insert(number, []).push(substitution) }
-  }
-
-  for older, _ in leading_to {
-    if stopping.count(older) <= 0 { continue }
-    newer = catalog.newer_than(older, edit effort)
-    if newer.is_empty() { continue }
-
-    // Each number that leads to `older`, with its step and the number that comes next.
-    var onward = Map<PartNumber, (Substitution, PartNumber)>(), waiting: List<PartNumber> = [older]
-    while waiting.pop() is some(next) {
-      for step in leading_to.get(next) else [] {
-        effort.look_up(step.by.size)
-        if step.part == older or onward.has(step.part) { continue }
-        onward[step.part] = (step, next)
-        waiting.push(step.part)
-      }
-    }
-
-    var number = onward.keys().first_where(source => newer.has(source)) else continue
-    var steps = List<Substitution>()
-    while onward.get(number) is some((step, next)) {
-      steps.push(step)
-      number = next
-    }
-
-    return WayBack { older, steps }
-  }
-
-  none
-}
-
 type Tally { counts: Map<PartNumber, Int> = Map() }
 
 fn Tally.count(self, number: PartNumber) -> Int { @counts.get(number) else 0 }

@@ -1,4 +1,4 @@
-import ./listing { Part }
+import ./listing { Listing, Part, PartList }
 import ./shop { for_another_engine, for_later_builds, list, look_up, replaced, stocked }
 
 // Returns the picks in the form that `list` reads, in order of their numbers. The customer's come
