@@ -101,7 +101,8 @@ pub fn Layout.set_from(self, uses: [Size]) -> PartSet {
 }
 
 // A tie, or a search that stopped early, may take the shop's item where the customer has the very
-// same. This takes the customer's instead.
+// same. This takes the customer's instead. put_back.stet says how it differs from the other steps
+// that take items back.
 fn Layout.prefer_brought(self, take uses: List<Size>) -> List<Size> {
   for column, offer in @offers {
     Supply { item, pack, .. } = offer.supply

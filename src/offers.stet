@@ -3,6 +3,7 @@ import ./catalog { newer_ranks_lower }
 import ./effort { Effort, TooComplex }
 import ./listing { PartList, PartNumber, Quantity }
 import ./lookup { Lookup }
+import ./old_parts
 import ./part_set { Item }
 
 const cells_per_offer = 6  // the memory that it takes, apart from the numbers in it
@@ -71,12 +72,14 @@ pub fn short_as_listed(lookup: Lookup) -> List<PartNumber> {
   })
 }
 
-// The ways to get `number` in time, if it fits.
+// The ways to get `number` in time, if it fits. The customer's comes first.
 pub fn supplies(lookup: Lookup, number: PartNumber) -> List<Supply> {
   claim every supply in result {
     supply.item.part == number
       and supply.item.is_for_sale(lookup.catalog.listing, lookup.vehicle, lookup.days())
   }
+
+  claim every at, supply in result { at == 0 or not supply.item.is_brought }
 
   Lookup { catalog, vehicle, have, .. } = lookup
   part = catalog.listing.parts[number]
@@ -158,11 +161,10 @@ pub fn find_offers(lookup: Lookup, reach: Reach, edit effort: Effort) -> List<Of
       Set<PartNumber>()
     }
 
-    // The customer's kit comes first, and if that has to stay shut, then so do the shop's.
+    // If the customer's kit has to stay shut, then so do the shop's.
     var may_open = is_openable
     for supply in take found {
-      replacers = supply.item.replacers(catalog.listing, all_newer)
-      if needs.all((need, _) => replacers.has(need)) { break }
+      replacers = old_parts.replacers_if_usable(lookup, supply.item, all_newer) else continue
       prove any need, _ in needs { not supply.item.is_replaced_by(catalog.listing, need) } by {
         cases may_be_older
       }
@@ -170,7 +172,7 @@ pub fn find_offers(lookup: Lookup, reach: Reach, edit effort: Effort) -> List<Of
       newer = replacers.intersection(wanted)
       may_open = may_open
         and (opens_kits or supply.item.is_brought)
-        and needs_may_open(lookup, supply.item, newer, edit effort)
+        and old_parts.needs_may_open(lookup, supply.item, newer, edit effort)
       if not may_open and not wanted.has(number) { continue }
       pieces: PartList = if may_open { part.contains } else { Map.of_pairs([(number, 1)]) }
       effort.hold(cells_per_offer + catalog.cells_per_number * (pieces.size + newer.size))
@@ -179,25 +181,4 @@ pub fn find_offers(lookup: Lookup, reach: Reach, edit effort: Effort) -> List<Of
   }
 
   offers
-}
-
-// The needs alone may keep an old kit shut. Otherwise that depends on the rest of the set.
-pub fn needs_may_open(
-  lookup: Lookup,
-  kit: Item,
-  newer: Set<PartNumber>,
-  edit effort: Effort,
-) -> Bool {
-  Lookup { catalog, needs, .. } = lookup
-  contents = catalog.listing.parts[kit.part].contains
-  if contents.any((inner, _) => newer.has(inner) and needs.has(inner)) { return false }
-  if not kit.is_brought or newer.is_empty() or contents.any((inner, _) => needs.has(inner)) {
-    return true
-  }
-
-  // A number that replaced the customer's kit may lead to a part in it, but some other need has to
-  // lead there too.
-  others = needs.keys().filter(need => not newer.has(need))
-  reached = catalog.reachable(others, into_kits: true, edit effort)
-  contents.any((inner, _) => reached.has(inner))
 }

@@ -30,7 +30,7 @@ pub fn cheapest(
   var uses = (try cover.cheapest(rest, edit effort, budget)).uses
   effort.cells_held = held
   for index in harmless { uses[index] = problem.columns[index].limit }
-  first = without_extras(problem, uses, last: own)
+  first = drop_unneeded_uses(problem, uses, last: own)
   if not breaks_tie { return first }
   if effort.is_low() {
     effort.was_cut_short = true
@@ -55,9 +55,10 @@ fn using_up(take problem: Problem, columns: [Size]) -> Problem {
   problem
 }
 
-// Puts back whatever the rows can do without. The `last` columns are kept in preference to the
-// others, and the cheaper ones in preference to the dearer.
-fn without_extras(problem: Problem, take uses: List<Size>, last: [Size]) -> Cover {
+// Drops whatever uses the rows can do without. The `last` columns are kept in preference to the
+// others, and the cheaper ones in preference to the dearer. put_back.stet says how this differs
+// from the other steps that take items back.
+fn drop_unneeded_uses(problem: Problem, take uses: List<Size>, last: [Size]) -> Cover {
   Problem { needs, columns, .. } = problem
   var surplus = needs.map(need => -need)
   for index, column in columns {

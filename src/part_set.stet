@@ -346,7 +346,7 @@ pub fn PartSet.is_one_way(self, catalog: Catalog, needs: PartList) -> Bool {
     }
   }
 
-  reading = @reading()
+  swapped = @swapped_numbers()
   var effort = Effort { steps_left: Int.max_value() }  // The search has counted these same walks.
   for at, pick in @picks {
     invariant every done in @picks[..at] {
@@ -357,16 +357,16 @@ pub fn PartSet.is_one_way(self, catalog: Catalog, needs: PartList) -> Bool {
 
     if pick.opened == 0 { continue }
     newer = pick.item.replacers(catalog.listing, catalog.newer_than(pick.item.part, edit effort))
-    if reading.keeps_shut(catalog.listing, needs, pick.item, newer) { return false }
+    if swapped.keep_shut(catalog.listing, needs, pick.item, newer) { return false }
   }
 
   true
 }
 
-// What a set's swaps say of the numbers that an old kit's pieces could be passed off as.
-pub data Reading { made_up: Set<PartNumber>, swapped_in: Set<PartNumber> }
+// The numbers that a set's swaps make up or follow to their own kits, and those that they call for.
+pub data SwappedNumbers { made_up: Set<PartNumber>, swapped_in: Set<PartNumber> }
 
-pub fn PartSet.reading(self) -> Reading {
+pub fn PartSet.swapped_numbers(self) -> SwappedNumbers {
   claim every number: PartNumber {
     if @makes_up(number) { result.made_up.has(number) }
   }
@@ -376,13 +376,14 @@ pub fn PartSet.reading(self) -> Reading {
   }
 
   kit_swaps = @swaps.filter(swap => swap.substitution.reason is :kit_contents | :own_kit)
-  Reading {
+  SwappedNumbers {
     made_up: Set.of(kit_swaps.map(swap => swap.substitution.part)),
     swapped_in: Set.of(@swaps.flat_map(swap => swap.substitution.by.keys())),
   }
 }
 
-pub fn Reading.keeps_shut(
+// Whether pieces of this kit could be passed off as one of the `newer` numbers that replaced it.
+pub fn SwappedNumbers.keep_shut(
   self,
   listing: Listing,
   needs: PartList,

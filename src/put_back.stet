@@ -2,11 +2,19 @@
 //
 // A best set has nothing to spare. But one from a search that settled or fell back may sell a pack
 // that no line needs, or a part that's in a kit that's left over or that the customer brought.
+//
+// Two earlier steps take items back too, and none of the three can do another's job:
+// - `own_first.drop_unneeded_uses` works on a cover, in mid-search. It undoes the assumption that
+//   all of the customer's items are used, and it alone can drop a substitution.
+// - `Layout.prefer_brought` swaps the shop's item for the customer's of the same number. Even a
+//   best set can need that in a tie, and every set has to have it to pass its check.
+// - `extras` comes last, on a whole answer that isn't called the best. It alone can use an item, or
+//   open a kit, that a fallback never looked at.
 import ./catalog { Catalog }
 import ./effort { Effort, TooComplex }
 import ./listing { Listing, PartList, PartNumber }
 import ./lookup { Lookup }
-import ./offers
+import ./old_parts
 import ./part_set { Item, PartSet, Pick, Swap }
 
 // These are for finding out what has replaced each item. If they run out, the other kits stay shut,
@@ -98,7 +106,7 @@ fn unused_items(lookup: Lookup, set: PartSet, piles: Piles, edit effort: Effort)
     item.may_serve(lookup.catalog.listing, lookup.vehicle, lookup.needs, 0)
   }
 
-  Lookup { catalog, vehicle, needs, have, .. } = lookup
+  Lookup { catalog, vehicle, have, .. } = lookup
   used = set.used()
   var items = List<Item>()
   for number, _ in have {
@@ -108,16 +116,8 @@ fn unused_items(lookup: Lookup, set: PartSet, piles: Piles, edit effort: Effort)
     }
 
     item = Item { part: number, price: 0, is_brought: true }
-    newer = item.replacers(
-      catalog.listing,
-      catalog.newer_than(item.part, edit effort),
-    ) catch TooComplex(_) {
-      continue
-    }
-
-    if needs.all((need, _) => newer.has(need)) { continue }
-    prove item.may_serve(catalog.listing, vehicle, needs, 0)
-    items.push(item)
+    is_usable = old_parts.is_usable(lookup, item, edit effort) catch TooComplex(_) { false }
+    if is_usable { items.push(item) }
   }
 
   items
@@ -130,26 +130,19 @@ fn open_spare_kits(
   edit piles: Piles,
   edit effort: Effort,
 ) {
-  Lookup { catalog, needs, .. } = lookup
+  catalog = lookup.catalog
   already_open = Set.of(
     set.picks.filter(pick => pick.opened > 0).map(pick => (pick.item.part, pick.item.is_brought))
   )
-  reading = set.reading()
+  swapped = set.swapped_numbers()
   for item in items {
     if not is_worth_opening(catalog.listing, piles, item.part) or piles[item.part].spare() == 0 {
       continue
     }
 
-    if not already_open.has((item.part, item.is_brought)) {
-      {
-        newer = item.replacers(catalog.listing, catalog.newer_than(item.part, edit effort))
-        if reading.keeps_shut(catalog.listing, needs, item, newer) { continue }
-        if needs.all((need, _) => newer.has(need)) { continue }
-        if not offers.needs_may_open(lookup, item, newer, edit effort) { continue }
-      } catch TooComplex(_) {
-        continue
-      }
-    }
+    may_open = already_open.has((item.part, item.is_brought))
+      or (old_parts.set_may_open(lookup, swapped, item, edit effort) catch TooComplex(_) { false })
+    if not may_open { continue }
 
     change_pile(catalog.listing, edit piles, item.part, (edit pile) => {
       if item.is_brought { pile.opens_own = true } else { pile.opens_all = true }
