@@ -89,11 +89,11 @@ fn find_obstacle(alone: Lookup, edit effort: Effort) -> Obstacle fails TooComple
 // Whether `number` could be had from a shelf with no end of every part. No kit need be opened
 // there, since a kit fits only if its parts do. That shelf also has whatever the customer brought.
 fn could_fit(catalog: Catalog, vehicle: Vehicle, number: PartNumber, edit effort: Effort) -> Bool {
-  reached = catalog.reachable([number], into_kits: true, edit effort)
+  reached = catalog.reachable([number], :all, edit effort)
   met_ranks =
     catalog.ranks_met_by(reached, edit effort, next => catalog.listing.fits(next, vehicle))
   if not met_ranks.has(catalog.ranks[number]) { return false }
-  not reached.any(next => catalog.has_own_kit(next))
+  not reached.any(next => catalog.follows_own_kit(next))
     or fits_going_forward(catalog, vehicle, number, [], edit effort)
 }
 

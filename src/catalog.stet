@@ -1,12 +1,19 @@
 // A listing whose entries are known to agree with each other, with indexes for following them.
 import graph
 import ./effort { Effort, TooComplex }
-import ./listing { Listing, Part, PartList, PartNumber, RepairVersion, Substitution, is_one_way }
+import ./listing {
+  Listing, Part, PartList, PartNumber, Reason, RepairVersion, Substitution, is_one_way,
+}
 
 part proofs/catalog
 
 // For each number, the parts whose entries mention it.
 type Index = Map<PartNumber, List<PartNumber>>
+
+// Which of the catalog's links a walk follows. A number's stand-ins are what replaces it or
+// interchanges with it. `all` also leads from a kit to its contents, and from a part to its own
+// kit.
+pub type Links = stand_ins | all
 
 pub type Catalog {
   pub readonly listing: Listing,
@@ -98,11 +105,8 @@ pub fn Catalog.substitutions(self, number: PartNumber) -> List<Substitution> {
   part = @listing.parts[number]
   var found = List<Substitution>()
   for by in part.replaced_by {
-    if not @listing.names_own_kit(number, by) {
-      found.push(Substitution { part: number, reason: :replaced, by })
-    } else if @leads_on(by) {
-      found.push(Substitution { part: number, reason: :own_kit, by })
-    }
+    reason = @reason_to_follow(number, by, :all) else continue
+    found.push(Substitution { part: number, reason, by })
   }
 
   if part.is_kit() {
@@ -116,28 +120,29 @@ pub fn Catalog.substitutions(self, number: PartNumber) -> List<Substitution> {
   found
 }
 
-// A part's own kit is found from the part anyway, so it's followed only if something stands for it.
-fn Catalog.leads_on(self, kits: PartList) -> Bool { kits.any((kit, _) => @has_stand_in(kit)) }
-
-// Whether anything replaces this kit or interchanges with it.
-pub fn Catalog.has_stand_in(self, kit: PartNumber) -> Bool {
-  @count_next(kit, into_kits: false) > 0
+// Says why one of a number's `replaced_by` lists is followed, or none if it isn't. A part's own kit
+// is found from the part anyway, so it's followed only if something stands for it.
+fn Catalog.reason_to_follow(self, number: PartNumber, list: PartList, links: Links) -> Reason? {
+  if not @listing.names_own_kit(number, list) { return :replaced }
+  if links is :all and @has_stand_in(list.key_at(0)) { :own_kit } else { none }
 }
 
-// Returns `starts` and every number that they lead to, nearest first. `into_kits` also follows a
-// kit to its contents, and a part to its own kit. `graph.reachable` does the
+// Whether anything replaces this kit or interchanges with it.
+pub fn Catalog.has_stand_in(self, kit: PartNumber) -> Bool { @count_next(kit, :stand_ins) > 0 }
+
+// Returns `starts` and every number that they lead to, nearest first. `graph.reachable` does the
 // same, but its claims can't be used of a step that may panic.
 pub fn Catalog.reachable(
   self,
   starts: [PartNumber],
-  into_kits: Bool,
+  links: Links,
   edit effort: Effort,
 ) -> Set<PartNumber> fails TooComplex {
   claim if succeeds {
     every start in starts { result.has(start) }
   }
 
-  claim if succeeds { @listing.is_closed(result, into_kits) }
+  claim if succeeds { @listing.is_closed(result, into_contents: links is :all) }
 
   var found = Set.of(starts), newest = found.keys()
   while not newest.is_empty() {
@@ -145,12 +150,12 @@ pub fn Catalog.reachable(
     invariant every number in newest { found.has(number) }
     invariant every number in found {
       newest.has(number) or every next: PartNumber {
-        if @listing.leads_to(number, next, into_kits) { found.has(next) }
+        if @listing.leads_to(number, next, into_contents: links is :all) { found.has(next) }
       }
     }
 
-    effort.look_up(newest.sum(number => 1 + @count_next(number, into_kits)))
-    newest = @add_next(edit found, newest, into_kits, effort)
+    effort.look_up(newest.sum(number => 1 + @count_next(number, links)))
+    newest = @add_next(edit found, newest, links, effort)
   }
 
   found
@@ -161,7 +166,7 @@ fn Catalog.add_next(
   self,
   edit found: Set<PartNumber>,
   numbers: [PartNumber],
-  into_kits: Bool,
+  links: Links,
   effort: Effort,
 ) -> List<PartNumber> fails TooComplex {
   claim if succeeds {
@@ -173,15 +178,15 @@ fn Catalog.add_next(
   claim if succeeds {
     every number in numbers {
       every next: PartNumber {
-        if @listing.leads_to(number, next, into_kits) { found.has(next) }
+        if @listing.leads_to(number, next, into_contents: links is :all) { found.has(next) }
       }
     }
   }
 
   var added = List<PartNumber>()
   for number in numbers {
-    effort.check_room(@cells_per_number * (found.size + 2 * @count_next(number, into_kits)))
-    added.append(add_new(edit found, @next_numbers(number, into_kits)))
+    effort.check_room(@cells_per_number * (found.size + 2 * @count_next(number, links)))
+    added.append(add_new(edit found, @next_numbers(number, links)))
   }
 
   added
@@ -202,27 +207,26 @@ fn add_new(edit found: Set<PartNumber>, numbers: [PartNumber]) -> List<PartNumbe
   added
 }
 
-pub fn Catalog.next_numbers(self, number: PartNumber, into_kits: Bool) -> List<PartNumber> {
+pub fn Catalog.next_numbers(self, number: PartNumber, links: Links) -> List<PartNumber> {
   claim every next: PartNumber {
-    if @listing.leads_to(number, next, into_kits) { result.has(next) }
+    if @listing.leads_to(number, next, into_contents: links is :all) { result.has(next) }
   }
 
   part = @listing.parts[number]
   var numbers = part.replaced_by.flat_map(list => {
-    is_followed = not @listing.names_own_kit(number, list) or (into_kits and @leads_on(list))
-    if is_followed { list.keys() } else { [] }
+    if @reason_to_follow(number, list, links) is none { [] } else { list.keys() }
   })
 
-  if into_kits { numbers.append(part.contains.keys()) }
+  if links is :all { numbers.append(part.contains.keys()) }
   numbers + @interchanges_of(number)
 }
 
 // A bound on the size of `next_numbers`, so that a search that can't afford them doesn't collect
 // them.
-fn Catalog.count_next(self, number: PartNumber, into_kits: Bool) -> Int {
+fn Catalog.count_next(self, number: PartNumber, links: Links) -> Int {
   part = @listing.parts[number]
   part.replaced_by.sum(list => list.size)
-    + (if into_kits { part.contains.size } else { 0 })
+    + (if links is :all { part.contains.size } else { 0 })
     + @count_interchanges(number)
 }
 
@@ -244,7 +248,7 @@ pub fn Catalog.newer_than(self, number: PartNumber, edit effort: Effort) -> Set<
     }
   }
 
-  successors = @reachable([number], into_kits: false, edit effort)
+  successors = @reachable([number], :stand_ins, edit effort)
   proof successors_are_reached(@listing, number, successors)
   proof newer_ranks_lower(self)
   Set.of(successors.keys().filter(next => @ranks[next] < @ranks[number]))
@@ -271,19 +275,17 @@ pub fn Catalog.ranks_met_by(
     }
 
     // A part ranks below its own kit, so it learns of that kit in the next pass.
-    if met_ranks.size == known or not reached.any(number => @has_own_kit(number)) {
+    if met_ranks.size == known or not reached.any(number => @follows_own_kit(number)) {
       return met_ranks
     }
 
-    effort.look_up(numbers.sum(number => 1 + @count_next(number, into_kits: true)))
+    effort.look_up(numbers.sum(number => 1 + @count_next(number, :all)))
   }
 }
 
 // Whether this part is followed to a kit that it's now sold in.
-pub fn Catalog.has_own_kit(self, number: PartNumber) -> Bool {
-  @listing.parts[number].replaced_by.any(
-    list => @listing.names_own_kit(number, list) and @leads_on(list)
-  )
+pub fn Catalog.follows_own_kit(self, number: PartNumber) -> Bool {
+  @listing.parts[number].replaced_by.any(list => @reason_to_follow(number, list, :all) == :own_kit)
 }
 
 pub fn Catalog.kits_with(self, number: PartNumber) -> [PartNumber] { mentions(@kits, number) }

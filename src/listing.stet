@@ -86,17 +86,22 @@ pub spec fn Listing.allows(self, substitution: Substitution) -> Bool {
 
 // Whether `next` is among the parts that can directly take the place of `number`, other than its
 // own kits.
-pub spec fn Listing.leads_to(self, number: PartNumber, next: PartNumber, into_kits: Bool) -> Bool {
+pub spec fn Listing.leads_to(
+  self,
+  number: PartNumber,
+  next: PartNumber,
+  into_contents: Bool,
+) -> Bool {
   if @lists_interchange(number, next) or @lists_interchange(next, number) { return true }
   part = @parts.get(number) else return false
-  (into_kits and part.contains.has(next))
+  (into_contents and part.contains.has(next))
     or any list in part.replaced_by { list.has(next) and not @names_own_kit(number, list) }
 }
 
-pub spec fn Listing.is_closed(self, numbers: Set<PartNumber>, into_kits: Bool) -> Bool {
+pub spec fn Listing.is_closed(self, numbers: Set<PartNumber>, into_contents: Bool) -> Bool {
   every number in numbers {
     every next: PartNumber {
-      if @leads_to(number, next, into_kits) { numbers.has(next) }
+      if @leads_to(number, next, into_contents) { numbers.has(next) }
     }
   }
 }

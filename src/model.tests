@@ -78,13 +78,13 @@ fn Clerk.stand_ins(self, number: PartNumber) -> List<List<PartNumber>> {
 fn Clerk.reached(
   self,
   start: PartNumber,
-  into_kits: Bool = false,
+  into_contents: Bool = false,
   to_own_kits: Bool = false,
 ) -> List<PartNumber> {
   var numbers: List<PartNumber> = [start], at = 0
   while at < numbers.size {
     for next in @stand_ins(numbers[at]).flatten() { numbers.push_unique(next) }
-    if into_kits {
+    if into_contents {
       for inner, _ in @listing.parts[numbers[at]].contains { numbers.push_unique(inner) }
     }
 
@@ -101,7 +101,7 @@ fn Clerk.reached(
 fn Clerk.sees_circle(self) -> Bool {
   @listing.parts.any((number, part) => {
     one_way = @replacements(number).flatten() + part.contains.keys()
-    one_way.any(next => @reached(next, into_kits: true).has(number))
+    one_way.any(next => @reached(next, into_contents: true).has(number))
   })
 }
 
@@ -480,7 +480,7 @@ fn random_clerk(edit rng: random.Rng, kind: ShopKind) -> Clerk {
   clerk.lists_for = Map.of(clerk.listing.parts.keys(), number => (number, clerk.stand_ins(number)))
   clerk.kits_for = Map.of(clerk.listing.parts.keys(), number => (number, clerk.own_kits(number)))
   clerk.leads_to = Map.of(clerk.listing.parts.keys(), number => {
-    (number, clerk.reached(number, into_kits: true, to_own_kits: true))
+    (number, clerk.reached(number, into_contents: true, to_own_kits: true))
   })
 
   clerk

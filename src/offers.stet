@@ -27,7 +27,7 @@ pub fn find_reach(lookup: Lookup, edit effort: Effort) -> Reach {
   Lookup { catalog, needs, .. } = lookup
   effort.cells_held = 0
   starts = find_starts(lookup, edit effort)
-  followed = catalog.reachable(starts, into_kits: true, edit effort)
+  followed = catalog.reachable(starts, :all, edit effort)
   effort.hold(catalog.cells_per_number * (needs.size + followed.size))
   Reach { wanted: Set.of(needs.keys()).union(followed), followed }
 }
@@ -54,7 +54,7 @@ fn find_starts(lookup: Lookup, edit effort: Effort) -> List<PartNumber> {
 // The ranks that the customer's items, and the contents of the customer's kits, could stand for.
 fn ranks_met_by_have(lookup: Lookup, edit effort: Effort) -> Set<Int> {
   Lookup { catalog, needs, have, .. } = lookup
-  reached = catalog.reachable(needs.keys(), into_kits: true, edit effort)
+  reached = catalog.reachable(needs.keys(), :all, edit effort)
   var brought = Set<PartNumber>()
   for number in find_candidates(lookup, reached, edit effort) {
     if not have.has(number) { continue }

@@ -45,7 +45,7 @@ pub fn needs_may_open(
   // A number that replaced the customer's kit may lead to a part in it, but some other need has to
   // lead there too.
   others = needs.keys().filter(need => not newer.has(need))
-  reached = catalog.reachable(others, into_kits: true, edit effort)
+  reached = catalog.reachable(others, :all, edit effort)
   contents.any((inner, _) => reached.has(inner))
 }
 

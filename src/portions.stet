@@ -35,9 +35,7 @@ pub fn split_list(lookup: Lookup, edit effort: Effort) -> List<Portion> fails To
   }
 
   for number in followed {
-    for next in catalog.next_numbers(number, into_kits: true) {
-      _ = ties.union(nodes[number], nodes[next])
-    }
+    for next in catalog.next_numbers(number, :all) { _ = ties.union(nodes[number], nodes[next]) }
   }
 
   var old_kits = List<PartNumber>()
@@ -93,17 +91,17 @@ fn steps_toward(
   wanted: Set<PartNumber>,
   edit effort: Effort,
 ) -> List<(PartNumber, PartNumber)> {
-  numbers = catalog.reachable(starts, into_kits: false, edit effort).keys()
+  numbers = catalog.reachable(starts, :stand_ins, edit effort).keys()
   effort.hold(3 * catalog.cells_per_number * numbers.size)
   var leading_ranks = Set<Int>(), steps = List<(PartNumber, PartNumber)>()
   for number in numbers.sorted_by(number => catalog.ranks[number]) {
-    nexts = catalog.next_numbers(number, into_kits: false)
+    nexts = catalog.next_numbers(number, :stand_ins)
     leads = wanted.has(number) or nexts.any(next => leading_ranks.has(catalog.ranks[next]))
     if leads { leading_ranks.add(catalog.ranks[number]) }
   }
 
   for number in numbers {
-    for next in catalog.next_numbers(number, into_kits: false) {
+    for next in catalog.next_numbers(number, :stand_ins) {
       if leading_ranks.has(catalog.ranks[next]) { steps.push((number, next)) }
     }
 
