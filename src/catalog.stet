@@ -58,6 +58,12 @@ pub spec fn Catalog.ranks_no_higher(self, number: PartNumber, other: PartNumber)
   (@ranks.get(number) else 0) <= (@ranks.get(other) else 0)
 }
 
+// Whether a walk has no step from this number to a kit that it's now sold in.
+spec fn Catalog.only_descends(self, number: PartNumber, links: Links) -> Bool {
+  part = @listing.parts.get(number) else return true
+  links is :stand_ins or every list in part.replaced_by { not @listing.names_own_kit(number, list) }
+}
+
 pub type CatalogError =
   | ambiguous_repair(Text)
   | unknown_part(entry: Text, number: PartNumber)
@@ -144,8 +150,21 @@ pub fn Catalog.reachable(
 
   claim if succeeds { @listing.is_closed(result, into_contents: links is :all) }
 
+  // It never goes up in rank, unless some part could be followed to its own kit.
+  claim if succeeds and every number in result { @only_descends(number, links) } {
+    every number in result {
+      any start in starts { @ranks_no_higher(number, start) }
+    }
+  }
+
   var found = Set.of(starts), newest = found.keys()
   while not newest.is_empty() {
+    invariant if every number in found { @only_descends(number, links) } {
+      every number in found {
+        any start in starts { @ranks_no_higher(number, start) }
+      }
+    }
+
     invariant every start in starts { found.has(start) }
     invariant every number in newest { found.has(number) }
     invariant every number in found {
@@ -183,6 +202,12 @@ fn Catalog.add_next(
     }
   }
 
+  claim if succeeds and every number in numbers { @only_descends(number, links) } {
+    every next in result {
+      any number in numbers { @ranks_no_higher(next, number) }
+    }
+  }
+
   var added = List<PartNumber>()
   for number in numbers {
     effort.check_room(@cells_per_number * (found.size + 2 * @count_next(number, links)))
@@ -210,6 +235,14 @@ fn add_new(edit found: Set<PartNumber>, numbers: [PartNumber]) -> List<PartNumbe
 pub fn Catalog.next_numbers(self, number: PartNumber, links: Links) -> List<PartNumber> {
   claim every next: PartNumber {
     if @listing.leads_to(number, next, into_contents: links is :all) { result.has(next) }
+  }
+
+  // Apart from a part's own kit, it returns only what the listing leads to.
+  claim if @only_descends(number, links) {
+    every next in result {
+      @listing.leads_to(number, next, into_contents: links is :all)
+        and @ranks_no_higher(next, number)
+    }
   }
 
   part = @listing.parts[number]
