@@ -23,7 +23,7 @@ type Verdict = can_be_had | short(reason: Obstacle?)
 pub fn find(lookup: Lookup, goal: Goal, unused_steps: Int, spare_steps: Int) -> Blame {
   needs = lookup.needs
   var short = Set<PartNumber>()
-  verdicts = look_at_each<Verdict>(needs, unused_steps, spare_steps, (number, effort) => {
+  verdicts = look_at_each(needs, unused_steps, spare_steps, (number, effort) => {
     line = Map.of_pairs([(number, needs[number])])
     alone = lookup.for_lines(line)
     if not short.has(number) and has_answer(alone, goal, edit effort) { return :can_be_had }
@@ -49,22 +49,20 @@ pub fn find(lookup: Lookup, goal: Goal, unused_steps: Int, spare_steps: Int) -> 
 // Returns what `look` finds for each number, unless it runs out of steps. Each first gets an equal
 // share of the spare steps, so that a slow one can't hide the rest. The slow ones then take turns
 // with any steps that the search left unused.
-fn look_at_each<T>(
+fn look_at_each(
   needs: PartList,
   unused_steps: Int,
   spare_steps: Int,
-  look: fn(PartNumber, edit Effort) -> T fails TooComplex,
-) -> Map<PartNumber, T> {
-  var found = Map<PartNumber, T>()
+  look: fn(PartNumber, edit Effort) -> Verdict fails TooComplex,
+) -> Map<PartNumber, Verdict> {
+  var found = Map<PartNumber, Verdict>()
   for (all_steps, shares) in [(spare_steps, needs.size), (unused_steps, 1)] {
-    var steps_left = all_steps
+    var effort = Effort(all_steps)
     for number, _ in needs {
       if found.has(number) { continue }
-      steps = min(all_steps / shares, steps_left)
-      var effort = Effort { steps_left: steps, reserve: steps }  // Any set will do.
-      { found[number] = look(number, edit effort) } catch TooComplex(_) {}
-
-      steps_left -= steps - effort.steps_left
+      steps = min(all_steps / shares, effort.steps_left)
+      ending = effort.lend(Effort.hurried(steps), share => look(number, edit share))
+      if ending is :finished(verdict) | :cut_short(verdict) { found[number] = verdict }
     }
   }
 

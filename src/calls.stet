@@ -341,7 +341,7 @@ fn check_known(lookup: Lookup) {
 // Answers `find_set` and `plan_order`.
 pub fn look_up(lookup: Lookup, goal: Goal, limits: StepLimits) -> Answer fails Failure {
   check_known(lookup)
-  var effort = Effort { steps_left: limits.search }
+  var effort = Effort(limits.search)
   found = search.best_answer(lookup, edit effort, limits.spare) catch TooComplex(_) {
     // A number that's short by itself still shows that there's no answer.
     blamed = blame.find(lookup, goal, unused_steps: 0, limits.spare)

@@ -571,7 +571,7 @@ test "with too few steps, a plan uses the customer's parts before the shop's, an
     var (clerk, needs) = model.random_visit(edit rng)
     catalog = Catalog(clerk.listing) catch :circular(_) { continue }
     within_days = model.random_wait(edit rng)
-    var effort = Effort { steps_left: 1_000_000, reserve: 1_000_000 - rng.below(2000) }
+    var effort = Effort(1_000_000, reserve: 1_000_000 - rng.below(2000))
     found = planning.best_plan(shop.lookup(catalog, needs, clerk.have, within_days), edit effort)
     best = clerk.best_rating(needs, within_days)
     expect (found is none) == (best is none)
@@ -692,7 +692,7 @@ test "any ten-line list promptly gets a sure answer, whatever the customer broug
 fn hurried_total(parts: [(Str, Part)], needs: Str, have: Str, scope: Scope) -> Text {
   var listing = Listing {}
   for (number, part) in parts { listing.parts[number] = part }
-  var effort = Effort { steps_left: 1_000_000, reserve: 1_000_000 }
+  var effort = Effort(1_000_000, reserve: 1_000_000)
   set = sourcing.cheapest_set(
     Lookup { ..shop.lookup(Catalog(listing), list(needs), list(have), 9), scope },
     edit effort,

@@ -1,6 +1,6 @@
 // A listing whose entries are known to agree with each other, with indexes for following them.
 import graph
-import ./effort { Effort, TooComplex }
+import ./effort { Effort, TooComplex, bytes_per_cell }
 import ./listing {
   Listing, Part, PartList, PartNumber, Reason, RepairVersion, Substitution, is_one_way,
 }
@@ -95,12 +95,16 @@ pub fn Catalog.new(take listing: Listing) -> Catalog fails CatalogError {
 
   Catalog {
     ranks: rank_parts(listing),
-    cells_per_number: 2 + (listing.parts.map((number, _) => number.size).max() else 0) / 32,
+    cells_per_number: cells_for_number(listing.parts.map((number, _) => number.size).max() else 0),
     interchanges: index_interchanges(listing),
     kits: index_kits(listing),
     listing,
   }
 }
+
+// This is an estimate. A number takes a cell for its entry in a set and one for its text. Long text
+// counts for twice its size, since what holds it is rounded up.
+fn cells_for_number(bytes: Size) -> Int { 2 + 2 * bytes / bytes_per_cell }
 
 // Everything that can directly take the place of one `number`.
 pub fn Catalog.substitutions(self, number: PartNumber) -> List<Substitution> {
@@ -210,6 +214,7 @@ fn Catalog.add_next(
 
   var added = List<PartNumber>()
   for number in numbers {
+    // The next numbers are held twice: as they're collected, and once they're added.
     effort.check_room(@cells_per_number * (found.size + 2 * @count_next(number, links)))
     added.append(add_new(edit found, @next_numbers(number, links)))
   }

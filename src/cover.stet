@@ -90,14 +90,14 @@ fn cover_group(
     if is_under(budget, cost) { none } else { column }
   })
 
-  held = effort.cells_held
+  mark = effort.mark()
   found = if too_dear.is_empty() {
     branch(problem, relaxation, budget, edit findings, edit effort)
   } else {
     cover_without(problem, Set.of(too_dear), budget, edit findings, edit effort)
   }
 
-  effort.cells_held = held
+  effort.free_since(mark)
   if findings.numbers < max_finding_numbers {
     findings.numbers += 30 + 2 * problem.columns.size + problem.needs.size
     findings.known[key] = if found is some(cover) {
@@ -152,7 +152,7 @@ fn branch(
   // The relaxed cost never falls as the count moves away from the relaxation's. So once it's too
   // high, or there's no solution, nothing further in that direction is worth trying.
   var best: Cover? = none
-  held = effort.cells_held
+  mark = effort.mark()
   for (start, direction) in sweeps {
     var count = start
     while 0 <= count <= column.limit {
@@ -163,7 +163,7 @@ fn branch(
         return best
       }
 
-      effort.cells_held = held
+      effort.free_since(mark)
       {
         effort.check_room(2 * problem.cells())
         groups = relax_groups(settle(copy problem, chosen, count), edit effort) else break

@@ -1,7 +1,7 @@
 import random
 
 fn solve(problem: Problem) -> Cover? {
-  var effort = Effort { steps_left: 100_000 }
+  var effort = Effort(100_000)
   cheapest(problem, edit effort)
 }
 
@@ -165,7 +165,7 @@ test "in a hurry it still finds a cover if there is one, and says if it may not 
   var rng = random.new(2)
   for _ in 0..1000 {
     problem = random_problem(edit rng)
-    var effort = Effort { steps_left: 100_000, reserve: 100_000 - rng.below(200) }
+    var effort = Effort(100_000, reserve: 100_000 - rng.below(200))
     found = cheapest(problem, edit effort)
     least = least_cost(problem.needs, problem.columns)
     expect (found is none) == (least is none)

@@ -8,6 +8,9 @@ import ./part_set { Item }
 
 const cells_per_offer = 6  // the memory that it takes, apart from the numbers in it
 
+// A set that outgrows its table holds that and the next at once.
+const copies_while_growing = 2
+
 // The numbers that the needs lead to, and those of them whose substitutions are followed.
 pub data Reach { wanted: Set<PartNumber>, followed: Set<PartNumber> }
 
@@ -22,10 +25,8 @@ pub data Offer {
   newer: Set<PartNumber>,  // for a kit that may be opened, the wanted numbers that have replaced it
 }
 
-// Begins a search, which holds nothing from the one before.
 pub fn find_reach(lookup: Lookup, edit effort: Effort) -> Reach {
   Lookup { catalog, needs, .. } = lookup
-  effort.cells_held = 0
   starts = find_starts(lookup, edit effort)
   followed = catalog.reachable(starts, :all, edit effort)
   effort.hold(catalog.cells_per_number * (needs.size + followed.size))
@@ -114,7 +115,8 @@ pub fn find_candidates(
     kits = lookup.catalog.kits_with(number)
     effort.look_up(kits.size)
     if lookup.opens_kits() {
-      effort.check_room(2 * lookup.catalog.cells_per_number * (candidates.size + kits.size))
+      most_numbers = candidates.size + kits.size
+      effort.check_room(copies_while_growing * lookup.catalog.cells_per_number * most_numbers)
     }
 
     for kit in kits {

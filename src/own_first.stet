@@ -22,13 +22,13 @@ pub fn cheapest(
   // An old kit takes from a row if opening it would rule something out. The search has to choose
   // whether to use it, but is given no reason to spare it.
   harmless = own.filter(index => problem.columns[index].amounts.all((_, amount) => amount >= 0))
-  held = effort.cells_held
+  mark = effort.mark()
   effort.hold(problem.cells())
   var rest = using_up(problem, harmless)
   for index in own { rest.columns[index].cost = zero }
 
   var uses = (try cover.cheapest(rest, edit effort, budget)).uses
-  effort.cells_held = held
+  effort.free_since(mark)
   for index in harmless { uses[index] = problem.columns[index].limit }
   first = drop_unneeded_uses(problem, uses, last: own)
   if not breaks_tie { return first }

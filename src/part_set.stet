@@ -347,7 +347,7 @@ pub fn PartSet.is_one_way(self, catalog: Catalog, needs: PartList) -> Bool {
   }
 
   swapped = @swapped_numbers()
-  var effort = Effort { steps_left: Int.max_value() }  // The search has counted these same walks.
+  var effort = Effort(Int.max_value())  // The search has counted these same walks.
   for at, pick in @picks {
     invariant every done in @picks[..at] {
       every number: PartNumber {

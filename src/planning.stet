@@ -45,11 +45,13 @@ fn first_day_with_set(
   var days = portion.days_after(earliest), next: Days? = earliest, first: Days? = none
   while next is some(day) {
     // Once some day is known to work, the reserve is kept for finding that day's set.
-    steps = if first is none { effort.steps_left } else { effort.steps_left - effort.reserve }
-    found = effort.in_a_hurry(steps, hurried => {
-      sourcing.cheapest_set(lookup.for_lines(portion.needs).by_day(day), edit hurried)
-    }) catch TooComplex(too_complex) {
-      if first is none { fail too_complex }
+    steps = if first is none { effort.steps_left } else { effort.steps_above_reserve() }
+    ending = effort.lend(Effort.hurried(steps), share => {
+      sourcing.cheapest_set(lookup.for_lines(portion.needs).by_day(day), edit share)
+    })
+
+    :finished(found) | :cut_short(found) = ending else {
+      if first is none { fail TooComplex {} }
       effort.was_cut_short = true
       break
     }

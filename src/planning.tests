@@ -6,7 +6,7 @@ import ./shop { car, list, orderable, replaced, stocked }
 
 // Returns a plan's total and day, which it has to be sure of within these steps.
 fn summary(listing: Listing, needs: PartList, within_days: Days?, steps: Int = 1_000_000) -> Text? {
-  var effort = Effort { steps_left: steps }
+  var effort = Effort(steps)
   plan = try best_plan(shop.lookup(Catalog(listing), needs, Map(), within_days), edit effort)
   expect not effort.was_cut_short
   "{plan.total()} in {plan.ready_in_days()}"
@@ -80,7 +80,7 @@ test "a plan is as good as the best that the clerk finds by trying every day" {
     var (clerk, needs) = model.random_job(edit rng)
     catalog = Catalog(clerk.listing) catch :circular(_) { continue }
     within_days = model.random_wait(edit rng)
-    var effort = Effort { steps_left: 1_000_000 }
+    var effort = Effort(1_000_000)
     found = best_plan(shop.lookup(catalog, needs, Map(), within_days), edit effort)
     expect not effort.was_cut_short
     expect found.map(plan => model.rating_of(catalog.listing, plan))
@@ -98,7 +98,7 @@ test "planning a list in portions finds what searching all of it on every day do
     (listing, needs) = model.random_long_job(edit rng)
     within_days = model.random_wait(edit rng)
     catalog = Catalog(listing)
-    var effort = Effort { steps_left: 100_000_000 }, sets = List<PartSet>()
+    var effort = Effort(100_000_000), sets = List<PartSet>()
     for day in 0..=(within_days else model.longest_wait) {
       sets.push(
         sourcing.cheapest_set(shop.lookup(catalog, needs, Map(), day), edit effort) else continue
@@ -122,7 +122,7 @@ test "with the customer's own parts, a plan is as good as the clerk's best" {
     var (clerk, needs) = model.random_visit(edit rng)
     catalog = Catalog(clerk.listing) catch :circular(_) { continue }
     within_days = model.random_wait(edit rng)
-    var effort = Effort { steps_left: 1_000_000 }
+    var effort = Effort(1_000_000)
     found = best_plan(shop.lookup(catalog, needs, clerk.have, within_days), edit effort)
     expect not effort.was_cut_short
     expect found.map(plan => model.rating_of(catalog.listing, plan))
@@ -140,7 +140,7 @@ test "on longer lists, bringing parts never makes a plan dearer, or leaves a job
     (listing, needs) = model.random_long_job(edit rng)
     have = model.random_list(edit rng, listing.parts.size, 6)
     catalog = Catalog(listing)
-    var effort = Effort { steps_left: 100_000_000 }, sets = List<PartSet>()
+    var effort = Effort(100_000_000), sets = List<PartSet>()
     for day in 0..=model.longest_wait {
       sets.push(
         sourcing.cheapest_set(shop.lookup(catalog, needs, have, day), edit effort) else continue

@@ -10,6 +10,11 @@ import ./part_set { Item }
 // A list's portions and their items hold each number about this many times.
 const copies_in_a_split = 4
 
+// `steps_toward` holds each number as it's reached, in a list, and in order of rank.
+const copies_in_a_walk = 3
+
+const numbers_in_a_step = 2  // where it starts and where it ends
+
 // Some lines of a list, all the numbers that bear on them, and all that could be had for them.
 pub data Portion { needs: PartList = Map(), numbers: List<PartNumber> = [], items: List<Item> = [] }
 
@@ -27,6 +32,7 @@ pub fn split_list(lookup: Lookup, edit effort: Effort) -> List<Portion> fails To
   }
 
   catalog = lookup.catalog
+  effort.free_all()
   Reach { wanted, followed } = find_reach(lookup, edit effort)
   var nodes = Map<PartNumber, Size>(), ties = graph.UnionFind(), items = List<Item>()
   for node, number in find_candidates(lookup, wanted, edit effort).keys() {
@@ -92,7 +98,7 @@ fn steps_toward(
   edit effort: Effort,
 ) -> List<(PartNumber, PartNumber)> {
   numbers = catalog.reachable(starts, :stand_ins, edit effort).keys()
-  effort.hold(3 * catalog.cells_per_number * numbers.size)
+  effort.hold(copies_in_a_walk * catalog.cells_per_number * numbers.size)
   var leading_ranks = Set<Int>(), steps = List<(PartNumber, PartNumber)>()
   for number in numbers.sorted_by(number => catalog.ranks[number]) {
     nexts = catalog.next_numbers(number, :stand_ins)
@@ -105,7 +111,7 @@ fn steps_toward(
       if leading_ranks.has(catalog.ranks[next]) { steps.push((number, next)) }
     }
 
-    effort.check_room(catalog.cells_per_number * 2 * steps.size)
+    effort.check_room(numbers_in_a_step * catalog.cells_per_number * steps.size)
   }
 
   steps

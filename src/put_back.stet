@@ -48,7 +48,7 @@ pub fn extras(lookup: Lookup, take set: PartSet) -> PartSet {
   }
 
   Lookup { catalog, needs, have, .. } = lookup
-  var piles = piles_called_for(needs, set.swaps), effort = Effort { steps_left: max_steps }
+  var piles = piles_called_for(needs, set.swaps), effort = Effort(max_steps)
   unused = unused_items(lookup, set, piles, edit effort)
   items = set.picks.map(pick => pick.item) + unused
 

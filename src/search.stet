@@ -49,7 +49,7 @@ pub fn best_answer(lookup: Lookup, edit effort: Effort, spare_steps: Int) -> Par
     fails TooComplex {
   claim if succeeds and result is some(set) { set.is_valid(lookup) }
 
-  var first_try = Effort { steps_left: first_try_steps(effort.steps_left, lookup.needs.size) }
+  var first_try = Effort(first_try_steps(effort.steps_left, lookup.needs.size))
   {
     found = planning.best_plan(lookup, edit first_try)
     if not first_try.was_cut_short { return found }
@@ -64,7 +64,7 @@ pub fn best_answer(lookup: Lookup, edit effort: Effort, spare_steps: Int) -> Par
     // allow(may-not-terminate): a search within 0 days doesn't come here.
     shelf = best_answer(lookup.by_day(0), edit effort, spare_steps) catch TooComplex(_) { none }
     if shelf is not none and lookup.within_days is none { return shelf }
-    effort.steps_left = max(effort.steps_left, least_steps)
+    effort.top_up_to(least_steps)
   }
 
   var set = try by_portions(lookup, shelf, edit effort, spare_steps)
@@ -163,32 +163,32 @@ fn take_turns(lookup: Lookup, edit tasks: [Task], by_day: Days?, edit effort: Ef
 
     for edit task in tasks {
       if task.is_finished { continue }
-      var turn = Effort { steps_left: share, reserve: share / 2 }
-      found = search_lines(lookup, task.needs, by_day, edit turn)
-      effort.steps_left -= share - turn.steps_left
-      task.is_finished = not turn.was_cut_short
-      if task.is_finished {
-        task.best = found else fail NoSet {}
-      } else if found is some(set) {
-        task.keep_better(set, is_soonest: lookup.within_days is none and by_day is none)
+      ending = effort.lend(Effort.settling(share), turn => {
+        search_lines(lookup, task.needs, by_day, edit turn)
+      })
+
+      match take ending {
+        :finished(found) => {
+          task.best = found else fail NoSet {}
+          task.is_finished = true
+        }
+        :cut_short(some(set)) => {
+          task.keep_better(set, is_soonest: lookup.within_days is none and by_day is none)
+        }
+        :cut_short(none) | :gave_up => {}
       }
     }
   }
 }
 
-// Running out of steps counts as being cut short.
-fn search_lines(lookup: Lookup, lines: PartList, by_day: Days?, edit effort: Effort) -> PartSet? {
+fn search_lines(lookup: Lookup, lines: PartList, by_day: Days?, edit effort: Effort) -> PartSet?
+    fails TooComplex {
   proved require includes(lookup, lines), (by_day else 0) <= lookup.days()
-  claim if result is some(set) { admits(lookup, set) }
+  claim if succeeds and result is some(set) { admits(lookup, set) }
 
-  {
-    match by_day {
-      none => planning.best_plan(lookup.for_lines(lines), edit effort)
-      some(day) => sourcing.cheapest_set(lookup.for_lines(lines).by_day(day), edit effort)
-    }
-  } catch TooComplex(_) {
-    effort.was_cut_short = true
-    none
+  match by_day {
+    none => planning.best_plan(lookup.for_lines(lines), edit effort)
+    some(day) => sourcing.cheapest_set(lookup.for_lines(lines).by_day(day), edit effort)
   }
 }
 
@@ -248,7 +248,7 @@ fn fall_back(lookup: Lookup, lines: PartList, steps: Int) -> PartSet? {
   claim if result is some(set) { admits(lookup, set) }
 
   for scope in fallback_scopes(lookup.have, lookup.days()) {
-    var effort = Effort { steps_left: steps, reserve: steps / 2 }
+    var effort = Effort.settling(steps)
     {
       return planning.best_plan(Lookup { ..lookup, needs: lines, scope }, edit effort)
     } catch TooComplex(_) {}
@@ -275,7 +275,7 @@ fn line_by_line(lookup: Lookup, lines: PartList) -> PartSet? {
 
   if not offers.short_as_listed(lookup.for_lines(lines)).is_empty() { return none }
 
-  var sets = List<PartSet>(), effort = Effort { steps_left: Int.max_value() }
+  var sets = List<PartSet>(), effort = Effort(Int.max_value())
   for number, quantity in lines {
     invariant every set in sets { admits(lookup, set) }
 

@@ -79,7 +79,7 @@ pub fn look_up(
   within_days: Days = 0,
   have: PartList = Map(),
 ) -> PartSet? {
-  var effort = Effort { steps_left: 1_000_000 }
+  var effort = Effort(1_000_000)
   sourcing.cheapest_set(lookup(Catalog(listing), needs, have, within_days), edit effort)
 }
 

@@ -4,7 +4,7 @@ fn column(cost: Int, limit: Size, amounts: [(Size, Int)]) -> Column {
 
 // Returns the cost, and then each column's use, in hundredths.
 fn solve(take needs: List<Int>, take columns: List<Column>, steps: Int = 1000) -> List<Int>? {
-  var effort = Effort { steps_left: steps }
+  var effort = Effort(steps)
   relaxation = try relax(Problem { needs, columns }, edit effort)
   ([relaxation.cost] + relaxation.uses).map(value => {
     Int(Fraction { ..value, numerator: value.numerator.times(:small(100)) }.count())
@@ -30,7 +30,7 @@ test "three kits that overlap in pairs are each used half" {
 }
 
 test "the bound counts the odd piece, however many packs could take turns at being split" {
-  var effort = Effort { steps_left: 1000 }
+  var effort = Effort(1000)
   columns = List.filled(5, column(10, 2, [(0, 2)])) + [column(7, 9, [(0, 1)])]
   relaxation = relax(Problem { needs: [7], columns }, edit effort) else panic("no relaxation")
   expect relaxation.cost.floor() == :small(35) and relaxation.bound == :small(37)

@@ -22,6 +22,7 @@ pub fn cheapest_set(lookup: Lookup, edit effort: Effort, max_total: Money? = non
   claim if succeeds and result is some(set) { set.is_valid(lookup) }
 
   Lookup { catalog, needs, have, .. } = lookup
+  effort.free_all()
   reach = find_reach(lookup, edit effort)
   offers = find_offers(lookup, reach, edit effort)
   shortcuts = find_shortcuts(lookup, reach.followed, offers, edit effort)

@@ -31,7 +31,7 @@ pub fn solve(
   }
 
   effort.hold(problem.cells())
-  held = effort.cells_held
+  mark = effort.mark()
   found = try own_first.cheapest(problem, own, edit effort, budget, breaks_tie)
   set = layout.set_from(found.uses)
   if not set.uses_own_kit() { return found }
@@ -44,7 +44,7 @@ pub fn solve(
       break
     }
 
-    effort.cells_held = held
+    effort.free_since(mark)
     var narrower = copy problem
     _ = narrower.add_row(need, amounts)
 
