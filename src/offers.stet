@@ -1,6 +1,6 @@
 // Gathers what could be pulled, ordered or used from `have` for a lookup.
 import ./catalog { newer_ranks_lower }
-import ./effort { Effort, TooComplex }
+import ./effort { Effort }
 import ./listing { PartList, PartNumber, Quantity }
 import ./lookup { Lookup }
 import ./old_parts

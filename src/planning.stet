@@ -3,9 +3,11 @@
 // Waiting longer never loses a set or makes the cheapest one dearer. So the best day can be found
 // by halving the list of days on which something could arrive. That's done for each independent
 // portion of a list in turn, since searching all of a long list for each day would take too long.
-import ./catalog { Catalog }
+//
+// The plan itself comes from one search of the whole list, and all of this shares one Effort. If
+// that isn't enough, search.stet asks again for each portion, with steps of its own.
 import ./effort { Effort, TooComplex }
-import ./listing { Days, PartList, PartNumber, Quantity, Substitution, max_days }
+import ./listing { Days }
 import ./lookup { Lookup }
 import ./part_set { PartSet }
 import ./portions { Portion, split_list }

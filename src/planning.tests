@@ -1,6 +1,7 @@
 import random
 import ./calls { Answers }
-import ./listing { Listing }
+import ./catalog { Catalog }
+import ./listing { Listing, PartList }
 import ./model
 import ./shop { car, list, orderable, replaced, stocked }
 

@@ -10,7 +10,6 @@
 //   best set can need that in a tie, and every set has to have it to pass its check.
 // - `extras` comes last, on a whole answer that isn't called the best. It alone can use an item, or
 //   open a kit, that a fallback never looked at.
-import ./catalog { Catalog }
 import ./effort { Effort, TooComplex }
 import ./listing { Listing, PartList, PartNumber }
 import ./lookup { Lookup }

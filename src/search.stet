@@ -2,9 +2,13 @@
 //
 // Most lists are searched whole, in a small part of the steps. Any other is split into portions
 // that can't affect each other, so that a hard one settles or falls back by itself.
-import ./catalog { Catalog }
+//
+// planning.stet splits a list and chooses its day too, but only to find that day in fewer steps. It
+// then searches all of the lines at once, so one hard line would make them all settle. Here each
+// portion keeps an answer of its own from planning.stet. Those may be ready on different days, so
+// `use_last_day` then lets each of them wait as long as the slowest.
 import ./effort { Effort, TooComplex }
-import ./listing { Days, PartList, PartNumber, max_days }
+import ./listing { Days, PartList, PartNumber }
 import ./lookup { Lookup, Scope }
 import ./offers
 import ./part_set { PartSet }
