@@ -6,28 +6,23 @@ import ./planning
 import ./put_back
 import ./sourcing
 import ./lookup { Scope }
-import ./shop { car, find_set, list, plan_order, replaced, stocked }
+import ./shop { Found, car, find_set, list, plan_order, replaced, stocked }
+import ./words { agreed_summary, price, summary }
 
 test "with fewer steps a search settles for a dearer set and says so, and then takes the list as it is or gives up" {
   var listing = Listing {}
-  (on_hand, last_resort) = each((6, "too_complex"), (7, "21.00 false"))
+  (on_hand, last_resort) = each((6, "too_complex []"), (7, "21.00, unsure"))
   listing.parts["PLUG"] = stocked(on_hand, 300)
   listing.parts["PACK"] = stocked(9, 800, "PLUG*4")
   plugs = Catalog(listing)
 
-  var outcomes = List<Text>()
-  for max_steps in reverse 0..400 {
-    found = find_set(plugs, list("PLUG*7"), steps: max_steps, spare: 0) catch failure {
-      outcomes.push(failure.code.name)
-      continue
-    }
+  var outcomes = List.filled_by(400, steps => {
+    summary(() => find_set(plugs, list("PLUG*7"), steps: steps, spare: 0))
+  })
 
-    :set(set, is_cheapest) = found else panic("not a set")
-    outcomes.push("{set.total()} {is_cheapest}")
-  }
-
+  outcomes.reverse()
   outcomes.dedup()
-  expect outcomes == ["16.00 true", "17.00 false", last_resort]
+  expect outcomes == ["16.00, best", "17.00, unsure", last_resort]
 }
 
 test "a search that has no steps left to find every shortage says that there may be others" {
@@ -36,15 +31,12 @@ test "a search that has no steps left to find every shortage says that there may
   catalog = Catalog(listing)
 
   // The longer list is split, which leaves it enough steps to blame its first line.
-  (needs, all, first) = each(("A*2 B C*2", "A C", "A"), ("A*2", "A", ""))
-  var outcomes = List<Text>()
-  for max_steps in reverse 0..400 {
-    _ = find_set(catalog, list(needs), steps: max_steps, spare: 0) catch failure {
-      outcomes.push("{failure.code.name} [{failure.parts.join(" ")}] {failure.message}")
-    }
-  }
+  (needs, all, first) = each(("A*2 B C*2", "A, C", "A"), ("A*2", "A", ""))
+  var outcomes = List.filled_by(400, steps => {
+    summary(() => find_set(catalog, list(needs), steps: steps, spare: 0), :full)
+  })
 
-  expect outcomes.size == 400
+  outcomes.reverse()
   outcomes.dedup()
   expect outcomes == [
     "no_complete_set [{all}] the shelf has too little that fits for these",
@@ -89,7 +81,7 @@ test "a long list under many large kits gets its cheapest set" {
   var rng = random.new(1)
   catalog = rebuild_shop(edit rng)
   needs = list(List.filled_by(30, index => "{index}*{1 + rng.below(99)}").join(" "))
-  expect find_set(catalog, needs) is :set(_, true)
+  expect find_set(catalog, needs).is_sure
 }
 
 test "looking through kits that don't fit uses up steps too" {
@@ -143,14 +135,7 @@ test "a search's steps limit its time, and an unstocked number is named wherever
   expect tasks.isolated(
     limits: limits,
     () => summary(() => find_set(catalog, needs, steps: 1_000_000, spare: 1_000_000)),
-  ) == "no_complete_set [FIRST MIDDLE LAST]"
-}
-
-// Returns a set's total and whether it's the cheapest, or a failure's code and whom it blames.
-fn summary(search: fn() -> Answer fails Failure) -> Text {
-  found = search() catch failure { return "{failure.code.name} [{failure.parts.join(" ")}]" }
-  :set(set, is_cheapest) = found else panic("not a set")
-  "{set.total()} {is_cheapest}"
+  ) == "no_complete_set [FIRST, MIDDLE, LAST]"
 }
 
 const prompt_steps = full_steps.search / 10
@@ -184,7 +169,7 @@ test "with a dearer replacement in stock, that list promptly gets its cheapest s
   listing.parts["OLD"].replaced_by.push(list("D"))
   listing.parts["D"] = stocked(1, 4000)
   catalog = Catalog(listing)
-  (bolts, expected) = each((30, "375.00 true"), (31, "376.00 true"))
+  (bolts, expected) = each((30, "375.00, best"), (31, "376.00, best"))
   expect summary(() => find_set(catalog, ten_lines(bolts), steps: prompt_steps)) == expected
 }
 
@@ -240,7 +225,7 @@ test "any ten-line list promptly gets its cheapest set, or hears that there's no
       continue
     }
 
-    expect found is :set(_, true)
+    expect found.is_sure
     sets_found += 1
   }
 
@@ -262,7 +247,7 @@ test "a long list that runs out of steps gets its parts loose, through a replace
   _ = needs.swap_remove("P0")
   needs[each("P0", "WAS")] = 1
   catalog = Catalog(listing)
-  expect summary(() => find_set(catalog, needs, steps: 1_000_000)) == "731720.00 false"
+  expect summary(() => find_set(catalog, needs, steps: 1_000_000)) == "731720.00, unsure"
 }
 
 test "a list whose own numbers are all on the shelf gets a set, however they're tied together" {
@@ -281,7 +266,7 @@ test "a list whose own numbers are all on the shelf gets a set, however they're 
     }
   }
 
-  expect find_set(Catalog(listing), needs, steps: 1_000_000, spare: 500_000) is :set(_, _)
+  expect find_set(Catalog(listing), needs, steps: 1_000_000, spare: 500_000) succeeds
 }
 
 test "with too few steps, a search does as well as a clerk who opens no kit, and tells no lies" {
@@ -300,7 +285,7 @@ test "with too few steps, a search does as well as a clerk who opens no kit, and
       continue
     }
 
-    :set(set, is_cheapest) = found else panic("not a set")
+    Found { set, is_sure: is_cheapest } = found
     score = model.score_of(catalog.listing, set)
     expect not is_cheapest or best == score
     if max_steps == 0 {
@@ -358,20 +343,7 @@ test "a part that fits is only unavailable, though it would take more than any s
 
   listing.parts["10"] = shop.orderable(stocked(0, 0), 1, days: 1)
   catalog = Catalog(listing)
-  outcome = plan_summary(() => plan_order(catalog, list("0"), 0))
-  expect outcome.starts_with("no_plan [0 unavailable]")
-}
-
-// Returns a plan's total, its day and whether it's the best, or else all that a failure says.
-fn plan_summary(search: fn() -> Answer fails Failure) -> Text {
-  found = search() catch failure {
-    expect failure.parts == failure.reasons.keys()
-    reasons = failure.reasons.map((number, obstacle) => "{number} {obstacle.name}")
-    return "{failure.code.name} [{reasons.join(", ")}] {failure.message}"
-  }
-
-  :plan(plan, is_best) = found else panic("not a plan")
-  "{plan.total()} in {plan.ready_in_days()} {is_best}"
+  expect summary(() => plan_order(catalog, list("0"), 0)) == "no_plan [0 unavailable]"
 }
 
 test "with few steps, a number is blamed only once its reason is known" {
@@ -381,7 +353,7 @@ test "with few steps, a number is blamed only once its reason is known" {
   catalog = Catalog(listing)
 
   var outcomes = List.filled_by(400, spare_steps => {
-    plan_summary(() => plan_order(catalog, list("A B"), 8, steps: 0, spare: spare_steps))
+    summary(() => plan_order(catalog, list("A B"), 8, steps: 0, spare: spare_steps), :full)
   })
 
   outcomes.dedup()
@@ -401,8 +373,8 @@ test "a plan that runs out of steps takes its parts loose, and keeps to its days
   catalog = Catalog(listing)
 
   within_days: Days? = each(none, 8, 9)
-  expect plan_summary(() => plan_order(catalog, needs, within_days, steps: 1_000_000))
-    == if within_days == 9 { "731720.00 in 9 false" } else { "731722.00 in 2 false" }
+  expect summary(() => plan_order(catalog, needs, within_days, steps: 1_000_000))
+    == if within_days == 9 { "731720.00 on day 9, unsure" } else { "731722.00 on day 2, unsure" }
 }
 
 fn can_be_had_as_listed(listing: Listing, needs: PartList, days: Int) -> Bool {
@@ -453,7 +425,7 @@ test "with too few steps, a plan does as well as a clerk who opens no kit, and t
       continue
     }
 
-    :plan(plan, is_best) = found else panic("not a plan")
+    Found { set: plan, is_sure: is_best } = found
     rating = model.rating_of(catalog.listing, plan)
     expect plan.ready_in_days() <= (within_days else 365) and (not is_best or best == rating)
     if max_steps == 0 and spare_steps == full_steps.spare {
@@ -478,10 +450,7 @@ test "however few the steps, a car on the lift gets the set that find_set would 
     catalog = Catalog(clerk.listing) catch :circular(_) { continue }
     (max_steps, spare_steps) = (rng.below(500), rng.below(200))
     found = find_set(catalog, needs, steps: max_steps, spare: spare_steps) catch _ { continue }
-    :set(set, is_cheapest) = found else panic("not a set")
-    :plan(plan, is_best) = plan_order(catalog, needs, none, steps: max_steps, spare: spare_steps)
-      else panic("not a plan")
-    expect plan == set and is_best == is_cheapest
+    expect plan_order(catalog, needs, none, steps: max_steps, spare: spare_steps) == found
     sets_found += 1
   }
 
@@ -503,8 +472,8 @@ test "any ten-line list promptly gets its best plan, whatever packs its parts co
     }
 
     catalog = Catalog(listing)
-    expect plan_order(catalog, needs, none, steps: prompt_steps) is :plan(_, true)
-    expect plan_order(catalog, needs, 30, steps: prompt_steps) is :plan(_, true)
+    expect plan_order(catalog, needs, none, steps: prompt_steps).is_sure
+    expect plan_order(catalog, needs, 30, steps: prompt_steps).is_sure
   }
 }
 
@@ -520,8 +489,8 @@ test "a pack of bolts is promptly weighed against 3,000 kits that hold that bolt
 
   listing.parts["K0"] = shop.orderable(stocked(0, 0, "P0 BOLT*8"), 2400, kit_days)
   catalog = Catalog(listing)
-  expect plan_summary(() => plan_order(catalog, list("P0 BOLT*36"), 30, steps: prompt_steps))
-    == "49.00 in 3 true"
+  expect summary(() => plan_order(catalog, list("P0 BOLT*36"), 30, steps: prompt_steps))
+    == "49.00 on day 3, best"
 }
 
 test "with the customer's own parts, a set, or the numbers to blame and why, are the clerk's" {
@@ -543,7 +512,7 @@ test "with the customer's own parts, a set, or the numbers to blame and why, are
       continue
     }
 
-    :set(set, is_cheapest) = found else panic("not a set")
+    Found { set, is_sure: is_cheapest } = found
     expect is_cheapest and clerk.best_score(needs) == model.score_of(catalog.listing, set)
   }
 
@@ -561,7 +530,7 @@ test "a search that settles still doesn't sell what the customer brought" {
   })
 
   outcomes.dedup()
-  expect outcomes == ["too_complex []", "0.00 false", "0.00 true"]
+  expect outcomes == ["too_complex []", "0.00, unsure", "0.00, best"]
 }
 
 test "with too few steps, a plan uses the customer's parts before the shop's, and tells no lies" {
@@ -592,16 +561,16 @@ test "a long list that runs out of steps still opens the customer's kits, howeve
   catalog = Catalog(listing)
   kits = list(List.filled_by(150, index => "K{index}*9").join(" "))
   max_steps = each(0, 1_000_000)
-  expect summary(() => find_set(catalog, needs, have: kits, steps: max_steps)) == "0.00 false"
-  expect plan_summary(() => plan_order(catalog, needs, 9, have: kits, steps: max_steps))
-    == "0.00 in 0 false"
+  expect summary(() => find_set(catalog, needs, have: kits, steps: max_steps)) == "0.00, unsure"
+  expect summary(() => plan_order(catalog, needs, 9, have: kits, steps: max_steps))
+    == "0.00, unsure"
 
   saved = listing.parts["K0"].contains.map((number, quantity) => {
     (listing.parts[number].stock else panic("it's stocked")).price * min(quantity, needs[number])
   })
 
   expect summary(() => find_set(catalog, needs, have: list("K0"), steps: max_steps))
-    == "{731_720 - saved.sum()} false"
+    == "{731_720 - saved.sum()}, unsure"
 }
 
 test "a fallback costs what a clerk charges who opens only the customer's kits" {
@@ -629,7 +598,8 @@ test "a fallback costs what a clerk charges who opens only the customer's kits" 
       continue
     }
 
-    :plan(plan, false) = found else panic("not a fallback")
+    expect not found.is_sure
+    plan = found.set
     opens_spares = opens_spare_kits(catalog, plan)
     if spare_steps < full_steps.spare { continue }
     (day, score) = best else panic("the clerk has no plan")
@@ -663,15 +633,16 @@ test "a list that's taken as listed is still followed to what the customer broug
   (catalog, needs) = shop_with_one_bolt()
   (have, total) = each(("NEW7 BOLT", "19990.00"), ("KIT 9", "19970.00"), ("BOLT", "20000.00"))
   expect summary(() => find_set(catalog, needs, list(have), steps: 0, spare: 500_000))
-    == "{total} false"
-  expect plan_summary(() => plan_order(catalog, needs, 9, list(have), steps: 0, spare: 500_000))
-    == "{total} in 0 false"
+    == "{total}, unsure"
+  expect summary(() => plan_order(catalog, needs, 9, list(have), steps: 0, spare: 500_000))
+    == "{total}, unsure"
 }
 
 test "if even that takes too long, the customer's own numbers and kits still count" {
   (catalog, needs) = shop_with_one_bolt()
   have = list("KIT 9 BOLT*2000 " + List.filled_by(2000, index => "NEW{index}").join(" "))
-  expect summary(() => find_set(catalog, needs, have, steps: 0, spare: 500_000)) == "19980.00 false"
+  expect summary(() => find_set(catalog, needs, have, steps: 0, spare: 500_000))
+    == "19980.00, unsure"
 }
 
 test "any ten-line list promptly gets a sure answer, whatever the customer brought" {
@@ -684,20 +655,19 @@ test "any ten-line list promptly gets a sure answer, whatever the customer broug
     for _ in 0..=rng.below(8) { have[numbers[rng.below(numbers.size)]] = 1 + rng.below(5) }
 
     outcome = summary(() => find_set(catalog, needs, have, steps: prompt_steps, spare: 0))
-    expect outcome.ends_with(" true") or outcome.starts_with("no_complete_set")
+    expect outcome.ends_with(", best") or outcome.starts_with("no_complete_set")
   }
 }
 
-// What a search that settles for its first answer charges.
-fn hurried_total(parts: [(Str, Part)], needs: Str, have: Str, scope: Scope) -> Text {
+// The set of a search that settles for its first answer.
+fn hurried_set(parts: [(Str, Part)], needs: Str, have: Str, scope: Scope) -> PartSet? {
   var listing = Listing {}
   for (number, part) in parts { listing.parts[number] = part }
-  var effort = Effort(1_000_000, reserve: 1_000_000)
-  set = sourcing.cheapest_set(
+  var effort = Effort.hurried(1_000_000)
+  sourcing.cheapest_set(
     Lookup { ..shop.lookup(Catalog(listing), list(needs), list(have), 9), scope },
     edit effort,
   )
-  (set else panic("there's a set")).total().text()
 }
 
 test "a search that settles doesn't sell or order an old kit that the customer brought" {
@@ -707,7 +677,8 @@ test "a search that settles doesn't sell or order an old kit that the customer b
     ("B", shop.orderable(stocked(0, 0), 1000, days: 1)),
     ("OLD", replaced(kit, "B*2")),
   ]
-  expect hurried_total(parts, "A OLD", "OLD A B", each(Scope.any_set, Scope.kits_shut)) == "0.00"
+  expect price(hurried_set(parts, "A OLD", "OLD A B", each(Scope.any_set, Scope.kits_shut)))
+    == "0.00"
 }
 
 test "nor does it keep a part that it bought for a substitution that it has dropped" {
@@ -720,7 +691,7 @@ test "nor does it keep a part that it bought for a substitution that it has drop
     ("OWN", replaced(stocked(0, 0, "D"), "B")),
     ("BOX", replaced(stocked(1, 15, "A C*2"), "C")),
   ]
-  expect hurried_total(parts, "KIT D*2", "OWN A*2", :any_set) == "0.22"
+  expect price(hurried_set(parts, "KIT D*2", "OWN A*2", :any_set)) == "0.22"
 }
 
 test "nor does it sell a second old kit, to keep whole, when the customer brought two" {
@@ -731,7 +702,8 @@ test "nor does it sell a second old kit, to keep whole, when the customer brough
     ("OLD", replaced(stocked(1, 8, "A*2 B C*2"), "C")),
     ("OLDER", replaced(stocked(0, 0), "OLD")),
   ]
-  expect hurried_total(parts, "A OLDER", "OLD*2", each(Scope.any_set, Scope.kits_shut)) == "0.00"
+  expect price(hurried_set(parts, "A OLDER", "OLD*2", each(Scope.any_set, Scope.kits_shut)))
+    == "0.00"
 }
 
 // K holds P and G, and is replaced by P2 and G.
@@ -744,27 +716,22 @@ fn shop_with_revised_kit(kits_on_hand: Int) -> Catalog {
   ])
 }
 
-// Returns a set's or a plan's total, and the customer's items that it uses.
-fn bill(answer: Answer) -> Text {
-  :set(set, _) | :plan(set, _) = answer else panic("not a set or a plan")
-  "{set.total()} [{set.used().map((number, count) => "{number}*{count}").join(" ")}]"
-}
-
 test "the customer's old kit is opened for a part of its own that replaced it" {
   catalog = shop_with_revised_kit(each(0, 9))
   (needs, expected) = each(
-    ("P G", "0.00 [K*1]"),
-    ("G", "0.00 [K*1]"),
-    ("P2 G", "70.00 [K*1]"),
-    ("P2", "70.00 []"),
-    ("P*2 G*2", "65.00 [K*1]"),
+    ("P G", "own K*1 for 0.00, best"),
+    ("G", "own K*1 for 0.00, best"),
+    ("P2 G", "P2*1 own K*1 for 70.00, best"),
+    ("P2", "P2*1 for 70.00, best"),
+    ("P*2 G*2", "G*1 P*1 own K*1 for 65.00, best"),
   )
-  expect bill(find_set(catalog, list(needs), have: list("K"))) == expected
-  expect bill(plan_order(catalog, list(needs), 9, have: list("K"))) == expected
+  expect summary(() => find_set(catalog, list(needs), have: list("K")), :full) == expected
+  expect summary(() => plan_order(catalog, list(needs), 9, have: list("K")), :full) == expected
 }
 
 test "the shop's old kit stays shut for such a part" {
-  expect bill(find_set(shop_with_revised_kit(9), list("P G"))) == "65.00 []"
+  catalog = shop_with_revised_kit(9)
+  expect summary(() => find_set(catalog, list("P G")), :full) == "G*1 P*1 for 65.00, best"
 }
 
 test "the customer's old kit stays shut for a kit that replaced it" {
@@ -775,7 +742,8 @@ test "the customer's old kit stays shut for a kit that replaced it" {
     ("B", stocked(5, 800)),
     ("G", stocked(0, 0)),
   ])
-  expect bill(find_set(catalog, list("NEW"), have: list("OLD"))) == "68.00 []"
+  expect summary(() => find_set(catalog, list("NEW"), have: list("OLD")), :full)
+    == "A*1 B*1 for 68.00, best"
 }
 
 test "whatever has replaced the customer's kit, any of what's in it costs nothing" {
@@ -788,7 +756,7 @@ test "whatever has replaced the customer's kit, any of what's in it costs nothin
       if needs.is_empty() or not clerk.listing.fits(kit, car) { continue }
       max_steps = rng.below(2) * full_steps.search
       expect summary(() => find_set(catalog, needs, have: list(kit), steps: max_steps))
-        .starts_with("0.00 ")
+        .starts_with("0.00,")
       boxes += 1
     }
   }
@@ -808,59 +776,48 @@ fn shop_with_new_kit(take changes: List<(PartNumber, Part)> = []) -> Catalog {
   shop.catalog(parts + changes)
 }
 
-// What `find_set` says, which a plan has to agree with.
-fn quote(catalog: Catalog, needs: Str, within_days: Days? = 30) -> Text {
-  outcome = summary(() => find_set(catalog, list(needs)))
-  plan = plan_summary(() => plan_order(catalog, list(needs), within_days))
-  expect if outcome.starts_with("no_") {
-    plan.starts_with("no_plan")
-  } else {
-    plan.replace(" in 0", "") == outcome
-  }
-
-  outcome
-}
-
 test "a part that's now sold in a kit is followed to that kit's replacement" {
   catalog = shop_with_new_kit()
-  expect quote(catalog, "P", each(none, some(30))) == "70.00 true"
-  expect bill(find_set(catalog, list("P"), have: list("K2"))) == "0.00 [K2*1]"
+  expect agreed_summary(catalog, list("P"), each(none, some(30))) == "70.00, best"
+  expect summary(() => find_set(catalog, list("P"), have: list("K2")), :full)
+    == "own K2*1 for 0.00, best"
 
-  :set(set, _) = find_set(catalog, list("P")) else panic("not a set")
+  set = find_set(catalog, list("P")).set
   steps = set.swaps.map(swap => "{swap.substitution.part} {swap.substitution.by.keys().join(" ")}")
   expect steps == ["P K", "K K2"]
 }
 
 test "all that stands for that kit counts for the one part" {
-  expect quote(shop_with_new_kit(), "P*2") == "no_complete_set [P]"
-  expect quote(shop_with_new_kit([("G", stocked(9, 500))]), "P G") == "75.00 true"
+  expect agreed_summary(shop_with_new_kit(), list("P*2")) == "no_complete_set [P]"
+  expect agreed_summary(shop_with_new_kit([("G", stocked(9, 500))]), list("P G")) == "75.00, best"
 }
 
 test "it's followed to an interchange of the kit too, and through any number of kits" {
   twin = Part { ..stocked(0, 0, "P G"), interchanges_with: ["K2"] }
-  expect quote(shop_with_new_kit([("K", twin)]), "P") == "70.00 true"
+  expect agreed_summary(shop_with_new_kit([("K", twin)]), list("P")) == "70.00, best"
 
   changes: List<(PartNumber, Part)> = [
     ("K2", replaced(stocked(0, 0, "P G*2"), "K3")),
     ("K3", stocked(1, 8000, "P2 G")),
   ]
-  expect quote(shop_with_new_kit(changes), "P") == "80.00 true"
+  expect agreed_summary(shop_with_new_kit(changes), list("P")) == "80.00, best"
 }
 
 test "the part's own kit is still opened for it" {
   catalog = shop_with_new_kit([("K", replaced(stocked(1, 6000, "P G"), "K2"))])
-  expect quote(catalog, "P G") == "60.00 true"
-  expect quote(catalog, "P*2") == "130.00 true"
+  expect agreed_summary(catalog, list("P G")) == "60.00, best"
+  expect agreed_summary(catalog, list("P*2")) == "130.00, best"
 }
 
 test "a catalog still loads if the kit's replacement leads back to the part" {
-  expect quote(shop_with_new_kit([("K2", stocked(1, 7000, "P G*2"))]), "P") == "70.00 true"
+  expect agreed_summary(shop_with_new_kit([("K2", stocked(1, 7000, "P G*2"))]), list("P"))
+    == "70.00, best"
 
   changes: List<(PartNumber, Part)> = [
     ("K", replaced(stocked(9, 100, "P G"), "P G")),
     ("P", replaced(stocked(9, 5000), "K")),
   ]
-  expect quote(shop_with_new_kit(changes), "P") == "50.00 true"
+  expect agreed_summary(shop_with_new_kit(changes), list("P")) == "50.00, best"
 }
 
 test "the new kit and the new part don't lead back to the old ones" {
@@ -870,8 +827,8 @@ test "the new kit and the new part don't lead back to the old ones" {
     ("K", replaced(stocked(9, 6000, "P G"), "K2")),
     ("K2", stocked(0, 0, "P2 G")),
   ])
-  expect quote(catalog, "K2") == "no_complete_set [K2]"
-  expect quote(catalog, "P2") == "no_complete_set [P2]"
+  expect agreed_summary(catalog, list("K2")) == "no_complete_set [K2]"
+  expect agreed_summary(catalog, list("P2")) == "no_complete_set [P2]"
 }
 
 test "where parts are now sold in kits, a plan or the reasons for none are the clerk's" {
@@ -887,7 +844,8 @@ test "where parts are now sold in kits, a plan or the reasons for none are the c
       continue
     }
 
-    :plan(plan, true) = found else panic("not the best plan")
+    expect found.is_sure
+    plan = found.set
     expect best == model.rating_of(catalog.listing, plan)
     is_followed = plan.swaps.any(swap => {
       swap.substitution.by.any((kit, _) => catalog.kits_with(swap.substitution.part).has(kit))
@@ -899,25 +857,25 @@ test "where parts are now sold in kits, a plan or the reasons for none are the c
   expect followed > 100
 }
 
-// Like `quote`, with just the memory that a call has.
-fn quote_in_memory(catalog: Catalog, needs: Str) -> Text {
+// Like `agreed_summary`, with just the memory that a call has.
+fn agreed_in_memory(catalog: Catalog, needs: Str) -> Text {
   within_days = each(none, some(30))
   limits = tasks.Limits { memory: 256 << 20 }
-  tasks.isolated(limits: limits, () => quote(catalog, needs, within_days))
+  tasks.isolated(limits: limits, () => agreed_summary(catalog, list(needs), within_days))
 }
 
 test "a filter is found among hundreds of numbers that all list each other" {
   set_time_limit(120s)
   catalog = Catalog(shop.filters(each(200, 400)))
   (needs, expected) =
-    each(("F0", "5.00 true"), ("F199*12", "62.00 true"), ("F199*51", "no_complete_set [F199]"))
-  expect quote_in_memory(catalog, needs) == expected
+    each(("F0", "5.00, best"), ("F199*12", "62.00, best"), ("F199*51", "no_complete_set [F199]"))
+  expect agreed_in_memory(catalog, needs) == expected
 }
 
 test "seven bolts are found among thousands of kits that hold them" {
   set_time_limit(120s)
   (count, bolt) = each((1500, stocked(2, 80)), (20_000, stocked(7, 3000)))
-  expect quote_in_memory(Catalog(shop.bolt_in_kits(count, bolt)), "B*7") == "41.00 true"
+  expect agreed_in_memory(Catalog(shop.bolt_in_kits(count, bolt)), "B*7") == "41.00, best"
 }
 
 type Knot = all_list_each_other | long_chain | chain_of_kits | many_kits | varied_kits | one_bolt
@@ -963,8 +921,10 @@ test "in a call's memory, a list that's on the shelf gets a set, whatever it's l
   set_time_limit(120s)
   (catalog, needs) = knotted_shop(each(Knot.all))
   limits = tasks.Limits { memory: 256 << 20 }
-  expect tasks.isolated(limits: limits, () => find_set(catalog, needs, steps: prompt_steps * 2))
-    is :set(_, _)
+  expect tasks.isolated(
+    limits: limits,
+    () => find_set(catalog, needs, steps: prompt_steps * 2),
+  ) succeeds
 
   // A second attempt takes far less.
   request = Request.find_set(:given(car), [:given(needs)], none)
@@ -987,9 +947,11 @@ test "a hard line of plugs doesn't have the customer pay for a part that's in th
   needs =
     list(each("S*61 OLD A", "S*61 A OLD", "OLD S*61 A", "A S*61 OLD", "OLD A S*61", "A OLD S*61"))
   have = list("OLD*2")
-  expect bill(find_set(catalog, needs, have, steps: prompt_steps / 4)) == "310.00 [OLD*2]"
-  expect bill(plan_order(catalog, needs, each(none, some(30)), have, steps: prompt_steps / 4))
-    == "310.00 [OLD*2]"
+  set = find_set(catalog, needs, have, steps: prompt_steps / 4).set
+  plan = plan_order(catalog, needs, each(none, some(30)), have, steps: prompt_steps / 4).set
+  for found in [set, plan] {
+    expect price(found) == "310.00" and found.used() == Map.of_pairs([("OLD", 2)])
+  }
 }
 
 test "a hard line of clips doesn't have the customer order a pack and pull a kit too" {
@@ -1001,8 +963,7 @@ test "a hard line of clips doesn't have the customer order a pack and pull a kit
     ]
   )
   needs = list(each("C0*1234 B*5", "B*5 C0*1234"))
-  :plan(plan, _) =
-    plan_order(catalog, needs, each(none, some(7)), steps: prompt_steps) else panic("not a plan")
+  plan = plan_order(catalog, needs, each(none, some(7)), steps: prompt_steps).set
   expect plan.total() == 688.00 and plan.ordered().sum(pick => pick.quantity) == 1240
   expect plan.pulled().map(pick => "{pick.item.part}*{pick.quantity}") == ["K*2"]
 }
@@ -1036,8 +997,8 @@ test "wherever they're listed among hard lines, easy lines cost what the clerk c
       plan_order(catalog, needs, days, clerk.have, steps: 300_000)
     }
 
-    :set(set, false) | :plan(set, false) = found else panic("the hard lines were easy")
-    picks = set.picks.filter(pick => clerk.listing.parts.has(pick.item.part))
+    expect not found.is_sure
+    picks = found.set.picks.filter(pick => clerk.listing.parts.has(pick.item.part))
     expect PartSet { picks, swaps: [] }.total().units == best.cents
     compared += 1
   }
@@ -1072,7 +1033,7 @@ test "however few the steps, nothing that's sold could simply be put back" {
       continue
     }
 
-    :set(set, is_sure) | :plan(set, is_sure) = found else panic("not a set or a plan")
+    Found { set, is_sure } = found
     expect not clerk.could_put_back(needs, set)
     if not is_sure { unsure += 1 }
   }
@@ -1086,13 +1047,15 @@ test "a fallback opens the rest of a pack of kits, rather than sell what's in th
     ("KIT", shop.orderable(stocked(0, 0, "A B"), 100, 1, pack: 2)),
     ("B", stocked(0, 0)),
   ])
-  expect plan_summary(() => plan_order(catalog, list("KIT A*2"), 9, steps: 0)) == "7.00 in 1 false"
+  expect summary(() => plan_order(catalog, list("KIT A*2"), 9, steps: 0)) == "7.00 on day 1, unsure"
 }
 
 test "the last resort still opens the customer's kits" {
   catalog = shop.catalog([("PLUG", stocked(9, 300)), ("PACK", stocked(0, 0, "PLUG*4"))])
-  expect bill(find_set(catalog, list("PLUG*7"), have: list("PACK"), steps: 0, spare: 0))
-    == "9.00 [PACK*1]"
+  expect summary(
+    () => find_set(catalog, list("PLUG*7"), have: list("PACK"), steps: 0, spare: 0),
+    :full,
+  ) == "PLUG*3 own PACK*1 for 9.00, unsure"
 }
 
 // Each kit and each part is replaced by the next. The kits cost less in pairs that take two days.
@@ -1122,9 +1085,8 @@ fn shop_with_successive_kits(count: Size) -> Catalog {
 test "under a long run of kits, a customer who can wait pays no more than the shelf's set" {
   set_time_limit(120s)
   (catalog, needs) = (shop_with_successive_kits(each(40, 80)), list("K0*3 P0 G*2"))
-  expect summary(() => find_set(catalog, needs, steps: prompt_steps)) == "209.00 true"
-  :plan(plan, is_best) =
-    plan_order(catalog, needs, 30, steps: prompt_steps) else panic("not a plan")
+  expect summary(() => find_set(catalog, needs, steps: prompt_steps)) == "209.00, best"
+  Found { set: plan, is_sure: is_best } = plan_order(catalog, needs, 30, steps: prompt_steps)
   expect plan.total() <= 209.00 and (not is_best or plan.total() == 163.00)
 }
 
@@ -1147,8 +1109,8 @@ test "nor under many large kits, where both searches settle" {
   }
 
   catalog = Catalog(listing)
-  :set(set, _) = find_set(catalog, needs) else panic("not a set")
-  :plan(plan, _) = plan_order(catalog, needs, 2) else panic("not a plan")
+  set = find_set(catalog, needs).set
+  plan = plan_order(catalog, needs, 2).set
   expect plan.total() <= set.total()
 }
 
@@ -1169,16 +1131,9 @@ test "however few the steps, being willing to wait never costs more than the she
       continue
     }
 
-    :set(set, _) = found else panic("not a set")
+    set = found.set
     for within_days in [0, 1 + rng.below(model.longest_wait)] {
-      :plan(plan, _) = plan_order(
-        catalog,
-        needs,
-        within_days,
-        have,
-        steps: max_steps,
-        spare: spare_steps,
-      ) else panic("not a plan")
+      plan = plan_order(catalog, needs, within_days, have, steps: max_steps, spare: spare_steps).set
       expect plan.total() <= set.total()
     }
 
@@ -1221,21 +1176,11 @@ test "a short list promptly gets a sure answer, though its parts lead through fa
     numbers = catalog.listing.parts.keys()
     needs = list(List.filled_by(6, _ => "{numbers[rng.below(numbers.size)]}").join(" "))
     outcome = summary(() => find_set(catalog, needs, steps: prompt_steps, spare: 0))
-    expect outcome.ends_with(" true") or outcome.starts_with("no_complete_set")
-    if outcome.ends_with(" true") { sets_found += 1 }
+    expect outcome.ends_with(", best") or outcome.starts_with("no_complete_set")
+    if outcome.ends_with(", best") { sets_found += 1 }
   }
 
   expect sets_found > 50
-}
-
-// Returns the picks of a set or a plan that's called the best, and then its total and day.
-fn best_picks(answer: Answer) -> Text {
-  :set(set, true) | :plan(set, true) = answer else panic("not the best set or plan")
-  words = set.picks.map(pick => {
-    "{if pick.item.is_brought { "own " } else { "" }}{pick.item.part}*{pick.quantity}"
-  })
-
-  "{words.sorted().join(" ")} for {set.total()} in {set.ready_in_days()}"
 }
 
 test "the customer's old kit stays shut for a number that only interchanges with a part in it" {
@@ -1246,8 +1191,9 @@ test "the customer's old kit stays shut for a number that only interchanges with
     ("G", stocked(1, 500)),
     ("T", Part { ..stocked(1, 600), interchanges_with: ["G"] }),
   ])
-  expect best_picks(find_set(catalog, list("T"), have: list("K"))) == "G*1 for 5.00 in 0"
-  expect best_picks(find_set(catalog, list("T P"), have: list("K"))) == "own K*1 for 0.00 in 0"
+  expect summary(() => find_set(catalog, list("T"), have: list("K")), :full) == "G*1 for 5.00, best"
+  expect summary(() => find_set(catalog, list("T P"), have: list("K")), :full)
+    == "own K*1 for 0.00, best"
 }
 
 test "a part's own kit that has to stay shut is sold whole for it only by way of an interchange" {
@@ -1257,16 +1203,19 @@ test "a part's own kit that has to stay shut is sold whole for it only by way of
     ("P2", stocked(1, 7000)),
     ("G", stocked(1, 500)),
   ]
-  expect best_picks(find_set(shop.catalog(parts), list("P"))) == "K*1 for 40.00 in 0"
-  expect best_picks(find_set(shop.catalog(parts), list("P G"))) == "G*1 P*1 for 65.00 in 0"
+  catalog = shop.catalog(parts)
+  expect summary(() => find_set(catalog, list("P")), :full) == "K*1 for 40.00, best"
+  expect summary(() => find_set(catalog, list("P G")), :full) == "G*1 P*1 for 65.00, best"
 
   with_twin = shop.catalog(parts + [("KX", Part { ..stocked(0, 0), interchanges_with: ["K"] })])
-  expect best_picks(find_set(with_twin, list("P G"))) == "G*1 K*1 for 45.00 in 0"
+  expect summary(() => find_set(with_twin, list("P G")), :full) == "G*1 K*1 for 45.00, best"
 }
 
 test "a part is followed to its own kit's replacement that comes in packs" {
   catalog = shop_with_new_kit([("K2", shop.orderable(stocked(0, 0, "P2 G"), 5500, 4, pack: 2))])
-  expect best_picks(plan_order(catalog, list(each("P", "P G")), none)) == "K2*2 for 110.00 in 4"
-  expect best_picks(plan_order(catalog, list("P*3"), none)) == "K2*4 for 220.00 in 4"
-  expect plan_summary(() => plan_order(catalog, list("P"), 3)).starts_with("no_plan [P too_late]")
+  expect summary(() => plan_order(catalog, list(each("P", "P G")), none), :full)
+    == "K2*2 for 110.00 on day 4, best"
+  expect summary(() => plan_order(catalog, list("P*3"), none), :full)
+    == "K2*4 for 220.00 on day 4, best"
+  expect summary(() => plan_order(catalog, list("P"), 3)) == "no_plan [P too_late]"
 }

@@ -1,26 +1,16 @@
 import random
-import ./calls { Answers }
 import ./catalog { Catalog }
 import ./listing { Listing, PartList }
 import ./model
-import ./shop { car, list, orderable, replaced, stocked }
+import ./shop { list, orderable, replaced, stocked }
+import ./words { price, summary }
 
-// Returns a plan's total and day, which it has to be sure of within these steps.
-fn summary(listing: Listing, needs: PartList, within_days: Days?, steps: Int = 1_000_000) -> Text? {
-  var effort = Effort(steps)
-  plan = try best_plan(shop.lookup(Catalog(listing), needs, Map(), within_days), edit effort)
+// The best plan, which a search has to be sure of in a hundredth of a call's steps.
+fn sure_plan(listing: Listing, needs: PartList, within_days: Days?) -> PartSet? {
+  var effort = Effort(1_000_000)
+  plan = best_plan(shop.lookup(Catalog(listing), needs, Map(), within_days), edit effort)
   expect not effort.was_cut_short
-  "{plan.total()} in {plan.ready_in_days()}"
-}
-
-fn blamed(listing: Listing, needs: PartList, within_days: Days) -> List<Text> {
-  catalog = Catalog(listing)
-  request = calls.Request.plan_order(:given(car), [:given(needs)], none, within_days)
-  _ = calls.answer(catalog, request, Answers()) catch failure {
-    return failure.reasons.map((number, obstacle) => "{number} {obstacle.name}")
-  }
-
-  []
+  plan
 }
 
 test "a new kit isn't made up from an old kit's part and an ordered one" {
@@ -29,9 +19,10 @@ test "a new kit isn't made up from an old kit's part and an ordered one" {
   listing.parts["B"] = orderable(stocked(0, 0), 200, days: 1)
   listing.parts["OLD"] = replaced(stocked(1, 1000, "A G"), "NEW")
   listing.parts["NEW"] = orderable(stocked(0, 0, "A B"), 5000, days: 4)
-  expect summary(listing, list("NEW G"), none) == "60.00 in 4"
-  expect summary(listing, list("NEW G"), 3) is none
-  expect blamed(listing, list("NEW G"), 3) == ["NEW too_late"]
+  expect price(sure_plan(listing, list("NEW G"), none)) == "60.00 on day 4"
+  expect price(sure_plan(listing, list("NEW G"), 3)) == "none"
+  catalog = Catalog(listing)
+  expect summary(() => shop.plan_order(catalog, list("NEW G"), 3)) == "no_plan [NEW too_late]"
 }
 
 test "a list with a different wait for each day of the year takes few steps" {
@@ -42,17 +33,18 @@ test "a list with a different wait for each day of the year takes few steps" {
     needs["W{days}"] = 1
   }
 
-  expect summary(listing, needs, none) == "3650.00 in 365"
-  expect summary(listing, needs, 365) == "3650.00 in 365"
-  expect summary(listing, needs, 364) is none
-  expect blamed(listing, needs, 364) == ["W365 too_late"]
+  expect price(sure_plan(listing, needs, none)) == "3650.00 on day 365"
+  expect price(sure_plan(listing, needs, 365)) == "3650.00 on day 365"
+  expect price(sure_plan(listing, needs, 364)) == "none"
+  catalog = Catalog(listing)
+  expect summary(() => shop.plan_order(catalog, needs, 364)) == "no_plan [W365 too_late]"
 }
 
 test "of two plans at one price, the sooner wins, though it orders more items" {
   var listing = Listing {}
   listing.parts["OLD"] = replaced(orderable(stocked(0, 0), 1000, days: 9), "NEW")
   listing.parts["NEW"] = orderable(stocked(0, 0), 100, days: 2, pack: 10)
-  expect summary(listing, list("OLD"), 30) == "10.00 in 2"
+  expect price(sure_plan(listing, list("OLD"), 30)) == "10.00 on day 2"
 }
 
 test "two lines that share only an old kit's replacement are planned together" {
@@ -62,7 +54,7 @@ test "two lines that share only an old kit's replacement are planned together" {
   listing.parts["OLD"] = replaced(stocked(1, 1000, "G"), "NEW")
   listing.parts["NEW"] = stocked(0, 0, "B")
   within_days: Days? = each(none, 30)
-  expect summary(listing, list("NEW G"), within_days) == "12.00 in 6"
+  expect price(sure_plan(listing, list("NEW G"), within_days)) == "12.00 on day 6"
 }
 
 test "an old kit that one line keeps shut isn't counted on for another" {
@@ -71,7 +63,7 @@ test "an old kit that one line keeps shut isn't counted on for another" {
   listing.parts["NEW"] = orderable(stocked(0, 0), 200, days: 1)
   listing.parts["OLD"] = replaced(stocked(1, 1000, "G NEW"), "NEW")
   within_days: Days? = each(none, 30)
-  expect summary(listing, list("NEW G"), within_days) == "12.00 in 6"
+  expect price(sure_plan(listing, list("NEW G"), within_days)) == "12.00 on day 6"
 }
 
 test "a plan is as good as the best that the clerk finds by trying every day" {

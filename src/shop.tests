@@ -1,6 +1,6 @@
 // Helpers for tests that build a small shop and look a set up in it.
 import time { Date }
-import ./calls { Answer, Failure, StepLimits, full_steps }
+import ./calls { Failure, StepLimits, full_steps }
 import ./catalog { Catalog }
 import ./effort { Effort }
 import ./listing { Days, Listing, Money, OrderTerms, Part, PartList, PartNumber, Stock }
@@ -51,14 +51,20 @@ pub fn lookup(catalog: Catalog, needs: PartList, have: PartList, within_days: Da
   Lookup { catalog, vehicle: car, needs, have, within_days }
 }
 
+// A set or a plan, and whether it's called the cheapest or the best.
+pub data Found { set: PartSet, is_sure: Bool }
+
 pub fn find_set(
   catalog: Catalog,
   needs: PartList,
   have: PartList = Map(),
   steps: Int = full_steps.search,
   spare: Int = full_steps.spare,
-) -> Answer fails Failure {
-  calls.look_up(lookup(catalog, needs, have, 0), :set, StepLimits { search: steps, spare })
+) -> Found fails Failure {
+  limits = StepLimits { search: steps, spare }
+  answer = calls.look_up(lookup(catalog, needs, have, 0), :set, limits)
+  :set(set, is_sure) = take answer else panic("not a set")
+  Found { set, is_sure }
 }
 
 pub fn plan_order(
@@ -68,9 +74,11 @@ pub fn plan_order(
   have: PartList = Map(),
   steps: Int = full_steps.search,
   spare: Int = full_steps.spare,
-) -> Answer fails Failure {
+) -> Found fails Failure {
   limits = StepLimits { search: steps, spare }
-  calls.look_up(lookup(catalog, needs, have, within_days), :plan, limits)
+  answer = calls.look_up(lookup(catalog, needs, have, within_days), :plan, limits)
+  :plan(set, is_sure) = take answer else panic("not a plan")
+  Found { set, is_sure }
 }
 
 pub fn look_up(
