@@ -10,11 +10,8 @@ import ./shop { Found, car, find_set, list, plan_order, replaced, stocked }
 import ./words { agreed_summary, price, summary }
 
 test "with fewer steps a search settles for a dearer set and says so, and then takes the list as it is or gives up" {
-  var listing = Listing {}
   (on_hand, last_resort) = each((6, "too_complex []"), (7, "21.00, unsure"))
-  listing.parts["PLUG"] = stocked(on_hand, 300)
-  listing.parts["PACK"] = stocked(9, 800, "PLUG*4")
-  plugs = Catalog(listing)
+  plugs = shop.catalog([("PLUG", stocked(on_hand, 300)), ("PACK", stocked(9, 800, "PLUG*4"))])
 
   var outcomes = List.filled_by(400, steps => {
     summary(() => find_set(plugs, list("PLUG*7"), steps: steps, spare: 0))
@@ -26,9 +23,7 @@ test "with fewer steps a search settles for a dearer set and says so, and then t
 }
 
 test "a search that has no steps left to find every shortage says that there may be others" {
-  var listing = Listing {}
-  for number in ["A", "B", "C"] { listing.parts[number] = stocked(1, 100) }
-  catalog = Catalog(listing)
+  catalog = shop.catalog([("A", stocked(1, 100)), ("B", stocked(1, 100)), ("C", stocked(1, 100))])
 
   // The longer list is split, which leaves it enough steps to blame its first line.
   (needs, all, first) = each(("A*2 B C*2", "A, C", "A"), ("A*2", "A", ""))
@@ -46,7 +41,7 @@ test "a search that has no steps left to find every shortage says that there may
 }
 
 test "a search whose time is up is busy, and doesn't pass for a shortage" {
-  catalog = Catalog(Listing { parts: Map.of_pairs([("PLUG", stocked(9, 300))]) })
+  catalog = shop.catalog([("PLUG", stocked(9, 300))])
   request = Request.find_set(:given(car), [:given(list("PLUG"))], none)
   expect tasks.limit_waits(0s, () => answer(catalog, request, Answers())) fails Failure {
     code: :busy,
@@ -62,26 +57,16 @@ test "a call needs each answer once, however often it refers to it" {
   expect Request.find_set(:answer_of(0), lists, some(:answer_of(1))).references() == [0, 1]
 }
 
-// Thirty loose parts, all in stock, under thirty large kits that each cost a little less.
-fn rebuild_shop(edit rng: random.Rng) -> Catalog {
-  var listing = Listing {}
-  prices = List.filled_by(30, _ => 50 + rng.below(20_000))
-  for index, cents in prices { listing.parts["{index}"] = stocked(99, cents) }
-  for kit in 0..30 {
-    contents = Map.of_pairs(List.filled_by(20, _ => (rng.below(30), 1 + rng.below(16))))
-    worth = contents.map((index, quantity) => prices[index] * quantity).sum()
-    words = contents.map((index, quantity) => "{index}*{quantity}").join(" ")
-    listing.parts["KIT{kit}"] = stocked(9, worth * (85 + rng.below(15)) / 100, words)
-  }
-
-  Catalog(listing)
-}
-
 test "a long list under many large kits gets its cheapest set" {
   var rng = random.new(1)
-  catalog = rebuild_shop(edit rng)
-  needs = list(List.filled_by(30, index => "{index}*{1 + rng.below(99)}").join(" "))
-  expect find_set(catalog, needs).is_sure
+  cents = List.filled_by(30, _ => 50 + rng.below(20_000))
+  kits = List.filled_by(30, _ => {
+    contents = Map.of_pairs(List.filled_by(20, _ => (rng.below(30), 1 + rng.below(16))))
+    shop.LargeKit { contents, percent: 85 + rng.below(15) }
+  })
+
+  needs = list(List.filled_by(30, index => "P{index}*{1 + rng.below(99)}").join(" "))
+  expect find_set(Catalog(shop.under_large_kits(cents, kits, unit: 1)), needs).is_sure
 }
 
 test "looking through kits that don't fit uses up steps too" {
@@ -347,10 +332,10 @@ test "a part that fits is only unavailable, though it would take more than any s
 }
 
 test "with few steps, a number is blamed only once its reason is known" {
-  var listing = Listing {}
-  listing.parts["A"] = shop.orderable(stocked(0, 0), 100, days: 9)
-  listing.parts["B"] = replaced(stocked(0, 0), "A")
-  catalog = Catalog(listing)
+  catalog = shop.catalog([
+    ("A", shop.orderable(stocked(0, 0), 100, days: 9)),
+    ("B", replaced(stocked(0, 0), "A")),
+  ])
 
   var outcomes = List.filled_by(400, spare_steps => {
     summary(() => plan_order(catalog, list("A B"), 8, steps: 0, spare: spare_steps), :full)
@@ -520,10 +505,7 @@ test "with the customer's own parts, a set, or the numbers to blame and why, are
 }
 
 test "a search that settles still doesn't sell what the customer brought" {
-  var listing = Listing {}
-  listing.parts["PLUG"] = stocked(6, 300)
-  listing.parts["PACK"] = stocked(9, 800, "PLUG*4")
-  plugs = Catalog(listing)
+  plugs = shop.catalog([("PLUG", stocked(6, 300)), ("PACK", stocked(9, 800, "PLUG*4"))])
 
   var outcomes = List.filled_by(400, max_steps => {
     summary(() => find_set(plugs, list("PLUG*7"), have: list("PACK*2"), steps: max_steps, spare: 0))
@@ -661,11 +643,10 @@ test "any ten-line list promptly gets a sure answer, whatever the customer broug
 
 // The set of a search that settles for its first answer.
 fn hurried_set(parts: [(Str, Part)], needs: Str, have: Str, scope: Scope) -> PartSet? {
-  var listing = Listing {}
-  for (number, part) in parts { listing.parts[number] = part }
+  catalog = shop.catalog(parts)
   var effort = Effort.hurried(1_000_000)
   sourcing.cheapest_set(
-    Lookup { ..shop.lookup(Catalog(listing), list(needs), list(have), 9), scope },
+    Lookup { ..shop.lookup(catalog, list(needs), list(have), 9), scope },
     edit effort,
   )
 }
@@ -765,15 +746,15 @@ test "whatever has replaced the customer's kit, any of what's in it costs nothin
 }
 
 // P is now sold in K, which is replaced by K2. Only K2 is on the shelf, unless `changes` say so.
-fn shop_with_new_kit(take changes: List<(PartNumber, Part)> = []) -> Catalog {
-  parts: List<(PartNumber, Part)> = [
+fn shop_with_new_kit(changes: [(Str, Part)] = []) -> Catalog {
+  usual = shop.catalog([
     ("P", replaced(stocked(0, 0), "K")),
     ("P2", stocked(0, 0)),
     ("G", stocked(0, 0)),
     ("K", replaced(stocked(0, 0, "P G"), "K2")),
     ("K2", stocked(1, 7000, "P2 G")),
-  ]
-  shop.catalog(parts + changes)
+  ])
+  shop.catalog(changes, added_to: usual.listing)
 }
 
 test "a part that's now sold in a kit is followed to that kit's replacement" {
@@ -796,10 +777,7 @@ test "it's followed to an interchange of the kit too, and through any number of 
   twin = Part { ..stocked(0, 0, "P G"), interchanges_with: ["K2"] }
   expect agreed_summary(shop_with_new_kit([("K", twin)]), list("P")) == "70.00, best"
 
-  changes: List<(PartNumber, Part)> = [
-    ("K2", replaced(stocked(0, 0, "P G*2"), "K3")),
-    ("K3", stocked(1, 8000, "P2 G")),
-  ]
+  changes = [("K2", replaced(stocked(0, 0, "P G*2"), "K3")), ("K3", stocked(1, 8000, "P2 G"))]
   expect agreed_summary(shop_with_new_kit(changes), list("P")) == "80.00, best"
 }
 
@@ -813,10 +791,7 @@ test "a catalog still loads if the kit's replacement leads back to the part" {
   expect agreed_summary(shop_with_new_kit([("K2", stocked(1, 7000, "P G*2"))]), list("P"))
     == "70.00, best"
 
-  changes: List<(PartNumber, Part)> = [
-    ("K", replaced(stocked(9, 100, "P G"), "P G")),
-    ("P", replaced(stocked(9, 5000), "K")),
-  ]
+  changes = [("K", replaced(stocked(9, 100, "P G"), "P G")), ("P", replaced(stocked(9, 5000), "K"))]
   expect agreed_summary(shop_with_new_kit(changes), list("P")) == "50.00, best"
 }
 
@@ -936,13 +911,14 @@ test "in a call's memory, a list that's on the shelf gets a set, whatever it's l
 test "a hard line of plugs doesn't have the customer pay for a part that's in their kit" {
   set_time_limit(120s)
   catalog = shop.catalog(
-    shop.plugs() + [
+    [
       ("OLD", replaced(stocked(0, 0, "A G"), "NEW")),
       ("NEW", stocked(0, 0, "A B")),
       ("A", stocked(5, 6000)),
       ("B", stocked(0, 0)),
       ("G", stocked(0, 0)),
-    ]
+    ],
+    added_to: shop.plugs(),
   )
   needs =
     list(each("S*61 OLD A", "S*61 A OLD", "OLD S*61 A", "A S*61 OLD", "OLD A S*61", "A OLD S*61"))
@@ -957,10 +933,8 @@ test "a hard line of plugs doesn't have the customer pay for a part that's in th
 test "a hard line of clips doesn't have the customer order a pack and pull a kit too" {
   set_time_limit(120s)
   catalog = shop.catalog(
-    shop.clips() + [
-      ("B", shop.orderable(stocked(0, 0), 800, days: 2, pack: 10)),
-      ("K", stocked(2, 3400, "B*4")),
-    ]
+    [("B", shop.orderable(stocked(0, 0), 800, days: 2, pack: 10)), ("K", stocked(2, 3400, "B*4"))],
+    added_to: shop.clips(),
   )
   needs = list(each("C0*1234 B*5", "B*5 C0*1234"))
   plan = plan_order(catalog, needs, each(none, some(7)), steps: prompt_steps).set
@@ -969,11 +943,10 @@ test "a hard line of clips doesn't have the customer order a pack and pull a kit
 }
 
 // Parts and a list for them, on which a search settles, or else falls back.
-fn hard_job(kind: Int) -> (List<(PartNumber, Part)>, PartList) {
+fn hard_job(kind: Int) -> (Listing, PartList) {
   if kind == 0 { return (shop.plugs(), list("S*61")) }
   if kind == 1 { return (shop.clips(), list("C0*1234")) }
-  (listing, needs) = shop.tangled_shop()
-  (listing.parts.map((number, part) => (number, part)), needs)
+  shop.tangled_shop()
 }
 
 test "wherever they're listed among hard lines, easy lines cost what the clerk charges for them" {
@@ -983,11 +956,12 @@ test "wherever they're listed among hard lines, easy lines cost what the clerk c
     var (clerk, easy) = model.random_visit(edit rng)
     _ = Catalog(clerk.listing) catch :circular(_) { continue }
     kind = rng.below(3)
-    (parts, hard) = hard_job(kind)
+    var (listing, hard) = hard_job(kind)
     days: Days = if kind == 1 { 3 + rng.below(3) } else { rng.below(2) * rng.below(6) }
     best = clerk.best_score(easy, within_days: days) else continue
 
-    catalog = shop.catalog(parts + clerk.listing.parts.map((number, part) => (number, part)))
+    for number, part in clerk.listing.parts { listing.parts[number] = part }
+    catalog = Catalog(listing)
     var lines = hard.entry_list() + easy.entry_list()
     rng.shuffle(edit lines)
     needs = Map.of(lines, line => (line.key, line.value))
@@ -1092,26 +1066,21 @@ test "under a long run of kits, a customer who can wait pays no more than the sh
 
 test "nor under many large kits, where both searches settle" {
   set_time_limit(120s)
-  var listing = Listing {}, needs = PartList()
-  prices = List.filled_by(50, index => 100 * (1 + 37 * index % 199))
-  for index, cents in prices {
+  var (listing, needs) = shop.tangled_shop(50, adds_repeats: false)
+  for index in 0..50 {
     days = [1, 2, 3, 5, 10][index % 5]
-    part = stocked(if index % 3 == 0 { 0 } else { 99 }, cents)
-    listing.parts["P{index}"] = shop.orderable(part, cents, days, pack: 1 + 3 * (index % 2))
-    needs["P{index}"] = 1 + 53 * index % 99
+    for (number, pack) in [("P{index}", 1 + 3 * (index % 2)), ("K{index}", 1)] {
+      edit part = listing.parts[number]
+      part = shop.orderable(part, (part.stock else panic("it's stocked")).price.units, days, pack)
+    }
 
-    contents =
-      Map.of_pairs(List.filled_by(20, j => ((index + j * j) % 50, 1 + (index + 3 * j) % 16)))
-    worth = contents.map((inner, quantity) => prices[inner] * quantity).sum()
-    price = worth * (85 + index % 15) / 10_000 * 100
-    words = contents.map((inner, quantity) => "P{inner}*{quantity}").join(" ")
-    listing.parts["K{index}"] = shop.orderable(stocked(9, price, words), price, days)
+    if index % 3 == 0 { listing.parts["P{index}"].stock = none }
   }
 
   catalog = Catalog(listing)
   set = find_set(catalog, needs).set
   plan = plan_order(catalog, needs, 2).set
-  expect plan.total() <= set.total()
+  expect set.total() == 270860.00 and plan.total() <= set.total()
 }
 
 test "however few the steps, being willing to wait never costs more than the shelf's set" {
@@ -1197,17 +1166,19 @@ test "the customer's old kit stays shut for a number that only interchanges with
 }
 
 test "a part's own kit that has to stay shut is sold whole for it only by way of an interchange" {
-  parts: List<(PartNumber, Part)> = [
+  catalog = shop.catalog([
     ("K", replaced(stocked(1, 4000, "P G"), "P2 G")),
     ("P", replaced(stocked(1, 6000), "K")),
     ("P2", stocked(1, 7000)),
     ("G", stocked(1, 500)),
-  ]
-  catalog = shop.catalog(parts)
+  ])
   expect summary(() => find_set(catalog, list("P")), :full) == "K*1 for 40.00, best"
   expect summary(() => find_set(catalog, list("P G")), :full) == "G*1 P*1 for 65.00, best"
 
-  with_twin = shop.catalog(parts + [("KX", Part { ..stocked(0, 0), interchanges_with: ["K"] })])
+  with_twin = shop.catalog(
+    [("KX", Part { ..stocked(0, 0), interchanges_with: ["K"] })],
+    added_to: catalog.listing,
+  )
   expect summary(() => find_set(with_twin, list("P G")), :full) == "G*1 K*1 for 45.00, best"
 }
 

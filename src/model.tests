@@ -619,7 +619,8 @@ test "where parts can be ordered, a search finds a set as good as the clerk's be
   for _ in 0..5000 {
     var (clerk, needs) = random_job(edit rng)
     within_days: Days = rng.below(longest_wait + 1)
-    found = shop.look_up(clerk.listing, needs, within_days) catch :circular(_) { continue }
+    catalog = Catalog(clerk.listing) catch :circular(_) { continue }
+    found = shop.cheapest(catalog, needs, within_days)
     score = found.map(set => score_of(clerk.listing, set))
     expect score == clerk.best_score(needs, within_days: within_days)
     if score is some(best) and best.ordered > 0 { orders += 1 }
@@ -629,7 +630,7 @@ test "where parts can be ordered, a search finds a set as good as the clerk's be
 }
 
 // Each group of interchanges is made a large one, with numbers that lead nowhere else.
-fn with_large_groups(take listing: Listing) -> Listing {
+fn with_large_groups(take listing: Listing) -> Catalog {
   for number in listing.parts.keys() {
     if listing.parts[number].interchanges_with.is_empty() { continue }
     twins = List<PartNumber>.filled_by(24, index => "{number}-{index}")
@@ -640,7 +641,7 @@ fn with_large_groups(take listing: Listing) -> Listing {
     listing.parts[number].interchanges_with.push(twins[0])
   }
 
-  listing
+  Catalog(listing)
 }
 
 test "where a group lists a great many interchanges, a search still finds the clerk's best" {
@@ -659,7 +660,7 @@ test "where a group lists a great many interchanges, a search still finds the cl
     var clerk = random_clerk(edit rng, kind)
     needs = random_list(edit rng, kind.part_count, 2)
     _ = Catalog(clerk.listing) catch :circular(_) { continue }
-    found = shop.look_up(with_large_groups(clerk.listing), needs)
+    found = shop.cheapest(with_large_groups(clerk.listing), needs)
     expect found.map(set => score_of(clerk.listing, set)) == clerk.best_score(needs)
     if found is some(set) and set.swaps.any(swap => swap.substitution.reason is :interchange) {
       swapped += 1
@@ -669,17 +670,15 @@ test "where a group lists a great many interchanges, a search still finds the cl
   expect swapped > 200
 }
 
-test "in such a group, a search goes around a part that would keep an old kit shut" {
-  var listing = Listing {}
-  for (number, others) in [("A", "NEW B"), ("B", "C"), ("C", "D"), ("NEW", "D"), ("D", "")] {
-    interchanges_with = shop.list(others).keys()
-    listing.parts[number] = Part {
-      ..stocked(if number == "D" { 1 } else { 0 }, 100),
-      interchanges_with,
-    }
-  }
-
-  listing.parts["G"] = stocked(0, 0)
-  listing.parts["OLD"] = shop.replaced(stocked(1, 100, "NEW G"), "NEW")
-  expect shop.look_up(with_large_groups(listing), shop.list("A G"))?.swaps.size == 3
+test "in a large group of interchanges, a search goes around a part that would keep an old kit shut" {
+  catalog = shop.catalog([
+    ("A", Part { ..stocked(0, 100), interchanges_with: ["NEW", "B"] }),
+    ("B", Part { ..stocked(0, 100), interchanges_with: ["C"] }),
+    ("C", Part { ..stocked(0, 100), interchanges_with: ["D"] }),
+    ("NEW", Part { ..stocked(0, 100), interchanges_with: ["D"] }),
+    ("D", stocked(1, 100)),
+    ("G", stocked(0, 0)),
+    ("OLD", shop.replaced(stocked(1, 100, "NEW G"), "NEW")),
+  ])
+  expect shop.cheapest(with_large_groups(catalog.listing), shop.list("A G"))?.swaps.size == 3
 }

@@ -6,22 +6,23 @@ import ./shop { list, orderable, replaced, stocked }
 import ./words { price, summary }
 
 // The best plan, which a search has to be sure of in a hundredth of a call's steps.
-fn sure_plan(listing: Listing, needs: PartList, within_days: Days?) -> PartSet? {
+fn sure_plan(catalog: Catalog, needs: PartList, within_days: Days?) -> PartSet? {
   var effort = Effort(1_000_000)
-  plan = best_plan(shop.lookup(Catalog(listing), needs, Map(), within_days), edit effort)
+  plan = best_plan(shop.lookup(catalog, needs, Map(), within_days), edit effort)
   expect not effort.was_cut_short
   plan
 }
 
 test "a new kit isn't made up from an old kit's part and an ordered one" {
-  var listing = Listing {}
-  for number in ["A", "G"] { listing.parts[number] = stocked(0, 0) }
-  listing.parts["B"] = orderable(stocked(0, 0), 200, days: 1)
-  listing.parts["OLD"] = replaced(stocked(1, 1000, "A G"), "NEW")
-  listing.parts["NEW"] = orderable(stocked(0, 0, "A B"), 5000, days: 4)
-  expect price(sure_plan(listing, list("NEW G"), none)) == "60.00 on day 4"
-  expect price(sure_plan(listing, list("NEW G"), 3)) == "none"
-  catalog = Catalog(listing)
+  catalog = shop.catalog([
+    ("A", stocked(0, 0)),
+    ("G", stocked(0, 0)),
+    ("B", orderable(stocked(0, 0), 200, days: 1)),
+    ("OLD", replaced(stocked(1, 1000, "A G"), "NEW")),
+    ("NEW", orderable(stocked(0, 0, "A B"), 5000, days: 4)),
+  ])
+  expect price(sure_plan(catalog, list("NEW G"), none)) == "60.00 on day 4"
+  expect price(sure_plan(catalog, list("NEW G"), 3)) == "none"
   expect summary(() => shop.plan_order(catalog, list("NEW G"), 3)) == "no_plan [NEW too_late]"
 }
 
@@ -33,37 +34,40 @@ test "a list with a different wait for each day of the year takes few steps" {
     needs["W{days}"] = 1
   }
 
-  expect price(sure_plan(listing, needs, none)) == "3650.00 on day 365"
-  expect price(sure_plan(listing, needs, 365)) == "3650.00 on day 365"
-  expect price(sure_plan(listing, needs, 364)) == "none"
   catalog = Catalog(listing)
+  expect price(sure_plan(catalog, needs, none)) == "3650.00 on day 365"
+  expect price(sure_plan(catalog, needs, 365)) == "3650.00 on day 365"
+  expect price(sure_plan(catalog, needs, 364)) == "none"
   expect summary(() => shop.plan_order(catalog, needs, 364)) == "no_plan [W365 too_late]"
 }
 
 test "of two plans at one price, the sooner wins, though it orders more items" {
-  var listing = Listing {}
-  listing.parts["OLD"] = replaced(orderable(stocked(0, 0), 1000, days: 9), "NEW")
-  listing.parts["NEW"] = orderable(stocked(0, 0), 100, days: 2, pack: 10)
-  expect price(sure_plan(listing, list("OLD"), 30)) == "10.00 on day 2"
+  catalog = shop.catalog([
+    ("OLD", replaced(orderable(stocked(0, 0), 1000, days: 9), "NEW")),
+    ("NEW", orderable(stocked(0, 0), 100, days: 2, pack: 10)),
+  ])
+  expect price(sure_plan(catalog, list("OLD"), 30)) == "10.00 on day 2"
 }
 
 test "two lines that share only an old kit's replacement are planned together" {
-  var listing = Listing {}
-  listing.parts["G"] = orderable(stocked(0, 0), 1000, days: 6)
-  listing.parts["B"] = orderable(stocked(0, 0), 200, days: 1)
-  listing.parts["OLD"] = replaced(stocked(1, 1000, "G"), "NEW")
-  listing.parts["NEW"] = stocked(0, 0, "B")
+  catalog = shop.catalog([
+    ("G", orderable(stocked(0, 0), 1000, days: 6)),
+    ("B", orderable(stocked(0, 0), 200, days: 1)),
+    ("OLD", replaced(stocked(1, 1000, "G"), "NEW")),
+    ("NEW", stocked(0, 0, "B")),
+  ])
   within_days: Days? = each(none, 30)
-  expect price(sure_plan(listing, list("NEW G"), within_days)) == "12.00 on day 6"
+  expect price(sure_plan(catalog, list("NEW G"), within_days)) == "12.00 on day 6"
 }
 
 test "an old kit that one line keeps shut isn't counted on for another" {
-  var listing = Listing {}
-  listing.parts["G"] = orderable(stocked(0, 0), 1000, days: 6)
-  listing.parts["NEW"] = orderable(stocked(0, 0), 200, days: 1)
-  listing.parts["OLD"] = replaced(stocked(1, 1000, "G NEW"), "NEW")
+  catalog = shop.catalog([
+    ("G", orderable(stocked(0, 0), 1000, days: 6)),
+    ("NEW", orderable(stocked(0, 0), 200, days: 1)),
+    ("OLD", replaced(stocked(1, 1000, "G NEW"), "NEW")),
+  ])
   within_days: Days? = each(none, 30)
-  expect price(sure_plan(listing, list("NEW G"), within_days)) == "12.00 on day 6"
+  expect price(sure_plan(catalog, list("NEW G"), within_days)) == "12.00 on day 6"
 }
 
 test "a plan is as good as the best that the clerk finds by trying every day" {

@@ -43,8 +43,10 @@ pub fn for_later_builds(part: Part) -> Part {
   Part { ..part, fits: [Fitment { engine: "V6", from: Date.of(2004, 2, 17) }] }
 }
 
-pub fn catalog(take parts: List<(PartNumber, Part)>) -> Catalog {
-  Catalog(Listing { parts: Map.of_pairs(parts) })
+// Every small catalog is written this way. A part takes the place of one with the same number.
+pub fn catalog(parts: [(Str, Part)], take added_to: Listing = Listing {}) -> Catalog {
+  for (number, part) in parts { added_to.parts[number] = part }
+  Catalog(added_to)
 }
 
 pub fn lookup(catalog: Catalog, needs: PartList, have: PartList, within_days: Days?) -> Lookup {
@@ -81,14 +83,15 @@ pub fn plan_order(
   Found { set, is_sure }
 }
 
-pub fn look_up(
-  listing: Listing,
+// Searches the whole list at once, with no fallback.
+pub fn cheapest(
+  catalog: Catalog,
   needs: PartList,
   within_days: Days = 0,
   have: PartList = Map(),
 ) -> PartSet? {
   var effort = Effort(1_000_000)
-  sourcing.cheapest_set(lookup(Catalog(listing), needs, have, within_days), edit effort)
+  sourcing.cheapest_set(lookup(catalog, needs, have, within_days), edit effort)
 }
 
 // Each of these filters lists all of the others as interchanges. The first five are on the shelf.
@@ -119,45 +122,61 @@ pub fn bolt_in_kits(count: Size, bolt: Part) -> Listing {
 }
 
 // Twenty brands of the plug S cost the same, in boxes of mixed sizes. No search for 61 can be sure.
-pub fn plugs() -> List<(PartNumber, Part)> {
-  var parts: List<(PartNumber, Part)> = [("S", stocked(0, 0))]
+pub fn plugs() -> Listing {
+  var listing = Listing {}
+  listing.parts["S"] = stocked(0, 0)
   for index in 0..20 {
     count = 4 + 2 * (index % 3)
-    parts.push(("S{index}", Part { ..stocked(0, 0), interchanges_with: ["S"] }))
-    parts.push(("X{index}", stocked(9, 500 * count, "S{index}*{count}")))
+    listing.parts["S{index}"] = Part { ..stocked(0, 0), interchanges_with: ["S"] }
+    listing.parts["X{index}"] = stocked(9, 500 * count, "S{index}*{count}")
   }
 
-  parts
+  listing
 }
 
 // The same goes for 1,234 of the clip C0, whose brands are ordered in packs of mixed sizes.
-pub fn clips() -> List<(PartNumber, Part)> {
-  List<(PartNumber, Part)>.filled_by(8, index => {
+pub fn clips() -> Listing {
+  var listing = Listing {}
+  for index in 0..8 {
     var clip = orderable(stocked(0, 0), 50, days: 3, pack: [10, 20, 50, 100, 250][index % 5])
     if index > 0 { clip.interchanges_with.push("C0") }
-    ("C{index}", clip)
-  })
+    listing.parts["C{index}"] = clip
+  }
+
+  listing
 }
 
-// Every part is on the shelf loose, under so many overlapping kits that a search runs out of steps.
-pub fn tangled_shop() -> (Listing, PartList) {
-  var listing = Listing {}, needs = PartList()
-  prices = List.filled_by(150, index => 1 + 37 * index % 199)
-  for index, dollars in prices {
-    listing.parts["P{index}"] = stocked(99, dollars * 100)
-    needs["P{index}"] = 1 + 53 * index % 99
+// It holds the loose parts at these positions, and costs this share of what they do.
+pub data LargeKit { contents: Map<Int, Int>, percent: Int }
+
+// The loose parts P0, P1 and so on, under the kits K0, K1 and so on. All are on the shelf, and
+// every price is a whole number of `unit` cents.
+pub fn under_large_kits(prices: [Int], kits: [LargeKit], unit: Int) -> Listing {
+  var listing = Listing {}
+  for index, price in prices { listing.parts["P{index}"] = stocked(99, price * unit) }
+  for kit, LargeKit { contents, percent } in kits {
+    worth = contents.map((index, quantity) => prices[index] * quantity).sum()
+    words = contents.map((index, quantity) => "P{index}*{quantity}").join(" ")
+    listing.parts["K{kit}"] = stocked(9, worth * percent / 100 * unit, words)
   }
 
-  for kit in 0..150 {
-    contents = List.filled_by(20, j => ((kit + j * j) % 150, 1 + (kit + 3 * j) % 16))
-    worth = contents.sum(((index, quantity)) => prices[index] * quantity)
-    var part = stocked(9, worth * (85 + kit % 15) / 100 * 100)
-    for (index, quantity) in contents {
-      part.contains["P{index}"] = quantity + (part.contains.get("P{index}") else 0)
+  listing
+}
+
+// So many kits overlap that a search for the list runs out of steps. A kit's formula may name a
+// part twice, and without `adds_repeats` only the later quantity counts.
+pub fn tangled_shop(count: Size = 150, adds_repeats: Bool = true) -> (Listing, PartList) {
+  kits = List.filled_by(count, kit => {
+    var contents = Map<Int, Int>()
+    for j in 0..20 {
+      edit quantity = contents.get_or_insert((kit + j * j) % count, 0)
+      quantity = (if adds_repeats { quantity } else { 0 }) + 1 + (kit + 3 * j) % 16
     }
 
-    listing.parts["K{kit}"] = part
-  }
+    LargeKit { contents, percent: 85 + kit % 15 }
+  })
 
-  (listing, needs)
+  dollars = List.filled_by(count, index => 1 + 37 * index % 199)
+  needs = list(List.filled_by(count, index => "P{index}*{1 + 53 * index % 99}").join(" "))
+  (under_large_kits(dollars, kits, unit: 100), needs)
 }

@@ -1,11 +1,9 @@
 import ./listing { Listing, Part, PartList }
-import ./shop { for_another_engine, for_later_builds, list, look_up, replaced, stocked }
+import ./shop { cheapest, for_another_engine, for_later_builds, list, replaced, stocked }
 import ./words { items, price }
 
 fn set_for(needs: Str, parts: [(Str, Part)], have: Str = "") -> PartSet? {
-  var listing = Listing {}
-  for (number, part) in parts { listing.parts[number] = part }
-  look_up(listing, list(needs), have: list(have))
+  cheapest(shop.catalog(parts), list(needs), have: list(have))
 }
 
 fn gone() -> Part { Part { name: "no longer made" } }
@@ -58,11 +56,9 @@ test "a kit that's asked for isn't swapped for another of the same price" {
 }
 
 test "only the kits that are made up from other parts count as substitutions" {
-  var listing = Listing {}
-  listing.parts["A"] = stocked(9, 100)
-  listing.parts["KIT"] = stocked(2, 150, "A*2")
+  catalog = shop.catalog([("A", stocked(9, 100)), ("KIT", stocked(2, 150, "A*2"))])
   (needs, made_up) = each(("KIT*2", 0), ("KIT A*2", 0), ("KIT*3", 1))
-  expect look_up(listing, list(needs))?.swaps.sum(swap => swap.times) == made_up
+  expect cheapest(catalog, list(needs))?.swaps.sum(swap => swap.times) == made_up
 }
 
 test "packs and single parts are mixed, and a cheaper pack may leave some over" {
@@ -155,27 +151,29 @@ test "quantities that multiply along a chain don't overflow" {
   }
 
   listing.parts["10"] = stocked(1_000_000, 100_000_000)
-  expect look_up(listing, list("0*9999")) is none
-  expect look_up(listing, list("9*100"))?.total() == 999_900_000_000
+  expect cheapest(Catalog(listing), list("0*9999")) is none
+  expect cheapest(Catalog(listing), list("9*100"))?.total() == 999_900_000_000
 }
 
 test "the rest of a pack of old kits stays shut, so the new kit may still be made up" {
-  var listing = Listing {}
-  listing.parts["A"] = stocked(9, 1000)
-  listing.parts["OLD"] = shop.orderable(replaced(stocked(0, 0, "A"), "NEW"), 100, 1, pack: 3)
-  listing.parts["NEW"] = stocked(0, 0, "A")
-  expect look_up(listing, list("OLD NEW"), within_days: 1)?.total() == 13.00
+  catalog = shop.catalog([
+    ("A", stocked(9, 1000)),
+    ("OLD", shop.orderable(replaced(stocked(0, 0, "A"), "NEW"), 100, 1, pack: 3)),
+    ("NEW", stocked(0, 0, "A")),
+  ])
+  expect cheapest(catalog, list("OLD NEW"), within_days: 1)?.total() == 13.00
 }
 
 test "at most a million of a number are ordered, in whole packs" {
   (pack, on_hand, total) =
     each((1, 0, "10000.00 on day 1"), (3, 0, "none"), (3, 1, "10000.00 on day 1"))
-  var listing = Listing {}
-  listing.parts["OLD"] = replaced(gone(), "NEW*1000")
-  listing.parts["NEW"] = shop.orderable(stocked(on_hand, 1), 1, 1, pack)
-  found = look_up(listing, list("OLD*1000"), within_days: 1)
+  catalog = shop.catalog([
+    ("OLD", replaced(gone(), "NEW*1000")),
+    ("NEW", shop.orderable(stocked(on_hand, 1), 1, 1, pack)),
+  ])
+  found = cheapest(catalog, list("OLD*1000"), within_days: 1)
   expect price(found) == total
-  expect look_up(listing, list("OLD*1000 NEW"), within_days: 1) is none
+  expect cheapest(catalog, list("OLD*1000 NEW"), within_days: 1) is none
 }
 
 test "a million each of many dear kits don't overflow" {
@@ -187,7 +185,7 @@ test "a million each of many dear kits don't overflow" {
     needs["OLD{index}"] = 1000
   }
 
-  expect look_up(listing, needs, within_days: 1)?.total() == 100_000_000_000_000
+  expect cheapest(Catalog(listing), needs, within_days: 1)?.total() == 100_000_000_000_000
 }
 
 test "a part that was brought stands for an older number, and never for a newer one" {
