@@ -11,6 +11,9 @@ import ./vehicle { Fitment, Vehicle }
 
 pub const car = Vehicle { engine: "V6", built: Date { year: 2004, month: 2, day: 16 } }
 
+// A search that takes no more than this is prompt.
+pub const prompt_steps = full_steps.search / 10
+
 // Reads a list such as "PUMP BOLT*4".
 pub fn list(text: Str) -> PartList {
   var parts = PartList()
