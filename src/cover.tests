@@ -55,7 +55,7 @@ fn compare_with_trying_everything(problems: [Problem]) -> Int {
   solved
 }
 
-test "it finds what trying everything finds" {
+test "the solver finds what trying everything finds" {
   var rng = random.new(1)
   expect compare_with_trying_everything(List.filled_by(3000, _ => random_problem(edit rng))) > 1000
 }
@@ -82,14 +82,14 @@ fn problem_with_close_prices(edit rng: random.Rng) -> Problem {
   Problem { needs, columns }
 }
 
-test "it finds that too where it meets the same group again" {
+test "the solver finds the cheapest cover where it meets the same group again" {
   var rng = random.new(4)
   problems = List.filled_by(5000, _ => problem_with_shared_rows(edit rng))
     + List.filled_by(5000, _ => problem_with_close_prices(edit rng))
   expect compare_with_trying_everything(problems) > 1000
 }
 
-test "it finds that too in the ways that it searches orders" {
+test "the solver finds the cheapest cover in the ways that it searches orders" {
   var rng = random.new(5)
   var problems = List.filled_by(2000, _ => random_problem(edit rng))
     + List.filled_by(2000, _ => problem_with_shared_rows(edit rng))
@@ -138,7 +138,7 @@ test "forty awkward pack sizes under one kit don't multiply the work" {
   expect solve(Problem { needs: List.filled(40, 6), columns })?.cost == :small(40 * 16)
 }
 
-test "nor do forty awkward replacements under one kit" {
+test "forty awkward replacements under one kit don't multiply the work" {
   // Each old number takes two of either new one, and there are three of each on the shelf.
   var needs = List<Int>(), columns = List<Column>(), in_kit = Map<Size, Int>()
   for _ in 0..40 {
@@ -161,7 +161,7 @@ test "nor do forty awkward replacements under one kit" {
   expect solve(Problem { needs, columns })?.cost == :small(1000 + 40 * 6)
 }
 
-test "in a hurry it still finds a cover if there is one, and says if it may not be the cheapest" {
+test "a hurried solver finds a cover if there is one, and says if it may not be the cheapest" {
   var rng = random.new(2)
   for _ in 0..1000 {
     problem = random_problem(edit rng)

@@ -44,7 +44,7 @@ test "a ten-line list with one line that can't be had promptly blames that line"
     == "no_complete_set [OLD]"
 }
 
-test "with a dearer replacement in stock, that list promptly gets its cheapest set" {
+test "a ten-line list that needs a dearer replacement promptly gets its cheapest set" {
   var listing = shop_with_half_replacements()
   listing.parts["OLD"].replaced_by.push(list("D"))
   listing.parts["D"] = stocked(1, 4000)

@@ -29,7 +29,7 @@ test "the customer's old kit is opened for a part of its own that replaced it" {
   expect summary(() => plan_order(catalog, list(needs), 9, have: list("K")), :full) == expected
 }
 
-test "the shop's old kit stays shut for such a part" {
+test "the shop's old kit stays shut for a part of its own that replaced it" {
   catalog = shop_with_revised_kit(9)
   expect summary(() => find_set(catalog, list("P G")), :full) == "G*1 P*1 for 65.00, best"
 }

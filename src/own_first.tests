@@ -38,7 +38,7 @@ test "a search that settles doesn't sell or order an old kit that the customer b
     == "0.00"
 }
 
-test "nor does it keep a part that it bought for a substitution that it has dropped" {
+test "a search that settles doesn't keep a part that it bought for a substitution that it dropped" {
   parts = [
     ("A", stocked(0, 0)),
     ("B", replaced(stocked(0, 0), "BOX")),
@@ -51,7 +51,7 @@ test "nor does it keep a part that it bought for a substitution that it has drop
   expect price(hurried_set(parts, "KIT D*2", "OWN A*2", :any_set)) == "0.22"
 }
 
-test "nor does it sell a second old kit, to keep whole, when the customer brought two" {
+test "a search that settles doesn't sell an old kit to keep whole, when the customer brought two" {
   parts = [
     ("A", stocked(0, 0)),
     ("B", stocked(1, 11)),

@@ -29,12 +29,12 @@ test "a part that's now sold in a kit is followed to that kit's replacement" {
   expect steps == ["P K", "K K2"]
 }
 
-test "all that stands for that kit counts for the one part" {
+test "all that stands for a part's own kit counts for that one part" {
   expect agreed_summary(shop_with_new_kit(), list("P*2")) == "no_complete_set [P]"
   expect agreed_summary(shop_with_new_kit([("G", stocked(9, 500))]), list("P G")) == "75.00, best"
 }
 
-test "it's followed to an interchange of the kit too, and through any number of kits" {
+test "a part is followed to an interchange of its own kit, and through any number of kits" {
   twin = Part { ..stocked(0, 0, "P G"), interchanges_with: ["K2"] }
   expect agreed_summary(shop_with_new_kit([("K", twin)]), list("P")) == "70.00, best"
 
@@ -42,7 +42,7 @@ test "it's followed to an interchange of the kit too, and through any number of 
   expect agreed_summary(shop_with_new_kit(changes), list("P")) == "80.00, best"
 }
 
-test "the part's own kit is still opened for it" {
+test "a part's own kit is opened for it, though that kit has been replaced" {
   catalog = shop_with_new_kit([("K", replaced(stocked(1, 6000, "P G"), "K2"))])
   expect agreed_summary(catalog, list("P G")) == "60.00, best"
   expect agreed_summary(catalog, list("P*2")) == "130.00, best"
@@ -57,7 +57,7 @@ test "a part is followed to its own kit's replacement that comes in packs" {
   expect summary(() => plan_order(catalog, list("P"), 3)) == "no_plan [P too_late]"
 }
 
-test "a catalog still loads if the kit's replacement leads back to the part" {
+test "a catalog loads though the replacement of a part's own kit leads back to the part" {
   expect agreed_summary(shop_with_new_kit([("K2", stocked(1, 7000, "P G*2"))]), list("P"))
     == "70.00, best"
 
@@ -65,7 +65,7 @@ test "a catalog still loads if the kit's replacement leads back to the part" {
   expect agreed_summary(shop_with_new_kit(changes), list("P")) == "50.00, best"
 }
 
-test "the new kit and the new part don't lead back to the old ones" {
+test "the kit that replaced a part's own kit doesn't lead back to it, and nor does its new part" {
   catalog = shop_with_new_kit([
     ("P", replaced(stocked(9, 5000), "K")),
     ("G", stocked(9, 500)),

@@ -236,7 +236,7 @@ test "a list that's taken as listed is still followed to what the customer broug
     == "{total}, unsure"
 }
 
-test "if even that takes too long, the customer's own numbers and kits still count" {
+test "if following to the customer's parts takes too long, their own numbers and kits still count" {
   (catalog, needs) = shop_with_one_bolt()
   have = list("KIT 9 BOLT*2000 " + List.filled_by(2000, index => "NEW{index}").join(" "))
   expect summary(() => find_set(catalog, needs, have, steps: 0, spare: 500_000))
@@ -327,7 +327,7 @@ test "under a long run of kits, a customer who can wait pays no more than the sh
   expect plan.total() <= 209.00 and (not is_best or plan.total() == 163.00)
 }
 
-test "nor under many large kits, where both searches settle" {
+test "under many large kits, a plan that settles costs no more than the shelf's set" {
   set_time_limit(120s)
   var (listing, needs) = shop.tangled_shop(50, adds_repeats: false)
   for index in 0..50 {

@@ -11,11 +11,11 @@ fn solve(take needs: List<Int>, take columns: List<Column>, steps: Int = 1000) -
   })
 }
 
-test "it takes a fraction of the pack that's cheapest for each piece" {
+test "a relaxation takes a fraction of the pack that's cheapest for each piece" {
   expect solve([6], [column(3, 9, [(0, 1)]), column(10, 9, [(0, 4)])]) == [1500, 0, 150]
 }
 
-test "it goes on to a dearer column when the cheap one reaches its limit" {
+test "a relaxation goes on to a dearer column when the cheap one reaches its limit" {
   expect solve([6], [column(3, 9, [(0, 1)]), column(10, 1, [(0, 4)])]) == [1600, 200, 100]
 }
 

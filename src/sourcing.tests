@@ -84,7 +84,7 @@ test "an old kit isn't opened to make up the kit that replaced it" {
   expect items(set_for("A*2", parts)) == "OLD*1"
 }
 
-test "nor is one opened if interchanges and several replacements lie between them" {
+test "an old kit isn't opened for a new one, even across interchanges and several replacements" {
   twin = Part { ..stocked(5, 100, "A*2"), interchanges_with: ["OLD"] }
   expect items(set_for(each("NEW", "OTHER"), [
     ("A", stocked(0, 0)),
@@ -236,7 +236,7 @@ test "a part's own kit doesn't lead to a kit that the part replaced, however oft
   ])) == "BOLT*1 NEWEST*1"
 }
 
-test "nor is an old kit sold for a part of the new kit, though it's sold for that part alone" {
+test "an old kit isn't sold for a part of the new kit, though it's sold for that part alone" {
   parts = [
     ("A", replaced(stocked(0, 0), "FIRST")),
     ("B", stocked(9, 100)),
@@ -249,7 +249,7 @@ test "nor is an old kit sold for a part of the new kit, though it's sold for tha
   expect items(set_for("A B", parts)) == "B*1 SECOND*1"
 }
 
-test "the part's own kit isn't sold whole for it, to get around staying shut" {
+test "the step to a part's own kit doesn't sell that kit whole, to get around staying shut" {
   expect items(set_for("P G", [
     ("P", replaced(stocked(1, 6000), "K")),
     ("P2", stocked(1, 7000)),
@@ -258,7 +258,7 @@ test "the part's own kit isn't sold whole for it, to get around staying shut" {
   ])) == "G*1 P*1"
 }
 
-test "nor does it lead to an older part that comes inside some other kit" {
+test "a part's own kit doesn't lead to an older part that comes inside some other kit" {
   expect set_for("NEW", [
     ("NEW", replaced(stocked(0, 0), "KIT")),
     ("KIT", replaced(stocked(0, 0, "NEW"), "OLD")),
