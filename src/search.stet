@@ -272,7 +272,10 @@ fn fallback_scopes(have: PartList, days: Days) -> List<Scope> {
 }
 
 // Gets just the lines' own numbers, if they can all be had. With nothing to follow and nothing to
-// open, each takes a few steps, and no list or catalog is too large for that.
+// open, each takes a few steps, and no list is too long for that.
+//
+// A known gap: a plan still walks what stands for a brought kit, to choose its day. If that's
+// hundreds of thousands of numbers, the walk has no room, and the panic below stops the call.
 fn line_by_line(lookup: Lookup, lines: PartList) -> PartSet? {
   proved require includes(lookup, lines)
   claim if result is some(set) { admits(lookup, set) }
